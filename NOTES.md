@@ -1,0 +1,33 @@
+# Notes
+
+## Open questions about the spec
+Each has the answer that the app gives today.
+
+- **When has a piece been used?** When an editor marks today's issue as sent, or else at the midnight that ends its date. Until then, a new approval can still change today's piece, unless it's pinned.
+- **Is a spare piece "likely to expire unused" if its window runs past the last date on the calendar?** No. It's "in reserve", since a date that hasn't been entered yet may take it.
+- **Which drafts "could fill" the first empty date?** Any piece that isn't approved, if approving it would fill that date. That includes one that would take an earlier date and so free another piece.
+- **May a writer change a pinned piece?** No, since it couldn't both stay put and need a new approval. An editor unpins it first.
+- **May an editor approve their own piece?** Yes, since many newsletters have only one editor.
+- **Who is "everyone"?** The people who have been invited. Nobody can join by themselves.
+
+## Rules that must always hold
+
+### Who may see and do what
+- A **visitor** sees only the sign-in form.
+- A **writer** sees the calendar, the forecast, and every piece's title, writer, window and stage. They add, edit, submit, take back and delete their own pieces.
+- An **editor** is a writer who also reads every piece, approves and returns pieces, adds and removes dates, pins and unpins, marks an issue as sent, changes the settings and invites writers.
+- An **admin** is an editor who also gives out roles.
+- Only its writer and the editors can read a piece's text and the notes on it.
+- Nobody but its writer changes a piece's title, text or window, or deletes it. Not even an editor does.
+
+### The calendar
+- A piece never fills two dates, even once the first has passed.
+- A piece never fills a date outside its window, which includes its earliest and its latest date.
+- Only an approved piece fills a date.
+- Dates are filled in order, and each gets the eligible approved piece that expires soonest.
+- A pinned piece stays put until an editor unpins it.
+- What went out on a date never changes, and a date that went empty stays empty.
+
+### Approval
+- Approval is refused if the writer has changed the piece since the editor opened it, even if they changed it back.
+- A piece that's changed after its approval needs a new one.
