@@ -1,0 +1,55 @@
+// The publication dates, which editors enter.
+import calls
+import time { Date }
+import server/backend { Staff, Tx, User }
+import ./state { State }
+
+pub type Repeat = weekly | fortnightly | monthly | daily
+pub type DateCount = Int where 1 <= it <= 52, "Add from 1 to 52 dates at a time."
+
+// This catches a mistyped year, and bounds the work of filling the calendar.
+const max_months_ahead = 60
+
+export query list(_: User, db: State) -> List<Date> { db.dates.all().keys() }
+
+// Returns how many dates were new. Those that are already on the calendar are left as they are.
+export mutation add(
+  _: Staff,
+  edit db: State,
+  edit tx: Tx,
+  first: Date,
+  repeat: Repeat,
+  count: DateCount,
+) -> Int {
+  today = time.date(tx.now)
+  if first < today {
+    fail calls.invalid("That date has already passed.", field: "first")
+  }
+
+  var added = 0
+  for step in 0..count {
+    date = nth_date(first, repeat, step) else fail too_far_ahead()
+    if today.plus_months(max_months_ahead) is some(limit) and date > limit { fail too_far_ahead() }
+    if db.dates.has(date) { continue }
+    db.dates.insert(date, :open)
+    added += 1
+  }
+
+  if added == 0 {
+    fail calls.invalid("That's already on the calendar.", field: "first")
+  }
+
+  added
+}
+
+// Each date is counted from the first, so a series on the 31st returns to it after February.
+fn nth_date(first: Date, repeat: Repeat, step: Int) -> Date? {
+  match repeat {
+    :daily => first.plus_days(step)
+    :weekly => first.plus_days(7 * step)
+    :fortnightly => first.plus_days(14 * step)
+    :monthly => first.plus_months(step)
+  }
+}
+
+fn too_far_ahead() -> calls.CallError { calls.invalid("The calendar only goes five years ahead.") }

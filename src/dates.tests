@@ -1,0 +1,35 @@
+import server/scenarios
+import ./helpers { editor, march, writer }
+import ./main { play }
+
+with scenarios
+
+test "a series skips the dates that are already on the calendar" {
+  play(() => {
+    eve = editor()
+    expect eve.send(Server.dates.add(march(4), :fortnightly, 2)) == 2
+    expect eve.send(Server.dates.add(march(4), :weekly, 4)) == 2
+    expect eve.send(Server.dates.add(march(1), :daily, 2)) == 2
+    expect eve.send(Server.dates.list()) == [1, 2, 4, 11, 18, 25].map(march)
+  })
+}
+
+test "a monthly series on the 31st uses the last day of a shorter month" {
+  expect nth_date(march(31), :monthly, 1) == Date.of(2027, 4, 30)
+  expect nth_date(march(31), :monthly, 2) == Date.of(2027, 5, 31)
+}
+
+test "a date that's past, repeated or too far ahead is refused, and so is a writer" {
+  play(() => {
+    eve = editor()
+    _ = eve.send(Server.dates.add(march(4), :weekly, 1))
+    expect eve.send(Server.dates.add(march(0), :weekly, 2)) fails e
+      and e.message == "That date has already passed."
+    expect eve.send(Server.dates.add(march(4), :weekly, 1)) fails e
+      and e.message == "That's already on the calendar."
+    expect eve.send(Server.dates.add(march(400), :monthly, 52)) fails e
+      and e.message == "The calendar only goes five years ahead."
+    expect writer().send(Server.dates.add(march(5), :weekly, 1)) fails e and e.kind is :forbidden
+    expect eve.send(Server.dates.list()) == [march(4)]
+  })
+}
