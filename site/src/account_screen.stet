@@ -1,17 +1,40 @@
 // A user's own account.
+import editing { Draft }
+import widgets/toasts
 import ../../src/account
-import ./layout { Field, Layout }
+import ./layout { Field, Shell }
 
-view AccountScreen() at "/account" in Layout {
-  live is_editor = await Server.account.is_editor()
-  var is_changed = false
+view AccountScreen() at "/account" in Shell {
+  live name = await Server.account.my_name()
 
   <title>"Your account"</title>
-  <nav class="row">
-    <a href="/">"Back"</a>
-    if @is_editor { <a href="/people">"People"</a> }
-  </nav>
-  <h1>"Your account"</h1>
+  <main class="flow narrow">
+    <h1>"Your account"</h1>
+    <NameForm name={@name}/>
+    <PasswordForm/>
+  </main>
+}
+
+view NameForm(name: account.UserName) {
+  var draft = Draft.of(name)
+
+  <form
+    class="card"
+    edits={edit @draft}
+    key={1}
+    on.submit={
+      await Server.account.rename(form)
+      toasts.show("Your name has been changed.", kind: :success)
+    }
+  >
+    <Field label="Name on your pieces" value={edit @draft} required autocomplete="name"/>
+    <button>"Change name"</button>
+  </form>
+}
+
+view PasswordForm() {
+  var is_changed = false
+
   <form
     class="card"
     on.submit={
@@ -35,7 +58,7 @@ view AccountScreen() at "/account" in Layout {
       required
       autocomplete="new-password"
     />
-    <button class="primary">"Change password"</button>
+    <button>"Change password"</button>
     <p role="status">
       if @is_changed { "Your password has been changed." }
     </p>

@@ -1,16 +1,15 @@
 // The publication dates.
 import locale
 import ../../src/dates
-import ./layout { Layout }
+import ./layout { Shell }
 
-view CalendarScreen() at "/" in Layout {
+view CalendarScreen() at "/" in Shell {
   live all_dates = await Server.dates.list()
 
-  <header>
+  <main class="flow">
     <h1>"Calendar"</h1>
-    <button on.click={Server.sign_out("/")}>"Sign out"</button>
-  </header>
-  <ul class="list">
-    for date in @all_dates key date { <li>{locale.date(date)}</li> }
-  </ul>
+    <ul class="list">
+      for date in @all_dates key date { <li>{locale.date(date)}</li> }
+    </ul>
+  </main>
 }

@@ -1,18 +1,81 @@
-// What the screens share.
+// The frames around the screens.
+import avatar { Avatar }
+import icons { Icon }
+import router
+import widgets/dialog
+import widgets/menus
+import widgets/toasts
+import widgets/tooltips
+import ../../src/account
 import ./sign_in { SignInAgain }
 
-// Goes around every screen.
+// Goes around every screen, including the sign-in form.
 pub view Layout(children: view()) {
   <title>"Weeks of Stories Left"</title>
   if Server.session_ended { <SignInAgain/> }
 
-  // Put any header in here too. An invisible screen keeps its typing and its scroll position.
+  // An invisible screen keeps its typing and its scroll position.
   <div class.signed-out={Server.session_ended}>
-    <main class="flow narrow">children()</main>
+    children()
+    <dialog.ConfirmDialog/>
+    <toasts.ToastList/>
+    <tooltips.Tooltips/>
   </div>
 
   // The last title wins, and the screen's may be private.
   if Server.session_ended { <title>"Sign in again"</title> }
+}
+
+// Goes around the screens that need no account.
+pub view Lobby(children: view()) in Layout {
+  <main class="flow narrow lobby">
+    <Brand/>
+    children()
+  </main>
+}
+
+// Goes around the screens that need an account.
+pub view Shell(children: view()) in Layout {
+  live name = await Server.account.my_name()
+  live is_editor = await Server.account.is_editor()
+
+  task live { await Server.follow_changes() }
+
+  <div class="shell">
+    <header>
+      <Brand/>
+      <nav>
+        <NavLink section=""><Icon name={icons.calendar_days}/>"Calendar"</NavLink>
+      </nav>
+      <div class="row"><AccountMenu name={@name} is_editor={@is_editor}/></div>
+    </header>
+    children()
+  </div>
+}
+
+view Brand() {
+  <a class="brand" href="/"><Icon name={icons.newspaper}/>"Weeks of Stories Left"</a>
+}
+
+view NavLink(section: Str, children: view()) {
+  live is_current = (router.segments().first() else "") == section
+
+  <a href="/{section}" aria-current={if @is_current { "page" }}>
+    children()
+  </a>
+}
+
+view AccountMenu(name: Str, is_editor: Bool) {
+  <menus.Menu class="ghost account-menu" aria-label="Account menu">
+    view label() {
+      <Avatar name={name}/>
+      <span class="wide-only">{name}</span>
+      <Icon name={icons.chevron_down}/>
+    }
+    <menus.MenuLink href="/account">"Your account"</menus.MenuLink>
+    if is_editor { <menus.MenuLink href="/people">"People"</menus.MenuLink> }
+    <menus.MenuItem on.click={Server.sign_out("/")}>"Sign out"</menus.MenuItem>
+  </menus.Menu>
 }
 
 // An input and its label. If what's typed is refused, Stet puts the reason after the label, inside

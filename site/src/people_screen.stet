@@ -1,20 +1,32 @@
-// The staff's list of accounts. For anyone else the query is refused, and they get the error page.
+// The editors' list of accounts. For anyone else the query is refused, and they get the error page.
+import avatar { Avatar }
 import ../../src/account
 import ../../src/people { Person }
 import ../../src/roles { Role }
-import ./layout { Field, Layout }
+import ./layout { Field, Shell }
 
-view PeopleScreen() at "/people" in Layout {
+view PeopleScreen() at "/people" in Shell {
   live everyone = await Server.people.list()
   live is_admin = await Server.account.is_admin()
 
   <title>"People"</title>
-  <nav><a href="/account">"Back"</a></nav>
-  <h1>"People"</h1>
-  <ul class="list">
-    for person in @everyone { <PersonRow person={person} is_admin={@is_admin}/> }
-  </ul>
-  <h2>"Invite someone"</h2>
+  <main class="flow">
+    <hgroup>
+      <h1>"People"</h1>
+      <p>
+        "Writers add pieces. Editors also approve them and keep the calendar, and admins give out roles."
+      </p>
+    </hgroup>
+    <div class="columns">
+      <ul class="list wide">
+        for person in @everyone { <PersonRow person={person} is_admin={@is_admin}/> }
+      </ul>
+      <div><InviteForm is_admin={@is_admin}/></div>
+    </div>
+  </main>
+}
+
+view InviteForm(is_admin: Bool) {
   <form
     class="card"
     on.submit={
@@ -22,17 +34,18 @@ view PeopleScreen() at "/people" in Layout {
       form.reset()
     }
   >
+    <h2>"Invite someone"</h2>
     <Field label="Their name" name="name" required autocomplete="off"/>
     <Field label="Their email" name="email" type="email" required autocomplete="off"/>
     <label>
       "Their role"
       <select name="role">
-        for role in Role.all.filter(it => @is_admin or it is :writer) key role {
+        for role in Role.all.filter(it => is_admin or it is :writer) key role {
           <option value={role}>{role.name}</option>
         }
       </select>
     </label>
-    if @is_admin {
+    if is_admin {
       <p class="muted">"An admin can demote or disable any other admin, including you."</p>
     }
     <button class="primary">"Invite"</button>
@@ -41,16 +54,18 @@ view PeopleScreen() at "/people" in Layout {
 
 view PersonRow(person: Person, is_admin: Bool) {
   <li tabindex="-1">
+    <Avatar name={person.name}/>
     <div>
-      "{person.name} ({person.email})"
+      {person.name}
       <small>
-        {person.role.name}
+        "{person.email} · {person.role.name}"
         if person.is_invited { ", invited" }
       </small>
     </div>
     if person.may_change {
       for role in Role.all.filter(it => is_admin and it != person.role) key role {
         <button
+          class="small ghost"
           aria-label="Make {person.email} {role.name}"
           on.click={await Server.people.set_role(person.id, role)}
         >
@@ -59,6 +74,7 @@ view PersonRow(person: Person, is_admin: Bool) {
       }
       verb = if person.is_disabled { "Enable" } else { "Disable" }
       <button
+        class="small ghost"
         aria-label="{verb} {person.email}"
         on.click={await Server.people.set_disabled(person.id, not person.is_disabled)}
       >
@@ -66,6 +82,7 @@ view PersonRow(person: Person, is_admin: Bool) {
       </button>
       if person.is_invited {
         <button
+          class="small ghost"
           aria-label="Delete {person.email}"
           on.click={await Server.people.withdraw(person.id)}
         >
