@@ -1,6 +1,51 @@
-// Who may see and do what. Queries and mutations ask these functions, and don't test the user
-// themselves. An export that takes `Staff` is for editors and admins alone.
+// Who may see and do what. Queries and mutations get their pieces from these functions, and don't
+// test the user themselves. An export that takes `Staff` is for editors and admins alone.
+import calls
 import server/backend { User }
+import server/private_rows { Private }
+import ./piece { Content, Piece }
 import ./roles { Role }
+import ./state { State }
+
+pub type Action = revise | delete
 
 pub fn is_editor(user: User) -> Bool { user.role >= Role.editor.rank() }
+
+// Returns why this isn't the person to do `action`, or none if they are.
+pub fn refusal(user: User, saved: Piece, action: Action) -> Str? {
+  who_may(action, is_writer: saved.writer_id == user.id)
+}
+
+table who_may(action: Action, is_writer: Bool) -> Str? {
+  :revise or :delete | true  => none
+  :revise or :delete | false => "Only the piece's writer can do that."
+}
+
+// Everyone may see this part of every piece.
+pub fn any_piece(db: State, id: Str) -> Piece {
+  db.pieces.get(id) else fail calls.not_found("That piece isn't here. It may have been deleted.")
+}
+
+// Returns the piece if `user` is the person to do `action` to it.
+pub fn piece_for(db: State, user: User, id: Str, action: Action) -> Piece {
+  saved = any_piece(db, id)
+  if refusal(user, saved, action) is some(reason) { fail calls.forbidden(reason) }
+  saved
+}
+
+// Returns none unless `user` is the piece's writer or an editor.
+pub fn content(db: State, user: User, id: Str) -> Content? {
+  Piece { title, window, .. } = try db.pieces.get(id)
+  stored = try db.texts.get(id)
+  Content { title, window, text: try unseal(user, stored) }
+}
+
+// This is the only way to look inside a private row, whose owner is the piece's writer.
+pub fn unseal<T>(user: User, stored: Private<T>) -> read T? {
+  from stored
+
+  claim (result is not none) == (stored.owner == user.id or user.role >= Role.editor.rank())
+
+  if stored.owner != user.id and not is_editor(user) { return none }
+  stored.read(private_rows.read_as(stored.owner))
+}

@@ -2,7 +2,7 @@ import server/access_test { Customer }
 import server/scenarios { anonymous }
 import server/two_worlds
 import ./account { joined, signed_in }
-import ./helpers { march }
+import ./helpers { draft, march }
 import ./main { play }
 import ./people { invited }
 import ./dates
@@ -49,6 +49,7 @@ fn set_up_users(name: Str) -> Customer {
   ((editor, _), (leaver, leaver_id)) =
     (invited("editor-{name}", :editor), invited("left-{name}", :editor))
   _ = admin.send(Server.dates.add(march(name.size), :weekly, 2))
+  _ = draft(user, "A story by {name}", 1, 20)
   Customer {
     people: [user],
     staff: [copy admin, copy editor],  // They may see every user's data.

@@ -2,9 +2,12 @@
 // synced to a log on disk before the reply is sent.
 import time { Date }
 import server/members
+import server/private_rows { Private }
 import server/saved_state
 import server/store
+import ./piece { Piece, PieceText }
 import ./roles { Role }
+import ./rules
 
 // A form shows the message that follows each `where`.
 pub type UserName = Text
@@ -13,10 +16,13 @@ pub type UserName = Text
 // What is saved about a publication date.
 pub type Slot = open | missed
 
+// Everyone who is signed in may see the rows that aren't private.
 pub type State {
   // By user id. Show these to others, and not email addresses.
   pub names: store.Table<Text, UserName> = store.Table(),
   pub dates: store.Table<Date, Slot> = store.Table(),
+  pub pieces: store.Table<Text, Piece> = store.Table(),  // by id, so the oldest is first
+  pub texts: store.Table<Text, Private<PieceText>> = store.Table(),  // by the piece's id
 }
 
 pub State is store.Tables
@@ -43,18 +49,20 @@ pub State is saved_state.Stored {
   // nothing is saved. To add a rule, copy one of these, and test it in state.tests.
   fn rules(before: State, after: State, edit tx: saved_state.Tx) {
     // A new table won't compile until it's listed here. Give it a rule, or write `name: _`.
-    State { names, dates } = after
+    State { names: _, dates: _, pieces: _, texts: _ } = after
 
-    only_own_name = names.all_changes(before.names, (member_id, _, _) => member_id == tx.user_id)
     tx.guard_rule(
-      "only an editor can set someone else's name",
-      only_own_name or tx.role >= Role.editor.rank(),
+      "only an editor sets someone else's name",
+      rules.only_editors_name_others(before, after, tx),
     )
-
-    are_dates_unchanged = dates.all_changes(before.dates, (_, _, _) => false)
+    tx.guard_rule(
+      "only its writer adds, edits or deletes a piece",
+      rules.only_writers_edit(before, after, tx),
+    )
+    tx.guard_rule("every edit makes a new revision", rules.edits_are_revisions(before, after))
     tx.guard_rule(
       "only an editor changes the calendar",
-      are_dates_unchanged or tx.role >= Role.editor.rank(),
+      rules.only_editors_change_dates(before, after, tx),
     )
   }
 }

@@ -1,23 +1,56 @@
-// These tests break each rule in `State.rules` on purpose. The mutations never do, so nothing else
-// would notice if a rule were weakened or removed.
-import ./helpers { march }
+// These tests break each rule on purpose. The mutations never do, so nothing else would notice if a
+// rule were weakened or removed.
+import ./helpers { march, window }
+import ./piece { Status }
 
-// Returns whether the rules let `user_id` make this edit.
-fn is_allowed(user_id: Str, role: Int = 0, make_edit: fn(edit State)) -> Bool {
-  before = State {}
-  var after = copy before, tx = saved_state.fake_tx(user_id, Moment.epoch(), role)
-  make_edit(edit after)
-  saved_state.run_rules(before, after, edit tx)
-  tx.broken_rule is none  // It's an Error, whose text() is the rule's message, or else its name.
+fn anns_piece(status: Status, revision: Int = 1) -> Piece {
+  Piece { writer_id: "ann", title: "Frogs", window: window(-10, 20), status, revision }
 }
 
-test "only an editor can set someone else's name" {
-  expect is_allowed("ann", current => current.names.put("ann", "Ann"))
-  expect not is_allowed("bo", current => current.names.put("ann", "Ann"))
-  expect is_allowed("bo", Role.editor.rank(), current => current.names.put("ann", "Ann"))
+// Ann has a piece in each status, whose id is that status's name.
+fn sample_state() -> State {
+  var sample = State {}
+  for status in Status.all { sample.pieces.insert(status.name, anns_piece(status)) }
+  sample
+}
+
+// Returns the first rule that this edit breaks on March 1, or "". Eve is the only editor.
+fn broken_by(user_id: Str, make_edit: fn(edit State), before: State = sample_state()) -> Text {
+  role = if user_id == "eve" { Role.editor } else { Role.writer }
+  var after = copy before, tx = saved_state.fake_tx(user_id, march(1).start_of_day(), role.rank())
+  make_edit(edit after)
+  saved_state.run_rules(before, after, edit tx)
+  if tx.broken_rule is some(rule) { "{rule.text()}" } else { "" }
+}
+
+test "only an editor sets someone else's name" {
+  expect broken_by(each("ann", "eve"), db => db.names.put("ann", "Ann")) == ""
+  expect broken_by("bo", db => db.names.put("ann", "Ann")).contains("someone else's name")
+}
+
+test "only its writer adds, edits or deletes a piece" {
+  (rule, other) = ("only its writer", each("bo", "eve"))
+  expect broken_by("ann", db => db.pieces.put("draft", anns_piece(:draft, 2))) == ""
+  expect broken_by(other, db => db.pieces.put("draft", anns_piece(:draft, 2))).contains(rule)
+  expect broken_by(other, db => db.pieces.put("new", anns_piece(:draft))).contains(rule)
+  expect broken_by(other, db => db.pieces.remove("draft")).contains(rule)
+
+  given_away = Piece { ..anns_piece(:draft), writer_id: other }
+  expect broken_by("ann", db => db.pieces.put("draft", given_away)).contains(rule)
+}
+
+test "every edit makes a new revision" {
+  rule = "new revision"
+  retitled = Piece { ..anns_piece(:draft), title: "Toads" }
+  moved = Piece { ..anns_piece(:draft), window: window(5, 6) }
+  expect broken_by("ann", db => db.pieces.put("draft", retitled)).contains(rule)
+  expect broken_by("ann", db => db.pieces.put("draft", moved)).contains(rule)
+  expect broken_by("ann", db => db.pieces.put("draft", anns_piece(:draft, 0))).contains(rule)
+  expect broken_by("ann", db => db.texts.put("draft", Private("ann", PieceText("Croak."))))
+    .contains(rule)
 }
 
 test "only an editor changes the calendar" {
-  expect is_allowed("eve", Role.editor.rank(), current => current.dates.put(march(4), :open))
-  expect not is_allowed("ann", current => current.dates.put(march(4), :open))
+  expect broken_by("eve", db => db.dates.put(march(5), :open)) == ""
+  expect broken_by("ann", db => db.dates.put(march(5), :open)).contains("changes the calendar")
 }

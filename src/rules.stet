@@ -1,0 +1,43 @@
+// The rules that every change has to follow, which `State.rules` names and enforces. Each is given
+// the State as it was before the change and as it is after.
+import server/saved_state { Tx }
+import ./roles { Role }
+import ./state { State }
+
+fn is_by_editor(tx: Tx) -> Bool { tx.role >= Role.editor.rank() }
+
+pub fn only_editors_name_others(before: State, after: State, tx: Tx) -> Bool {
+  is_by_editor(tx) or after.names.all_changes(before.names, (id, _, _) => id == tx.user_id)
+}
+
+// ## Pieces
+
+// `edits_are_revisions` makes the revision stand for the title, the window and the text.
+pub fn only_writers_edit(before: State, after: State, tx: Tx) -> Bool {
+  after.pieces.all_changes(
+    before.pieces,
+    (_, old_piece, new_piece) => match (old_piece, new_piece) {
+      (some(was), some(now)) => now.writer_id == was.writer_id
+        and (now.revision == was.revision or was.writer_id == tx.user_id)
+      (some(only), none) | (none, some(only)) => only.writer_id == tx.user_id
+      (none, none) => true
+    },
+  )
+}
+
+pub fn edits_are_revisions(before: State, after: State) -> Bool {
+  after.pieces.all_changes(before.pieces, (_, old_piece, new_piece) => {
+    (some(was), some(now)) = (old_piece, new_piece) else return true
+    now.revision > was.revision
+      or (now.revision == was.revision and now.title == was.title and now.window == was.window)
+  })
+    and after.texts.all_changes(before.texts, (id, _, _) => {
+      after.pieces.get(id)?.revision != before.pieces.get(id)?.revision
+    })
+}
+
+// ## Dates
+
+pub fn only_editors_change_dates(before: State, after: State, tx: Tx) -> Bool {
+  is_by_editor(tx) or after.dates.all_changes(before.dates, (_, _, _) => false)
+}

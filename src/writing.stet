@@ -1,0 +1,57 @@
+// What writers do to their own pieces.
+import calls { Edit, Seen }
+import time { Date }
+import server/backend { Tx, User }
+import server/private_rows { Private }
+import ./access
+import ./piece { Content, Piece, Version }
+import ./state { State }
+
+// What the form for editing a piece begins from.
+export query content(user: User, db: State, id: Text) -> Content {
+  _ = access.piece_for(db, user, id, :revise)
+  access.content(db, user, id) else fail calls.not_found()
+}
+
+// Returns the new draft's id.
+export mutation add(user: User, edit db: State, edit tx: Tx, entered: Content) -> Text {
+  check_window(entered, time.date(tx.now))
+  id = tx.new_id()
+  db.pieces.insert(id, Piece { writer_id: user.id, title: entered.title, window: entered.window })
+  db.texts.insert(id, Private(user.id, entered.text))
+  id
+}
+
+export mutation revise(
+  user: User,
+  edit db: State,
+  edit tx: Tx,
+  id: Text,
+  change: Edit<Content>,
+) -> Content {
+  saved = access.piece_for(db, user, id, :revise)
+  current = access.content(db, user, id) else fail calls.not_found()
+  entered = change.over(current)
+
+  // Saving the form as it was mustn't cost the piece its approval.
+  if entered == current { return entered }
+
+  check_window(entered, time.date(tx.now))
+  db.pieces.put(id, saved.revised(entered))
+  db.texts.put(id, Private(user.id, entered.text))
+  entered
+}
+
+export mutation delete(user: User, edit db: State, seen: Seen<Version>) {
+  id = seen.value.id
+  saved = access.piece_for(db, user, id, :delete)
+  seen.check_unchanged(saved.version(id))
+  db.pieces.remove(id)
+  db.texts.remove(id)
+}
+
+fn check_window(entered: Content, today: Date) {
+  if entered.window.has_passed(today) {
+    fail calls.invalid("The latest date has already passed.", field: "window.latest")
+  }
+}
