@@ -6,19 +6,20 @@ import server/private_rows { Private }
 import ./piece { Content, Piece }
 import ./roles { Role }
 import ./state { State }
-
-pub type Action = revise | delete
+import ./workflow { Action }
 
 pub fn is_editor(user: User) -> Bool { user.role >= Role.editor.rank() }
 
 // Returns why this isn't the person to do `action`, or none if they are.
 pub fn refusal(user: User, saved: Piece, action: Action) -> Str? {
-  who_may(action, is_writer: saved.writer_id == user.id)
+  who_may(action, is_writer: saved.writer_id == user.id, is_editor: is_editor(user))
 }
 
-table who_may(action: Action, is_writer: Bool) -> Str? {
-  :revise or :delete | true  => none
-  :revise or :delete | false => "Only the piece's writer can do that."
+table who_may(action: Action, is_writer: Bool, is_editor: Bool) -> Str? {
+  :approve or :send_back | _     | true  => none
+  :approve or :send_back | _     | false => "Only an editor can do that."
+  _                      | true  | _     => none
+  _                      | false | _     => "Only the piece's writer can do that."
 }
 
 // Everyone may see this part of every piece.

@@ -1,11 +1,13 @@
 import server/access_test { Customer }
-import server/scenarios { anonymous }
+import server/scenarios { TestClient, anonymous }
 import server/two_worlds
 import ./account { joined, signed_in }
-import ./helpers { draft, march }
+import ./helpers { approved, draft, march, seen, submitted }
 import ./main { play }
 import ./people { invited }
 import ./dates
+import ./writing
+import ./review
 
 // This fails if a user can see or change what's another's, or use what's only for staff. It finds
 // each export by itself, so keep it when you replace the example. If the app is meant to share
@@ -16,6 +18,7 @@ test "each route keeps users apart" with scenarios {
     :shared("/_calls/account/join"),
     :shared("/_calls/reset/*"),
     :shared("/_calls/dates/list"),
+    :shared("/_calls/pieces/*"),
   ])
 }
 
@@ -49,7 +52,7 @@ fn set_up_users(name: Str) -> Customer {
   ((editor, _), (leaver, leaver_id)) =
     (invited("editor-{name}", :editor), invited("left-{name}", :editor))
   _ = admin.send(Server.dates.add(march(name.size), :weekly, 2))
-  _ = draft(user, "A story by {name}", 1, 20)
+  use_each_step(user, admin, "A story by {name}")
   Customer {
     people: [user],
     staff: [copy admin, copy editor],  // They may see every user's data.
@@ -57,4 +60,11 @@ fn set_up_users(name: Str) -> Customer {
     refused: [(signed_out, "/_calls/account/my_name"), (editor, only_for_admins)],
     leavers: [(leaver, admin.new_call(Server.people.set_disabled(leaver_id, true)))],
   }
+}
+
+// These calls only work with a piece's current version, which the test can't make up.
+fn use_each_step(user: TestClient, admin: TestClient, title: Str) {
+  user.send(Server.writing.delete(seen(user, draft(user, title, 1, 20))))
+  user.send(Server.writing.take_back(seen(user, submitted(user, title, 1, 20))))
+  admin.send(Server.review.send_back(seen(admin, approved(user, admin, title, 1, 20)), "Shorter."))
 }

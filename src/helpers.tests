@@ -1,9 +1,12 @@
 // What the scenes share. Each scene starts on Monday, March 1, 2027, just after 09:00 UTC.
+import calls { Edit, Seen }
 import time { Date }
 import server/scenarios { TestClient }
 import ../share/date_window { DateWindow }
 import ./people { invited }
-import ./piece { Content }
+import ./piece { Content, Status, Version }
+import ./pieces
+import ./review
 import ./writing
 
 // A day of March 2027. The count runs on, so 32 is April 1, and 0 is February 28.
@@ -23,6 +26,36 @@ pub fn story(title: Str, earliest: Int, latest: Int) -> Content {
 }
 
 // Adds a draft, and returns its id.
-pub fn draft(author: TestClient, title: Str, earliest: Int, latest: Int) -> Text {
+pub fn draft(author: TestClient, title: Str, earliest: Int, latest: Int) -> ignorable Text {
   author.send(Server.writing.add(story(title, earliest, latest)))
+}
+
+pub fn submitted(author: TestClient, title: Str, earliest: Int, latest: Int) -> ignorable Text {
+  id = draft(author, title, earliest, latest)
+  author.send(Server.writing.submit(seen(author, id)))
+  id
+}
+
+pub fn approved(
+  author: TestClient,
+  approver: TestClient,
+  title: Str,
+  earliest: Int,
+  latest: Int,
+) -> ignorable Text {
+  id = submitted(author, title, earliest, latest)
+  approver.send(Server.review.approve(seen(approver, id)))
+  id
+}
+
+// What someone would see of a piece if they opened it now.
+pub fn seen(reader: TestClient, id: Str) -> Seen<Version> {
+  Seen.of(reader.send(Server.pieces.one(id)).version)
+}
+
+pub fn status_of(reader: TestClient, id: Str) -> Status { seen(reader, id).value.status }
+
+pub fn rewrite(author: TestClient, id: Str, text: Str) {
+  current = author.send(Server.writing.content(id))
+  _ = author.send(Server.writing.revise(id, Edit.of(current, Content { ..current, text })))
 }

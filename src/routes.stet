@@ -5,7 +5,9 @@ import ./account
 import ./account_mail
 import ./dates
 import ./people
+import ./pieces
 import ./reset
+import ./review
 import ./state { database }
 import ./writing
 
@@ -21,7 +23,9 @@ pub fn add(edit router: backend.Router) {
   account.add_routes(edit router)
   dates.add_routes(edit router)
   people.add_routes(edit router)
+  pieces.add_routes(edit router)
   reset.add_routes(edit router)
+  review.add_routes(edit router)
   writing.add_routes(edit router)
   backend.add_sign_out(edit router, database)
   router.background(() => account_mail.send_codes(database))

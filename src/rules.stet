@@ -36,6 +36,25 @@ pub fn edits_are_revisions(before: State, after: State) -> Bool {
     })
 }
 
+pub fn approvals_are_of_what_was_submitted(before: State, after: State, tx: Tx) -> Bool {
+  after.pieces.all_changes(before.pieces, (_, old_piece, new_piece) => {
+    now = new_piece else return true
+    if now.status is not :approved or old_piece == new_piece { return true }
+    is_by_editor(tx)
+      and old_piece is some(was)
+      and was.status is :submitted
+      and was.revision == now.revision
+  })
+}
+
+pub fn statuses_are_set_by_the_right_person(before: State, after: State, tx: Tx) -> Bool {
+  after.pieces.all_changes(before.pieces, (_, old_piece, new_piece) => {
+    now = new_piece else return true
+    if old_piece?.status == now.status { return true }
+    if now.status is :approved | :returned { is_by_editor(tx) } else { now.writer_id == tx.user_id }
+  })
+}
+
 // ## Dates
 
 pub fn only_editors_change_dates(before: State, after: State, tx: Tx) -> Bool {

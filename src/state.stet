@@ -5,6 +5,7 @@ import server/members
 import server/private_rows { Private }
 import server/saved_state
 import server/store
+import ./history { Event }
 import ./piece { Piece, PieceText }
 import ./roles { Role }
 import ./rules
@@ -23,6 +24,7 @@ pub type State {
   pub dates: store.Table<Date, Slot> = store.Table(),
   pub pieces: store.Table<Text, Piece> = store.Table(),  // by id, so the oldest is first
   pub texts: store.Table<Text, Private<PieceText>> = store.Table(),  // by the piece's id
+  pub events: store.Table<(Text, Text), Private<Event>> = store.Table(),  // by piece, oldest first
 }
 
 pub State is store.Tables
@@ -49,7 +51,7 @@ pub State is saved_state.Stored {
   // nothing is saved. To add a rule, copy one of these, and test it in state.tests.
   fn rules(before: State, after: State, edit tx: saved_state.Tx) {
     // A new table won't compile until it's listed here. Give it a rule, or write `name: _`.
-    State { names: _, dates: _, pieces: _, texts: _ } = after
+    State { names: _, dates: _, pieces: _, texts: _, events: _ } = after
 
     tx.guard_rule(
       "only an editor sets someone else's name",
@@ -60,6 +62,14 @@ pub State is saved_state.Stored {
       rules.only_writers_edit(before, after, tx),
     )
     tx.guard_rule("every edit makes a new revision", rules.edits_are_revisions(before, after))
+    tx.guard_rule(
+      "an approved piece is just what an editor approved",
+      rules.approvals_are_of_what_was_submitted(before, after, tx),
+    )
+    tx.guard_rule(
+      "editors approve and return, and writers submit and take back",
+      rules.statuses_are_set_by_the_right_person(before, after, tx),
+    )
     tx.guard_rule(
       "only an editor changes the calendar",
       rules.only_editors_change_dates(before, after, tx),

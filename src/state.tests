@@ -50,6 +50,23 @@ test "every edit makes a new revision" {
     .contains(rule)
 }
 
+test "an approved piece is just what an editor approved" {
+  rule = "what an editor approved"
+  expect broken_by("eve", db => db.pieces.put("submitted", anns_piece(:approved))) == ""
+  expect broken_by("ann", db => db.pieces.put(each("submitted", "new"), anns_piece(:approved)))
+    .contains(rule)
+  expect broken_by("eve", db => db.pieces.put("draft", anns_piece(:approved))).contains(rule)
+  expect broken_by("ann", db => db.pieces.put("approved", anns_piece(:approved, 2))).contains(rule)
+}
+
+test "editors approve and return, and writers submit and take back" {
+  rule = "editors approve and return"
+  expect broken_by("eve", db => db.pieces.put("submitted", anns_piece(:returned))) == ""
+  expect broken_by("ann", db => db.pieces.put("submitted", anns_piece(:returned))).contains(rule)
+  expect broken_by("eve", db => db.pieces.put("draft", anns_piece(:submitted))).contains(rule)
+  expect broken_by("bo", db => db.pieces.put("approved", anns_piece(:draft))).contains(rule)
+}
+
 test "only an editor changes the calendar" {
   expect broken_by("eve", db => db.dates.put(march(5), :open)) == ""
   expect broken_by("ann", db => db.dates.put(march(5), :open)).contains("changes the calendar")

@@ -4,8 +4,10 @@ import time { Date }
 import server/backend { Tx, User }
 import server/private_rows { Private }
 import ./access
+import ./history
 import ./piece { Content, Piece, Version }
 import ./state { State }
+import ./workflow
 
 // What the form for editing a piece begins from.
 export query content(user: User, db: State, id: Text) -> Content {
@@ -19,6 +21,7 @@ export mutation add(user: User, edit db: State, edit tx: Tx, entered: Content) -
   id = tx.new_id()
   db.pieces.insert(id, Piece { writer_id: user.id, title: entered.title, window: entered.window })
   db.texts.insert(id, Private(user.id, entered.text))
+  history.record(edit db, edit tx, id, :started)
   id
 }
 
@@ -37,9 +40,34 @@ export mutation revise(
   if entered == current { return entered }
 
   check_window(entered, time.date(tx.now))
+  if saved.status is :submitted | :approved {
+    check_has_text(entered)
+    history.record(edit db, edit tx, id, :revised)
+  }
+
   db.pieces.put(id, saved.revised(entered))
   db.texts.put(id, Private(user.id, entered.text))
   entered
+}
+
+export mutation submit(user: User, edit db: State, edit tx: Tx, seen: Seen<Version>) {
+  id = seen.value.id
+  saved = access.piece_for(db, user, id, :submit)
+  workflow.check(saved, :submit, time.date(tx.now))
+  seen.check_unchanged(saved.version(id))
+  check_has_text(access.content(db, user, id) else fail calls.not_found())
+  db.pieces.put(id, Piece { ..saved, status: :submitted })
+  history.record(edit db, edit tx, id, :submitted)
+}
+
+// Makes a submitted or approved piece a draft again.
+export mutation take_back(user: User, edit db: State, edit tx: Tx, seen: Seen<Version>) {
+  id = seen.value.id
+  saved = access.piece_for(db, user, id, :take_back)
+  workflow.check(saved, :take_back, time.date(tx.now))
+  seen.check_unchanged(saved.version(id))
+  db.pieces.put(id, Piece { ..saved, status: :draft })
+  history.record(edit db, edit tx, id, :taken_back)
 }
 
 export mutation delete(user: User, edit db: State, seen: Seen<Version>) {
@@ -48,10 +76,17 @@ export mutation delete(user: User, edit db: State, seen: Seen<Version>) {
   seen.check_unchanged(saved.version(id))
   db.pieces.remove(id)
   db.texts.remove(id)
+  history.forget(edit db, id)
 }
 
 fn check_window(entered: Content, today: Date) {
   if entered.window.has_passed(today) {
     fail calls.invalid("The latest date has already passed.", field: "window.latest")
+  }
+}
+
+fn check_has_text(entered: Content) {
+  if entered.text.is_blank() {
+    fail calls.invalid("A piece needs some text before it goes to the editor.")
   }
 }

@@ -1,0 +1,21 @@
+// What has happened to each piece, with the editors' notes. It's as private as the piece's text.
+import server/backend { Tx }
+import server/private_rows { Private }
+import ./state { State }
+
+pub type Note = Text
+  where not it.is_blank() and it.char_count() <= 2_000,
+    "Say what to change, in up to 2,000 characters."
+
+pub type Step = started | revised | submitted | taken_back | approved | returned(note: Note)
+pub data Event { user_id: Text, at: Moment, step: Step }
+
+pub fn record(edit db: State, edit tx: Tx, piece_id: Str, step: Step) {
+  saved = db.pieces.get(piece_id) else panic("a piece is saved before its history")
+  event = Event { user_id: tx.user_id, at: tx.now, step }
+  db.events.insert((piece_id, tx.new_id()), Private(saved.writer_id, event))
+}
+
+pub fn forget(edit db: State, piece_id: Str) {
+  for key in db.events.all().under(piece_id).keys() { db.events.remove(key) }
+}

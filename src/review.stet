@@ -1,0 +1,49 @@
+// What editors decide about a piece.
+import calls { Seen }
+import time
+import server/backend { Tx, User }
+import ./access
+import ./history { Note }
+import ./piece { Piece, Version }
+import ./state { State }
+import ./workflow
+
+const changed_since_opened =
+  "The writer has changed this piece since you opened it. Read the changes first."
+
+export mutation approve(user: User, edit db: State, edit tx: Tx, opened: Seen<Version>) {
+  // The revision that's approved is the one that the editor opened.
+  claim if succeeds {
+    db.pieces.row(opened.value.id) is some(approved)
+      and approved.status is :approved
+      and approved.revision == opened.value.revision
+  }
+
+  id = opened.value.id
+  saved = access.piece_for(db, user, id, :approve)
+  workflow.check(saved, :approve, time.date(tx.now))
+  check_as_opened(saved, opened)
+  db.pieces.put(id, Piece { ..saved, status: :approved })
+  history.record(edit db, edit tx, id, :approved)
+}
+
+// An approved piece can be returned too, which takes it off the calendar.
+export mutation send_back(
+  user: User,
+  edit db: State,
+  edit tx: Tx,
+  opened: Seen<Version>,
+  note: Note,
+) {
+  id = opened.value.id
+  saved = access.piece_for(db, user, id, :send_back)
+  workflow.check(saved, :send_back, time.date(tx.now))
+  check_as_opened(saved, opened)
+  db.pieces.put(id, Piece { ..saved, status: :returned })
+  history.record(edit db, edit tx, id, :returned(note))
+}
+
+fn check_as_opened(saved: Piece, opened: Seen<Version>) {
+  if saved.revision != opened.value.revision { fail calls.invalid(changed_since_opened) }
+  opened.check_unchanged(saved.version(opened.value.id))
+}
