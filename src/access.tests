@@ -56,7 +56,11 @@ fn set_up_users(name: Str) -> Customer {
   Customer {
     people: [user],
     staff: [copy admin, copy editor],  // They may see every user's data.
-    staff_only: ["/_calls/people/*", "/_calls/dates/* except /_calls/dates/list"],
+    staff_only: [
+      "/_calls/people/*",
+      "/_calls/review/*",
+      "/_calls/dates/* except /_calls/dates/list",
+    ],
     refused: [(signed_out, "/_calls/account/my_name"), (editor, only_for_admins)],
     leavers: [(leaver, admin.new_call(Server.people.set_disabled(leaver_id, true)))],
   }

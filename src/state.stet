@@ -5,6 +5,7 @@ import server/members
 import server/private_rows { Private }
 import server/saved_state
 import server/store
+import ./filling { Slot }
 import ./history { Event }
 import ./piece { Piece, PieceText }
 import ./roles { Role }
@@ -13,9 +14,6 @@ import ./rules
 // A form shows the message that follows each `where`.
 pub type UserName = Text
   where not it.is_blank() and it.char_count() <= 100, "Enter a name of up to 100 characters."
-
-// What is saved about a publication date.
-pub type Slot = open | missed
 
 // Everyone who is signed in may see the rows that aren't private.
 pub type State {

@@ -1,0 +1,114 @@
+// Fits approved pieces into publication dates. This knows nothing of the store or the clock.
+import time { Date }
+import ../share/date_window { DateWindow }
+
+// What's saved about a publication date. Only an open one is filled by the app.
+pub type Slot = open | pinned(id: Text) | sent(id: Text) | missed
+
+pub fn Slot.piece_id(self) -> Text? {
+  match self {
+    :pinned(id) | :sent(id) => id
+    :open | :missed => none
+  }
+}
+
+pub data Candidate { id: Text, window: DateWindow }
+
+// A publication date, and the piece that fills it.
+pub data Issue { date: Date, slot: Slot, piece_id: Text? }
+
+// Goes through the dates in order, giving each open one the eligible piece that expires soonest. A
+// tie goes to the candidate that's listed first.
+pub fn fill(dates: [(Date, Slot)], candidates: [Candidate]) -> List<Issue> {
+  claim result.size == dates.size
+  claim every i, issue in result { (issue.date, issue.slot) == dates[i] }
+
+  // A piece that's pinned or sent stays put, and a missed date stays empty.
+  claim every issue in result {
+    issue.slot is :open or issue.piece_id == issue.slot.piece_id()
+  }
+
+  // An open date only gets a candidate whose window includes it.
+  claim every issue in result {
+    if issue.slot is :open and issue.piece_id is some(id) {
+      any piece in candidates {
+        piece.id == id and piece.window.earliest <= issue.date and issue.date <= piece.window.latest
+      }
+    }
+  }
+
+  // That piece fills no other date.
+  claim every i, issue in result {
+    every j, other in result {
+      if i != j and issue.slot is :open and issue.piece_id is not none {
+        other.piece_id != issue.piece_id
+      }
+    }
+  }
+
+  // If a piece could have had an open date, that date is filled by one that expires no later.
+  claim every i, issue in result {
+    every piece in candidates {
+      if issue.slot is :open
+          and piece.window.includes(issue.date)
+          and is_free(piece.id, dates, result, i) {
+        any chosen in candidates {
+          issue.piece_id == chosen.id and chosen.window.latest <= piece.window.latest
+        }
+      }
+    }
+  }
+
+  var taken = Set<Text>()
+  for (_, slot) in dates {
+    if slot.piece_id() is some(id) { taken.add(id) }
+  }
+
+  var issues = List<Issue>()
+  for (date, slot) in dates {
+    invariant every id: Text { taken.has(id) == not is_free(id, dates, issues, issues.size) }
+    invariant every i, issue in issues {
+      if issue.slot is :open and issue.piece_id is some(id) { is_free(id, dates, issues, i) }
+    }
+
+    piece_id = if slot is :open {
+      soonest_to_expire(candidates, date, taken)?.id
+    } else {
+      slot.piece_id()
+    }
+
+    if piece_id is some(id) { taken.add(id) }
+    issues.push(Issue { date, slot, piece_id })
+  }
+
+  issues
+}
+
+// Whether a piece is neither pinned nor sent, and fills none of the first `count` issues.
+spec fn is_free(id: Str, dates: [(Date, Slot)], issues: [Issue], count: Int) -> Bool {
+  (every entry in dates { entry.1.piece_id() != id })
+    and (every i, issue in issues { i >= count or issue.piece_id != id })
+}
+
+fn soonest_to_expire(candidates: [Candidate], date: Date, taken: Set<Text>) -> read Candidate? {
+  from candidates
+
+  claim if result is some(chosen) {
+    candidates.has(chosen) and chosen.window.includes(date) and not taken.has(chosen.id)
+  }
+
+  claim every piece in candidates {
+    if piece.window.includes(date) and not taken.has(piece.id) {
+      result is some(chosen) and chosen.window.latest <= piece.window.latest
+    }
+  }
+
+  var best: read Candidate? = none
+  for piece in candidates {
+    if not piece.window.includes(date) or taken.has(piece.id) { continue }
+    if best is some(other) and other.window.latest <= piece.window.latest { continue }
+    best = piece
+  }
+
+  best
+}
