@@ -1,7 +1,9 @@
 // The publication dates, which editors enter.
 import calls
 import time { Date }
-import server/backend { Staff, Tx, User }
+import server/backend { Now, Staff, Tx, User }
+import ./cards { IssueCard }
+import ./schedule { Schedule }
 import ./state { State }
 
 pub type Repeat = weekly | fortnightly | monthly | daily
@@ -10,7 +12,18 @@ pub type DateCount = Int where 1 <= it <= 52, "Add from 1 to 52 dates at a time.
 // This catches a mistyped year, and bounds the work of filling the calendar.
 const max_months_ahead = 60
 
-export query list(_: User, db: State) -> List<Date> { db.dates.all().keys() }
+// `past` has the newest first.
+pub data Calendar { today: Date, coming: List<IssueCard>, past: List<IssueCard> }
+
+export query list(_: User, db: State, now: Now) -> Calendar {
+  current = Schedule(db, now)
+  past = current.issues.filter(issue => issue.slot.is_closed()).reversed()
+  Calendar {
+    today: current.today,
+    coming: current.coming().map(issue => cards.of_issue(db, current, issue)),
+    past: past.map(issue => cards.of_issue(db, current, issue)),
+  }
+}
 
 // Returns how many dates were new. Those that are already on the calendar are left as they are.
 export mutation add(
@@ -21,7 +34,7 @@ export mutation add(
   repeat: Repeat,
   count: DateCount,
 ) -> Int {
-  today = time.date(tx.now)
+  today = schedule.catch_up(edit db, tx.now)
   if first < today {
     fail calls.invalid("That date has already passed.", field: "first")
   }

@@ -10,7 +10,8 @@ test "a series skips the dates that are already on the calendar" {
     expect eve.send(Server.dates.add(march(4), :fortnightly, 2)) == 2
     expect eve.send(Server.dates.add(march(4), :weekly, 4)) == 2
     expect eve.send(Server.dates.add(march(1), :daily, 2)) == 2
-    expect eve.send(Server.dates.list()) == [1, 2, 4, 11, 18, 25].map(march)
+    expect eve.send(Server.dates.list()).coming.map(it => it.date)
+      == [1, 2, 4, 11, 18, 25].map(march)
   })
 }
 
@@ -30,6 +31,6 @@ test "a date that's past, repeated or too far ahead is refused, and so is a writ
     expect eve.send(Server.dates.add(march(400), :monthly, 52)) fails e
       and e.message == "The calendar only goes five years ahead."
     expect writer().send(Server.dates.add(march(5), :weekly, 1)) fails e and e.kind is :forbidden
-    expect eve.send(Server.dates.list()) == [march(4)]
+    expect eve.send(Server.dates.list()).coming.map(it => it.date) == [march(4)]
   })
 }

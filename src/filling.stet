@@ -12,10 +12,17 @@ pub fn Slot.piece_id(self) -> Text? {
   }
 }
 
+pub fn Slot.is_closed(self) -> Bool { self is :sent(_) | :missed }
+
 pub data Candidate { id: Text, window: DateWindow }
 
 // A publication date, and the piece that fills it.
 pub data Issue { date: Date, slot: Slot, piece_id: Text? }
+
+// What's saved once the issue has gone out.
+pub fn Issue.closed_slot(self) -> Slot {
+  if @piece_id is some(id) { :sent(id) } else { :missed }
+}
 
 // Goes through the dates in order, giving each open one the eligible piece that expires soonest. A
 // tie goes to the candidate that's listed first.

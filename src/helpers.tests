@@ -3,6 +3,9 @@ import calls { Edit, Seen }
 import time { Date }
 import server/scenarios { TestClient }
 import ../share/date_window { DateWindow }
+import ../share/stage { Stage }
+import ./cards { IssueCard }
+import ./dates
 import ./people { invited }
 import ./piece { Content, Status, Version }
 import ./pieces
@@ -50,7 +53,7 @@ pub fn approved(
 
 // What someone would see of a piece if they opened it now.
 pub fn seen(reader: TestClient, id: Str) -> Seen<Version> {
-  Seen.of(reader.send(Server.pieces.one(id)).version)
+  Seen.of(reader.send(Server.pieces.one(id)).card.version)
 }
 
 pub fn status_of(reader: TestClient, id: Str) -> Status { seen(reader, id).value.status }
@@ -58,4 +61,24 @@ pub fn status_of(reader: TestClient, id: Str) -> Status { seen(reader, id).value
 pub fn rewrite(author: TestClient, id: Str, text: Str) {
   current = author.send(Server.writing.content(id))
   _ = author.send(Server.writing.revise(id, Edit.of(current, Content { ..current, text })))
+}
+
+pub fn stage_of(reader: TestClient, id: Str) -> Stage {
+  reader.send(Server.pieces.one(id)).card.stage
+}
+
+// Adds March 4, 11, 18 and so on.
+pub fn add_thursdays(by: TestClient, count: Int) {
+  _ = by.send(Server.dates.add(march(4), :weekly, count))
+}
+
+// The titles on the coming dates, with a dash for an empty one.
+pub fn lineup(reader: TestClient) -> Text { titles(reader.send(Server.dates.list()).coming) }
+
+pub fn past_lineup(reader: TestClient) -> Text {
+  titles(reader.send(Server.dates.list()).past.reversed())
+}
+
+fn titles(issues: [IssueCard]) -> Text {
+  issues.map(issue => Text(issue.piece?.title else "-")).join(" ")
 }

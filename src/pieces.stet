@@ -1,11 +1,10 @@
 // What people read about pieces.
-import time
 import server/backend { Now, User }
-import ../share/date_window { DateWindow }
 import ./access
 import ./account
+import ./cards { PieceCard }
 import ./history { Step }
-import ./piece { Version }
+import ./schedule { Schedule }
 import ./state { State }
 import ./workflow { Action }
 
@@ -13,26 +12,19 @@ pub data HistoryLine { who: Text, at: Moment, step: Step }
 
 // Someone who may not read the piece gets no text and no history.
 pub data PieceDetail {
-  title: Text,
-  window: DateWindow,
-  version: Version,
+  card: PieceCard,
   text: Text?,
   history: List<HistoryLine>,
   allowed: List<Action>,
 }
 
 export query one(user: User, db: State, now: Now, id: Text) -> PieceDetail {
-  saved = access.any_piece(db, id)
+  current = Schedule(db, now)
   PieceDetail {
-    title: saved.title,
-    window: saved.window,
-    version: saved.version(id),
+    card: cards.of_piece(db, current, id),
     text: access.content(db, user, id)?.text,
     history: newest_history(db, user, id),
-    allowed: Action.all.filter(action => {
-      access.refusal(user, saved, action) is none
-        and workflow.obstacle(saved, action, time.date(now)) is none
-    }),
+    allowed: workflow.allowed(db, user, id, current.today),
   }
 }
 

@@ -1,8 +1,6 @@
 // What editors decide about a piece.
 import calls { Seen }
-import time
 import server/backend { Tx, User }
-import ./access
 import ./history { Note }
 import ./piece { Piece, Version }
 import ./state { State }
@@ -20,8 +18,7 @@ export mutation approve(user: User, edit db: State, edit tx: Tx, opened: Seen<Ve
   }
 
   id = opened.value.id
-  saved = access.piece_for(db, user, id, :approve)
-  workflow.check(saved, :approve, time.date(tx.now))
+  saved = workflow.begin(edit db, user, tx.now, id, :approve)
   check_as_opened(saved, opened)
   db.pieces.put(id, Piece { ..saved, status: :approved })
   history.record(edit db, edit tx, id, :approved)
@@ -36,8 +33,7 @@ export mutation send_back(
   note: Note,
 ) {
   id = opened.value.id
-  saved = access.piece_for(db, user, id, :send_back)
-  workflow.check(saved, :send_back, time.date(tx.now))
+  saved = workflow.begin(edit db, user, tx.now, id, :send_back)
   check_as_opened(saved, opened)
   db.pieces.put(id, Piece { ..saved, status: :returned })
   history.record(edit db, edit tx, id, :returned(note))

@@ -57,6 +57,36 @@ pub fn statuses_are_set_by_the_right_person(before: State, after: State, tx: Tx)
 
 // ## Dates
 
+// Anyone's change may close a date that has passed.
 pub fn only_editors_change_dates(before: State, after: State, tx: Tx) -> Bool {
-  is_by_editor(tx) or after.dates.all_changes(before.dates, (_, _, _) => false)
+  is_by_editor(tx) or after.dates.all_changes(before.dates, (date, old_slot, new_slot) => {
+    date < before.today(tx.now) and old_slot is not none and new_slot?.is_closed() == true
+  })
+}
+
+pub fn closed_dates_are_fixed(before: State, after: State) -> Bool {
+  after.dates.all_old_rows(before.dates, slot => not slot.is_closed())
+}
+
+pub fn held_pieces_are_fixed(before: State, after: State) -> Bool {
+  after.pieces.all_changes(
+    before.pieces,
+    (id, old_piece, _) => old_piece is none or after.slot_holding(id) is none,
+  )
+}
+
+pub fn held_pieces_fit(before: State, after: State) -> Bool {
+  after.dates.all_changes(before.dates, (date, _, new_slot) => {
+    id = new_slot?.piece_id() else return true
+    after.pieces.get(id) is some(held) and held.status is :approved and held.window.includes(date)
+  })
+}
+
+// This stops a mutation that forgets `schedule.catch_up` from rewriting the past.
+pub fn past_dates_are_closed(before: State, after: State, tx: Tx) -> Bool {
+  is_plan_unchanged = after.pieces.all_changes(before.pieces, (_, _, _) => false)
+    and after.dates.all_changes(before.dates, (_, _, _) => false)
+
+  is_plan_unchanged
+    or after.dates.all().before(before.today(tx.now)).values().all(slot => slot.is_closed())
 }

@@ -15,17 +15,31 @@ import ./rules
 pub type UserName = Text
   where not it.is_blank() and it.char_count() <= 100, "Enter a name of up to 100 characters."
 
+pub data DateIndexes { piece: store.Index<Text> }
+
+// The store refuses any change that would leave one piece pinned or sent on two dates.
+pub DateIndexes is store.Indexes<Date, Slot> {
+  fn add_keys(edit self, _date: Date, slot: Slot) {
+    if slot.piece_id() is some(id) { @piece.add_unique(id) }
+  }
+}
+
 // Everyone who is signed in may see the rows that aren't private.
 pub type State {
   // By user id. Show these to others, and not email addresses.
   pub names: store.Table<Text, UserName> = store.Table(),
-  pub dates: store.Table<Date, Slot> = store.Table(),
+  pub dates: store.Table<Date, Slot, store.InMemory, DateIndexes> = store.Table(),
   pub pieces: store.Table<Text, Piece> = store.Table(),  // by id, so the oldest is first
   pub texts: store.Table<Text, Private<PieceText>> = store.Table(),  // by the piece's id
   pub events: store.Table<(Text, Text), Private<Event>> = store.Table(),  // by piece, oldest first
 }
 
 pub State is store.Tables
+
+pub fn State.today(self, now: Moment) -> Date { time.date(now) }
+
+// Returns the slot in which this piece is pinned or was sent.
+pub fn State.slot_holding(self, piece_id: Str) -> Slot? { @dates.find(it => it.piece, piece_id)?.1 }
 
 pub const database = saved_state.Database<State>.new()
 
@@ -71,6 +85,19 @@ pub State is saved_state.Stored {
     tx.guard_rule(
       "only an editor changes the calendar",
       rules.only_editors_change_dates(before, after, tx),
+    )
+    tx.guard_rule("what went out never changes", rules.closed_dates_are_fixed(before, after))
+    tx.guard_rule(
+      "a pinned or published piece never changes",
+      rules.held_pieces_are_fixed(before, after),
+    )
+    tx.guard_rule(
+      "a date only holds an approved piece whose window includes it",
+      rules.held_pieces_fit(before, after),
+    )
+    tx.guard_rule(
+      "past dates are closed before the plan changes",
+      rules.past_dates_are_closed(before, after, tx),
     )
   }
 }

@@ -7,10 +7,16 @@ fn anns_piece(status: Status, revision: Int = 1) -> Piece {
   Piece { writer_id: "ann", title: "Frogs", window: window(-10, 20), status, revision }
 }
 
-// Ann has a piece in each status, whose id is that status's name.
+// Ann has a piece in each status, whose id is that status's name. She also has one that's
+// pinned to March 11, and one that went out on February 25. March 4 is open.
 fn sample_state() -> State {
   var sample = State {}
   for status in Status.all { sample.pieces.insert(status.name, anns_piece(status)) }
+  for id in ["pinned", "sent"] { sample.pieces.insert(id, anns_piece(:approved)) }
+  sample.dates.insert(march(-10), :missed)
+  sample.dates.insert(march(-3), :sent("sent"))
+  sample.dates.insert(march(4), :open)
+  sample.dates.insert(march(11), :pinned("pinned"))
   sample
 }
 
@@ -70,4 +76,34 @@ test "editors approve and return, and writers submit and take back" {
 test "only an editor changes the calendar" {
   expect broken_by("eve", db => db.dates.put(march(5), :open)) == ""
   expect broken_by("ann", db => db.dates.put(march(5), :open)).contains("changes the calendar")
+}
+
+test "what went out never changes" {
+  date = march(each(-10, -3))
+  expect broken_by("eve", db => db.dates.put(date, :sent("approved"))).contains("what went out")
+  expect broken_by("eve", db => db.dates.remove(date)).contains("what went out")
+}
+
+test "a pinned or published piece never changes" {
+  (rule, id) = ("pinned or published", each("pinned", "sent"))
+  expect broken_by("ann", db => db.pieces.put(id, anns_piece(:submitted, 2))).contains(rule)
+  expect broken_by("ann", db => db.pieces.remove(id)).contains(rule)
+  expect broken_by("eve", db => db.pieces.put(id, anns_piece(:returned))).contains(rule)
+}
+
+test "a date only holds an approved piece whose window includes it" {
+  rule = "only holds an approved piece"
+  expect broken_by("eve", db => db.dates.put(march(20), :pinned("approved"))) == ""
+  expect broken_by("eve", db => db.dates.put(march(21), :pinned("approved"))).contains(rule)
+  expect broken_by("eve", db => db.dates.put(march(4), :pinned(each("submitted", "gone"))))
+    .contains(rule)
+}
+
+test "past dates are closed before the plan changes" {
+  var behind = sample_state()
+  behind.dates.insert(march(0), :open)
+  expect broken_by("ann", db => db.pieces.remove("approved"), before: behind).contains("past dates")
+  expect broken_by("ann", db => db.dates.put(march(0), :sent("approved")), before: behind) == ""
+  expect broken_by("ann", db => db.dates.put(march(4), :sent("approved")))
+    .contains("changes the calendar")
 }

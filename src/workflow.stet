@@ -1,22 +1,44 @@
-// What can be done to a piece as it stands, whoever is asking. access.stet says who may do it.
+// What can be done to a piece as it stands. access.stet says who may do it.
 import calls
 import time { Date }
+import server/backend { User }
+import ./access
 import ./piece { Piece, Status }
+import ./schedule
+import ./state { State }
 
 pub type Action = revise | delete | submit | take_back | approve | send_back
 
+// Every change to a piece begins here. This returns the piece if `user` can do `action` to it now.
+pub fn begin(edit db: State, user: User, now: Moment, id: Str, action: Action) -> Piece {
+  today = schedule.catch_up(edit db, now)
+  saved = access.piece_for(db, user, id, action)
+  if obstacle(db, id, saved, action, today) is some(reason) { fail calls.invalid(reason) }
+  saved
+}
+
+// What `begin` would accept, so that the page offers just that.
+pub fn allowed(db: State, user: User, id: Str, today: Date) -> List<Action> {
+  saved = access.any_piece(db, id)
+  Action.all.filter(action => {
+    access.refusal(user, saved, action) is none and obstacle(db, id, saved, action, today) is none
+  })
+}
+
 // Returns why `action` can't be done now, or none if it can.
-pub fn obstacle(saved: Piece, action: Action, today: Date) -> Str? {
+pub fn obstacle(db: State, id: Str, saved: Piece, action: Action, today: Date) -> Str? {
+  match db.slot_holding(id) {
+    some(:pinned(_)) => return "This piece is pinned to a date. An editor has to unpin it first."
+    some(_) => return "This piece has been published, so it can't be changed."
+    none => {}
+  }
+
   if status_obstacle(action, saved.status) is some(reason) { return reason }
   if action is :submit | :approve and saved.window.has_passed(today) {
     return "This piece's latest date has passed, so its writer has to choose a new one."
   }
 
   none
-}
-
-pub fn check(saved: Piece, action: Action, today: Date) {
-  if obstacle(saved, action, today) is some(reason) { fail calls.invalid(reason) }
 }
 
 // The first row that matches wins.

@@ -6,6 +6,7 @@ import server/private_rows { Private }
 import ./access
 import ./history
 import ./piece { Content, Piece, Version }
+import ./schedule
 import ./state { State }
 import ./workflow
 
@@ -17,7 +18,8 @@ export query content(user: User, db: State, id: Text) -> Content {
 
 // Returns the new draft's id.
 export mutation add(user: User, edit db: State, edit tx: Tx, entered: Content) -> Text {
-  check_window(entered, time.date(tx.now))
+  today = schedule.catch_up(edit db, tx.now)
+  check_window(entered, today)
   id = tx.new_id()
   db.pieces.insert(id, Piece { writer_id: user.id, title: entered.title, window: entered.window })
   db.texts.insert(id, Private(user.id, entered.text))
@@ -32,14 +34,14 @@ export mutation revise(
   id: Text,
   change: Edit<Content>,
 ) -> Content {
-  saved = access.piece_for(db, user, id, :revise)
+  saved = workflow.begin(edit db, user, tx.now, id, :revise)
   current = access.content(db, user, id) else fail calls.not_found()
   entered = change.over(current)
 
   // Saving the form as it was mustn't cost the piece its approval.
   if entered == current { return entered }
 
-  check_window(entered, time.date(tx.now))
+  check_window(entered, db.today(tx.now))
   if saved.status is :submitted | :approved {
     check_has_text(entered)
     history.record(edit db, edit tx, id, :revised)
@@ -52,8 +54,7 @@ export mutation revise(
 
 export mutation submit(user: User, edit db: State, edit tx: Tx, seen: Seen<Version>) {
   id = seen.value.id
-  saved = access.piece_for(db, user, id, :submit)
-  workflow.check(saved, :submit, time.date(tx.now))
+  saved = workflow.begin(edit db, user, tx.now, id, :submit)
   seen.check_unchanged(saved.version(id))
   check_has_text(access.content(db, user, id) else fail calls.not_found())
   db.pieces.put(id, Piece { ..saved, status: :submitted })
@@ -63,16 +64,15 @@ export mutation submit(user: User, edit db: State, edit tx: Tx, seen: Seen<Versi
 // Makes a submitted or approved piece a draft again.
 export mutation take_back(user: User, edit db: State, edit tx: Tx, seen: Seen<Version>) {
   id = seen.value.id
-  saved = access.piece_for(db, user, id, :take_back)
-  workflow.check(saved, :take_back, time.date(tx.now))
+  saved = workflow.begin(edit db, user, tx.now, id, :take_back)
   seen.check_unchanged(saved.version(id))
   db.pieces.put(id, Piece { ..saved, status: :draft })
   history.record(edit db, edit tx, id, :taken_back)
 }
 
-export mutation delete(user: User, edit db: State, seen: Seen<Version>) {
+export mutation delete(user: User, edit db: State, edit tx: Tx, seen: Seen<Version>) {
   id = seen.value.id
-  saved = access.piece_for(db, user, id, :delete)
+  saved = workflow.begin(edit db, user, tx.now, id, :delete)
   seen.check_unchanged(saved.version(id))
   db.pieces.remove(id)
   db.texts.remove(id)

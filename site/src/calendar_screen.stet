@@ -4,12 +4,14 @@ import ../../src/dates
 import ./layout { Shell }
 
 view CalendarScreen() at "/" in Shell {
-  live all_dates = await Server.dates.list()
+  live calendar = await Server.dates.list()
 
   <main class="flow">
     <h1>"Calendar"</h1>
     <ul class="list">
-      for date in @all_dates key date { <li>{locale.date(date)}</li> }
+      for issue in @calendar.coming {
+        <li>"{locale.date(issue.date)}: {issue.piece?.title else "Empty"}"</li>
+      }
     </ul>
   </main>
 }

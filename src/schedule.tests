@@ -1,0 +1,80 @@
+import server/scenarios { kill, start, wait }
+import ./helpers {
+  add_thursdays, approved, draft, editor, lineup, past_lineup, rewrite, seen, stage_of, submitted,
+  writer,
+}
+import ./main { play }
+import ./review
+import ./writing
+
+with scenarios
+
+test "only approved pieces fill dates, and each decision reshuffles them" {
+  play(() => {
+    (ann, eve) = (writer(), editor())
+    add_thursdays(eve, 3)
+    draft(ann, "Newts", 1, 30)
+    frogs = approved(ann, eve, "Frogs", 1, 30)
+    toads = submitted(ann, "Toads", 1, 12)
+    expect lineup(ann) == "Frogs - -"
+    eve.send(Server.review.approve(seen(eve, toads)))
+    expect lineup(ann) == "Toads Frogs -"
+    rewrite(ann, toads, "Changed.")
+    expect lineup(ann) == "Frogs - -"
+    eve.send(Server.review.send_back(seen(eve, frogs), "On second thought."))
+    expect lineup(ann) == "- - -"
+  })
+}
+
+test "of two pieces that expire together, the one that was added first goes first" {
+  play(() => {
+    (ann, eve) = (writer(), editor())
+    add_thursdays(eve, 2)
+    toads = submitted(ann, "Toads", 2, 30)
+    approved(ann, eve, "Frogs", 1, 30)
+    eve.send(Server.review.approve(seen(eve, toads)))
+    expect lineup(ann) == "Toads Frogs"
+  })
+}
+
+test "a spare piece is at risk only if the calendar reaches its latest date, and then it expires" {
+  play(() => {
+    (ann, eve) = (writer(), editor())
+    add_thursdays(eve, 1)
+    ids = [4, 4, 5].map(latest => approved(ann, eve, "Frogs", 1, latest))
+    expect ids.map(id => stage_of(ann, id)) == [:scheduled, :at_risk, :reserve]
+    wait(24h * 4)
+    expect ids.map(id => stage_of(ann, id)) == [:published, :expired, :reserve]
+  })
+}
+
+test "dates that passed while the server was off keep what they had, whatever is approved later" {
+  play(() => {
+    (ann, eve) = (writer(), editor())
+    add_thursdays(eve, 4)
+    approved(ann, eve, "Frogs", 1, 60)
+    kill()
+    wait(24h * 11)
+    start([])
+    expect (past_lineup(ann), lineup(ann)) == ("Frogs -", "- -")
+
+    // Toads would have had March 4, and pushed Frogs on to a second date.
+    approved(ann, eve, "Toads", 1, 30)
+    expect (past_lineup(ann), lineup(ann)) == ("Frogs -", "Toads -")
+  })
+}
+
+test "a piece can't be changed once its date has passed, even if nobody has been on since" {
+  play(() => {
+    (ann, eve) = (writer(), editor())
+    add_thursdays(eve, 1)
+    id = approved(ann, eve, "Frogs", 1, 30)
+    (frogs, message) = (seen(ann, id), "This piece has been published, so it can't be changed.")
+    wait(24h * 4)
+    expect rewrite(ann, id, "Changed.") fails e and e.message == message
+    expect ann.send(Server.writing.take_back(frogs)) fails e and e.message == message
+    expect ann.send(Server.writing.delete(frogs)) fails e and e.message == message
+    expect eve.send(Server.review.send_back(frogs, "No.")) fails e and e.message == message
+    expect past_lineup(ann) == "Frogs"
+  })
+}
