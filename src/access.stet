@@ -16,10 +16,10 @@ pub fn refusal(user: User, saved: Piece, action: Action) -> Str? {
 }
 
 table who_may(action: Action, is_writer: Bool, is_editor: Bool) -> Str? {
-  :approve or :send_back | _     | true  => none
-  :approve or :send_back | _     | false => "Only an editor can do that."
-  _                      | true  | _     => none
-  _                      | false | _     => "Only the piece's writer can do that."
+  :approve or :send_back or :pin | _     | true  => none
+  :approve or :send_back or :pin | _     | false => "Only an editor can do that."
+  _                              | true  | _     => none
+  _                              | false | _     => "Only the piece's writer can do that."
 }
 
 // Everyone may see this part of every piece.

@@ -59,6 +59,7 @@ fn set_up_users(name: Str) -> Customer {
     staff_only: [
       "/_calls/people/*",
       "/_calls/review/*",
+      "/_calls/pins/*",
       "/_calls/dates/* except /_calls/dates/list",
     ],
     refused: [(signed_out, "/_calls/account/my_name"), (editor, only_for_admins)],

@@ -3,6 +3,7 @@ import calls
 import time { Date }
 import server/backend { Now, Staff, Tx, User }
 import ./cards { IssueCard }
+import ./filling { Slot }
 import ./schedule { Schedule }
 import ./state { State }
 
@@ -53,6 +54,44 @@ export mutation add(
   }
 
   added
+}
+
+export mutation remove(_: Staff, edit db: State, edit tx: Tx, date: Date) {
+  schedule.catch_up(edit db, tx.now)
+  check_open(db, date)
+  db.dates.remove(date)
+}
+
+// Closes today's issue before midnight would, so that a later approval can't change it.
+export mutation mark_sent(_: Staff, edit db: State, edit tx: Tx, date: Date, id: Text) {
+  today = schedule.catch_up(edit db, tx.now)
+  _ = coming_slot(db, date)
+  if date != today {
+    fail calls.invalid("An issue can only be marked as sent on its own date.")
+  }
+
+  if not schedule.plan(db).any(issue => issue.date == date and issue.piece_id == id) {
+    fail calls.invalid(
+      "Today's piece has changed. If you sent the earlier one, pin it to today first."
+    )
+  }
+
+  db.dates.put(date, :sent(id))
+}
+
+pub fn coming_slot(db: State, date: Date) -> Slot {
+  slot = db.dates.get(date) else fail calls.invalid("That date isn't on the calendar.")
+  if slot.is_closed() {
+    fail calls.invalid("That issue has gone out, so it can't be changed.")
+  }
+
+  slot
+}
+
+pub fn check_open(db: State, date: Date) {
+  if coming_slot(db, date) is not :open {
+    fail calls.invalid("A piece is pinned to that date. Unpin it first.")
+  }
 }
 
 // Each date is counted from the first, so a series on the 31st returns to it after February.

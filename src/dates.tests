@@ -1,5 +1,5 @@
 import server/scenarios
-import ./helpers { editor, march, writer }
+import ./helpers { add_thursdays, approved, editor, lineup, march, past_lineup, writer }
 import ./main { play }
 
 with scenarios
@@ -32,5 +32,35 @@ test "a date that's past, repeated or too far ahead is refused, and so is a writ
       and e.message == "The calendar only goes five years ahead."
     expect writer().send(Server.dates.add(march(5), :weekly, 1)) fails e and e.kind is :forbidden
     expect eve.send(Server.dates.list()).coming.map(it => it.date) == [march(4)]
+  })
+}
+
+test "removing a date moves its piece on, and only an editor can, before it has passed" {
+  play(() => {
+    (ann, eve) = (writer(), editor())
+    add_thursdays(eve, 3)
+    approved(ann, eve, "Frogs", 1, 30)
+    expect ann.send(Server.dates.remove(march(4))) fails e and e.kind is :forbidden
+    eve.send(Server.dates.remove(march(4)))
+    expect lineup(ann) == "Frogs -"
+    scenarios.wait(24h * 11)
+    expect eve.send(Server.dates.remove(march(11))) fails e and e.message.contains("gone out")
+  })
+}
+
+test "today's issue can change until it's marked as sent" {
+  play(() => {
+    (ann, eve) = (writer(), editor())
+    _ = eve.send(Server.dates.add(march(1), :weekly, 2))
+    frogs = approved(ann, eve, "Frogs", 1, 30)
+    toads = approved(ann, eve, "Toads", 1, 20)
+    expect eve.send(Server.dates.mark_sent(march(1), frogs)) fails e
+      and e.message.contains("has changed")
+    expect eve.send(Server.dates.mark_sent(march(8), frogs)) fails e
+      and e.message.contains("its own date")
+    expect ann.send(Server.dates.mark_sent(march(1), toads)) fails e and e.kind is :forbidden
+    eve.send(Server.dates.mark_sent(march(1), toads))
+    approved(ann, eve, "Newts", 1, 10)
+    expect (past_lineup(ann), lineup(ann)) == ("Toads", "Newts")
   })
 }

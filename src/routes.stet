@@ -6,6 +6,7 @@ import ./account_mail
 import ./dates
 import ./people
 import ./pieces
+import ./pins
 import ./reset
 import ./review
 import ./state { database }
@@ -24,6 +25,7 @@ pub fn add(edit router: backend.Router) {
   dates.add_routes(edit router)
   people.add_routes(edit router)
   pieces.add_routes(edit router)
+  pins.add_routes(edit router)
   reset.add_routes(edit router)
   review.add_routes(edit router)
   writing.add_routes(edit router)

@@ -1,6 +1,7 @@
 // The rules that every change has to follow, which `State.rules` names and enforces. Each is given
 // the State as it was before the change and as it is after.
 import server/saved_state { Tx }
+import ./filling { Slot }
 import ./roles { Role }
 import ./state { State }
 
@@ -66,6 +67,13 @@ pub fn only_editors_change_dates(before: State, after: State, tx: Tx) -> Bool {
 
 pub fn closed_dates_are_fixed(before: State, after: State) -> Bool {
   after.dates.all_old_rows(before.dates, slot => not slot.is_closed())
+}
+
+pub fn pins_stay_put(before: State, after: State, tx: Tx) -> Bool {
+  after.dates.all_changes(before.dates, (_, old_slot, new_slot) => {
+    some(:pinned(id)) = old_slot else return true
+    new_slot == Slot.sent(id) or (new_slot == Slot.open and is_by_editor(tx))
+  })
 }
 
 pub fn held_pieces_are_fixed(before: State, after: State) -> Bool {

@@ -64,7 +64,7 @@ pub fn catch_up(edit db: State, now: Moment) -> ignorable Date {
 }
 
 // This doesn't depend on the time, which is what lets `catch_up` run late.
-fn plan(db: State) -> List<Issue> { filling.fill(db.dates.all().to_list(), candidates(db)) }
+pub fn plan(db: State) -> List<Issue> { filling.fill(db.dates.all().to_list(), candidates(db)) }
 
 fn candidates(db: State) -> List<Candidate> {
   db.pieces.all()

@@ -86,6 +86,10 @@ pub State is saved_state.Stored {
       "only an editor changes the calendar",
       rules.only_editors_change_dates(before, after, tx),
     )
+    tx.guard_rule(
+      "a pin lasts until its piece is sent or an editor unpins it",
+      rules.pins_stay_put(before, after, tx),
+    )
     tx.guard_rule("what went out never changes", rules.closed_dates_are_fixed(before, after))
     tx.guard_rule(
       "a pinned or published piece never changes",

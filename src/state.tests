@@ -107,3 +107,11 @@ test "past dates are closed before the plan changes" {
   expect broken_by("ann", db => db.dates.put(march(4), :sent("approved")))
     .contains("changes the calendar")
 }
+
+test "a pin lasts until its piece is sent or an editor unpins it" {
+  expect broken_by("eve", db => db.dates.put(march(11), :open)) == ""
+  expect broken_by("eve", db => db.dates.remove(march(11))).contains("a pin lasts")
+  for slot in [Slot.pinned("approved"), Slot.sent("approved"), Slot.missed] {
+    expect broken_by("eve", db => db.dates.put(march(11), slot)).contains("a pin lasts")
+  }
+}

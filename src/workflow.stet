@@ -7,7 +7,7 @@ import ./piece { Piece, Status }
 import ./schedule
 import ./state { State }
 
-pub type Action = revise | delete | submit | take_back | approve | send_back
+pub type Action = revise | delete | submit | take_back | approve | send_back | pin
 
 // Every change to a piece begins here. This returns the piece if `user` can do `action` to it now.
 pub fn begin(edit db: State, user: User, now: Moment, id: Str, action: Action) -> Piece {
@@ -44,6 +44,8 @@ pub fn obstacle(db: State, id: Str, saved: Piece, action: Action, today: Date) -
 // The first row that matches wins.
 table status_obstacle(action: Action, status: Status) -> Str? {
   :revise or :delete | _                       => none
+  :pin               | :approved               => none
+  :pin               | _                       => "Only an approved piece can be pinned."
   :submit            | :draft or :returned     => none
   :submit            | _                       => "This piece has already been submitted."
   :approve           | :approved               => "This piece has already been approved."

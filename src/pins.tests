@@ -1,0 +1,70 @@
+import server/scenarios { wait }
+import ./helpers {
+  add_thursdays, approved, editor, lineup, march, past_lineup, rewrite, seen, submitted, writer,
+}
+import ./main { play }
+import ./writing
+import ./review
+
+with scenarios
+
+test "a pinned piece stays put, even for one that expires sooner, until it's unpinned" {
+  play(() => {
+    (ann, eve) = (writer(), editor())
+    add_thursdays(eve, 3)
+    frogs = approved(ann, eve, "Frogs", 1, 30)
+    eve.send(Server.pins.pin(march(11), seen(eve, frogs)))
+    approved(ann, eve, "Toads", 11, 11)
+    expect lineup(ann) == "- Frogs -"
+    eve.send(Server.pins.unpin(march(11), frogs))
+    expect lineup(ann) == "Frogs Toads -"
+  })
+}
+
+test "everything that would move a pinned piece is refused" {
+  play(() => {
+    (ann, eve) = (writer(), editor())
+    add_thursdays(eve, 2)
+    frogs = seen(eve, approved(ann, eve, "Frogs", 1, 30))
+    toads = seen(eve, approved(ann, eve, "Toads", 1, 30))
+    eve.send(Server.pins.pin(march(11), frogs))
+
+    expect rewrite(ann, frogs.value.id, "Changed.") fails e and e.message.contains("pinned")
+    for call in [Server.writing.take_back(frogs), Server.writing.delete(frogs)] {
+      expect ann.send(call) fails e and e.message.contains("pinned")
+    }
+
+    for call in [
+      Server.review.send_back(frogs, "No."),
+      Server.pins.pin(march(4), frogs),
+      Server.pins.pin(march(11), toads),
+      Server.pins.unpin(march(11), toads.value.id),
+      Server.dates.remove(march(11)),
+    ] {
+      expect eve.send(call) fails e and e.message.contains("pinned")
+    }
+
+    expect ann.send(Server.pins.unpin(march(11), frogs.value.id)) fails e and e.kind is :forbidden
+    wait(24h * 11)
+    expect eve.send(Server.pins.unpin(march(11), frogs.value.id)) fails e
+      and e.message.contains("gone out")
+    expect past_lineup(ann) == "Toads Frogs"
+  })
+}
+
+test "a pin takes an editor, an approved piece, and a date on the calendar that's in its window" {
+  play(() => {
+    (ann, eve) = (writer(), editor())
+    add_thursdays(eve, 3)
+    frogs = seen(eve, approved(ann, eve, "Frogs", 5, 17))
+    toads = seen(eve, submitted(ann, "Toads", 1, 30))
+    expect ann.send(Server.pins.pin(march(11), frogs)) fails e and e.kind is :forbidden
+    expect eve.send(Server.pins.pin(march(11), toads)) fails e
+      and e.message.contains("Only an approved")
+    expect eve.send(Server.pins.pin(march(12), frogs)) fails e
+      and e.message.contains("isn't on the calendar")
+    for day in [4, 18] {
+      expect eve.send(Server.pins.pin(march(day), frogs)) fails e and e.message.contains("outside")
+    }
+  })
+}
