@@ -19,6 +19,7 @@ test "each route keeps users apart" with scenarios {
     :shared("/_calls/reset/*"),
     :shared("/_calls/dates/list"),
     :shared("/_calls/pieces/*"),
+    :shared("/_calls/forecast/get"),
   ])
 }
 

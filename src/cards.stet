@@ -35,6 +35,10 @@ pub fn of_piece(db: State, current: Schedule, id: Str) -> PieceCard {
   }
 }
 
+pub fn of_all_pieces(db: State, current: Schedule) -> List<PieceCard> {
+  db.pieces.all().keys().map(id => of_piece(db, current, id))
+}
+
 pub fn of_issue(db: State, current: Schedule, issue: Issue) -> IssueCard {
   IssueCard { date: issue.date, piece: issue.piece_id.map(id => of_piece(db, current, id)) }
 }

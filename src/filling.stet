@@ -91,6 +91,19 @@ pub fn fill(dates: [(Date, Slot)], candidates: [Candidate]) -> List<Issue> {
   issues
 }
 
+pub fn first_empty(issues: [Issue]) -> Date? {
+  claim (result is none) == issues.all(issue => issue.piece_id is not none)
+  claim if result is some(date) {
+    any i, issue in issues {
+      issue.date == date
+        and issue.piece_id is none
+        and (every j in 0..i { issues[j].piece_id is not none })
+    }
+  }
+
+  issues.first_where(issue => issue.piece_id is none)?.date
+}
+
 // Whether a piece is neither pinned nor sent, and fills none of the first `count` issues.
 spec fn is_free(id: Str, dates: [(Date, Slot)], issues: [Issue], count: Int) -> Bool {
   (every entry in dates { entry.1.piece_id() != id })

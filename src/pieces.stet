@@ -1,8 +1,10 @@
 // What people read about pieces.
+import time { Date }
 import server/backend { Now, User }
 import ./access
 import ./account
 import ./cards { PieceCard }
+import ./filling { Candidate }
 import ./history { Step }
 import ./schedule { Schedule }
 import ./state { State }
@@ -10,21 +12,36 @@ import ./workflow { Action }
 
 pub data HistoryLine { who: Text, at: Moment, step: Step }
 
+// The date that an unfinished piece would get, and the first empty date if it would then be filled.
+pub data Outlook { date: Date?, fills_gap: Date? }
+
 // Someone who may not read the piece gets no text and no history.
 pub data PieceDetail {
   card: PieceCard,
   text: Text?,
   history: List<HistoryLine>,
   allowed: List<Action>,
+  if_approved: Outlook?,
 }
 
 export query one(user: User, db: State, now: Now, id: Text) -> PieceDetail {
   current = Schedule(db, now)
+  card = cards.of_piece(db, current, id)
   PieceDetail {
-    card: cards.of_piece(db, current, id),
+    card,
     text: access.content(db, user, id)?.text,
     history: newest_history(db, user, id),
     allowed: workflow.allowed(db, user, id, current.today),
+    if_approved: if card.stage.is_unfinished() { outlook(current, card) } else { none },
+  }
+}
+
+fn outlook(current: Schedule, card: PieceCard) -> Outlook {
+  issues = current.if_approved(Candidate { id: card.id, window: card.window })
+  gap = current.first_empty()
+  Outlook {
+    date: issues.first_where(issue => issue.piece_id == card.id)?.date,
+    fills_gap: if filling.first_empty(issues) != gap { gap } else { none },
   }
 }
 

@@ -1,12 +1,31 @@
 // Editors pin a piece to a date, and the other dates are filled around it.
 import calls { Seen }
 import time { Date }
-import server/backend { Staff, Tx, User }
+import server/backend { Now, Staff, Tx, User }
+import ./cards { PieceCard }
 import ./dates
+import ./filling
 import ./piece { Version }
-import ./schedule
+import ./schedule { Schedule }
 import ./state { State }
 import ./workflow
+
+// A piece that could be pinned. `empties` is set if that would bring the first empty date closer.
+pub data PinChoice { piece: PieceCard, empties: Date? }
+
+export query choices(_: Staff, db: State, now: Now, date: Date) -> List<PinChoice> {
+  current = Schedule(db, now)
+  eligible = cards.of_all_pieces(db, current)
+    .filter(card => card.stage is :scheduled | :reserve | :at_risk and card.window.includes(date))
+  eligible
+    .sorted_by(card => card.window.latest)
+    .map(card => PinChoice { piece: card, empties: earlier_gap(current, card.id, date) })
+}
+
+fn earlier_gap(current: Schedule, id: Str, date: Date) -> Date? {
+  gap = try filling.first_empty(current.if_pinned(id, date))
+  if current.first_empty() is some(present) and present <= gap { none } else { gap }
+}
 
 export mutation pin(user: User, edit db: State, edit tx: Tx, date: Date, seen: Seen<Version>) {
   id = seen.value.id

@@ -68,3 +68,17 @@ test "a pin takes an editor, an approved piece, and a date on the calendar that'
     }
   })
 }
+
+test "the choices for a date are the approved pieces that fit, with a warning if one is costly" {
+  play(() => {
+    (ann, eve) = (writer(), editor())
+    add_thursdays(eve, 3)
+    approved(ann, eve, "Frogs", 1, 30)
+    approved(ann, eve, "Toads", 11, 12)
+    approved(ann, eve, "Too late", 19, 30)
+    submitted(ann, "Not approved", 1, 30)
+    offered = eve.send(Server.pins.choices(march(11)))
+    expect offered.map(it => it.piece.title) == ["Toads", "Frogs"]
+    expect offered[0].empties is none and offered[1].empties == march(4)
+  })
+}

@@ -2,7 +2,7 @@
 // afresh from the dates and the approved pieces.
 import time { Date }
 import ../share/stage { Stage }
-import ./filling { Candidate, Issue }
+import ./filling { Candidate, Issue, Slot }
 import ./piece { Piece }
 import ./state { State }
 
@@ -10,6 +10,7 @@ pub type Schedule {
   pub readonly today: Date,
   pub readonly issues: List<Issue>,
   by_piece: Map<Text, Issue>,
+  unpublished: List<Candidate>,
 }
 
 pub fn Schedule.new(db: State, now: Moment) -> Schedule {
@@ -25,11 +26,28 @@ pub fn Schedule.new(db: State, now: Moment) -> Schedule {
     if issue.piece_id is some(id) { by_piece[id] = issue }
   }
 
-  Schedule { today, issues, by_piece }
+  unpublished = candidates(db).filter(it => by_piece.get(it.id)?.slot is not some(:sent(_)))
+  Schedule { today, issues, by_piece, unpublished }
 }
 
 // The issues that are still to go out, in order.
 pub fn Schedule.coming(self) -> List<Issue> { @issues.filter(issue => not issue.slot.is_closed()) }
+
+pub fn Schedule.first_empty(self) -> Date? { filling.first_empty(@coming()) }
+
+// The coming issues as they would be with one more approved piece.
+pub fn Schedule.if_approved(self, extra: Candidate) -> List<Issue> {
+  var oldest_first = copy @unpublished
+  oldest_first.insert(@unpublished.partition_point(it => it.id < extra.id), extra)
+  filling.fill(@coming().map(issue => (issue.date, issue.slot)), oldest_first)
+}
+
+// The coming issues as they would be with one more pin.
+pub fn Schedule.if_pinned(self, id: Str, date: Date) -> List<Issue> {
+  slots = @coming()
+    .map(issue => (issue.date, if issue.date == date { Slot.pinned(id) } else { issue.slot }))
+  filling.fill(slots, @unpublished)
+}
 
 pub fn Schedule.date_of(self, id: Str) -> Date? { @by_piece.get(id)?.date }
 
