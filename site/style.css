@@ -12,6 +12,10 @@
 .brand { font-family: var(--font-serif); font-size: 1.15rem }
 .account-menu .wide-only { max-width: 10rem; overflow: hidden; text-overflow: ellipsis; white-space: nowrap }
 
+/* A manuscript, with a margin beside it for dates and decisions. */
+.with-margin { display: grid; grid-template-columns: minmax(0, 1fr) 20rem; gap: 1.5rem 3rem; align-items: start }
+@media (width < 52rem) { .with-margin { grid-template-columns: minmax(0, 1fr) } }
+
 /* Signing in */
 .lobby { max-width: 28rem; padding-top: 12vh }
 .lobby .brand { display: flex; align-items: center; justify-content: center; gap: 0.5rem; font-size: 1.6rem }

@@ -6,7 +6,9 @@ import ./layout { Lobby }
 import ./account_screen
 import ./calendar_screen
 import ./people_screen
+import ./piece_screen
 import ./reset_screens
+import ./writing_screens
 import ./sign_in { SignInForm }
 
 // The page's settings, which an ordinary app leaves as they are.

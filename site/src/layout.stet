@@ -1,5 +1,6 @@
 // The frames around the screens.
 import avatar { Avatar }
+import drafts
 import icons { Icon }
 import router
 import widgets/dialog
@@ -17,6 +18,7 @@ pub view Layout(children: view()) {
   // An invisible screen keeps its typing and its scroll position.
   <div class.signed-out={Server.session_ended}>
     children()
+    <drafts.UnsavedDrafts/>
     <dialog.ConfirmDialog/>
     <toasts.ToastList/>
     <tooltips.Tooltips/>
@@ -47,7 +49,12 @@ pub view Shell(children: view()) in Layout {
       <nav>
         <NavLink section=""><Icon name={icons.calendar_days}/>"Calendar"</NavLink>
       </nav>
-      <div class="row"><AccountMenu name={@name} is_editor={@is_editor}/></div>
+      <div class="row">
+        <a class="button" href="/write" aria-label="New piece">
+          <Icon name={icons.pen_line}/><span class="wide-only">"New piece"</span>
+        </a>
+        <AccountMenu name={@name} is_editor={@is_editor}/>
+      </div>
     </header>
     children()
   </div>

@@ -1,0 +1,105 @@
+// One piece: its text, where it stands, and what this person can do with it.
+import calls
+import icons { Icon }
+import router
+import widgets/dialog
+import widgets/toasts
+import ../../src/cards { PieceCard }
+import ../../src/pieces { PieceDetail }
+import ../../src/workflow { Action }
+import ../../src/writing
+import ./layout { Shell }
+import ./piece_status { History, ReturnNote, Standing }
+import ./wording
+
+view PieceScreen(id: Text) at "/pieces/{id}" in Shell {
+  live detail = await Server.pieces.one(id)
+
+  <title>{@detail.card.title}</title>
+  <main class="flow">
+    <div class="with-margin">
+      <article class="stack">
+        <Heading detail={@detail}/>
+        <ReturnNote detail={@detail}/>
+        <Manuscript text={@detail.text}/>
+      </article>
+      <aside class="stack">
+        <div class="card stack">
+          <Standing detail={@detail}/>
+          if @detail.allowed.has(:revise) {
+            <WriterActions card={@detail.card} allowed={@detail.allowed}/>
+          }
+        </div>
+        <History lines={@detail.history}/>
+      </aside>
+    </div>
+  </main>
+}
+
+view Heading(detail: PieceDetail) {
+  <hgroup>
+    <h1>{detail.card.title}</h1>
+    <p class="byline">
+      "By {detail.card.writer} · For {wording.span(detail.card.window)}"
+      if detail.text is some(text) { " · {wording.word_count(text)}" }
+    </p>
+  </hgroup>
+}
+
+view Manuscript(text: Text?) {
+  match text {
+    none => <p class="empty">
+      <Icon name={icons.lock}/>"Only its writer and the editors can read this piece."
+    </p>
+    some(written) if written.is_blank() => <p class="empty">"Nothing has been written yet."</p>
+    some(written) => <div class="manuscript">{written}</div>
+  }
+}
+
+view WriterActions(card: PieceCard, allowed: [Action]) {
+  live decision = calls.deciding_on(card.version)
+
+  action submit() {
+    skip if running
+
+    await Server.writing.submit(@decision.seen)
+    toasts.show("Sent to the editor.", kind: :success)
+  }
+
+  action take_back() {
+    skip if running
+
+    detail = "It becomes a draft again, and fills no date until it's submitted and approved."
+    if await dialog.confirm("Take back “{card.title}”?", detail, accept: "Take it back") {
+      await Server.writing.take_back(@decision.seen)
+    }
+  }
+
+  action delete() {
+    skip if running
+
+    question = "Delete “{card.title}”?"
+    if await dialog.confirm(
+      question,
+      "This can't be undone.",
+      accept: "Delete it",
+      is_destructive: true,
+    ) {
+      await Server.writing.delete(@decision.seen)
+      router.replace("/")
+    }
+  }
+
+  if allowed.has(:submit) {
+    <button class="primary" on.click={submit()}>
+      <Icon name={icons.send}/>"Submit for approval"
+    </button>
+  }
+  <div class="row">
+    <a class="button" href="/pieces/{card.id}/edit"><Icon name={icons.pencil}/>"Edit"</a>
+    if allowed.has(:take_back) {
+      <button class="ghost" on.click={take_back()}>"Take back"</button>
+    }
+    <button class="ghost end" on.click={delete()}>"Delete"</button>
+  </div>
+}
