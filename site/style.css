@@ -16,6 +16,12 @@
 .with-margin { display: grid; grid-template-columns: minmax(0, 1fr) 20rem; gap: 1.5rem 3rem; align-items: start }
 @media (width < 52rem) { .with-margin { grid-template-columns: minmax(0, 1fr) } }
 
+/* A sentence that asks for something, with the button that does it. */
+.callout { display: flex; flex-wrap: wrap; align-items: center; justify-content: space-between; gap: 0.5rem 1rem; padding: 0.75rem 1rem; border-radius: var(--radius); background: var(--selected) }
+.callout.warning { background: var(--warning-soft) }
+
+.changes { font: 1.15rem / 1.65 var(--font-serif) }
+
 /* Signing in */
 .lobby { max-width: 28rem; padding-top: 12vh }
 .lobby .brand { display: flex; align-items: center; justify-content: center; gap: 0.5rem; font-size: 1.6rem }

@@ -20,6 +20,9 @@ pub data Piece {
 // All that a writer enters.
 pub data Content { title: Title, window: DateWindow, text: PieceText = "" }
 
+// A piece as it was when an editor last approved or returned it.
+pub data ReviewedCopy { title: Title, window: DateWindow, text: PieceText }
+
 // What someone saw of a piece when they decided what to do with it.
 pub data Version { id: Text, revision: Int, status: Status }
 

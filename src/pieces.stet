@@ -6,6 +6,7 @@ import ./account
 import ./cards { PieceCard }
 import ./filling { Candidate }
 import ./history { Step }
+import ./piece { Content, ReviewedCopy }
 import ./schedule { Schedule }
 import ./state { State }
 import ./workflow { Action }
@@ -15,10 +16,12 @@ pub data HistoryLine { who: Text, at: Moment, step: Step }
 // The date that an unfinished piece would get, and the first empty date if it would then be filled.
 pub data Outlook { date: Date?, fills_gap: Date? }
 
-// Someone who may not read the piece gets no text and no history.
+// Someone who may not read the piece gets no text and no history. `last_reviewed` is only set if
+// the piece has changed since.
 pub data PieceDetail {
   card: PieceCard,
   text: Text?,
+  last_reviewed: Content?,
   history: List<HistoryLine>,
   allowed: List<Action>,
   if_approved: Outlook?,
@@ -30,10 +33,18 @@ export query one(user: User, db: State, now: Now, id: Text) -> PieceDetail {
   PieceDetail {
     card,
     text: access.content(db, user, id)?.text,
+    last_reviewed: outdated_review(db, user, id),
     history: newest_history(db, user, id),
     allowed: workflow.allowed(db, user, id, current.today),
     if_approved: if card.stage.is_unfinished() { outlook(current, card) } else { none },
   }
+}
+
+fn outdated_review(db: State, user: User, id: Str) -> Content? {
+  stored = try db.reviewed.get(id)
+  ReviewedCopy { title, window, text } = try access.unseal(user, stored)
+  reviewed = Content { title, window, text }
+  if access.content(db, user, id) == reviewed { none } else { reviewed }
 }
 
 fn outlook(current: Schedule, card: PieceCard) -> Outlook {

@@ -1,8 +1,10 @@
 // What editors decide about a piece.
 import calls { Seen }
 import server/backend { Tx, User }
+import server/private_rows { Private }
+import ./access
 import ./history { Note }
-import ./piece { Piece, Version }
+import ./piece { Content, Piece, ReviewedCopy, Version }
 import ./state { State }
 import ./workflow
 
@@ -21,6 +23,7 @@ export mutation approve(user: User, edit db: State, edit tx: Tx, opened: Seen<Ve
   saved = workflow.begin(edit db, user, tx.now, id, :approve)
   check_as_opened(saved, opened)
   db.pieces.put(id, Piece { ..saved, status: :approved })
+  keep_reviewed_copy(edit db, user, id, saved)
   history.record(edit db, edit tx, id, :approved)
 }
 
@@ -36,10 +39,16 @@ export mutation send_back(
   saved = workflow.begin(edit db, user, tx.now, id, :send_back)
   check_as_opened(saved, opened)
   db.pieces.put(id, Piece { ..saved, status: :returned })
+  keep_reviewed_copy(edit db, user, id, saved)
   history.record(edit db, edit tx, id, :returned(note))
 }
 
 fn check_as_opened(saved: Piece, opened: Seen<Version>) {
   if saved.revision != opened.value.revision { fail calls.invalid(changed_since_opened) }
   opened.check_unchanged(saved.version(opened.value.id))
+}
+
+fn keep_reviewed_copy(edit db: State, user: User, id: Str, saved: Piece) {
+  Content { title, window, text } = access.content(db, user, id) else fail calls.not_found()
+  db.reviewed.put(id, Private(saved.writer_id, ReviewedCopy { title, window, text }))
 }

@@ -7,7 +7,7 @@ import server/saved_state
 import server/store
 import ./filling { Slot }
 import ./history { Event }
-import ./piece { Piece, PieceText }
+import ./piece { Piece, PieceText, ReviewedCopy }
 import ./roles { Role }
 import ./rules
 
@@ -32,6 +32,7 @@ pub type State {
   pub pieces: store.Table<Text, Piece> = store.Table(),  // by id, so the oldest is first
   pub texts: store.Table<Text, Private<PieceText>> = store.Table(),  // by the piece's id
   pub events: store.Table<(Text, Text), Private<Event>> = store.Table(),  // by piece, oldest first
+  pub reviewed: store.Table<Text, Private<ReviewedCopy>> = store.Table(),  // by the piece's id
 }
 
 pub State is store.Tables
@@ -63,7 +64,7 @@ pub State is saved_state.Stored {
   // nothing is saved. To add a rule, copy one of these, and test it in state.tests.
   fn rules(before: State, after: State, edit tx: saved_state.Tx) {
     // A new table won't compile until it's listed here. Give it a rule, or write `name: _`.
-    State { names: _, dates: _, pieces: _, texts: _, events: _ } = after
+    State { names: _, dates: _, pieces: _, texts: _, events: _, reviewed: _ } = after
 
     tx.guard_rule(
       "only an editor sets someone else's name",

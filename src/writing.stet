@@ -76,6 +76,7 @@ export mutation delete(user: User, edit db: State, edit tx: Tx, seen: Seen<Versi
   seen.check_unchanged(saved.version(id))
   db.pieces.remove(id)
   db.texts.remove(id)
+  db.reviewed.remove(id)
   history.forget(edit db, id)
 }
 

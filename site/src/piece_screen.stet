@@ -3,17 +3,25 @@ import calls
 import icons { Icon }
 import router
 import widgets/dialog
+import widgets/tabs
 import widgets/toasts
 import ../../src/cards { PieceCard }
+import ../../src/piece { Version }
 import ../../src/pieces { PieceDetail }
 import ../../src/workflow { Action }
 import ../../src/writing
 import ./layout { Shell }
 import ./piece_status { History, ReturnNote, Standing }
+import ./reviewing { ChangedSinceOpened, Changes, Decision }
 import ./wording
 
 view PieceScreen(id: Text) at "/pieces/{id}" in Shell {
   live detail = await Server.pieces.one(id)
+
+  // The screen follows the writer's changes, so this keeps the piece as the editor opened it.
+  var opened = @detail
+  live opened_version = Version { ..@detail.card.version, revision: @opened.card.version.revision }
+  live may_decide = @detail.allowed.has(:send_back)
 
   <title>{@detail.card.title}</title>
   <main class="flow">
@@ -21,11 +29,18 @@ view PieceScreen(id: Text) at "/pieces/{id}" in Shell {
       <article class="stack">
         <Heading detail={@detail}/>
         <ReturnNote detail={@detail}/>
-        <Manuscript text={@detail.text}/>
+        if @may_decide and @opened_version != @detail.card.version {
+          <ChangedSinceOpened opened={@opened} current={@detail} on.read={@opened = @detail}/>
+        } else {
+          <Reading detail={@detail}/>
+        }
       </article>
       <aside class="stack">
         <div class="card stack">
           <Standing detail={@detail}/>
+          if @may_decide {
+            <Decision opened={@opened_version} may_approve={@detail.allowed.has(:approve)}/>
+          }
           if @detail.allowed.has(:revise) {
             <WriterActions card={@detail.card} allowed={@detail.allowed}/>
           }
@@ -44,6 +59,35 @@ view Heading(detail: PieceDetail) {
       if detail.text is some(text) { " · {wording.word_count(text)}" }
     </p>
   </hgroup>
+}
+
+table Showing | label: Str {
+  text        | "Text"
+  changes     | "Changes since last review"
+}
+
+view Reading(detail: PieceDetail) {
+  var showing = Showing.text
+
+  if detail.last_reviewed is some(before) {
+    <tabs.Tabs
+      id="reading"
+      aria-label="Show"
+      items={Showing.all}
+      selected={@showing}
+      on.select={@showing = value}
+    >
+      view label(choice) { {choice.label} }
+    </tabs.Tabs>
+    <tabs.Panel id="reading">
+      match @showing {
+        :text => <Manuscript text={detail.text}/>
+        :changes => <Changes before={before} current={detail}/>
+      }
+    </tabs.Panel>
+  } else {
+    <Manuscript text={detail.text}/>
+  }
 }
 
 view Manuscript(text: Text?) {

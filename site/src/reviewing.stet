@@ -1,0 +1,81 @@
+// What an editor sees and does on a piece's screen.
+import calls { Seen }
+import icons { Icon }
+import extra/diff_view
+import extra/prose_diff { Paragraph, Span }
+import widgets/dialog
+import widgets/toasts
+import ../../src/piece { Content, Version }
+import ../../src/pieces { PieceDetail }
+import ../../src/review
+import ./wording
+
+// `opened` has the revision that the editor has read, which may be older than the one that's drawn.
+pub view Decision(opened: Version, may_approve: Bool) {
+  var is_returning = false
+
+  action approve() {
+    skip if running
+
+    await Server.review.approve(Seen.of(opened))
+    toasts.show("Approved.", kind: :success)
+  }
+
+  <div class="row">
+    if may_approve {
+      <button class="primary" on.click={approve()}><Icon name={icons.check}/>"Approve"</button>
+    }
+    <button on.click={@is_returning = true}><Icon name={icons.undo_2}/>"Return to writer"</button>
+  </div>
+  if @is_returning {
+    <ReturnDialog opened={opened} on.close={@is_returning = false}/>
+  }
+}
+
+view ReturnDialog(opened: Version, on.close) {
+  <dialog.Dialog aria-label="Return this piece" on.close={on.close()}>
+    <form
+      on.submit={
+        await Server.review.send_back(Seen.of(opened), form)
+        on.close()
+      }
+    >
+      <h2>"Return this piece"</h2>
+      <div>
+        <label>"What should change?" <textarea name="note" required autofocus></textarea></label>
+      </div>
+      <footer>
+        <button type="button" on.click={on.close()}>"Cancel"</button>
+        <button class="primary">"Return it"</button>
+      </footer>
+    </form>
+  </dialog.Dialog>
+}
+
+// Takes the place of the text until the editor says that they've read what changed.
+pub view ChangedSinceOpened(opened: PieceDetail, current: PieceDetail, on.read) {
+  <div class="callout warning" role="alert">
+    <p>"{current.card.writer} has changed this piece since you opened it."</p>
+    <button on.click={on.read()}>"I've read the changes"</button>
+  </div>
+  <Changes before={content_of(opened)} current={current}/>
+}
+
+pub view Changes(before: Content, current: PieceDetail) {
+  <diff_view.Prose
+    class="changes"
+    before={paragraphs(before)}
+    after={paragraphs(content_of(current))}
+    whole_text={true}
+  />
+}
+
+fn content_of(detail: PieceDetail) -> Content {
+  Content { title: detail.card.title, window: detail.card.window, text: detail.text else "" }
+}
+
+fn paragraphs(content: Content) -> List<Paragraph> {
+  var all = prose_diff.from_text("For {wording.span(content.window)}\n{content.text}")
+  all.insert(0, Paragraph { kind: :heading(2), spans: [Span { text: content.title }] })
+  all
+}

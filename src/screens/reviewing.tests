@@ -1,0 +1,65 @@
+import test_tabs { css }
+import server/scenarios { becomes_true, wait }
+import ../helpers { add_thursdays, editor, rewrite, seen, status_of, submitted, writer }
+import ../main { play }
+import ../writing
+
+with scenarios, test_tabs
+
+test "an editor whose screen has caught up still can't approve until they've read the changes" {
+  play(() => {
+    (ann, eve) = (writer(), editor())
+    add_thursdays(eve, 1)
+    id = submitted(ann, "Frogs", 1, 20)
+    tab = eve.open_tab("/pieces/{id}")
+    rewrite(ann, id, "All about Toads.")
+    expect becomes_true(5s, () => tab.is_visible("ann has changed this piece since you opened it."))
+    expect tab.has_text(css(".changes del"), "Frogs") and tab.has_text(css(".changes ins"), "Toads")
+
+    for _ in 0..2 {
+      wait(1s)
+      tab.click("Approve")
+      expect tab.has_text(css("body"), "Read the changes first.")
+        and status_of(ann, id) is :submitted
+    }
+
+    tab.click("I've read the changes")
+    tab.click("Approve")
+    expect tab.has_text(css(".standing"), "It's planned for Thursday, Mar 4.")
+  })
+}
+
+test "an approval that's overtaken by the writer's save is refused" {
+  play(() => {
+    ann = writer()
+    id = submitted(ann, "Frogs", 1, 20)
+    tab = editor().open_tab("/pieces/{id}")
+    tab.set_network(:late_request(2s))
+    tab.click("Approve")
+    rewrite(ann, id, "All about Toads.")
+    expect becomes_true(10s, () => tab.has_text(css("body"), "Read the changes first."))
+    expect status_of(ann, id) is :submitted
+  })
+}
+
+test "an editor returns a piece with a note, and later sees what the writer did about it" {
+  play(() => {
+    (ann, eve) = (writer(), editor())
+    id = submitted(ann, "Frogs", 1, 20)
+    tab = eve.open_tab("/pieces/{id}")
+    tab.click("Return to writer")
+    tab.type("What should change?", " ")
+    tab.click("Return it")
+    expect tab.is_visible("Say what to change, in up to 2,000 characters.")
+    tab.type("What should change?", "Make it toads.")
+    tab.click("Return it")
+    expect tab.is_visible("Returned") and not tab.is_visible("Approve")
+    expect not tab.is_visible("Changes since last review")
+
+    rewrite(ann, id, "All about Toads.")
+    ann.send(Server.writing.submit(seen(ann, id)))
+    tab.reload()
+    tab.click("Changes since last review")
+    expect tab.has_text(css(".changes del"), "Frogs") and tab.has_text(css(".changes ins"), "Toads")
+  })
+}
