@@ -10,21 +10,60 @@
 }
 
 .brand { font-family: var(--font-serif); font-size: 1.15rem }
-.account-menu .wide-only { max-width: 10rem; overflow: hidden; text-overflow: ellipsis; white-space: nowrap }
+
+.account-menu .wide-only {
+  max-width: 10rem;
+  overflow: hidden;
+  text-overflow: ellipsis;
+  white-space: nowrap;
+}
+
+.headline {
+  color: var(--foreground);
+  font: 600 1.08rem / 1.3 var(--font-serif);
+  text-decoration: none;
+  overflow-wrap: anywhere;
+}
+
+a.headline:hover { color: var(--primary-text); text-decoration: underline }
 
 /* A manuscript, with a margin beside it for dates and decisions. */
-.with-margin { display: grid; grid-template-columns: minmax(0, 1fr) 20rem; gap: 1.5rem 3rem; align-items: start }
+.with-margin {
+  display: grid;
+  grid-template-columns: minmax(0, 1fr) 20rem;
+  gap: 1.5rem 3rem;
+  align-items: start;
+}
+
 @media (width < 52rem) { .with-margin { grid-template-columns: minmax(0, 1fr) } }
 
 /* A sentence that asks for something, with the button that does it. */
-.callout { display: flex; flex-wrap: wrap; align-items: center; justify-content: space-between; gap: 0.5rem 1rem; padding: 0.75rem 1rem; border-radius: var(--radius); background: var(--selected) }
+.callout {
+  display: flex;
+  flex-wrap: wrap;
+  align-items: center;
+  justify-content: space-between;
+  gap: 0.5rem 1rem;
+  padding: 0.75rem 1rem;
+  border-radius: var(--radius);
+  background: var(--selected);
+}
+
 .callout.warning { background: var(--warning-soft) }
 
 .changes { font: 1.15rem / 1.65 var(--font-serif) }
 
 /* Signing in */
 .lobby { max-width: 28rem; padding-top: 12vh }
-.lobby .brand { display: flex; align-items: center; justify-content: center; gap: 0.5rem; font-size: 1.6rem }
+
+.lobby .brand {
+  display: flex;
+  align-items: center;
+  justify-content: center;
+  gap: 0.5rem;
+  font-size: 1.6rem;
+}
+
 .sign-in { width: 100%; max-width: 24rem; margin-inline: auto }
 .signed-out { visibility: hidden }
 .sign-in-again { width: 26rem; border: 0; background: none; box-shadow: none }

@@ -8,6 +8,7 @@ import ./people { invited }
 import ./dates
 import ./writing
 import ./review
+import ./pins
 
 // This fails if a user can see or change what's another's, or use what's only for staff. It finds
 // each export by itself, so keep it when you replace the example. If the app is meant to share
@@ -36,6 +37,8 @@ test "only editors can tell what a writer's email address is" with scenarios {
       () => admin.post_call(Server.people.invite("Ann", "ann@example.com", :writer)),
       () => admin.post_call(Server.people.invite("Ann", "amy@example.com", :writer)),
     )
+
+    try_the_calendar(bo, "some-piece")
   })
 }
 
@@ -52,7 +55,7 @@ fn set_up_users(name: Str) -> Customer {
   expect signed_out.post("/_calls/sign_out", "").status() == 204
   ((editor, _), (leaver, leaver_id)) =
     (invited("editor-{name}", :editor), invited("left-{name}", :editor))
-  _ = admin.send(Server.dates.add(march(name.size), :weekly, 2))
+  use_the_calendar(user, admin, name)
   use_each_step(user, admin, "A story by {name}")
   Customer {
     people: [user],
@@ -73,4 +76,25 @@ fn use_each_step(user: TestClient, admin: TestClient, title: Str) {
   user.send(Server.writing.delete(seen(user, draft(user, title, 1, 20))))
   user.send(Server.writing.take_back(seen(user, submitted(user, title, 1, 20))))
   admin.send(Server.review.send_back(seen(admin, approved(user, admin, title, 1, 20)), "Shorter."))
+}
+
+fn use_the_calendar(user: TestClient, admin: TestClient, name: Str) {
+  scenarios.wait(24h)  // Only one issue can be sent each day.
+  date = admin.send(Server.dates.list()).today
+  id = approved(user, admin, "A pinned story by {name}", 1, 5)
+  _ = admin.send(Server.dates.add(date, :weekly, 2))
+  admin.send(Server.pins.pin(date, seen(admin, id)))
+  admin.send(Server.pins.unpin(date, id))
+
+  // The test may have approved other pieces by now, and one of those could take the date.
+  admin.send(Server.pins.pin(date, seen(admin, id)))
+  admin.send(Server.dates.mark_sent(date, id))
+}
+
+// two_worlds makes up every other call itself.
+fn try_the_calendar(outsider: TestClient, id: Str) {
+  for client in [copy outsider, anonymous()] {
+    _ = client.post_call(Server.pins.unpin(march(1), id))
+    _ = client.post_call(Server.dates.mark_sent(march(1), id))
+  }
 }

@@ -1,17 +1,105 @@
-// The publication dates.
+// The publication dates, month by month, and the piece that fills each.
+import icons { Icon }
 import locale
+import time { Date }
+import widgets/tabs
+import ../../src/account
+import ../../src/cards { IssueCard }
 import ../../src/dates
+import ./date_controls { AddDatesDialog, DateControls }
 import ./layout { Shell }
+import ./piece_parts { DateLeaf, PieceHeading, StageBadge }
+import ./wording
 
-view CalendarScreen() at "/" in Shell {
+table Period | label: Str | if_none: Str {
+  coming     | "Coming"   | "No publication dates are coming up."
+  past       | "Past"     | "No issue has gone out yet."
+}
+
+view CalendarScreen(edit period: Period = :coming) at "/" in Shell {
   live calendar = await Server.dates.list()
+  live is_editor = await Server.account.is_editor()
+  live issues = if @period is :coming { @calendar.coming } else { @calendar.past }
+  var is_adding = false
 
+  <title>"Calendar"</title>
   <main class="flow">
-    <h1>"Calendar"</h1>
-    <ul class="list">
-      for issue in @calendar.coming {
-        <li>"{locale.date(issue.date)}: {issue.piece?.title else "Empty"}"</li>
+    <header>
+      <hgroup>
+        <h1>"Calendar"</h1>
+        <p>
+          "Each date gets the approved piece that expires soonest, unless an editor pins another."
+        </p>
+      </hgroup>
+      if @is_editor {
+        <button class="primary" on.click={@is_adding = true}>
+          <Icon name={icons.plus}/>"Add dates"
+        </button>
       }
-    </ul>
+    </header>
+    <tabs.Tabs
+      id="period"
+      aria-label="Dates"
+      items={Period.all}
+      selected={@period}
+      on.select={@period = value}
+    >
+      view label(choice) { {choice.label} }
+    </tabs.Tabs>
+    <tabs.Panel id="period">
+      if @issues.is_empty() { <p class="empty">{@period.if_none}</p> }
+      for month in months_of(@issues) key month {
+        <h2>{locale.date(month, :month_and_year)}</h2>
+        <ul class="issues">
+          for issue in @issues if issue.date.with_day(1) == month {
+            <IssueRow
+              issue={issue}
+              today={@calendar.today}
+              period={@period}
+              is_editor={@is_editor}
+            />
+          }
+        </ul>
+      }
+    </tabs.Panel>
+    if @is_adding {
+      <AddDatesDialog first={next_date(@calendar)} on.close={@is_adding = false}/>
+    }
   </main>
+}
+
+// The first day of each month that has an issue.
+fn months_of(issues: [IssueCard]) -> List<Date> {
+  var months = List<Date>()
+  for issue in issues {
+    if months.last() != issue.date.with_day(1) { months.push(issue.date.with_day(1)) }
+  }
+
+  months
+}
+
+// A week after the calendar ends is the likeliest date to add.
+fn next_date(calendar: dates.Calendar) -> Date {
+  calendar.coming.last()?.date.plus_days(7) else calendar.today
+}
+
+view IssueRow(issue: IssueCard, today: Date, period: Period, is_editor: Bool) {
+  <li class.gap={issue.piece is none and period is :coming}>
+    <DateLeaf date={issue.date}/>
+    if issue.piece is some(piece) {
+      <PieceHeading piece={piece}/>
+      if piece.stage is :pinned { <StageBadge stage={:pinned}/> }
+    } else if period is :past {
+      <div class="nothing"><span class="headline muted">"Went empty"</span></div>
+    } else {
+      <div class="nothing">
+        <span class="headline">"Empty"</span>
+        <small>
+          <a href="/write?for_date={issue.date}">"Write for {wording.day(issue.date)}"</a>
+        </small>
+      </div>
+    }
+    if issue.date == today { <span class="badge primary">"Today"</span> }
+    if is_editor and period is :coming { <DateControls issue={issue} today={today}/> }
+  </li>
 }
