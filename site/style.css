@@ -7,6 +7,7 @@
   --font-serif: "Iowan Old Style", Charter, "Bitstream Charter", "Sitka Text", Cambria, Georgia, serif;
   --font-heading: var(--font-serif);
   --radius: 6px;
+  --background: light-dark(#fdfbf7, #161412);
 }
 
 .brand { font-family: var(--font-serif); font-size: 1.15rem }

@@ -5,6 +5,7 @@ import site
 import ./layout { Lobby }
 import ./account_screen
 import ./calendar_screen
+import ./overview_screen
 import ./people_screen
 import ./piece_screen
 import ./reset_screens

@@ -16,7 +16,7 @@ table Period | label: Str | if_none: Str {
   past       | "Past"     | "No issue has gone out yet."
 }
 
-view CalendarScreen(edit period: Period = :coming) at "/" in Shell {
+view CalendarScreen(edit period: Period = :coming) at "/calendar" in Shell {
   live calendar = await Server.dates.list()
   live is_editor = await Server.account.is_editor()
   live issues = if @period is :coming { @calendar.coming } else { @calendar.past }

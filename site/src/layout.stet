@@ -47,7 +47,8 @@ pub view Shell(children: view()) in Layout {
     <header>
       <Brand/>
       <nav>
-        <NavLink section=""><Icon name={icons.calendar_days}/>"Calendar"</NavLink>
+        <NavLink section=""><Icon name={icons.hourglass}/>"Forecast"</NavLink>
+        <NavLink section="calendar"><Icon name={icons.calendar_days}/>"Calendar"</NavLink>
       </nav>
       <div class="row">
         <a class="button" href="/write" aria-label="New piece">

@@ -9,3 +9,4 @@
 }
 
 .leaf b { font: 600 1.5rem / 1.1 var(--font-serif) }
+.remark { font-size: 0.85rem; font-style: italic }

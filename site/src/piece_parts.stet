@@ -21,6 +21,16 @@ pub view PieceHeading(piece: PieceCard) {
   </div>
 }
 
+pub view PieceRow(piece: PieceCard, remark: Str = "") {
+  <li>
+    <div>
+      <PieceHeading piece={piece}/>
+      if not remark.is_empty() { <p class="remark">{remark}</p> }
+    </div>
+    <StageBadge stage={piece.stage}/>
+  </li>
+}
+
 // A date, drawn as a leaf of a desk calendar.
 pub view DateLeaf(date: Date) {
   <time class="leaf" datetime="{date}">

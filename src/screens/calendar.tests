@@ -9,7 +9,7 @@ fn titles(tab: BrowserTab) -> List<Text> { tab.texts(css(".issues .headline")) }
 
 test "an editor adds a series of dates, goes on from its end, and removes one" {
   play(() => {
-    tab = editor().open_tab("/")
+    tab = editor().open_tab("/calendar")
     expect tab.is_visible("No publication dates are coming up.")
     tab.click("Add dates")
     tab.type("First date", "2027-02-25")
@@ -35,7 +35,7 @@ test "an editor is warned of what a pin costs, and a writer's screen follows the
     add_thursdays(eve, 2)
     approved(ann, eve, "Frogs", 1, 30)
     approved(ann, eve, "Toads", 11, 12)
-    (office, home) = (eve.open_tab("/"), ann.open_tab("/"))
+    (office, home) = (eve.open_tab("/calendar"), ann.open_tab("/calendar"))
     expect titles(home) == ["Frogs", "Toads"]
     expect home.count(css(".issues button")) == 0 and not home.is_visible("Add dates")
 
@@ -56,7 +56,7 @@ test "an issue moves to the past when it's marked as sent, or when its day is ov
     add_thursdays(eve, 3)
     approved(writer(), eve, "Frogs", 5, 30)
     wait(24h * 10)
-    tab = eve.open_tab("/")
+    tab = eve.open_tab("/calendar")
     expect titles(tab) == ["Frogs", "Empty"] and tab.is_visible("Today")
     tab.click("Mark as sent")
     tab.click("Yes, it's sent")
