@@ -104,7 +104,7 @@ view PinRow(date: Date, choice: PinChoice, on.pinned) {
       }
     </div>
     if choice.piece.date is some(planned) {
-      <span class="badge">"Now on {wording.day(planned)}"</span>
+      <span class="muted planned">"Now on {wording.day(planned)}"</span>
     } else {
       <StageBadge stage={choice.piece.stage}/>
     }

@@ -27,3 +27,5 @@
   border-radius: 50%;
   background: var(--input);
 }
+
+.history li > * { margin: 0 }

@@ -1,3 +1,4 @@
+form { max-width: none }
 .title-field { height: auto; padding-block: 0.5rem; font: 600 1.4rem var(--font-serif) }
 
 .text-field {

@@ -40,7 +40,7 @@ test "an editor is warned of what a pin costs, and a writer's screen follows the
     expect home.count(css(".issues button")) == 0 and not home.is_visible("Add dates")
 
     office.click("Pin a piece to Mar 11")
-    expect office.texts(css("dialog .headline, dialog .danger, dialog .badge"))
+    expect office.texts(css("dialog .headline, dialog .danger, dialog .planned"))
       == ["Toads", "Now on Mar 11", "Frogs", "This would leave Mar 4 empty.", "Now on Mar 4"]
     office.click("Pin Frogs")
     expect becomes_true(5s, () => titles(home) == ["Empty", "Frogs"]) and home.is_visible("Pinned")
