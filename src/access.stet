@@ -10,9 +10,11 @@ import ./workflow { Action }
 
 pub fn is_editor(user: User) -> Bool { user.role >= Role.editor.rank() }
 
+pub fn is_writer(user: User, saved: Piece) -> Bool { saved.writer_id == user.id }
+
 // Returns why this isn't the person to do `action`, or none if they are.
 pub fn refusal(user: User, saved: Piece, action: Action) -> Str? {
-  who_may(action, is_writer: saved.writer_id == user.id, is_editor: is_editor(user))
+  who_may(action, is_writer: is_writer(user, saved), is_editor: is_editor(user))
 }
 
 table who_may(action: Action, is_writer: Bool, is_editor: Bool) -> Str? {

@@ -27,6 +27,11 @@ pub data PieceDetail {
   if_approved: Outlook?,
 }
 
+// The newest is first.
+export query list(_: User, db: State, now: Now) -> List<PieceCard> {
+  cards.of_all_pieces(db, Schedule(db, now)).reversed()
+}
+
 export query one(user: User, db: State, now: Now, id: Text) -> PieceDetail {
   current = Schedule(db, now)
   card = cards.of_piece(db, current, id)

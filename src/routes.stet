@@ -4,6 +4,7 @@ import server/http
 import ./account
 import ./account_mail
 import ./dates
+import ./desk
 import ./forecast
 import ./people
 import ./pieces
@@ -24,6 +25,7 @@ pub fn config() -> http.Config {
 pub fn add(edit router: backend.Router) {
   account.add_routes(edit router)
   dates.add_routes(edit router)
+  desk.add_routes(edit router)
   forecast.add_routes(edit router)
   people.add_routes(edit router)
   pieces.add_routes(edit router)

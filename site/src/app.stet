@@ -5,9 +5,11 @@ import site
 import ./layout { Lobby }
 import ./account_screen
 import ./calendar_screen
+import ./desk_screen
 import ./overview_screen
 import ./people_screen
 import ./piece_screen
+import ./pieces_screen
 import ./reset_screens
 import ./writing_screens
 import ./sign_in { SignInForm }

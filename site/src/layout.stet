@@ -8,6 +8,7 @@ import widgets/menus
 import widgets/toasts
 import widgets/tooltips
 import ../../src/account
+import ../../src/desk
 import ./sign_in { SignInAgain }
 
 // Goes around every screen, including the sign-in form.
@@ -40,6 +41,7 @@ pub view Lobby(children: view()) in Layout {
 pub view Shell(children: view()) in Layout {
   live name = await Server.account.my_name()
   live is_editor = await Server.account.is_editor()
+  live waiting_count = await Server.desk.waiting_count()
 
   task live { await Server.follow_changes() }
 
@@ -49,6 +51,11 @@ pub view Shell(children: view()) in Layout {
       <nav>
         <NavLink section=""><Icon name={icons.hourglass}/>"Forecast"</NavLink>
         <NavLink section="calendar"><Icon name={icons.calendar_days}/>"Calendar"</NavLink>
+        <NavLink section="pieces"><Icon name={icons.files}/>"Pieces"</NavLink>
+        <NavLink section="desk">
+          <Icon name={icons.inbox}/>"Desk"
+          if @waiting_count > 0 { <span class="badge primary">"{@waiting_count}"</span> }
+        </NavLink>
       </nav>
       <div class="row">
         <a class="button" href="/write" aria-label="New piece">

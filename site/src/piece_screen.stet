@@ -130,7 +130,7 @@ view WriterActions(card: PieceCard, allowed: [Action]) {
       is_destructive: true,
     ) {
       await Server.writing.delete(@decision.seen)
-      router.replace("/")
+      router.replace("/desk")
     }
   }
 

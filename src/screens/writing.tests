@@ -37,7 +37,7 @@ test "a writer starts a piece, edits it, submits it, takes it back and deletes i
     expect tab.texts(css(".event")) == ["ann took it back", "ann submitted it", "ann started it"]
     tab.click("Delete")
     tab.click("Delete it")
-    expect tab.address() == "/"
+    expect tab.address() == "/desk"
     expect scenarios.stored_rows("pieces").is_empty() and scenarios.stored_rows("events").is_empty()
   })
 }
