@@ -11,6 +11,7 @@ import ./people_screen
 import ./piece_screen
 import ./pieces_screen
 import ./reset_screens
+import ./timeline_screen
 import ./writing_screens
 import ./sign_in { SignInForm }
 

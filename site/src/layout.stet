@@ -51,6 +51,7 @@ pub view Shell(children: view()) in Layout {
       <nav>
         <NavLink section=""><Icon name={icons.hourglass}/>"Forecast"</NavLink>
         <NavLink section="calendar"><Icon name={icons.calendar_days}/>"Calendar"</NavLink>
+        <NavLink section="timeline"><Icon name={icons.chart_no_axes_gantt}/>"Timeline"</NavLink>
         <NavLink section="pieces"><Icon name={icons.files}/>"Pieces"</NavLink>
         <NavLink section="desk">
           <Icon name={icons.inbox}/>"Desk"
