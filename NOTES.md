@@ -15,7 +15,7 @@ Each has the answer that the app gives today.
 ### Who may see and do what
 - A **visitor** sees only the sign-in form.
 - A **writer** sees the calendar, the forecast, and every piece's title, writer, window and stage. They add, edit, submit, take back and delete their own pieces.
-- An **editor** is a writer who also reads every piece, approves and returns pieces, adds and removes dates, pins and unpins, marks an issue as sent, changes the settings and invites writers.
+- An **editor** is a writer who also reads every piece, approves and returns pieces, adds and removes dates, pins and unpins, marks an issue as sent, sets the time zone and invites writers.
 - An **admin** is an editor who also gives out roles.
 - Only its writer and the editors can read a piece's text and the notes on it.
 - Nobody but its writer changes a piece's title, text or window, or deletes it. Not even an editor does.

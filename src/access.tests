@@ -64,6 +64,7 @@ fn set_up_users(name: Str) -> Customer {
       "/_calls/people/*",
       "/_calls/review/*",
       "/_calls/pins/*",
+      "/_calls/time_zone/* except /_calls/time_zone/current",
       "/_calls/dates/* except /_calls/dates/list",
     ],
     refused: [(signed_out, "/_calls/account/my_name"), (editor, only_for_admins)],

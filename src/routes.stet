@@ -12,6 +12,7 @@ import ./pins
 import ./reset
 import ./review
 import ./state { database }
+import ./time_zone
 import ./writing
 
 // To keep one user from filling the server, add `calls_per_tenant` (`stet doc OVERLOAD`).
@@ -32,6 +33,7 @@ pub fn add(edit router: backend.Router) {
   pins.add_routes(edit router)
   reset.add_routes(edit router)
   review.add_routes(edit router)
+  time_zone.add_routes(edit router)
   writing.add_routes(edit router)
   backend.add_sign_out(edit router, database)
   router.background(() => account_mail.send_codes(database))

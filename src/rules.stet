@@ -60,9 +60,11 @@ pub fn statuses_are_set_by_the_right_person(before: State, after: State, tx: Tx)
 
 // Anyone's change may close a date that has passed.
 pub fn only_editors_change_dates(before: State, after: State, tx: Tx) -> Bool {
-  is_by_editor(tx) or after.dates.all_changes(before.dates, (date, old_slot, new_slot) => {
-    date < before.today(tx.now) and old_slot is not none and new_slot?.is_closed() == true
-  })
+  if is_by_editor(tx) { return true }
+  after.zone_name == before.zone_name
+    and after.dates.all_changes(before.dates, (date, old_slot, new_slot) => {
+      date < before.today(tx.now) and old_slot is not none and new_slot?.is_closed() == true
+    })
 }
 
 pub fn closed_dates_are_fixed(before: State, after: State) -> Bool {

@@ -1,6 +1,7 @@
 // What the server saves, and the rules that it follows. Rows are held in memory, and each change is
 // synced to a log on disk before the reply is sent.
 import time { Date }
+import tzdata
 import server/members
 import server/private_rows { Private }
 import server/saved_state
@@ -26,6 +27,8 @@ pub DateIndexes is store.Indexes<Date, Slot> {
 
 // Everyone who is signed in may see the rows that aren't private.
 pub type State {
+  pub zone_name: Text = "UTC",
+
   // By user id. Show these to others, and not email addresses.
   pub names: store.Table<Text, UserName> = store.Table(),
   pub dates: store.Table<Date, Slot, store.InMemory, DateIndexes> = store.Table(),
@@ -37,7 +40,10 @@ pub type State {
 
 pub State is store.Tables
 
-pub fn State.today(self, now: Moment) -> Date { time.date(now) }
+pub fn State.today(self, now: Moment) -> Date {
+  zone = tzdata.load(@zone_name) else panic("only a known zone is saved")
+  zone.to_local(now).date
+}
 
 // Returns the slot in which this piece is pinned or was sent.
 pub fn State.slot_holding(self, piece_id: Str) -> Slot? { @dates.find(it => it.piece, piece_id)?.1 }
@@ -64,7 +70,7 @@ pub State is saved_state.Stored {
   // nothing is saved. To add a rule, copy one of these, and test it in state.tests.
   fn rules(before: State, after: State, edit tx: saved_state.Tx) {
     // A new table won't compile until it's listed here. Give it a rule, or write `name: _`.
-    State { names: _, dates: _, pieces: _, texts: _, events: _, reviewed: _ } = after
+    State { zone_name: _, names: _, dates: _, pieces: _, texts: _, events: _, reviewed: _ } = after
 
     tx.guard_rule(
       "only an editor sets someone else's name",

@@ -74,6 +74,7 @@ test "editors approve and return, and writers submit and take back" {
 }
 
 test "only an editor changes the calendar" {
+  expect broken_by("ann", db => { db.zone_name = "Asia/Tokyo" }).contains("changes the calendar")
   expect broken_by("eve", db => db.dates.put(march(5), :open)) == ""
   expect broken_by("ann", db => db.dates.put(march(5), :open)).contains("changes the calendar")
 }

@@ -6,10 +6,12 @@ import widgets/tabs
 import ../../src/account
 import ../../src/cards { IssueCard }
 import ../../src/dates
+import ../../src/time_zone
 import ./date_controls { AddDatesDialog, DateControls }
 import ./layout { Shell }
 import ./piece_parts { DateLeaf, PieceHeading, StageBadge }
 import ./wording
+import ./zone_picker { ZoneNote }
 
 table Period | label: Str | if_none: Str {
   coming     | "Coming"   | "No publication dates are coming up."
@@ -19,6 +21,7 @@ table Period | label: Str | if_none: Str {
 view CalendarScreen(edit period: Period = :coming) at "/calendar" in Shell {
   live calendar = await Server.dates.list()
   live is_editor = await Server.account.is_editor()
+  live zone_name = await Server.time_zone.current()
   live issues = if @period is :coming { @calendar.coming } else { @calendar.past }
   var is_adding = false
 
@@ -62,6 +65,7 @@ view CalendarScreen(edit period: Period = :coming) at "/calendar" in Shell {
         </ul>
       }
     </tabs.Panel>
+    <ZoneNote name={@zone_name} is_editor={@is_editor}/>
     if @is_adding {
       <AddDatesDialog first={next_date(@calendar)} on.close={@is_adding = false}/>
     }

@@ -1,0 +1,46 @@
+import test_tabs { css }
+import server/scenarios { wait }
+import ./dates
+import ./helpers { approved, editor, lineup, march, past_lineup, writer }
+import ./main { play }
+
+with scenarios
+
+test "a date lasts until midnight in the zone that an editor chose" with test_tabs {
+  play(() => {
+    eve = editor()
+    _ = eve.send(Server.dates.add(march(1), :weekly, 1))
+    tab = eve.open_tab("/calendar")
+    tab.click("Change the time zone")
+    tab.type("Time zone", "new york")
+    tab.click("America/New York")
+    tab.click("Save")
+    expect tab.has_text(css("main"), "Each day ends at midnight, America/New York.")
+    tab.close()
+
+    wait(19h + 58m)  // to 23:58 in New York
+    expect lineup(eve) == "-"
+    wait(2m)
+    expect lineup(eve) == ""
+  })
+}
+
+test "a change of zone doesn't reopen a date that has passed" {
+  play(() => {
+    eve = editor()
+    _ = eve.send(Server.dates.add(march(1), :weekly, 2))
+    approved(eve, eve, "Frogs", 1, 30)
+    wait(16h)
+    eve.send(Server.time_zone.set("America/New_York"))
+    approved(eve, eve, "Toads", 1, 10)
+    expect (past_lineup(eve), lineup(eve)) == ("Frogs", "Toads")
+  })
+}
+
+test "only an editor sets the zone, and only to a real one" {
+  play(() => {
+    expect writer().send(Server.time_zone.set("Asia/Tokyo")) fails e and e.kind is :forbidden
+    expect editor().send(Server.time_zone.set("Mars")) fails e
+      and e.message == "That isn't a time zone."
+  })
+}
