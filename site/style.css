@@ -10,6 +10,14 @@
   --background: light-dark(#fdfbf7, #161412);
 }
 
+nav .badge {
+  min-width: 1.15rem;
+  border-radius: 1rem;
+  background: var(--primary);
+  color: var(--primary-foreground);
+}
+
+.list > li { column-gap: 0.75rem }
 .brand { font-family: var(--font-serif); font-size: 1.15rem }
 
 .account-menu .wide-only {

@@ -1,5 +1,5 @@
 // What editors do to the calendar.
-import calls { Seen }
+import calls
 import icons { Icon }
 import time { Date }
 import widgets/dialog
@@ -96,6 +96,8 @@ view PinDialog(date: Date, on.close) {
 }
 
 view PinRow(date: Date, choice: PinChoice, on.pinned) {
+  live decision = calls.deciding_on(choice.piece.version)
+
   <li>
     <div>
       <PieceHeading piece={choice.piece}/>
@@ -112,7 +114,7 @@ view PinRow(date: Date, choice: PinChoice, on.pinned) {
       class="small"
       aria-label="Pin {choice.piece.title}"
       on.click={
-        await Server.pins.pin(date, Seen.of(choice.piece.version))
+        await Server.pins.pin(date, @decision.seen)
         await on.pinned()
       }
     >
@@ -125,6 +127,7 @@ pub view AddDatesDialog(first: Date, on.close) {
   <dialog.Dialog aria-label="Add publication dates" on.close={on.close()}>
     <form
       on.submit={
+        // allow(unchecked-edit): The first date is only a suggestion, and no date is replaced.
         added = await Server.dates.add(form)
         toasts.show("Added {added.with_noun("date", "dates")}.", kind: :success)
         on.close()

@@ -17,8 +17,8 @@ view PeopleScreen() at "/people" in Shell {
         "Writers add pieces. Editors also approve them and keep the calendar, and admins give out roles."
       </p>
     </hgroup>
-    <div class="columns">
-      <ul class="list wide">
+    <div class="with-margin">
+      <ul class="list">
         for person in @everyone { <PersonRow person={person} is_admin={@is_admin}/> }
       </ul>
       <div><InviteForm is_admin={@is_admin}/></div>

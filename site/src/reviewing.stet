@@ -17,6 +17,7 @@ pub view Decision(opened: Version, may_approve: Bool) {
   action approve() {
     skip if running
 
+    // allow(unchecked-edit): No refresh changes the revision in `opened`.
     await Server.review.approve(Seen.of(opened))
     toasts.show("Approved.", kind: :success)
   }
@@ -36,6 +37,7 @@ view ReturnDialog(opened: Version, on.close) {
   <dialog.Dialog aria-label="Return this piece" on.close={on.close()}>
     <form
       on.submit={
+        // allow(unchecked-edit): No refresh changes the revision in `opened`.
         await Server.review.send_back(Seen.of(opened), form)
         on.close()
       }

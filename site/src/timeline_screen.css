@@ -79,3 +79,6 @@ h2.name {
   translate: -50%;
   pointer-events: none;
 }
+
+/* The window lasts beyond the calendar. */
+.runs-on { margin-right: 0; border-right: 0; border-radius: 0.75rem 0 0 0.75rem }

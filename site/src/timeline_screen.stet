@@ -20,7 +20,7 @@ view TimelineScreen() at "/timeline" in Shell {
     <hgroup>
       <h1>"Timeline"</h1>
       <p>
-        "A bar is a piece's window, and its dot is the date that it fills. Empty dates are red."
+        "A bar crosses the dates that a piece could fill, and its dot marks the one that it does. Empty dates are red."
       </p>
     </hgroup>
     if @dates.is_empty() or @in_play.is_empty() {
@@ -70,6 +70,8 @@ view Lanes(heading: Str, shown: [PieceCard], dates: [Date]) {
 }
 
 view Lane(piece: PieceCard, dates: [Date]) {
+  live runs_on = dates.all(date => date < piece.window.latest)
+
   <div class="lane">
     <div class="name">
       <a class="headline" href="/pieces/{piece.id}">{piece.title}</a>
@@ -80,11 +82,12 @@ view Lane(piece: PieceCard, dates: [Date]) {
         class="bar"
         class.at-risk={piece.stage is :at_risk}
         class.unfinished={piece.stage.is_unfinished()}
+        class.runs-on={@runs_on}
         role="img"
         aria-label={wording.span(piece.window)}
         data-tip={wording.span(piece.window)}
         style.left="{across(piece.window.earliest, dates)}%"
-        style.right="{100.0 - across(piece.window.latest, dates)}%"
+        style.right="{if @runs_on { 0.0 } else { 100.0 - across(piece.window.latest, dates) }}%"
       ></div>
       if piece.date is some(date) {
         <div

@@ -22,6 +22,7 @@ view ZoneDialog(on.close) {
   <dialog.Dialog aria-label="Choose a time zone" on.close={on.close()}>
     <form
       on.submit={
+        // allow(unchecked-edit): The field starts blank, and not from the saved zone.
         await Server.time_zone.set(form)
         on.close()
       }

@@ -21,7 +21,7 @@ test "each bar spans the dates in its window, and each dot is on the date that i
     expect style_of(tab, "Fills Apr 1") == "left: 50%;"
     expect style_of(tab, "Mar 14 – Mar 17") == "left: 25%; right: 75%;"
     expect style_of(tab, "Mar 30 – Apr 29") == "left: 45%; right: 10%;"
-    expect style_of(tab, "May 24 – Aug 17") == "left: 95%; right: 5%;"
+    expect style_of(tab, "May 24 – Aug 17") == "left: 95%; right: 0%;"
   })
 }
 
