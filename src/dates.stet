@@ -40,20 +40,55 @@ export mutation add(
     fail calls.invalid("That date has already passed.", field: "first")
   }
 
-  var added = 0
-  for step in 0..count {
-    date = nth_date(first, repeat, step) else fail too_far_ahead()
-    if today.plus_months(max_months_ahead) is some(limit) and date > limit { fail too_far_ahead() }
-    if db.dates.has(date) { continue }
-    db.dates.insert(date, :open)
-    added += 1
-  }
-
+  added = insert_new(edit db, series(first, repeat, count, today))
   if added == 0 {
     fail calls.invalid("That's already on the calendar.", field: "first")
   }
 
   added
+}
+
+fn series(first: Date, repeat: Repeat, count: Int, today: Date) -> List<Date> {
+  var all = List<Date>()
+  for step in 0..count {
+    date = nth_date(first, repeat, step) else fail too_far_ahead()
+    if today.plus_months(max_months_ahead) is some(limit) and date > limit { fail too_far_ahead() }
+    all.push(date)
+  }
+
+  all
+}
+
+// Each date is counted from the first, so a series on the 31st returns to it after February.
+fn nth_date(first: Date, repeat: Repeat, step: Int) -> Date? {
+  match repeat {
+    :daily => first.plus_days(step)
+    :weekly => first.plus_days(7 * step)
+    :fortnightly => first.plus_days(14 * step)
+    :monthly => first.plus_months(step)
+  }
+}
+
+fn too_far_ahead() -> calls.CallError { calls.invalid("The calendar only goes five years ahead.") }
+
+fn insert_new(edit db: State, wanted: [Date]) -> Int {
+  claim identical(db, State { ..old db, dates: db.dates })
+  claim every date: Date {
+    is_kept_or_opened((old db).dates.row(date), db.dates.row(date))
+  }
+
+  var added = 0
+  for date in wanted {
+    if db.dates.has(date) { continue }
+    db.dates.insert(date, :open)
+    added += 1
+  }
+
+  added
+}
+
+spec fn is_kept_or_opened(was: Slot?, now: Slot?) -> Bool {
+  now == was or (was is none and now == Slot.open)
 }
 
 export mutation remove(_: Staff, edit db: State, edit tx: Tx, date: Date) {
@@ -93,15 +128,3 @@ pub fn check_open(db: State, date: Date) {
     fail calls.invalid("A piece is pinned to that date. Unpin it first.")
   }
 }
-
-// Each date is counted from the first, so a series on the 31st returns to it after February.
-fn nth_date(first: Date, repeat: Repeat, step: Int) -> Date? {
-  match repeat {
-    :daily => first.plus_days(step)
-    :weekly => first.plus_days(7 * step)
-    :fortnightly => first.plus_days(14 * step)
-    :monthly => first.plus_months(step)
-  }
-}
-
-fn too_far_ahead() -> calls.CallError { calls.invalid("The calendar only goes five years ahead.") }

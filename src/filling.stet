@@ -57,7 +57,8 @@ pub fn fill(dates: [(Date, Slot)], candidates: [Candidate]) -> List<Issue> {
   claim every i, issue in result {
     every piece in candidates {
       if issue.slot is :open
-          and piece.window.includes(issue.date)
+          and piece.window.earliest <= issue.date
+          and issue.date <= piece.window.latest
           and is_free(piece.id, dates, result, i) {
         any chosen in candidates {
           issue.piece_id == chosen.id and chosen.window.latest <= piece.window.latest

@@ -86,8 +86,9 @@ pub fn held_pieces_are_fixed(before: State, after: State) -> Bool {
 }
 
 pub fn held_pieces_fit(before: State, after: State) -> Bool {
-  after.dates.all_changes(before.dates, (date, _, new_slot) => {
+  after.dates.all_changes(before.dates, (date, old_slot, new_slot) => {
     id = new_slot?.piece_id() else return true
+    if old_slot?.piece_id() == id { return true }
     after.pieces.get(id) is some(held) and held.status is :approved and held.window.includes(date)
   })
 }

@@ -72,19 +72,69 @@ fn Schedule.reaches(self, date: Date) -> Bool { @issues.last() is some(last) and
 // of each of those days, even if the server was off then.
 pub fn catch_up(edit db: State, now: Moment) -> ignorable Date {
   today = db.today(now)
+  close_dates_before(edit db, today)
+  today
+}
+
+fn close_dates_before(edit db: State, today: Date) {
+  claim identical(db, State { ..old db, dates: db.dates })
+  claim every date: Date { is_kept_or_closed(old db, date, db.dates.row(date), today) }
+
   for issue in plan(db) {
+    invariant every date: Date { is_kept_or_closed(old db, date, db.dates.row(date), today) }
+
     if issue.date < today and not issue.slot.is_closed() {
       db.dates.put(issue.date, issue.closed_slot())
     }
   }
+}
 
-  today
+spec fn is_kept_or_closed(before: State, date: Date, slot: Slot?, today: Date) -> Bool {
+  match (before.dates.row(date), slot) {
+    (some(:open), some(:missed)) => date < today
+    (some(:open), some(:sent(id))) => date < today and may_fill(before, id, date)
+    (some(:pinned(pinned)), some(:sent(id))) => date < today and id == pinned
+    (was, now) => was == now
+  }
 }
 
 // This doesn't depend on the time, which is what lets `catch_up` run late.
-pub fn plan(db: State) -> List<Issue> { filling.fill(db.dates.all().to_list(), candidates(db)) }
+pub fn plan(db: State) -> List<Issue> {
+  claim result.size == db.dates.entries().size
+  claim every i, issue in result { issue.date == db.dates.entries()[i].0 }
+  claim every issue in result { db.dates.row(issue.date) == issue.slot }
+  claim every issue in result {
+    issue.slot is :open or issue.piece_id == issue.slot.piece_id()
+  }
 
+  claim every issue in result {
+    if issue.slot is :open and issue.piece_id is some(id) { may_fill(db, id, issue.date) }
+  }
+
+  filling.fill(db.dates.all().to_list(), candidates(db))
+}
+
+spec fn may_fill(db: State, id: Str, date: Date) -> Bool {
+  db.pieces.row(id) is some(saved)
+    and saved.status is :approved
+    and saved.window.earliest <= date
+    and date <= saved.window.latest
+}
+
+// The approved pieces, with the oldest first.
 fn candidates(db: State) -> List<Candidate> {
+  claim every found in result {
+    db.pieces.row(found.id) is some(saved)
+      and saved.status is :approved
+      and saved.window == found.window
+  }
+
+  claim every entry in db.pieces.entries() {
+    if entry.1.status is :approved {
+      any found in result { found.id == entry.0 }
+    }
+  }
+
   db.pieces.all()
     .to_list()
     .filter(((_, saved)) => saved.status is :approved)

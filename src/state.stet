@@ -56,7 +56,7 @@ pub const store_options: saved_state.Options = saved_state.Options {
     token_transport: :cookie,
     names: :confirmed_emails,
     // So that an admin who leaves can be removed by another. Any admin can then demote or disable
-    // the rest, so say that in your README.
+    // the rest.
     top_role: Role.admin.rank(),
   },
 }
@@ -67,7 +67,7 @@ pub State is saved_state.Stored {
   staff_role = Role.editor.rank()  // The lowest rank for an export that takes `Staff`.
 
   // This runs after every change, whichever mutation, job or sign-up made it. If a rule is broken,
-  // nothing is saved. To add a rule, copy one of these, and test it in state.tests.
+  // nothing is saved. Each `proved require` is a proof that no mutation breaks its rule.
   fn rules(before: State, after: State, edit tx: saved_state.Tx) {
     // A new table won't compile until it's listed here. Give it a rule, or write `name: _`.
     State { zone_name: _, names: _, dates: _, pieces: _, texts: _, events: _, reviewed: _ } = after
@@ -76,36 +76,56 @@ pub State is saved_state.Stored {
       "only an editor sets someone else's name",
       rules.only_editors_name_others(before, after, tx),
     )
-    tx.guard_rule(
+    kept_writers = tx.keeps_rule(
       "only its writer adds, edits or deletes a piece",
       rules.only_writers_edit(before, after, tx),
     )
-    tx.guard_rule("every edit makes a new revision", rules.edits_are_revisions(before, after))
-    tx.guard_rule(
+    proved require kept_writers
+
+    kept_revisions =
+      tx.keeps_rule("every edit makes a new revision", rules.edits_are_revisions(before, after))
+    proved require kept_revisions
+
+    kept_approvals = tx.keeps_rule(
       "an approved piece is just what an editor approved",
       rules.approvals_are_of_what_was_submitted(before, after, tx),
     )
-    tx.guard_rule(
+    proved require kept_approvals
+
+    kept_statuses = tx.keeps_rule(
       "editors approve and return, and writers submit and take back",
       rules.statuses_are_set_by_the_right_person(before, after, tx),
     )
-    tx.guard_rule(
+    proved require kept_statuses
+
+    kept_calendar = tx.keeps_rule(
       "only an editor changes the calendar",
       rules.only_editors_change_dates(before, after, tx),
     )
-    tx.guard_rule(
+    proved require kept_calendar
+
+    kept_pins = tx.keeps_rule(
       "a pin lasts until its piece is sent or an editor unpins it",
       rules.pins_stay_put(before, after, tx),
     )
-    tx.guard_rule("what went out never changes", rules.closed_dates_are_fixed(before, after))
-    tx.guard_rule(
+    proved require kept_pins
+
+    kept_past =
+      tx.keeps_rule("what went out never changes", rules.closed_dates_are_fixed(before, after))
+    proved require kept_past
+
+    kept_held_pieces = tx.keeps_rule(
       "a pinned or published piece never changes",
       rules.held_pieces_are_fixed(before, after),
     )
-    tx.guard_rule(
+    proved require kept_held_pieces
+
+    kept_windows = tx.keeps_rule(
       "a date only holds an approved piece whose window includes it",
       rules.held_pieces_fit(before, after),
     )
+    proved require kept_windows
+
     tx.guard_rule(
       "past dates are closed before the plan changes",
       rules.past_dates_are_closed(before, after, tx),
