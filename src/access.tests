@@ -1,18 +1,18 @@
+import calls { Edit }
 import server/access_test { Customer }
 import server/scenarios { TestClient, anonymous }
 import server/two_worlds
 import ./account { joined, signed_in }
-import ./helpers { approved, draft, march, seen, submitted }
+import ./dates
+import ./helpers { approved, draft, march, rewrite, seen, story, submitted }
 import ./main { play }
 import ./people { invited }
-import ./dates
-import ./writing
-import ./review
 import ./pins
+import ./review
+import ./writing
 
-// This fails if a user can see or change what's another's, or use what's only for staff. It finds
-// each export by itself, so keep it when you replace the example. If the app is meant to share
-// something, list that here.
+// This fails if a writer can see or change what's another's, or use what's only for editors. It
+// finds each export by itself. What's meant for everyone is listed as `:shared`.
 test "each route keeps users apart" with scenarios {
   set_time_limit(5m)
   access_test.run(play, set_up_users, [
@@ -24,9 +24,8 @@ test "each route keeps users apart" with scenarios {
   ])
 }
 
-// The test above lets a `:shared` route send anything. This one plays a scene twice, changing only
-// a secret, and fails if any route then sends an outsider something different. Copy it for each
-// thing that your app hides, such as a private title or a bid.
+// The test above lets a `:shared` route send anything. The next ones play a scene twice, changing
+// only a secret, and fail if any route then sends an outsider something different.
 test "only editors can tell what a writer's email address is" with scenarios {
   set_time_limit(5m)
   two_worlds.run(play, worlds => {
@@ -39,6 +38,46 @@ test "only editors can tell what a writer's email address is" with scenarios {
     )
 
     try_the_calendar(bo, "some-piece")
+  })
+}
+
+test "another writer can't tell what a piece says, or said when it was reviewed" with scenarios {
+  set_time_limit(5m)
+  two_worlds.run(play, worlds => {
+    (admin, ann, bo) = (signed_in("admin"), joined("ann"), joined("bo"))
+    (id, frogs) = (submitted(ann, "Frogs", 1, 20), story("Frogs", 1, 20))
+    _ = worlds.secretly_either(
+      owner: ann,
+      outsiders: [bo, anonymous()],
+      () => ann.post_call(Server.writing.revise(id, Edit.of(frogs, Content {
+        ..frogs,
+        text: "Croak.",
+      }))),
+      () => ann.post_call(Server.writing.revise(id, Edit.of(frogs, Content {
+        ..frogs,
+        text: "They are back.",
+      }))),
+    )
+
+    admin.send(Server.review.approve(seen(admin, id)))
+    rewrite(ann, id, "{ann.send(Server.writing.content(id)).text} The end.")
+    try_the_calendar(bo, id)
+  })
+}
+
+test "another writer can't tell what an editor's note says" with scenarios {
+  set_time_limit(5m)
+  two_worlds.run(play, worlds => {
+    (admin, ann, bo) = (signed_in("admin"), joined("ann"), joined("bo"))
+    frogs = seen(admin, submitted(ann, "Frogs", 1, 20))
+    _ = worlds.secretly_either(
+      owner: admin,
+      outsiders: [bo, anonymous()],
+      () => admin.post_call(Server.review.send_back(frogs, "Lovely.")),
+      () => admin.post_call(Server.review.send_back(frogs, "Start again.")),
+    )
+
+    try_the_calendar(bo, frogs.value.id)
   })
 }
 

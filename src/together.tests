@@ -1,0 +1,141 @@
+// What happens between people: calls that race, a server that crashes, and weeks of mixed use.
+import calls { Edit }
+import tasks
+import server/scenarios { TestClient, kill, start, wait }
+import ./cards { IssueCard, PieceCard }
+import ./dates { Calendar }
+import ./forecast
+import ./helpers {
+  add_thursdays, approved, editor, lineup, march, rewrite, seen, status_of, story, submitted,
+  writer,
+}
+import ./main { play }
+import ./pieces
+import ./pins
+import ./review
+import ./writing
+
+with scenarios
+
+test "whichever of an edit and an approval comes first, the edit isn't approved" {
+  play(() => {
+    (ann, eve) = (writer(), editor())
+    id = submitted(ann, "Frogs", 1, 20)
+    racing = [
+      ann.new_call(
+        Server.writing.revise(id, Edit.of(story("Frogs", 1, 20), story("Toads", 1, 20)))
+      ),
+      eve.new_call(Server.review.approve(seen(eve, id))),
+    ]
+
+    replies = simulate(only: [], () => tasks.map_index(2, i => racing[i].send()))
+    expect replies[0].status() == 200 and status_of(ann, id) is :submitted
+  })
+}
+
+test "of three editors who pin one piece to different dates at once, one succeeds" {
+  play(() => {
+    editors = ["eve", "flo", "gus"].map(name => editor(name))
+    add_thursdays(editors[0], 3)
+    frogs = seen(editors[0], approved(writer(), editors[0], "Frogs", 1, 30))
+    replies = simulate(only: [], () => {
+      tasks.map_index(3, i => editors[i].post_call(Server.pins.pin(march(4 + 7 * i), frogs)))
+    })
+
+    expect replies.count(reply => reply.status() == 200) == 1
+    expect lineup(editors[0])
+      == replies.map(reply => Text(if reply.status() == 200 { "Frogs" } else { "-" })).join(" ")
+  })
+}
+
+test "an approval is saved once, even if the server crashes or its disk fails" {
+  play(() => {
+    (ann, eve) = (writer(), editor())
+    add_thursdays(eve, 2)
+    id = submitted(ann, "Frogs", 1, 20)
+    (same_call, approval) =
+      (eve.with_header("idempotency-key", "once"), Server.review.approve(seen(eve, id)))
+    _ = simulate(() => same_call.post_call(approval))
+    same_call.send(approval)
+    expect lineup(ann) == "Frogs -"
+    expect ann.send(Server.pieces.one(id)).history.count(line => line.step is :approved) == 1
+  })
+}
+
+// ## Weeks of mixed use
+
+type Small = Int where 0 <= it <= 7
+
+type Move =
+  | hand_in(start: Small, length: Small)
+  | approve(Small)
+  | revise(Small)
+  | delete(Small)
+  | pin(piece: Small, issue: Small)
+  | remove_date(Small)
+  | pass_days(Small)
+  | restart
+
+test "whatever people do, the calendar keeps its promises" (moves: [Move; 12]) {
+  set_time_limit(5m)
+  play(() => {
+    (ann, eve) = (writer(), editor())
+    add_thursdays(eve, 5)
+    for latest in [12, 20, 40] { approved(ann, eve, "Frogs", 1, latest) }
+    for move in moves {
+      before = eve.send(Server.dates.list())
+      make(move, ann, eve, before) catch refusal { expect refusal.kind is :invalid }
+      check_promises(before, eve.send(Server.dates.list()))
+    }
+
+    check_could_fill(ann)
+  })
+}
+
+fn make(move: Move, ann: TestClient, eve: TestClient, calendar: Calendar) {
+  all = eve.send(Server.pieces.list())
+  match move {
+    :hand_in(first, length) => submitted(ann, "Toads", 1 + 4 * first, 1 + 4 * (first + length))
+    :pass_days(count) => wait(24h * count, jumps: 1)
+    :restart => {
+      kill()
+      start([])
+    }
+    _ if all.is_empty() or calendar.coming.is_empty() => {}
+    :approve(n) => eve.send(Server.review.approve(seen(eve, nth(all, n).id)))
+    :revise(n) => rewrite(ann, nth(all, n).id, "Revision {nth(all, n).version.revision + 1}.")
+    :delete(n) => ann.send(Server.writing.delete(seen(ann, nth(all, n).id)))
+    :pin(n, issue) =>
+      eve.send(Server.pins.pin(nth(calendar.coming, issue).date, seen(eve, nth(all, n).id)))
+    :remove_date(issue) => eve.send(Server.dates.remove(nth(calendar.coming, issue).date))
+  }
+}
+
+fn nth<T: Copy>(items: [T], n: Int) -> T { items[n % items.size] }
+
+fn check_promises(before: Calendar, after: Calendar) {
+  issues: List<IssueCard> = after.past + after.coming
+  for issue in issues {
+    piece = issue.piece else continue
+    expect issues.count(other => other.piece?.id == piece.id) == 1
+    expect piece.window.earliest <= issue.date <= piece.window.latest
+    expect piece.version.status is :approved
+  }
+
+  expect before.past.all(issue => after.past.has(issue))
+
+  // A date keeps its piece if it was pinned, or if it has just passed.
+  for issue in before.coming {
+    if issue.piece?.stage != :pinned and issue.date >= after.today { continue }
+    expect issues.any(it => it.date == issue.date and it.piece?.version == issue.piece?.version)
+  }
+}
+
+// The front page takes shortcuts, and a piece's own screen fills the whole calendar again.
+fn check_could_fill(reader: TestClient) {
+  listed = reader.send(Server.forecast.get()).could_fill
+  for piece in reader.send(Server.pieces.list()) {
+    expect listed.has(piece)
+      == (reader.send(Server.pieces.one(piece.id)).if_approved?.fills_gap is not none)
+  }
+}
