@@ -2,7 +2,6 @@
 import time { Date }
 import server/backend { Now, User }
 import ./cards { IssueCard, PieceCard }
-import ./filling { Candidate }
 import ./schedule { Schedule }
 import ./state { State }
 
@@ -18,25 +17,35 @@ pub data Forecast {
 
 export query get(_: User, db: State, now: Now) -> Forecast {
   current = Schedule(db, now)
-  first_empty = current.first_empty()
+  coming = current.coming().map(issue => cards.of_issue(db, current, issue))
+  needed = dates_worth_taking(coming)
   by_expiry = cards.of_all_pieces(db, current).sorted_by(card => card.window.latest)
   Forecast {
     today: current.today,
-    coming: current.coming().map(issue => cards.of_issue(db, current, issue)),
-    first_empty,
-    could_fill: by_expiry.filter(
-      card => first_empty is some(gap) and could_fill(current, card, gap)
-    ),
+    coming,
+    first_empty: current.first_empty(),
+    could_fill: by_expiry.filter(card => {
+      card.stage.is_unfinished() and needed.any(date => card.window.includes(date))
+    }),
     at_risk: by_expiry.filter(card => card.stage is :at_risk),
     reserve: by_expiry.filter(card => card.stage is :reserve),
   }
 }
 
-fn could_fill(current: Schedule, card: PieceCard, gap: Date) -> Bool {
-  if not card.stage.is_unfinished() or card.window.earliest > gap { return false }
-  if card.window.includes(gap) { return true }
+// The dates on which one more piece would fill the first empty date. That's the empty date itself,
+// and each earlier one whose piece could move on to another of these.
+fn dates_worth_taking(coming: [IssueCard]) -> List<Date> {
+  gap_at = coming.find_where(issue => issue.piece is none) else return []
+  var earliest = coming[gap_at].date
+  var found: List<Date> = [earliest]
+  for issue in reverse coming[..gap_at] {
+    if issue.piece is some(piece)
+        and piece.stage is not :pinned
+        and piece.window.includes(earliest) {
+      earliest = issue.date
+      found.push(earliest)
+    }
+  }
 
-  // It expires before the gap, but by taking an earlier date it may free a piece that lasts.
-  issues = current.if_approved(Candidate { id: card.id, window: card.window })
-  issues.any(issue => issue.date == gap and issue.piece_id is not none)
+  found
 }

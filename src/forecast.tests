@@ -1,6 +1,8 @@
 import server/scenarios
-import ./helpers { add_thursdays, approved, draft, editor, march, seen, submitted, writer }
+import ./filling { Candidate, Slot }
+import ./helpers { add_thursdays, approved, draft, editor, march, seen, submitted, window, writer }
 import ./main { play }
+import ./piece { Version }
 import ./pieces { Outlook }
 import ./review
 
@@ -58,4 +60,40 @@ test "the first empty date can be today, but not one that has passed" {
     scenarios.wait(24h)
     expect eve.send(Server.forecast.get()).first_empty == march(11)
   })
+}
+
+type Slack = Int where 0 <= it <= 2
+
+fn card_for(issue: filling.Issue, pieces_used: [Candidate]) -> PieceCard? {
+  used = try pieces_used.first_where(it => issue.piece_id == it.id)
+  PieceCard {
+    id: used.id,
+    title: "Frogs",
+    writer: "ann",
+    window: used.window,
+    stage: if issue.slot is :open { :scheduled } else { :pinned },
+    date: issue.date,
+    version: Version { id: used.id, revision: 1, status: :approved },
+  }
+}
+
+// March 1 to 6 each have a piece whose window is around that day, and March 7 is empty.
+test "a date is worth taking just if a piece for it would fill the calendar" (
+  slack: [(Slack, Slack); 6],
+  pinned_day: u8,
+) {
+  var slots = List<(Date, Slot)>(), stock = List<Candidate>()
+  for day in 1..=6 {
+    (earlier, later) = slack[day - 1]
+    stock.push(Candidate { id: "{day}", window: window(day - earlier, day + later) })
+    slots.push((march(day), if day == pinned_day % 8 { :pinned("{day}") } else { :open }))
+  }
+
+  slots.push((march(7), :open))
+  coming =
+    filling.fill(slots, stock).map(it => IssueCard { date: it.date, piece: card_for(it, stock) })
+  for day in 1..=7 {
+    refilled = filling.fill(slots, stock + [Candidate { id: "new", window: window(day, day) }])
+    expect dates_worth_taking(coming).has(march(day)) == (filling.first_empty(refilled) is none)
+  }
 }

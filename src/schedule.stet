@@ -72,7 +72,7 @@ fn Schedule.reaches(self, date: Date) -> Bool { @issues.last() is some(last) and
 // of each of those days, even if the server was off then.
 pub fn catch_up(edit db: State, now: Moment) -> ignorable Date {
   today = db.today(now)
-  close_dates_before(edit db, today)
+  if db.has_unclosed_date_before(today) { close_dates_before(edit db, today) }
   today
 }
 

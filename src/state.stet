@@ -45,6 +45,10 @@ pub fn State.today(self, now: Moment) -> Date {
   zone.to_local(now).date
 }
 
+pub fn State.has_unclosed_date_before(self, today: Date) -> Bool {
+  @dates.all().before(today).values().any(slot => not slot.is_closed())
+}
+
 // Returns the slot in which this piece is pinned or was sent.
 pub fn State.slot_holding(self, piece_id: Str) -> Slot? { @dates.find(it => it.piece, piece_id)?.1 }
 

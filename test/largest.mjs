@@ -1,0 +1,68 @@
+#!/usr/bin/env node
+// Sends the built server the longest piece that it allows, and then a calendar that's as full as it
+// can be: a date every day for five years, with 1,500 pieces.
+import assert from "node:assert/strict";
+import { spawn } from "node:child_process";
+import { setTimeout as sleep } from "node:timers/promises";
+
+const { PROGRAM, URL: site } = process.env;
+const admin = { email: "admin@example.com", password: "a-long-test-password" };
+const started = Date.now();
+const day = (offset) => new Date(started + offset * 86_400_000).toISOString().slice(0, 10);
+let cookie = "";
+
+async function call(name, parameters = {}) {
+  const reply = await fetch(`${site}/_calls/${name}`, {
+    method: "POST",
+    headers: { "content-type": "application/json", origin: site, cookie },
+    body: JSON.stringify(parameters),
+  });
+  const text = await reply.text();
+  assert.ok(reply.ok, `${name} got ${reply.status}: ${text}`);
+  cookie ||= reply.headers.getSetCookie().map((line) => line.split(";")[0]).join("; ");
+  return text && JSON.parse(text);
+}
+
+function content(earliest, latest, text = "Frogs.") {
+  return { title: "Frogs", window: { earliest: day(earliest), latest: day(latest) }, text };
+}
+
+async function addApproved(entered) {
+  const id = await call("writing/add", { entered });
+  await call("writing/submit", { seen: { id, revision: 1, status: "draft" } });
+  await call("review/approve", { opened: { id, revision: 1, status: "submitted" } });
+}
+
+async function tryLongestPiece() {
+  const [was, now] = ["🐸", "🦆"].map((letter) => content(1700, 1700, letter.repeat(50_000)));
+  const id = await call("writing/add", { entered: was });
+  await call("writing/revise", { id, change: { was, now } });
+  assert.ok((await call("pieces/one", { id })).text === now.text);
+}
+
+// Every draft expires before the first empty date, which is the forecast's slowest case.
+async function tryFullestCalendar() {
+  for (let first = 1; first < 1820; first += 52) {
+    await call("dates/add", { first: day(first), repeat: "daily", count: 52 });
+  }
+  for (let n = 0; n < 1000; n++) await addApproved(content(1, 1500));
+  for (let n = 1; n <= 500; n++) await call("writing/add", { entered: content(n, n) });
+
+  console.time("forecast");
+  const forecast = await call("forecast/get");
+  console.timeEnd("forecast");
+  assert.equal(forecast.first_empty, day(1001));
+  assert.equal(forecast.could_fill.length, 500);
+}
+
+const env = { ...process.env, ADMIN_EMAIL: admin.email, ADMIN_PASSWORD: admin.password };
+const server = spawn(PROGRAM, { env, stdio: "ignore", timeout: 120_000 });
+try {
+  const isUp = () => fetch(`${site}/healthz`).then((reply) => reply.ok, () => false);
+  for (let tries = 0; tries < 200 && !(await isUp()); tries++) await sleep(100);
+  await call("account/sign_in", admin);
+  await tryLongestPiece();
+  await tryFullestCalendar();
+} finally {
+  server.kill();
+}
