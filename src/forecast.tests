@@ -62,6 +62,18 @@ test "the first empty date can be today, but not one that has passed" {
   })
 }
 
+test "a draft's outlook doesn't count on a piece that has been published" {
+  play(() => {
+    eve = editor()
+    add_thursdays(eve, 3)
+    approved(eve, eve, "Frogs", 1, 20)
+    toads = draft(eve, "Toads", 1, 30)
+    scenarios.wait(24h * 4)
+    expect eve.send(Server.pieces.one(toads)).if_approved
+      == Outlook { date: march(11), fills_gap: march(11) }
+  })
+}
+
 type Slack = Int where 0 <= it <= 2
 
 fn card_for(issue: filling.Issue, pieces_used: [Candidate]) -> PieceCard? {

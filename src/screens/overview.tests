@@ -28,6 +28,8 @@ test "everyone sees the first empty date, what could fill it and what's likely t
         "Empty",
       ]
       expect tab.texts(css(".first-empty time")) == ["Apr 8"]
+      expect tab.count(css(".tile [role=img]")) == 1
+      expect tab.is_visible(css("[datetime='2027-03-18'] + [aria-label=Pinned]"))
       expect tab.texts(css("#could-fill .headline, #could-fill .remark, #could-fill .badge")) == [
         "Pranks this town fell for",
         "It would take an earlier date, and free another piece.",

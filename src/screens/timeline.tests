@@ -25,6 +25,16 @@ test "each bar spans the dates in its window, and each dot is on the date that i
   })
 }
 
+test "pieces leave the timeline once they're published or have expired" {
+  play(() => {
+    room = newsroom()
+    scenarios.wait(24h * 9)
+    tab = room.amara.open_tab("/timeline")
+    expect tab.count(css(".bar")) == 11 and tab.texts(css(".tick"))[0] == "Mar 11"
+    expect tab.texts(css(".headline"))[0] == "Where to watch the parade"
+  })
+}
+
 test "an empty timeline says what it needs" {
   play(() => {
     expect writer().open_tab("/timeline").has_text(css(".empty"), "both dates and pieces")
