@@ -31,3 +31,16 @@ Each has the answer that the app gives today.
 ### Approval
 - Approval is refused if the writer has changed the piece since the editor opened it, even if they changed it back.
 - A piece that's changed after its approval needs a new one.
+
+## Other rules that people will notice
+- Of two pieces that expire on the same day, the one that was started first is used first.
+- Days end at midnight UTC until an editor chooses a time zone. Changing it never reopens a date.
+- "Weeks left" counts whole weeks from today to the first empty date, or days if that's under a week. If no date is empty, it says "at least", and counts to the last one.
+- A date can be added from today to five years ahead, up to 52 at a time. There's one issue a day at most.
+- A date with a pin can't be removed or given another pin until it's unpinned.
+- An issue can be marked as sent only on its own date, and that can't be undone.
+- A piece can't be saved, submitted or approved once its latest date has passed. Its writer can give it a new one.
+- A draft may have no text, but a submitted piece needs some. It's plain text, of up to 50,000 characters.
+- A writer may edit a piece that's in review. Editing an approved one puts it straight back in review.
+- A return needs a note. An editor can return an approved piece too, and its writer can take it back or delete it, unless it's pinned or published.
+- The pieces of someone who has been disabled stay as they are, and approved ones still fill dates.

@@ -11,6 +11,7 @@
 }
 
 nav .badge {
+  justify-content: center;
   min-width: 1.15rem;
   border-radius: 1rem;
   background: var(--primary);
@@ -18,13 +19,18 @@ nav .badge {
 }
 
 .list > li { column-gap: 0.75rem }
-.brand { font-family: var(--font-serif); font-size: 1.15rem }
+.brand { font-family: var(--font-serif); font-size: 1.15rem; line-height: 1 }
 
 .account-menu .wide-only {
   max-width: 10rem;
   overflow: hidden;
   text-overflow: ellipsis;
   white-space: nowrap;
+}
+
+/* On a tablet the links are still in the top bar, which leaves room only for icons beside them. */
+@media (48rem <= width < 72rem) {
+  .shell > header :is(.brand span, .wide-only) { display: none }
 }
 
 .headline {
@@ -58,6 +64,7 @@ a.headline:hover { color: var(--primary-text); text-decoration: underline }
   background: var(--selected);
 }
 
+.callout > p { margin: 0 }
 .callout.warning { background: var(--warning-soft) }
 
 .changes { font: 1.15rem / 1.65 var(--font-serif) }
@@ -70,7 +77,15 @@ a.headline:hover { color: var(--primary-text); text-decoration: underline }
   align-items: center;
   justify-content: center;
   gap: 0.5rem;
-  font-size: 1.6rem;
+  font-size: 1.8rem;
+  font-weight: 700;
+  text-decoration: none;
+}
+
+.tagline {
+  color: var(--muted-foreground);
+  font: italic 1.1rem var(--font-serif);
+  text-align: center;
 }
 
 .sign-in { width: 100%; max-width: 24rem; margin-inline: auto }

@@ -2,7 +2,7 @@
 // import that file here.
 import calls { CallError }
 import site
-import ./layout { Lobby }
+import ./layout { Layout, LobbyFrame }
 import ./account_screen
 import ./calendar_screen
 import ./desk_screen
@@ -20,12 +20,14 @@ const config = site.Config {}
 
 // This takes a screen's place if there's no such address, or if a query that the screen awaits is
 // refused.
-view ErrorPage(error: CallError) at else in Lobby {
-  // If a session has just ended, the layout is already offering a sign-in.
-  if error.kind is :signed_out and not Server.session_ended {
-    <SignInForm/>
-  } else {
-    <h1>{error.message}</h1>
-    <a href="/">"Go to the front page"</a>
-  }
+view ErrorPage(error: CallError) at else in Layout {
+  <LobbyFrame>
+    // If a session has just ended, the layout is already offering a sign-in.
+    if error.kind is :signed_out and not Server.session_ended {
+      <SignInForm/>
+    } else {
+      <h1>{error.message}</h1>
+      <a href="/">"Go to the front page"</a>
+    }
+  </LobbyFrame>
 }

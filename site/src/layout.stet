@@ -30,9 +30,13 @@ pub view Layout(children: view()) {
 }
 
 // Goes around the screens that need no account.
-pub view Lobby(children: view()) in Layout {
+pub view Lobby(children: view()) in Layout { <LobbyFrame>children()</LobbyFrame> }
+
+// The error page draws this itself, since it takes the place of a screen that's in another layout.
+pub view LobbyFrame(children: view()) {
   <main class="flow narrow lobby">
     <Brand/>
+    <p class="tagline">"An editorial calendar that knows when you'd run out."</p>
     children()
   </main>
 }
@@ -70,7 +74,9 @@ pub view Shell(children: view()) in Layout {
 }
 
 view Brand() {
-  <a class="brand" href="/"><Icon name={icons.newspaper}/>"Weeks of Stories Left"</a>
+  <a class="brand" href="/" aria-label="Weeks of Stories Left">
+    <Icon name={icons.newspaper}/><span>"Weeks of Stories Left"</span>
+  </a>
 }
 
 view NavLink(section: Str, children: view()) {

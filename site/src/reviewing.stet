@@ -77,7 +77,8 @@ fn content_of(detail: PieceDetail) -> Content {
 }
 
 fn paragraphs(content: Content) -> List<Paragraph> {
-  var all = prose_diff.from_text("For {wording.span(content.window)}\n{content.text}")
+  lines = content.text.lines().filter(line => not line.is_blank()).join("\n")
+  var all = prose_diff.from_text("For {wording.span(content.window)}\n{lines}")
   all.insert(0, Paragraph { kind: :heading(2), spans: [Span { text: content.title }] })
   all
 }
