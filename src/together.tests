@@ -2,6 +2,7 @@
 import calls { Edit }
 import tasks
 import server/scenarios { TestClient, kill, start, wait }
+import ./account { signed_in }
 import ./cards { IssueCard, PieceCard }
 import ./dates { Calendar }
 import ./forecast
@@ -79,12 +80,15 @@ type Move =
 test "whatever people do, the calendar keeps its promises" (moves: [Move; 12]) {
   set_time_limit(5m)
   play(() => {
-    (ann, eve) = (writer(), editor())
+    var ann = writer(), eve = editor()
     add_thursdays(eve, 5)
     for latest in [12, 20, 40] { approved(ann, eve, "Frogs", 1, latest) }
     for move in moves {
       before = eve.send(Server.dates.list())
       make(move, ann, eve, before) catch refusal { expect refusal.kind is :invalid }
+
+      // A session lasts 30 days, and the moves can take longer.
+      if move is :pass_days(_) { (ann, eve) = (signed_in("ann"), signed_in("eve")) }
       check_promises(before, eve.send(Server.dates.list()))
     }
 
