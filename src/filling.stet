@@ -16,6 +16,10 @@ pub fn Slot.is_closed(self) -> Bool { self is :sent(_) | :missed }
 
 pub data Candidate { id: Text, window: DateWindow }
 
+fn Candidate.goes_before(self, other: Candidate) -> Bool {
+  @window.latest < other.window.latest or (@window.latest == other.window.latest and @id < other.id)
+}
+
 // A publication date, and the piece that fills it.
 pub data Issue { date: Date, slot: Slot, piece_id: Text? }
 
@@ -25,7 +29,7 @@ pub fn Issue.closed_slot(self) -> Slot {
 }
 
 // Goes through the dates in order, giving each open one the eligible piece that expires soonest. A
-// tie goes to the candidate that's listed first.
+// tie goes to the lesser id.
 pub fn fill(dates: [(Date, Slot)], candidates: [Candidate]) -> List<Issue> {
   claim result.size == dates.size
   claim every i, issue in result { (issue.date, issue.slot) == dates[i] }
@@ -53,7 +57,7 @@ pub fn fill(dates: [(Date, Slot)], candidates: [Candidate]) -> List<Issue> {
     }
   }
 
-  // If a piece could have had an open date, that date is filled by one that expires no later.
+  // If a piece could have had an open date, that date is filled by one that it doesn't go before.
   claim every i, issue in result {
     every piece in candidates {
       if issue.slot is :open
@@ -61,7 +65,7 @@ pub fn fill(dates: [(Date, Slot)], candidates: [Candidate]) -> List<Issue> {
           and issue.date <= piece.window.latest
           and is_free(piece.id, dates, result, i) {
         any chosen in candidates {
-          issue.piece_id == chosen.id and chosen.window.latest <= piece.window.latest
+          issue.piece_id == chosen.id and not piece.goes_before(chosen)
         }
       }
     }
@@ -120,15 +124,14 @@ fn soonest_to_expire(candidates: [Candidate], date: Date, taken: Set<Text>) -> r
 
   claim every piece in candidates {
     if piece.window.includes(date) and not taken.has(piece.id) {
-      result is some(chosen) and chosen.window.latest <= piece.window.latest
+      result is some(chosen) and not piece.goes_before(chosen)
     }
   }
 
   var best: read Candidate? = none
   for piece in candidates {
-    if not piece.window.includes(date) or taken.has(piece.id) { continue }
-    if best is some(other) and other.window.latest <= piece.window.latest { continue }
-    best = piece
+    if best is some(other) and not piece.goes_before(other) { continue }
+    if piece.window.includes(date) and not taken.has(piece.id) { best = piece }
   }
 
   best

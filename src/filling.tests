@@ -16,6 +16,11 @@ test "each date gets the eligible piece that expires soonest" {
   expect lineup(open_dates([4, 11, 18, 25]), pieces) == "short late long -"
 }
 
+test "a tie goes to the lesser id, however the pieces are listed" {
+  pieces = [candidate("b", 1, 30), candidate("c", 1, 30), candidate("a", 2, 30)]
+  expect lineup(open_dates([4, 11, 18]), pieces) == "a b c"
+}
+
 test "a window includes both of its ends, and nothing beyond them" {
   pieces = [candidate("a", 5, 6), candidate("b", 5, 6), candidate("c", 5, 6)]
   expect lineup(open_dates([4, 5, 6, 7]), pieces) == "- a b -"

@@ -4,6 +4,7 @@ import time { Date }
 import ../share/stage { Stage }
 import ./filling { Candidate, Issue, Slot }
 import ./piece { Piece }
+import ./promises { may_fill }
 import ./state { State }
 
 pub type Schedule {
@@ -37,9 +38,7 @@ pub fn Schedule.first_empty(self) -> Date? { filling.first_empty(@coming()) }
 
 // The coming issues as they would be with one more approved piece.
 pub fn Schedule.if_approved(self, extra: Candidate) -> List<Issue> {
-  var oldest_first = copy @unpublished
-  oldest_first.insert(@unpublished.partition_point(it => it.id < extra.id), extra)
-  filling.fill(@coming().map(issue => (issue.date, issue.slot)), oldest_first)
+  filling.fill(@coming().map(issue => (issue.date, issue.slot)), @unpublished + [extra])
 }
 
 // The coming issues as they would be with one more pin.
@@ -92,7 +91,7 @@ fn close_dates_before(edit db: State, today: Date) {
 spec fn is_kept_or_closed(before: State, date: Date, slot: Slot?, today: Date) -> Bool {
   match (before.dates.row(date), slot) {
     (some(:open), some(:missed)) => date < today
-    (some(:open), some(:sent(id))) => date < today and may_fill(before, id, date)
+    (some(:open), some(:sent(id))) => date < today and may_fill(before.pieces, id, date)
     (some(:pinned(pinned)), some(:sent(id))) => date < today and id == pinned
     (was, now) => was == now
   }
@@ -100,28 +99,20 @@ spec fn is_kept_or_closed(before: State, date: Date, slot: Slot?, today: Date) -
 
 // This doesn't depend on the time, which is what lets `catch_up` run late.
 pub fn plan(db: State) -> List<Issue> {
-  claim result.size == db.dates.entries().size
-  claim every i, issue in result { issue.date == db.dates.entries()[i].0 }
+  claim promises.is_plan(db, result)
   claim every issue in result { db.dates.row(issue.date) == issue.slot }
-  claim every issue in result {
-    issue.slot is :open or issue.piece_id == issue.slot.piece_id()
-  }
 
-  claim every issue in result {
-    if issue.slot is :open and issue.piece_id is some(id) { may_fill(db, id, issue.date) }
+  // A piece that the app gives to a date fills no other.
+  claim every i, issue in result {
+    every j, other in result {
+      if i != j and issue.slot is :open and issue.piece_id is some(id) { other.piece_id != id }
+    }
   }
 
   filling.fill(db.dates.all().to_list(), candidates(db))
 }
 
-spec fn may_fill(db: State, id: Str, date: Date) -> Bool {
-  db.pieces.row(id) is some(saved)
-    and saved.status is :approved
-    and saved.window.earliest <= date
-    and date <= saved.window.latest
-}
-
-// The approved pieces, with the oldest first.
+// The approved pieces.
 fn candidates(db: State) -> List<Candidate> {
   claim every found in result {
     db.pieces.row(found.id) is some(saved)

@@ -1,0 +1,78 @@
+// What the calendar promises, in the words that claims use. This is written from SPEC.md and
+// NOTES.md, and calls none of the code that it judges, so that one slip can't change both.
+import time { Date }
+import server/store
+import ./filling { Issue }
+import ./piece { Piece }
+import ./state { State }
+
+pub type Pieces = store.Table<Text, Piece>
+
+// Whether `issues` is the saved calendar, with its open dates filled by the rules.
+pub spec fn is_plan(db: State, issues: [Issue]) -> Bool {
+  issues.size == db.dates.entries().size
+    and (every i, issue in issues { (issue.date, issue.slot) == db.dates.entries()[i] })
+    and is_in_order(issues)
+    and is_filled(db.pieces, issues)
+}
+
+pub spec fn is_in_order(issues: [Issue]) -> Bool {
+  every j in 0..issues.size {
+    every i in 0..j { issues[i].date < issues[j].date }
+  }
+}
+
+pub spec fn is_filled(pieces: Pieces, issues: [Issue]) -> Bool {
+  keeps_what_is_saved(issues) and uses_free_pieces(pieces, issues) and uses_soonest(pieces, issues)
+}
+
+// A piece that's pinned or sent stays put, and a missed date stays empty.
+pub spec fn keeps_what_is_saved(issues: [Issue]) -> Bool {
+  every issue in issues {
+    match issue.slot {
+      :pinned(id) | :sent(id) => issue.piece_id == id
+      :missed => issue.piece_id is none
+      :open => true
+    }
+  }
+}
+
+// An open date only gets a free piece that's approved, and whose window includes it.
+pub spec fn uses_free_pieces(pieces: Pieces, issues: [Issue]) -> Bool {
+  every i, issue in issues {
+    if issue.slot is :open and issue.piece_id is some(id) {
+      may_fill(pieces, id, issue.date) and is_free(issues, id, i)
+    }
+  }
+}
+
+// If a free piece fits an open date, that date is filled, by that piece or one that goes before it.
+pub spec fn uses_soonest(pieces: Pieces, issues: [Issue]) -> Bool {
+  every i, issue in issues {
+    every id: Text {
+      if issue.slot is :open and may_fill(pieces, id, issue.date) and is_free(issues, id, i) {
+        issue.piece_id is some(chosen) and (chosen == id or goes_before(pieces, chosen, id))
+      }
+    }
+  }
+}
+
+pub spec fn may_fill(pieces: Pieces, id: Str, date: Date) -> Bool {
+  pieces.row(id) is some(saved)
+    and saved.status is :approved
+    and saved.window.earliest <= date
+    and date <= saved.window.latest
+}
+
+// Whether a piece is neither pinned nor sent, and fills none of the issues before position `at`.
+pub spec fn is_free(issues: [Issue], id: Str, at: Int) -> Bool {
+  every i, issue in issues { issue.piece_id != id or (issue.slot is :open and i >= at) }
+}
+
+// The piece that expires sooner goes first. If they tie, it's the older, which has the lesser id.
+pub spec fn goes_before(pieces: Pieces, id: Str, other_id: Str) -> Bool {
+  pieces.row(id) is some(one)
+    and pieces.row(other_id) is some(other)
+    and (one.window.latest < other.window.latest
+      or (one.window.latest == other.window.latest and id < other_id))
+}
