@@ -2,11 +2,14 @@
 // NOTES.md, and calls none of the code that it judges, so that one slip can't change both.
 import time { Date }
 import server/store
-import ./filling { Issue }
+import ../share/stage { Stage }
+import ./filling { Issue, Slot }
 import ./piece { Piece }
 import ./state { State }
 
 pub type Pieces = store.Table<Text, Piece>
+
+// ## Filling the dates
 
 // Whether `issues` is the saved calendar, with its open dates filled by the rules.
 pub spec fn is_plan(db: State, issues: [Issue]) -> Bool {
@@ -75,4 +78,53 @@ pub spec fn goes_before(pieces: Pieces, id: Str, other_id: Str) -> Bool {
     and pieces.row(other_id) is some(other)
     and (one.window.latest < other.window.latest
       or (one.window.latest == other.window.latest and id < other_id))
+}
+
+// ## As time passes
+
+// Whether `issues` is the plan as it stands today. Time moves no piece, and only closes dates.
+pub spec fn is_as_of(today: Date, planned: [Issue], issues: [Issue]) -> Bool {
+  issues.size == planned.size
+    and (every i, issue in planned {
+      issues[i] == Issue { ..issue, slot: slot_as_of(today, issue) }
+    })
+}
+
+// A date that has passed went out with the piece that it was showing, or else was missed.
+pub spec fn slot_as_of(today: Date, issue: Issue) -> Slot {
+  if issue.date >= today { return issue.slot }
+  if issue.piece_id is some(id) { :sent(id) } else { :missed }
+}
+
+// ## What people are shown
+
+// Whether `gap` is the earliest coming date that has no piece, or none if they all have one.
+pub spec fn is_first_empty(issues: [Issue], gap: Date?) -> Bool {
+  (gap is none or (any issue in issues { is_empty(issue) and issue.date == gap }))
+    and (every issue in issues {
+      if is_empty(issue) { gap is some(date) and date <= issue.date }
+    })
+}
+
+pub spec fn is_empty(issue: Issue) -> Bool { issue.slot is :open and issue.piece_id is none }
+
+pub spec fn is_unused(issues: [Issue], id: Str) -> Bool {
+  every issue in issues { issue.piece_id != id }
+}
+
+// Whether `stage` is true of this piece.
+pub spec fn is_at_stage(issues: [Issue], today: Date, id: Str, saved: Piece, stage: Stage) -> Bool {
+  is_waiting = is_unused(issues, id) and saved.window.latest >= today
+  outlasts_calendar = every issue in issues { issue.date < saved.window.latest }
+  match stage {
+    :published => any issue in issues { issue.piece_id == id and issue.slot is :sent(_) }
+    :pinned => any issue in issues { issue.piece_id == id and issue.slot is :pinned(_) }
+    :scheduled => any issue in issues { issue.piece_id == id and issue.slot is :open }
+    :expired => is_unused(issues, id) and saved.window.latest < today
+    :draft => is_waiting and saved.status is :draft
+    :returned => is_waiting and saved.status is :returned
+    :submitted => is_waiting and saved.status is :submitted
+    :at_risk => is_waiting and saved.status is :approved and not outlasts_calendar
+    :reserve => is_waiting and saved.status is :approved and outlasts_calendar
+  }
 }

@@ -12,11 +12,27 @@ pub type Schedule {
   pub readonly issues: List<Issue>,
   by_piece: Map<Text, Issue>,
   unpublished: List<Candidate>,
+
+  // The issues before those that have passed were closed.
+  pub readonly planned: ProofOnly<List<Issue>>,
 }
+  claim promises.is_as_of(@today, @planned, @issues)
+  claim promises.is_in_order(@issues) and promises.keeps_what_is_saved(@issues)
+  claim every id, issue in @by_piece { issue.piece_id == id and @issues.has(issue) }
+  claim every issue in @issues {
+    if issue.piece_id is some(id) { @by_piece.has(id) }
+  }
 
 pub fn Schedule.new(db: State, now: Moment) -> Schedule {
+  claim result.today == db.today(now)
+  claim promises.is_plan(db, result.planned)
+
+  // The coming dates still follow the rules, with the past ones closed.
+  claim promises.is_filled(db.pieces, result.issues)
+
   today = db.today(now)
-  issues = plan(db).map(issue => if issue.date < today {
+  planned = plan(db)
+  issues = planned.map(issue => if issue.date < today {
     Issue { ..issue, slot: issue.closed_slot() }
   } else {
     issue
@@ -28,13 +44,23 @@ pub fn Schedule.new(db: State, now: Moment) -> Schedule {
   }
 
   unpublished = candidates(db).filter(it => by_piece.get(it.id)?.slot is not some(:sent(_)))
-  Schedule { today, issues, by_piece, unpublished }
+  Schedule { today, issues, by_piece, unpublished, planned: proof_only(planned) }
 }
 
 // The issues that are still to go out, in order.
-pub fn Schedule.coming(self) -> List<Issue> { @issues.filter(issue => not issue.slot.is_closed()) }
+pub fn Schedule.coming(self) -> List<Issue> {
+  claim promises.is_in_order(result)
+  claim every issue in result { @issues.has(issue) and issue.date >= @today }
+  claim every issue in @issues { result.has(issue) == (issue.slot is :open | :pinned(_)) }
 
-pub fn Schedule.first_empty(self) -> Date? { filling.first_empty(@coming()) }
+  @issues.filter(issue => not issue.slot.is_closed())
+}
+
+pub fn Schedule.first_empty(self) -> Date? {
+  claim promises.is_first_empty(@issues, result)
+
+  filling.first_empty(@coming())
+}
 
 // The coming issues as they would be with one more approved piece.
 pub fn Schedule.if_approved(self, extra: Candidate) -> List<Issue> {
@@ -48,9 +74,18 @@ pub fn Schedule.if_pinned(self, id: Str, date: Date) -> List<Issue> {
   filling.fill(slots, @unpublished)
 }
 
-pub fn Schedule.date_of(self, id: Str) -> Date? { @by_piece.get(id)?.date }
+pub fn Schedule.date_of(self, id: Str) -> Date? {
+  claim (result is none) == promises.is_unused(@issues, id)
+  claim if result is some(date) {
+    any issue in @issues { issue.date == date and issue.piece_id == id }
+  }
+
+  @by_piece.get(id)?.date
+}
 
 pub fn Schedule.stage_of(self, id: Str, saved: Piece) -> Stage {
+  claim promises.is_at_stage(@issues, @today, id, saved, result)
+
   match (@by_piece.get(id)?.slot, saved.status) {
     (some(:sent(_)), _) => :published
     (some(:pinned(_)), _) => :pinned
