@@ -25,6 +25,11 @@ pub spec fn is_in_order(issues: [Issue]) -> Bool {
   }
 }
 
+pub spec fn have_same_slots(one: [Issue], other: [Issue]) -> Bool {
+  one.size == other.size
+    and (every i, issue in one { other[i].date == issue.date and other[i].slot == issue.slot })
+}
+
 pub spec fn is_filled(pieces: Pieces, issues: [Issue]) -> Bool {
   keeps_what_is_saved(issues) and uses_free_pieces(pieces, issues) and uses_soonest(pieces, issues)
 }
@@ -94,6 +99,34 @@ pub spec fn is_as_of(today: Date, planned: [Issue], issues: [Issue]) -> Bool {
 pub spec fn slot_as_of(today: Date, issue: Issue) -> Slot {
   if issue.date >= today { return issue.slot }
   if issue.piece_id is some(id) { :sent(id) } else { :missed }
+}
+
+// Whether `after` is `before` with the past dates of its plan saved, and nothing else changed.
+pub spec fn is_caught_up(before: State, planned: [Issue], today: Date, after: State) -> Bool {
+  identical(after, State { ..before, dates: after.dates })
+    and (every date: Date {
+      is_kept_or_closed(before, planned, today, date, after.dates.row(date))
+    })
+}
+
+pub spec fn is_kept_or_closed(
+  before: State,
+  planned: [Issue],
+  today: Date,
+  date: Date,
+  slot: Slot?,
+) -> Bool {
+  if date >= today { return slot == before.dates.row(date) }
+  match (before.dates.row(date), slot) {
+    (some(:open), some(:sent(id))) => shows(planned, date, id) and may_fill(before.pieces, id, date)
+    (some(:open), now) => now == Slot.missed and shows(planned, date, none)
+    (some(:pinned(id)), now) => now == Slot.sent(id) and shows(planned, date, id)
+    (was, now) => now == was
+  }
+}
+
+pub spec fn shows(issues: [Issue], date: Date, piece_id: Text?) -> Bool {
+  any issue in issues { issue.date == date and issue.piece_id == piece_id }
 }
 
 // ## What people are shown

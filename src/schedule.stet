@@ -4,7 +4,7 @@ import time { Date }
 import ../share/stage { Stage }
 import ./filling { Candidate, Issue, Slot }
 import ./piece { Piece }
-import ./promises { may_fill }
+import ./promises
 import ./state { State }
 
 pub type Schedule {
@@ -105,30 +105,26 @@ fn Schedule.reaches(self, date: Date) -> Bool { @issues.last() is some(last) and
 // this before it changes a piece or a date, so the plan here is still the one that stood at the end
 // of each of those days, even if the server was off then.
 pub fn catch_up(edit db: State, now: Moment) -> ignorable Date {
+  claim result == (old db).today(now)
+  claim promises.is_caught_up(old db, plan(old db), result, db)
+
   today = db.today(now)
   if db.has_unclosed_date_before(today) { close_dates_before(edit db, today) }
   today
 }
 
 fn close_dates_before(edit db: State, today: Date) {
-  claim identical(db, State { ..old db, dates: db.dates })
-  claim every date: Date { is_kept_or_closed(old db, date, db.dates.row(date), today) }
+  claim promises.is_caught_up(old db, plan(old db), today, db)
 
-  for issue in plan(db) {
-    invariant every date: Date { is_kept_or_closed(old db, date, db.dates.row(date), today) }
+  planned = plan(db)
+  for done, issue in planned {
+    invariant every i, it in planned {
+      db.dates.row(it.date) == if i < done { promises.slot_as_of(today, it) } else { it.slot }
+    }
 
     if issue.date < today and not issue.slot.is_closed() {
       db.dates.put(issue.date, issue.closed_slot())
     }
-  }
-}
-
-spec fn is_kept_or_closed(before: State, date: Date, slot: Slot?, today: Date) -> Bool {
-  match (before.dates.row(date), slot) {
-    (some(:open), some(:missed)) => date < today
-    (some(:open), some(:sent(id))) => date < today and may_fill(before.pieces, id, date)
-    (some(:pinned(pinned)), some(:sent(id))) => date < today and id == pinned
-    (was, now) => was == now
   }
 }
 

@@ -46,7 +46,12 @@ pub fn State.today(self, now: Moment) -> Date {
 }
 
 pub fn State.has_unclosed_date_before(self, today: Date) -> Bool {
-  @dates.all().before(today).values().any(slot => not slot.is_closed())
+  claim result == any date: Date {
+    date < today and @dates.row(date) is some(:open | :pinned(_))
+  }
+
+  // A proof can't tell which dates `all().before(today)` would walk.
+  @dates.all().to_list().any(((date, slot)) => date < today and not slot.is_closed())
 }
 
 // Returns the slot in which this piece is pinned or was sent.
