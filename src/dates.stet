@@ -49,6 +49,8 @@ export mutation add(
 }
 
 fn series(first: Date, repeat: Repeat, count: Int, today: Date) -> List<Date> {
+  claim if succeeds { result.all(date => date >= first) }
+
   var all = List<Date>()
   for step in 0..count {
     date = nth_date(first, repeat, step) else fail too_far_ahead()
@@ -61,6 +63,8 @@ fn series(first: Date, repeat: Repeat, count: Int, today: Date) -> List<Date> {
 
 // Each date is counted from the first, so a series on the 31st returns to it after February.
 fn nth_date(first: Date, repeat: Repeat, step: Int) -> Date? {
+  claim if step >= 0 and result is some(date) { date >= first }
+
   match repeat {
     :daily => first.plus_days(step)
     :weekly => first.plus_days(7 * step)
@@ -75,6 +79,10 @@ fn insert_new(edit db: State, wanted: [Date]) -> Int {
   claim identical(db, State { ..old db, dates: db.dates })
   claim every date: Date {
     is_kept_or_opened((old db).dates.row(date), db.dates.row(date))
+  }
+
+  claim every date: Date {
+    wanted.has(date) or db.dates.row(date) == (old db).dates.row(date)
   }
 
   var added = 0
@@ -105,7 +113,7 @@ export mutation mark_sent(_: Staff, edit db: State, edit tx: Tx, date: Date, id:
     fail calls.invalid("An issue can only be marked as sent on its own date.")
   }
 
-  if not schedule.plan(db).any(issue => issue.date == date and issue.piece_id == id) {
+  if not filling.has_issue(schedule.plan(db), date, id) {
     fail calls.invalid(
       "Today's piece has changed. If you sent the earlier one, pin it to today first."
     )

@@ -1,6 +1,7 @@
 // Fits approved pieces into publication dates. This knows nothing of the store or the clock.
 import time { Date }
 import ../share/date_window { DateWindow }
+import ./promises
 
 // What's saved about a publication date. Only an open one is filled by the app.
 pub type Slot = open | pinned(id: Text) | sent(id: Text) | missed
@@ -94,6 +95,12 @@ pub fn fill(dates: [(Date, Slot)], candidates: [Candidate]) -> List<Issue> {
   }
 
   issues
+}
+
+pub fn has_issue(issues: [Issue], date: Date, piece_id: Text?) -> Bool {
+  claim result == promises.shows(issues, date, piece_id)
+
+  issues.any(issue => issue.date == date and issue.piece_id == piece_id)
 }
 
 pub fn first_empty(issues: [Issue]) -> Date? {

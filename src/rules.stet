@@ -3,6 +3,7 @@
 import server/saved_state { Tx }
 import ./filling { Slot }
 import ./roles { Role }
+import ./schedule
 import ./state { State }
 
 fn is_by_editor(tx: Tx) -> Bool { tx.role >= Role.editor.rank() }
@@ -93,11 +94,42 @@ pub fn held_pieces_fit(before: State, after: State) -> Bool {
   })
 }
 
+// ## Time
+
+// An issue can be sent on its own day, but isn't missed until that day is over.
+pub fn dates_are_not_closed_early(before: State, after: State, tx: Tx) -> Bool {
+  after.dates.all_changes(before.dates, (date, _, new_slot) => match new_slot {
+    some(:sent(_)) => date <= before.today(tx.now)
+    some(:missed) => date < before.today(tx.now)
+    some(:open | :pinned(_)) | none => true
+  })
+}
+
+pub fn dates_are_closed_as_shown(before: State, after: State) -> Bool {
+  // Most changes close no date, and needn't fill the calendar.
+  if after.dates.all_changes(before.dates, (_, _, slot) => slot?.is_closed() != true) {
+    return true
+  }
+
+  shown = schedule.plan(before)
+  after.dates.all_changes(before.dates, (date, _, new_slot) => {
+    slot = new_slot else return true
+    not slot.is_closed() or filling.has_issue(shown, date, slot.piece_id())
+  })
+}
+
 // This stops a mutation that forgets `schedule.catch_up` from rewriting the past.
 pub fn past_dates_are_closed(before: State, after: State, tx: Tx) -> Bool {
-  is_plan_unchanged = after.pieces.all_changes(before.pieces, (_, _, _) => false)
+  is_plan_unchanged = after.zone_name == before.zone_name
+    and after.pieces.all_changes(before.pieces, (_, _, _) => false)
     and after.dates.all_changes(before.dates, (_, _, _) => false)
 
-  is_plan_unchanged
-    or after.dates.all().before(before.today(tx.now)).values().all(slot => slot.is_closed())
+  is_plan_unchanged or not after.has_unclosed_date_before(before.today(tx.now))
+}
+
+pub fn past_dates_are_not_removed(before: State, after: State, tx: Tx) -> Bool {
+  after.dates.all_changes(
+    before.dates,
+    (date, _, slot) => slot is not none or date >= before.today(tx.now),
+  )
 }

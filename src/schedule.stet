@@ -5,6 +5,7 @@ import ../share/stage { Stage }
 import ./filling { Candidate, Issue, Slot }
 import ./piece { Piece }
 import ./promises
+import ./proofs/closing
 import ./state { State }
 
 pub type Schedule {
@@ -107,6 +108,11 @@ fn Schedule.reaches(self, date: Date) -> Bool { @issues.last() is some(last) and
 pub fn catch_up(edit db: State, now: Moment) -> ignorable Date {
   claim result == (old db).today(now)
   claim promises.is_caught_up(old db, plan(old db), result, db)
+
+  // No piece moves, on a past date or a coming one.
+  claim promises.is_as_of(result, plan(old db), plan(db)) by {
+    closing.moves_no_piece(old db, plan(old db), result, db, plan(db))
+  }
 
   today = db.today(now)
   if db.has_unclosed_date_before(today) { close_dates_before(edit db, today) }

@@ -135,9 +135,28 @@ pub State is saved_state.Stored {
     )
     proved require kept_windows
 
-    tx.guard_rule(
+    kept_future = tx.keeps_rule(
+      "a date isn't closed before its time",
+      rules.dates_are_not_closed_early(before, after, tx),
+    )
+    proved require kept_future
+
+    kept_lineup = tx.keeps_rule(
+      "a date is closed with the piece that it was showing",
+      rules.dates_are_closed_as_shown(before, after),
+    )
+    proved require kept_lineup
+
+    kept_up = tx.keeps_rule(
       "past dates are closed before the plan changes",
       rules.past_dates_are_closed(before, after, tx),
     )
+    proved require kept_up
+
+    kept_past_dates = tx.keeps_rule(
+      "a date that has passed isn't removed",
+      rules.past_dates_are_not_removed(before, after, tx),
+    )
+    proved require kept_past_dates
   }
 }

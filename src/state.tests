@@ -100,13 +100,54 @@ test "a date only holds an approved piece whose window includes it" {
     .contains(rule)
 }
 
+// February 28 was showing the piece "approved", and hasn't been saved as sent yet.
+fn behind() -> State {
+  var sample = sample_state()
+  sample.dates.insert(march(0), :open)
+  sample
+}
+
 test "past dates are closed before the plan changes" {
-  var behind = sample_state()
-  behind.dates.insert(march(0), :open)
-  expect broken_by("ann", db => db.pieces.remove("approved"), before: behind).contains("past dates")
-  expect broken_by("ann", db => db.dates.put(march(0), :sent("approved")), before: behind) == ""
+  expect broken_by("ann", db => db.pieces.remove("approved"), before: behind())
+    .contains("past dates")
+  expect broken_by("eve", db => { db.zone_name = "America/Lima" }, before: behind())
+    .contains("past dates")
+  expect broken_by("eve", db => db.dates.put(march(0), :open)).contains("past dates")
+  expect broken_by("ann", db => db.dates.put(march(0), :sent("approved")), before: behind()) == ""
   expect broken_by("ann", db => db.dates.put(march(4), :sent("approved")))
     .contains("changes the calendar")
+}
+
+test "a date that has passed isn't removed" {
+  expect broken_by("eve", db => db.dates.remove(march(4))) == ""
+  expect broken_by("eve", db => db.dates.remove(march(0)), before: behind())
+    .contains("isn't removed")
+}
+
+test "a date isn't closed before its time" {
+  rule = "before its time"
+  expect broken_by("eve", db => db.dates.put(march(4), :sent("approved"))).contains(rule)
+  expect broken_by("eve", db => db.dates.put(march(11), :sent("pinned"))).contains(rule)
+
+  var due_today = sample_state()
+  due_today.dates.insert(march(1), :open)
+  expect broken_by("eve", db => db.dates.put(march(1), :sent("approved")), before: due_today) == ""
+  due_today.pieces.remove("approved")
+  expect broken_by("eve", db => db.dates.put(march(each(1, 4)), :missed), before: due_today)
+    .contains(rule)
+}
+
+test "a date is closed with the piece that it was showing" {
+  var before = behind()
+  before.pieces.insert("spare", anns_piece(:approved))
+  expect broken_by("eve", db => db.dates.put(march(0), :sent("approved")), before: before) == ""
+  for (day, slot) in [(0, Slot.missed), (0, Slot.sent("spare")), (-1, Slot.missed)] {
+    expect broken_by("eve", db => db.dates.put(march(day), slot), before: before)
+      .contains("was showing")
+  }
+
+  for id in ["approved", "spare"] { before.pieces.remove(id) }
+  expect broken_by("ann", db => db.dates.put(march(0), :missed), before: before) == ""
 }
 
 test "a pin lasts until its piece is sent or an editor unpins it" {
