@@ -6,6 +6,7 @@ import ./access
 import ./account
 import ./filling { Issue }
 import ./piece { Version }
+import ./promises
 import ./schedule { Schedule }
 import ./state { State }
 
@@ -22,7 +23,20 @@ pub data PieceCard {
 
 pub data IssueCard { key date: Date, piece: PieceCard? }
 
+// Whether a card has its piece's own title, window, version and stage.
+pub spec fn is_accurate(db: State, current: Schedule, card: PieceCard) -> Bool {
+  db.pieces.row(card.id) is some(saved)
+    and card.title == saved.title
+    and card.window == saved.window
+    and card.version == Version { id: card.id, revision: saved.revision, status: saved.status }
+    and promises.is_at_stage(current.issues, current.today, card.id, saved, card.stage)
+}
+
 pub fn of_piece(db: State, current: Schedule, id: Str) -> PieceCard {
+  claim succeeds == (db.pieces.row(id) is not none)
+  claim if succeeds { result.id == id and is_accurate(db, current, result) }
+  claim if succeeds { result.date == current.date_of(id) }
+
   saved = access.any_piece(db, id)
   PieceCard {
     id,
@@ -35,10 +49,38 @@ pub fn of_piece(db: State, current: Schedule, id: Str) -> PieceCard {
   }
 }
 
+pub spec fn has_card(shown: [PieceCard], id: Str) -> Bool {
+  any card in shown { card.id == id }
+}
+
 pub fn of_all_pieces(db: State, current: Schedule) -> List<PieceCard> {
+  claim never fails
+  claim if succeeds {
+    every card in result { is_accurate(db, current, card) }
+  }
+
+  claim if succeeds {
+    every id: Text { db.pieces.row(id) is none or has_card(result, id) }
+  }
+
   db.pieces.all().keys().map(id => of_piece(db, current, id))
 }
 
-pub fn of_issue(db: State, current: Schedule, issue: Issue) -> IssueCard {
-  IssueCard { date: issue.date, piece: issue.piece_id.map(id => of_piece(db, current, id)) }
+pub fn of_issues(db: State, current: Schedule, issues: [Issue]) -> List<IssueCard> {
+  claim if succeeds { are_of_issues(result, issues) }
+  claim if fails {
+    any issue in issues { issue.piece_id is some(id) and db.pieces.row(id) is none }
+  }
+
+  issues.map(issue => IssueCard {
+    date: issue.date,
+    piece: issue.piece_id.map(id => of_piece(db, current, id)),
+  })
+}
+
+pub spec fn are_of_issues(shown: [IssueCard], issues: [Issue]) -> Bool {
+  shown.size == issues.size
+    and (every i, card in shown {
+      card.date == issues[i].date and card.piece?.id == issues[i].piece_id
+    })
 }

@@ -17,12 +17,23 @@ const max_months_ahead = 60
 pub data Calendar { today: Date, coming: List<IssueCard>, past: List<IssueCard> }
 
 export query list(_: User, db: State, now: Now) -> Calendar {
+  claim if succeeds {
+    cards.are_of_issues(result.coming, Schedule(db, now).coming())
+  }
+
+  claim if succeeds {
+    cards.are_of_issues(
+      result.past,
+      Schedule(db, now).issues.filter(it => it.slot is :sent(_) | :missed).reversed(),
+    )
+  }
+
   current = Schedule(db, now)
   past = current.issues.filter(issue => issue.slot.is_closed()).reversed()
   Calendar {
     today: current.today,
-    coming: current.coming().map(issue => cards.of_issue(db, current, issue)),
-    past: past.map(issue => cards.of_issue(db, current, issue)),
+    coming: cards.of_issues(db, current, current.coming()),
+    past: cards.of_issues(db, current, past),
   }
 }
 

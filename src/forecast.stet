@@ -1,7 +1,9 @@
 // What would happen if everyone stopped writing.
 import time { Date }
 import server/backend { Now, User }
-import ./cards { IssueCard, PieceCard }
+import ../share/stage { Stage }
+import ./cards { IssueCard, PieceCard, has_card }
+import ./promises
 import ./schedule { Schedule }
 import ./state { State }
 
@@ -16,8 +18,32 @@ pub data Forecast {
 }
 
 export query get(_: User, db: State, now: Now) -> Forecast {
+  spec calendar = Schedule(db, now)
+  claim if succeeds { result.today == db.today(now) }
+  claim if succeeds { cards.are_of_issues(result.coming, calendar.coming()) }
+  claim if succeeds { promises.is_first_empty(calendar.issues, result.first_empty) }
+  claim if succeeds { lists_all_at(:at_risk, db, calendar, result.at_risk) }
+  claim if succeeds { lists_all_at(:reserve, db, calendar, result.reserve) }
+
+  // No approved piece goes to waste without a warning.
+  claim every id: Text {
+    if succeeds
+        and db.pieces.row(id) is some(saved)
+        and saved.status is :approved
+        and saved.window.latest >= result.today {
+      not promises.is_unused(calendar.issues, id)
+        or has_card(result.at_risk, id)
+        or has_card(result.reserve, id)
+    }
+  }
+
+  // It would only be refused if a pinned piece had gone, which `State.rules` doesn't allow.
+  claim if fails {
+    any issue in calendar.issues { issue.slot is :pinned(id) and db.pieces.row(id) is none }
+  }
+
   current = Schedule(db, now)
-  coming = current.coming().map(issue => cards.of_issue(db, current, issue))
+  coming = cards.of_issues(db, current, current.coming())
   needed = dates_worth_taking(coming)
   by_expiry = cards.of_all_pieces(db, current).sorted_by(card => card.window.latest)
   Forecast {
@@ -29,6 +55,15 @@ export query get(_: User, db: State, now: Now) -> Forecast {
     }),
     at_risk: by_expiry.filter(card => card.stage is :at_risk),
     reserve: by_expiry.filter(card => card.stage is :reserve),
+  }
+}
+
+// Whether `listed` has each piece that's at this stage, and no other.
+spec fn lists_all_at(stage: Stage, db: State, calendar: Schedule, listed: [PieceCard]) -> Bool {
+  every id: Text {
+    has_card(listed, id)
+      == (db.pieces.row(id) is some(saved)
+        and promises.is_at_stage(calendar.issues, calendar.today, id, saved, stage))
   }
 }
 

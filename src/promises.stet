@@ -148,7 +148,6 @@ pub spec fn is_unused(issues: [Issue], id: Str) -> Bool {
 // Whether `stage` is true of this piece.
 pub spec fn is_at_stage(issues: [Issue], today: Date, id: Str, saved: Piece, stage: Stage) -> Bool {
   is_waiting = is_unused(issues, id) and saved.window.latest >= today
-  outlasts_calendar = every issue in issues { issue.date < saved.window.latest }
   match stage {
     :published => any issue in issues { issue.piece_id == id and issue.slot is :sent(_) }
     :pinned => any issue in issues { issue.piece_id == id and issue.slot is :pinned(_) }
@@ -157,7 +156,11 @@ pub spec fn is_at_stage(issues: [Issue], today: Date, id: Str, saved: Piece, sta
     :draft => is_waiting and saved.status is :draft
     :returned => is_waiting and saved.status is :returned
     :submitted => is_waiting and saved.status is :submitted
-    :at_risk => is_waiting and saved.status is :approved and not outlasts_calendar
-    :reserve => is_waiting and saved.status is :approved and outlasts_calendar
+    :at_risk => is_waiting and saved.status is :approved and not outlasts(issues, saved)
+    :reserve => is_waiting and saved.status is :approved and outlasts(issues, saved)
   }
+}
+
+pub spec fn outlasts(issues: [Issue], saved: Piece) -> Bool {
+  every issue in issues { issue.date < saved.window.latest }
 }
