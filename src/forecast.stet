@@ -3,7 +3,8 @@ import time { Date }
 import server/backend { Now, User }
 import ../share/stage { Stage }
 import ./cards { IssueCard, PieceCard, has_card }
-import ./promises
+import ./filling { Issue }
+import ./promises { reaches_gap }
 import ./schedule { Schedule }
 import ./state { State }
 
@@ -25,6 +26,16 @@ export query get(_: User, db: State, now: Now) -> Forecast {
   claim if succeeds { lists_all_at(:at_risk, db, calendar, result.at_risk) }
   claim if succeeds { lists_all_at(:reserve, db, calendar, result.reserve) }
 
+  // proofs/one_more.stet shows that these are the pieces whose approval would fill that date.
+  claim every id: Text {
+    if succeeds {
+      has_card(result.could_fill, id)
+        == (db.pieces.row(id)?.status != :approved
+          and promises.is_unused(calendar.issues, id)
+          and reaches_gap(db.pieces, calendar.issues, id, 0))
+    }
+  }
+
   // No approved piece goes to waste without a warning.
   claim every id: Text {
     if succeeds
@@ -44,7 +55,7 @@ export query get(_: User, db: State, now: Now) -> Forecast {
 
   current = Schedule(db, now)
   coming = cards.of_issues(db, current, current.coming())
-  needed = dates_worth_taking(coming)
+  needed = dates_worth_taking(db, current.issues)
   by_expiry = cards.of_all_pieces(db, current).sorted_by(card => card.window.latest)
   Forecast {
     today: current.today,
@@ -69,18 +80,36 @@ spec fn lists_all_at(stage: Stage, db: State, calendar: Schedule, listed: [Piece
 
 // The dates on which one more piece would fill the first empty date. That's the empty date itself,
 // and each earlier one whose piece could move on to another of these.
-fn dates_worth_taking(coming: [IssueCard]) -> List<Date> {
-  gap_at = coming.find_where(issue => issue.piece is none) else return []
-  var earliest = coming[gap_at].date
+fn dates_worth_taking(db: State, issues: [Issue]) -> List<Date> {
+  proved require promises.is_in_order(issues) and promises.is_filled(db.pieces, issues)
+  claim every id: Text {
+    fits_any(db, id, result) == reaches_gap(db.pieces, issues, id, 0)
+  }
+
+  gap_at = issues.find_where(issue => issue.slot is :open and issue.piece_id is none) else return []
+  var earliest = issues[gap_at].date
   var found: List<Date> = [earliest]
-  for issue in reverse coming[..gap_at] {
-    if issue.piece is some(piece)
-        and piece.stage is not :pinned
-        and piece.window.includes(earliest) {
+  for at in reverse 0..gap_at {
+    invariant every id: Text {
+      fits_any(db, id, found) == reaches_gap(db.pieces, issues, id, at)
+    }
+
+    invariant found.has(earliest) and found.all(date => date >= earliest)
+    invariant issues[at].date <= earliest
+
+    issue = issues[at]
+    if issue.slot is :open
+        and issue.piece_id is some(id)
+        and db.pieces.get(id) is some(saved)
+        and saved.window.includes(earliest) {
       earliest = issue.date
       found.push(earliest)
     }
   }
 
   found
+}
+
+spec fn fits_any(db: State, id: Str, dates: [Date]) -> Bool {
+  any date in dates { promises.fits(db.pieces, id, date) }
 }

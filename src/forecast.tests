@@ -2,7 +2,7 @@ import server/scenarios
 import ./filling { Candidate, Slot }
 import ./helpers { add_thursdays, approved, draft, editor, march, seen, submitted, window, writer }
 import ./main { play }
-import ./piece { Version }
+import ./piece { Piece }
 import ./pieces { Outlook }
 import ./review
 
@@ -76,19 +76,6 @@ test "a draft's outlook doesn't count on a piece that has been published" {
 
 type Slack = Int where 0 <= it <= 2
 
-fn card_for(issue: filling.Issue, pieces_used: [Candidate]) -> PieceCard? {
-  used = try pieces_used.first_where(it => issue.piece_id == it.id)
-  PieceCard {
-    id: used.id,
-    title: "Frogs",
-    writer: "ann",
-    window: used.window,
-    stage: if issue.slot is :open { :scheduled } else { :pinned },
-    date: issue.date,
-    version: Version { id: used.id, revision: 1, status: :approved },
-  }
-}
-
 // March 1 to 6 each have a piece whose window is around that day, and March 7 is empty.
 test "a date is worth taking just if a piece for it would fill the calendar" (
   slack: [(Slack, Slack); 6],
@@ -102,10 +89,19 @@ test "a date is worth taking just if a piece for it would fill the calendar" (
   }
 
   slots.push((march(7), :open))
-  coming =
-    filling.fill(slots, stock).map(it => IssueCard { date: it.date, piece: card_for(it, stock) })
+  var db = State {}
+  for it in stock {
+    db.pieces.insert(it.id, Piece {
+      writer_id: "ann",
+      title: "Frogs",
+      window: it.window,
+      status: :approved,
+    })
+  }
+
+  worth_taking = dates_worth_taking(db, filling.fill(slots, stock))
   for day in 1..=7 {
     refilled = filling.fill(slots, stock + [Candidate { id: "new", window: window(day, day) }])
-    expect dates_worth_taking(coming).has(march(day)) == (filling.first_empty(refilled) is none)
+    expect worth_taking.has(march(day)) == (filling.first_empty(refilled) is none)
   }
 }

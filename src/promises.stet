@@ -66,10 +66,11 @@ pub spec fn uses_soonest(pieces: Pieces, issues: [Issue]) -> Bool {
 }
 
 pub spec fn may_fill(pieces: Pieces, id: Str, date: Date) -> Bool {
-  pieces.row(id) is some(saved)
-    and saved.status is :approved
-    and saved.window.earliest <= date
-    and date <= saved.window.latest
+  pieces.row(id)?.status == :approved and fits(pieces, id, date)
+}
+
+pub spec fn fits(pieces: Pieces, id: Str, date: Date) -> Bool {
+  pieces.row(id) is some(saved) and saved.window.earliest <= date and date <= saved.window.latest
 }
 
 // Whether a piece is neither pinned nor sent, and fills none of the issues before position `at`.
@@ -140,6 +141,28 @@ pub spec fn is_first_empty(issues: [Issue], gap: Date?) -> Bool {
 }
 
 pub spec fn is_empty(issue: Issue) -> Bool { issue.slot is :open and issue.piece_id is none }
+
+// Whether a piece fits the first empty issue from position `at` on, or else fits an open one before
+// that, whose own piece would then reach it.
+pub spec fn reaches_gap(pieces: Pieces, issues: [Issue], id: Text, at: Int) -> Bool {
+  require 0 <= at <= issues.size
+  decreases issues.size - at
+  claim if result {
+    any issue in issues { issue.slot is :open and fits(pieces, id, issue.date) }
+  }
+
+  claim if result {
+    any issue in issues { is_empty(issue) }
+  }
+
+  issue = issues.get(at) else return false
+  if is_empty(issue) { return fits(pieces, id, issue.date) }
+  reaches_gap(pieces, issues, id, at + 1)
+    or (issue.slot is :open
+      and fits(pieces, id, issue.date)
+      and issue.piece_id is some(freed)
+      and reaches_gap(pieces, issues, freed, at + 1))
+}
 
 pub spec fn is_unused(issues: [Issue], id: Str) -> Bool {
   every issue in issues { issue.piece_id != id }

@@ -26,7 +26,7 @@ pub type Schedule {
 
 pub fn Schedule.new(db: State, now: Moment) -> Schedule {
   claim result.today == db.today(now)
-  claim promises.is_plan(db, result.planned)
+  claim result.planned == plan(db) and promises.is_plan(db, result.planned)
 
   // The coming dates still follow the rules, with the past ones closed.
   claim promises.is_filled(db.pieces, result.issues)
