@@ -1,6 +1,7 @@
 // What has happened to each piece, with the editors' notes. It's as private as the piece's text.
-import server/backend { Tx }
+import server/backend { Tx, User }
 import server/private_rows { Private }
+import ./access
 import ./state { State }
 
 pub type Note = Text
@@ -14,6 +15,19 @@ pub fn record(edit db: State, edit tx: Tx, piece_id: Str, step: Step) {
   saved = db.pieces.get(piece_id) else panic("a piece is saved before its history")
   event = Event { user_id: tx.user_id, at: tx.now, step }
   db.events.insert((piece_id, tx.new_id()), Private(saved.writer_id, event))
+}
+
+// The piece's id, and then the event's.
+pub type EventKey = (Text, Text)
+
+// The events of a piece that `user` may read, with the oldest first.
+pub fn readable(db: State, user: User, piece_id: Str) -> List<Event> {
+  db.events.keys_in(:under(piece_id)).filter_map(key => read(db, user, key))
+}
+
+pub fn read(db: State, user: User, key: EventKey) -> Event? {
+  stored = try db.events.get(key)
+  access.unseal(user, stored)
 }
 
 pub fn forget(edit db: State, piece_id: Str) {

@@ -15,6 +15,7 @@ import server/saved_state
 import ./access
 import ./people
 import ./proofs/one_more  // so that a release proves it
+import ./proofs/privacy   // likewise
 import ./routes
 import ./state { database }
 

@@ -33,13 +33,23 @@ export query list(_: User, db: State, now: Now) -> List<PieceCard> {
 }
 
 export query one(user: User, db: State, now: Now, id: Text) -> PieceDetail {
+  PieceDetail {
+    ..public_detail(db, user, now, id),
+    text: access.content(db, user, id)?.text,
+    last_reviewed: outdated_review(db, user, id),
+    history: newest_history(db, user, id),
+  }
+}
+
+// This reads no private row, which proofs/privacy.stet relies on.
+fn public_detail(db: State, user: User, now: Moment, id: Str) -> PieceDetail {
   current = Schedule(db, now)
   card = cards.of_piece(db, current, id)
   PieceDetail {
     card,
-    text: access.content(db, user, id)?.text,
-    last_reviewed: outdated_review(db, user, id),
-    history: newest_history(db, user, id),
+    text: none,
+    last_reviewed: none,
+    history: [],
     allowed: workflow.allowed(db, user, id, current.today),
     if_approved: if card.stage.is_unfinished() { outlook(current, card) } else { none },
   }
@@ -62,8 +72,9 @@ fn outlook(current: Schedule, card: PieceCard) -> Outlook {
 }
 
 fn newest_history(db: State, user: User, id: Str) -> List<HistoryLine> {
-  db.events.all().under(id).reversed().values().filter_map(stored => {
-    event = try access.unseal(user, stored)
-    some(HistoryLine { who: account.name_of(db, event.user_id), at: event.at, step: event.step })
+  history.readable(db, user, id).reversed().map(event => HistoryLine {
+    who: account.name_of(db, event.user_id),
+    at: event.at,
+    step: event.step,
   })
 }

@@ -1,12 +1,13 @@
 // The calendar as it stands. Which piece fills an open date is never saved, but is worked out
 // afresh from the dates and the approved pieces.
 import time { Date }
+import server/store
 import ../share/stage { Stage }
 import ./filling { Candidate, Issue, Slot }
 import ./piece { Piece }
 import ./promises
 import ./proofs/closing
-import ./state { State }
+import ./state { DateIndexes, State }
 
 pub type Schedule {
   pub readonly today: Date,
@@ -115,21 +116,25 @@ pub fn catch_up(edit db: State, now: Moment) -> ignorable Date {
   }
 
   today = db.today(now)
-  if db.has_unclosed_date_before(today) { close_dates_before(edit db, today) }
+  if db.has_unclosed_date_before(today) { close_dates_before(edit db.dates, plan(db), today) }
   today
 }
 
-fn close_dates_before(edit db: State, today: Date) {
-  claim promises.is_caught_up(old db, plan(old db), today, db)
+type Dates = store.Table<Date, Slot, store.InMemory, DateIndexes>
 
-  planned = plan(db)
+fn close_dates_before(edit dates: Dates, planned: [Issue], today: Date) {
+  proved require promises.is_in_order(planned) and promises.keeps_what_is_saved(planned)
+  proved require every issue in planned { dates.row(issue.date) == issue.slot }
+  claim every issue in planned { dates.row(issue.date) == promises.slot_as_of(today, issue) }
+  claim every date: Date { (dates.row(date) is none) == ((old dates).row(date) is none) }
+
   for done, issue in planned {
     invariant every i, it in planned {
-      db.dates.row(it.date) == if i < done { promises.slot_as_of(today, it) } else { it.slot }
+      dates.row(it.date) == if i < done { promises.slot_as_of(today, it) } else { it.slot }
     }
 
     if issue.date < today and not issue.slot.is_closed() {
-      db.dates.put(issue.date, issue.closed_slot())
+      dates.put(issue.date, issue.closed_slot())
     }
   }
 }
@@ -138,6 +143,9 @@ fn close_dates_before(edit db: State, today: Date) {
 pub fn plan(db: State) -> List<Issue> {
   claim promises.is_plan(db, result)
   claim every issue in result { db.dates.row(issue.date) == issue.slot }
+  claim every date: Date {
+    db.dates.row(date) is none or (any issue in result { issue.date == date })
+  }
 
   // A piece that the app gives to a date fills no other.
   claim every i, issue in result {
