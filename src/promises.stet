@@ -86,6 +86,19 @@ pub spec fn goes_before(pieces: Pieces, id: Str, other_id: Str) -> Bool {
       or (one.window.latest == other.window.latest and id < other_id))
 }
 
+// Whether no piece is pinned or sent on two dates.
+pub spec fn holds_no_piece_twice(db: State) -> Bool {
+  every date: Date {
+    every other: Date {
+      if held_on(db, date) is some(id) and held_on(db, other) == id { date == other }
+    }
+  }
+}
+
+pub spec fn held_on(db: State, date: Date) -> Text? {
+  if db.dates.row(date) is some(:pinned(id) | :sent(id)) { id } else { none }
+}
+
 // ## As time passes
 
 // Whether `issues` is the plan as it stands today. Time moves no piece, and only closes dates.

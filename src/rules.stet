@@ -1,5 +1,6 @@
 // The rules that every change has to follow, which `State.rules` names and enforces. Each is given
 // the State as it was before the change and as it is after.
+import server/private_rows { Private }
 import server/saved_state { Tx }
 import ./filling { Slot }
 import ./roles { Role }
@@ -55,6 +56,17 @@ pub fn statuses_are_set_by_the_right_person(before: State, after: State, tx: Tx)
     if old_piece?.status == now.status { return true }
     if now.status is :approved | :returned { is_by_editor(tx) } else { now.writer_id == tx.user_id }
   })
+}
+
+// A private row opens for its owner, so this decides who may read a text or a note.
+pub fn private_rows_are_the_writers(before: State, after: State) -> Bool {
+  after.texts.all_changes(before.texts, (id, _, row) => is_the_writers(after, id, row))
+    and after.reviewed.all_changes(before.reviewed, (id, _, row) => is_the_writers(after, id, row))
+    and after.events.all_changes(before.events, (key, _, row) => is_the_writers(after, key.0, row))
+}
+
+fn is_the_writers<T>(db: State, piece_id: Str, row: Private<T>?) -> Bool {
+  row is none or row?.owner == db.pieces.get(piece_id)?.writer_id
 }
 
 // ## Dates

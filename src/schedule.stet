@@ -109,6 +109,7 @@ fn Schedule.reaches(self, date: Date) -> Bool { @issues.last() is some(last) and
 pub fn catch_up(edit db: State, now: Moment) -> ignorable Date {
   claim result == (old db).today(now)
   claim promises.is_caught_up(old db, plan(old db), result, db)
+  claim if promises.holds_no_piece_twice(old db) { promises.holds_no_piece_twice(db) }
 
   // No piece moves, on a past date or a coming one.
   claim promises.is_as_of(result, plan(old db), plan(db)) by {
@@ -147,10 +148,12 @@ pub fn plan(db: State) -> List<Issue> {
     db.dates.row(date) is none or (any issue in result { issue.date == date })
   }
 
-  // A piece that the app gives to a date fills no other.
+  // No piece fills two dates, unless it's saved on both, which `State.rules` doesn't allow.
   claim every i, issue in result {
     every j, other in result {
-      if i != j and issue.slot is :open and issue.piece_id is some(id) { other.piece_id != id }
+      if i != j and (issue.slot is :open or promises.holds_no_piece_twice(db)) {
+        issue.piece_id is none or other.piece_id != issue.piece_id
+      }
     }
   }
 

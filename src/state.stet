@@ -9,6 +9,7 @@ import server/store
 import ./filling { Slot }
 import ./history { Event }
 import ./piece { Piece, PieceText, ReviewedCopy }
+import ./promises
 import ./roles { Role }
 import ./rules
 
@@ -107,6 +108,12 @@ pub State is saved_state.Stored {
     )
     proved require kept_statuses
 
+    kept_owners = tx.keeps_rule(
+      "a piece's text and notes belong to its writer",
+      rules.private_rows_are_the_writers(before, after),
+    )
+    proved require kept_owners
+
     kept_calendar = tx.keeps_rule(
       "only an editor changes the calendar",
       rules.only_editors_change_dates(before, after, tx),
@@ -134,6 +141,13 @@ pub State is saved_state.Stored {
       rules.held_pieces_fit(before, after),
     )
     proved require kept_windows
+
+    // DateIndexes guards this one.
+    if not tx.skips_proof {
+      proved require if promises.holds_no_piece_twice(before) {
+        promises.holds_no_piece_twice(after)
+      }
+    }
 
     kept_future = tx.keeps_rule(
       "a date isn't closed before its time",

@@ -73,6 +73,22 @@ test "editors approve and return, and writers submit and take back" {
   expect broken_by("bo", db => db.pieces.put("approved", anns_piece(:draft))).contains(rule)
 }
 
+test "a piece's text and notes belong to its writer" {
+  (rule, owner) = ("belong to its writer", each("ann", "bo", "eve"))
+  note = Event { user_id: "eve", at: Moment.epoch(), step: :returned("Shorter.") }
+  reviewed = ReviewedCopy { title: "Frogs", window: window(1, 2), text: "Croak." }
+  for broken in [
+    broken_by("eve", db => db.events.put(("draft", "1"), Private(owner, note))),
+    broken_by("eve", db => db.reviewed.put("draft", Private(owner, reviewed))),
+    broken_by("ann", db => {
+      db.pieces.put("draft", anns_piece(:draft, 2))
+      db.texts.put("draft", Private(owner, reviewed.text))
+    }),
+  ] {
+    expect if owner == "ann" { broken == "" } else { broken.contains(rule) }
+  }
+}
+
 test "only an editor changes the calendar" {
   expect broken_by("ann", db => { db.zone_name = "Asia/Tokyo" }).contains("changes the calendar")
   expect broken_by("eve", db => db.dates.put(march(5), :open)) == ""
@@ -98,6 +114,11 @@ test "a date only holds an approved piece whose window includes it" {
   expect broken_by("eve", db => db.dates.put(march(21), :pinned("approved"))).contains(rule)
   expect broken_by("eve", db => db.dates.put(march(4), :pinned(each("submitted", "gone"))))
     .contains(rule)
+}
+
+test "the store refuses a second date for a piece that's pinned or sent" {
+  id = each("pinned", "sent", "approved")
+  expect sample_state().dates.has_conflict(march(4), :pinned(id)) == (id != "approved")
 }
 
 // February 28 was showing the piece "approved", and hasn't been saved as sent yet.
