@@ -1,0 +1,250 @@
+// Compares the server with a plain model of the newsletter, which is written from SPEC.md and
+// NOTES.md. A server that refused everything would keep every proved rule, so this also expects
+// that a call is refused only if the model refuses it.
+import calls { Edit }
+import server/scenarios { TestClient, wait }
+import ./cards { IssueCard, PieceCard }
+import ./dates
+import ./forecast
+import ./helpers { approved, draft, editor, march, seen, story, submitted, writer }
+import ./main { play }
+import ./piece { Content, Status }
+import ./pieces { Outlook }
+import ./pins
+import ./review
+import ./writing
+
+with scenarios
+
+type Day = Int where 1 <= it <= 7    // of March
+type Which = Int where 0 <= it <= 7  // a piece's position, with the oldest first
+
+type Move =
+  | submit(Which)
+  | approve(Which)
+  | send_back(Which)
+  | take_back(Which)
+  | move_window(which: Which, one_end: Day, other_end: Day)
+  | pin(which: Which, day: Day)
+  | unpin(which: Which, day: Day)
+  | mark_sent(Which)
+  | add_date(Day)
+  | remove_date(Day)
+  | next_day
+
+// ## The model
+
+data Story { earliest: Int, latest: Int, status: Status }
+
+type Model {
+  today: Int = 1,
+  stories: List<Story> = [],
+  days: List<Int> = [],  // the coming dates
+  pins: Map<Int, Int> = Map(),
+  past: List<(Int, Int?)> = [],
+}
+
+fn Model.is_held(self, which: Int) -> Bool {
+  @pins.values().has(which) or @past.any(issue => issue.1 == which)
+}
+
+fn Model.is_eligible(self, which: Int, day: Int) -> Bool {
+  it = @stories[which]
+  it.status is :approved and it.earliest <= day <= it.latest and not @is_held(which)
+}
+
+fn Model.by_expiry(self) -> List<Int> {
+  List.filled_by(@stories.size, which => Int(which)).sorted_by(which => @stories[which].latest)
+}
+
+fn Model.lineup(self) -> List<(Int, Int?)> {
+  var left = @by_expiry(), issues = List<(Int, Int?)>()
+  for day in @days.sorted() {
+    chosen: Int? = if @pins.has(day) {
+      @pins.get(day)
+    } else {
+      left.first_where(which => @is_eligible(which, day))
+    }
+
+    left.retain(which => chosen != which)
+    issues.push((day, chosen))
+  }
+
+  issues
+}
+
+fn Model.gap(self) -> Int? { @lineup().first_where(issue => issue.1 is none)?.0 }
+fn Model.day_of(self, which: Int) -> Int? { @lineup().first_where(issue => issue.1 == which)?.0 }
+
+fn Model.allows(self, move: Move) -> Bool {
+  match move {
+    :submit(which) =>
+      @stories[which].status is :draft | :returned and @stories[which].latest >= @today
+    :approve(which) => @stories[which].status is :submitted and @stories[which].latest >= @today
+    :send_back(which) | :take_back(which) =>
+      @stories[which].status is :submitted | :approved and not @is_held(which)
+    :move_window(which, one_end, other_end) =>
+      max(one_end, other_end) >= @today and not @is_held(which)
+    :pin(which, day) => @days.has(day) and not @pins.has(day) and @is_eligible(which, day)
+    :unpin(which, day) => @pins.get(day) == which
+    :mark_sent(which) => @day_of(which) == @today
+    :add_date(day) => day >= @today and not @days.has(day) and @past.all(issue => issue.0 != day)
+    :remove_date(day) => @days.has(day) and not @pins.has(day)
+    :next_day => true
+  }
+}
+
+// A move of these kinds that's drawn at random is seldom allowed.
+fn Model.rare_moves(self) -> List<Move> {
+  var moves = List<Move>()
+  for which in 0..@stories.size {
+    moves += [Move.approve(which), Move.mark_sent(which)]
+    for day in @days { moves += [Move.pin(which, day), Move.unpin(which, day)] }
+  }
+
+  moves.filter(move => @allows(move))
+}
+
+fn Model.after(take self, move: Move) -> Model {
+  match move {
+    :submit(which) => @stories[which].status = :submitted
+    :approve(which) => @stories[which].status = :approved
+    :send_back(which) => @stories[which].status = :returned
+    :take_back(which) => @stories[which].status = :draft
+    :move_window(which, one_end, other_end) => {
+      edit it = @stories[which]
+      (it.earliest, it.latest) = (min(one_end, other_end), max(one_end, other_end))
+      if it.status is :approved { it.status = :submitted }
+    }
+    :pin(which, day) => @pins[day] = which
+    :unpin(_, day) => _ = @pins.swap_remove(day)
+    :add_date(day) => @days.push(day)
+    :remove_date(day) => @days.retain(it => it != day)
+    :mark_sent(_) | :next_day => {
+      today = @today
+      @past += @lineup().filter(issue => issue.0 == today)
+      @days.retain(day => day != today)
+      _ = @pins.swap_remove(today)
+      if move is :next_day { @today += 1 }
+    }
+  }
+
+  self
+}
+
+// ## The server
+
+type Newsletter { ann: TestClient, eve: TestClient, ids: List<Text> = [] }
+
+fn Newsletter.make(self, move: Move, today: Int) {
+  match move {
+    :submit(which) => @ann.send(Server.writing.submit(seen(@ann, @ids[which])))
+    :approve(which) => @eve.send(Server.review.approve(seen(@eve, @ids[which])))
+    :send_back(which) => @eve.send(Server.review.send_back(seen(@eve, @ids[which]), "Shorter."))
+    :take_back(which) => @ann.send(Server.writing.take_back(seen(@ann, @ids[which])))
+    :move_window(which, one_end, other_end) => {
+      was = @ann.send(Server.writing.content(@ids[which]))
+      moved = story("{was.title}!", min(one_end, other_end), max(one_end, other_end))
+      _ = @ann.send(Server.writing.revise(@ids[which], Edit.of(was, moved)))
+    }
+    :pin(which, day) => @eve.send(Server.pins.pin(march(day), seen(@eve, @ids[which])))
+    :unpin(which, day) => @eve.send(Server.pins.unpin(march(day), @ids[which]))
+    :mark_sent(which) => @eve.send(Server.dates.mark_sent(march(today), @ids[which]))
+    :add_date(day) => _ = @eve.send(Server.dates.add(march(day), :daily, 1))
+    :remove_date(day) => @eve.send(Server.dates.remove(march(day)))
+    :next_day => wait(24h, jumps: 1)
+  }
+}
+
+fn Newsletter.which(self, card: PieceCard) -> Int { @ids.find(card.id) else panic("no such piece") }
+
+fn Newsletter.lineup(self, issues: [IssueCard]) -> List<(Int, Int?)> {
+  issues.map(issue => (Int(issue.date.day), issue.piece.map(card => @which(card))))
+}
+
+fn Newsletter.check_against(self, model: Model) {
+  (calendar, shown) = (@ann.send(Server.dates.list()), @ann.send(Server.forecast.get()))
+  expect @lineup(calendar.past) == model.past.reversed()
+  expect @lineup(calendar.coming) == model.lineup() and shown.coming == calendar.coming
+  expect shown.first_empty == model.gap().map(march)
+  expect shown.could_fill.map(card => @which(card))
+    == model.by_expiry().filter(which => model.after(:approve(which)).gap() != model.gap())
+
+  last_day = (model.past + model.lineup()).last()?.0 else 0
+  spare = model.by_expiry().filter(which => {
+    it = model.stories[which]
+    it.status is :approved
+      and it.latest >= model.today
+      and not model.is_held(which)
+      and model.day_of(which) is none
+  })
+
+  expect shown.at_risk.map(card => @which(card))
+    == spare.filter(which => model.stories[which].latest <= last_day)
+  expect shown.reserve.map(card => @which(card))
+    == spare.filter(which => model.stories[which].latest > last_day)
+}
+
+// What an editor is told would happen if they approved or pinned each piece.
+fn Newsletter.check_previews(self, model: Model) {
+  gap = model.gap()
+  for which, it in model.stories {
+    then = model.after(:approve(which))
+    expected = Outlook {
+      date: then.day_of(which).map(march),
+      fills_gap: if then.gap() == gap { none } else { gap.map(march) },
+    }
+
+    expect @eve.send(Server.pieces.one(@ids[which])).if_approved
+      == if it.status is :approved or it.latest < model.today { none } else { some(expected) }
+  }
+
+  for day in model.days.filter(day => not model.pins.has(day)) {
+    offered = @eve.send(Server.pins.choices(march(day)))
+    expect offered.map(choice => @which(choice.piece))
+      == model.by_expiry().filter(which => model.is_eligible(which, day))
+    for choice in offered {
+      next_gap = model.after(:pin(@which(choice.piece), day)).gap()
+      is_sooner = next_gap is some(next) and next < (gap else Int.max_value())
+      expect choice.empties == if is_sooner { next_gap.map(march) } else { none }
+    }
+  }
+}
+
+test "the server accepts, refuses and forecasts just as a plain model does" (
+  windows: [(Day, Day); 8],
+  steps: [(Move, u8); 24],
+) {
+  set_time_limit(5m)
+  play(() => {
+    var real = Newsletter { ann: writer(), eve: editor() }
+    var model = Model { days: [1, 2, 3, 4, 5] }
+    _ = real.eve.send(Server.dates.add(march(1), :daily, 5))
+    for which, (one_end, other_end) in windows {
+      (earliest, latest) = (min(one_end, other_end), max(one_end, other_end))
+      (id, status) = match which {
+        1 => (draft(real.ann, "Frogs", earliest, latest), Status.draft)
+        3 | 6 => (submitted(real.ann, "Frogs", earliest, latest), Status.submitted)
+        else => (approved(real.ann, real.eve, "Frogs", earliest, latest), Status.approved)
+      }
+
+      real.ids.push(id)
+      model.stories.push(Story { earliest, latest, status })
+    }
+
+    for step, (drawn, pick) in steps {
+      rare = model.rare_moves()
+      move = if step % 3 == 0 and not rare.is_empty() { rare[Int(pick) % rare.size] } else { drawn }
+      if model.allows(move) {
+        real.make(move, model.today)
+        model = model.after(move)
+      } else {
+        expect real.make(move, model.today) fails refusal and refusal.kind is :invalid
+      }
+
+      real.check_against(model)
+    }
+
+    real.check_previews(model)
+  })
+}
