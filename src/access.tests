@@ -10,6 +10,7 @@ import ./people { invited }
 import ./pins
 import ./review
 import ./writing
+import ./pieces
 
 // This fails if a writer can see or change what's another's, or use what's only for editors. It
 // finds each export by itself. What's meant for everyone is listed as `:shared`.
@@ -61,6 +62,32 @@ test "another writer can't tell what a piece says, or said when it was reviewed"
 
     admin.send(Server.review.approve(seen(admin, id)))
     rewrite(ann, id, "{ann.send(Server.writing.content(id)).text} The end.")
+    try_the_calendar(bo, id)
+  })
+}
+
+// The proof that no reply depends on a private row would miss a change that copies a text out of
+// one.
+test "no step from a piece's start to its publication gives away its text" with scenarios {
+  set_time_limit(5m)
+  two_worlds.run(play, worlds => {
+    (admin, ann, bo) = (signed_in("admin"), joined("ann"), joined("bo"))
+    frogs = story("Frogs", 1, 20)
+    _ = worlds.secretly_either(
+      owner: ann,
+      outsiders: [bo, anonymous()],
+      () => ann.post_call(Server.writing.add(Content { ..frogs, text: "Croak." })),
+      () => ann.post_call(Server.writing.add(Content { ..frogs, text: "They are back." })),
+    )
+
+    id = bo.send(Server.pieces.list())[0].id
+    ann.send(Server.writing.submit(seen(ann, id)))
+    ann.send(Server.writing.take_back(seen(ann, id)))
+    ann.send(Server.writing.submit(seen(ann, id)))
+    admin.send(Server.review.approve(seen(admin, id)))
+    _ = admin.send(Server.dates.add(march(1), :weekly, 2))
+    admin.send(Server.pins.pin(march(1), seen(admin, id)))
+    admin.send(Server.dates.mark_sent(march(1), id))
     try_the_calendar(bo, id)
   })
 }
