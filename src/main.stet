@@ -14,10 +14,13 @@ import server/private_rows
 import server/saved_state
 import ./access
 import ./people
-import ./proofs/one_more  // so that a release proves it
-import ./proofs/privacy   // likewise
 import ./routes
 import ./state { database }
+
+// Nothing calls these. They're imported so that a release proves them.
+import ./proofs/longest_run
+import ./proofs/one_more
+import ./proofs/privacy
 
 // Only access.unseal can look inside a private row. This doesn't cover a copy of what it read.
 claim never uses private_rows.read_as except [access.unseal]
