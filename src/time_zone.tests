@@ -37,6 +37,19 @@ test "a change of zone doesn't reopen a date that has passed" {
   })
 }
 
+test "a move to the east can end today's date, which keeps its piece after a move back" {
+  play(() => {
+    eve = editor()
+    _ = eve.send(Server.dates.add(march(1), :weekly, 2))
+    approved(eve, eve, "Frogs", 1, 30)
+    wait(7h)  // to 01:00 on March 2 in Tokyo
+    for name in ["Asia/Tokyo", "UTC"] { eve.send(Server.time_zone.set(name)) }
+    approved(eve, eve, "Toads", 1, 10)
+    expect eve.send(Server.dates.list()).today == march(1)
+    expect (past_lineup(eve), lineup(eve)) == ("Frogs", "Toads")
+  })
+}
+
 test "only an editor sets the zone, and only to a real one" {
   play(() => {
     expect writer().send(Server.time_zone.set("Asia/Tokyo")) fails e and e.kind is :forbidden
