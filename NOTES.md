@@ -26,7 +26,13 @@ Each has the answer that the app gives today.
 - Only an approved piece fills a date.
 - Dates are filled in order, and each gets the eligible approved piece that expires soonest.
 - A pinned piece stays put until an editor unpins it.
+- A date goes out with the piece that it was showing. It isn't sent before its day, or missed until that day is over.
 - What went out on a date never changes, and a date that went empty stays empty.
+
+### The forecast
+- The first empty date is the earliest coming date that has no piece. An approval never brings it closer.
+- A piece is listed as one that could fill it just if approving that piece would.
+- Every approved piece that has no date and hasn't expired is listed as likely to expire, or as in reserve.
 
 ### Approval
 - Approval is refused if the writer has changed the piece since the editor opened it, even if they changed it back.

@@ -15,30 +15,52 @@ It plans the newsletter, and doesn't send it. [NOTES.md](NOTES.md) has its rules
 
 That needs Node 22.15 or later. Sign in at http://127.0.0.1:8081, add dates and choose a time zone under Calendar, and invite people from the account menu. Until mail is set up, each invitation's link is printed in the terminal. The server also starts with no settings, but nobody can sign in until it's given an admin. Admins give roles, and can demote or disable each other.
 
-To check a change, run `stet prove --thorough` and `stet test --thorough --scripts`. If a saved type has changed, run `stet accept` too.
+To check a change, run `stet prove --thorough` and `stet test --thorough --scripts`. Commit what the first saves in proofs/. If a saved type has changed, run `stet accept` too.
 
 ## What's proved, and what's tested
 
-**Proved of the code that fills the calendar** (src/filling.stet, and `plan` in src/schedule.stet):
+**Proved of the calendar** (`plan` and `Schedule` in src/schedule.stet):
+- It has every saved date, in order. The coming ones are those from today on that haven't gone out.
 - A date that the app fills gets an approved piece whose window includes it, and that piece fills no other date.
-- It gets the free piece that expires soonest, and stays empty only if no free piece fits.
-- A piece that's pinned or has been sent keeps its date.
+- It gets the free piece that expires soonest, and stays empty only if no free piece fits. A tie goes to the lesser id.
+- A piece that's pinned or has been sent keeps its date, and no piece moves when a date passes.
+- With the same pins, no other arrangement would put off the first empty date (src/proofs/longest_run.stet).
 
-**Proved of every change to the saved data** (src/rules.stet):
-- Only an approved piece is pinned or sent, only inside its window, and it can't be changed while it is.
+These take today's date as given. When a day ends, and that an older piece has a lesser id, are only tested.
+
+**Proved of the forecast that the server sends** (src/forecast.stet):
+- Its first empty date is the earliest coming date with no piece, and it has none only if they're all filled.
+- A piece is listed as one that could fill that date just if approving it would. No approval brings that date closer (src/proofs/one_more.stet).
+- The pieces that are likely to expire are just the approved ones with no date, whose windows end between today and the calendar's last date. Those that last longer are in reserve.
+
+The proof about approving sets the piece's status itself, so that it covers drafts too. That an editor's real approval has the same effect is only tested, and so is the order of each list.
+
+**Proved of every change to the saved data,** and checked again as each is saved (src/rules.stet and src/state.stet):
+- Only an approved piece is pinned or sent, on one date at most and inside its window, and it can't be changed while it is.
 - A pin lasts until its piece is sent or an editor unpins it. Once a date is saved as sent or missed, it never changes.
+- A date is saved as sent only with the piece that it was showing, and not before its day. It's saved as missed only if it was empty and its day is over.
+- Dates that have passed are saved before a piece, a date or the time zone changes, and can't be removed.
 - Only its writer edits or deletes a piece. Only editors approve or return one, or change the coming dates.
-- Every edit makes a new revision, which isn't approved. An approval succeeds only for the revision that it names (src/review.stet).
+- Every edit makes a new revision, which isn't approved.
+- A piece's text and notes are saved as its writer's.
 
-It's also proved that a saved text or note opens only for the piece's writer or an editor (src/access.stet). The proofs take the store's word for how it keeps rows.
+It's also proved that an approval succeeds only for the revision that it names (src/review.stet). That the page names the one which the editor opened is only tested. So is that a valid change is accepted, which src/model.tests checks against a plain model of the newsletter.
 
-**Checked on every save:** no piece is pinned or sent on two dates, and dates that have passed are closed before a piece or a date changes.
+**Proved of what's private:**
+- A saved text or note opens only for its writer or an editor (src/access.stet).
+- No reply or refusal that a writer gets depends on another writer's saved texts, notes or history (src/proofs/privacy.stet).
 
-**Only tested:** everything else. That includes all that the page shows, that it names the revision which the editor opened, and the forecast that's made from the filled calendar. It also includes that no other arrangement would put off the first empty date, how ties are broken, when a day ends, that a date which passes keeps the piece that it was showing, and that no reply gives away a text or a note.
+That covers the queries and mutations that the file lists, which are all that a writer may call and that are given the saved data. It says nothing of timing or panics. That no change copies a text or a note to a row that everyone sees is only tested, in src/access.tests, which also tries every route.
+
+All the proofs take the library's word for how it keeps rows and who is signed in.
+
+**Checked on every save, and not proved:** only an editor sets someone else's name.
+
+**Only tested:** everything else. That includes all that the page shows, such as the count of weeks, as well as the desk, the accounts, and the previews of what approving or pinning a piece would do.
 
 ## Finding your way
 
-src/ is the server. Start at filling.stet and schedule.stet, then state.stet and rules.stet for what's saved, and access.stet and workflow.stet for who may do what, and when. The page starts in site/src/app.stet, and its tests are in src/screens/.
+src/ is the server. Start at filling.stet and schedule.stet, then state.stet and rules.stet for what's saved, and access.stet and workflow.stet for who may do what, and when. promises.stet has the calendar's rules as the claims state them, and src/proofs/ has the longer proofs. The page starts in site/src/app.stet, and its tests are in src/screens/.
 
 The page uses Stet's look, data table, diff view, combobox, dialogs, menus, tabs, toasts, tooltips and icons. Two parts that might fit were left out. extra/sortable reorders a list, but here the app chooses the order, and a pin sets just one date. widgets/shortcuts would add little to five screens that are each a click away.
 

@@ -15,7 +15,7 @@ pub type Schedule {
   by_piece: Map<Text, Issue>,
   unpublished: List<Candidate>,
 
-  // The issues before those that have passed were closed.
+  // The plan that `issues` was made from.
   pub readonly planned: ProofOnly<List<Issue>>,
 }
   claim promises.is_as_of(@today, @planned, @issues)
