@@ -29,6 +29,28 @@ test "an editor whose screen has caught up still can't approve until they've rea
   })
 }
 
+test "a change that's made while the editor reads an earlier one has to be read too" {
+  play(() => {
+    ann = writer()
+    id = submitted(ann, "Frogs", 1, 20)
+    tab = editor().open_tab("/pieces/{id}")
+    for text in ["All about Toads.", "All about Newts."] {
+      rewrite(ann, id, text)
+      wait(5s)
+    }
+
+    tab.click("I've read the changes")
+    tab.click("Approve")
+    expect status_of(ann, id) is :submitted
+    expect tab.is_visible("ann has changed this piece again.")
+    expect tab.has_text(css(".changes del"), "Toads") and tab.has_text(css(".changes ins"), "Newts")
+
+    tab.click("I've read the changes")
+    tab.click("Approve")
+    expect status_of(ann, id) is :approved
+  })
+}
+
 test "an approval that's overtaken by the writer's save is refused" {
   play(() => {
     ann = writer()
