@@ -85,3 +85,54 @@ test "an editor returns a piece with a note, and later sees what the writer did 
     expect tab.has_text(css(".changes del"), "Frogs") and tab.has_text(css(".changes ins"), "Toads")
   })
 }
+
+type Move = save | take_back_or_submit | acknowledge
+
+// The editor starts to read when a notice appears, and a press only speaks for what was there then.
+test "whenever the writer saves, an editor can approve only what they've read" (moves: [Move; 10]) {
+  set_time_limit(5m)
+  play(() => {
+    (ann, button) = (writer(), "I've read the changes")
+    id = submitted(ann, "Frogs", 1, 20)
+    tab = editor().open_tab("/pieces/{id}")
+    var saved = 1, being_read = 1, last_read = 1, is_submitted = true
+    for move in moves {
+      was_reading = tab.is_visible(button)
+      match move {
+        :save => {
+          saved += 1
+          rewrite(ann, id, "Revision {saved}.")
+        }
+        :take_back_or_submit => {
+          shown = seen(ann, id)
+          ann.send(
+            if is_submitted {
+              Server.writing.take_back(shown)
+            } else {
+              Server.writing.submit(shown)
+            }
+          )
+          is_submitted = not is_submitted
+        }
+        :acknowledge if not was_reading => continue
+        :acknowledge => {
+          tab.click(button)
+          last_read = being_read
+        }
+      }
+
+      wait(3s)
+      if not was_reading or move is :acknowledge { being_read = saved }
+      expect tab.is_visible(button) == (is_submitted and last_read != saved)
+      if tab.is_visible(button) {
+        tab.click("Approve")
+        expect status_of(ann, id) is :submitted
+      }
+    }
+
+    if is_submitted and last_read == saved {
+      tab.click("Approve")
+      expect status_of(ann, id) is :approved
+    }
+  })
+}
