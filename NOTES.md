@@ -35,7 +35,7 @@ Each has the answer that the app gives today.
 - Every approved piece that has no date and hasn't expired is listed as likely to expire, or as in reserve.
 
 ### Approval
-- Approval is refused if the writer has changed the piece since the editor opened it, even if they changed it back.
+- Approval is refused if the writer has changed the piece since the editor opened it, even if they changed it back. The editor can go on once they've said that they read the changes, and one that's made while they're reading gets a notice of its own.
 - A piece that's changed after its approval needs a new one.
 
 ## Other rules that people will notice

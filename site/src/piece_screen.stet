@@ -30,7 +30,7 @@ view PieceScreen(id: Text) at "/pieces/{id}" in Shell {
         <Heading detail={@detail}/>
         <ReturnNote detail={@detail}/>
         if @may_decide and @opened_version != @detail.card.version {
-          <ChangedSinceOpened opened={@opened} current={@detail} on.read={@opened = @detail}/>
+          <ChangedSinceOpened opened={@opened} current={@detail} on.read={@opened = value}/>
         } else {
           <Reading detail={@detail}/>
         }

@@ -55,12 +55,26 @@ view ReturnDialog(opened: Version, on.close) {
 }
 
 // Takes the place of the text until the editor says that they've read what changed.
-pub view ChangedSinceOpened(opened: PieceDetail, current: PieceDetail, on.read) {
+pub view ChangedSinceOpened(opened: PieceDetail, current: PieceDetail, on.read: PieceDetail) {
+  // The comparison holds still while it's read, and any later change gets a notice of its own.
+  var shown = current
+  var is_again = false
+
+  fn finish_reading() {
+    on.read(@shown)
+    @shown = current
+    @is_again = true
+  }
+
   <div class="callout warning" role="alert">
-    <p>"{current.card.writer} has changed this piece since you opened it."</p>
-    <button on.click={on.read()}>"I've read the changes"</button>
+    <p>
+      "{current.card.writer} has changed this piece "
+      if @is_again { "again." } else { "since you opened it." }
+    </p>
+    // The rest of a double click would land on the next notice.
+    <button on.click={if event.click_count <= 1 { finish_reading() }}>"I've read the changes"</button>
   </div>
-  <Changes before={content_of(opened)} current={current}/>
+  <Changes before={content_of(opened)} current={@shown}/>
 }
 
 pub view Changes(before: Content, current: PieceDetail) {

@@ -39,13 +39,15 @@ test "a change that's made while the editor reads an earlier one has to be read 
       wait(5s)
     }
 
-    tab.click("I've read the changes")
+    expect tab.has_text(css(".changes ins"), "Toads")
+    tab.double_click("I've read the changes")
     tab.click("Approve")
     expect status_of(ann, id) is :submitted
     expect tab.is_visible("ann has changed this piece again.")
     expect tab.has_text(css(".changes del"), "Toads") and tab.has_text(css(".changes ins"), "Newts")
 
-    tab.click("I've read the changes")
+    wait(1s)
+    tab.press_in("I've read the changes", "enter")
     tab.click("Approve")
     expect status_of(ann, id) is :approved
   })
