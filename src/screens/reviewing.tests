@@ -88,6 +88,30 @@ test "an editor returns a piece with a note, and later sees what the writer did 
   })
 }
 
+test "an editor who has to read a change before returning a piece keeps their note" {
+  play(() => {
+    ann = writer()
+    id = submitted(ann, "Frogs", 1, 20)
+    tab = editor().open_tab("/pieces/{id}")
+    tab.click("Return to writer")
+    tab.type("What should change?", "More frogs.")
+    rewrite(ann, id, "All about Toads.")
+    wait(5s)
+    tab.click("Return it")
+    expect tab.has_text(css("dialog"), "Read the changes first.")
+
+    for button in ["Cancel", "I've read the changes", "Return to writer"] { tab.click(button) }
+    expect tab.value("What should change?") == "More frogs."
+    tab.click("Return it")
+    expect tab.texts(css(".return-note p")) == ["More frogs."]
+
+    ann.send(Server.writing.submit(seen(ann, id)))
+    wait(5s)
+    tab.click("Return to writer")
+    expect tab.value("What should change?") == ""
+  })
+}
+
 type Move = save | take_back_or_submit | acknowledge
 
 // The editor starts to read when a notice appears, and a press only speaks for what was there then.

@@ -55,6 +55,28 @@ test "a window that's backward or over is explained, and what was typed stays" {
   })
 }
 
+test "Cancel asks before it throws away what was typed, and not otherwise" {
+  play(() => {
+    ann = writer()
+    path = each("/write", "/pieces/{submitted(ann, "Frogs", 1, 20)}/edit")
+    tab = ann.open_tab(path)
+    saved = tab.value("Text")
+    tab.type("Text", "A day's work.")
+    tab.click("Cancel")
+    expect tab.address() == path
+    tab.click("Keep writing")
+    expect tab.value("Text") == "A day's work."
+
+    tab.click("Cancel")
+    tab.click("Discard it")
+    expect tab.address() != path
+    tab.visit(path)
+    expect tab.value("Text") == saved
+    tab.click("Cancel")
+    expect tab.address() != path
+  })
+}
+
 test "a piece is added once, whatever the network does" {
   play(() => {
     tab = writer().open_tab("/write")
