@@ -49,4 +49,5 @@ Each has the answer that the app gives today.
 - A draft may have no text, but a submitted piece needs some. It's plain text, of up to 50,000 characters.
 - A writer may edit a piece that's in review. Editing an approved one puts it straight back in review.
 - A return needs a note. An editor can return an approved piece too, and its writer can take it back or delete it, unless it's pinned or published.
+- Cancel on a piece's form asks before it discards any typing. An editor's unsent note is kept on their device until they send or discard it.
 - The pieces of someone who has been disabled stay as they are, and approved ones still fill dates.

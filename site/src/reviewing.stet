@@ -1,10 +1,13 @@
 // What an editor sees and does on a piece's screen.
 import calls { Seen }
+import drafts
+import editing { Draft }
 import icons { Icon }
 import extra/diff_view
 import extra/prose_diff { Paragraph, Span }
 import widgets/dialog
 import widgets/toasts
+import ../../src/history { Note }
 import ../../src/piece { Content, Version }
 import ../../src/pieces { PieceDetail }
 import ../../src/review
@@ -33,18 +36,25 @@ pub view Decision(opened: Version, may_approve: Bool) {
   }
 }
 
+// Closing this keeps the note, since the editor may only want another look at the piece.
 view ReturnDialog(opened: Version, on.close) {
+  var note = Draft<Note>.blank()
+
   <dialog.Dialog aria-label="Return this piece" on.close={on.close()}>
     <form
+      edits={edit @note}
+      key={opened.id}
       on.submit={
         // allow(unchecked-edit): No refresh changes the revision in `opened`.
         await Server.review.send_back(Seen.of(opened), form)
+        form.reset()
         on.close()
       }
     >
       <h2>"Return this piece"</h2>
+      <drafts.Autosave name="note"/>
       <div>
-        <label>"What should change?" <textarea name="note" required autofocus></textarea></label>
+        <label>"What should change?" <textarea value={edit @note} required autofocus></textarea></label>
       </div>
       <footer>
         <button type="button" on.click={on.close()}>"Cancel"</button>

@@ -1,8 +1,10 @@
 // The forms for starting a piece and for editing one.
 import drafts
 import editing { Draft }
+import form_state
 import router
 import time { Date }
+import widgets/dialog
 import ../../share/date_window { DateWindow }
 import ../../src/forecast { Forecast }
 import ../../src/piece { Content }
@@ -24,6 +26,7 @@ view NewPiece(for_date: Date? = none) at "/write" in Shell {
   <main class="flow">
     <h1>"New piece"</h1>
     <form
+      id="piece"
       edits={edit @draft}
       key={1}
       on.submit={
@@ -38,6 +41,7 @@ view NewPiece(for_date: Date? = none) at "/write" in Shell {
         <button
           type="button"
           on.click={
+            if not await may_discard() { return }
             form.reset()
             router.push("/")
           }
@@ -69,6 +73,7 @@ view EditPiece(id: Text) at "/pieces/{id}/edit" in Shell {
       </p>
     }
     <form
+      id="piece"
       edits={edit @draft}
       key={id}
       on.submit={
@@ -82,6 +87,7 @@ view EditPiece(id: Text) at "/pieces/{id}/edit" in Shell {
         <button
           type="button"
           on.click={
+            if not await may_discard() { return }
             form.reset()
             router.push("/pieces/{id}")
           }
@@ -91,6 +97,12 @@ view EditPiece(id: Text) at "/pieces/{id}/edit" in Shell {
       </ContentFields>
     </form>
   </main>
+}
+
+// Resetting the form also erases its copy on the device.
+fn may_discard() -> Bool {
+  if not form_state.is_dirty("piece") { return true }
+  await dialog.confirm("Discard what you've typed?", "It hasn't been saved.", accept: "Discard it", decline: "Keep writing", is_destructive: true)
 }
 
 view ContentFields(edit content: Draft<Content>, outlook: Forecast, children: view()) {

@@ -67,6 +67,7 @@ test "Cancel asks before it throws away what was typed, and not otherwise" {
     tab.click("Keep writing")
     expect tab.value("Text") == "A day's work."
 
+    tab.reload()
     tab.click("Cancel")
     tab.click("Discard it")
     expect tab.address() != path
