@@ -37,13 +37,20 @@ test "a change of zone doesn't reopen a date that has passed" {
   })
 }
 
-test "a move to the east can end today's date, which keeps its piece after a move back" {
+test "a zone where it's already tomorrow is refused until today's issue has gone out" {
   play(() => {
-    eve = editor()
-    _ = eve.send(Server.dates.add(march(1), :weekly, 2))
-    approved(eve, eve, "Frogs", 1, 30)
+    (eve, move_east) = (editor(), Server.time_zone.set("Asia/Tokyo"))
+    _ = eve.send(Server.dates.add(march(1), :daily, 2))
+    frogs = approved(eve, eve, "Frogs", 1, 30)
     wait(7h)  // to 01:00 on March 2 in Tokyo
-    for name in ["Asia/Tokyo", "UTC"] { eve.send(Server.time_zone.set(name)) }
+    expect eve.send(move_east) fails e and e.message.contains("hasn't gone out")
+    expect (past_lineup(eve), lineup(eve)) == ("", "Frogs -")
+
+    eve.send(Server.dates.mark_sent(march(1), frogs))
+    eve.send(move_east)
+    expect eve.send(Server.dates.list()).today == march(2)
+
+    eve.send(Server.time_zone.set("UTC"))
     approved(eve, eve, "Toads", 1, 10)
     expect eve.send(Server.dates.list()).today == march(1)
     expect (past_lineup(eve), lineup(eve)) == ("Frogs", "Toads")
