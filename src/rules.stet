@@ -117,6 +117,12 @@ pub fn dates_are_not_closed_early(before: State, after: State, tx: Tx) -> Bool {
   })
 }
 
+// A change that moved today past a coming date would have the next change close it.
+pub fn no_date_is_skipped(before: State, after: State, tx: Tx) -> Bool {
+  today = after.today(tx.now)
+  today <= before.today(tx.now) or not after.has_unclosed_date_before(today)
+}
+
 pub fn dates_are_closed_as_shown(before: State, after: State) -> Bool {
   // Most changes close no date, and needn't fill the calendar.
   if after.dates.all_changes(before.dates, (_, _, slot) => slot?.is_closed() != true) {

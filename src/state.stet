@@ -155,6 +155,12 @@ pub State is saved_state.Stored {
     )
     proved require kept_future
 
+    kept_coming = tx.keeps_rule(
+      "no change puts a coming date in the past",
+      rules.no_date_is_skipped(before, after, tx),
+    )
+    proved require kept_coming
+
     kept_lineup = tx.keeps_rule(
       "a date is closed with the piece that it was showing",
       rules.dates_are_closed_as_shown(before, after),

@@ -158,6 +158,15 @@ test "a date isn't closed before its time" {
     .contains(rule)
 }
 
+test "no change puts a coming date in the past" {
+  var in_lima = behind()
+  in_lima.zone_name = "America/Lima"  // where it's still February 28
+  expect broken_by("eve", db => { db.zone_name = "America/Denver" }, before: in_lima) == ""
+  expect broken_by("eve", db => { db.zone_name = "UTC" }, before: in_lima).contains("in the past")
+  in_lima.dates.remove(march(0))
+  expect broken_by("eve", db => { db.zone_name = "UTC" }, before: in_lima) == ""
+}
+
 test "a date is closed with the piece that it was showing" {
   var before = behind()
   before.pieces.insert("spare", anns_piece(:approved))
