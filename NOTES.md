@@ -40,7 +40,7 @@ Each has the answer that the app gives today.
 
 ## Other rules that people will notice
 - Of two pieces that expire on the same day, the one that was started first is used first.
-- Days end at midnight UTC until an editor chooses a time zone. Changing it never reopens a date. Choosing a zone where it's already tomorrow ends today's date at once, and for good.
+- Days end at midnight UTC until an editor chooses a time zone. Changing it never reopens a date or ends one, so a zone where it's already tomorrow is refused while today's issue is still to go out.
 - "Weeks left" counts whole weeks from today to the first empty date, or days if that's under a week. If no date is empty, it says "at least", and counts to the last one.
 - A date can be added from today to five years ahead, up to 52 at a time. There's one issue a day at most.
 - A date with a pin can't be removed or given another pin until it's unpinned.

@@ -22,4 +22,10 @@ export mutation set(_: Staff, edit db: State, edit tx: Tx, name: Text) {
   // This keeps a move to the west from reopening a date that has already passed.
   schedule.catch_up(edit db, tx.now)
   db.zone_name = name
+  if db.has_unclosed_date_before(db.today(tx.now)) {
+    fail calls.invalid(
+      "That zone is already past the date of an issue that hasn't gone out. Try again once it has.",
+      field: "name",
+    )
+  }
 }

@@ -37,17 +37,24 @@ test "a change of zone doesn't reopen a date that has passed" {
   })
 }
 
-test "a zone where it's already tomorrow is refused until today's issue has gone out" {
+test "a zone where it's already tomorrow is refused until today's issue has gone out"
+    with test_tabs {
   play(() => {
-    (eve, move_east) = (editor(), Server.time_zone.set("Asia/Tokyo"))
+    eve = editor()
     _ = eve.send(Server.dates.add(march(1), :daily, 2))
     frogs = approved(eve, eve, "Frogs", 1, 30)
     wait(7h)  // to 01:00 on March 2 in Tokyo
-    expect eve.send(move_east) fails e and e.message.contains("hasn't gone out")
+    tab = eve.open_tab("/calendar")
+    tab.click("Change the time zone")
+    tab.type("Time zone", "tokyo")
+    tab.click("Asia/Tokyo")
+    tab.click("Save")
+    expect tab.has_text(css("dialog"), "an issue that hasn't gone out")
     expect (past_lineup(eve), lineup(eve)) == ("", "Frogs -")
 
     eve.send(Server.dates.mark_sent(march(1), frogs))
-    eve.send(move_east)
+    wait(1s)
+    tab.click("Save")
     expect eve.send(Server.dates.list()).today == march(2)
 
     eve.send(Server.time_zone.set("UTC"))
