@@ -23,6 +23,16 @@ async function call(name, parameters = {}) {
   return text && JSON.parse(text);
 }
 
+// An open screen has its queries run again every two seconds. Each takes about a fortieth of that.
+async function callQuickly(name, parameters) {
+  const start = performance.now();
+  const result = await call(name, parameters);
+  const elapsed = Math.round(performance.now() - start);
+  console.log(`${name}: ${elapsed} ms`);
+  assert.ok(elapsed < 2000, `${name} took ${elapsed} ms`);
+  return result;
+}
+
 function content(earliest, latest, text = "Frogs.") {
   return { title: "Frogs", window: { earliest: day(earliest), latest: day(latest) }, text };
 }
@@ -48,11 +58,12 @@ async function tryFullestCalendar() {
   for (let n = 0; n < 1000; n++) await addApproved(content(1, 1500));
   for (let n = 1; n <= 500; n++) await call("writing/add", { entered: content(n, n) });
 
-  console.time("forecast");
-  const forecast = await call("forecast/get");
-  console.timeEnd("forecast");
+  const forecast = await callQuickly("forecast/get");
   assert.equal(forecast.first_empty, day(1001));
   assert.equal(forecast.could_fill.length, 500);
+
+  const choices = await callQuickly("pins/choices", { date: day(1200) });
+  assert.equal(choices.filter((choice) => choice.empties === day(1000)).length, 1000);
 }
 
 const env = { ...process.env, ADMIN_EMAIL: admin.email, ADMIN_PASSWORD: admin.password };
