@@ -1,8 +1,9 @@
 #!/usr/bin/env node
 // Sends the built server the longest piece that it allows, and then a calendar that's as full as it
-// can be: a date every day for five years, with 1,500 pieces.
+// can be: a date every day for five years, with 1,500 pieces. Every query has to stay quick.
 import assert from "node:assert/strict";
 import { spawn } from "node:child_process";
+import { readdirSync, readFileSync } from "node:fs";
 import { setTimeout as sleep } from "node:timers/promises";
 
 const { PROGRAM, URL: site } = process.env;
@@ -58,12 +59,26 @@ async function tryFullestCalendar() {
   for (let n = 0; n < 1000; n++) await addApproved(content(1, 1500));
   for (let n = 1; n <= 500; n++) await call("writing/add", { entered: content(n, n) });
 
-  const forecast = await callQuickly("forecast/get");
+  const forecast = await call("forecast/get");
   assert.equal(forecast.first_empty, day(1001));
   assert.equal(forecast.could_fill.length, 500);
 
-  const choices = await callQuickly("pins/choices", { date: day(1200) });
+  const choices = await call("pins/choices", { date: day(1200) });
   assert.equal(choices.filter((choice) => choice.empties === day(1000)).length, 1000);
+}
+
+// This finds the queries in the source, so that a new one is timed too.
+async function tryEveryQuery() {
+  const [newest] = await call("pieces/list");
+  const samples = Object.entries({ id: newest.id, date: day(1), words: "a" });
+  const folder = new URL("../src/", import.meta.url);
+  for (const file of readdirSync(folder).filter((name) => name.endsWith(".stet"))) {
+    const source = readFileSync(new URL(file, folder), "utf8");
+    for (const [, name, signature] of source.matchAll(/^export query (\w+)\(([^)]*)/gm)) {
+      const parameters = samples.filter(([key]) => signature.includes(`${key}:`));
+      await callQuickly(`${file.replace(".stet", "")}/${name}`, Object.fromEntries(parameters));
+    }
+  }
 }
 
 const env = { ...process.env, ADMIN_EMAIL: admin.email, ADMIN_PASSWORD: admin.password };
@@ -74,6 +89,7 @@ try {
   await call("account/sign_in", admin);
   await tryLongestPiece();
   await tryFullestCalendar();
+  await tryEveryQuery();
 } finally {
   server.kill();
 }
