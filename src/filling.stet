@@ -97,6 +97,25 @@ pub fn fill(dates: [(Date, Slot)], candidates: [Candidate]) -> List<Issue> {
   issues
 }
 
+// For each piece that the open dates can't do without, the one that would go empty. If a piece were
+// taken away, its date would get the next best, and so on along a chain of later dates.
+pub fn dates_at_stake(issues: [Issue], candidates: [Candidate]) -> Map<Text, Date> {
+  var taken = Set.of(issues.filter_map(issue => issue.piece_id))
+  var at_stake = Map<Text, Date>()
+  for issue in reverse issues {
+    (:open, some(id)) = (issue.slot, issue.piece_id) else continue
+    emptied: Date? = match soonest_to_expire(candidates, issue.date, taken) {
+      some(next_best) => at_stake.get(next_best.id)
+      none => issue.date
+    }
+
+    if emptied is some(date) { at_stake[id] = date }
+    taken.swap_remove(id)  // Each earlier date could have had it.
+  }
+
+  at_stake
+}
+
 pub fn has_issue(issues: [Issue], date: Date, piece_id: Text?) -> Bool {
   claim result == promises.shows(issues, date, piece_id)
 

@@ -85,3 +85,22 @@ test "saving the first dates as they were filled changes none of the rest" (
 
   expect lineup(dates, pieces) == expected
 }
+
+test "the date at stake is the one that goes empty when the calendar is filled without a piece" (
+  spans: [(Day, Day); 8],
+  pinned_day: u8,
+) {
+  pieces = List.filled_by(
+    8,
+    i => candidate("{i}", min(spans[i].0, spans[i].1), max(spans[i].0, spans[i].1)),
+  )
+  var dates = open_dates([1, 2, 3, 4, 5, 6, 7])
+  if pinned_day % 8 < 7 { dates[pinned_day % 8].1 = :pinned("0") }
+  issues = fill(dates, pieces)
+  at_stake = dates_at_stake(issues, pieces)
+  for piece in pieces {
+    emptied = fill(dates, pieces.filter(it => it.id != piece.id))
+      .filter(issue => issue.piece_id is none and not issues.has(issue))
+    expect emptied.size <= 1 and at_stake.get(piece.id) == emptied.first()?.date
+  }
+}

@@ -4,7 +4,6 @@ import time { Date }
 import server/backend { Now, Staff, Tx, User }
 import ./cards { PieceCard }
 import ./dates
-import ./filling
 import ./piece { Version }
 import ./schedule { Schedule }
 import ./state { State }
@@ -17,14 +16,15 @@ export query choices(_: Staff, db: State, now: Now, date: Date) -> List<PinChoic
   current = Schedule(db, now)
   eligible = cards.of_all_pieces(db, current)
     .filter(card => card.stage is :scheduled | :reserve | :at_risk and card.window.includes(date))
+  (emptied, gap) = (current.emptied_by_pin(date), current.first_empty())
   eligible
     .sorted_by(card => card.window.latest)
-    .map(card => PinChoice { piece: card, empties: earlier_gap(current, card.id, date) })
+    .map(card => PinChoice { piece: card, empties: earlier_gap(emptied.get(card.id), gap) })
 }
 
-fn earlier_gap(current: Schedule, id: Str, date: Date) -> Date? {
-  gap = try filling.first_empty(current.if_pinned(id, date))
-  if current.first_empty() is some(present) and present <= gap { none } else { gap }
+fn earlier_gap(emptied: Date?, present_gap: Date?) -> Date? {
+  gap = try emptied
+  if present_gap is some(present) and present <= gap { none } else { gap }
 }
 
 export mutation pin(user: User, edit db: State, edit tx: Tx, date: Date, seen: Seen<Version>) {

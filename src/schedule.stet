@@ -69,11 +69,10 @@ pub fn Schedule.if_approved(self, extra: Candidate) -> List<Issue> {
   filling.fill(@coming().map(issue => (issue.date, issue.slot)), @unpublished + [extra])
 }
 
-// The coming issues as they would be with one more pin.
-pub fn Schedule.if_pinned(self, id: Str, date: Date) -> List<Issue> {
-  slots = @coming()
-    .map(issue => (issue.date, if issue.date == date { Slot.pinned(id) } else { issue.slot }))
-  filling.fill(slots, @unpublished)
+// For each piece whose pin to `date` would leave another date empty, that other date.
+pub fn Schedule.emptied_by_pin(self, date: Date) -> Map<Text, Date> {
+  others = @coming().filter(issue => issue.date != date).map(issue => (issue.date, issue.slot))
+  filling.dates_at_stake(filling.fill(others, @unpublished), @unpublished)
 }
 
 pub fn Schedule.date_of(self, id: Str) -> Date? {
