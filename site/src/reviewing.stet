@@ -54,7 +54,9 @@ view ReturnDialog(opened: Version, on.close) {
       <h2>"Return this piece"</h2>
       <drafts.Autosave name="note"/>
       <div>
-        <label>"What should change?" <textarea value={edit @note} required autofocus></textarea></label>
+        <label>
+          "What should change?" <textarea value={edit @note} required autofocus></textarea>
+        </label>
       </div>
       <footer>
         <button type="button" on.click={on.close()}>"Cancel"</button>
@@ -82,7 +84,9 @@ pub view ChangedSinceOpened(opened: PieceDetail, current: PieceDetail, on.read: 
       if @is_again { "again." } else { "since you opened it." }
     </p>
     // The rest of a double click would land on the next notice.
-    <button on.click={if event.click_count <= 1 { finish_reading() }}>"I've read the changes"</button>
+    <button on.click={if event.click_count <= 1 { finish_reading() }}>
+      "I've read the changes"
+    </button>
   </div>
   <Changes before={content_of(opened)} current={@shown}/>
 }

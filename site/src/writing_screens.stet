@@ -102,7 +102,13 @@ view EditPiece(id: Text) at "/pieces/{id}/edit" in Shell {
 // Resetting the form also erases its copy on the device.
 fn may_discard() -> Bool {
   if not form_state.is_dirty("piece") { return true }
-  await dialog.confirm("Discard what you've typed?", "It hasn't been saved.", accept: "Discard it", decline: "Keep writing", is_destructive: true)
+  await dialog.confirm(
+    "Discard what you've typed?",
+    "It hasn't been saved.",
+    accept: "Discard it",
+    decline: "Keep writing",
+    is_destructive: true,
+  )
 }
 
 view ContentFields(edit content: Draft<Content>, outlook: Forecast, children: view()) {
