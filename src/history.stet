@@ -33,8 +33,14 @@ pub fn read(db: State, user: User, key: EventKey) -> Event? {
 pub fn forget(edit db: State, piece_id: Str) {
   claim identical(db, State { ..old db, events: db.events })
   claim every key: EventKey {
-    db.events.row(key) is none or identical(db.events.row(key), (old db).events.row(key))
+    if key.0 == piece_id {
+      db.events.row(key) is none
+    } else {
+      identical(db.events.row(key), (old db).events.row(key))
+    }
   }
 
-  for key in db.events.all().under(piece_id).keys() { db.events.remove(key) }
+  keys = db.events.keys_in(:under(piece_id))
+  prove every key in keys { key.0 == piece_id }
+  for key in keys { db.events.remove(key) }
 }

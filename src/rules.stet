@@ -69,6 +69,19 @@ fn is_the_writers<T>(db: State, piece_id: Str, row: Private<T>?) -> Bool {
   row is none or row?.owner == db.pieces.get(piece_id)?.writer_id
 }
 
+pub fn history_is_kept(before: State, after: State) -> Bool {
+  after.events.all_changes(
+    before.events,
+    (key, old_event, _) => old_event is none or not after.pieces.has(key.0),
+  )
+}
+
+pub fn deleted_pieces_leave_no_text(before: State, after: State) -> Bool {
+  after.pieces.all_changes(before.pieces, (id, _, new_piece) => {
+    new_piece is not none or not (after.texts.has(id) or after.reviewed.has(id))
+  })
+}
+
 // ## Dates
 
 // Anyone's change may close a date that has passed.

@@ -114,6 +114,18 @@ pub State is saved_state.Stored {
     )
     proved require kept_owners
 
+    kept_history = tx.keeps_rule(
+      "a piece's history lasts as long as the piece",
+      rules.history_is_kept(before, after),
+    )
+    proved require kept_history
+
+    kept_deletions = tx.keeps_rule(
+      "a deleted piece leaves no text behind",
+      rules.deleted_pieces_leave_no_text(before, after),
+    )
+    proved require kept_deletions
+
     kept_calendar = tx.keeps_rule(
       "only an editor changes the calendar",
       rules.only_editors_change_dates(before, after, tx),

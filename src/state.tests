@@ -89,6 +89,31 @@ test "a piece's text and notes belong to its writer" {
   }
 }
 
+test "a piece's history lasts as long as the piece" {
+  var before = sample_state()
+  note = Event { user_id: "eve", at: Moment.epoch(), step: :returned("Shorter.") }
+  before.events.insert(("returned", "1"), Private("ann", note))
+  for id in ["returned", "draft"] {
+    broken = broken_by("ann", db => {
+      db.pieces.remove(id)
+      db.events.remove(("returned", "1"))
+    }, before: before)
+
+    expect if id == "returned" { broken == "" } else { broken.contains("history lasts") }
+  }
+}
+
+test "a deleted piece leaves no text behind" {
+  reviewed = ReviewedCopy { title: "Frogs", window: window(1, 2), text: "Croak." }
+  var with_text = sample_state(), with_copy = sample_state()
+  with_text.texts.insert("draft", Private("ann", reviewed.text))
+  with_copy.reviewed.insert("draft", Private("ann", reviewed))
+  for before in [with_text, with_copy] {
+    expect broken_by("ann", db => db.pieces.remove("draft"), before: before)
+      .contains("no text behind")
+  }
+}
+
 test "only an editor changes the calendar" {
   expect broken_by("ann", db => { db.zone_name = "Asia/Tokyo" }).contains("changes the calendar")
   expect broken_by("eve", db => db.dates.put(march(5), :open)) == ""
