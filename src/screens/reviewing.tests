@@ -53,6 +53,21 @@ test "a change that's made while the editor reads an earlier one has to be read 
   })
 }
 
+test "a change that's made while the editor checks the calendar has to be read" {
+  play(() => {
+    ann = writer()
+    id = submitted(ann, "Frogs", 1, 20)
+    tab = editor().open_tab("/pieces/{id}")
+    tab.click("Calendar")
+    rewrite(ann, id, "All about Toads.")
+    tab.back()
+    wait(5s)
+    tab.click("Approve")
+    expect status_of(ann, id) is :submitted
+    expect tab.has_text(css(".changes del"), "Frogs") and tab.has_text(css(".changes ins"), "Toads")
+  })
+}
+
 test "an approval that's overtaken by the writer's save is refused" {
   play(() => {
     ann = writer()
