@@ -127,7 +127,7 @@ test "an editor who has to read a change before returning a piece keeps their no
   })
 }
 
-type Move = save | take_back_or_submit | acknowledge
+type Move = save | take_back_or_submit | acknowledge | leave_or_return(is_by_link: Bool)
 
 // The editor starts to read when a notice appears, and a press only speaks for what was there then.
 test "whenever the writer saves, an editor can approve only what they've read" (moves: [Move; 10]) {
@@ -136,7 +136,7 @@ test "whenever the writer saves, an editor can approve only what they've read" (
     (ann, button) = (writer(), "I've read the changes")
     id = submitted(ann, "Frogs", 1, 20)
     tab = editor().open_tab("/pieces/{id}")
-    var saved = 1, being_read = 1, last_read = 1, is_submitted = true
+    var saved = 1, being_read = 1, last_read = 1, is_submitted = true, is_away = false
     for move in moves {
       was_reading = tab.is_visible(button)
       match move {
@@ -160,18 +160,29 @@ test "whenever the writer saves, an editor can approve only what they've read" (
           tab.click(button)
           last_read = being_read
         }
+        :leave_or_return(is_by_link) => {
+          if not is_away {
+            tab.click("Pieces")
+          } else if is_by_link {
+            tab.click("Frogs")
+          } else {
+            tab.back()
+          }
+
+          is_away = not is_away
+        }
       }
 
       wait(3s)
       if not was_reading or move is :acknowledge { being_read = saved }
-      expect tab.is_visible(button) == (is_submitted and last_read != saved)
+      expect tab.is_visible(button) == (is_submitted and not is_away and last_read != saved)
       if tab.is_visible(button) {
         tab.click("Approve")
         expect status_of(ann, id) is :submitted
       }
     }
 
-    if is_submitted and last_read == saved {
+    if is_submitted and not is_away and last_read == saved {
       tab.click("Approve")
       expect status_of(ann, id) is :approved
     }
