@@ -15,13 +15,23 @@ import ./piece_status { History, ReturnNote, Standing }
 import ./reviewing { ChangedSinceOpened, Changes, Decision }
 import ./wording
 
+// By id. An editor may look at other screens between reading a piece and deciding on it.
+var last_read = Map<Text, PieceDetail>()
+
 view PieceScreen(id: Text) at "/pieces/{id}" in Shell {
   live detail = await Server.pieces.one(id)
 
   // The screen follows the writer's changes, so this keeps the piece as the editor opened it.
-  var opened = @detail
+  var opened = @last_read.get(id) else @detail
   live opened_version = Version { ..@detail.card.version, revision: @opened.card.version.revision }
   live may_decide = @detail.allowed.has(:send_back)
+
+  task remember {
+    run while not @detail.allowed.has(:revise)  // Its writer knows what they've changed.
+    restart on @opened
+
+    @last_read[id] = @opened
+  }
 
   <title>{@detail.card.title}</title>
   <main class="flow">

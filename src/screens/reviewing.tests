@@ -68,6 +68,19 @@ test "a change that's made while the editor checks the calendar has to be read" 
   })
 }
 
+test "an editor isn't asked to read a change that they've just made to their own piece" {
+  play(() => {
+    eve = editor()
+    id = submitted(eve, "Frogs", 1, 20)
+    tab = eve.open_tab("/pieces/{id}")
+    tab.click("Edit")
+    tab.type("Text", "All about Toads.")
+    tab.click("Save changes")
+    tab.click("Approve")
+    expect status_of(eve, id) is :approved
+  })
+}
+
 test "an approval that's overtaken by the writer's save is refused" {
   play(() => {
     ann = writer()
