@@ -3,9 +3,13 @@
 ## Open questions about the spec
 Each has the answer that the app gives today.
 
-- **When has a piece been used?** When an editor marks today's issue as sent, or else at the midnight that ends its date. Until then, a new approval can still change today's piece, unless it's pinned.
-- **Is a spare piece "likely to expire unused" if its window runs past the last date on the calendar?** No. It's "in reserve", since a date that hasn't been entered yet may take it.
+- **When has a piece been used?** When an editor marks today's issue as sent, or else at the midnight that ends its date. Until then, a new approval or its writer's edit can still change today's piece, unless it's pinned. So if an editor sends an issue and doesn't mark it, another piece may be recorded for good, and the one that was sent be planned again. The alternative is to fix today's piece when its day begins.
+- **Is a spare piece "likely to expire unused" if its window runs past the last date on the calendar?** No. It's "in reserve", since a date that hasn't been entered yet may take it. That holds even on its last day, so it can expire while the page says "Nothing is going to waste". The alternative is to assume that dates go on at their usual interval.
 - **Which drafts "could fill" the first empty date?** Any piece that isn't approved, if approving it would fill that date. That includes one that would take an earlier date and so free another piece.
+- **When has an editor "opened" a piece?** When they first see it in that tab. A reload or another tab opens it afresh, with no notice of what has changed. The alternative is for the server to record what each editor has read.
+- **What becomes of the pieces of someone who has been disabled?** They stay as they are. Approved ones still fill dates, and drafts are still listed under "could fill", though nobody can finish or delete them. The alternative is to let an editor delete them or pass them on.
+- **How much may one writer save?** There's no limit on pieces or history, so an invited writer's script could fill the server's memory. The alternative is a quota.
+- **May two people have the same name?** Yes, so a writer can take an editor's, in bylines and histories. Only editors see addresses, under People.
 - **May a writer change a pinned piece?** No, since it couldn't both stay put and need a new approval. An editor unpins it first.
 - **May an editor approve their own piece?** Yes, since many newsletters have only one editor.
 - **Who is "everyone"?** The people who have been invited. Nobody can join by themselves.
@@ -19,6 +23,7 @@ Each has the answer that the app gives today.
 - An **admin** is an editor who also gives out roles.
 - Only its writer and the editors can read a piece's text and the notes on it.
 - Nobody but its writer changes a piece's title, text or window, or deletes it. Not even an editor does.
+- A piece's history and notes last as long as it does. Deleting it removes them, and its text.
 
 ### The calendar
 - A piece never fills two dates, even once the first has passed.
@@ -50,4 +55,3 @@ Each has the answer that the app gives today.
 - A writer may edit a piece that's in review. Editing an approved one puts it straight back in review.
 - A return needs a note. An editor can return an approved piece too, and its writer can take it back or delete it, unless it's pinned or published.
 - Cancel on a piece's form asks before it discards any typing. An editor's unsent note is kept on their device until they send or discard it.
-- The pieces of someone who has been disabled stay as they are, and approved ones still fill dates.

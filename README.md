@@ -40,11 +40,15 @@ The proof about approving sets the piece's status itself, so that it covers draf
 - A pin lasts until its piece is sent or an editor unpins it. Once a date is saved as sent or missed, it never changes.
 - A date is saved as sent only with the piece that it was showing, and not before its day. It's saved as missed only if it was empty and its day is over.
 - Dates that have passed are saved before a piece, a date or the time zone changes, and can't be removed.
+- No change, even of the time zone, puts a coming date in the past.
 - Only its writer edits or deletes a piece. Only editors approve or return one, or change the coming dates.
 - Every edit makes a new revision, which isn't approved.
 - A piece's text and notes are saved as its writer's.
+- No line of a piece's history is changed or removed while the piece lasts, and a deleted piece leaves no text behind.
 
-It's also proved that an approval succeeds only for the revision that it names (src/review.stet). That the page names the one which the editor opened is only tested. So is that a valid change is accepted, which src/model.tests checks against a plain model of the newsletter.
+The proof about pins asks only that an editor makes the change, so that nothing but Unpin takes a pin off is only tested.
+
+It's also proved that `review.approve` succeeds only for the revision that it names. That's the only way to approve today, and another would need a claim of its own. That the page names the revision which the editor has read is only tested. So is that a valid change is accepted, which src/model.tests checks against a plain model of the newsletter.
 
 **Proved of what's private:**
 - A saved text or note opens only for its writer or an editor (src/access.stet).

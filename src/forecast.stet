@@ -36,7 +36,7 @@ export query get(_: User, db: State, now: Now) -> Forecast {
     }
   }
 
-  // No approved piece goes to waste without a warning.
+  // Every approved piece that could still run has a date, or is on one of the two lists.
   claim every id: Text {
     if succeeds
         and db.pieces.row(id) is some(saved)
