@@ -1,0 +1,69 @@
+// What the page says of the piece that goes out today.
+import test_tabs { css }
+import server/scenarios { wait }
+import ../helpers { add_thursdays, approved, editor, lineup, status_of, writer }
+import ../main { play }
+import ../time_zone
+
+with scenarios, test_tabs
+
+const held = "This piece goes out today, so it can't be changed. An editor has to return it first."
+
+test "a save is refused once the issue's day begins in the newsletter's zone, and the typing stays" {
+  is_late = each(true, false)
+  play(() => {
+    (ann, eve) = (writer(), editor())
+    eve.send(Server.time_zone.set("America/New_York"))
+    add_thursdays(eve, 2)
+    approved(ann, eve, "A", 1, 30)
+    b = approved(ann, eve, "B", 1, 12)
+    wait(67h + 55m)  // to 23:55 on March 3 in New York
+    tab = ann.open_tab("/pieces/{b}/edit")
+    tab.type("Text", "Mended.")
+    wait(if is_late { 10m } else { 4m })
+    tab.click("Save changes")
+    expect lineup(ann) == if is_late { "B A" } else { "A -" }
+    if not is_late { return }
+
+    expect tab.has_text(css("form"), held) and tab.texts(css("main > .warning")) == [held]
+    expect tab.value("Text") == "Mended."
+    tab.reload()
+    expect tab.value("Text") == "Mended."
+  })
+}
+
+test "today's piece says that it's held, and offers its writer no way to change it" {
+  play(() => {
+    (ann, eve) = (writer(), editor())
+    add_thursdays(eve, 2)
+    (a, b) = (approved(ann, eve, "A", 1, 30), approved(ann, eve, "B", 1, 12))
+    wait(24h * 3)
+    tab = ann.open_tab("/pieces/{b}")
+    expect tab.texts(css(".standing"))
+      == ["It goes out today, so it can't be changed. An editor has to return it first."]
+    expect tab.count(css("main button, main .button")) == 0
+    tab.visit("/pieces/{a}")
+    expect tab.has_text(css(".standing"), "It's planned for Thursday, Mar 11.")
+    expect tab.texts(css("main button, main .button")) == ["Edit", "Take back", "Delete"]
+  })
+}
+
+test "an editor mends their own piece on its day by returning it first" {
+  play(() => {
+    eve = editor()
+    add_thursdays(eve, 1)
+    id = approved(eve, eve, "Frogs", 1, 12)
+    wait(24h * 3)
+    tab = eve.open_tab("/pieces/{id}")
+    expect tab.texts(css("main button, main .button")) == ["Return to writer"]
+    tab.click("Return to writer")
+    tab.type("What should change?", "There's a typo.")
+    tab.click("Return it")
+    tab.click("Edit")
+    tab.type("Text", "Mended.")
+    tab.click("Save changes")
+    tab.click("Submit for approval")
+    tab.click("Approve")  // They aren't asked to read their own change.
+    expect status_of(eve, id) is :approved
+  })
+}
