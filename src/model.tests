@@ -81,10 +81,10 @@ fn Model.allows(self, move: Move) -> Bool {
     :submit(which) =>
       @stories[which].status is :draft | :returned and @stories[which].latest >= @today
     :approve(which) => @stories[which].status is :submitted and @stories[which].latest >= @today
-    :send_back(which) | :take_back(which) =>
-      @stories[which].status is :submitted | :approved and not @is_held(which)
+    :send_back(which) => @stories[which].status is :submitted | :approved and not @is_held(which)
+    :take_back(which) => @allows(:send_back(which)) and @day_of(which) != @today
     :move_window(which, one_end, other_end) =>
-      max(one_end, other_end) >= @today and not @is_held(which)
+      max(one_end, other_end) >= @today and not @is_held(which) and @day_of(which) != @today
     :pin(which, day) => @days.has(day) and not @pins.has(day) and @is_eligible(which, day)
     :unpin(which, day) => @pins.get(day) == which
     :mark_sent(which) => @day_of(which) == @today

@@ -3,6 +3,7 @@
 import server/private_rows { Private }
 import server/saved_state { Tx }
 import ./filling { Slot }
+import ./piece { Piece }
 import ./roles { Role }
 import ./schedule
 import ./state { State }
@@ -127,6 +128,18 @@ pub fn dates_are_not_closed_early(before: State, after: State, tx: Tx) -> Bool {
     some(:sent(_)) => date <= before.today(tx.now)
     some(:missed) => date < before.today(tx.now)
     some(:open | :pinned(_)) | none => true
+  })
+}
+
+// An editor's return is all that can happen to today's piece, even if that editor wrote it.
+pub fn todays_piece_is_only_returned(before: State, after: State, tx: Tx) -> Bool {
+  today = before.today(tx.now)
+  if not before.dates.has(today) { return true }
+  after.pieces.all_changes(before.pieces, (id, old_piece, new_piece) => {
+    was = old_piece else return true
+    was.status is not :approved
+      or new_piece == Piece { ..was, status: :returned }
+      or not filling.has_issue(schedule.plan(before), today, id)
   })
 }
 

@@ -10,8 +10,10 @@ import ./filling { Slot }
 import ./history { Event }
 import ./piece { Piece, PieceText, ReviewedCopy }
 import ./promises
+import ./proofs/todays_issue { decides_nothing }
 import ./roles { Role }
 import ./rules
+import ./schedule
 
 // A form shows the message that follows each `where`.
 pub type UserName = Text
@@ -56,7 +58,13 @@ pub fn State.has_unclosed_date_before(self, today: Date) -> Bool {
 }
 
 // Returns the slot in which this piece is pinned or was sent.
-pub fn State.slot_holding(self, piece_id: Str) -> Slot? { @dates.find(it => it.piece, piece_id)?.1 }
+pub fn State.slot_holding(self, piece_id: Str) -> Slot? {
+  claim if result is none {
+    every date: Date { promises.held_on(self, date) != piece_id }
+  }
+
+  @dates.find(it => it.piece, piece_id)?.1
+}
 
 pub const database = saved_state.Database<State>.new()
 
@@ -190,5 +198,22 @@ pub State is saved_state.Stored {
       rules.past_dates_are_not_removed(before, after, tx),
     )
     proved require kept_past_dates
+
+    kept_today = tx.keeps_rule(
+      "today's piece doesn't change until an editor returns it",
+      rules.todays_piece_is_only_returned(before, after, tx),
+    )
+    proved require kept_today
+
+    // Nothing that a writer does, to any piece, changes today's issue. This isn't checked as each
+    // change is saved, since that would fill the calendar twice.
+    if not tx.skips_proof {
+      _today = before.today(tx.now)
+      proved require if (tx.role < Role.editor.rank() or decides_nothing(before, _today, after))
+          and schedule.plan(before) returns was
+          and schedule.plan(after) returns now {
+        todays_issue.is_kept(before, was, _today, after, now)
+      }
+    }
   }
 }

@@ -212,3 +212,26 @@ test "a pin lasts until its piece is sent or an editor unpins it" {
     expect broken_by("eve", db => db.dates.put(march(11), slot)).contains("a pin lasts")
   }
 }
+
+test "today's piece doesn't change until an editor returns it" {
+  (rule, writer_id) = ("today's piece", each("ann", "eve"))
+  todays = Piece { ..anns_piece(:approved), writer_id }
+  var before = sample_state()
+  before.dates.insert(march(1), :open)
+  for id in ["approved", "spare"] { before.pieces.put(id, todays) }
+  for changed in [
+    Piece { ..todays, status: :submitted, revision: 2 },
+    Piece { ..todays, status: :draft },
+  ] {
+    expect broken_by(writer_id, db => db.pieces.put("approved", changed), before: before)
+      .contains(rule)
+    expect broken_by(writer_id, db => db.pieces.put("spare", changed), before: before) == ""
+  }
+
+  expect broken_by(writer_id, db => db.pieces.remove("approved"), before: before).contains(rule)
+  returned = Piece { ..todays, status: :returned }
+  expect broken_by("eve", db => db.pieces.put("approved", returned), before: before) == ""
+
+  before.zone_name = "America/Lima"  // where it's still February 28
+  expect broken_by(writer_id, db => db.pieces.remove("approved"), before: before) == ""
+}
