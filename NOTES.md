@@ -3,7 +3,6 @@
 ## Open questions about the spec
 Each has the answer that the app gives today.
 
-- **When has a piece been used?** When an editor marks today's issue as sent, or else at the midnight that ends its date. Until then, a new approval or its writer's edit can still change today's piece, unless it's pinned. So if an editor sends an issue and doesn't mark it, another piece may be recorded for good, and the one that was sent be planned again. The alternative is to fix today's piece when its day begins.
 - **Is a spare piece "likely to expire unused" if its window runs past the last date on the calendar?** No. It's "in reserve", since a date that hasn't been entered yet may take it. That holds even on its last day, so it can expire while the page says "Nothing is going to waste". The alternative is to assume that dates go on at their usual interval.
 - **Which drafts "could fill" the first empty date?** Any piece that isn't approved, if approving it would fill that date. That includes one that would take an earlier date and so free another piece.
 - **When has an editor "opened" a piece?** When they first see it in that tab. A reload or another tab opens it afresh, with no notice of what has changed. The alternative is for the server to record what each editor has read.
@@ -31,7 +30,8 @@ Each has the answer that the app gives today.
 - Only an approved piece fills a date.
 - Dates are filled in order, and each gets the eligible approved piece that expires soonest.
 - A pinned piece stays put until an editor unpins it.
-- A date goes out with the piece that it was showing. It isn't sent before its day, or missed until that day is over.
+- On an issue's own day, by the newsletter's time zone, nothing that a writer may do changes the piece that it shows, or that piece's words. Its writer can't edit it, take it back or delete it, even if they're an editor, until an editor returns it.
+- A date goes out with the piece that it was showing when an editor marked it as sent, or else at the midnight that ends it. It isn't sent before its day, or missed until that day is over.
 - What went out on a date never changes, and a date that went empty stays empty.
 
 ### The forecast
@@ -49,9 +49,10 @@ Each has the answer that the app gives today.
 - "Weeks left" counts whole weeks from today to the first empty date, or days if that's under a week. If no date is empty, it says "at least", and counts to the last one.
 - A date can be added from today to five years ahead, up to 52 at a time. There's one issue a day at most.
 - A date with a pin can't be removed or given another pin until it's unpinned.
+- Editors can change today's piece by approving, returning, pinning or removing a date, and the hold moves with it. A pinned piece has to be unpinned first, as on any other day.
 - An issue can be marked as sent only on its own date, and that can't be undone.
 - A piece can't be saved, submitted or approved once its latest date has passed. Its writer can give it a new one.
 - A draft may have no text, but a submitted piece needs some. It's plain text, of up to 50,000 characters.
 - A writer may edit a piece that's in review. Editing an approved one puts it straight back in review.
-- A return needs a note. An editor can return an approved piece too, and its writer can take it back or delete it, unless it's pinned or published.
-- Cancel on a piece's form asks before it discards any typing. An editor's unsent note is kept on their device until they send or discard it.
+- A return needs a note. An editor can return an approved piece too, unless it's pinned or published. Its writer can take it back or delete it, unless it's pinned, published or going out today.
+- A refused save keeps what was typed, and Cancel on a piece's form asks before it discards any typing. An editor's unsent note is kept on their device until they send or discard it.

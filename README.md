@@ -7,7 +7,11 @@ An editorial calendar for a newsletter. Editors enter publication dates and appr
 - **Timeline** draws each piece's window across the coming dates, and **Pieces** lists them all.
 - **Desk** has what's waiting for you. An editor who opens a piece is shown what its writer has changed.
 
-It plans the newsletter, and doesn't send it. [NOTES.md](NOTES.md) has its rules.
+[NOTES.md](NOTES.md) has its rules.
+
+## Limits
+
+- **It plans the newsletter, and doesn't send it,** so it can't know what was really sent. An issue that nobody marks as sent is recorded with the piece that it shows at midnight. A writer can't change that piece during its day, but an editor can, even by approving another. So mark each issue when you send it.
 
 ## Starting it
 
@@ -39,6 +43,7 @@ The proof about approving sets the piece's status itself, so that it covers draf
 - Only an approved piece is pinned or sent, on one date at most and inside its window, and it can't be changed while it is.
 - A pin lasts until its piece is sent or an editor unpins it. Once a date is saved as sent or missed, it never changes.
 - A date is saved as sent only with the piece that it was showing, and not before its day. It's saved as missed only if it was empty and its day is over.
+- On an issue's own day, the piece that it shows isn't edited, taken back or deleted, even by a writer who is an editor.
 - Dates that have passed are saved before a piece, a date or the time zone changes, and can't be removed.
 - No change, even of the time zone, puts a coming date in the past.
 - Only its writer edits or deletes a piece. Only editors approve or return one, or change the coming dates.
@@ -47,6 +52,8 @@ The proof about approving sets the piece's status itself, so that it covers draf
 - No line of a piece's history is changed or removed while the piece lasts, and a deleted piece leaves no text behind.
 
 The proof about pins asks only that an editor makes the change, so that nothing but Unpin takes a pin off is only tested.
+
+It's proved of every change too, though not checked again, that whatever a writer does to any piece, today's issue shows the same piece with the same words. That includes an editor's change, unless it approves or returns a piece, or changes the time zone or a date from today on.
 
 It's also proved that `review.approve` succeeds only for the revision that it names. That's the only way to approve today, and another would need a claim of its own. That the page names the revision which the editor has read is only tested. So is that a valid change is accepted, which src/model.tests checks against a plain model of the newsletter.
 

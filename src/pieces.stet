@@ -23,6 +23,8 @@ pub data PieceDetail {
   text: Text?,
   last_reviewed: Content?,
   history: List<HistoryLine>,
+  is_mine: Bool,
+  is_held_today: Bool,
   allowed: List<Action>,
   if_approved: Outlook?,
 }
@@ -50,7 +52,9 @@ fn public_detail(db: State, user: User, now: Moment, id: Str) -> PieceDetail {
     text: none,
     last_reviewed: none,
     history: [],
-    allowed: workflow.allowed(db, user, id, current.today),
+    is_mine: access.is_writer(user, access.any_piece(db, id)),
+    is_held_today: current.is_held_today(id),
+    allowed: workflow.allowed(db, user, id, current),
     if_approved: if card.stage.is_unfinished() { outlook(current, card) } else { none },
   }
 }

@@ -84,6 +84,11 @@ pub fn Schedule.date_of(self, id: Str) -> Date? {
   @by_piece.get(id)?.date
 }
 
+// Whether today's issue shows this piece, and it's neither pinned nor sent.
+pub fn Schedule.is_held_today(self, id: Str) -> Bool {
+  @by_piece.get(id) is some(issue) and issue.date == @today and issue.slot is :open
+}
+
 pub fn Schedule.stage_of(self, id: Str, saved: Piece) -> Stage {
   claim promises.is_at_stage(@issues, @today, id, saved, result)
 

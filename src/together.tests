@@ -34,6 +34,24 @@ test "whichever of an edit and an approval comes first, the edit isn't approved"
   })
 }
 
+test "an edit that races with the hold moving to its piece comes first, or is refused" {
+  play(() => {
+    (ann, eve) = (writer(), editor())
+    _ = eve.send(Server.dates.add(march(1), :weekly, 1))
+    (todays, next) = (approved(ann, eve, "Newts", 1, 10), approved(ann, eve, "Frogs", 1, 20))
+    racing = [
+      ann.new_call(
+        Server.writing.revise(next, Edit.of(story("Frogs", 1, 20), story("Toads", 1, 20)))
+      ),
+      eve.new_call(Server.review.send_back(seen(eve, todays), "Shorter.")),
+    ]
+
+    replies = simulate(only: [], () => tasks.map_index(2, i => racing[i].send()))
+    expect replies[1].status() == 200
+    expect lineup(ann) == if replies[0].contains("goes out today") { "Frogs" } else { "-" }
+  })
+}
+
 test "of three editors who pin one piece to different dates at once, one succeeds" {
   play(() => {
     editors = ["eve", "flo", "gus"].map(name => editor(name))

@@ -3,34 +3,61 @@ import calls
 import time { Date }
 import server/backend { User }
 import ./access
+import ./filling
 import ./piece { Piece, Status }
-import ./schedule
+import ./promises
+import ./schedule { Schedule }
 import ./state { State }
 
 pub type Action = revise | delete | submit | take_back | approve | send_back | pin
 
 // Every change to a piece begins here. This returns the piece if `user` can do `action` to it now.
 pub fn begin(edit db: State, user: User, now: Moment, id: Str, action: Action) -> Piece {
+  claim if succeeds and action is :revise | :delete | :submit | :take_back {
+    not promises.shows(schedule.plan(old db), (old db).today(now), id)
+  }
+
   today = schedule.catch_up(edit db, now)
   saved = access.piece_for(db, user, id, action)
-  if obstacle(db, id, saved, action, today) is some(reason) { fail calls.invalid(reason) }
+
+  // Only an approved piece on an issue's own day needs the calendar to be filled.
+  is_todays = saved.status is :approved
+    and db.dates.has(today)
+    and filling.has_issue(schedule.plan(db), today, id)
+  if obstacle(db, id, saved, action, today, is_todays) is some(reason) {
+    fail calls.invalid(reason)
+  }
+
   saved
 }
 
 // What `begin` would accept, so that the page offers just that.
-pub fn allowed(db: State, user: User, id: Str, today: Date) -> List<Action> {
+pub fn allowed(db: State, user: User, id: Str, current: Schedule) -> List<Action> {
   saved = access.any_piece(db, id)
   Action.all.filter(action => {
-    access.refusal(user, saved, action) is none and obstacle(db, id, saved, action, today) is none
+    access.refusal(user, saved, action) is none
+      and obstacle(db, id, saved, action, current.today, current.is_held_today(id)) is none
   })
 }
 
 // Returns why `action` can't be done now, or none if it can.
-pub fn obstacle(db: State, id: Str, saved: Piece, action: Action, today: Date) -> Str? {
+pub fn obstacle(
+  db: State,
+  id: Str,
+  saved: Piece,
+  action: Action,
+  today: Date,
+  is_todays: Bool,
+) -> Str? {
   match db.slot_holding(id) {
     some(:pinned(_)) => return "This piece is pinned to a date. An editor has to unpin it first."
     some(_) => return "This piece has been published, so it can't be changed."
     none => {}
+  }
+
+  // The editor may have sent it already, without marking the issue.
+  if is_todays and action is :revise | :take_back | :delete {
+    return "This piece goes out today, so it can't be changed. An editor has to return it first."
   }
 
   if status_obstacle(action, saved.status) is some(reason) { return reason }

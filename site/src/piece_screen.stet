@@ -27,7 +27,7 @@ view PieceScreen(id: Text) at "/pieces/{id}" in Shell {
   live may_decide = @detail.allowed.has(:send_back)
 
   task remember {
-    run while not @detail.allowed.has(:revise)  // Its writer knows what they've changed.
+    run while not @detail.is_mine  // Its writer knows what they've changed.
     restart on @opened
 
     @last_read[id] = @opened

@@ -1,6 +1,5 @@
 // Where a piece stands, and how it got there.
 import widgets/relative_time { RelativeTime }
-import ../../src/cards { PieceCard }
 import ../../src/history { Step }
 import ../../src/pieces { HistoryLine, Outlook, PieceDetail }
 import ./piece_parts { StageBadge }
@@ -8,17 +7,20 @@ import ./wording
 
 pub view Standing(detail: PieceDetail) {
   <div><StageBadge stage={detail.card.stage}/></div>
-  <p class="standing">{standing(detail.card)}</p>
+  <p class="standing">{standing(detail)}</p>
   if detail.if_approved is some(outlook) { <p class="muted prospect">{prospect(outlook)}</p> }
 }
 
-fn standing(card: PieceCard) -> Text {
+fn standing(detail: PieceDetail) -> Text {
+  card = detail.card
   date = card.date.map(it => wording.weekday_and_day(it)) else ""
   latest = wording.day(card.window.latest)
   match card.stage {
     :draft => "It hasn't been submitted yet."
     :returned => "It's back with its writer."
     :submitted => "It's waiting for an editor."
+    :scheduled if detail.is_held_today =>
+      "It goes out today, so it can't be changed. An editor has to return it first."
     :scheduled => "It's planned for {date}. That can change until it's pinned."
     :pinned => "It's pinned to {date}, and can't be changed until an editor unpins it."
     :reserve => "It's approved, and can fill a date that's added up to {latest}."

@@ -63,7 +63,11 @@ view EditPiece(id: Text) at "/pieces/{id}/edit" in Shell {
   <main class="flow">
     <h1>"Edit your piece"</h1>
     <ReturnNote detail={@detail}/>
-    if not @detail.allowed.has(:revise) {
+    if @detail.is_held_today {
+      <p class="alert warning">
+        "This piece goes out today, so it can't be changed. An editor has to return it first."
+      </p>
+    } else if not @detail.allowed.has(:revise) {
       <p class="alert warning">
         "This piece is {@detail.card.stage.name}, so changes can't be saved."
       </p>
