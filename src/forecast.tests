@@ -1,6 +1,9 @@
-import server/scenarios
+import server/scenarios { TestClient }
+import ./dates
 import ./filling { Candidate, Slot }
-import ./helpers { add_thursdays, approved, draft, editor, march, seen, submitted, window, writer }
+import ./helpers {
+  add_thursdays, approved, draft, editor, lineup, march, seen, submitted, window, writer,
+}
 import ./main { play }
 import ./piece { Piece }
 import ./pieces { Outlook }
@@ -48,6 +51,44 @@ test "pieces that are crowded out or fall between dates are likely to expire" {
     forecast = ann.send(Server.forecast.get())
     expect titles(forecast.at_risk) == ["Crowded", "Between"]
     expect titles(forecast.reserve) == ["Lasts"]
+  })
+}
+
+// A and B fill March 4 and 11, and the other three have no date.
+fn five_pieces() -> TestClient {
+  eve = editor()
+  add_thursdays(eve, 2)
+  for (title, latest) in [("A", 4), ("B", 11), ("C", 17), ("D", 18), ("E", 25)] {
+    approved(eve, eve, title, 1, latest)
+  }
+
+  eve
+}
+
+// The pieces that are likely to expire, and those in reserve.
+fn spares(reader: TestClient) -> (Text, Text) {
+  forecast = reader.send(Server.forecast.get())
+  (titles(forecast.at_risk).join(" "), titles(forecast.reserve).join(" "))
+}
+
+test "a spare piece is in reserve only with seven days left after both today and the last date" {
+  play(() => {
+    eve = five_pieces()
+    expect spares(eve) == ("C", "D E")
+    scenarios.wait(24h * 11)
+    expect spares(eve) == ("C D", "E")
+    scenarios.wait(24h * 6)  // to March 18
+    expect spares(eve) == ("D", "E")
+    scenarios.wait(24h)
+    expect spares(eve) == ("E", "")
+  })
+}
+
+test "a new last date saves one piece, and takes the next out of reserve" {
+  play(() => {
+    eve = five_pieces()
+    _ = eve.send(Server.dates.add(march(16), :weekly, 1))
+    expect lineup(eve) == "A B C" and spares(eve) == ("D", "E")
   })
 }
 

@@ -1,6 +1,6 @@
 import test_tabs { css }
 import server/scenarios
-import ../helpers { writer }
+import ../helpers { add_thursdays, approved, editor, writer }
 import ../main { play }
 import ./newsroom { newsroom }
 
@@ -54,5 +54,26 @@ test "each list says so when it's empty" {
     expect tab.is_visible("You have no drafts.") and tab.count(css("nav .badge")) == 0
     tab.click("Pieces")
     expect tab.is_visible("Nobody has started a piece yet.")
+  })
+}
+
+test "a spare piece in its last week is likely to expire on every screen" {
+  play(() => {
+    eve = editor()
+    add_thursdays(eve, 1)
+    approved(eve, eve, "Frogs", 1, 4)
+    approved(eve, eve, "Toads", 1, 10)
+    tab = eve.open_tab("/")
+    expect tab.texts(css("#at-risk .headline")) == ["Toads"]
+    expect not tab.is_visible("Nothing is going to waste.")
+    for link in ["Timeline", "Pieces", "Desk", "Toads"] {
+      tab.click(link)
+      expect tab.has_text(css("main"), "Likely to expire")
+      expect not tab.has_text(css("main"), "In reserve")
+    }
+
+    tab.click("Calendar")
+    tab.click("Pin a piece to Mar 4")
+    expect tab.texts(css("dialog .badge")) == ["Likely to expire"]
   })
 }
