@@ -48,6 +48,16 @@ export query get(_: User, db: State, now: Now) -> Forecast {
     }
   }
 
+  // No approved piece expires unused without a week's warning, whatever the calendar has.
+  claim every id: Text {
+    if succeeds
+        and db.pieces.row(id) is some(saved)
+        and saved.status is :approved
+        and 0 <= time.days_between(result.today, saved.window.latest) <= 6 {
+      not promises.is_unused(calendar.issues, id) or has_card(result.at_risk, id)
+    }
+  }
+
   // It would only be refused if a pinned piece had gone, which `State.rules` doesn't allow.
   claim if fails {
     any issue in calendar.issues { issue.slot is :pinned(id) and db.pieces.row(id) is none }

@@ -17,7 +17,7 @@ import ./writing
 with scenarios
 
 type Day = Int where 1 <= it <= 7    // of March
-type Which = Int where 0 <= it <= 7  // a piece's position, with the oldest first
+type Which = Int where 0 <= it <= 8  // a piece's position, with the oldest first
 
 type Move =
   | submit(Which)
@@ -171,6 +171,7 @@ fn Newsletter.check_against(self, model: Model) {
     == model.by_expiry().filter(which => model.after(:approve(which)).gap() != model.gap())
 
   last_day = (model.past + model.lineup()).last()?.0 else 0
+  safe_day = max(model.today, last_day) + 7
   spare = model.by_expiry().filter(which => {
     it = model.stories[which]
     it.status is :approved
@@ -180,9 +181,9 @@ fn Newsletter.check_against(self, model: Model) {
   })
 
   expect shown.at_risk.map(card => @which(card))
-    == spare.filter(which => model.stories[which].latest <= last_day)
+    == spare.filter(which => model.stories[which].latest < safe_day)
   expect shown.reserve.map(card => @which(card))
-    == spare.filter(which => model.stories[which].latest > last_day)
+    == spare.filter(which => model.stories[which].latest >= safe_day)
 }
 
 // What an editor is told would happen if they approved or pinned each piece.
@@ -212,7 +213,7 @@ fn Newsletter.check_previews(self, model: Model) {
 }
 
 test "the server accepts, refuses and forecasts just as a plain model does" (
-  windows: [(Day, Day); 8],
+  windows: [(Day, Day); 9],
   steps: [(Move, u8); 24],
 ) {
   set_time_limit(5m)
@@ -221,7 +222,8 @@ test "the server accepts, refuses and forecasts just as a plain model does" (
     var model = Model { days: [1, 2, 3, 4, 5] }
     _ = real.eve.send(Server.dates.add(march(1), :daily, 5))
     for which, (one_end, other_end) in windows {
-      (earliest, latest) = (min(one_end, other_end), max(one_end, other_end))
+      delay = if which == 8 { 7 } else { 0 }  // so that one piece can be in reserve
+      (earliest, latest) = (min(one_end, other_end) + delay, max(one_end, other_end) + delay)
       (id, status) = match which {
         1 => (draft(real.ann, "Frogs", earliest, latest), Status.draft)
         3 | 6 => (submitted(real.ann, "Frogs", earliest, latest), Status.submitted)

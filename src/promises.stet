@@ -192,11 +192,13 @@ pub spec fn is_at_stage(issues: [Issue], today: Date, id: Str, saved: Piece, sta
     :draft => is_waiting and saved.status is :draft
     :returned => is_waiting and saved.status is :returned
     :submitted => is_waiting and saved.status is :submitted
-    :at_risk => is_waiting and saved.status is :approved and not outlasts(issues, saved)
-    :reserve => is_waiting and saved.status is :approved and outlasts(issues, saved)
+    :at_risk => is_waiting and saved.status is :approved and not can_wait(issues, today, saved)
+    :reserve => is_waiting and saved.status is :approved and can_wait(issues, today, saved)
   }
 }
 
-pub spec fn outlasts(issues: [Issue], saved: Piece) -> Bool {
-  every issue in issues { issue.date < saved.window.latest }
+// Whether a piece's latest date is at least seven days after today, and after every issue.
+pub spec fn can_wait(issues: [Issue], today: Date, saved: Piece) -> Bool {
+  time.days_between(today, saved.window.latest) >= 7
+    and (every issue in issues { time.days_between(issue.date, saved.window.latest) >= 7 })
 }
