@@ -3,7 +3,6 @@
 ## Open questions about the spec
 Each has the answer that the app gives today.
 
-- **Is a spare piece "likely to expire unused" if its window runs past the last date on the calendar?** No. It's "in reserve", since a date that hasn't been entered yet may take it. That holds even on its last day, so it can expire while the page says "Nothing is going to waste". The alternative is to assume that dates go on at their usual interval.
 - **Which drafts "could fill" the first empty date?** Any piece that isn't approved, if approving it would fill that date. That includes one that would take an earlier date and so free another piece.
 - **When has an editor "opened" a piece?** When they first see it in that tab. A reload or another tab opens it afresh, with no notice of what has changed. The alternative is for the server to record what each editor has read.
 - **What becomes of the pieces of someone who has been disabled?** They stay as they are. Approved ones still fill dates, and drafts are still listed under "could fill", though nobody can finish or delete them. The alternative is to let an editor delete them or pass them on.
@@ -37,7 +36,7 @@ Each has the answer that the app gives today.
 ### The forecast
 - The first empty date is the earliest coming date that has no piece. An approval never brings it closer.
 - A piece is listed as one that could fill it just if approving that piece would.
-- Every approved piece that has no date and hasn't expired is listed as likely to expire, or as in reserve.
+- Every approved piece that has no date and hasn't expired is listed as likely to expire, or as in reserve. It's in reserve only if its latest date is at least seven days after today, and at least seven after the calendar's last date if there is one. So it's always likely to expire on its latest date and the six days before.
 
 ### Approval
 - Approval is refused if the writer has changed the piece since the editor opened it, even if they changed it back. The editor can go on once they've said that they read the changes, and one that's made while they're reading gets a notice of its own.

@@ -12,6 +12,7 @@ An editorial calendar for a newsletter. Editors enter publication dates and appr
 ## Limits
 
 - **It plans the newsletter, and doesn't send it,** so it can't know what was really sent. An issue that nobody marks as sent is recorded with the piece that it shows at midnight. A writer can't change that piece during its day, but an editor can, even by approving another. So mark each issue when you send it.
+- **It warns of waste seven days ahead.** An approved piece with no date is in reserve only if it lasts at least seven days beyond both today and the calendar's last date, and otherwise it's likely to expire unused. The seven days are fixed, however often the newsletter comes out.
 
 ## Starting it
 
@@ -35,7 +36,7 @@ These take today's date as given. When a day ends, and that an older piece has a
 **Proved of the forecast that the server sends** (src/forecast.stet):
 - Its first empty date is the earliest coming date with no piece, and it has none only if they're all filled.
 - A piece is listed as one that could fill that date just if approving it would. No approval brings that date closer (src/proofs/one_more.stet).
-- The pieces that are likely to expire are just the approved ones with no date, whose windows end between today and the calendar's last date. Those that last longer are in reserve.
+- Of the approved pieces that have no date and haven't expired, just those that last at least seven days beyond both today and the calendar's last date are in reserve. The rest are listed as likely to expire, so each is on its latest date and the six days before.
 
 The proof about approving sets the piece's status itself, so that it covers drafts too. That an editor's real approval has the same effect is only tested, and so is the order of each list.
 

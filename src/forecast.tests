@@ -43,7 +43,7 @@ test "pieces that are crowded out or fall between dates are likely to expire" {
     (ann, eve) = (writer(), editor())
     add_thursdays(eve, 2)
     for (title, earliest, latest) in [
-      ("A", 1, 4), ("Between", 5, 10), ("Crowded", 1, 5), ("B", 11, 11), ("Lasts", 1, 12),
+      ("A", 1, 4), ("Between", 5, 10), ("Crowded", 1, 5), ("B", 11, 11), ("Lasts", 1, 18),
     ] {
       approved(ann, eve, title, earliest, latest)
     }

@@ -100,12 +100,18 @@ pub fn Schedule.stage_of(self, id: Str, saved: Piece) -> Stage {
     (none, :draft) => :draft
     (none, :returned) => :returned
     (none, :submitted) => :submitted
-    (none, :approved) => if @reaches(saved.window.latest) { :at_risk } else { :reserve }
+    (none, :approved) => if @leaves_time(saved.window.latest) { :reserve } else { :at_risk }
   }
 }
 
-// Whether the calendar has been entered as far as `date`.
-fn Schedule.reaches(self, date: Date) -> Bool { @issues.last() is some(last) and last.date >= date }
+// This is fixed, however often the newsletter comes out.
+const reserve_days = 7
+
+// Whether a piece that lasts until `latest` can wait for a date that hasn't been entered yet.
+fn Schedule.leaves_time(self, latest: Date) -> Bool {
+  last_date = @issues.last()?.date else @today
+  time.days_between(max(@today, last_date), latest) >= reserve_days
+}
 
 // Saves what went out on the dates that have passed, and returns today's date. Each mutation calls
 // this before it changes a piece or a date, so the plan here is still the one that stood at the end

@@ -37,14 +37,14 @@ test "of two pieces that expire together, the one that was added first goes firs
   })
 }
 
-test "a spare piece is at risk only if the calendar reaches its latest date, and then it expires" {
+test "a spare piece goes from the reserve to being at risk, and then it expires" {
   play(() => {
     (ann, eve) = (writer(), editor())
     add_thursdays(eve, 1)
-    ids = [4, 4, 5].map(latest => approved(ann, eve, "Frogs", 1, latest))
-    expect ids.map(id => stage_of(ann, id)) == [:scheduled, :at_risk, :reserve]
+    ids = [4, 4, 5, 11, 12].map(latest => approved(ann, eve, "Frogs", 1, latest))
+    expect ids.map(id => stage_of(ann, id)) == [:scheduled, :at_risk, :at_risk, :reserve, :reserve]
     wait(24h * 4)
-    expect ids.map(id => stage_of(ann, id)) == [:published, :expired, :reserve]
+    expect ids.map(id => stage_of(ann, id)) == [:published, :expired, :at_risk, :at_risk, :reserve]
   })
 }
 

@@ -103,7 +103,9 @@ view Spare(outlook: Forecast) {
     if not outlook.reserve.is_empty() {
       <hgroup>
         <h2>"In reserve"</h2>
-        <p>"These have no date yet, but last beyond the end of the calendar."</p>
+        <p>
+          "These have no date yet, but last at least a week beyond both today and the calendar."
+        </p>
       </hgroup>
       <ul id="reserve" class="list">
         for piece in outlook.reserve { <PieceRow piece={piece}/> }
