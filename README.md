@@ -2,7 +2,7 @@
 
 An editorial calendar for a newsletter. Editors enter publication dates and approve pieces, and writers say between which dates each piece would make sense. The app fills the dates in order, and names the first that would go empty if everyone stopped writing.
 
-- **Forecast** has that date, the drafts that could fill it, and the pieces that are likely to expire unused.
+- **Forecast** has that date, the drafts that could fill it, and the pieces that are likely to expire unused, with any date that could save them.
 - **Calendar** is where editors add dates, pin pieces, mark an issue as sent and set the time zone.
 - **Timeline** draws each piece's window across the coming dates, and **Pieces** lists them all.
 - **Desk** has what's waiting for you. An editor who opens a piece is shown what its writer has changed.
@@ -68,7 +68,7 @@ All the proofs take the library's word for how it keeps rows and who is signed i
 
 **Checked on every save, and not proved:** only an editor sets someone else's name.
 
-**Only tested:** everything else. That includes all that the page shows, such as the count of weeks, as well as the desk, the accounts, and the previews of what approving or pinning a piece would do.
+**Only tested:** everything else. That includes all that the page shows, such as the count of weeks, as well as the desk, the accounts, which date could save a piece, and the previews of what approving or pinning a piece would do.
 
 ## Finding your way
 

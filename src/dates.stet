@@ -65,7 +65,7 @@ fn series(first: Date, repeat: Repeat, count: Int, today: Date) -> List<Date> {
   var all = List<Date>()
   for step in 0..count {
     date = nth_date(first, repeat, step) else fail too_far_ahead()
-    if today.plus_months(max_months_ahead) is some(limit) and date > limit { fail too_far_ahead() }
+    if is_too_far_ahead(date, today) { fail too_far_ahead() }
     all.push(date)
   }
 
@@ -82,6 +82,21 @@ fn nth_date(first: Date, repeat: Repeat, step: Int) -> Date? {
     :fortnightly => first.plus_days(14 * step)
     :monthly => first.plus_months(step)
   }
+}
+
+fn is_too_far_ahead(date: Date, today: Date) -> Bool {
+  today.plus_months(max_months_ahead) is some(limit) and date > limit
+}
+
+// The days up to `last` that an editor could add, in order.
+pub fn free_days(db: State, today: Date, last: Date) -> List<Date> {
+  var days = List<Date>()
+  for step in 0..=time.days_between(today, last) {
+    day = today.plus_days(step) else panic("it's no later than `last`")
+    if not db.dates.has(day) and not is_too_far_ahead(day, today) { days.push(day) }
+  }
+
+  days
 }
 
 fn too_far_ahead() -> calls.CallError { calls.invalid("The calendar only goes five years ahead.") }

@@ -116,6 +116,31 @@ pub fn dates_at_stake(issues: [Issue], candidates: [Candidate]) -> Map<Text, Dat
   at_stake
 }
 
+// For each unused piece that would run if one of `extra_dates` were added, the latest such date.
+// The new date might take a piece from a later one, which would get the next best, and so on.
+pub fn dates_that_save(
+  issues: [Issue],
+  candidates: [Candidate],
+  extra_dates: [Date],
+) -> Map<Text, Date> {
+  extra = extra_dates.map(date => Issue { date, slot: :open, piece_id: none })
+  var taken = Set.of(issues.filter_map(issue => issue.piece_id))
+  var makes_room_for = Map<Text, Text?>(), saving = Map<Text, Date>()
+  for issue in reverse (extra + issues).sorted_by(it => it.date) {
+    if issue.slot is not :open { continue }
+    var gainer: Text? = soonest_to_expire(candidates, issue.date, taken)?.id
+    if gainer is some(id) and makes_room_for.get(id) is some(unused) { gainer = unused }
+    if issue.piece_id is some(id) {
+      makes_room_for[id] = gainer
+      taken.swap_remove(id)  // Each earlier date could have had it.
+    } else if gainer is some(id) and not saving.has(id) {
+      saving[id] = issue.date
+    }
+  }
+
+  saving
+}
+
 pub fn has_issue(issues: [Issue], date: Date, piece_id: Text?) -> Bool {
   claim result == promises.shows(issues, date, piece_id)
 

@@ -104,3 +104,26 @@ test "the date at stake is the one that goes empty when the calendar is filled w
     expect emptied.size <= 1 and at_stake.get(piece.id) == emptied.first()?.date
   }
 }
+
+test "the date that saves a piece is the latest with which the calendar would use it" (
+  spans: [(Day, Day); 6],
+  extra_days: [Day; 2],
+  pinned_at: u8,
+) {
+  pieces = List.filled_by(
+    6,
+    i => candidate("{i}", min(spans[i].0, spans[i].1), max(spans[i].0, spans[i].1)),
+  )
+  var dates = open_dates([1, 2, 3, 4, 5, 6, 7].filter(day => not extra_days.any(it => it == day)))
+  if pinned_at % 8 < dates.size { dates[pinned_at % 8].1 = :pinned("0") }
+  (issues, extra) = (fill(dates, pieces), open_dates(extra_days.map(day => Int(day)).sorted()))
+  saving = dates_that_save(issues, pieces, extra.map(it => it.0))
+  for piece in pieces {
+    latest = extra.last_where(added => {
+      fill((dates + [added]).sorted_by(it => it.0), pieces).any(it => it.piece_id == piece.id)
+    })
+
+    is_used = issues.any(it => it.piece_id == piece.id)
+    expect saving.get(piece.id) == if is_used { none } else { latest?.0 }
+  }
+}

@@ -3,10 +3,14 @@ import time { Date }
 import server/backend { Now, User }
 import ../share/stage { Stage }
 import ./cards { IssueCard, PieceCard, has_card }
+import ./dates { free_days }
 import ./filling { Issue }
 import ./promises { reaches_gap }
 import ./schedule { Schedule }
 import ./state { State }
+
+// A date that an editor could add to save a piece. It needs a pin if another piece would take it.
+pub data Rescue { date: Date, needs_pin: Bool }
 
 // In each list of pieces, the one that expires soonest is first.
 pub data Forecast {
@@ -15,6 +19,7 @@ pub data Forecast {
   first_empty: Date?,
   could_fill: List<PieceCard>,
   at_risk: List<PieceCard>,
+  rescues: Map<Text, Rescue>,  // by the id of a piece that's at risk
   reserve: List<PieceCard>,
 }
 
@@ -67,6 +72,7 @@ export query get(_: User, db: State, now: Now) -> Forecast {
   coming = cards.of_issues(db, current, current.coming())
   needed = dates_worth_taking(db, current.issues)
   by_expiry = cards.of_all_pieces(db, current).sorted_by(card => card.window.latest)
+  at_risk = by_expiry.filter(card => card.stage is :at_risk)
   Forecast {
     today: current.today,
     coming,
@@ -74,9 +80,26 @@ export query get(_: User, db: State, now: Now) -> Forecast {
     could_fill: by_expiry.filter(card => {
       card.stage.is_unfinished() and needed.any(date => card.window.includes(date))
     }),
-    at_risk: by_expiry.filter(card => card.stage is :at_risk),
+    at_risk,
+    rescues: rescues_of(at_risk, db, current),
     reserve: by_expiry.filter(card => card.stage is :reserve),
   }
+}
+
+fn rescues_of(at_risk: [PieceCard], db: State, current: Schedule) -> Map<Text, Rescue> {
+  var rescues = Map<Text, Rescue>()
+  last = at_risk.map(card => card.window.latest).max() else return rescues
+  days = free_days(db, current.today, last)
+  saving = current.saved_by_adding(days)
+  for card in at_risk {
+    if saving.get(card.id) is some(date) {
+      rescues[card.id] = Rescue { date, needs_pin: false }
+    } else if days.last_where(day => card.window.includes(day)) is some(date) {
+      rescues[card.id] = Rescue { date, needs_pin: true }
+    }
+  }
+
+  rescues
 }
 
 // Whether `listed` has each piece that's at this stage, and no other.

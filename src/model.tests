@@ -5,7 +5,7 @@ import calls { Edit }
 import server/scenarios { TestClient, wait }
 import ./cards { IssueCard, PieceCard }
 import ./dates
-import ./forecast
+import ./forecast { Rescue }
 import ./helpers { approved, draft, editor, march, seen, story, submitted, writer }
 import ./main { play }
 import ./piece { Content, Status }
@@ -76,6 +76,10 @@ fn Model.lineup(self) -> List<(Int, Int?)> {
 fn Model.gap(self) -> Int? { @lineup().first_where(issue => issue.1 is none)?.0 }
 fn Model.day_of(self, which: Int) -> Int? { @lineup().first_where(issue => issue.1 == which)?.0 }
 
+fn Model.is_free(self, day: Int) -> Bool {
+  day >= @today and not @days.has(day) and @past.all(issue => issue.0 != day)
+}
+
 fn Model.allows(self, move: Move) -> Bool {
   match move {
     :submit(which) =>
@@ -88,7 +92,7 @@ fn Model.allows(self, move: Move) -> Bool {
     :pin(which, day) => @days.has(day) and not @pins.has(day) and @is_eligible(which, day)
     :unpin(which, day) => @pins.get(day) == which
     :mark_sent(which) => @day_of(which) == @today
-    :add_date(day) => day >= @today and not @days.has(day) and @past.all(issue => issue.0 != day)
+    :add_date(day) => @is_free(day)
     :remove_date(day) => @days.has(day) and not @pins.has(day)
     :next_day => true
   }
@@ -130,6 +134,18 @@ fn Model.after(take self, move: Move) -> Model {
   }
 
   self
+}
+
+// The latest date whose adding would get a piece used, or else the latest that it could be pinned
+// to.
+fn Model.rescue(self, which: Int) -> Rescue? {
+  days = List.filled_by(14, i => Int(i) + 1).filter(day => @is_free(day))
+  if days.last_where(day => Model { ..self, days: @days + [day] }.day_of(which) is not none)
+      is some(day) {
+    return Rescue { date: march(day), needs_pin: false }
+  }
+
+  Rescue { date: march(try days.last_where(day => @is_eligible(which, day))), needs_pin: true }
 }
 
 // ## The server
@@ -184,6 +200,9 @@ fn Newsletter.check_against(self, model: Model) {
     == spare.filter(which => model.stories[which].latest < safe_day)
   expect shown.reserve.map(card => @which(card))
     == spare.filter(which => model.stories[which].latest >= safe_day)
+  for card in shown.at_risk {
+    expect shown.rescues.get(card.id) == model.rescue(@which(card))
+  }
 }
 
 // What an editor is told would happen if they approved or pinned each piece.

@@ -75,6 +75,11 @@ pub fn Schedule.emptied_by_pin(self, date: Date) -> Map<Text, Date> {
   filling.dates_at_stake(filling.fill(others, @unpublished), @unpublished)
 }
 
+// For each unused piece that would run if one of `extra_dates` were added, the latest such date.
+pub fn Schedule.saved_by_adding(self, extra_dates: [Date]) -> Map<Text, Date> {
+  filling.dates_that_save(@coming(), @unpublished, extra_dates)
+}
+
 pub fn Schedule.date_of(self, id: Str) -> Date? {
   claim (result is none) == promises.is_unused(@issues, id)
   claim if result is some(date) {

@@ -97,7 +97,7 @@ view Spare(outlook: Forecast) {
     if outlook.at_risk.is_empty() { <p class="empty">"Nothing is going to waste."</p> }
     <ul id="at-risk" class="list">
       for piece in outlook.at_risk {
-        <PieceRow piece={piece} remark={why_unused(piece, outlook)}/>
+        <PieceRow piece={piece} remark={at_risk_remark(piece, outlook)}/>
       }
     </ul>
     if not outlook.reserve.is_empty() {
@@ -112,6 +112,13 @@ view Spare(outlook: Forecast) {
       </ul>
     }
   </section>
+}
+
+fn at_risk_remark(piece: PieceCard, outlook: Forecast) -> Text {
+  why = why_unused(piece, outlook)
+  rescue = outlook.rescues.get(piece.id) else return why
+  condition = if rescue.needs_pin { " if it's pinned there" } else { "" }
+  "{why} Another date, such as {wording.day(rescue.date)}, could save it{condition}."
 }
 
 fn why_unused(piece: PieceCard, outlook: Forecast) -> Text {

@@ -41,12 +41,41 @@ test "everyone sees the first empty date, what could fill it and what's likely t
       ]
       expect tab.texts(css("#at-risk .headline, #at-risk .remark")) == [
         "Maple tapping in the park",
-        "Other pieces have every date in its window.",
+        "Other pieces have every date in its window. Another date, such as Mar 9, could save it.",
         "Where to watch the parade",
-        "No coming date falls in its window.",
+        "No coming date falls in its window. Another date, such as Mar 17, could save it.",
       ]
       expect tab.texts(css("#reserve small")) == ["Tomas · May 24 – Aug 17"]
     }
+  })
+}
+
+test "the forecast says which pieces another date could save" {
+  play(() => {
+    eve = editor()
+    add_thursdays(eve, 1)
+    for (title, earliest, latest) in [
+      ("Runs", 1, 4), ("Next", 4, 4), ("Hopeless", 4, 4), ("Later", 5, 10), ("Twin", 5, 10),
+    ] {
+      approved(eve, eve, title, earliest, latest)
+    }
+
+    (crowded, between) =
+      ("Other pieces have every date in its window.", "No coming date falls in its window.")
+    expect eve.open_tab("/").texts(css("#at-risk .headline, #at-risk .remark")) == [
+      "Next",
+      "{crowded} Another date, such as Mar 3, could save it.",
+      "Hopeless",
+      crowded,
+      "Later",
+      "{between} Another date, such as Mar 10, could save it.",
+      "Twin",
+      "{between} Another date, such as Mar 10, could save it if it's pinned there.",
+    ]
+
+    scenarios.wait(24h * 9)  // to their last day, when no date is coming
+    expect eve.open_tab("/").texts(css("#at-risk .remark"))[0]
+      == "{between} Another date, such as Mar 10, could save it."
   })
 }
 
