@@ -5,6 +5,7 @@ import ./helpers {
   add_thursdays, approved, draft, editor, lineup, march, seen, submitted, window, writer,
 }
 import ./main { play }
+import ./people { invited }
 import ./piece { Piece }
 import ./pieces { Outlook }
 import ./review
@@ -35,6 +36,29 @@ test "a draft could fill the first empty date itself, or by freeing another piec
     eve.send(Server.review.approve(seen(eve, freeing)))
     filled = ann.send(Server.forecast.get())
     expect filled.first_empty is none and filled.could_fill.is_empty()
+  })
+}
+
+fn could_fill(reader: TestClient) -> Text {
+  titles(reader.send(Server.forecast.get()).could_fill).join(" ")
+}
+
+test "while a writer is disabled, only their submitted pieces could fill a date" {
+  play(() => {
+    ((ann, ann_id), eve) = (invited("ann"), editor())
+    add_thursdays(eve, 2)
+    approved(ann, eve, "A", 1, 4)
+    draft(ann, "B", 1, 11)
+    eve.send(Server.review.send_back(seen(eve, submitted(ann, "R", 1, 15)), "Shorter."))
+    s = submitted(ann, "S", 1, 20)
+    expect could_fill(eve) == "B R S"
+
+    eve.send(Server.people.set_disabled(ann_id, true))
+    expect could_fill(eve) == "S" and lineup(eve) == "A -"
+    eve.send(Server.review.send_back(seen(eve, s), "Shorter."))
+    expect could_fill(eve) == ""
+    eve.send(Server.people.set_disabled(ann_id, false))
+    expect could_fill(eve) == "B R S"
   })
 }
 

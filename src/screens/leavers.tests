@@ -1,0 +1,70 @@
+// What the page says of the pieces of a writer who has been disabled.
+import test_tabs { css }
+import server/scenarios { TestClient, becomes_true, wait }
+import ../helpers { add_thursdays, approved, draft, editor, lineup, march, seen, submitted, writer }
+import ../main { play }
+import ../people { invited }
+import ../pins
+import ../review
+
+with scenarios, test_tabs
+
+const has_left = "Its writer has left, so nobody can finish it."
+
+// Ann leaves with a piece pinned to March 4, and three that fit March 11. Returns her id.
+fn ann_leaves(eve: TestClient) -> ignorable Text {
+  (ann, ann_id) = invited("ann")
+  add_thursdays(eve, 2)
+  eve.send(Server.pins.pin(march(4), seen(eve, approved(ann, eve, "Frogs", 1, 4))))
+  draft(ann, "Toads", 1, 11)
+  eve.send(Server.review.send_back(seen(eve, submitted(ann, "Newts", 1, 15)), "Shorter."))
+  submitted(ann, "Herons", 1, 20)
+  eve.send(Server.people.set_disabled(ann_id, true))
+  ann_id
+}
+
+test "the forecast and the timeline leave out what nobody can finish, until its writer is back" {
+  play(() => {
+    (eve, bo) = (editor(), writer("bo"))
+    ann_id = ann_leaves(eve)
+    draft(bo, "Otters", 1, 30)
+    (front, timeline) = (bo.open_tab("/"), bo.open_tab("/timeline"))
+    expect front.texts(css("#could-fill .headline")) == ["Herons", "Otters"]
+    expect timeline.texts(css(".headline")) == ["Frogs", "Herons", "Otters"]
+
+    eve.send(Server.people.set_disabled(ann_id, false))
+    expect becomes_true(5s, () => front.count(css("#could-fill .headline")) == 4)
+    expect becomes_true(5s, () => timeline.count(css(".bar")) == 5)
+  })
+}
+
+test "a draft or a returned piece tells everyone that its writer has left, even once it expires" {
+  play(() => {
+    eve = editor()
+    ann_leaves(eve)
+    tab = if each(true, false) { eve.open_tab("/") } else { writer("bo").open_tab("/") }
+    for title in ["Newts", "Toads"] {
+      tab.click("Pieces")
+      tab.click(title)
+      expect tab.texts(css(".standing, .prospect")) == [has_left]
+    }
+
+    address = tab.address()
+    tab.close()
+    wait(24h * 11)
+    expect eve.open_tab(address).texts(css("aside .badge, .standing")) == ["Expired", has_left]
+  })
+}
+
+test "an editor can still approve what a writer submitted before they left" {
+  play(() => {
+    eve = editor()
+    ann_leaves(eve)
+    tab = eve.open_tab("/desk")
+    expect tab.texts(css("#to-review .remark")) == ["Could fill the first empty date, Mar 11."]
+    tab.click("Herons")
+    expect tab.is_visible("If it were approved now, it would run on Mar 11, the first empty date.")
+    tab.click("Approve")
+    expect lineup(eve) == "Frogs Herons"
+  })
+}
