@@ -11,6 +11,12 @@ pub type UserName = state.UserName
 
 pub fn name_of(db: State, user_id: Str) -> UserName { db.names.get(user_id) else "Someone" }
 
+// The ids of those who are disabled. Accounts aren't in the State, and a query that takes `db`
+// can't read them, so one that needs this calls `database.read` itself.
+pub fn disabled_ids() -> Set<Text> {
+  Set.of(database.members().list().items.filter(it => it.disabled).map(it => it.id))
+}
+
 export query my_name(user: User, db: State) -> UserName { name_of(db, user.id) }
 
 export mutation rename(user: User, edit db: State, name: Edit<UserName>) -> UserName {

@@ -1,13 +1,14 @@
 // What would happen if everyone stopped writing.
 import time { Date }
-import server/backend { Now, User }
+import server/backend { Now, Request, User }
 import ../share/stage { Stage }
+import ./account
 import ./cards { IssueCard, PieceCard, has_card }
 import ./dates { free_days }
 import ./filling { Issue }
 import ./promises { reaches_gap }
 import ./schedule { Schedule }
-import ./state { State }
+import ./state { database, State }
 
 // A date that an editor could add to save a piece. It needs a pin if another piece would take it.
 pub data Rescue { date: Date, needs_pin: Bool }
@@ -23,7 +24,12 @@ pub data Forecast {
   reserve: List<PieceCard>,
 }
 
-export query get(_: User, db: State, now: Now) -> Forecast {
+export query get(_: User, request: Request, now: Now) -> Forecast {
+  disabled = account.disabled_ids()
+  database.read(request, db => work_out(db, disabled, now))
+}
+
+pub fn work_out(db: State, disabled: Set<Text>, now: Moment) -> Forecast {
   spec calendar = Schedule(db, now)
   claim if succeeds { result.today == db.today(now) }
   claim if succeeds { cards.are_of_issues(result.coming, calendar.coming()) }
@@ -31,11 +37,13 @@ export query get(_: User, db: State, now: Now) -> Forecast {
   claim if succeeds { lists_all_at(:at_risk, db, calendar, result.at_risk) }
   claim if succeeds { lists_all_at(:reserve, db, calendar, result.reserve) }
 
-  // proofs/one_more.stet shows that these are the pieces whose approval would fill that date.
+  // proofs/one_more.stet shows that a piece reaches the gap just if its approval would fill it.
   claim every id: Text {
     if succeeds {
       has_card(result.could_fill, id)
-        == (db.pieces.row(id)?.status != :approved
+        == (db.pieces.row(id) is some(saved)
+          and saved.status is not :approved
+          and (saved.status is :submitted or not disabled.has(saved.writer_id))
           and promises.is_unused(calendar.issues, id)
           and reaches_gap(db.pieces, calendar.issues, id, 0))
     }

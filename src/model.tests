@@ -3,11 +3,13 @@
 // that a call is refused only if the model refuses it.
 import calls { Edit }
 import server/scenarios { TestClient, wait }
+import ./account { signed_in }
 import ./cards { IssueCard, PieceCard }
 import ./dates
 import ./forecast { Rescue }
 import ./helpers { approved, draft, editor, march, seen, story, submitted, writer }
 import ./main { play }
+import ./people { invited }
 import ./piece { Content, Status }
 import ./pieces { Outlook }
 import ./pins
@@ -42,6 +44,7 @@ type Model {
   days: List<Int> = [],  // the coming dates
   pins: Map<Int, Int> = Map(),
   past: List<(Int, Int?)> = [],
+  has_writer_left: Bool = false,
 }
 
 fn Model.is_held(self, which: Int) -> Bool {
@@ -51,6 +54,10 @@ fn Model.is_held(self, which: Int) -> Bool {
 fn Model.is_eligible(self, which: Int, day: Int) -> Bool {
   it = @stories[which]
   it.status is :approved and it.earliest <= day <= it.latest and not @is_held(which)
+}
+
+fn Model.can_be_finished(self, which: Int) -> Bool {
+  @stories[which].status is :submitted or not @has_writer_left
 }
 
 fn Model.by_expiry(self) -> List<Int> {
@@ -150,7 +157,8 @@ fn Model.rescue(self, which: Int) -> Rescue? {
 
 // ## The server
 
-type Newsletter { ann: TestClient, eve: TestClient, ids: List<Text> = [] }
+// Ann writes, Eve edits and Bo only reads.
+type Newsletter { ann: TestClient, bo: TestClient, eve: TestClient, ids: List<Text> = [] }
 
 fn Newsletter.make(self, move: Move, today: Int) {
   match move {
@@ -179,12 +187,13 @@ fn Newsletter.lineup(self, issues: [IssueCard]) -> List<(Int, Int?)> {
 }
 
 fn Newsletter.check_against(self, model: Model) {
-  (calendar, shown) = (@ann.send(Server.dates.list()), @ann.send(Server.forecast.get()))
+  (calendar, shown) = (@bo.send(Server.dates.list()), @bo.send(Server.forecast.get()))
   expect @lineup(calendar.past) == model.past.reversed()
   expect @lineup(calendar.coming) == model.lineup() and shown.coming == calendar.coming
   expect shown.first_empty == model.gap().map(march)
-  expect shown.could_fill.map(card => @which(card))
-    == model.by_expiry().filter(which => model.after(:approve(which)).gap() != model.gap())
+  expect shown.could_fill.map(card => @which(card)) == model.by_expiry().filter(which => {
+    model.after(:approve(which)).gap() != model.gap() and model.can_be_finished(which)
+  })
 
   last_day = (model.past + model.lineup()).last()?.0 else 0
   safe_day = max(model.today, last_day) + 7
@@ -215,8 +224,10 @@ fn Newsletter.check_previews(self, model: Model) {
       fills_gap: if then.gap() == gap { none } else { gap.map(march) },
     }
 
+    is_offered =
+      it.status is not :approved and it.latest >= model.today and model.can_be_finished(which)
     expect @eve.send(Server.pieces.one(@ids[which])).if_approved
-      == if it.status is :approved or it.latest < model.today { none } else { some(expected) }
+      == if is_offered { some(expected) } else { none }
   }
 
   for day in model.days.filter(day => not model.pins.has(day)) {
@@ -234,10 +245,12 @@ fn Newsletter.check_previews(self, model: Model) {
 test "the server accepts, refuses and forecasts just as a plain model does" (
   windows: [(Day, Day); 9],
   steps: [(Move, u8); 24],
+  leaves_at: u8,
 ) {
   set_time_limit(5m)
   play(() => {
-    var real = Newsletter { ann: writer(), eve: editor() }
+    (ann, ann_id) = invited("ann")
+    var real = Newsletter { ann, bo: writer("bo"), eve: editor() }
     var model = Model { days: [1, 2, 3, 4, 5] }
     _ = real.eve.send(Server.dates.add(march(1), :daily, 5))
     for which, (one_end, other_end) in windows {
@@ -261,6 +274,15 @@ test "the server accepts, refuses and forecasts just as a plain model does" (
         model = model.after(move)
       } else {
         expect real.make(move, model.today) fails refusal and refusal.kind is :invalid
+      }
+
+      if step == leaves_at % 24 {
+        real.eve.send(Server.people.set_disabled(ann_id, true))
+        without_ann = Model { ..model, has_writer_left: true }
+        real.check_against(without_ann)
+        real.check_previews(without_ann)
+        real.eve.send(Server.people.set_disabled(ann_id, false))
+        real.ann = signed_in("ann")
       }
 
       real.check_against(model)

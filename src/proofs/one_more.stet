@@ -1,7 +1,6 @@
 // Proves what one more approved piece does to the calendar, and so that the forecast names the
 // right drafts without filling the calendar again for each.
 import time { Date }
-import server/backend { Now, User }
 import ../filling { Issue }
 import ../forecast
 import ../piece { Piece }
@@ -10,18 +9,19 @@ import ../schedule { Schedule }
 import ../state { State }
 import ./closing
 
-// Approving a piece fills the first empty date just if the forecast said that it could, and never
-// brings that date closer. Nothing calls this, but `stet prove` proves it.
-pub fn could_fill_is_right(user: User, edit db: State, now: Now, id: Text) -> Bool {
+// A piece is listed as able to fill the first empty date just if approving it would, and it's
+// either submitted or its writer isn't disabled. No approval brings that date closer. Nothing calls
+// this, but `stet prove` proves it.
+pub fn could_fill_is_right(edit db: State, disabled: Set<Text>, now: Moment, id: Text) -> Bool {
   claim if succeeds { result }
 
   saved = db.pieces.get(id) else return true
-  before = forecast.get(user, db, now)
+  before = forecast.work_out(db, disabled, now)
   is_listed = before.could_fill.any(card => card.id == id)
   if saved.status is :approved { return not is_listed }
 
   (_was, _now) = approve(edit db, now, id, saved)
-  after = forecast.get(user, db, now)
+  after = forecast.work_out(db, disabled, now)
   proof approval_moves_gap(
     (old db).pieces,
     _was.issues,
@@ -32,7 +32,8 @@ pub fn could_fill_is_right(user: User, edit db: State, now: Now, id: Text) -> Bo
     after.first_empty,
   )
 
-  if not is_listed { return after.first_empty == before.first_empty }
+  if after.first_empty == before.first_empty { return not is_listed }
+  if is_listed != (saved.status is :submitted or not disabled.has(saved.writer_id)) { return false }
   gap = before.first_empty else return false
   next_gap = after.first_empty else return true
   next_gap > gap

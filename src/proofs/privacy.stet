@@ -58,7 +58,7 @@ pub type Query =
   | calendar
   | desk
   | waiting_count
-  | forecast
+  | forecast(disabled: Set<Text>)
   | all_pieces
   | one_piece(id: Text)
   | time_zone
@@ -75,7 +75,7 @@ pub fn queries_agree(user: User, db: State, other: State, now: Now, asked: Query
     :calendar => read_alike(db, other, it => dates.list(user, it, now))
     :desk => read_alike(db, other, it => desk.get(user, it, now))
     :waiting_count => read_alike(db, other, it => desk.waiting_count(user, it, now))
-    :forecast => read_alike(db, other, it => forecast.get(user, it, now))
+    :forecast(disabled) => read_alike(db, other, it => forecast.work_out(it, disabled, now))
     :all_pieces => read_alike(db, other, it => pieces.list(user, it, now))
     :content(id) => read_alike(db, other, it => writing.content(user, it, id))
     :one_piece(id) => {
