@@ -5,7 +5,6 @@ Each has the answer that the app gives today.
 
 - **Which drafts "could fill" the first empty date?** Any piece that isn't approved, if approving it would fill that date. That includes one that would take an earlier date and so free another piece.
 - **When has an editor "opened" a piece?** When they first see it in that tab. A reload or another tab opens it afresh, with no notice of what has changed. The alternative is for the server to record what each editor has read.
-- **What becomes of the pieces of someone who has been disabled?** They stay as they are. Approved ones still fill dates, and drafts are still listed under "could fill", though nobody can finish or delete them. The alternative is to let an editor delete them or pass them on.
 - **How much may one writer save?** There's no limit on pieces or history, so an invited writer's script could fill the server's memory. The alternative is a quota.
 - **May two people have the same name?** Yes, so a writer can take an editor's, in bylines and histories. Only editors see addresses, under People.
 - **May a writer change a pinned piece?** No, since it couldn't both stay put and need a new approval. An editor unpins it first.
@@ -35,7 +34,7 @@ Each has the answer that the app gives today.
 
 ### The forecast
 - The first empty date is the earliest coming date that has no piece. An approval never brings it closer.
-- A piece is listed as one that could fill it just if approving that piece would.
+- A piece is listed as one that could fill it just if approving that piece would, and it's either submitted or its writer isn't disabled.
 - Every approved piece that has no date and hasn't expired is listed as likely to expire, or as in reserve. It's in reserve only if its latest date is at least seven days after today, and at least seven after the calendar's last date if there is one. So it's always likely to expire on its latest date and the six days before.
 
 ### Approval
@@ -55,4 +54,5 @@ Each has the answer that the app gives today.
 - A draft may have no text, but a submitted piece needs some. It's plain text, of up to 50,000 characters.
 - A writer may edit a piece that's in review. Editing an approved one puts it straight back in review.
 - A return needs a note. An editor can return an approved piece too, unless it's pinned or published. Its writer can take it back or delete it, unless it's pinned, published or going out today.
+- While someone is disabled, their drafts and returned pieces are left off the forecast and the timeline. They're still under Pieces, and each one's page tells everyone that its writer has left, and names no date that it could fill. Their other pieces go on as before. Nothing is deleted or passed on, and enabling them brings it all back.
 - A refused save keeps what was typed, and Cancel on a piece's form asks before it discards any typing. An editor's unsent note is kept on their device until they send or discard it.

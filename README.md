@@ -4,7 +4,7 @@ An editorial calendar for a newsletter. Editors enter publication dates and appr
 
 - **Forecast** has that date, the drafts that could fill it, and the pieces that are likely to expire unused, with any date that could save them.
 - **Calendar** is where editors add dates, pin pieces, mark an issue as sent and set the time zone.
-- **Timeline** draws each piece's window across the coming dates, and **Pieces** lists them all.
+- **Timeline** draws the window of each piece that could still run across the coming dates, and **Pieces** lists them all.
 - **Desk** has what's waiting for you. An editor who opens a piece is shown what its writer has changed.
 
 [NOTES.md](NOTES.md) has its rules.
@@ -35,10 +35,10 @@ These take today's date as given. When a day ends, and that an older piece has a
 
 **Proved of the forecast that the server sends** (src/forecast.stet):
 - Its first empty date is the earliest coming date with no piece, and it has none only if they're all filled.
-- A piece is listed as one that could fill that date just if approving it would. No approval brings that date closer (src/proofs/one_more.stet).
+- A piece is listed as one that could fill that date just if approving it would, and it's either submitted or its writer isn't disabled. No approval brings that date closer (src/proofs/one_more.stet).
 - Of the approved pieces that have no date and haven't expired, just those that last at least seven days beyond both today and the calendar's last date are in reserve. The rest are listed as likely to expire, so each is on its latest date and the six days before.
 
-The proof about approving sets the piece's status itself, so that it covers drafts too. That an editor's real approval has the same effect is only tested, and so is the order of each list.
+The proof about approving sets the piece's status itself, so that it covers drafts too. That an editor's real approval has the same effect is only tested, and so is the order of each list. The proofs take the list of who is disabled as given, so reading that from the accounts is only tested too.
 
 **Proved of every change to the saved data,** and checked again as each is saved (src/rules.stet and src/state.stet):
 - Only an approved piece is pinned or sent, on one date at most and inside its window, and it can't be changed while it is.
@@ -62,7 +62,7 @@ It's also proved that `review.approve` succeeds only for the revision that it na
 - A saved text or note opens only for its writer or an editor (src/access.stet).
 - No reply or refusal that a writer gets depends on another writer's saved texts, notes or history (src/proofs/privacy.stet).
 
-That covers the queries and mutations that the file lists, which are all that a writer may call and that are given the saved data. It says nothing of timing or panics. That no change copies a text or a note to a row that everyone sees is only tested, in src/access.tests, which also tries every route.
+That covers the queries and mutations that the file lists, which are all that a writer may call and that read the saved data. For the forecast and a piece's page, it covers the function that works out the reply, whoever is disabled. It says nothing of timing or panics. That no change copies a text or a note to a row that everyone sees is only tested, in src/access.tests, which also tries every route.
 
 All the proofs take the library's word for how it keeps rows and who is signed in.
 

@@ -22,6 +22,7 @@ pub data Forecast {
   at_risk: List<PieceCard>,
   rescues: Map<Text, Rescue>,  // by the id of a piece that's at risk
   reserve: List<PieceCard>,
+  abandoned: Set<Text>,  // the ids of the pieces that nobody can finish
 }
 
 export query get(_: User, request: Request, now: Now) -> Forecast {
@@ -80,18 +81,38 @@ pub fn work_out(db: State, disabled: Set<Text>, now: Moment) -> Forecast {
   coming = cards.of_issues(db, current, current.coming())
   needed = dates_worth_taking(db, current.issues)
   by_expiry = cards.of_all_pieces(db, current).sorted_by(card => card.window.latest)
+  fitting = by_expiry.filter(card => {
+    card.stage.is_unfinished() and needed.any(date => card.window.includes(date))
+  })
+
   at_risk = by_expiry.filter(card => card.stage is :at_risk)
+  abandoned = abandoned_ids(db, disabled)
   Forecast {
     today: current.today,
     coming,
     first_empty: current.first_empty(),
-    could_fill: by_expiry.filter(card => {
-      card.stage.is_unfinished() and needed.any(date => card.window.includes(date))
-    }),
+    could_fill: without(abandoned, fitting),
     at_risk,
     rescues: rescues_of(at_risk, db, current),
     reserve: by_expiry.filter(card => card.stage is :reserve),
+    abandoned,
   }
+}
+
+fn abandoned_ids(db: State, disabled: Set<Text>) -> Set<Text> {
+  claim every id: Text {
+    result.has(id) == (db.pieces.row(id) is some(saved) and saved.is_abandoned(disabled))
+  }
+
+  Set.of(db.pieces.all().keys().filter(id => db.pieces.get(id)?.is_abandoned(disabled) == true))
+}
+
+fn without(ids: Set<Text>, shown: [PieceCard]) -> List<PieceCard> {
+  claim every id: Text {
+    has_card(result, id) == (has_card(shown, id) and not ids.has(id))
+  }
+
+  shown.filter(card => not ids.has(card.id))
 }
 
 fn rescues_of(at_risk: [PieceCard], db: State, current: Schedule) -> Map<Text, Rescue> {

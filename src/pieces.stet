@@ -1,6 +1,6 @@
 // What people read about pieces.
 import time { Date }
-import server/backend { Now, User }
+import server/backend { Now, Request, User }
 import ./access
 import ./account
 import ./cards { PieceCard }
@@ -8,7 +8,7 @@ import ./filling { Candidate }
 import ./history { Step }
 import ./piece { Content, ReviewedCopy }
 import ./schedule { Schedule }
-import ./state { State }
+import ./state { database, State }
 import ./workflow { Action }
 
 pub data HistoryLine { who: Text, at: Moment, step: Step }
@@ -25,6 +25,7 @@ pub data PieceDetail {
   history: List<HistoryLine>,
   is_mine: Bool,
   is_held_today: Bool,
+  is_abandoned: Bool,
   allowed: List<Action>,
   if_approved: Outlook?,
 }
@@ -34,9 +35,14 @@ export query list(_: User, db: State, now: Now) -> List<PieceCard> {
   cards.of_all_pieces(db, Schedule(db, now)).reversed()
 }
 
-export query one(user: User, db: State, now: Now, id: Text) -> PieceDetail {
+export query one(user: User, request: Request, now: Now, id: Text) -> PieceDetail {
+  disabled = account.disabled_ids()
+  database.read(request, db => detail(db, disabled, user, now, id))
+}
+
+pub fn detail(db: State, disabled: Set<Text>, user: User, now: Moment, id: Str) -> PieceDetail {
   PieceDetail {
-    ..public_detail(db, user, now, id),
+    ..public_detail(db, disabled, user, now, id),
     text: access.content(db, user, id)?.text,
     last_reviewed: outdated_review(db, user, id),
     history: newest_history(db, user, id),
@@ -44,18 +50,24 @@ export query one(user: User, db: State, now: Now, id: Text) -> PieceDetail {
 }
 
 // This reads no private row, which proofs/privacy.stet relies on.
-fn public_detail(db: State, user: User, now: Moment, id: Str) -> PieceDetail {
+fn public_detail(db: State, disabled: Set<Text>, user: User, now: Moment, id: Str) -> PieceDetail {
   current = Schedule(db, now)
-  card = cards.of_piece(db, current, id)
+  (saved, card) = (access.any_piece(db, id), cards.of_piece(db, current, id))
+  is_abandoned = saved.is_abandoned(disabled)
   PieceDetail {
     card,
     text: none,
     last_reviewed: none,
     history: [],
-    is_mine: access.is_writer(user, access.any_piece(db, id)),
+    is_mine: access.is_writer(user, saved),
     is_held_today: current.is_held_today(id),
+    is_abandoned,
     allowed: workflow.allowed(db, user, id, current),
-    if_approved: if card.stage.is_unfinished() { outlook(current, card) } else { none },
+    if_approved: if card.stage.is_unfinished() and not is_abandoned {
+      outlook(current, card)
+    } else {
+      none
+    },
   }
 }
 

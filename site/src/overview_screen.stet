@@ -60,7 +60,7 @@ view CouldFill(outlook: Forecast) {
         <p>"Any one of these would do, once it's finished and approved."</p>
       </hgroup>
       if outlook.could_fill.is_empty() {
-        <p class="empty">"Nobody has started a piece that fits."</p>
+        <p class="empty">"Nobody is working on a piece that fits."</p>
       }
       <ul class="list">
         for piece in outlook.could_fill {

@@ -12,6 +12,7 @@ pub view Standing(detail: PieceDetail) {
 }
 
 fn standing(detail: PieceDetail) -> Text {
+  if detail.is_abandoned { return "Its writer has left, so nobody can finish it." }
   card = detail.card
   date = card.date.map(it => wording.weekday_and_day(it)) else ""
   latest = wording.day(card.window.latest)

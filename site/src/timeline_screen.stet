@@ -12,7 +12,9 @@ view TimelineScreen() at "/timeline" in Shell {
   live newest_first = await Server.pieces.list()
   live dates = @outlook.coming.map(issue => issue.date)
   live in_play = @newest_first.reversed()
-    .filter(piece => piece.stage is not :published | :expired)
+    .filter(
+      piece => piece.stage is not :published | :expired and not @outlook.abandoned.has(piece.id)
+    )
     .sorted_by(piece => piece.window.latest)
 
   <title>"Timeline"</title>

@@ -52,7 +52,7 @@ fn outcome<T, E>(f: fn() -> T fails E) -> Outcome<T, E> {
 
 // ## Queries
 
-// Every query that a writer may call and that's given the State. Add a case for each new one.
+// Every query that a writer may call and that reads the State. Add a case for each new one.
 pub type Query =
   | my_name
   | calendar
@@ -60,7 +60,7 @@ pub type Query =
   | waiting_count
   | forecast(disabled: Set<Text>)
   | all_pieces
-  | one_piece(id: Text)
+  | one_piece(disabled: Set<Text>, id: Text)
   | time_zone
   | content(id: Text)
 
@@ -78,9 +78,9 @@ pub fn queries_agree(user: User, db: State, other: State, now: Now, asked: Query
     :forecast(disabled) => read_alike(db, other, it => forecast.work_out(it, disabled, now))
     :all_pieces => read_alike(db, other, it => pieces.list(user, it, now))
     :content(id) => read_alike(db, other, it => writing.content(user, it, id))
-    :one_piece(id) => {
+    :one_piece(disabled, id) => {
       have_same_history(user, db, other, id)
-      read_alike(db, other, it => pieces.one(user, it, now, id))
+      read_alike(db, other, it => pieces.detail(it, disabled, user, now, id))
     }
   }
 }
