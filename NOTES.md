@@ -1,19 +1,12 @@
 # Notes
 
 ## Open questions about the spec
-Each has the answer that the app gives today.
-
-- **Which drafts "could fill" the first empty date?** Any piece that isn't approved, if approving it would fill that date. That includes one that would take an earlier date and so free another piece.
-- **When has an editor "opened" a piece?** When they first see it in that tab. A reload or another tab opens it afresh, with no notice of what has changed. The alternative is for the server to record what each editor has read.
-- **How much may one writer save?** There's no limit on pieces or history, so an invited writer's script could fill the server's memory. The alternative is a quota.
-- **May two people have the same name?** Yes, so a writer can take an editor's, in bylines and histories. Only editors see addresses, under People.
-- **May a writer change a pinned piece?** No, since it couldn't both stay put and need a new approval. An editor unpins it first.
-- **May an editor approve their own piece?** Yes, since many newsletters have only one editor.
-- **Who is "everyone"?** The people who have been invited. Nobody can join by themselves.
+There are none.
 
 ## Rules that must always hold
 
 ### Who may see and do what
+- **Everyone** means the people who have been invited. Nobody can join by themselves.
 - A **visitor** sees only the sign-in form.
 - A **writer** sees the calendar, the forecast, and every piece's title, writer, window and stage. They add, edit, submit, take back and delete their own pieces.
 - An **editor** is a writer who also reads every piece, approves and returns pieces, adds and removes dates, pins and unpins, marks an issue as sent, sets the time zone and invites writers.
@@ -27,14 +20,14 @@ Each has the answer that the app gives today.
 - A piece never fills a date outside its window, which includes its earliest and its latest date.
 - Only an approved piece fills a date.
 - Dates are filled in order, and each gets the eligible approved piece that expires soonest.
-- A pinned piece stays put until an editor unpins it.
+- A pinned piece stays put, and can't be changed, until an editor unpins it.
 - On an issue's own day, by the newsletter's time zone, nothing that a writer may do changes the piece that it shows, or that piece's words. Its writer can't edit it, take it back or delete it, even if they're an editor, until an editor returns it.
 - A date goes out with the piece that it was showing when an editor marked it as sent, or else at the midnight that ends it. It isn't sent before its day, or missed until that day is over.
 - What went out on a date never changes, and a date that went empty stays empty.
 
 ### The forecast
 - The first empty date is the earliest coming date that has no piece. An approval never brings it closer.
-- A piece is listed as one that could fill it just if approving that piece would, and it's either submitted or its writer isn't disabled.
+- A piece is listed as one that could fill it just if approving that piece would, and it's either submitted or its writer isn't disabled. That includes one that would take an earlier date, and so free another piece.
 - Every approved piece that has no date and hasn't expired is listed as likely to expire, or as in reserve. It's in reserve only if its latest date is at least seven days after today, and at least seven after the calendar's last date if there is one. So it's always likely to expire on its latest date and the six days before.
 
 ### Approval
@@ -53,6 +46,10 @@ Each has the answer that the app gives today.
 - A piece can't be saved, submitted or approved once its latest date has passed. Its writer can give it a new one.
 - A draft may have no text, but a submitted piece needs some. It's plain text, of up to 50,000 characters.
 - A writer may edit a piece that's in review. Editing an approved one puts it straight back in review.
+- An editor may approve their own piece.
+- An editor has "opened" a piece when they first see it in that tab. A reload or another tab opens it afresh, with no notice of what has changed.
 - A return needs a note. An editor can return an approved piece too, unless it's pinned or published. Its writer can take it back or delete it, unless it's pinned, published or going out today.
 - While someone is disabled, their drafts and returned pieces are left off the forecast and the timeline. They're still under Pieces, and each one's page tells everyone that its writer has left, and names no date that it could fill. Their other pieces go on as before. Nothing is deleted or passed on, and enabling them brings it all back.
 - A refused save keeps what was typed, and Cancel on a piece's form asks before it discards any typing. An editor's unsent note is kept on their device until they send or discard it.
+- There's no quota on pieces or their history.
+- Two people may share a name, in bylines and histories. Only editors see addresses, under People.

@@ -13,6 +13,8 @@ An editorial calendar for a newsletter. Editors enter publication dates and appr
 
 - **It plans the newsletter, and doesn't send it,** so it can't know what was really sent. An issue that nobody marks as sent is recorded with the piece that it shows at midnight. A writer can't change that piece during its day, but an editor can, even by approving another. So mark each issue when you send it.
 - **It warns of waste seven days ahead.** An approved piece with no date is in reserve only if it lasts at least seven days beyond both today and the calendar's last date, and otherwise it's likely to expire unused. The seven days are fixed, however often the newsletter comes out.
+- **There's no quota,** since everyone is invited. A writer can save any number of pieces, so their script could fill the server's memory.
+- **Two people may share a name,** for the same reason. A writer can take an editor's in bylines and histories, and only editors see addresses.
 
 ## Starting it
 
