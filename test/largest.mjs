@@ -67,6 +67,21 @@ async function tryFullestCalendar() {
   assert.equal(choices.filter((choice) => choice.empties === day(1000)).length, 1000);
 }
 
+// With an issue today, a change to an approved piece has to fill the calendar. The new pieces all
+// want its last date, so the forecast looks through five years for a date that would save each.
+async function tryIssueDayWithWaste() {
+  const { today } = await call("dates/list");
+  // If midnight has passed since the start, today already has an issue.
+  if (today === day(0)) await call("dates/add", { first: today, repeat: "daily", count: 1 });
+  for (let n = 0; n < 100; n++) await addApproved(content(1820, 1821));
+  const [newest] = await call("pieces/list");
+  await callQuickly("writing/take_back", { seen: newest.version });
+
+  const forecast = await callQuickly("forecast/get");
+  assert.equal(forecast.at_risk.length, 98);
+  assert.equal(Object.keys(forecast.rescues).length, 98);
+}
+
 // This finds the queries in the source, so that a new one is timed too.
 async function tryEveryQuery() {
   const [newest] = await call("pieces/list");
@@ -90,6 +105,7 @@ try {
   await tryLongestPiece();
   await tryFullestCalendar();
   await tryEveryQuery();
+  await tryIssueDayWithWaste();
 } finally {
   server.kill();
 }
