@@ -11,6 +11,9 @@ import ./state { State }
 
 pub type Action = revise | delete | submit | take_back | approve | send_back | pin
 
+// Whether a writer would take their approved piece off the calendar by doing this.
+fn Action.withdraws(self) -> Bool { self is :revise | :take_back | :delete }
+
 // Every change to a piece begins here. This returns the piece if `user` can do `action` to it now.
 pub fn begin(edit db: State, user: User, now: Moment, id: Str, action: Action) -> Piece {
   claim if succeeds and action is :revise | :delete | :submit | :take_back {
@@ -20,13 +23,12 @@ pub fn begin(edit db: State, user: User, now: Moment, id: Str, action: Action) -
   today = schedule.catch_up(edit db, now)
   saved = access.piece_for(db, user, id, action)
 
-  // Only an approved piece on an issue's own day needs the calendar to be filled.
-  is_todays = saved.status is :approved
+  // The calendar is only filled if the hold could apply.
+  is_held = action.withdraws()
+    and saved.status is :approved
     and db.dates.has(today)
     and filling.has_issue(schedule.plan(db), today, id)
-  if obstacle(db, id, saved, action, today, is_todays) is some(reason) {
-    fail calls.invalid(reason)
-  }
+  if obstacle(db, id, saved, action, today, is_held) is some(reason) { fail calls.invalid(reason) }
 
   saved
 }
@@ -47,7 +49,7 @@ pub fn obstacle(
   saved: Piece,
   action: Action,
   today: Date,
-  is_todays: Bool,
+  is_held: Bool,
 ) -> Str? {
   match db.slot_holding(id) {
     some(:pinned(_)) => return "This piece is pinned to a date. An editor has to unpin it first."
@@ -56,7 +58,7 @@ pub fn obstacle(
   }
 
   // The editor may have sent it already, without marking the issue.
-  if is_todays and action is :revise | :take_back | :delete {
+  if is_held and action.withdraws() {
     return "This piece goes out today, so it can't be changed. An editor has to return it first."
   }
 
