@@ -12,9 +12,9 @@ An editorial calendar for a newsletter. Editors enter publication dates and appr
 ## Limits
 
 - **It plans the newsletter, and doesn't send it,** so it can't know what was really sent. An issue that nobody marks as sent is recorded with the piece that it shows at midnight. A writer can't change that piece during its day, but an editor can, even by approving another. So mark each issue when you send it.
-- **It warns of waste seven days ahead.** An approved piece with no date is in reserve only if it lasts at least seven days beyond both today and the calendar's last date, and otherwise it's likely to expire unused. The seven days are fixed, however often the newsletter comes out.
+- **Its margin for waste is seven days.** An approved piece with no date is in reserve only if it lasts at least seven days beyond both today and the calendar's last date, and otherwise it's likely to expire unused. The seven days are fixed, however often the newsletter comes out.
 - **There's no quota,** since everyone is invited. A writer can save any number of pieces, so their script could fill the server's memory.
-- **Two people may share a name,** for the same reason. A writer can take an editor's in bylines and histories, and only editors see addresses.
+- **Two people may share a name,** for the same reason. A writer can appear under an editor's name in bylines and histories.
 
 ## Starting it
 
@@ -38,9 +38,9 @@ These take today's date as given. When a day ends, and that an older piece has a
 **Proved of the forecast that the server sends** (src/forecast.stet):
 - Its first empty date is the earliest coming date with no piece, and it has none only if they're all filled.
 - A piece is listed as one that could fill that date just if approving it would, and it's either submitted or its writer isn't disabled. No approval brings that date closer (src/proofs/one_more.stet).
-- Of the approved pieces that have no date and haven't expired, just those that last at least seven days beyond both today and the calendar's last date are in reserve. The rest are listed as likely to expire, so each is on its latest date and the six days before.
+- Of the approved pieces that have no date and haven't expired, just those that last at least seven days beyond both today and the calendar's last date are in reserve. The rest are listed as likely to expire. So an approved piece with no date is on that list on its latest date and the six days before.
 
-The proof about approving sets the piece's status itself, so that it covers drafts too. That an editor's real approval has the same effect is only tested, and so is the order of each list. The proofs take the list of who is disabled as given, so reading that from the accounts is only tested too.
+The proof about approving sets the piece's status itself, so that it covers drafts too. That an editor's real approval has the same effect is only tested, and so is the order of each list. The proofs are about `forecast.work_out`, which is told who is disabled. That the query reads this from the accounts, and sends the result as it is, is only tested too.
 
 **Proved of every change to the saved data,** and checked again as each is saved (src/rules.stet and src/state.stet):
 - Only an approved piece is pinned or sent, on one date at most and inside its window, and it can't be changed while it is.

@@ -29,7 +29,6 @@ pub fn begin(edit db: State, user: User, now: Moment, id: Str, action: Action) -
     and db.dates.has(today)
     and filling.has_issue(schedule.plan(db), today, id)
   if obstacle(db, id, saved, action, today, is_held) is some(reason) { fail calls.invalid(reason) }
-
   saved
 }
 
