@@ -8,8 +8,8 @@ There are none.
 ### Who may see and do what
 - **Everyone** means the people who have been invited. Nobody can join by themselves.
 - A **visitor** sees only the sign-in form.
-- A **writer** sees the calendar, the forecast, and every piece's title, writer, window and stage. They add, edit, submit, take back and delete their own pieces.
-- An **editor** is a writer who also reads every piece, approves and returns pieces, adds and removes dates, pins and unpins, marks an issue as sent, sets the time zone and invites writers.
+- A **writer** sees the calendar, its corrections, the forecast, and every piece's title, writer, window and stage. They add, edit, submit, take back and delete their own pieces.
+- An **editor** is a writer who also reads every piece, approves and returns pieces, adds, moves and removes dates, pins and unpins, marks an issue as sent, confirms and corrects past issues, sets the time zone and invites writers.
 - An **admin** is an editor who also gives out roles.
 - Only its writer and the editors can read a piece's text and the notes on it.
 - Nobody but its writer changes a piece's title, text or window, or deletes it. Not even an editor does.
@@ -20,10 +20,12 @@ There are none.
 - A piece never fills a date outside its window, which includes its earliest and its latest date.
 - Only an approved piece fills a date.
 - Dates are filled in order, and each gets the eligible approved piece that expires soonest.
-- A pinned piece stays put, and can't be changed, until an editor unpins it.
+- A pinned piece stays with its issue until it's sent or an editor unpins it, and can't be changed meanwhile.
 - On an issue's own day, by the newsletter's time zone, nothing that a writer may do changes the piece that it shows, or that piece's words. Its writer can't edit it, take it back or delete it, even if they're an editor, until an editor returns it.
 - A date goes out with the piece that it was showing when an editor marked it as sent, or else at the midnight that ends it. It isn't sent before its day, or missed until that day is over.
-- What went out on a date never changes, and a date that went empty stays empty.
+- What went out on a date, or that it went empty, changes only by an editor's correction of that one issue.
+- Every correction stays listed for everyone, with who made it, when and why. None is ever changed or removed.
+- No move or correction changes a piece's words, or who may read them.
 
 ### The forecast
 - The first empty date is the earliest coming date that has no piece. An approval never brings it closer.
@@ -41,8 +43,18 @@ There are none.
 - The forecast says that another date could save a piece that's likely to expire, and names the latest, if adding that one date would get it used. That may be before its window, if it frees a date inside it. Failing that, it names the last free day in its window, where the piece would need a pin.
 - A date can be added from today to five years ahead, up to 52 at a time. There's one issue a day at most.
 - A date with a pin can't be removed or given another pin until it's unpinned.
-- Editors can change today's piece by approving, returning, pinning or removing a date, and the hold moves with it. A pinned piece has to be unpinned first, as on any other day.
-- An issue can be marked as sent only on its own date, and that can't be undone.
+- Editors can change today's piece by approving, returning or pinning a piece, by moving or removing a date, or by a correction, and the hold moves with it. A pinned piece has to be unpinned first, as on any other day.
+- An issue can be marked as sent only on its own date, and only a correction undoes that.
+- An issue that midnight recorded with a piece, even a pinned one, is "Not confirmed". It's on every editor's Desk, oldest first, and in its count, until one of them confirms or corrects it. Its piece counts as published meanwhile. Issues that were saved as gone out before there was confirming count as confirmed.
+- An editor can correct any past issue, with a reason of up to 200 characters. A free day is one that isn't on the calendar.
+  - **It went out** on its own day or a free day up to today, with a piece, or empty if that day is over. The piece has to be approved, even if it has expired, with that day in its window. It can't be pinned or published in another issue, but may be planned for a coming date, even today's.
+  - **It's still to go out** on a free day that could be added, or on its own day if that isn't over. It's then an ordinary coming date, with no pin.
+  - **It was called off.** It leaves the calendar, and its day is free.
+- A correction that changes nothing is refused, even of an issue that isn't confirmed. A piece that one frees is approved as before, and never drops into another past issue.
+- Corrections are listed newest first, with each piece's present title, or as "a deleted piece". Each adds a line to the history of the piece that the issue had, and of the one that it's given.
+- An editor can move a coming date, even today's, to a free day that could be added, with no reason. Its pin goes with it, so the move is refused if that piece's window doesn't include the new day.
+- The form for a correction or a move shows the first empty date that would result, and what would become of each piece that would leave its date. It warns if today's piece would change, which includes today's gaining or losing one.
+- That form is refused if its issue has been corrected, moved, pinned or unpinned since it was opened, even if that was undone. It has to be opened again.
 - A piece can't be saved, submitted or approved once its latest date has passed. Its writer can give it a new one.
 - A draft may have no text, but a submitted piece needs some. It's plain text, of up to 50,000 characters.
 - A writer may edit a piece that's in review. Editing an approved one puts it straight back in review.
@@ -50,6 +62,6 @@ There are none.
 - An editor has "opened" a piece when they first see it in that tab. A reload or another tab opens it afresh, with no notice of what has changed.
 - A return needs a note. An editor can return an approved piece too, unless it's pinned or published. Its writer can take it back or delete it, unless it's pinned, published or going out today.
 - While someone is disabled, their drafts and returned pieces are left off the forecast and the timeline. They're still under Pieces, and each one's page tells everyone that its writer has left, and names no date that it could fill. Their other pieces go on as before. Nothing is deleted or passed on, and enabling them brings it all back.
-- A refused save keeps what was typed, and Cancel on a piece's form asks before it discards any typing. An editor's unsent note is kept on their device until they send or discard it.
+- A refused save keeps what was typed, and Cancel on a piece's form asks before it discards any typing. An editor's unsent note, or reason for a correction, is kept on their device until they send or discard it.
 - There's no quota on pieces or their history.
 - Two people may share a name, in bylines and histories. Only editors see addresses, under People.
