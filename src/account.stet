@@ -4,6 +4,7 @@ import server/backend { Password, Session, User }
 import ../share/joining { anyone_may_join }
 import ./access
 import ./account_mail
+import ./piece { Piece }
 import ./roles { Role }
 import ./state { database, State }
 
@@ -11,10 +12,9 @@ pub type UserName = state.UserName
 
 pub fn name_of(db: State, user_id: Str) -> UserName { db.names.get(user_id) else "Someone" }
 
-// The ids of those who are disabled. Accounts aren't in the State, and a query that takes `db`
-// can't read them, so one that needs this calls `database.read` itself.
-pub fn disabled_ids() -> Set<Text> {
-  Set.of(database.members().list().items.filter(it => it.disabled).map(it => it.id))
+// Whether only its writer could go on with this piece, and they're disabled.
+pub fn is_abandoned(db: State, saved: Piece) -> Bool {
+  saved.status is :draft | :returned and db.disabled.has(saved.writer_id)
 }
 
 export query my_name(user: User, db: State) -> UserName { name_of(db, user.id) }

@@ -1,6 +1,6 @@
 // What would happen if everyone stopped writing.
 import time { Date }
-import server/backend { Now, Request, User }
+import server/backend { Now, User }
 import ../share/stage { Stage }
 import ./account
 import ./cards { IssueCard, PieceCard, has_card }
@@ -8,7 +8,7 @@ import ./dates { free_days }
 import ./filling { Issue }
 import ./promises { reaches_gap }
 import ./schedule { Schedule }
-import ./state { database, State }
+import ./state { State }
 
 // A date that an editor could add to save a piece. It needs a pin if another piece would take it.
 pub data Rescue { date: Date, needs_pin: Bool }
@@ -25,12 +25,7 @@ pub data Forecast {
   abandoned: Set<Text>,  // the ids of the pieces that nobody can finish
 }
 
-export query get(_: User, request: Request, now: Now) -> Forecast {
-  disabled = account.disabled_ids()
-  database.read(request, db => work_out(db, disabled, now))
-}
-
-pub fn work_out(db: State, disabled: Set<Text>, now: Moment) -> Forecast {
+export query get(_: User, db: State, now: Now) -> Forecast {
   spec calendar = Schedule(db, now)
   claim if succeeds { result.today == db.today(now) }
   claim if succeeds { cards.are_of_issues(result.coming, calendar.coming()) }
@@ -44,7 +39,7 @@ pub fn work_out(db: State, disabled: Set<Text>, now: Moment) -> Forecast {
       has_card(result.could_fill, id)
         == (db.pieces.row(id) is some(saved)
           and saved.status is not :approved
-          and (saved.status is :submitted or not disabled.has(saved.writer_id))
+          and (saved.status is :submitted or db.disabled.row(saved.writer_id) is none)
           and promises.is_unused(calendar.issues, id)
           and reaches_gap(db.pieces, calendar.issues, id, 0))
     }
@@ -86,7 +81,7 @@ pub fn work_out(db: State, disabled: Set<Text>, now: Moment) -> Forecast {
   })
 
   at_risk = by_expiry.filter(card => card.stage is :at_risk)
-  abandoned = abandoned_ids(db, disabled)
+  abandoned = abandoned_ids(db)
   Forecast {
     today: current.today,
     coming,
@@ -99,12 +94,14 @@ pub fn work_out(db: State, disabled: Set<Text>, now: Moment) -> Forecast {
   }
 }
 
-fn abandoned_ids(db: State, disabled: Set<Text>) -> Set<Text> {
+fn abandoned_ids(db: State) -> Set<Text> {
   claim every id: Text {
-    result.has(id) == (db.pieces.row(id) is some(saved) and saved.is_abandoned(disabled))
+    result.has(id) == (db.pieces.row(id) is some(saved) and account.is_abandoned(db, saved))
   }
 
-  Set.of(db.pieces.all().keys().filter(id => db.pieces.get(id)?.is_abandoned(disabled) == true))
+  Set.of(db.pieces.all().keys().filter(id => {
+    db.pieces.get(id) is some(saved) and account.is_abandoned(db, saved)
+  }))
 }
 
 fn without(ids: Set<Text>, shown: [PieceCard]) -> List<PieceCard> {

@@ -57,6 +57,9 @@ test "while a writer is disabled, only their submitted pieces could fill a date"
     expect could_fill(eve) == "S" and lineup(eve) == "A -"
     eve.send(Server.review.send_back(seen(eve, s), "Shorter."))
     expect could_fill(eve) == ""
+    scenarios.kill()
+    scenarios.start([])
+    expect could_fill(eve) == ""
     eve.send(Server.people.set_disabled(ann_id, false))
     expect could_fill(eve) == "B R S"
   })

@@ -7,6 +7,7 @@
 import server/backend { After, Staff, Tx }
 import server/members
 import server/password_reset
+import server/rules
 import ./account
 import ./account { UserName }
 import ./account_mail
@@ -24,6 +25,23 @@ pub fn add_first_admin() {
     Role.admin.rank(),
     (draft, admin) => { draft.state.names.insert(admin.id, "Admin") },
   )
+}
+
+// Earlier releases disabled people without saving a copy, so each start brings it up to date.
+pub fn copy_who_is_disabled() {
+  database.change(rules.no_caller(), (db, tx) => copy_disabled(edit db, tx.members))
+}
+
+fn copy_disabled(edit db: State, accounts: members.Members) {
+  claim identical(db, State { ..old db, disabled: db.disabled })
+
+  for id in db.disabled.all().keys() {
+    if accounts.get(id)?.disabled != true { db.disabled.remove(id) }
+  }
+
+  for member in accounts.list().items {
+    if member.disabled and not db.disabled.has(member.id) { db.disabled.insert(member.id, ()) }
+  }
 }
 
 pub data Person {
@@ -82,7 +100,7 @@ export mutation set_role(staff: Staff, edit _db: State, edit tx: Tx, id: Text, r
 // For someone who has left. They're signed out and can't sign in, and their rows stay.
 export mutation set_disabled(
   staff: Staff,
-  edit _db: State,
+  edit db: State,
   edit tx: Tx,
   id: Text,
   is_disabled: Bool,
@@ -92,4 +110,6 @@ export mutation set_disabled(
   } else {
     members.enable(edit tx, id, members.as_staff(staff), database)
   }
+
+  copy_disabled(edit db, tx.members)
 }

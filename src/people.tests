@@ -1,4 +1,5 @@
 import test_tabs { open_tab }
+import server/saved_state
 import server/scenarios { TestClient, anonymous, checkpoint }
 import ./account { mailed_code, signed_in }
 import ./main { play }
@@ -59,4 +60,17 @@ test "an admin can disable another, even the first, but not themselves" with sce
     expect first.send(Server.people.list()) fails e and e.kind is :signed_out
     expect ann.send(Server.people.set_disabled(ann_id, true)) fails e and e.kind is :forbidden
   })
+}
+
+// This is what a start finds if another release has disabled Ann and enabled Bo.
+test "the copy of who is disabled catches up with the accounts" {
+  var db = State {}, tx = saved_state.fake_tx("", Moment.epoch())
+  [ann, bo] = ["ann@example.com", "bo@example.com"].map(email => {
+    password_reset.invite(edit tx, email, members.allowed_by_app(), database).id
+  }) else panic("two were invited")
+
+  members.disable(edit tx, ann, members.allowed_by_app(), database)
+  db.disabled.insert(bo, ())
+  copy_disabled(edit db, tx.members)
+  expect db.disabled.all().keys() == [ann]
 }

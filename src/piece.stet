@@ -30,11 +30,6 @@ pub fn Piece.version(self, id: Str) -> Version {
   Version { id, revision: @revision, status: @status }
 }
 
-// Whether only its writer could go on with this piece, and they're among the disabled.
-pub fn Piece.is_abandoned(self, disabled: Set<Text>) -> Bool {
-  @status is :draft | :returned and disabled.has(@writer_id)
-}
-
 // An approval is of what the editor read, so a changed piece goes back to them.
 pub fn Piece.revised(self, entered: Content) -> Piece {
   Piece {

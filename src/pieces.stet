@@ -1,6 +1,6 @@
 // What people read about pieces.
 import time { Date }
-import server/backend { Now, Request, User }
+import server/backend { Now, User }
 import ./access
 import ./account
 import ./cards { PieceCard }
@@ -8,7 +8,7 @@ import ./filling { Candidate }
 import ./history { Step }
 import ./piece { Content, ReviewedCopy }
 import ./schedule { Schedule }
-import ./state { database, State }
+import ./state { State }
 import ./workflow { Action }
 
 pub data HistoryLine { who: Text, at: Moment, step: Step }
@@ -35,14 +35,9 @@ export query list(_: User, db: State, now: Now) -> List<PieceCard> {
   cards.of_all_pieces(db, Schedule(db, now)).reversed()
 }
 
-export query one(user: User, request: Request, now: Now, id: Text) -> PieceDetail {
-  disabled = account.disabled_ids()
-  database.read(request, db => detail(db, disabled, user, now, id))
-}
-
-pub fn detail(db: State, disabled: Set<Text>, user: User, now: Moment, id: Str) -> PieceDetail {
+export query one(user: User, db: State, now: Now, id: Text) -> PieceDetail {
   PieceDetail {
-    ..public_detail(db, disabled, user, now, id),
+    ..public_detail(db, user, now, id),
     text: access.content(db, user, id)?.text,
     last_reviewed: outdated_review(db, user, id),
     history: newest_history(db, user, id),
@@ -50,10 +45,10 @@ pub fn detail(db: State, disabled: Set<Text>, user: User, now: Moment, id: Str) 
 }
 
 // This reads no private row, which proofs/privacy.stet relies on.
-fn public_detail(db: State, disabled: Set<Text>, user: User, now: Moment, id: Str) -> PieceDetail {
+fn public_detail(db: State, user: User, now: Moment, id: Str) -> PieceDetail {
   current = Schedule(db, now)
   (saved, card) = (access.any_piece(db, id), cards.of_piece(db, current, id))
-  is_abandoned = saved.is_abandoned(disabled)
+  is_abandoned = account.is_abandoned(db, saved)
   PieceDetail {
     card,
     text: none,

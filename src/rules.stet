@@ -14,6 +14,12 @@ pub fn only_editors_name_others(before: State, after: State, tx: Tx) -> Bool {
   is_by_editor(tx) or after.names.all_changes(before.names, (id, _, _) => id == tx.user_id)
 }
 
+pub fn disabled_follows_the_accounts(before: State, after: State, tx: Tx) -> Bool {
+  after.disabled.all_changes(before.disabled, (id, _, row) => {
+    (row is not none) == (tx.members.get(id)?.disabled == true)
+  })
+}
+
 // ## Pieces
 
 // `edits_are_revisions` makes the revision stand for the title, the window and the text.

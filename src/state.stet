@@ -34,6 +34,10 @@ pub type State {
 
   // By user id. Show these to others, and not email addresses.
   pub names: store.Table<Text, UserName> = store.Table(),
+
+  // The ids of those who are disabled. It's a copy, since a query that takes `db` can't read the
+  // accounts, and only such a query can be proved from end to end.
+  pub disabled: store.Table<Text, ()> = store.Table(),
   pub dates: store.Table<Date, Slot, store.InMemory, DateIndexes> = store.Table(),
   pub pieces: store.Table<Text, Piece> = store.Table(),  // by id, so the oldest is first
   pub texts: store.Table<Text, Private<PieceText>> = store.Table(),  // by the piece's id
@@ -88,11 +92,24 @@ pub State is saved_state.Stored {
   // nothing is saved. Each `proved require` is a proof that no mutation breaks its rule.
   fn rules(before: State, after: State, edit tx: saved_state.Tx) {
     // A new table won't compile until it's listed here. Give it a rule, or write `name: _`.
-    State { zone_name: _, names: _, dates: _, pieces: _, texts: _, events: _, reviewed: _ } = after
+    State {
+      zone_name: _,
+      names: _,
+      disabled: _,
+      dates: _,
+      pieces: _,
+      texts: _,
+      events: _,
+      reviewed: _,
+    } = after
 
     tx.guard_rule(
       "only an editor sets someone else's name",
       rules.only_editors_name_others(before, after, tx),
+    )
+    tx.guard_rule(
+      "who is disabled is copied from the accounts",
+      rules.disabled_follows_the_accounts(before, after, tx),
     )
     kept_writers = tx.keeps_rule(
       "only its writer adds, edits or deletes a piece",

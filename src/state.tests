@@ -34,6 +34,10 @@ test "only an editor sets someone else's name" {
   expect broken_by("bo", db => db.names.put("ann", "Ann")).contains("someone else's name")
 }
 
+test "who is disabled is copied from the accounts" {
+  expect broken_by(each("ann", "eve"), db => db.disabled.put("bo", ())).contains("the accounts")
+}
+
 test "only its writer adds, edits or deletes a piece" {
   (rule, other) = ("only its writer", each("bo", "eve"))
   expect broken_by("ann", db => db.pieces.put("draft", anns_piece(:draft, 2))) == ""

@@ -1,6 +1,7 @@
 // Proves what one more approved piece does to the calendar, and so that the forecast names the
 // right drafts without filling the calendar again for each.
 import time { Date }
+import server/backend { Now, User }
 import ../filling { Issue }
 import ../forecast
 import ../piece { Piece }
@@ -12,16 +13,16 @@ import ./closing
 // A piece is listed as able to fill the first empty date just if approving it would, and it's
 // either submitted or its writer isn't disabled. No approval brings that date closer. Nothing calls
 // this, but `stet prove` proves it.
-pub fn could_fill_is_right(edit db: State, disabled: Set<Text>, now: Moment, id: Text) -> Bool {
+pub fn could_fill_is_right(user: User, edit db: State, now: Now, id: Text) -> Bool {
   claim if succeeds { result }
 
   saved = db.pieces.get(id) else return true
-  before = forecast.work_out(db, disabled, now)
+  before = forecast.get(user, db, now)
   is_listed = before.could_fill.any(card => card.id == id)
   if saved.status is :approved { return not is_listed }
 
   (_was, _now) = approve(edit db, now, id, saved)
-  after = forecast.work_out(db, disabled, now)
+  after = forecast.get(user, db, now)
   proof approval_moves_gap(
     (old db).pieces,
     _was.issues,
@@ -33,7 +34,10 @@ pub fn could_fill_is_right(edit db: State, disabled: Set<Text>, now: Moment, id:
   )
 
   if after.first_empty == before.first_empty { return not is_listed }
-  if is_listed != (saved.status is :submitted or not disabled.has(saved.writer_id)) { return false }
+  if is_listed != (saved.status is :submitted or not db.disabled.has(saved.writer_id)) {
+    return false
+  }
+
   gap = before.first_empty else return false
   next_gap = after.first_empty else return true
   next_gap > gap

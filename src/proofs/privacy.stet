@@ -58,9 +58,9 @@ pub type Query =
   | calendar
   | desk
   | waiting_count
-  | forecast(disabled: Set<Text>)
+  | forecast
   | all_pieces
-  | one_piece(disabled: Set<Text>, id: Text)
+  | one_piece(id: Text)
   | time_zone
   | content(id: Text)
 
@@ -75,12 +75,12 @@ pub fn queries_agree(user: User, db: State, other: State, now: Now, asked: Query
     :calendar => read_alike(db, other, it => dates.list(user, it, now))
     :desk => read_alike(db, other, it => desk.get(user, it, now))
     :waiting_count => read_alike(db, other, it => desk.waiting_count(user, it, now))
-    :forecast(disabled) => read_alike(db, other, it => forecast.work_out(it, disabled, now))
+    :forecast => read_alike(db, other, it => forecast.get(user, it, now))
     :all_pieces => read_alike(db, other, it => pieces.list(user, it, now))
     :content(id) => read_alike(db, other, it => writing.content(user, it, id))
-    :one_piece(disabled, id) => {
+    :one_piece(id) => {
       have_same_history(user, db, other, id)
-      read_alike(db, other, it => pieces.detail(it, disabled, user, now, id))
+      read_alike(db, other, it => pieces.one(user, it, now, id))
     }
   }
 }
