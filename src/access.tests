@@ -156,6 +156,13 @@ fn use_the_calendar(user: TestClient, admin: TestClient, name: Str) {
   // The test may have approved other pieces by now, and one of those could take the date.
   admin.send(Server.pins.pin(date, seen(admin, id)))
   admin.send(Server.dates.mark_sent(date, id))
+
+  next = date.plus_days(1) else panic("no such date")
+  unmarked = approved(user, admin, "An unmarked story by {name}", 1, 9)
+  _ = admin.send(Server.dates.add(next, :daily, 1))
+  admin.send(Server.pins.pin(next, seen(admin, unmarked)))
+  scenarios.wait(48h)
+  admin.send(Server.dates.confirm(next, unmarked))
 }
 
 // two_worlds makes up every other call itself.
@@ -163,5 +170,6 @@ fn try_the_calendar(outsider: TestClient, id: Str) {
   for client in [copy outsider, anonymous()] {
     _ = client.post_call(Server.pins.unpin(march(1), id))
     _ = client.post_call(Server.dates.mark_sent(march(1), id))
+    _ = client.post_call(Server.dates.confirm(march(1), id))
   }
 }

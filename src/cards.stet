@@ -21,7 +21,7 @@ pub data PieceCard {
   version: Version,
 }
 
-pub data IssueCard { key date: Date, piece: PieceCard? }
+pub data IssueCard { key date: Date, piece: PieceCard?, is_unconfirmed: Bool }
 
 // Whether a card has its piece's own title, window, version and stage.
 pub spec fn is_accurate(db: State, current: Schedule, card: PieceCard) -> Bool {
@@ -75,12 +75,15 @@ pub fn of_issues(db: State, current: Schedule, issues: [Issue]) -> List<IssueCar
   issues.map(issue => IssueCard {
     date: issue.date,
     piece: issue.piece_id.map(id => of_piece(db, current, id)),
+    is_unconfirmed: issue.slot is :unconfirmed(_),
   })
 }
 
 pub spec fn are_of_issues(shown: [IssueCard], issues: [Issue]) -> Bool {
   shown.size == issues.size
     and (every i, card in shown {
-      card.date == issues[i].date and card.piece?.id == issues[i].piece_id
+      card.date == issues[i].date
+        and card.piece?.id == issues[i].piece_id
+        and card.is_unconfirmed == (issues[i].slot is :unconfirmed(_))
     })
 }

@@ -24,7 +24,9 @@ export query list(_: User, db: State, now: Now) -> Calendar {
   claim if succeeds {
     cards.are_of_issues(
       result.past,
-      Schedule(db, now).issues.filter(it => it.slot is :sent(_) | :missed).reversed(),
+      Schedule(db, now).issues
+        .filter(it => it.slot is :sent(_) | :unconfirmed(_) | :missed)
+        .reversed(),
     )
   }
 
@@ -143,6 +145,16 @@ export mutation mark_sent(_: Staff, edit db: State, edit tx: Tx, date: Date, id:
     fail calls.invalid(
       "Today's piece has changed. If you sent the earlier one, pin it to today first."
     )
+  }
+
+  db.dates.put(date, :sent(id))
+}
+
+// Says that an issue which nobody marked did go out with the piece that midnight recorded.
+export mutation confirm(_: Staff, edit db: State, edit tx: Tx, date: Date, id: Text) {
+  schedule.catch_up(edit db, tx.now)
+  if db.dates.get(date) != Slot.unconfirmed(id) {
+    fail calls.invalid("That issue is no longer waiting to be confirmed.")
   }
 
   db.dates.put(date, :sent(id))

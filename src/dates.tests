@@ -1,6 +1,12 @@
 import server/scenarios
-import ./helpers { add_thursdays, approved, editor, lineup, march, past_lineup, writer }
+import ./helpers {
+  Sample, sample, seen, stage_of, to_confirm, add_thursdays, approved, editor, lineup, march,
+  past_lineup, writer,
+}
 import ./main { play }
+import ./desk
+import ./pins
+import ./time_zone
 
 with scenarios
 
@@ -69,5 +75,51 @@ test "today's issue can change until it's marked as sent" {
     eve.send(Server.dates.mark_sent(march(1), toads))
     approved(ann, eve, "Newts", 1, 10)
     expect (past_lineup(ann), lineup(ann)) == ("Toads", "Newts")
+  })
+}
+
+test "an issue that nobody marked is on each editor's desk until one confirms it" {
+  play(() => {
+    (Sample { ann, eve, b, c, .. }, flo) = (sample(), editor("flo"))
+    expect eve.send(Server.dates.confirm(march(4), b)) fails e and e.kind is :invalid
+    scenarios.wait(24h * 4)
+    expect ann.send(Server.dates.list()).past.map(it => it.is_unconfirmed) == [true]
+    expect [eve, flo, ann].map(it => to_confirm(it)) == [[4], [4], []]
+    expect [eve, flo, ann].map(it => it.send(Server.desk.waiting_count())) == [1, 1, 0]
+    expect stage_of(ann, b) is :published
+
+    expect ann.send(Server.dates.confirm(march(4), b)) fails e and e.kind is :forbidden
+    expect eve.send(Server.dates.confirm(march(4), c)) fails e and e.kind is :invalid
+    eve.send(Server.dates.confirm(march(4), b))
+    expect to_confirm(flo).is_empty() and flo.send(Server.desk.waiting_count()) == 0
+    expect stage_of(ann, b) is :published and (past_lineup(ann), lineup(ann)) == ("B", "C A")
+  })
+}
+
+test "a pinned issue needs confirming too, but not one that was marked or went empty" {
+  play(() => {
+    Sample { eve, a, b, c, .. } = sample()
+    _ = eve.send(Server.dates.add(march(25), :weekly, 1))
+    eve.send(Server.pins.pin(march(18), seen(eve, a)))
+    scenarios.wait(24h * 10)
+    eve.send(Server.dates.mark_sent(march(11), c))
+    scenarios.wait(24h * 15)
+    expect past_lineup(eve) == "B C A -" and to_confirm(eve) == [4, 18]
+    eve.send(Server.dates.confirm(march(18), a))
+    expect to_confirm(eve) == [4]
+    eve.send(Server.dates.confirm(march(4), b))
+    expect to_confirm(eve).is_empty()
+  })
+}
+
+test "an issue can be confirmed in a zone where its day hasn't begun" {
+  play(() => {
+    Sample { eve, b, .. } = sample()
+    eve.send(Server.time_zone.set("Pacific/Kiritimati"))
+    scenarios.wait(73h + 30m)  // to 00:30 on March 5 there
+    eve.send(Server.time_zone.set("Pacific/Pago_Pago"))
+    expect eve.send(Server.dates.list()).today == march(3)
+    eve.send(Server.dates.confirm(march(4), b))
+    expect to_confirm(eve).is_empty()
   })
 }

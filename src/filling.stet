@@ -3,17 +3,18 @@ import time { Date }
 import ../share/date_window { DateWindow }
 import ./promises
 
-// What's saved about a publication date. Only an open one is filled by the app.
-pub type Slot = open | pinned(id: Text) | sent(id: Text) | missed
+// What's saved about a publication date. Only an open one is filled by the app. A piece is `sent`
+// once an editor has said so, and `unconfirmed` if it only went out because its day ended.
+pub type Slot = open | pinned(id: Text) | sent(id: Text) | missed | unconfirmed(id: Text)
 
 pub fn Slot.piece_id(self) -> Text? {
   match self {
-    :pinned(id) | :sent(id) => id
+    :pinned(id) | :sent(id) | :unconfirmed(id) => id
     :open | :missed => none
   }
 }
 
-pub fn Slot.is_closed(self) -> Bool { self is :sent(_) | :missed }
+pub fn Slot.is_closed(self) -> Bool { self is :sent(_) | :unconfirmed(_) | :missed }
 
 pub data Candidate { id: Text, window: DateWindow }
 
@@ -24,9 +25,10 @@ fn Candidate.goes_before(self, other: Candidate) -> Bool {
 // A publication date, and the piece that fills it.
 pub data Issue { date: Date, slot: Slot, piece_id: Text? }
 
-// What's saved once the issue has gone out.
+// What's saved once the issue's day is over.
 pub fn Issue.closed_slot(self) -> Slot {
-  if @piece_id is some(id) { :sent(id) } else { :missed }
+  if @slot is :sent(_) { return @slot }
+  if @piece_id is some(id) { :unconfirmed(id) } else { :missed }
 }
 
 // Goes through the dates in order, giving each open one the eligible piece that expires soonest. A

@@ -6,6 +6,7 @@ import ../share/date_window { DateWindow }
 import ../share/stage { Stage }
 import ./cards { IssueCard }
 import ./dates
+import ./desk
 import ./people { invited }
 import ./piece { Content, Status, Version }
 import ./pieces
@@ -70,6 +71,23 @@ pub fn stage_of(reader: TestClient, id: Str) -> Stage {
 // Adds March 4, 11, 18 and so on.
 pub fn add_thursdays(by: TestClient, count: Int) {
   _ = by.send(Server.dates.add(march(4), :weekly, count))
+}
+
+// The ticket's calendar, whose dates show B, C and A. Ann wrote them all, and Eve is an editor.
+pub data Sample { ann: TestClient, eve: TestClient, a: Text, b: Text, c: Text }
+
+pub fn sample() -> Sample {
+  (ann, eve) = (writer(), editor())
+  add_thursdays(eve, 3)
+  a = approved(ann, eve, "A", 1, 30)
+  b = approved(ann, eve, "B", 1, 12)
+  c = approved(ann, eve, "C", 1, 20)
+  Sample { ann, eve, a, b, c }
+}
+
+// The days of March whose issues are on this person's desk to be confirmed.
+pub fn to_confirm(reader: TestClient) -> List<Int> {
+  reader.send(Server.desk.get()).to_confirm.map(issue => Int(issue.date.day))
 }
 
 // The titles on the coming dates, with a dash for an empty one.

@@ -38,7 +38,7 @@ pub spec fn is_filled(pieces: Pieces, issues: [Issue]) -> Bool {
 pub spec fn keeps_what_is_saved(issues: [Issue]) -> Bool {
   every issue in issues {
     match issue.slot {
-      :pinned(id) | :sent(id) => issue.piece_id == id
+      :pinned(id) | :sent(id) | :unconfirmed(id) => issue.piece_id == id
       :missed => issue.piece_id is none
       :open => true
     }
@@ -96,7 +96,7 @@ pub spec fn holds_no_piece_twice(db: State) -> Bool {
 }
 
 pub spec fn held_on(db: State, date: Date) -> Text? {
-  if db.dates.row(date) is some(:pinned(id) | :sent(id)) { id } else { none }
+  if db.dates.row(date) is some(:pinned(id) | :sent(id) | :unconfirmed(id)) { id } else { none }
 }
 
 // ## As time passes
@@ -109,10 +109,11 @@ pub spec fn is_as_of(today: Date, planned: [Issue], issues: [Issue]) -> Bool {
     })
 }
 
-// A date that has passed went out with the piece that it was showing, or else was missed.
+// A date that has passed went out with the piece that it was showing, or else was missed. It's
+// not confirmed until an editor says that it was sent.
 pub spec fn slot_as_of(today: Date, issue: Issue) -> Slot {
-  if issue.date >= today { return issue.slot }
-  if issue.piece_id is some(id) { :sent(id) } else { :missed }
+  if issue.date >= today or issue.slot is :sent(_) { return issue.slot }
+  if issue.piece_id is some(id) { :unconfirmed(id) } else { :missed }
 }
 
 // Whether `after` is `before` with the past dates of its plan saved, and nothing else changed.
@@ -132,9 +133,10 @@ pub spec fn is_kept_or_closed(
 ) -> Bool {
   if date >= today { return slot == before.dates.row(date) }
   match (before.dates.row(date), slot) {
-    (some(:open), some(:sent(id))) => shows(planned, date, id) and may_fill(before.pieces, id, date)
+    (some(:open), some(:unconfirmed(id))) =>
+      shows(planned, date, id) and may_fill(before.pieces, id, date)
     (some(:open), now) => now == Slot.missed and shows(planned, date, none)
-    (some(:pinned(id)), now) => now == Slot.sent(id) and shows(planned, date, id)
+    (some(:pinned(id)), now) => now == Slot.unconfirmed(id) and shows(planned, date, id)
     (was, now) => now == was
   }
 }
@@ -185,7 +187,9 @@ pub spec fn is_unused(issues: [Issue], id: Str) -> Bool {
 pub spec fn is_at_stage(issues: [Issue], today: Date, id: Str, saved: Piece, stage: Stage) -> Bool {
   is_waiting = is_unused(issues, id) and saved.window.latest >= today
   match stage {
-    :published => any issue in issues { issue.piece_id == id and issue.slot is :sent(_) }
+    :published => any issue in issues {
+      issue.piece_id == id and issue.slot is :sent(_) | :unconfirmed(_)
+    }
     :pinned => any issue in issues { issue.piece_id == id and issue.slot is :pinned(_) }
     :scheduled => any issue in issues { issue.piece_id == id and issue.slot is :open }
     :expired => is_unused(issues, id) and saved.window.latest < today

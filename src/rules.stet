@@ -91,23 +91,31 @@ pub fn deleted_pieces_leave_no_text(before: State, after: State) -> Bool {
 
 // ## Dates
 
-// Anyone's change may close a date that has passed.
+// Anyone's change may close a date that has passed, but not confirm it.
 pub fn only_editors_change_dates(before: State, after: State, tx: Tx) -> Bool {
   if is_by_editor(tx) { return true }
   after.zone_name == before.zone_name
     and after.dates.all_changes(before.dates, (date, old_slot, new_slot) => {
-      date < before.today(tx.now) and old_slot is not none and new_slot?.is_closed() == true
+      date < before.today(tx.now)
+        and old_slot is not none
+        and new_slot is some(:unconfirmed(_) | :missed)
     })
 }
 
 pub fn closed_dates_are_fixed(before: State, after: State) -> Bool {
-  after.dates.all_old_rows(before.dates, slot => not slot.is_closed())
+  after.dates.all_changes(before.dates, (_, old_slot, new_slot) => match old_slot {
+    some(:unconfirmed(id)) => new_slot == Slot.sent(id)
+    some(:sent(_) | :missed) => false
+    some(:open | :pinned(_)) | none => true
+  })
 }
 
 pub fn pins_stay_put(before: State, after: State, tx: Tx) -> Bool {
   after.dates.all_changes(before.dates, (_, old_slot, new_slot) => {
     some(:pinned(id)) = old_slot else return true
-    new_slot == Slot.sent(id) or (new_slot == Slot.open and is_by_editor(tx))
+    new_slot == Slot.sent(id)
+      or new_slot == Slot.unconfirmed(id)
+      or (new_slot == Slot.open and is_by_editor(tx))
   })
 }
 
@@ -128,11 +136,12 @@ pub fn held_pieces_fit(before: State, after: State) -> Bool {
 
 // ## Time
 
-// An issue can be sent on its own day, but isn't missed until that day is over.
+// An editor can send an issue on its own day, and nothing else closes it until that day is over.
+// One that's closed already may be in the future, after a move to a zone that's farther west.
 pub fn dates_are_not_closed_early(before: State, after: State, tx: Tx) -> Bool {
-  after.dates.all_changes(before.dates, (date, _, new_slot) => match new_slot {
-    some(:sent(_)) => date <= before.today(tx.now)
-    some(:missed) => date < before.today(tx.now)
+  after.dates.all_changes(before.dates, (date, old_slot, new_slot) => match new_slot {
+    some(:sent(_)) => date <= before.today(tx.now) or old_slot?.is_closed() == true
+    some(:unconfirmed(_) | :missed) => date < before.today(tx.now)
     some(:open | :pinned(_)) | none => true
   })
 }

@@ -45,7 +45,8 @@ pub fn Schedule.new(db: State, now: Moment) -> Schedule {
     if issue.piece_id is some(id) { by_piece[id] = issue }
   }
 
-  unpublished = candidates(db).filter(it => by_piece.get(it.id)?.slot is not some(:sent(_)))
+  unpublished =
+    candidates(db).filter(it => by_piece.get(it.id)?.slot is not some(:sent(_) | :unconfirmed(_)))
   Schedule { today, issues, by_piece, unpublished, planned: proof_only(planned) }
 }
 
@@ -98,7 +99,7 @@ pub fn Schedule.stage_of(self, id: Str, saved: Piece) -> Stage {
   claim promises.is_at_stage(@issues, @today, id, saved, result)
 
   match (@by_piece.get(id)?.slot, saved.status) {
-    (some(:sent(_)), _) => :published
+    (some(:sent(_) | :unconfirmed(_)), _) => :published
     (some(:pinned(_)), _) => :pinned
     (some(_), _) => :scheduled
     (none, _) if saved.window.has_passed(@today) => :expired

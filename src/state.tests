@@ -163,9 +163,25 @@ test "past dates are closed before the plan changes" {
   expect broken_by("eve", db => { db.zone_name = "America/Lima" }, before: behind())
     .contains("past dates")
   expect broken_by("eve", db => db.dates.put(march(0), :open)).contains("past dates")
-  expect broken_by("ann", db => db.dates.put(march(0), :sent("approved")), before: behind()) == ""
+  expect broken_by("ann", db => db.dates.put(march(0), :unconfirmed("approved")), before: behind())
+    == ""
   expect broken_by("ann", db => db.dates.put(march(4), :sent("approved")))
     .contains("changes the calendar")
+}
+
+test "only an editor confirms an issue, with the piece that it had, and that's never undone" {
+  var before = behind()
+  if each(true, false) { before.dates.put(march(0), :unconfirmed("approved")) }
+  expect broken_by("eve", db => db.dates.put(march(0), :sent("approved")), before: before) == ""
+  expect broken_by("ann", db => db.dates.put(march(0), :sent("approved")), before: before)
+    .contains("changes the calendar")
+
+  before.dates.put(march(0), :unconfirmed("approved"))
+  before.pieces.insert("spare", anns_piece(:approved))
+  for (day, slot) in [(0, Slot.sent("spare")), (0, Slot.missed), (-3, Slot.unconfirmed("sent"))] {
+    expect broken_by("eve", db => db.dates.put(march(day), slot), before: before)
+      .contains("what went out")
+  }
 }
 
 test "a date that has passed isn't removed" {
@@ -182,6 +198,8 @@ test "a date isn't closed before its time" {
   var due_today = sample_state()
   due_today.dates.insert(march(1), :open)
   expect broken_by("eve", db => db.dates.put(march(1), :sent("approved")), before: due_today) == ""
+  expect broken_by("eve", db => db.dates.put(march(1), :unconfirmed("approved")), before: due_today)
+    .contains(rule)
   due_today.pieces.remove("approved")
   expect broken_by("eve", db => db.dates.put(march(each(1, 4)), :missed), before: due_today)
     .contains(rule)

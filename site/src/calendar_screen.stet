@@ -7,7 +7,7 @@ import ../../src/account
 import ../../src/cards { IssueCard }
 import ../../src/dates
 import ../../src/time_zone
-import ./date_controls { AddDatesDialog, DateControls }
+import ./date_controls { AddDatesDialog, ConfirmButton, DateControls }
 import ./layout { Shell }
 import ./piece_parts { DateLeaf, PieceHeading, StageBadge }
 import ./wording
@@ -104,6 +104,10 @@ view IssueRow(issue: IssueCard, today: Date, period: Period, is_editor: Bool) {
       </div>
     }
     if issue.date == today { <span class="badge primary">"Today"</span> }
+    if issue.is_unconfirmed { <span class="badge warning">"Not confirmed"</span> }
     if is_editor and period is :coming { <DateControls issue={issue} today={today}/> }
+    if is_editor and issue.is_unconfirmed and issue.piece is some(piece) {
+      <ConfirmButton date={issue.date} piece={piece}/>
+    }
   </li>
 }

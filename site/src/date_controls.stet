@@ -71,6 +71,16 @@ pub view MarkSentButton(date: Date, piece: PieceCard) {
   </button>
 }
 
+pub view ConfirmButton(date: Date, piece: PieceCard) {
+  <button
+    class="small"
+    aria-label="Confirm {wording.day(date)}"
+    on.click={await Server.dates.confirm(date, piece.id)}
+  >
+    <Icon name={icons.check}/>"Confirm"
+  </button>
+}
+
 view PinDialog(date: Date, on.close) {
   live choices = Server.pins.choices(date)
 

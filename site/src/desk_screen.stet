@@ -1,9 +1,10 @@
-// A person's own pieces, and for an editor, those that are waiting for a decision.
-import ../../src/cards { PieceCard }
+// A person's own pieces, and for an editor, what's waiting for a decision.
+import ../../src/cards { IssueCard, PieceCard }
 import ../../src/desk
 import ../../src/forecast { Forecast }
+import ./date_controls { ConfirmButton }
 import ./layout { Shell }
-import ./piece_parts { PieceRow }
+import ./piece_parts { PieceHeading, PieceRow }
 import ./wording
 
 view DeskScreen() at "/desk" in Shell {
@@ -14,8 +15,9 @@ view DeskScreen() at "/desk" in Shell {
   <main class="flow">
     <hgroup>
       <h1>"Your desk"</h1>
-      <p>"In each tray, the piece that expires soonest is on top."</p>
+      <p>"In each tray of pieces, the one that expires soonest is on top."</p>
     </hgroup>
+    if not @trays.to_confirm.is_empty() { <ToConfirm issues={@trays.to_confirm}/> }
     if @trays.to_review is some(waiting) {
       <Tray
         id="to-review"
@@ -48,6 +50,24 @@ view DeskScreen() at "/desk" in Shell {
       <Tray id="expired" heading="In need of new dates" pieces={expired} outlook={@outlook}/>
     }
   </main>
+}
+
+view ToConfirm(issues: [IssueCard]) {
+  <section id="to-confirm">
+    <h2>"To confirm"</h2>
+    <ul class="list">
+      for issue in issues {
+        piece = issue.piece else continue
+        <li>
+          <div>
+            <PieceHeading piece={piece}/>
+            <p class="remark">"Did it go out on {wording.weekday_and_day(issue.date)}?"</p>
+          </div>
+          <ConfirmButton date={issue.date} piece={piece}/>
+        </li>
+      }
+    </ul>
+  </section>
 }
 
 view Tray(heading: Str, pieces: [PieceCard], outlook: Forecast, if_none: Str = "", ...section) {
