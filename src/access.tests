@@ -4,7 +4,7 @@ import server/scenarios { TestClient, anonymous }
 import server/two_worlds
 import ./account { joined, signed_in }
 import ./dates
-import ./helpers { approved, draft, march, rewrite, seen, story, submitted }
+import ./helpers { approved, draft, march, opened, rewrite, seen, story, submitted }
 import ./main { play }
 import ./people { invited }
 import ./pins
@@ -161,15 +161,21 @@ fn use_the_calendar(user: TestClient, admin: TestClient, name: Str) {
   unmarked = approved(user, admin, "An unmarked story by {name}", 1, 9)
   _ = admin.send(Server.dates.add(next, :daily, 1))
   admin.send(Server.pins.pin(next, seen(admin, unmarked)))
+  (later, latest) = (date.day + 7, date.day + 8)
+  _ = admin.send(Server.dates.preview_move(opened(admin, later), march(latest)))
+  admin.send(Server.dates.move(opened(admin, later), march(latest)))
   scenarios.wait(48h)
   admin.send(Server.dates.confirm(next, unmarked))
 }
 
 // two_worlds makes up every other call itself.
 fn try_the_calendar(outsider: TestClient, id: Str) {
+  issue = opened(outsider, 1)
   for client in [copy outsider, anonymous()] {
     _ = client.post_call(Server.pins.unpin(march(1), id))
     _ = client.post_call(Server.dates.mark_sent(march(1), id))
     _ = client.post_call(Server.dates.confirm(march(1), id))
+    _ = client.post_call(Server.dates.preview_move(issue, march(2)))
+    _ = client.post_call(Server.dates.move(issue, march(2)))
   }
 }

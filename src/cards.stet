@@ -21,7 +21,7 @@ pub data PieceCard {
   version: Version,
 }
 
-pub data IssueCard { key date: Date, piece: PieceCard?, is_unconfirmed: Bool }
+pub data IssueCard { key date: Date, piece: PieceCard?, is_unconfirmed: Bool, revision: Int }
 
 // Whether a card has its piece's own title, window, version and stage.
 pub spec fn is_accurate(db: State, current: Schedule, card: PieceCard) -> Bool {
@@ -76,6 +76,7 @@ pub fn of_issues(db: State, current: Schedule, issues: [Issue]) -> List<IssueCar
     date: issue.date,
     piece: issue.piece_id.map(id => of_piece(db, current, id)),
     is_unconfirmed: issue.slot is :unconfirmed(_),
+    revision: db.revision_of(issue.date),
   })
 }
 

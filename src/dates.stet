@@ -4,6 +4,7 @@ import time { Date }
 import server/backend { Now, Staff, Tx, User }
 import ./cards { IssueCard }
 import ./filling { Slot }
+import ./preview { Preview }
 import ./schedule { Schedule }
 import ./state { State }
 
@@ -12,6 +13,9 @@ pub type DateCount = Int where 1 <= it <= 52, "Add from 1 to 52 dates at a time.
 
 // This catches a mistyped year, and bounds the work of filling the calendar.
 const max_months_ahead = 60
+
+// An issue as it was when an editor opened a form about it.
+pub data Opened { date: Date, revision: Int }
 
 // `past` has the newest first.
 pub data Calendar { today: Date, coming: List<IssueCard>, past: List<IssueCard> }
@@ -131,6 +135,59 @@ export mutation remove(_: Staff, edit db: State, edit tx: Tx, date: Date) {
   schedule.catch_up(edit db, tx.now)
   check_open(db, date)
   db.dates.remove(date)
+}
+
+export mutation move(_: Staff, edit db: State, edit tx: Tx, opened: Opened, day: Date) {
+  move_issue(edit db, tx.now, opened, day)
+}
+
+export query preview_move(_: Staff, db: State, now: Now, opened: Opened, day: Date) -> Preview {
+  var after = copy db
+  // allow(lost-edit): This is a dry run.
+  move_issue(edit after, now, opened, day)
+  preview.of_change(db, after, now, opened.date)
+}
+
+fn move_issue(edit db: State, now: Moment, opened: Opened, day: Date) {
+  today = schedule.catch_up(edit db, now)
+  check_as_opened(db, opened)
+  slot = coming_slot(db, opened.date)
+  check_free(db, day)
+  check_coming(day, today)
+  if slot is :pinned(id) and not may_fill(db, id, day) {
+    fail calls.invalid("That day is outside the pinned piece's window.", field: "day")
+  }
+
+  db.dates.remove(opened.date)
+  db.dates.insert(day, slot)
+  db.count_revision(opened.date)
+  db.count_revision(day)
+}
+
+pub fn check_as_opened(db: State, opened: Opened) {
+  if db.revision_of(opened.date) != opened.revision {
+    fail calls.invalid(
+      "This issue has been changed since you opened this form. Close it, and look again."
+    )
+  }
+}
+
+pub fn check_free(db: State, day: Date) {
+  if db.dates.has(day) {
+    fail calls.invalid("That's already on the calendar.", field: "day")
+  }
+}
+
+pub fn check_coming(day: Date, today: Date) {
+  if day < today {
+    fail calls.invalid("That date has already passed.", field: "day")
+  }
+
+  if is_too_far_ahead(day, today) { fail too_far_ahead() }
+}
+
+pub fn may_fill(db: State, id: Str, day: Date) -> Bool {
+  db.pieces.get(id) is some(saved) and saved.status is :approved and saved.window.includes(day)
 }
 
 // Closes today's issue before midnight would, so that a later approval can't change it.

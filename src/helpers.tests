@@ -5,11 +5,12 @@ import server/scenarios { TestClient }
 import ../share/date_window { DateWindow }
 import ../share/stage { Stage }
 import ./cards { IssueCard }
-import ./dates
+import ./dates { Opened }
 import ./desk
 import ./people { invited }
 import ./piece { Content, Status, Version }
 import ./pieces
+import ./preview { Preview }
 import ./review
 import ./writing
 
@@ -88,6 +89,27 @@ pub fn sample() -> Sample {
 // The days of March whose issues are on this person's desk to be confirmed.
 pub fn to_confirm(reader: TestClient) -> List<Int> {
   reader.send(Server.desk.get()).to_confirm.map(issue => Int(issue.date.day))
+}
+
+// What a form would begin from, if it were opened now on that day's issue.
+pub fn opened(reader: TestClient, day: Int) -> Opened {
+  calendar = reader.send(Server.dates.list())
+  revision = (calendar.past + calendar.coming).first_where(it => it.date == march(day))?.revision
+  Opened { date: march(day), revision: revision else 0 }
+}
+
+// Such as "B4 C11 -18", for the issues on those days of March.
+pub fn dated(issues: [IssueCard]) -> Text {
+  issues.map(issue => Text("{issue.piece?.title else "-"}{issue.date.day}")).join(" ")
+}
+
+// Such as "B scheduled 11, A reserve".
+pub fn displaced(shown: Preview) -> Text {
+  shown.displaced
+    .map(card => {
+      Text("{card.title} {card.stage.name}{card.date.map(it => Text(" {it.day}")) else ""}")
+    })
+    .join(", ")
 }
 
 // The titles on the coming dates, with a dash for an empty one.

@@ -37,6 +37,7 @@ export mutation pin(user: User, edit db: State, edit tx: Tx, date: Date, seen: S
   }
 
   db.dates.put(date, :pinned(id))
+  db.count_revision(date)
 }
 
 // This names the piece, so that a screen that's out of date can't undo a newer pin.
@@ -47,4 +48,5 @@ export mutation unpin(_: Staff, edit db: State, edit tx: Tx, date: Date, id: Tex
   }
 
   db.dates.put(date, :open)
+  db.count_revision(date)
 }

@@ -110,13 +110,19 @@ pub fn closed_dates_are_fixed(before: State, after: State) -> Bool {
   })
 }
 
+// A pin goes with its issue if that's moved to a free day.
 pub fn pins_stay_put(before: State, after: State, tx: Tx) -> Bool {
   after.dates.all_changes(before.dates, (_, old_slot, new_slot) => {
     some(:pinned(id)) = old_slot else return true
     new_slot == Slot.sent(id)
       or new_slot == Slot.unconfirmed(id)
       or (new_slot == Slot.open and is_by_editor(tx))
+      or (new_slot is none and is_by_editor(tx) and adds_date(before, after, :pinned(id)))
   })
+}
+
+fn adds_date(before: State, after: State, slot: Slot) -> Bool {
+  not after.dates.all_changes(before.dates, (_, was, now) => was is not none or now != slot)
 }
 
 pub fn held_pieces_are_fixed(before: State, after: State) -> Bool {

@@ -90,6 +90,10 @@ pub fn Schedule.date_of(self, id: Str) -> Date? {
   @by_piece.get(id)?.date
 }
 
+pub fn Schedule.piece_on(self, date: Date) -> Text? {
+  @issues.first_where(issue => issue.date == date)?.piece_id
+}
+
 // Whether today's issue shows this piece, and it's neither pinned nor sent.
 pub fn Schedule.is_held_today(self, id: Str) -> Bool {
   @by_piece.get(id) is some(issue) and issue.date == @today and issue.slot is :open

@@ -39,6 +39,10 @@ pub type State {
   // accounts, and only such a query can be proved from end to end.
   pub disabled: store.Table<Text, ()> = store.Table(),
   pub dates: store.Table<Date, Slot, store.InMemory, DateIndexes> = store.Table(),
+
+  // How often an issue has been corrected, moved, pinned or unpinned on each day. A row outlasts
+  // its issue, so that a form can tell if that has left and come back.
+  pub date_revisions: store.Table<Date, Int> = store.Table(),
   pub pieces: store.Table<Text, Piece> = store.Table(),  // by id, so the oldest is first
   pub texts: store.Table<Text, Private<PieceText>> = store.Table(),  // by the piece's id
   pub events: store.Table<(Text, Text), Private<Event>> = store.Table(),  // by piece, oldest first
@@ -59,6 +63,13 @@ pub fn State.has_unclosed_date_before(self, today: Date) -> Bool {
 
   // A proof can't tell which dates `all().before(today)` would walk.
   @dates.all().to_list().any(((date, slot)) => date < today and not slot.is_closed())
+}
+
+pub fn State.revision_of(self, date: Date) -> Int { @date_revisions.get(date) else 0 }
+
+// Call this to have the forms that are open on that day's issue refused.
+pub fn State.count_revision(edit self, date: Date) {
+  @date_revisions.put(date, @revision_of(date) + 1)
 }
 
 // Returns the slot in which this piece is pinned or was sent.
@@ -97,6 +108,7 @@ pub State is saved_state.Stored {
       names: _,
       disabled: _,
       dates: _,
+      date_revisions: _,
       pieces: _,
       texts: _,
       events: _,

@@ -235,6 +235,23 @@ test "a pin lasts until its piece is sent or an editor unpins it" {
   }
 }
 
+test "a pin only leaves its date with its issue, for a free day in its window" {
+  for (day, slot, rule) in [
+    (12, Slot.pinned("pinned"), ""),
+    (12, Slot.open, "a pin lasts"),
+    (12, Slot.pinned("approved"), "a pin lasts"),
+    (4, Slot.pinned("pinned"), "a pin lasts"),
+    (21, Slot.pinned("pinned"), "whose window includes it"),
+  ] {
+    broken = broken_by("eve", db => {
+      db.dates.remove(march(11))
+      db.dates.put(march(day), slot)
+    })
+
+    expect if rule == "" { broken == "" } else { broken.contains(rule) }
+  }
+}
+
 test "today's piece doesn't change until an editor returns it" {
   (rule, writer_id) = ("today's piece", each("ann", "eve"))
   todays = Piece { ..anns_piece(:approved), writer_id }

@@ -85,7 +85,13 @@ async function tryIssueDayWithWaste() {
 // This finds the queries in the source, so that a new one is timed too.
 async function tryEveryQuery() {
   const [newest] = await call("pieces/list");
-  const samples = Object.entries({ id: newest.id, date: day(1), words: "a" });
+  const samples = Object.entries({
+    id: newest.id,
+    date: day(1),
+    words: "a",
+    opened: { date: day(2), revision: 0 },
+    day: day(1822),
+  });
   const folder = new URL("../src/", import.meta.url);
   for (const file of readdirSync(folder).filter((name) => name.endsWith(".stet"))) {
     const source = readFileSync(new URL(file, folder), "utf8");

@@ -1,0 +1,42 @@
+// What an editor is told before they move or correct an issue. The change is made to a copy of the
+// State, by the code that would save it.
+import time { Date }
+import ./cards { PieceCard }
+import ./filling { Issue }
+import ./schedule { Schedule }
+import ./state { State }
+
+// The titles of today's piece. It has none if there's no issue today, or that's empty.
+pub data Swap { was: Text?, would_be: Text? }
+
+// `displaced` has each piece that would lose its place, as it would then be. The issue's own piece
+// is first, and then any that would have no date.
+pub data Preview { first_empty: Date?, displaced: List<PieceCard>, todays_swap: Swap? }
+
+// `date` is that of the issue that's changed.
+pub fn of_change(before: State, after: State, now: Moment, date: Date) -> Preview {
+  (was, then) = (Schedule(before, now), Schedule(after, now))
+  own_id = was.piece_on(date)
+  displaced = was.issues
+    .filter_map(issue => if_displaced(after, then, issue))
+    .sorted_by(card => (card.id != own_id, card.date is not none))
+
+  (old_id, new_id) = (was.piece_on(was.today), then.piece_on(was.today))
+  Preview {
+    first_empty: then.first_empty(),
+    displaced,
+    todays_swap: if old_id != new_id {
+      Swap { was: title_of(before, old_id), would_be: title_of(after, new_id) }
+    } else {
+      none
+    },
+  }
+}
+
+fn if_displaced(after: State, then: Schedule, issue: Issue) -> PieceCard? {
+  card = cards.of_piece(after, then, try issue.piece_id)
+  is_in_place = card.date == issue.date and (card.stage is :published) == issue.slot.is_closed()
+  if is_in_place { none } else { card }
+}
+
+fn title_of(db: State, id: Text?) -> Text? { db.pieces.get(try id)?.title }
