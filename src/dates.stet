@@ -143,6 +143,7 @@ export mutation move(_: Staff, edit db: State, edit tx: Tx, opened: Opened, day:
 
 export query preview_move(_: Staff, db: State, now: Now, opened: Opened, day: Date) -> Preview {
   var after = copy db
+
   // allow(lost-edit): This is a dry run.
   move_issue(edit after, now, opened, day)
   preview.of_change(db, after, now, opened.date)

@@ -9,6 +9,7 @@ import ../../src/dates
 import ../../src/time_zone
 import ./date_controls { AddDatesDialog, ConfirmButton, DateControls }
 import ./layout { Shell }
+import ./move_form { MoveDialog }
 import ./piece_parts { DateLeaf, PieceHeading, StageBadge }
 import ./wording
 import ./zone_picker { ZoneNote }
@@ -24,6 +25,7 @@ view CalendarScreen(edit period: Period = :coming) at "/calendar" in Shell {
   live zone_name = await Server.time_zone.current()
   live issues = if @period is :coming { @calendar.coming } else { @calendar.past }
   var is_adding = false
+  var moving: IssueCard? = none
 
   <title>"Calendar"</title>
   <main class="flow">
@@ -60,6 +62,7 @@ view CalendarScreen(edit period: Period = :coming) at "/calendar" in Shell {
               today={@calendar.today}
               period={@period}
               is_editor={@is_editor}
+              on.move={@moving = issue}
             />
           }
         </ul>
@@ -68,6 +71,9 @@ view CalendarScreen(edit period: Period = :coming) at "/calendar" in Shell {
     <ZoneNote name={@zone_name} is_editor={@is_editor}/>
     if @is_adding {
       <AddDatesDialog first={next_date(@calendar)} on.close={@is_adding = false}/>
+    }
+    if @moving is some(issue) {
+      <MoveDialog key={issue.date} issue={issue} on.close={@moving = none}/>
     }
   </main>
 }
@@ -87,7 +93,7 @@ fn next_date(calendar: dates.Calendar) -> Date {
   calendar.coming.last()?.date.plus_days(7) else calendar.today
 }
 
-view IssueRow(issue: IssueCard, today: Date, period: Period, is_editor: Bool) {
+view IssueRow(issue: IssueCard, today: Date, period: Period, is_editor: Bool, on.move) {
   <li class.gap={issue.piece is none and period is :coming}>
     <DateLeaf date={issue.date}/>
     if issue.piece is some(piece) {
@@ -105,7 +111,9 @@ view IssueRow(issue: IssueCard, today: Date, period: Period, is_editor: Bool) {
     }
     if issue.date == today { <span class="badge primary">"Today"</span> }
     if issue.is_unconfirmed { <span class="badge warning">"Not confirmed"</span> }
-    if is_editor and period is :coming { <DateControls issue={issue} today={today}/> }
+    if is_editor and period is :coming {
+      <DateControls issue={issue} today={today} on.move={on.move()}/>
+    }
     if is_editor and issue.is_unconfirmed and issue.piece is some(piece) {
       <ConfirmButton date={issue.date} piece={piece}/>
     }

@@ -11,7 +11,7 @@ import ./layout { Field }
 import ./piece_parts { PieceHeading, StageBadge }
 import ./wording
 
-pub view DateControls(issue: IssueCard, today: Date) {
+pub view DateControls(issue: IssueCard, today: Date, on.move) {
   live day = wording.day(issue.date)
   var is_pinning = false
 
@@ -28,6 +28,9 @@ pub view DateControls(issue: IssueCard, today: Date) {
     if issue.date == today and issue.piece is some(piece) {
       <MarkSentButton date={today} piece={piece}/>
     }
+    <button class="ghost small" aria-label="Move {@day}" on.click={on.move()}>
+      <Icon name={icons.calendar_arrow_down}/><span class="wide-only">"Move"</span>
+    </button>
     if issue.piece is some(piece) and piece.stage is :pinned {
       <button
         class="ghost small"

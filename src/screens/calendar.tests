@@ -1,11 +1,15 @@
 import test_tabs { BrowserTab, css }
 import server/scenarios { becomes_true, wait }
-import ../helpers { add_thursdays, approved, editor, writer }
+import ../helpers { Sample, add_thursdays, approved, editor, march, opened, sample, seen, writer }
 import ../main { play }
+import ../dates
+import ../pins
 
 with scenarios, test_tabs
 
 fn titles(tab: BrowserTab) -> List<Text> { tab.texts(css(".issues .headline")) }
+
+pub fn consequences(tab: BrowserTab) -> List<Text> { tab.texts(css(".consequences :is(p, li)")) }
 
 test "an editor adds a series of dates, goes on from its end, and removes one" {
   play(() => {
@@ -63,5 +67,72 @@ test "an issue moves to the past when it's marked as sent, or when its day is ov
     expect titles(tab) == ["Empty"]
     tab.click("Past")
     expect titles(tab) == ["Frogs", "Went empty"]
+  })
+}
+
+test "the form for a move says what it would do, or why it would be refused" {
+  play(() => {
+    tab = sample().eve.open_tab("/calendar")
+    tab.click("Move Mar 18")
+    expect consequences(tab) == ["No coming date would be empty.", "“A” would run on Mar 19."]
+    tab.type("New day", "2027-03-11")
+    expect consequences(tab) == ["That's already on the calendar."]
+    tab.type("New day", "")
+    expect consequences(tab).is_empty() and tab.is_disabled("Move it")
+    tab.type("New day", "2027-03-31")
+    expect consequences(tab)
+      == ["The first empty date would be Mar 31.", "“A” would be likely to expire."]
+    tab.click("Move it")
+    expect tab.texts(css(".leaf b, .issues .headline")) == ["4", "B", "11", "C", "31", "Empty"]
+  })
+}
+
+test "moving today's issue gets a warning, and its pin goes along" {
+  play(() => {
+    Sample { eve, b, .. } = sample()
+    eve.send(Server.pins.pin(march(4), seen(eve, b)))
+    wait(24h * 3)
+    tab = eve.open_tab("/calendar")
+    tab.click("Move Mar 4")
+    expect consequences(tab) == [
+      "Today's piece would change, from “B” to nothing.",
+      "No coming date would be empty.",
+      "“B” would be pinned to Mar 5.",
+    ]
+
+    tab.click("Move it")
+    expect tab.is_visible("Unpin Mar 5")
+  })
+}
+
+test "a piece that would have no date stays in view, however many others shift" {
+  play(() => {
+    eve = editor()
+    add_thursdays(eve, 6)
+    for n in 1..=6 { approved(eve, eve, "{n}", 1, 40 + n) }
+    tab = eve.open_tab("/calendar")
+    tab.click("Move Mar 4")
+    tab.type("New day", "2027-05-01")
+    expect tab.texts(css(".consequences > ul li, summary")) == [
+      "“1” would run on Mar 11.",
+      "“6” would be likely to expire.",
+      "“2” would run on Mar 18.",
+      "“3” would run on Mar 25.",
+      "And 2 more",
+    ]
+  })
+}
+
+test "a move is refused, with its day still in the form, if another editor got there first" {
+  play(() => {
+    (eve, flo) = (sample().eve, editor("flo"))
+    tab = eve.open_tab("/calendar")
+    tab.click("Move Mar 11")
+    tab.type("New day", "2027-03-21")
+    flo.send(Server.dates.move(opened(flo, 11), march(10)))
+    wait(5s)
+    tab.click("Move it")
+    expect tab.has_text(css("dialog .form-error"), "has been changed since you opened this form")
+    expect tab.value("New day") == "2027-03-21" and opened(flo, 21).revision == 0
   })
 }

@@ -1,0 +1,2 @@
+.consequences { --gap: 0.5rem; overflow-wrap: anywhere }
+.consequences :is(p, ul) { margin: 0 }
