@@ -3,8 +3,9 @@ import server/access_test { Customer }
 import server/scenarios { TestClient, anonymous }
 import server/two_worlds
 import ./account { joined, signed_in }
+import ./corrections
 import ./dates
-import ./helpers { approved, draft, march, opened, rewrite, seen, story, submitted }
+import ./helpers { approved, correct, draft, march, opened, rewrite, seen, story, submitted }
 import ./main { play }
 import ./people { invited }
 import ./pins
@@ -20,6 +21,7 @@ test "each route keeps users apart" with scenarios {
     :shared("/_calls/account/join"),
     :shared("/_calls/reset/*"),
     :shared("/_calls/dates/list"),
+    :shared("/_calls/corrections/list"),
     :shared("/_calls/pieces/*"),
     :shared("/_calls/forecast/get"),
   ])
@@ -88,6 +90,11 @@ test "no step from a piece's start to its publication gives away its text" with 
     _ = admin.send(Server.dates.add(march(1), :weekly, 2))
     admin.send(Server.pins.pin(march(1), seen(admin, id)))
     admin.send(Server.dates.mark_sent(march(1), id))
+    correct(admin, 1, :called_off)
+    admin.send(Server.dates.move(opened(admin, 8), march(2)))
+    scenarios.wait(48h)
+    admin.send(Server.dates.confirm(march(2), id))
+    correct(admin, 2, :went_out(march(3), id))
     try_the_calendar(bo, id)
   })
 }
@@ -132,6 +139,7 @@ fn set_up_users(name: Str) -> Customer {
       "/_calls/pins/*",
       "/_calls/time_zone/* except /_calls/time_zone/current",
       "/_calls/dates/* except /_calls/dates/list",
+      "/_calls/corrections/* except /_calls/corrections/list",
     ],
     refused: [(signed_out, "/_calls/account/my_name"), (editor, only_for_admins)],
     leavers: [(leaver, admin.new_call(Server.people.set_disabled(leaver_id, true)))],
@@ -166,6 +174,8 @@ fn use_the_calendar(user: TestClient, admin: TestClient, name: Str) {
   admin.send(Server.dates.move(opened(admin, later), march(latest)))
   scenarios.wait(48h)
   admin.send(Server.dates.confirm(next, unmarked))
+  correct(admin, next.day, :went_empty(next))
+  correct(admin, next.day, :went_out(next, unmarked))
 }
 
 // two_worlds makes up every other call itself.
@@ -177,5 +187,6 @@ fn try_the_calendar(outsider: TestClient, id: Str) {
     _ = client.post_call(Server.dates.confirm(march(1), id))
     _ = client.post_call(Server.dates.preview_move(issue, march(2)))
     _ = client.post_call(Server.dates.move(issue, march(2)))
+    _ = client.post_call(Server.corrections.save(issue, :went_out(march(1), id), "Snow."))
   }
 }

@@ -221,7 +221,7 @@ export mutation confirm(_: Staff, edit db: State, edit tx: Tx, date: Date, id: T
 pub fn coming_slot(db: State, date: Date) -> Slot {
   slot = db.dates.get(date) else fail calls.invalid("That date isn't on the calendar.")
   if slot.is_closed() {
-    fail calls.invalid("That issue has gone out, so it can't be changed.")
+    fail calls.invalid("That issue has gone out, so only a correction can change it.")
   }
 
   slot

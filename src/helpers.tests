@@ -5,6 +5,8 @@ import server/scenarios { TestClient }
 import ../share/date_window { DateWindow }
 import ../share/stage { Stage }
 import ./cards { IssueCard }
+import ./correction { Outcome }
+import ./corrections
 import ./dates { Opened }
 import ./desk
 import ./people { invited }
@@ -96,6 +98,10 @@ pub fn opened(reader: TestClient, day: Int) -> Opened {
   calendar = reader.send(Server.dates.list())
   revision = (calendar.past + calendar.coming).first_where(it => it.date == march(day))?.revision
   Opened { date: march(day), revision: revision else 0 }
+}
+
+pub fn correct(by: TestClient, day: Int, outcome: Outcome, reason: Str = "It slipped.") {
+  by.send(Server.corrections.save(opened(by, day), outcome, reason))
 }
 
 // Such as "B4 C11 -18", for the issues on those days of March.

@@ -1,4 +1,5 @@
 // What has happened to each piece, with the editors' notes. It's as private as the piece's text.
+import time { Date }
 import server/backend { Tx, User }
 import server/private_rows { Private }
 import ./access
@@ -8,7 +9,16 @@ pub type Note = Text
   where not it.is_blank() and it.char_count() <= 2_000,
     "Say what to change, in up to 2,000 characters."
 
-pub type Step = started | revised | submitted | taken_back | approved | returned(note: Note)
+pub type Step =
+  | started
+  | revised
+  | submitted
+  | taken_back
+  | approved
+  | returned(note: Note)
+  | went_out(day: Date)  // A correction said so.
+  | did_not_go_out(day: Date)
+
 pub data Event { user_id: Text, at: Moment, step: Step }
 
 pub fn record(edit db: State, edit tx: Tx, piece_id: Str, step: Step) {

@@ -1,7 +1,9 @@
 // The rules that every change has to follow, which `State.rules` names and enforces. Each is given
 // the State as it was before the change and as it is after.
+import time { Date }
 import server/private_rows { Private }
 import server/saved_state { Tx }
+import ./correction { Correction }
 import ./filling { Slot }
 import ./piece { Piece }
 import ./roles { Role }
@@ -103,7 +105,8 @@ pub fn only_editors_change_dates(before: State, after: State, tx: Tx) -> Bool {
 }
 
 pub fn closed_dates_are_fixed(before: State, after: State) -> Bool {
-  after.dates.all_changes(before.dates, (_, old_slot, new_slot) => match old_slot {
+  after.dates.all_changes(before.dates, (date, old_slot, new_slot) => match old_slot {
+    _ if is_corrected(before, after, date) => true
     some(:unconfirmed(id)) => new_slot == Slot.sent(id)
     some(:sent(_) | :missed) => false
     some(:open | :pinned(_)) | none => true
@@ -112,8 +115,11 @@ pub fn closed_dates_are_fixed(before: State, after: State) -> Bool {
 
 // A pin goes with its issue if that's moved to a free day.
 pub fn pins_stay_put(before: State, after: State, tx: Tx) -> Bool {
-  after.dates.all_changes(before.dates, (_, old_slot, new_slot) => {
+  after.dates.all_changes(before.dates, (date, old_slot, new_slot) => {
     some(:pinned(id)) = old_slot else return true
+
+    // Its day is over, so it was sent, though that hadn't been saved yet.
+    if is_corrected(before, after, date) { return true }
     new_slot == Slot.sent(id)
       or new_slot == Slot.unconfirmed(id)
       or (new_slot == Slot.open and is_by_editor(tx))
@@ -138,6 +144,45 @@ pub fn held_pieces_fit(before: State, after: State) -> Bool {
     if old_slot?.piece_id() == id { return true }
     after.pieces.get(id) is some(held) and held.status is :approved and held.window.includes(date)
   })
+}
+
+// ## Corrections
+
+// The correction that a change adds, if it adds one.
+fn new_correction(before: State, after: State) -> Correction? {
+  number = before.corrections.size()
+  if before.corrections.has(number) { none } else { after.corrections.get(number) }
+}
+
+// The rules that make an exception for this date rely on `correction_is_truthful`.
+fn is_corrected(before: State, after: State, date: Date) -> Bool {
+  new_correction(before, after)?.date == date
+}
+
+pub fn corrections_are_only_added(before: State, after: State) -> Bool {
+  after.corrections.all_changes(before.corrections, (number, was, _) => {
+    was is none and number == before.corrections.size()
+  })
+}
+
+pub fn correction_is_truthful(before: State, after: State, tx: Tx) -> Bool {
+  made = new_correction(before, after) else return true
+  if not is_by_editor(tx) or made.user_id != tx.user_id or made.at != tx.now { return false }
+
+  is_past = made.date < before.today(tx.now) or before.dates.get(made.date)?.is_closed() == true
+  if not is_past or not filling.has_issue(schedule.plan(before), made.date, made.piece_id) {
+    return false
+  }
+
+  (day, slot) = match made.outcome {
+    :went_out(day, id) => (day, Slot.sent(id))
+    :went_empty(day) => (day, Slot.missed)
+    :still_to_go(day) => (day, Slot.open)
+    :called_off => return not after.dates.has(made.date)
+  }
+
+  after.dates.get(day) == slot
+    and (day == made.date or not (before.dates.has(day) or after.dates.has(made.date)))
 }
 
 // ## Time
@@ -179,7 +224,9 @@ pub fn dates_are_closed_as_shown(before: State, after: State) -> Bool {
   shown = schedule.plan(before)
   after.dates.all_changes(before.dates, (date, _, new_slot) => {
     slot = new_slot else return true
-    not slot.is_closed() or filling.has_issue(shown, date, slot.piece_id())
+    not slot.is_closed()
+      or filling.has_issue(shown, date, slot.piece_id())
+      or new_correction(before, after)?.outcome.day() == date
   })
 }
 
@@ -195,6 +242,8 @@ pub fn past_dates_are_closed(before: State, after: State, tx: Tx) -> Bool {
 pub fn past_dates_are_not_removed(before: State, after: State, tx: Tx) -> Bool {
   after.dates.all_changes(
     before.dates,
-    (date, _, slot) => slot is not none or date >= before.today(tx.now),
+    (date, _, slot) => slot is not none
+      or date >= before.today(tx.now)
+      or is_corrected(before, after, date),
   )
 }

@@ -6,6 +6,7 @@ import server/members
 import server/private_rows { Private }
 import server/saved_state
 import server/store
+import ./correction { Correction }
 import ./filling { Slot }
 import ./history { Event }
 import ./piece { Piece, PieceText, ReviewedCopy }
@@ -43,6 +44,7 @@ pub type State {
   // How often an issue has been corrected, moved, pinned or unpinned on each day. A row outlasts
   // its issue, so that a form can tell if that has left and come back.
   pub date_revisions: store.Table<Date, Int> = store.Table(),
+  pub corrections: store.Table<Int, Correction> = store.Table(),  // numbered from 0
   pub pieces: store.Table<Text, Piece> = store.Table(),  // by id, so the oldest is first
   pub texts: store.Table<Text, Private<PieceText>> = store.Table(),  // by the piece's id
   pub events: store.Table<(Text, Text), Private<Event>> = store.Table(),  // by piece, oldest first
@@ -109,6 +111,7 @@ pub State is saved_state.Stored {
       disabled: _,
       dates: _,
       date_revisions: _,
+      corrections: _,
       pieces: _,
       texts: _,
       events: _,
@@ -175,9 +178,23 @@ pub State is saved_state.Stored {
     )
     proved require kept_pins
 
-    kept_past =
-      tx.keeps_rule("what went out never changes", rules.closed_dates_are_fixed(before, after))
+    kept_past = tx.keeps_rule(
+      "what went out changes only by a correction of that issue",
+      rules.closed_dates_are_fixed(before, after),
+    )
     proved require kept_past
+
+    kept_corrections = tx.keeps_rule(
+      "corrections are only added, one at a time",
+      rules.corrections_are_only_added(before, after),
+    )
+    proved require kept_corrections
+
+    kept_record = tx.keeps_rule(
+      "a correction is an editor's, of a past issue, and says just what it changed",
+      rules.correction_is_truthful(before, after, tx),
+    )
+    proved require kept_record
 
     kept_held_pieces = tx.keeps_rule(
       "a pinned or published piece never changes",

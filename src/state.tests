@@ -124,7 +124,7 @@ test "only an editor changes the calendar" {
   expect broken_by("ann", db => db.dates.put(march(5), :open)).contains("changes the calendar")
 }
 
-test "what went out never changes" {
+test "what went out never changes without a correction" {
   date = march(each(-10, -3))
   expect broken_by("eve", db => db.dates.put(date, :sent("approved"))).contains("what went out")
   expect broken_by("eve", db => db.dates.remove(date)).contains("what went out")
@@ -273,4 +273,70 @@ test "today's piece doesn't change until an editor returns it" {
 
   before.zone_name = "America/Lima"  // where it's still February 28
   expect broken_by(writer_id, db => db.pieces.remove("approved"), before: before) == ""
+}
+
+// Eve says that February 25 was called off.
+fn calling_off() -> Correction {
+  Correction {
+    user_id: "eve",
+    at: march(1).start_of_day(),
+    date: march(-3),
+    piece_id: "sent",
+    outcome: :called_off,
+    reason: "Snow.",
+  }
+}
+
+// Takes that day's issue off the calendar, and lists `made` as the reason.
+fn call_off(edit db: State, day: Int, made: Correction = calling_off()) {
+  db.dates.remove(march(day))
+  db.corrections.put(db.corrections.size(), made)
+}
+
+test "a correction changes just the issue that it names" {
+  expect broken_by("eve", db => call_off(edit db, -3)) == ""
+  expect broken_by("eve", db => {
+    call_off(edit db, -3)
+    db.dates.remove(march(-10))
+  }).contains("what went out")
+}
+
+test "corrections are only added, one at a time" {
+  var before = sample_state()
+  before.corrections.insert(0, calling_off())
+  for broken in [
+    broken_by("eve", db => db.corrections.remove(0), before: before),
+    broken_by(
+      "eve",
+      db => db.corrections.put(0, Correction { ..calling_off(), reason: "Rain." }),
+      before: before,
+    ),
+    broken_by("eve", db => db.corrections.put(2, calling_off()), before: before),
+  ] {
+    expect broken.contains("only added")
+  }
+
+  // An old correction excuses nothing.
+  expect broken_by("eve", db => db.dates.remove(march(-3)), before: before)
+    .contains("what went out")
+}
+
+test "a correction is an editor's, of a past issue, and says just what it changed" {
+  (rule, made) = ("says just what it changed", calling_off())
+  for (day, untrue) in [
+    (-3, Correction { ..made, user_id: "ann" }),
+    (-3, Correction { ..made, at: Moment.epoch() }),
+    (-3, Correction { ..made, piece_id: none }),
+    (-3, Correction { ..made, outcome: :went_out(march(-2), "sent") }),
+    (-3, Correction { ..made, outcome: :went_empty(march(-10)) }),
+    (-3, Correction { ..made, outcome: :still_to_go(march(4)) }),
+    (4, made),
+    (11, Correction { ..made, date: march(11), piece_id: "pinned" }),
+  ] {
+    expect broken_by("eve", db => call_off(edit db, day, made: untrue)).contains(rule)
+  }
+
+  by_ann = Correction { ..made, user_id: "ann" }
+  expect broken_by("ann", db => call_off(edit db, -3, made: by_ann))
+    .contains("changes the calendar")
 }

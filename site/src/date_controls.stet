@@ -63,7 +63,7 @@ pub view MarkSentButton(date: Date, piece: PieceCard) {
   action mark_sent(id: Text) {
     skip if running
 
-    detail = "Today's issue and its piece can't be changed afterward."
+    detail = "Afterward, only a correction can change today's issue."
     if await dialog.confirm("Has “{piece.title}” gone out?", detail, accept: "Yes, it's sent") {
       await Server.dates.mark_sent(date, id)
     }

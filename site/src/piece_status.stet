@@ -63,11 +63,13 @@ pub view History(lines: [HistoryLine]) {
   </ol>
 }
 
-table past_tense(step: Step) -> Str {
-  :started     => "started it"
-  :revised     => "changed it"
-  :submitted   => "submitted it"
-  :taken_back  => "took it back"
-  :approved    => "approved it"
-  :returned(_) => "returned it"
+table past_tense(step: Step) -> Text {
+  :started             => "started it"
+  :revised             => "changed it"
+  :submitted           => "submitted it"
+  :taken_back          => "took it back"
+  :approved            => "approved it"
+  :returned(_)         => "returned it"
+  :went_out(day)       => "corrected the record: it went out on {wording.day(day)}"
+  :did_not_go_out(day) => "corrected the record: it didn't go out on {wording.day(day)}"
 }

@@ -7,6 +7,7 @@ import ../state { State }
 // Whether a change uses none of an editor's powers, as when an editor works on their own piece.
 pub spec fn decides_nothing(before: State, today: Date, after: State) -> Bool {
   after.zone_name == before.zone_name
+    and after.corrections.size() == before.corrections.size()
     and (every date: Date {
       date < today or after.dates.row(date) == before.dates.row(date)
     })

@@ -1,0 +1,130 @@
+// Editors put the record of a past issue right, and everyone can read what they changed.
+import calls
+import time { Date }
+import server/backend { Now, Staff, Tx, User }
+import ./access
+import ./account
+import ./correction { Correction, Outcome, Reason }
+import ./dates { Opened }
+import ./history
+import ./schedule
+import ./state { State }
+
+// A piece that a correction names. It has no title once it has been deleted.
+pub data Mention { id: Text, title: Text? }
+
+// `date` and `had` are what the record said before, and `has` is the piece in the outcome.
+pub data CorrectionLine {
+  key number: Int,
+  who: Text,
+  at: Moment,
+  date: Date,
+  had: Mention?,
+  outcome: Outcome,
+  has: Mention?,
+  reason: Text,
+}
+
+// The newest is first.
+export query list(_: User, db: State) -> List<CorrectionLine> {
+  db.corrections.all().to_list().reversed().map(((number, saved)) => CorrectionLine {
+    number,
+    who: account.name_of(db, saved.user_id),
+    at: saved.at,
+    date: saved.date,
+    had: saved.piece_id.map(id => mention(db, id)),
+    outcome: saved.outcome,
+    has: saved.outcome.piece_id().map(id => mention(db, id)),
+    reason: saved.reason,
+  })
+}
+
+fn mention(db: State, id: Str) -> Mention { Mention { id, title: db.pieces.get(id)?.title } }
+
+export mutation save(
+  _: Staff,
+  edit db: State,
+  edit tx: Tx,
+  opened: Opened,
+  outcome: Outcome,
+  reason: Reason,
+) {
+  had = correct_issue(edit db, tx.now, opened, outcome)
+  db.corrections.insert(db.corrections.size(), Correction {
+    user_id: tx.user_id,
+    at: tx.now,
+    date: opened.date,
+    piece_id: had,
+    outcome,
+    reason,
+  })
+
+  if had is some(id) and outcome.piece_id() != id {
+    history.record(edit db, edit tx, id, :did_not_go_out(opened.date))
+  }
+
+  if outcome is :went_out(day, id) { history.record(edit db, edit tx, id, :went_out(day)) }
+}
+
+// Returns the piece that the issue had. The other past dates are closed first, so that piece can't
+// drop into one of them.
+fn correct_issue(edit db: State, now: Moment, opened: Opened, outcome: Outcome) -> Text? {
+  today = schedule.catch_up(edit db, now)
+  dates.check_as_opened(db, opened)
+  was = db.dates.get(opened.date) else fail calls.invalid("That date isn't on the calendar.")
+  if not was.is_closed() { fail calls.invalid("That issue hasn't gone out yet.") }
+  if outcome is :went_out(_, _) | :went_empty(_)
+      and outcome.day() == opened.date
+      and outcome.piece_id() == was.piece_id() {
+    fail calls.invalid("That's what the record already says.")
+  }
+
+  // The issue is taken off first, which frees its own day and its own piece.
+  db.dates.remove(opened.date)
+  db.count_revision(opened.date)
+  if outcome.day() is some(day) {
+    dates.check_free(db, day)
+    db.count_revision(day)
+  }
+
+  match outcome {
+    :went_out(day, id) => {
+      // Its own day may be in the future, after a move to a zone that's farther west.
+      if day > today and day != opened.date { fail not_yet() }
+      check_could_have_run(db, id, day)
+      db.dates.insert(day, :sent(id))
+    }
+    :went_empty(day) => {
+      if day > today { fail not_yet() }
+      if day == today {
+        fail calls.invalid("Today can't be recorded as empty until it's over.")
+      }
+
+      db.dates.insert(day, :missed)
+    }
+    :still_to_go(day) => {
+      dates.check_coming(day, today)
+      db.dates.insert(day, :open)
+    }
+    :called_off => {}
+  }
+
+  was.piece_id()
+}
+
+fn not_yet() -> calls.CallError { calls.invalid("That day hasn't come yet.", field: "day") }
+
+// A piece that's only planned for a coming date is free, and so is one that has expired.
+fn check_could_have_run(db: State, id: Str, day: Date) {
+  saved = access.any_piece(db, id)
+  match db.slot_holding(id) {
+    some(:pinned(_)) => fail calls.invalid("That piece is pinned to a date. Unpin it first.")
+    some(_) => fail calls.invalid("That piece was published in another issue.")
+    none => {}
+  }
+
+  if saved.status is not :approved { fail calls.invalid("That piece isn't approved.") }
+  if not saved.window.includes(day) {
+    fail calls.invalid("That day is outside the piece's window.")
+  }
+}

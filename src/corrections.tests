@@ -1,0 +1,186 @@
+import server/scenarios { TestClient, kill, start, wait }
+import ./helpers {
+  Sample, correct, dated, editor, march, opened, rewrite, sample, seen, stage_of, story, to_confirm,
+}
+import ./history { Step }
+import ./main { play }
+import ./pieces
+import ./pins
+import ./time_zone
+import ./writing
+
+with scenarios
+
+// The past issues, and then the coming ones.
+fn calendar(reader: TestClient) -> Text {
+  shown = reader.send(Server.dates.list())
+  "{dated(shown.past.reversed())} | {dated(shown.coming)}".trim()
+}
+
+fn listed(reader: TestClient) -> List<CorrectionLine> { reader.send(Server.corrections.list()) }
+
+// Returns why a correction of March 4 is refused.
+fn refusal(by: TestClient, outcome: Outcome) -> Text {
+  correct(by, 4, outcome) catch error { return error.message }
+  "It was saved."
+}
+
+// The lines of a piece's history since it was started, submitted and approved.
+fn new_steps(reader: TestClient, id: Str) -> List<Step> {
+  reader.send(Server.pieces.one(id)).history.reversed()[3..].map(line => line.step)
+}
+
+test "an issue that was called off leaves the calendar, and its piece is planned again" {
+  play(() => {
+    Sample { ann, eve, a, b, .. } = sample()
+    if each(true, false) { eve.send(Server.pins.pin(march(4), seen(eve, b))) }
+    wait(24h * 4)
+    was = (seen(ann, b).value, ann.send(Server.writing.content(b)))
+    correct(eve, 4, :called_off)
+    expect calendar(ann) == "| B11 C18" and stage_of(ann, a) is :reserve
+    expect to_confirm(eve).is_empty() and listed(ann).size == 1
+    expect (seen(ann, b).value, ann.send(Server.writing.content(b))) == was
+    expect new_steps(ann, b) == [:did_not_go_out(march(4))]
+  })
+}
+
+test "confirming an issue is no correction, and nor is saying what the record says" {
+  play(() => {
+    Sample { eve, b, .. } = sample()
+    expect refusal(eve, :called_off) == "That issue hasn't gone out yet."
+    wait(24h * 4)
+    expect refusal(eve, :went_out(march(4), b)) == "That's what the record already says."
+    eve.send(Server.dates.confirm(march(4), b))
+    expect listed(eve).is_empty() and new_steps(eve, b).is_empty()
+    correct(eve, 4, :went_empty(march(4)))
+    expect refusal(eve, :went_empty(march(4))) == "That's what the record already says."
+  })
+}
+
+test "an issue that's still to go out today holds its piece again" {
+  play(() => {
+    Sample { ann, eve, b, .. } = sample()
+    wait(24h * 4)
+    expect refusal(eve, :still_to_go(march(4))) == "That date has already passed."
+    expect refusal(eve, :still_to_go(march(11))) == "That's already on the calendar."
+    expect refusal(eve, :still_to_go(march(2000))) == "The calendar only goes five years ahead."
+    correct(eve, 4, :still_to_go(march(5)))
+    expect calendar(ann) == "| B5 C11 A18"
+    expect rewrite(ann, b, "Changed.") fails e and e.message.contains("goes out today")
+  })
+}
+
+test "an issue can have gone out on a free day up to today that's in its piece's window" {
+  play(() => {
+    Sample { ann, eve, a, b, .. } = sample()
+    wait(24h * 13)
+    expect refusal(eve, :went_out(march(13), b)) == "That day is outside the piece's window."
+    expect refusal(eve, :went_out(march(11), b)) == "That's already on the calendar."
+    expect refusal(eve, :went_out(march(15), a)) == "That day hasn't come yet."
+    expect refusal(eve, :went_empty(march(15))) == "That day hasn't come yet."
+    correct(eve, 4, :went_out(march(5), b))
+    expect calendar(ann) == "B5 C11 | A18" and to_confirm(eve) == [11]
+    expect new_steps(ann, b) == [:went_out(march(5))]
+  })
+}
+
+test "an issue can have gone out with today's piece, unless that's pinned" {
+  play(() => {
+    Sample { ann, eve, b, c, .. } = sample()
+    wait(24h * 10)
+    eve.send(Server.pins.pin(march(11), seen(eve, c)))
+    expect refusal(eve, :went_out(march(4), c)).contains("pinned")
+    eve.send(Server.pins.unpin(march(11), c))
+    correct(eve, 4, :went_out(march(4), c))
+    expect calendar(ann) == "C4 | B11 A18" and stage_of(ann, c) is :published
+    expect new_steps(ann, b) == [:did_not_go_out(march(4))]
+    expect new_steps(ann, c) == [:went_out(march(4))]
+  })
+}
+
+test "a freed piece drops into no other past issue, and can be put back while it's approved" {
+  play(() => {
+    Sample { ann, eve, b, c, .. } = sample()
+    wait(24h * 11)
+    expect refusal(eve, :went_out(march(4), c)) == "That piece was published in another issue."
+    correct(eve, 4, :went_empty(march(4)))
+    expect calendar(ann) == "-4 C11 | A18" and stage_of(ann, b) is :at_risk
+    wait(24h)
+    expect stage_of(ann, b) is :expired
+    if each(true, false) {
+      _ = ann.send(Server.writing.revise(b, calls.Edit.of(story("B", 1, 12), story("B", 1, 25))))
+      expect refusal(eve, :went_out(march(4), b)) == "That piece isn't approved."
+      return
+    }
+
+    correct(eve, 4, :went_out(march(4), b))
+    expect calendar(ann) == "B4 C11 | A18"
+    expect listed(ann).map(line => (line.had?.id, line.has?.id)) == [(none, b), (b, none)]
+  })
+}
+
+test "today's issue can be taken back once it's marked as sent, but not recorded as empty" {
+  play(() => {
+    Sample { ann, eve, b, .. } = sample()
+    eve.send(Server.pins.pin(march(4), seen(eve, b)))
+    wait(24h * 3)
+    eve.send(Server.dates.mark_sent(march(4), b))
+    expect calendar(ann) == "B4 | C11 A18" and to_confirm(eve).is_empty()
+    expect refusal(eve, :went_empty(march(4))).contains("Today can't be recorded as empty")
+    correct(eve, 4, :still_to_go(march(4)))
+    expect calendar(ann) == "| B4 C11 A18" and stage_of(ann, b) is :scheduled
+  })
+}
+
+test "an issue that was sent can be corrected in a zone where its day hasn't begun" {
+  play(() => {
+    Sample { eve, b, c, .. } = sample()
+    wait(64h)  // to 01:00 on March 4
+    eve.send(Server.dates.mark_sent(march(4), b))
+    eve.send(Server.time_zone.set("America/New_York"))
+    expect refusal(eve, :went_empty(march(4))) == "That day hasn't come yet."
+    correct(eve, 4, :went_out(march(4), c))
+    expect calendar(eve) == "C4 | B11 A18"
+    correct(eve, 4, :still_to_go(march(4)))
+    expect calendar(eve) == "| B4 C11 A18"
+  })
+}
+
+test "a correction is refused if another came first, even one that was undone, but not a confirmation" {
+  play(() => {
+    (Sample { eve, a, b, .. }, flo) = (sample(), editor("flo"))
+    wait(24h * 4)
+    form = opened(flo, 4)
+    eve.send(Server.dates.confirm(march(4), b))
+    eve.send(Server.corrections.save(form, :went_out(march(4), a), "We swapped them."))
+    expect calendar(eve) == "A4 | B11 C18"
+    late = Server.corrections.save(form, :called_off, "Snow.")
+    expect flo.send(late) fails e and e.message.contains("since you opened")
+    correct(eve, 4, :went_out(march(4), b))
+    expect flo.send(late) fails e and e.message.contains("since you opened")
+  })
+}
+
+test "a reason has from 1 to 200 characters" {
+  expect Reason.of(each("", " \n", "x".repeat(201))) is none
+  expect Reason.of(each("x", "🐸".repeat(200))) is not none
+}
+
+test "a writer reads a correction, which outlasts a deleted piece and a restart" {
+  play(() => {
+    Sample { ann, eve, a, b, .. } = sample()
+    wait(24h * 4)
+    expect correct(ann, 4, :called_off) fails e and e.kind is :forbidden
+    correct(eve, 4, :went_out(march(4), a), reason: "We swapped them.")
+    line = listed(ann)[0]
+    expect (line.who, time.date(line.at), line.reason) == ("eve", march(5), "We swapped them.")
+    expect (line.date, line.had?.title) == (march(4), "B")
+    expect (line.outcome.day(), line.has?.title) == (march(4), "A")
+
+    ann.send(Server.writing.delete(seen(ann, b)))
+    kill()
+    start([])
+    expect calendar(ann) == "A4 | C11 -18"
+    expect listed(ann) == [CorrectionLine { ..line, had: Mention { id: b, title: none } }]
+  })
+}
