@@ -5,8 +5,10 @@ import time { Date }
 import widgets/tabs
 import ../../src/account
 import ../../src/cards { IssueCard }
+import ../../src/corrections
 import ../../src/dates
 import ../../src/time_zone
+import ./correction_list { CorrectionList }
 import ./date_controls { AddDatesDialog, ConfirmButton, DateControls }
 import ./layout { Shell }
 import ./move_form { MoveDialog }
@@ -21,6 +23,7 @@ table Period | label: Str | if_none: Str {
 
 view CalendarScreen(edit period: Period = :coming) at "/calendar" in Shell {
   live calendar = await Server.dates.list()
+  live corrected = await Server.corrections.list()
   live is_editor = await Server.account.is_editor()
   live zone_name = await Server.time_zone.current()
   live issues = if @period is :coming { @calendar.coming } else { @calendar.past }
@@ -67,6 +70,7 @@ view CalendarScreen(edit period: Period = :coming) at "/calendar" in Shell {
           }
         </ul>
       }
+      if @period is :past { <CorrectionList lines={@corrected}/> }
     </tabs.Panel>
     <ZoneNote name={@zone_name} is_editor={@is_editor}/>
     if @is_adding {

@@ -1,0 +1,2 @@
+.change, .reason { margin: 0; overflow-wrap: anywhere }
+.reason { font-style: italic }
