@@ -174,6 +174,7 @@ fn use_the_calendar(user: TestClient, admin: TestClient, name: Str) {
   admin.send(Server.dates.move(opened(admin, later), march(latest)))
   scenarios.wait(48h)
   admin.send(Server.dates.confirm(next, unmarked))
+  _ = admin.send(Server.corrections.preview_save(opened(admin, next.day), :called_off))
   correct(admin, next.day, :went_empty(next))
   correct(admin, next.day, :went_out(next, unmarked))
 }
@@ -187,6 +188,7 @@ fn try_the_calendar(outsider: TestClient, id: Str) {
     _ = client.post_call(Server.dates.confirm(march(1), id))
     _ = client.post_call(Server.dates.preview_move(issue, march(2)))
     _ = client.post_call(Server.dates.move(issue, march(2)))
+    _ = client.post_call(Server.corrections.preview_save(issue, :went_out(march(1), id)))
     _ = client.post_call(Server.corrections.save(issue, :went_out(march(1), id), "Snow."))
   }
 }

@@ -4,10 +4,12 @@ import time { Date }
 import server/backend { Now, Staff, Tx, User }
 import ./access
 import ./account
+import ./cards { PieceCard }
 import ./correction { Correction, Outcome, Reason }
 import ./dates { Opened }
 import ./history
-import ./schedule
+import ./preview { Trial }
+import ./schedule { Schedule }
 import ./state { State }
 
 // A piece that a correction names. It has no title once it has been deleted.
@@ -40,6 +42,26 @@ export query list(_: User, db: State) -> List<CorrectionLine> {
 }
 
 fn mention(db: State, id: Str) -> Mention { Mention { id, title: db.pieces.get(id)?.title } }
+
+// The pieces with which the issue of `date` could have gone out on `day`.
+export query choices(_: Staff, db: State, now: Now, date: Date, day: Date) -> List<PieceCard> {
+  cards.of_all_pieces(db, Schedule(db, now))
+    .filter(card => card.version.status is :approved and card.window.includes(day))
+    .filter(card => card.stage is not :pinned | :published or card.date == date)
+    .sorted_by(card => card.window.latest)
+}
+
+export query preview_save(
+  _: Staff,
+  db: State,
+  now: Now,
+  opened: Opened,
+  outcome: Outcome,
+) -> Trial {
+  preview.try_out(db, now, opened.date, (edit after) => {
+    _ = correct_issue(edit after, now, opened, outcome)
+  })
+}
 
 export mutation save(
   _: Staff,

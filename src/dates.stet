@@ -4,7 +4,7 @@ import time { Date }
 import server/backend { Now, Staff, Tx, User }
 import ./cards { IssueCard }
 import ./filling { Slot }
-import ./preview { Preview }
+import ./preview { Trial }
 import ./schedule { Schedule }
 import ./state { State }
 
@@ -141,12 +141,8 @@ export mutation move(_: Staff, edit db: State, edit tx: Tx, opened: Opened, day:
   move_issue(edit db, tx.now, opened, day)
 }
 
-export query preview_move(_: Staff, db: State, now: Now, opened: Opened, day: Date) -> Preview {
-  var after = copy db
-
-  // allow(lost-edit): This is a dry run.
-  move_issue(edit after, now, opened, day)
-  preview.of_change(db, after, now, opened.date)
+export query preview_move(_: Staff, db: State, now: Now, opened: Opened, day: Date) -> Trial {
+  preview.try_out(db, now, opened.date, (edit after) => move_issue(edit after, now, opened, day))
 }
 
 fn move_issue(edit db: State, now: Moment, opened: Opened, day: Date) {

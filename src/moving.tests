@@ -5,12 +5,18 @@ import ./forecast
 import ./helpers { Sample, dated, displaced, march, opened, rewrite, sample, seen, stage_of }
 import ./main { play }
 import ./pins
-import ./preview { Swap }
+import ./preview { Preview, Swap }
 
 with scenarios
 
 fn move(by: TestClient, from: Int, to: Int) {
   by.send(Server.dates.move(opened(by, from), march(to)))
+}
+
+fn preview_of(by: TestClient, from: Int, to: Int) -> Preview {
+  :allowed(shown) =
+    by.send(Server.dates.preview_move(opened(by, from), march(to))) else panic("it's refused")
+  shown
 }
 
 fn coming(reader: TestClient) -> Text { dated(reader.send(Server.dates.list()).coming) }
@@ -19,7 +25,7 @@ test "a moved date is filled like any other, and only an editor moves one" {
   play(() => {
     Sample { ann, eve, .. } = sample()
     expect move(ann, 11, 21) fails e and e.kind is :forbidden
-    shown = eve.send(Server.dates.preview_move(opened(eve, 11), march(21)))
+    shown = preview_of(eve, 11, 21)
     expect displaced(shown) == "C scheduled 18, A scheduled 21"
     expect shown.first_empty is none and shown.todays_swap is none
     expect coming(ann) == "B4 C11 A18"
@@ -31,7 +37,7 @@ test "a moved date is filled like any other, and only an editor moves one" {
 test "a move that empties a date and wastes a piece says so beforehand" {
   play(() => {
     Sample { ann, eve, a, .. } = sample()
-    shown = eve.send(Server.dates.preview_move(opened(eve, 18), march(31)))
+    shown = preview_of(eve, 18, 31)
     expect shown.first_empty == march(31) and displaced(shown) == "A at_risk"
     move(eve, 18, 31)
     expect ann.send(Server.forecast.get()).first_empty == march(31) and stage_of(ann, a) is :at_risk
@@ -61,8 +67,7 @@ test "today's issue can be moved, with a warning, until it has gone out" {
   play(() => {
     Sample { ann, eve, b, .. } = sample()
     wait(24h * 3)
-    expect eve.send(Server.dates.preview_move(opened(eve, 4), march(5))).todays_swap
-      == Swap { was: "B", would_be: none }
+    expect preview_of(eve, 4, 5).todays_swap == Swap { was: "B", would_be: none }
     move(eve, 4, 5)
     expect coming(ann) == "B5 C11 A18"
     move(eve, 18, 4)

@@ -1,5 +1,6 @@
 // What an editor is told before they move or correct an issue. The change is made to a copy of the
 // State, by the code that would save it.
+import calls { CallError }
 import time { Date }
 import ./cards { PieceCard }
 import ./filling { Issue }
@@ -13,8 +14,25 @@ pub data Swap { was: Text?, would_be: Text? }
 // is first, and then any that would have no date.
 pub data Preview { first_empty: Date?, displaced: List<PieceCard>, todays_swap: Swap? }
 
+// A refusal is an answer too, since a page keeps showing a query's last result if it starts to
+// fail.
+pub type Trial = allowed(Preview) | refused(reason: Text)
+
 // `date` is that of the issue that's changed.
-pub fn of_change(before: State, after: State, now: Moment, date: Date) -> Preview {
+pub fn try_out(
+  db: State,
+  now: Moment,
+  date: Date,
+  change: fn(edit State) fails CallError,
+) -> Trial {
+  var after = copy db
+
+  // allow(lost-edit): This is a dry run.
+  change(edit after) catch refusal { return :refused(refusal.message) }
+  :allowed(compare(db, after, now, date))
+}
+
+fn compare(before: State, after: State, now: Moment, date: Date) -> Preview {
   (was, then) = (Schedule(before, now), Schedule(after, now))
   own_id = was.piece_on(date)
   displaced = was.issues

@@ -8,8 +8,9 @@ import ../../src/cards { IssueCard }
 import ../../src/corrections
 import ../../src/dates
 import ../../src/time_zone
+import ./correction_form { CorrectionDialog }
 import ./correction_list { CorrectionList }
-import ./date_controls { AddDatesDialog, ConfirmButton, DateControls }
+import ./date_controls { AddDatesDialog, DateControls, PastControls }
 import ./layout { Shell }
 import ./move_form { MoveDialog }
 import ./piece_parts { DateLeaf, PieceHeading, StageBadge }
@@ -29,6 +30,7 @@ view CalendarScreen(edit period: Period = :coming) at "/calendar" in Shell {
   live issues = if @period is :coming { @calendar.coming } else { @calendar.past }
   var is_adding = false
   var moving: IssueCard? = none
+  var correcting: IssueCard? = none
 
   <title>"Calendar"</title>
   <main class="flow">
@@ -66,6 +68,7 @@ view CalendarScreen(edit period: Period = :coming) at "/calendar" in Shell {
               period={@period}
               is_editor={@is_editor}
               on.move={@moving = issue}
+              on.correct={@correcting = issue}
             />
           }
         </ul>
@@ -78,6 +81,14 @@ view CalendarScreen(edit period: Period = :coming) at "/calendar" in Shell {
     }
     if @moving is some(issue) {
       <MoveDialog key={issue.date} issue={issue} on.close={@moving = none}/>
+    }
+    if @correcting is some(issue) {
+      <CorrectionDialog
+        key={issue.date}
+        issue={issue}
+        today={@calendar.today}
+        on.close={@correcting = none}
+      />
     }
   </main>
 }
@@ -97,7 +108,7 @@ fn next_date(calendar: dates.Calendar) -> Date {
   calendar.coming.last()?.date.plus_days(7) else calendar.today
 }
 
-view IssueRow(issue: IssueCard, today: Date, period: Period, is_editor: Bool, on.move) {
+view IssueRow(issue: IssueCard, today: Date, period: Period, is_editor: Bool, on.move, on.correct) {
   <li class.gap={issue.piece is none and period is :coming}>
     <DateLeaf date={issue.date}/>
     if issue.piece is some(piece) {
@@ -118,8 +129,6 @@ view IssueRow(issue: IssueCard, today: Date, period: Period, is_editor: Bool, on
     if is_editor and period is :coming {
       <DateControls issue={issue} today={today} on.move={on.move()}/>
     }
-    if is_editor and issue.is_unconfirmed and issue.piece is some(piece) {
-      <ConfirmButton date={issue.date} piece={piece}/>
-    }
+    if is_editor and period is :past { <PastControls issue={issue} on.correct={on.correct()}/> }
   </li>
 }

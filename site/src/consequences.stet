@@ -1,24 +1,24 @@
 // What a move or a correction would do, as its form shows before it's saved.
 import calls { CallError }
 import ../../src/cards { PieceCard }
-import ../../src/preview { Preview, Swap }
+import ../../src/preview { Preview, Swap, Trial }
 import ./wording
 
 // One change can shift every later piece by a date, so a long list is folded.
 const fates_in_view = 4
 
 // This ends the form, so that it can't be saved while the answer is still on its way.
-pub view Consequences(answer: Preview?, refusal: CallError?, save_label: Str, on.cancel) {
+pub view Consequences(answer: Trial?, failure: CallError?, save_label: Str, on.cancel) {
   <div class="consequences stack" aria-live="polite">
-    if refusal is some(error) {
-      <p class="danger">{error.message}</p>
-    } else if answer is some(shown) {
-      <Effects shown={shown}/>
+    match answer {
+      some(:allowed(shown)) => <Effects shown={shown}/>
+      some(:refused(reason)) => <p class="danger">{reason}</p>
+      none => if failure is some(error) { <p class="danger">{error.message}</p> }
     }
   </div>
   <footer>
     <button type="button" on.click={on.cancel()}>"Cancel"</button>
-    <button class="primary" disabled={answer is none and refusal is none}>{save_label}</button>
+    <button class="primary" disabled={answer is none}>{save_label}</button>
   </footer>
 }
 

@@ -74,14 +74,23 @@ pub view MarkSentButton(date: Date, piece: PieceCard) {
   </button>
 }
 
-pub view ConfirmButton(date: Date, piece: PieceCard) {
-  <button
-    class="small"
-    aria-label="Confirm {wording.day(date)}"
-    on.click={await Server.dates.confirm(date, piece.id)}
-  >
-    <Icon name={icons.check}/>"Confirm"
-  </button>
+pub view PastControls(issue: IssueCard, on.correct) {
+  live day = wording.day(issue.date)
+
+  <div class="row end" style.flex="none">
+    if issue.is_unconfirmed and issue.piece is some(piece) {
+      <button
+        class="small"
+        aria-label="Confirm {@day}"
+        on.click={await Server.dates.confirm(issue.date, piece.id)}
+      >
+        <Icon name={icons.check}/>"Confirm"
+      </button>
+    }
+    <button class="ghost small" aria-label="Correct {@day}" on.click={on.correct()}>
+      <Icon name={icons.pencil}/>"Correct"
+    </button>
+  </div>
 }
 
 view PinDialog(date: Date, on.close) {

@@ -2,7 +2,8 @@
 import ../../src/cards { IssueCard, PieceCard }
 import ../../src/desk
 import ../../src/forecast { Forecast }
-import ./date_controls { ConfirmButton }
+import ./correction_form { CorrectionDialog }
+import ./date_controls { PastControls }
 import ./layout { Shell }
 import ./piece_parts { PieceHeading, PieceRow }
 import ./wording
@@ -10,6 +11,7 @@ import ./wording
 view DeskScreen() at "/desk" in Shell {
   live trays = await Server.desk.get()
   live outlook = await Server.forecast.get()
+  var correcting: IssueCard? = none
 
   <title>"Your desk"</title>
   <main class="flow">
@@ -17,7 +19,9 @@ view DeskScreen() at "/desk" in Shell {
       <h1>"Your desk"</h1>
       <p>"In each tray of pieces, the one that expires soonest is on top."</p>
     </hgroup>
-    if not @trays.to_confirm.is_empty() { <ToConfirm issues={@trays.to_confirm}/> }
+    if not @trays.to_confirm.is_empty() {
+      <ToConfirm issues={@trays.to_confirm} on.correct={@correcting = value}/>
+    }
     if @trays.to_review is some(waiting) {
       <Tray
         id="to-review"
@@ -49,21 +53,29 @@ view DeskScreen() at "/desk" in Shell {
     if not expired.is_empty() {
       <Tray id="expired" heading="In need of new dates" pieces={expired} outlook={@outlook}/>
     }
+    if @correcting is some(issue) {
+      <CorrectionDialog
+        key={issue.date}
+        issue={issue}
+        today={@outlook.today}
+        on.close={@correcting = none}
+      />
+    }
   </main>
 }
 
-view ToConfirm(issues: [IssueCard]) {
+view ToConfirm(issues: [IssueCard], on.correct: IssueCard) {
   <section id="to-confirm">
     <h2>"To confirm"</h2>
     <ul class="list">
       for issue in issues {
         piece = issue.piece else continue
         <li>
-          <div>
+          <div class="question">
             <PieceHeading piece={piece}/>
-            <p class="remark">"Did it go out on {wording.weekday_and_day(issue.date)}?"</p>
+            <p>"Did it go out on {wording.weekday_and_day(issue.date)}?"</p>
           </div>
-          <ConfirmButton date={issue.date} piece={piece}/>
+          <PastControls issue={issue} on.correct={on.correct(issue)}/>
         </li>
       }
     </ul>

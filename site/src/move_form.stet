@@ -11,7 +11,7 @@ import ./wording
 pub view MoveDialog(issue: IssueCard, on.close) {
   var day: Date? = issue.date.plus_days(1)
   live opened = Opened { date: issue.date, revision: issue.revision }
-  live answer = Server.dates.preview_move(@opened, @day else issue.date)  // A blank gets no answer.
+  live answer = Server.dates.preview_move(@opened, @day else issue.date)
 
   <dialog.Dialog aria-label="Move an issue" on.close={on.close()}>
     <form
@@ -24,8 +24,8 @@ pub view MoveDialog(issue: IssueCard, on.close) {
       <h2>"Move the issue of {wording.weekday_and_day(issue.date)}"</h2>
       <div><label>"New day" <input name="day" type="date" value={edit @day} required/></label></div>
       <Consequences
-        answer={@answer}
-        refusal={if @day is not none { @answer.failure } else { none }}
+        answer={if @day is not none { @answer } else { none }}
+        failure={@answer.failure}
         save_label="Move it"
         on.cancel={on.close()}
       />

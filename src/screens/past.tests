@@ -1,9 +1,11 @@
 // What the page shows of past issues, and how an editor confirms or corrects one.
-import test_tabs { css }
+import test_tabs { BrowserTab, css }
 import server/scenarios { becomes_true, wait }
-import ../helpers { Sample, correct, march, sample, seen }
+import ../helpers { Sample, approved, correct, editor, lineup, march, past_lineup, sample, seen }
 import ../main { play }
+import ../pins
 import ../writing
+import ./calendar { consequences }
 
 with scenarios, test_tabs
 
@@ -12,7 +14,7 @@ test "an editor confirms an issue with one click, on the desk or under Past" {
     Sample { ann, eve, .. } = sample()
     wait(24h * 11)
     (office, home) = (eve.open_tab("/desk"), ann.open_tab("/desk"))
-    expect office.texts(css("nav .badge, #to-confirm :is(.headline, .remark)"))
+    expect office.texts(css("nav .badge, #to-confirm :is(.headline, p)"))
       == ["2", "B", "Did it go out on Thursday, Mar 4?", "C", "Did it go out on Thursday, Mar 11?"]
     expect home.count(css("nav .badge, #to-confirm")) == 0
 
@@ -59,5 +61,160 @@ test "everyone reads the corrections under Past, newest first, and in a piece's 
       "eve corrected the record: it didn't go out on Mar 4",
       "eve corrected the record: it went out on Mar 4",
     ]
+  })
+}
+
+fn offered(tab: BrowserTab) -> List<Text> { tab.texts(css("dialog option")) }
+
+fn save(tab: BrowserTab, reason: Str = "It slipped.") {
+  tab.type("Reason", reason)
+  wait(1s)  // or a second press would be taken for a double click
+  tab.click("Save the correction")
+}
+
+test "an editor calls off an issue from the desk, having read what that would do" {
+  play(() => {
+    eve = sample().eve
+    wait(24h * 4)
+    tab = eve.open_tab("/desk")
+    tab.click("Correct Mar 4")
+    expect tab.has_text(css("dialog"), "Everyone will see this.")
+    expect consequences(tab).is_empty() and tab.is_disabled("Save the correction")
+    tab.click("It was called off")
+    expect consequences(tab) == [
+      "No coming date would be empty.",
+      "“B” would run on Mar 11.",
+      "“A” would be in reserve.",
+      "“C” would run on Mar 18.",
+    ]
+
+    save(tab)
+    expect tab.count(css("dialog, nav .badge, #to-confirm")) == 0
+    expect (past_lineup(eve), lineup(eve)) == ("", "B C")
+  })
+}
+
+test "an issue that's still to go out is offered today, with a warning" {
+  play(() => {
+    eve = sample().eve
+    wait(24h * 4)
+    tab = eve.open_tab("/calendar?period=past")
+    tab.click("Correct Mar 4")
+    tab.click("It's still to go out")
+    expect consequences(tab) == [
+      "Today's piece would change, from nothing to “B”.",
+      "No coming date would be empty.",
+      "“B” would run on Mar 5.",
+    ]
+
+    save(tab)
+    tab.click("Coming")
+    expect tab.texts(css(".leaf b, .issues .headline")) == ["5", "B", "11", "C", "18", "A"]
+  })
+}
+
+test "the form offers today's piece unless it's pinned, and warns that today's would change" {
+  play(() => {
+    Sample { eve, c, .. } = sample()
+    wait(24h * 10)
+    eve.send(Server.pins.pin(march(11), seen(eve, c)))
+    tab = eve.open_tab("/calendar?period=past")
+    tab.click("Correct Mar 4")
+    tab.click("It went out")
+    expect offered(tab) == ["B, by ann", "A, by ann", "Nothing: it went empty"]
+    eve.send(Server.pins.unpin(march(11), c))
+    expect becomes_true(5s, () => offered(tab).has("C, by ann"))
+    tab.type("With", "C, by ann")
+    expect consequences(tab) == [
+      "Today's piece would change, from “C” to “B”.",
+      "No coming date would be empty.",
+      "“B” would run on Mar 11.",
+      "“C” would count as published on Mar 4.",
+    ]
+
+    save(tab)
+    expect (past_lineup(eve), lineup(eve)) == ("C", "B A")
+  })
+}
+
+test "a day that rules out the chosen piece asks for another, and today can't be empty" {
+  play(() => {
+    eve = sample().eve
+    wait(24h * 13)
+    tab = eve.open_tab("/calendar?period=past")
+    tab.click("Correct Mar 4")
+    tab.click("It went out")
+    tab.type("On", "2027-03-14")
+    expect offered(tab) == ["Choose a piece", "A, by ann"]
+    expect consequences(tab) == ["That day is outside the piece's window."]
+    save(tab)
+    expect past_lineup(eve) == "B C"
+
+    tab.type("On", "2027-03-11")
+    save(tab)
+    expect tab.texts(css(".field-error")) == ["That's already on the calendar."]
+
+    tab.type("On", "2027-03-13")
+    tab.type("With", "Nothing: it went empty")
+    expect consequences(tab) == ["No coming date would be empty.", "“B” would have expired."]
+    save(tab)
+    expect past_lineup(eve) == "C -"
+  })
+}
+
+test "a blank or a long reason is refused" {
+  play(() => {
+    eve = sample().eve
+    wait(24h * 4)
+    tab = eve.open_tab("/desk")
+    tab.click("Correct Mar 4")
+    tab.click("It was called off")
+    save(tab, reason: each(" ", "x".repeat(201)))
+    expect tab.is_visible("Give a reason of up to 200 characters.") and past_lineup(eve) == "B"
+  })
+}
+
+test "the second of two editors is refused, and keeps their reason" {
+  start = each("/desk", "/calendar?period=past")
+  play(() => {
+    (eve, flo) = (sample().eve, editor("flo"))
+    wait(24h * 4)
+    (first, second) = (eve.open_tab(start), flo.open_tab(start))
+    for tab in [first, second] { tab.click("Correct Mar 4") }
+    second.click("It was called off")
+    second.type("Reason", "Snow.")
+    first.click("It went out")
+    first.type("With", "A, by ann")
+    save(first)
+    wait(5s)
+    second.click("Save the correction")
+    expect second.has_text(css("dialog .form-error"), "changed since you opened this form")
+    expect second.value("Reason") == "Snow." and (past_lineup(eve), lineup(eve)) == ("A", "B C")
+
+    second.click("Cancel")
+    second.visit("/calendar?period=past")
+    second.click("Correct Mar 4")
+    expect second.has_text(css("dialog"), "The record says that it went out with “A”.")
+
+    // A draft belongs to the screen on which it was typed.
+    if start != "/desk" { expect second.value("Reason") == "Snow." }
+  })
+}
+
+test "what the form says follows other people's changes" {
+  play(() => {
+    Sample { ann, eve, a, .. } = sample()
+    wait(24h * 4)
+    tab = eve.open_tab("/desk")
+    tab.click("Correct Mar 4")
+    tab.click("It went out")
+    tab.type("With", "A, by ann")
+    expect consequences(tab).has("“B” would run on Mar 11.")
+    approved(ann, eve, "D", 1, 11)
+    expect becomes_true(5s, () => consequences(tab).has("“B” would be likely to expire."))
+    eve.send(Server.pins.pin(march(18), seen(eve, a)))
+    expect becomes_true(5s, () => {
+      consequences(tab) == ["That piece is pinned to a date. Unpin it first."]
+    })
   })
 }

@@ -1,7 +1,9 @@
 // Add each new form that takes a long text to this table.
 import test_tabs { BrowserTab }
 import server/scenarios { wait }
-import ../helpers { editor, submitted }
+import ../dates
+import ../review
+import ../helpers { editor, march, seen, submitted }
 import ../main { play }
 
 with scenarios, test_tabs
@@ -10,6 +12,7 @@ table LongForm | opened_by: Str     | field: Str {
   new_piece    | "New piece"        | "Text"
   edited_piece | "Edit"             | "Text"
   note         | "Return to writer" | "What should change?"
+  reason       | "Correct Mar 1"    | "Reason"
 }
 
 type WayOut = cancel | escape | back | reload | close_tab
@@ -19,9 +22,19 @@ test "however someone leaves a form, their text is kept unless they agree to dis
   (form, way_out) = (each(LongForm.all), each(WayOut.all))
   play(() => {
     eve = editor()
-    start: Text = "/pieces/{submitted(eve, "Frogs", 1, 20)}"
+    id = submitted(eve, "Frogs", 1, 20)
     var tab = eve.open_tab("/pieces")
-    tab.click("Frogs")
+    if form is :reason {
+      eve.send(Server.review.approve(seen(eve, id)))
+      _ = eve.send(Server.dates.add(march(1), :daily, 1))
+      eve.send(Server.dates.mark_sent(march(1), id))
+      tab.click("Calendar")
+      tab.click("Past")
+    } else {
+      tab.click("Frogs")
+    }
+
+    start = tab.address()
     tab.click(form.opened_by)
     tab.type(form.field, "A day's work.")
     wait(5s)
