@@ -5,14 +5,19 @@ import calls { Edit }
 import server/scenarios { TestClient, wait }
 import ./account { signed_in }
 import ./cards { IssueCard, PieceCard }
+import ./correction { Outcome }
+import ./corrections
 import ./dates
 import ./forecast { Rescue }
-import ./helpers { approved, draft, editor, march, seen, story, submitted, writer }
+import ./helpers {
+  approved, correct, draft, editor, opened, to_confirm, march, seen, story, submitted, writer,
+}
 import ./main { play }
 import ./people { invited }
 import ./piece { Content, Status }
 import ./pieces { Outlook }
 import ./pins
+import ./preview { Trial }
 import ./review
 import ./writing
 
@@ -20,6 +25,8 @@ with scenarios
 
 type Day = Int where 1 <= it <= 7    // of March
 type Which = Int where 0 <= it <= 8  // a piece's position, with the oldest first
+
+type Truth = went_out(day: Day, which: Which?) | still_to_go(Day) | called_off
 
 type Move =
   | submit(Which)
@@ -32,6 +39,9 @@ type Move =
   | mark_sent(Which)
   | add_date(Day)
   | remove_date(Day)
+  | move_date(from: Day, to: Day)
+  | confirm(which: Which, day: Day)
+  | correct(day: Day, truth: Truth)
   | next_day
 
 // ## The model
@@ -44,6 +54,8 @@ type Model {
   days: List<Int> = [],  // the coming dates
   pins: Map<Int, Int> = Map(),
   past: List<(Int, Int?)> = [],
+  unconfirmed: List<Int> = [],
+  corrected: List<(Int, Int?, Truth)> = [],  // the day and the piece before, and the truth
   has_writer_left: Bool = false,
 }
 
@@ -83,8 +95,34 @@ fn Model.lineup(self) -> List<(Int, Int?)> {
 fn Model.gap(self) -> Int? { @lineup().first_where(issue => issue.1 is none)?.0 }
 fn Model.day_of(self, which: Int) -> Int? { @lineup().first_where(issue => issue.1 == which)?.0 }
 
-fn Model.is_free(self, day: Int) -> Bool {
-  day >= @today and not @days.has(day) and @past.all(issue => issue.0 != day)
+fn Model.has_gone_out(self, day: Int) -> Bool { @past.any(issue => issue.0 == day) }
+fn Model.is_on_calendar(self, day: Int) -> Bool { @days.has(day) or @has_gone_out(day) }
+fn Model.is_free(self, day: Int) -> Bool { day >= @today and not @is_on_calendar(day) }
+
+fn Model.piece_on(self, day: Int) -> Int? {
+  (try (@past + @lineup()).first_where(issue => issue.0 == day)).1
+}
+
+// Whether the issue that's recorded on `recorded` could have run this piece on `day`.
+fn Model.could_have_run(self, recorded: Int, day: Int, which: Int) -> Bool {
+  it = @stories[which]
+  it.status is :approved
+    and it.earliest <= day <= it.latest
+    and (not @is_held(which) or @past.has((recorded, which)))
+}
+
+fn Model.could_be_true(self, recorded: Int, truth: Truth) -> Bool {
+  match truth {
+    :went_out(day, which) => (day == recorded or not @is_on_calendar(day))
+      and (day != recorded or which != @piece_on(recorded))
+      and if which is some(it) {
+        day <= @today and @could_have_run(recorded, day, it)
+      } else {
+        day < @today
+      }
+    :still_to_go(day) => @is_free(day) or (day == @today and day == recorded)
+    :called_off => true
+  }
 }
 
 fn Model.allows(self, move: Move) -> Bool {
@@ -101,6 +139,12 @@ fn Model.allows(self, move: Move) -> Bool {
     :mark_sent(which) => @day_of(which) == @today
     :add_date(day) => @is_free(day)
     :remove_date(day) => @days.has(day) and not @pins.has(day)
+    :move_date(from, to) => @days.has(from)
+      and @is_free(to)
+      and (@pins.get(from).map(which => @stories[which].earliest <= to <= @stories[which].latest)
+        else true)
+    :confirm(which, day) => @unconfirmed.has(day) and @piece_on(day) == which
+    :correct(day, truth) => @has_gone_out(day) and @could_be_true(day, truth)
     :next_day => true
   }
 }
@@ -114,6 +158,25 @@ fn Model.rare_moves(self) -> List<Move> {
   }
 
   moves.filter(move => @allows(move))
+}
+
+// Every move and correction of an issue that's on the calendar, whether or not it's allowed.
+fn Model.issue_moves(self) -> List<Move> {
+  var moves = List<Move>()
+  for day in @days {
+    for to in 1..=7 { moves.push(:move_date(day, to)) }
+  }
+
+  for (day, had) in @past {
+    moves.push(:correct(day, :called_off))
+    if had is some(which) { moves.push(:confirm(which, day)) }
+    for to in 1..=7 {
+      moves += [Move.correct(day, :still_to_go(to)), Move.correct(day, :went_out(to, none))]
+      for which in 0..@stories.size { moves.push(:correct(day, :went_out(to, which))) }
+    }
+  }
+
+  moves
 }
 
 fn Model.after(take self, move: Move) -> Model {
@@ -131,8 +194,29 @@ fn Model.after(take self, move: Move) -> Model {
     :unpin(_, day) => _ = @pins.swap_remove(day)
     :add_date(day) => @days.push(day)
     :remove_date(day) => @days.retain(it => it != day)
+    :move_date(from, to) => {
+      @days = @days.filter(day => day != from) + [to]
+      if @pins.swap_remove(from) is some(which) { @pins[to] = which }
+    }
+    :confirm(_, day) => @unconfirmed.retain(it => it != day)
+    :correct(day, truth) => {
+      @corrected.push((day, @piece_on(day), truth))
+      @unconfirmed.retain(it => it != day)
+      @past.retain(issue => issue.0 != day)
+      match truth {
+        :went_out(to, which) => @past.push((to, which.map(it => Int(it))))
+        :still_to_go(to) => @days.push(to)
+        :called_off => {}
+      }
+
+      @past.sort_by(issue => issue.0)
+    }
     :mark_sent(_) | :next_day => {
       today = @today
+      if move is :next_day and @days.has(today) and @piece_on(today) is not none {
+        @unconfirmed.push(today)
+      }
+
       @past += @lineup().filter(issue => issue.0 == today)
       @days.retain(day => day != today)
       _ = @pins.swap_remove(today)
@@ -176,7 +260,19 @@ fn Newsletter.make(self, move: Move, today: Int) {
     :mark_sent(which) => @eve.send(Server.dates.mark_sent(march(today), @ids[which]))
     :add_date(day) => _ = @eve.send(Server.dates.add(march(day), :daily, 1))
     :remove_date(day) => @eve.send(Server.dates.remove(march(day)))
+    :move_date(from, to) => @eve.send(Server.dates.move(opened(@eve, from), march(to)))
+    :confirm(which, day) => @eve.send(Server.dates.confirm(march(day), @ids[which]))
+    :correct(day, truth) => correct(@eve, day, @outcome(truth))
     :next_day => wait(24h, jumps: 1)
+  }
+}
+
+fn Newsletter.outcome(self, truth: Truth) -> Outcome {
+  match truth {
+    :went_out(day, some(which)) => :went_out(march(day), @ids[which])
+    :went_out(day, none) => :went_empty(march(day))
+    :still_to_go(day) => :still_to_go(march(day))
+    :called_off => :called_off
   }
 }
 
@@ -190,6 +286,12 @@ fn Newsletter.check_against(self, model: Model) {
   (calendar, shown) = (@bo.send(Server.dates.list()), @bo.send(Server.forecast.get()))
   expect @lineup(calendar.past) == model.past.reversed()
   expect @lineup(calendar.coming) == model.lineup() and shown.coming == calendar.coming
+  expect to_confirm(@eve) == model.unconfirmed
+  expect @bo.send(Server.corrections.list()).reversed().map(it => (it.date, it.had?.id, it.outcome))
+    == model.corrected.map(((day, had, truth)) => {
+      (march(day), had.map(which => Text(@ids[which])), @outcome(truth))
+    })
+
   expect shown.first_empty == model.gap().map(march)
   expect shown.could_fill.map(card => @which(card)) == model.by_expiry().filter(which => {
     model.after(:approve(which)).gap() != model.gap() and model.can_be_finished(which)
@@ -242,9 +344,52 @@ fn Newsletter.check_previews(self, model: Model) {
   }
 }
 
+// What the form says, if this is a move or a correction.
+fn Newsletter.check_form(self, model: Model, move: Move) {
+  if move is :correct(day, :went_out(to, _)) and model.has_gone_out(day) {
+    expect @eve.send(Server.corrections.choices(march(day), march(to))).map(card => @which(card))
+      == model.by_expiry().filter(which => model.could_have_run(day, to, which))
+  }
+
+  trial: Trial = match move {
+    :move_date(from, to) => @eve.send(Server.dates.preview_move(opened(@eve, from), march(to)))
+    :correct(day, truth) =>
+      @eve.send(Server.corrections.preview_save(opened(@eve, day), @outcome(truth)))
+    else => return
+  }
+
+  expect (trial is :allowed(_)) == model.allows(move)
+  :allowed(shown) = trial else return
+  then = model.after(move)
+  expect shown.first_empty == then.gap().map(march)
+  expect (shown.todays_swap is none) == (then.piece_on(model.today) == model.piece_on(model.today))
+
+  losers = model.past.filter(issue => not then.past.has(issue))
+    + model.lineup().filter(issue => not then.lineup().has(issue))
+  expect shown.displaced.map(card => @which(card)).sorted()
+    == losers.filter_map(it => it.1).sorted()
+  for card in shown.displaced {
+    issue = (then.past + then.lineup()).first_where(it => it.1 == @which(card))
+    expect card.date == issue.map(it => march(it.0))
+  }
+}
+
+// Random moves seldom make time pass, or name an issue that has gone out.
+fn next_move(model: Model, step: Int, drawn: Move, pick: Int) -> Move {
+  pool: List<Move> = match step % 9 {
+    0 | 4 => model.rare_moves()
+    2 => model.issue_moves()
+    5 if model.today < 4 => [Move.next_day]
+    7 => model.issue_moves().filter(move => model.allows(move))
+    else => []
+  }
+
+  if pool.is_empty() { drawn } else { pool[pick % pool.size] }
+}
+
 test "the server accepts, refuses and forecasts just as a plain model does" (
   windows: [(Day, Day); 9],
-  steps: [(Move, u8); 24],
+  steps: [(Move, u8); 36],
   leaves_at: u8,
 ) {
   set_time_limit(5m)
@@ -267,8 +412,8 @@ test "the server accepts, refuses and forecasts just as a plain model does" (
     }
 
     for step, (drawn, pick) in steps {
-      rare = model.rare_moves()
-      move = if step % 3 == 0 and not rare.is_empty() { rare[Int(pick) % rare.size] } else { drawn }
+      move = next_move(model, step, drawn, pick)
+      real.check_form(model, move)
       if model.allows(move) {
         real.make(move, model.today)
         model = model.after(move)
@@ -276,7 +421,7 @@ test "the server accepts, refuses and forecasts just as a plain model does" (
         expect real.make(move, model.today) fails refusal and refusal.kind is :invalid
       }
 
-      if step == leaves_at % 24 {
+      if step == leaves_at % 36 {
         real.eve.send(Server.people.set_disabled(ann_id, true))
         without_ann = Model { ..model, has_writer_left: true }
         real.check_against(without_ann)

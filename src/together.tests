@@ -4,11 +4,12 @@ import tasks
 import server/scenarios { TestClient, kill, start, wait }
 import ./account { signed_in }
 import ./cards { IssueCard, PieceCard }
+import ./corrections
 import ./dates { Calendar }
 import ./forecast
 import ./helpers {
-  add_thursdays, approved, editor, lineup, march, rewrite, seen, status_of, story, submitted,
-  writer,
+  Sample, opened, past_lineup, sample, add_thursdays, approved, editor, lineup, march, rewrite,
+  seen, status_of, story, submitted, writer,
 }
 import ./main { play }
 import ./pieces
@@ -78,6 +79,52 @@ test "an approval is saved once, even if the server crashes or its disk fails" {
     same_call.send(approval)
     expect lineup(ann) == "Frogs -"
     expect ann.send(Server.pieces.one(id)).history.count(line => line.step is :approved) == 1
+  })
+}
+
+test "of two editors who correct one issue at once, one succeeds and is listed" {
+  play(() => {
+    (Sample { eve, a, .. }, flo) = (sample(), editor("flo"))
+    wait(24h * 4)
+    racing = [
+      eve.new_call(Server.corrections.save(opened(eve, 4), :went_out(march(4), a), "Swapped.")),
+      flo.new_call(Server.corrections.save(opened(flo, 4), :called_off, "Snow.")),
+    ]
+
+    replies = simulate(only: [], () => tasks.map_index(2, i => racing[i].send()))
+    expect replies.count(reply => reply.status() == 200) == 1
+    expect (past_lineup(eve), eve.send(Server.corrections.list()).map(line => line.who))
+      == if replies[0].status() == 200 { ("A", ["eve"]) } else { ("", ["flo"]) }
+  })
+}
+
+test "of a correction, a pin and a deletion that all want one piece, one succeeds" {
+  play(() => {
+    (Sample { ann, eve, a, .. }, flo) = (sample(), editor("flo"))
+    wait(24h * 4)
+    racing = [
+      eve.new_call(Server.corrections.save(opened(eve, 4), :went_out(march(4), a), "Swapped.")),
+      flo.new_call(Server.pins.pin(march(11), seen(flo, a))),
+      ann.new_call(Server.writing.delete(seen(ann, a))),
+    ]
+
+    replies = simulate(only: [], () => tasks.map_index(3, i => racing[i].send()))
+    winner = replies.find_where(reply => reply.status() == 200) else panic("all were refused")
+    expect replies.count(reply => reply.status() == 200) == 1
+    expect "{past_lineup(eve)}, {lineup(eve)}" == ["A, B C", "B, A C", "B, C -"][winner]
+  })
+}
+
+test "a correction is saved once and whole, even if the server crashes or its disk fails" {
+  play(() => {
+    Sample { ann, eve, b, .. } = sample()
+    wait(24h * 4)
+    same_call = eve.with_header("idempotency-key", "once")
+    correction = Server.corrections.save(opened(eve, 4), :called_off, "Snow.")
+    _ = simulate(() => same_call.post_call(correction))
+    same_call.send(correction)
+    expect lineup(ann) == "B C" and ann.send(Server.corrections.list()).size == 1
+    expect ann.send(Server.pieces.one(b)).history.count(it => it.step is :did_not_go_out(_)) == 1
   })
 }
 
