@@ -9,6 +9,7 @@ import ./correction { Correction, Outcome, Reason }
 import ./dates { Opened }
 import ./history
 import ./preview { Trial }
+import ./promises
 import ./schedule { Schedule }
 import ./state { State }
 
@@ -29,16 +30,29 @@ pub data CorrectionLine {
 
 // The newest is first.
 export query list(_: User, db: State) -> List<CorrectionLine> {
-  db.corrections.all().to_list().reversed().map(((number, saved)) => CorrectionLine {
+  spec saved = db.corrections.entries().reversed()
+  claim succeeds and result.size == saved.size
+  claim if succeeds {
+    every i, line in result { line.number == saved[i].0 and tells(db, line, saved[i].1) }
+  }
+
+  db.corrections.all().to_list().reversed().map(((number, made)) => CorrectionLine {
     number,
-    who: account.name_of(db, saved.user_id),
-    at: saved.at,
-    date: saved.date,
-    had: saved.piece_id.map(id => mention(db, id)),
-    outcome: saved.outcome,
-    has: saved.outcome.piece_id().map(id => mention(db, id)),
-    reason: saved.reason,
+    who: account.name_of(db, made.user_id),
+    at: made.at,
+    date: made.date,
+    had: made.piece_id.map(id => mention(db, id)),
+    outcome: made.outcome,
+    has: made.outcome.piece_id().map(id => mention(db, id)),
+    reason: made.reason,
   })
+}
+
+spec fn tells(db: State, line: CorrectionLine, made: Correction) -> Bool {
+  (line.at, line.date, line.had?.id) == (made.at, made.date, made.piece_id)
+    and line.outcome == made.outcome
+    and line.reason == made.reason
+    and line.who == account.name_of(db, made.user_id)
 }
 
 fn mention(db: State, id: Str) -> Mention { Mention { id, title: db.pieces.get(id)?.title } }
@@ -71,6 +85,8 @@ export mutation save(
   outcome: Outcome,
   reason: Reason,
 ) {
+  claim promises.leaves_pieces_alone(old db, db)
+
   had = correct_issue(edit db, tx.now, opened, outcome)
   db.corrections.insert(db.corrections.size(), Correction {
     user_id: tx.user_id,

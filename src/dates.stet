@@ -5,6 +5,7 @@ import server/backend { Now, Staff, Tx, User }
 import ./cards { IssueCard }
 import ./filling { Slot }
 import ./preview { Trial }
+import ./promises
 import ./schedule { Schedule }
 import ./state { State }
 
@@ -138,6 +139,15 @@ export mutation remove(_: Staff, edit db: State, edit tx: Tx, date: Date) {
 }
 
 export mutation move(_: Staff, edit db: State, edit tx: Tx, opened: Opened, day: Date) {
+  claim promises.leaves_pieces_alone(old db, db)
+
+  // The issue goes to a free day, with its pin if it has one.
+  claim if succeeds {
+    (old db).dates.row(day) is none
+      and db.dates.row(day) == (old db).dates.row(opened.date)
+      and db.dates.row(opened.date) is none
+  }
+
   move_issue(edit db, tx.now, opened, day)
 }
 

@@ -145,6 +145,15 @@ pub spec fn shows(issues: [Issue], date: Date, piece_id: Text?) -> Bool {
   any issue in issues { issue.date == date and issue.piece_id == piece_id }
 }
 
+// ## Moves and corrections
+
+// Whether every piece has the same words, status and window, and opens for the same people.
+pub spec fn leaves_pieces_alone(before: State, after: State) -> Bool {
+  identical(after.pieces, before.pieces)
+    and identical(after.texts, before.texts)
+    and identical(after.reviewed, before.reviewed)
+}
+
 // ## What people are shown
 
 // Whether `gap` is the earliest coming date that has no piece, or none if they all have one.

@@ -123,12 +123,12 @@ pub fn pins_stay_put(before: State, after: State, tx: Tx) -> Bool {
     new_slot == Slot.sent(id)
       or new_slot == Slot.unconfirmed(id)
       or (new_slot == Slot.open and is_by_editor(tx))
-      or (new_slot is none and is_by_editor(tx) and adds_date(before, after, :pinned(id)))
+      or (new_slot is none and is_by_editor(tx) and is_pinned_to_new_date(before, after, id))
   })
 }
 
-fn adds_date(before: State, after: State, slot: Slot) -> Bool {
-  not after.dates.all_changes(before.dates, (_, was, now) => was is not none or now != slot)
+fn is_pinned_to_new_date(before: State, after: State, id: Str) -> Bool {
+  after.dates.find(it => it.piece, id) is some((date, :pinned(_))) and not before.dates.has(date)
 }
 
 pub fn held_pieces_are_fixed(before: State, after: State) -> Bool {

@@ -75,7 +75,7 @@ pub fn queries_agree(user: User, db: State, other: State, now: Now, asked: Query
     :my_name => proof_only(account.my_name(user, db) == account.my_name(user, other))
     :time_zone => proof_only(time_zone.current(user, db) == time_zone.current(user, other))
     :calendar => read_alike(db, other, it => dates.list(user, it, now))
-    :corrections => proof_only(corrections.list(user, db) == corrections.list(user, other))
+    :corrections => read_alike(db, other, it => corrections.list(user, it))
     :desk => read_alike(db, other, it => desk.get(user, it, now))
     :waiting_count => read_alike(db, other, it => desk.waiting_count(user, it, now))
     :forecast => read_alike(db, other, it => forecast.get(user, it, now))

@@ -40,10 +40,12 @@ spec fn agree_on(date: Date, was: [Issue], now: [Issue]) -> Bool {
   every issue in was { issue.date != date or shows(now, date, issue.piece_id) }
 }
 
-// Whether a change saves the past dates, approves nothing, and leaves today's piece as it was.
+// Whether a change saves or confirms past dates, approves nothing, and leaves today's piece as it
+// was.
 spec fn only_withdraws_others(before: State, was: [Issue], today: Date, after: State) -> Bool {
   (every date: Date {
     promises.is_kept_or_closed(before, was, today, date, after.dates.row(date))
+      or (date < today and after.dates.row(date) is some(:sent(id)) and shows(was, date, id))
   })
     and (every id: Text {
       if after.pieces.row(id)?.status == :approved
@@ -69,7 +71,11 @@ proof fn others_do_not_matter(
   same_members_sorted(was.map(issue => issue.date), now.map(issue => issue.date), (a, b) => a < b)
   prove now.size == was.size
   prove every i in 0..was.size { now[i].date == was[i].date }
-  prove every i in 0..was.size { now[i].slot == promises.slot_as_of(today, was[i]) }
+  prove every i in 0..at {
+    now[i].slot is not :open and now[i].piece_id == was[i].piece_id
+  }
+
+  prove every i in at..was.size { now[i].slot == was[i].slot }
   prove every id: Text { is_free(was, id, at) == is_free(now, id, at) }
   prove now[at].piece_id == was[at].piece_id
 }
