@@ -82,6 +82,33 @@ async function tryIssueDayWithWaste() {
   assert.equal(Object.keys(forecast.rescues).length, 98);
 }
 
+// Moving an early date to the end shifts a thousand pieces, and so does calling off today's issue.
+// Then one issue is corrected again and again, with the longest reason.
+async function tryMovesAndCorrections() {
+  const first = { date: day(2), revision: 0 };
+  const moved = await callQuickly("dates/preview_move", { opened: first, day: day(1822) });
+  assert.equal(moved.allowed.displaced.length, 999);
+  await callQuickly("dates/move", { opened: first, day: day(1822) });
+
+  await addApproved(content(-100, 3));
+  const { today, coming } = await call("dates/list");
+  const { id } = coming[0].piece;
+  await call("dates/mark_sent", { date: today, id });
+  let opened = { date: today, revision: 0 };
+  const freed = await callQuickly("corrections/preview_save", { opened, outcome: "called_off" });
+  assert.equal(freed.allowed.displaced.length, 1001);
+  const choices = await callQuickly("corrections/choices", { date: today, day: day(5) });
+  assert.equal(choices.length, 1000);
+
+  for (let n = 1; n <= 50; n++) {
+    const outcome = { went_out: [day(-n), id] };
+    const send = n === 50 ? callQuickly : call;
+    await send("corrections/save", { opened, outcome, reason: "🐸".repeat(200) });
+    opened = { date: day(-n), revision: 1 };
+  }
+  assert.equal((await callQuickly("corrections/list")).length, 50);
+}
+
 // This finds the queries in the source, so that a new one is timed too.
 async function tryEveryQuery() {
   const [newest] = await call("pieces/list");
@@ -91,6 +118,7 @@ async function tryEveryQuery() {
     words: "a",
     opened: { date: day(2), revision: 0 },
     day: day(1822),
+    outcome: "called_off",
   });
   const folder = new URL("../src/", import.meta.url);
   for (const file of readdirSync(folder).filter((name) => name.endsWith(".stet"))) {
@@ -112,6 +140,7 @@ try {
   await tryFullestCalendar();
   await tryEveryQuery();
   await tryIssueDayWithWaste();
+  await tryMovesAndCorrections();
 } finally {
   server.kill();
 }
