@@ -3,15 +3,16 @@
 An editorial calendar for a newsletter. Editors enter publication dates and approve pieces, and writers say between which dates each piece would make sense. The app fills the dates in order, and names the first that would go empty if everyone stopped writing.
 
 - **Forecast** has that date, the drafts that could fill it, and the pieces that are likely to expire unused, with any date that could save them.
-- **Calendar** is where editors add dates, pin pieces, mark an issue as sent and set the time zone.
+- **Calendar** is where editors add and move dates, pin pieces, mark an issue as sent and set the time zone. Under Past they confirm or correct what went out, and everyone can read the corrections.
 - **Timeline** draws the window of each piece that could still run across the coming dates, and **Pieces** lists them all.
-- **Desk** has what's waiting for you. An editor who opens a piece is shown what its writer has changed.
+- **Desk** has what's waiting for you, which for an editor includes the issues to confirm. An editor who opens a piece is shown what its writer has changed.
 
 [NOTES.md](NOTES.md) has its rules.
 
 ## Limits
 
-- **It plans the newsletter, and doesn't send it,** so it can't know what was really sent. An issue that nobody marks as sent is recorded with the piece that it shows at midnight. A writer can't change that piece during its day, but an editor can, even by approving another. So mark each issue when you send it.
+- **It plans the newsletter, and doesn't send it,** so it can't know what was really sent. An issue that nobody marks as sent is recorded with the piece that it shows at midnight. A writer can't change that piece during its day, but an editor can, even by approving another. So such an issue says "Not confirmed" until an editor confirms or corrects it.
+- **An issue that really ran a piece outside its window can't be recorded that way,** since no piece ever has a date outside its window. Nor can one that ran a piece which isn't approved now.
 - **Its margin for waste is seven days.** An approved piece with no date is in reserve only if it lasts at least seven days beyond both today and the calendar's last date, and otherwise it's likely to expire unused. The seven days are fixed, however often the newsletter comes out.
 - **There's no quota,** since everyone is invited. A writer can save any number of pieces, so their script could fill the server's memory.
 - **Two people may share a name,** for the same reason. A writer can appear under an editor's name in bylines and histories.
@@ -30,7 +31,8 @@ To check a change, run `stet prove --thorough` and `stet test --thorough --scrip
 - It has every saved date, in order. The coming ones are those from today on that haven't gone out.
 - A date that the app fills gets an approved piece whose window includes it, and that piece fills no other date.
 - It gets the free piece that expires soonest, and stays empty only if no free piece fits. A tie goes to the lesser id.
-- A piece that's pinned or has been sent keeps its date, and no piece moves when a date passes.
+- Filling the calendar leaves a pinned or published piece on its date, and no piece moves when a date passes.
+- A date that has passed with a piece is shown as not confirmed, unless it's saved as sent.
 - With the same pins, no other arrangement would put off the first empty date (src/proofs/longest_run.stet).
 
 These take today's date as given. When a day ends, and that an older piece has a lesser id, are only tested.
@@ -40,14 +42,17 @@ These take today's date as given. When a day ends, and that an older piece has a
 - A piece is listed as one that could fill that date just if approving it would, and it's either submitted or its writer isn't disabled. No approval brings that date closer (src/proofs/one_more.stet).
 - Of the approved pieces that have no date and haven't expired, just those that last at least seven days beyond both today and the calendar's last date are in reserve. The rest are listed as likely to expire. So an approved piece with no date is on that list on its latest date and the six days before.
 
-The proof about approving sets the piece's status itself, so that it covers drafts too. That an editor's real approval has the same effect is only tested, and so is the order of each list. The proofs are about `forecast.work_out`, which is told who is disabled. That the query reads this from the accounts, and sends the result as it is, is only tested too.
+The proof about approving sets the piece's status itself, so that it covers drafts too. That an editor's real approval has the same effect is only tested, and so is the order of each list. The proofs are about the query itself, which reads a saved copy of who is disabled. That the copy matches the accounts is only tested.
 
 **Proved of every change to the saved data,** and checked again as each is saved (src/rules.stet and src/state.stet):
 - Only an approved piece is pinned or sent, on one date at most and inside its window, and it can't be changed while it is.
-- A pin lasts until its piece is sent or an editor unpins it. Once a date is saved as sent or missed, it never changes.
-- A date is saved as sent only with the piece that it was showing, and not before its day. It's saved as missed only if it was empty and its day is over.
+- A pin lasts until its piece is sent or an editor unpins it, though it may go to a date that's added as its own is removed.
+- Once a date is saved as gone out, with a piece or empty, that changes only along with a new correction of that one issue. Confirming it keeps its piece.
+- A correction is an editor's, and of an issue that has gone out. It names them and the time, and the day and the piece just as they were before and after. It takes over no other issue's day. None is ever changed or removed.
+- Unless a correction says otherwise, a date is saved as gone out only with the piece that it was showing, or as empty if it showed none. So a piece that's freed never drops into another past issue.
+- No date is saved as gone out before its day, or as empty or not confirmed before that day is over. Only an editor confirms one.
 - On an issue's own day, the piece that it shows isn't edited, taken back or deleted, even by a writer who is an editor.
-- Dates that have passed are saved before a piece, a date or the time zone changes, and can't be removed.
+- Dates that have passed are saved before a piece, a date or the time zone changes, and only a correction removes one.
 - No change, even of the time zone, puts a coming date in the past.
 - Only its writer edits or deletes a piece. Only editors approve or return one, or change the coming dates.
 - Every edit makes a new revision, which isn't approved.
@@ -56,7 +61,14 @@ The proof about approving sets the piece's status itself, so that it covers draf
 
 The proof about pins asks only that an editor makes the change, so that nothing but Unpin takes a pin off is only tested.
 
-It's proved of every change too, though not checked again, that whatever a writer does to any piece, today's issue shows the same piece with the same words. That includes an editor's change, unless it approves or returns a piece, or changes the time zone or a date from today on.
+**Proved of moves and corrections** (src/dates.stet and src/corrections.stet):
+- Neither changes any piece's words, window, status or writer, or whose its text is.
+- A move takes its issue to a free day, with its pin if it has one.
+- The list that everyone is sent has every saved correction, with the last that was saved first.
+
+What their forms offer and predict is only tested, against the plain model. So are the refusal of a form that's out of date, and the lines that a correction adds to histories.
+
+It's proved of every change too, though not checked again, that whatever a writer does to any piece, today's issue shows the same piece with the same words. That includes an editor's change, unless it approves or returns a piece, corrects an issue, or changes the time zone or a date from today on.
 
 It's also proved that `review.approve` succeeds only for the revision that it names. That's the only way to approve today, and another would need a claim of its own. That the page names the revision which the editor has read is only tested. So is that a valid change is accepted, which src/model.tests checks against a plain model of the newsletter.
 
@@ -64,11 +76,11 @@ It's also proved that `review.approve` succeeds only for the revision that it na
 - A saved text or note opens only for its writer or an editor (src/access.stet).
 - No reply or refusal that a writer gets depends on another writer's saved texts, notes or history (src/proofs/privacy.stet).
 
-That covers the queries and mutations that the file lists, which are all that a writer may call and that read the saved data. For the forecast and a piece's page, it covers the function that works out the reply, whoever is disabled. It says nothing of timing or panics. That no change copies a text or a note to a row that everyone sees is only tested, in src/access.tests, which also tries every route.
+That covers the queries and mutations that the file lists, which are all that a writer may call and that read the saved data. The forecast, a piece's page and the list of corrections are among them. It says nothing of timing or panics. That no change copies a text or a note to a row that everyone sees is only tested, in src/access.tests, which also tries every route.
 
 All the proofs take the library's word for how it keeps rows and who is signed in.
 
-**Checked on every save, and not proved:** only an editor sets someone else's name.
+**Checked on every save, and not proved:** only an editor sets someone else's name, and a change to the copy of who is disabled agrees with the accounts.
 
 **Only tested:** everything else. That includes all that the page shows, such as the count of weeks, as well as the desk, the accounts, which date could save a piece, and the previews of what approving or pinning a piece would do.
 
@@ -76,7 +88,7 @@ All the proofs take the library's word for how it keeps rows and who is signed i
 
 src/ is the server. Start at filling.stet and schedule.stet, then state.stet and rules.stet for what's saved, and access.stet and workflow.stet for who may do what, and when. promises.stet has the calendar's rules as the claims state them, and src/proofs/ has the longer proofs. The page starts in site/src/app.stet, and its tests are in src/screens/.
 
-The page uses Stet's look, data table, diff view, combobox, dialogs, menus, tabs, toasts, tooltips and icons. Two parts that might fit were left out. extra/sortable reorders a list, but here the app chooses the order, and a pin sets just one date. widgets/shortcuts would add little to five screens that are each a click away.
+The page uses Stet's look, data table, diff view, combobox, dialogs, menus, tabs, toasts, tooltips and icons. Some parts that might fit were left out. extra/sortable reorders a list, but here the app chooses the order, and a pin sets just one date. widgets/shortcuts would add little to five screens that are each a click away. The corrections are a list and not a data table, since each is a sentence and their order is fixed. A correction's piece is chosen in a plain select and not a combobox, since few pieces fit one day, and a phone has its own picker for that.
 
 ## Putting it online
 Stet's pages are experimental, and `stet doc KNOWN.pages` lists their known bugs.
