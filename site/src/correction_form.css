@@ -1,0 +1,1 @@
+hgroup p { overflow-wrap: anywhere }
