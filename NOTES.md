@@ -1,7 +1,7 @@
 # Notes
 
 ## Open questions about the spec
-There are none.
+- **Should a writer's search look in other writers' texts, or at least the published ones?** The ticket for searching says "for writers and editors alike", but only its writer and the editors may read a piece's text. An excerpt would show that text, and even a bare match would let someone work it out a word at a time. So a writer's search looks in their own texts only, and the page tells them so. To check whether a story has been covered, they have the titles, or can ask an editor. Changing that means changing who may read a text.
 
 ## Rules that must always hold
 
@@ -11,7 +11,7 @@ There are none.
 - A **writer** sees the calendar, its corrections, the forecast, and every piece's title, writer, window and stage. They add, edit, submit, take back and delete their own pieces.
 - An **editor** is a writer who also reads every piece, approves and returns pieces, adds, moves and removes dates, pins and unpins, marks an issue as sent, confirms and corrects past issues, sets the time zone and invites writers.
 - An **admin** is an editor who also gives out roles.
-- Only its writer and the editors can read a piece's text and the notes on it.
+- Only its writer and the editors can read a piece's text and the notes on it. Nobody else's search looks in that text.
 - Nobody but its writer changes a piece's title, text or window, or deletes it. Not even an editor does.
 - A piece's history and notes last as long as it does. Deleting it removes them, and its text.
 
@@ -35,6 +35,11 @@ There are none.
 ### Approval
 - Approval is refused if the writer has changed the piece since the editor opened it, even if they changed it back. The editor can go on once they've said that they read the changes, and one that's made while they're reading gets a notice of its own.
 - A piece that's changed after its approval needs a new one.
+
+### Searching
+- The box under Pieces finds a piece, at any stage, if each word that's typed is in its title, its writer's name, its stage or a text that the person may read. No piece is listed twice.
+- Only a piece's present text counts. An excerpt is a stretch of that, just as it was written.
+- Searching changes nothing that's saved.
 
 ## Other rules that people will notice
 - Of two pieces that expire on the same day, the one that was started first is used first.
@@ -63,5 +68,8 @@ There are none.
 - A return needs a note. An editor can return an approved piece too, unless it's pinned or published. Its writer can take it back or delete it, unless it's pinned, published or going out today.
 - While someone is disabled, their drafts and returned pieces are left off the forecast and the timeline. They're still under Pieces, and each one's page tells everyone that its writer has left, and names no date that it could fill. Their other pieces go on as before. Nothing is deleted or passed on, and enabling them brings it all back.
 - A refused save keeps what was typed, and Cancel on a piece's form asks before it discards any typing. An editor's unsent note, or reason for a correction, is kept on their device until they send or discard it.
+- A search's words may come in any order, and part of a word is enough. Capitals and accents don't matter, and punctuation has no special meaning. Notes aren't searched.
+- A piece that's found has an excerpt if its text has any of the words. That's up to 160 characters from around the first such place, with the matches highlighted. It's cut between words where it can be, with an ellipsis that doesn't count toward the 160. A line break shows as a space.
+- The table says how many pieces were found, after its filters. Until the texts have been searched it says that it's searching. If they can't be, it says so, and still finds titles, writers and stages.
 - There's no quota on pieces or their history.
 - Two people may share a name, in bylines and histories. Only editors see addresses, under People.
