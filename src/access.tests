@@ -10,6 +10,7 @@ import ./main { play }
 import ./people { invited }
 import ./pins
 import ./review
+import ./search
 import ./writing
 import ./pieces
 
@@ -183,6 +184,7 @@ fn use_the_calendar(user: TestClient, admin: TestClient, name: Str) {
 fn try_the_calendar(outsider: TestClient, id: Str) {
   issue = opened(outsider, 1)
   for client in [copy outsider, anonymous()] {
+    _ = client.post_call(Server.search.texts("croak back lovely again"))
     _ = client.post_call(Server.pins.unpin(march(1), id))
     _ = client.post_call(Server.dates.mark_sent(march(1), id))
     _ = client.post_call(Server.dates.confirm(march(1), id))

@@ -12,6 +12,7 @@ import ./pieces
 import ./pins
 import ./reset
 import ./review
+import ./search
 import ./state { database }
 import ./time_zone
 import ./writing
@@ -35,6 +36,7 @@ pub fn add(edit router: backend.Router) {
   pins.add_routes(edit router)
   reset.add_routes(edit router)
   review.add_routes(edit router)
+  search.add_routes(edit router)
   time_zone.add_routes(edit router)
   writing.add_routes(edit router)
   backend.add_sign_out(edit router, database)

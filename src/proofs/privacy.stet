@@ -16,6 +16,7 @@ import ../pieces
 import ../pins
 import ../review
 import ../roles { Role }
+import ../search
 import ../state { State }
 import ../time_zone
 import ../writing
@@ -63,6 +64,7 @@ pub type Query =
   | forecast
   | all_pieces
   | one_piece(id: Text)
+  | search(words: Text)
   | time_zone
   | content(id: Text)
 
@@ -80,6 +82,7 @@ pub fn queries_agree(user: User, db: State, other: State, now: Now, asked: Query
     :waiting_count => read_alike(db, other, it => desk.waiting_count(user, it, now))
     :forecast => read_alike(db, other, it => forecast.get(user, it, now))
     :all_pieces => read_alike(db, other, it => pieces.list(user, it, now))
+    :search(words) => read_alike(db, other, it => search.texts(user, it, words))
     :content(id) => read_alike(db, other, it => writing.content(user, it, id))
     :one_piece(id) => {
       have_same_history(user, db, other, id)

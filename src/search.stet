@@ -1,0 +1,28 @@
+// Looks for words in the pieces' texts. The page's table searches their titles, writers and stages.
+import text_search
+import extra/data_table { Query }
+import server/backend { User }
+import ./access
+import ./excerpt { Excerpt }
+import ./state { State }
+
+// A piece whose text has any of the words that were typed, and which those are.
+pub data Hit { key id: Text, words: List<Text>, excerpt: Excerpt }
+
+// This looks only in the texts that `user` may read, since even a bare match gives a word away.
+export query texts(user: User, db: State, words: Text) -> List<Hit> {
+  wanted = Query { search: words }.search_words()
+  if wanted.is_empty() { return [] }
+  db.pieces.all().keys().filter_map(id => hit_in(db, user, id, wanted))
+}
+
+fn hit_in(db: State, user: User, id: Str, wanted: [Text]) -> Hit? {
+  text = try access.content(db, user, id)?.text
+  folded = text_search.fold(text)
+  words = wanted.filter(word => folded.contains(word))
+  earliest = try words.min_by(word => folded.find_bytes(word) else panic("it was just found"))
+
+  // Folding changes the sizes of characters, so a place in `folded` isn't one in `text`.
+  first = text_search.find_all(text, earliest).first() else panic("it's in the folded text")
+  Hit { id, excerpt: excerpt.around(text, first, words), words }
+}
