@@ -15,6 +15,8 @@ pub data Excerpt { parts: List<Part>, is_cut_before: Bool, is_cut_after: Bool }
 
 // `first` is where the first of `words` is in `text`.
 pub fn around(text: Str, first: Span, words: [Text]) -> Excerpt {
+  require text.slice(first.start, first.end) is not none
+
   start = start_before(text, first)
   rest = text[start..]
   shown = opening(rest, first.end - start)

@@ -53,6 +53,7 @@ test "a long match is shown whole if it fits, and is highlighted if it doesn't" 
   expect quote("{filler}{"x".repeat(150)}{filler}", "x".repeat(150))
     == "…{"-".repeat(10)}[{"x".repeat(150)}]…"
   expect quote("{filler}{"x".repeat(170)}", "x".repeat(170)) == "…[{"x".repeat(160)}]…"
+  expect quote("É{"\u{301}".repeat(160)}", "e") == "[É{"\u{301}".repeat(159)}]…"
 }
 
 table Bit | text: Str {
@@ -89,7 +90,8 @@ test "any excerpt is a stretch of its text, with the first match and only matche
   // The first highlight is the first match, which says where the excerpt begins.
   lead = if found.parts[0].is_match { 0 } else { found.parts[0].text.size }
   (start, end) = (first.start - lead, first.start - lead + shown.size)
-  expect text[start..end] == shown and end >= first.end
+  expect text[start..end] == shown
+  expect text[first.start..end].starts_with(text[first.start..first.end].first_chars(160))
   expect (found.is_cut_before, found.is_cut_after) == (start > 0, end < text.size)
 
   matches = words.flat_map(word => text_search.find_all(shown, word))
