@@ -1,10 +1,13 @@
 // Every piece, in a table to search, sort and filter.
 import fields
 import time { Date }
-import extra/data_table { DataTable, FilterOption }
+import extra/data_table { FilterOption, Query }
 import ../../share/stage { Stage }
+import ../../src/account
 import ../../src/cards { PieceCard }
+import ../../src/excerpt { Excerpt }
 import ../../src/pieces
+import ../../src/search
 import ./layout { Shell }
 import ./piece_parts { StageBadge }
 import ./wording
@@ -17,19 +20,24 @@ pub data Line {
   earliest: Date,
   latest: Date,
   date: Date?,
+  words_in_text: Text,  // The table searches these in place of the text, which stays on the server.
 }
 
 pub Line is fields.Fields
 
-fn Line.new(card: PieceCard) -> Line {
+fn Line.new(card: PieceCard, words_in_text: Str) -> Line {
   PieceCard { id, title, writer, stage, window, date, .. } = card
-  Line { id, title, writer, stage, earliest: window.earliest, latest: window.latest, date }
+  Line { id, title, writer, stage, earliest: window.earliest, latest: window.latest, date, words_in_text }
 }
 
 view PiecesScreen() at "/pieces" in Shell {
+  var query = Query {}
   live newest_first = await Server.pieces.list()
+  live is_editor = await Server.account.is_editor()
+  live answer = Server.search.texts(@query.search)
+  live hits = Map.of(@answer else [], hit => (hit.id, hit))
   live columns = [
-    data_table.column("title", "Title"),
+    data_table.column("title", "Title", also_shows: ["words_in_text"]),
     data_table.column("writer", "Writer", filter: true),
     data_table.column("stage", "Stage", filter: true, options: Stage.all.map(it => FilterOption {
       value: it.name,
@@ -39,15 +47,26 @@ view PiecesScreen() at "/pieces" in Shell {
     data_table.column("latest", "Latest", searchable: false),
     data_table.column("date", "Issue", searchable: false),
   ]
-  live table = data_table.table(@newest_first.map(card => Line(card)), line => line.id, @columns)
+  live lines = @newest_first.map(card => Line(card, @hits.get(card.id)?.words.join(" ") else ""))
+  live table = data_table.table(@lines, line => line.id, @columns, @query, on.query: @query = value)
 
   <title>"Pieces"</title>
   <main class="flow">
     <h1>"Pieces"</h1>
-    <DataTable table={@table} label="Pieces" empty="Nobody has started a piece yet.">
+    <data_table.Toolbar table={@table}/>
+    <div id="tally" role="status" class="muted">
+      if not @query.search.is_blank() {
+        "{(@table.total else 0).with_noun("piece", "pieces")} found."
+        if not @is_editor { " Other writers' texts are private, and aren't searched." }
+      }
+    </div>
+    <data_table.Table table={@table} label="Pieces" empty="Nobody has started a piece yet.">
       view cell(line, field) {
         match field {
-          "title" => <a class="row-link headline" href="/pieces/{line.id}">{line.title}</a>
+          "title" => {
+            <a class="row-link headline" href="/pieces/{line.id}">{line.title}</a>
+            if @hits.get(line.id) is some(hit) { <Quote excerpt={hit.excerpt}/> }
+          }
           "stage" => <StageBadge stage={line.stage}/>
           "earliest" => "{wording.day(line.earliest)}"
           "latest" => "{wording.day(line.latest)}"
@@ -55,6 +74,17 @@ view PiecesScreen() at "/pieces" in Shell {
           else => "{@table.cell_text(line, field)}"
         }
       }
-    </DataTable>
+    </data_table.Table>
+    <data_table.Footer table={@table}/>
   </main>
+}
+
+view Quote(excerpt: Excerpt) {
+  <p class="excerpt">
+    if excerpt.is_cut_before { "…" }
+    for i, part in excerpt.parts key i {
+      if part.is_match { <mark>{part.text}</mark> } else { {part.text} }
+    }
+    if excerpt.is_cut_after { "…" }
+  </p>
 }
