@@ -7,9 +7,9 @@ import ../../src/account
 import ../../src/cards { PieceCard }
 import ../../src/excerpt { Excerpt }
 import ../../src/pieces
-import ../../src/search
 import ./layout { Shell }
 import ./piece_parts { StageBadge }
+import ./text_hits { text_hits }
 import ./wording
 
 pub data Line {
@@ -27,15 +27,15 @@ pub Line is fields.Fields
 
 fn Line.new(card: PieceCard, words_in_text: Str) -> Line {
   PieceCard { id, title, writer, stage, window, date, .. } = card
-  Line { id, title, writer, stage, earliest: window.earliest, latest: window.latest, date, words_in_text }
+  (earliest, latest) = (window.earliest, window.latest)
+  Line { id, title, writer, stage, earliest, latest, date, words_in_text }
 }
 
 view PiecesScreen() at "/pieces" in Shell {
   var query = Query {}
   live newest_first = await Server.pieces.list()
   live is_editor = await Server.account.is_editor()
-  live answer = Server.search.texts(@query.search)
-  live hits = Map.of(@answer else [], hit => (hit.id, hit))
+  live hits = text_hits(@query.search)
   live columns = [
     data_table.column("title", "Title", also_shows: ["words_in_text"]),
     data_table.column("writer", "Writer", filter: true),
@@ -47,25 +47,41 @@ view PiecesScreen() at "/pieces" in Shell {
     data_table.column("latest", "Latest", searchable: false),
     data_table.column("date", "Issue", searchable: false),
   ]
-  live lines = @newest_first.map(card => Line(card, @hits.get(card.id)?.words.join(" ") else ""))
-  live table = data_table.table(@lines, line => line.id, @columns, @query, on.query: @query = value)
+  live lines = @newest_first.map(card => Line(card, @hits.words_in(card.id)))
+  live table = data_table.table(
+    @lines,
+    line => line.id,
+    @columns,
+    @query,
+    is_loading: @hits.is_waiting,
+    on.query: @query = value,
+  )
 
   <title>"Pieces"</title>
   <main class="flow">
     <h1>"Pieces"</h1>
     <data_table.Toolbar table={@table}/>
     <div id="tally" role="status" class="muted">
-      if not @query.search.is_blank() {
+      if @hits.is_waiting {
+        "Searching…"
+      } else if @hits.has_words {
         "{(@table.total else 0).with_noun("piece", "pieces")} found."
-        if not @is_editor { " Other writers' texts are private, and aren't searched." }
+        if @hits.has_failed {
+          " The texts couldn't be searched, so there may be more."
+        } else if not @is_editor {
+          " Other writers' texts are private, and aren't searched."
+        }
       }
     </div>
+
+    // It's too soon to say that there are no results.
+    if @hits.is_waiting and @table.total == 0 { return }
     <data_table.Table table={@table} label="Pieces" empty="Nobody has started a piece yet.">
       view cell(line, field) {
         match field {
           "title" => {
             <a class="row-link headline" href="/pieces/{line.id}">{line.title}</a>
-            if @hits.get(line.id) is some(hit) { <Quote excerpt={hit.excerpt}/> }
+            if @hits.excerpt_of(line.id) is some(shown) { <Quote excerpt={shown}/> }
           }
           "stage" => <StageBadge stage={line.stage}/>
           "earliest" => "{wording.day(line.earliest)}"

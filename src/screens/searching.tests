@@ -157,3 +157,41 @@ test "the pieces that are found are counted, sorted and paged" {
     expect excerpts(tab) == List.filled(5, Text("Frogs."))
   })
 }
+
+test "rows stay while an answer is on its way, and the table doesn't call them found" {
+  play(() => {
+    tab = three_pieces().eve.open_tab("/pieces")
+    expect search(tab, "at fer") == ["Café hours", "Last crossing"]
+    tab.set_network(:offline)
+    expect search(tab, "at ferry dock") == ["Café hours", "Last crossing"]
+    expect tally(tab) == "Searching…"
+    tab.set_network(:ok)
+    expect becomes_true(10s, () => tally(tab) == "1 piece found.")
+    expect titles(tab) == ["Café hours"]
+  })
+}
+
+test "with no server, the box still finds titles, and says what it couldn't search" {
+  play(() => {
+    tab = three_pieces().eve.open_tab("/pieces")
+    expect search(tab, "ferry").size == 2
+    tab.set_network(:offline)
+    expect search(tab, "bees").has("Bees")
+    wait(1m)
+    expect titles(tab) == ["Bees"] and excerpts(tab).is_empty()
+    expect tally(tab) == "1 piece found. The texts couldn't be searched, so there may be more."
+    expect search(tab, "").size == 3 and excerpts(tab).is_empty() and tally(tab) == ""
+  })
+}
+
+test "the table doesn't say that there are no results before it knows" {
+  play(() => {
+    tab = three_pieces().eve.open_tab("/pieces")
+    tab.set_network(:offline)
+    expect search(tab, "hive").is_empty() and not tab.has_text(css("main"), "No results")
+    tab.set_network(:ok)
+    expect becomes_true(10s, () => titles(tab) == ["Bees"])
+    expect search(tab, "hives").is_empty() and tab.has_text(css("main"), "No results")
+    expect tab.is_focused(css("input[type=search]"))
+  })
+}
