@@ -1,6 +1,7 @@
 #!/usr/bin/env node
 // Sends the built server the longest piece that it allows, and then a calendar that's as full as it
-// can be: a date every day for five years, with 1,500 pieces. Every query has to stay quick.
+// can be: a date every day for five years, with 1,500 pieces. Every query has to stay quick, and so
+// does a search once there are 500 long pieces too.
 import assert from "node:assert/strict";
 import { spawn } from "node:child_process";
 import { readdirSync, readFileSync } from "node:fs";
@@ -25,12 +26,12 @@ async function call(name, parameters = {}) {
 }
 
 // An open screen has its queries run again every two seconds. Each takes about a fortieth of that.
-async function callQuickly(name, parameters) {
+async function callQuickly(name, parameters, limit = 2000) {
   const start = performance.now();
   const result = await call(name, parameters);
   const elapsed = Math.round(performance.now() - start);
   console.log(`${name}: ${elapsed} ms`);
-  assert.ok(elapsed < 2000, `${name} took ${elapsed} ms`);
+  assert.ok(elapsed < limit, `${name} took ${elapsed} ms`);
   return result;
 }
 
@@ -109,6 +110,21 @@ async function tryMovesAndCorrections() {
   assert.equal((await callQuickly("corrections/list")).length, 50);
 }
 
+// A search has a second, with 500 pieces of 10,000 characters. Accents make them slower to fold.
+async function trySearches() {
+  const sentence = (n) => `The café by FERRY dock no. ${n} opens at six, και η Αθήνα ξυπνά. `;
+  for (let n = 0; n < 500; n++) {
+    const text = `${sentence(n).repeat(200).slice(0, 9_991)} zeppelin`;
+    await call("writing/add", { entered: content(1, 1, text) });
+  }
+
+  const pasted = Array.from({ length: 300 }, (_, n) => `dock${n}`).join(" ");
+  const counts = { zeppelin: 500, e: 500, "ΑΘΗΝΑ cafe": 500, hive: 0, [`${pasted} ferry`]: 500 };
+  for (const [words, count] of Object.entries(counts)) {
+    assert.equal((await callQuickly("search/texts", { words }, 1000)).length, count);
+  }
+}
+
 // This finds the queries in the source, so that a new one is timed too.
 async function tryEveryQuery() {
   const [newest] = await call("pieces/list");
@@ -141,6 +157,7 @@ try {
   await tryEveryQuery();
   await tryIssueDayWithWaste();
   await tryMovesAndCorrections();
+  await trySearches();
 } finally {
   server.kill();
 }
