@@ -13,9 +13,27 @@ const max_shift_bytes = 24
 pub data Part { text: Text, is_match: Bool }
 pub data Excerpt { parts: List<Part>, is_cut_before: Bool, is_cut_after: Bool }
 
+spec fn joined(parts: [Part]) -> [u8] { parts.flat_map(part => part.text.bytes) }
+
+// Whether it's a stretch of `text`, of up to 160 characters, and says just where it was cut.
+pub spec fn is_quote(shown: Excerpt, text: Str) -> Bool {
+  any start in 0..=text.size { is_quote_from(shown, text, start) }
+}
+
+spec fn is_quote_from(shown: Excerpt, text: Str, start: Int) -> Bool {
+  end = start + joined(shown.parts).size
+  0 <= start
+    and end <= text.size
+    and joined(shown.parts) == text.bytes[start..end]
+    and joined(shown.parts).char_count() <= 160
+    and shown.is_cut_before == (start > 0)
+    and shown.is_cut_after == (end < text.size)
+}
+
 // `first` is where the first of `words` is in `text`.
 pub fn around(text: Str, first: Span, words: [Text]) -> Excerpt {
   require text.slice(first.start, first.end) is not none
+  claim is_quote(result, text)
 
   start = start_before(text, first)
   rest = text[start..]
@@ -51,6 +69,8 @@ fn start_before(text: Str, first: Span) -> Size {
 
 // Returns the start of `text`, with its first `needed` bytes if they fit.
 fn opening(text: Str, needed: Size) -> Str {
+  claim text.starts_with(result) and result.char_count() <= 160
+
   most = text.first_chars(max_chars)
   if most.size == text.size or most.size <= needed { return most }
 
@@ -64,8 +84,12 @@ fn opening(text: Str, needed: Size) -> Str {
 
 // The matches of different words may overlap.
 fn marked(text: Str, matches: [Span]) -> List<Part> {
+  claim joined(result) == text.bytes
+
   var parts = List<Part>(), done = 0
   for span in matches.sorted_by(it => it.start) {
+    invariant 0 <= done <= text.size and joined(parts) == text.bytes[..done]
+
     if span.start > done {
       parts.push(Part { text: text[done..span.start], is_match: false })
       done = span.start

@@ -4,13 +4,41 @@ import extra/data_table { Query }
 import server/backend { User }
 import ./access
 import ./excerpt { Excerpt }
+import ./roles { Role }
 import ./state { State }
 
 // A piece whose text has any of the words that were typed, and which those are.
 pub data Hit { key id: Text, words: List<Text>, excerpt: Excerpt }
 
+spec fn has_word(text: Str, word: Str) -> Bool { text_search.fold(text).contains(word) }
+
 // This looks only in the texts that `user` may read, since even a bare match gives a word away.
 export query texts(user: User, db: State, words: Text) -> List<Hit> {
+  spec typed = Query { search: words }.search_words()
+  claim if succeeds {
+    every hit in result {
+      db.texts.row(hit.id)?.owner == user.id or user.role >= Role.editor.rank()
+    }
+  }
+
+  claim if succeeds {
+    every hit in result {
+      access.content(db, user, hit.id) is some(content)
+        and excerpt.is_quote(hit.excerpt, content.text)
+        and hit.words == typed.filter(word => has_word(content.text, word))
+        and not hit.words.is_empty()
+    }
+  }
+
+  claim if succeeds {
+    every id: Text {
+      if access.content(db, user, id) is some(content)
+          and (any word in typed { has_word(content.text, word) }) {
+        any hit in result { hit.id == id }
+      }
+    }
+  }
+
   wanted = Query { search: words }.search_words()
   if wanted.is_empty() { return [] }
   db.pieces.all().keys().filter_map(id => hit_in(db, user, id, wanted))
