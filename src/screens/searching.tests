@@ -195,3 +195,47 @@ test "the table doesn't say that there are no results before it knows" {
     expect tab.is_focused(css("input[type=search]"))
   })
 }
+
+// A few words, so that titles, texts and searches overlap. Each is also given in its plain form.
+table Word | written: Str | plain: Str {
+  cafe     | "Café"       | "cafe"
+  ferry    | "FERRY"      | "ferry"
+  part     | "err"        | "err"
+  name     | "Ánn"        | "ann"
+  stage    | "draft"      | "draft"
+  marks    | ".*"         | ".*"
+}
+
+data Sample { is_anns: Bool, title: Word, text: [Word; 2] }
+
+test "the table finds just what a plain search of each piece would" (
+  samples: [Sample; 4],
+  searches: [[Word; 2]; 3],
+  is_editor: Bool,
+) {
+  set_time_limit(5m)
+  play(() => {
+    (ann, bo) = (writer("Ann"), writer("Bo"))
+    for n, it in samples {
+      text = it.text.map(word => word.written).join("\n")
+      written(if it.is_anns { ann } else { bo }, "{n} {it.title.written}", text)
+    }
+
+    tab = (if is_editor { editor() } else { ann }).open_tab("/pieces")
+    for typed in searches {
+      var found = List<Text>(), quoted = List<Text>()
+      for n, it in reverse samples {
+        row = "{it.title.plain} {if it.is_anns { "ann" } else { "bo" }} draft"
+        text = if is_editor or it.is_anns { it.text.map(word => word.plain).join(" ") } else { "" }
+        if not typed.all(word => "{row} {text}".contains(word.plain)) { continue }
+        found.push("{n} {it.title.written}")
+        if typed.any(word => text.contains(word.plain)) {
+          quoted.push(it.text.map(word => word.written).join(" "))
+        }
+      }
+
+      expect search(tab, typed.map(word => word.written).join(" ")) == found
+      expect excerpts(tab) == quoted
+    }
+  })
+}
