@@ -5,6 +5,7 @@ An editorial calendar for a newsletter. Editors enter publication dates and appr
 - **Forecast** has that date, the drafts that could fill it, and the pieces that are likely to expire unused, with any date that could save them.
 - **Calendar** is where editors add and move dates, pin pieces, mark an issue as sent and set the time zone. Under Past they confirm or correct what went out, and everyone can read the corrections.
 - **Timeline** draws the window of each piece that could still run across the coming dates, and **Pieces** lists them all.
+- **The search box** under Pieces finds words in titles, writers, stages and texts, and shows an excerpt of each text that has one.
 - **Desk** has what's waiting for you, which for an editor includes the issues to confirm. An editor who opens a piece is shown what its writer has changed.
 
 [NOTES.md](NOTES.md) has its rules.
@@ -14,6 +15,8 @@ An editorial calendar for a newsletter. Editors enter publication dates and appr
 - **It plans the newsletter, and doesn't send it,** so it can't know what was really sent. An issue that nobody marks as sent is recorded with the piece that it shows at midnight. A writer can't change that piece during its day, but an editor can, even by approving another. So such an issue says "Not confirmed" until an editor confirms or corrects it.
 - **An issue that really ran a piece outside its window can't be recorded that way,** since no piece ever has a date outside its window. Nor can one that ran a piece which isn't approved now.
 - **Its margin for waste is seven days.** An approved piece with no date is in reserve only if it lasts at least seven days beyond both today and the calendar's last date, and otherwise it's likely to expire unused. The seven days are fixed, however often the newsletter comes out.
+- **A writer's search looks in their own texts only,** since they may not read anyone else's. It finds those pieces by title, writer and stage. An editor's looks in every text.
+- **A search has no index,** and reads each text. A few words take about 0.15 s for 500 pieces of 10,000 characters. More text or more words take longer, and a pasted piece of 50,000 characters takes 2 s.
 - **There's no quota,** since everyone is invited. A writer can save any number of pieces, so their script could fill the server's memory.
 - **Two people may share a name,** for the same reason. A writer can appear under an editor's name in bylines and histories.
 
@@ -23,7 +26,7 @@ An editorial calendar for a newsletter. Editors enter publication dates and appr
 
 That needs Node 22.15 or later. Sign in at http://127.0.0.1:8081, add dates and choose a time zone under Calendar, and invite people from the account menu. Until mail is set up, each invitation's link is printed in the terminal. The server also starts with no settings, but nobody can sign in until it's given an admin. Admins give roles, and can demote or disable each other.
 
-To check a change, run `stet prove --thorough` and `stet test --thorough --scripts`. Commit what the first saves in proofs/. If a saved type has changed, run `stet accept` too.
+To check a change, run `stet prove --thorough` and `stet test --thorough --scripts`. The second needs Chromium, for a test of a phone's layout. Commit what the first saves in proofs/. If a saved type has changed, run `stet accept` too.
 
 ## What's proved, and what's tested
 
@@ -72,11 +75,17 @@ It's proved of every change too, though not checked again, that whatever a write
 
 It's also proved that `review.approve` succeeds only for the revision that it names. That's the only way to approve today, and another would need a claim of its own. That the page names the revision which the editor has read is only tested. So is that a valid change is accepted, which src/model.tests checks against a plain model of the newsletter.
 
+**Proved of the search that the server answers** (src/search.stet and src/excerpt.stet):
+- Of the texts that the person may read, it finds just those that have any of the words, and says which words each has.
+- An excerpt is an unbroken stretch of that piece's present text, of up to 160 characters. It's marked as cut at just the ends where it is.
+
+These take the library's word for splitting a search into words, and for ignoring capitals and accents. Where an excerpt is taken from, and what's highlighted, are only tested. So is the page's part, which asks for every word, searches the other columns, and lists each piece once. A search is a query, so the compiler doesn't let it save anything.
+
 **Proved of what's private:**
 - A saved text or note opens only for its writer or an editor (src/access.stet).
 - No reply or refusal that a writer gets depends on another writer's saved texts, notes or history (src/proofs/privacy.stet).
 
-That covers the queries and mutations that the file lists, which are all that a writer may call and that read the saved data. The forecast, a piece's page and the list of corrections are among them. It says nothing of timing or panics. That no change copies a text or a note to a row that everyone sees is only tested, in src/access.tests, which also tries every route.
+That covers the queries and mutations that the file lists, which are all that a writer may call and that read the saved data. The forecast, a piece's page, the search and the list of corrections are among them. It says nothing of timing or panics. That no change copies a text or a note to a row that everyone sees is only tested, in src/access.tests, which also tries every route.
 
 All the proofs take the library's word for how it keeps rows and who is signed in.
 
