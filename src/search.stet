@@ -44,7 +44,7 @@ export query texts(user: User, db: State, words: Text) -> List<Hit> {
   db.pieces.all().keys().filter_map(id => hit_in(db, user, id, wanted))
 }
 
-fn hit_in(db: State, user: User, id: Str, wanted: [Text]) -> Hit? {
+pub fn hit_in(db: State, user: User, id: Str, wanted: [Text]) -> Hit? {
   text = try access.content(db, user, id)?.text
   folded = text_search.fold(text)
   words = wanted.filter(word => folded.contains(word))

@@ -3,8 +3,10 @@
 // caller, and compares the replies or the refusals.
 import calls { Edit, Seen }
 import time { Date }
+import extra/data_table
 import server/backend { Now, Tx, User }
 import server/private_rows { Private }
+import ../access
 import ../account { UserName }
 import ../corrections
 import ../dates
@@ -82,13 +84,37 @@ pub fn queries_agree(user: User, db: State, other: State, now: Now, asked: Query
     :waiting_count => read_alike(db, other, it => desk.waiting_count(user, it, now))
     :forecast => read_alike(db, other, it => forecast.get(user, it, now))
     :all_pieces => read_alike(db, other, it => pieces.list(user, it, now))
-    :search(words) => read_alike(db, other, it => search.texts(user, it, words))
+    :search(words) => searches_agree(user, db, other, words)
     :content(id) => read_alike(db, other, it => writing.content(user, it, id))
     :one_piece(id) => {
       have_same_history(user, db, other, id)
       read_alike(db, other, it => pieces.one(user, it, now, id))
     }
   }
+}
+
+// Each piece gives the same hit in both states, or none in either.
+fn searches_agree(user: User, db: State, other: State, words: Text) -> Holds fails nothing {
+  proved require user.role < Role.editor.rank() and look_alike(user.id, db, other)
+  claim result
+
+  prove every id: Text {
+    identical(access.content(db, user, id), access.content(other, user, id))
+  }
+
+  _wanted = data_table.Query { search: words }.search_words()
+  _keys = db.pieces.all().keys()
+  _other_keys = other.pieces.all().keys()
+  prove identical(_keys, _other_keys)
+  prove every id: Text {
+    identical(search.hit_in(db, user, id, _wanted), search.hit_in(other, user, id, _wanted))
+  }
+
+  prove identical(
+    _keys.filter_map(id => search.hit_in(db, user, id, _wanted)),
+    _keys.filter_map(id => search.hit_in(other, user, id, _wanted)),
+  )
+  read_alike(db, other, it => search.texts(user, it, words))
 }
 
 fn read_alike<T, E>(db: State, other: State, ask: fn(State) -> T fails E) -> Holds {
