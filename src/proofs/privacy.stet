@@ -6,7 +6,6 @@ import time { Date }
 import extra/data_table
 import server/backend { Now, Tx, User }
 import server/private_rows { Private }
-import ../access
 import ../account { UserName }
 import ../corrections
 import ../dates
@@ -97,10 +96,6 @@ pub fn queries_agree(user: User, db: State, other: State, now: Now, asked: Query
 fn searches_agree(user: User, db: State, other: State, words: Text) -> Holds fails nothing {
   proved require user.role < Role.editor.rank() and look_alike(user.id, db, other)
   claim result
-
-  prove every id: Text {
-    identical(access.content(db, user, id), access.content(other, user, id))
-  }
 
   _wanted = data_table.Query { search: words }.search_words()
   _keys = db.pieces.all().keys()
