@@ -79,7 +79,7 @@ It's also proved that `review.approve` succeeds only for the revision that it na
 - Of the texts that the person may read, it finds just those that have any of the words, and says which words each has.
 - An excerpt is an unbroken stretch of that piece's present text, of up to 160 characters. It's marked as cut at just the ends where it is.
 
-These take the library's word for splitting a search into words, and for ignoring capitals and accents. Where an excerpt is taken from, and what's highlighted, are only tested. So is the page's part, which asks for every word, searches the other columns, and lists each piece once. A search is a query, so the compiler doesn't let it save anything.
+These take the library's word for ignoring capitals and accents. How a search is split into words, where an excerpt is taken from and what's highlighted are only tested. So is the page's part, which asks for every word, searches the other columns, and lists each piece once. A search is a query, so the compiler doesn't let it save anything.
 
 **Proved of what's private:**
 - A saved text or note opens only for its writer or an editor (src/access.stet).

@@ -1,6 +1,5 @@
 // Looks for words in the pieces' texts. The page's table searches their titles, writers and stages.
 import text_search
-import extra/data_table { Query }
 import server/backend { User }
 import ./access
 import ./excerpt { Excerpt }
@@ -14,7 +13,7 @@ spec fn has_word(text: Str, word: Str) -> Bool { text_search.fold(text).contains
 
 // This looks only in the texts that `user` may read, since even a bare match gives a word away.
 export query texts(user: User, db: State, words: Text) -> List<Hit> {
-  spec typed = Query { search: words }.search_words()
+  spec typed = split(words)
   claim if succeeds {
     every hit in result {
       db.texts.row(hit.id)?.owner == user.id or user.role >= Role.editor.rank()
@@ -39,9 +38,20 @@ export query texts(user: User, db: State, words: Text) -> List<Hit> {
     }
   }
 
-  wanted = Query { search: words }.search_words()
+  wanted = split(words)
   if wanted.is_empty() { return [] }
   db.pieces.all().keys().filter_map(id => hit_in(db, user, id, wanted))
+}
+
+// Returns each word once, in lower case and without accents, just as the page's table does.
+pub fn split(typed: Str) -> List<Text> {
+  folded = text_search.fold(typed)
+  var words = List<Text>(), seen = Set<Text>()
+  for word in folded.words() {
+    if seen.add(word) { words.push(word) }
+  }
+
+  words
 }
 
 pub fn hit_in(db: State, user: User, id: Str, wanted: [Text]) -> Hit? {

@@ -1,3 +1,4 @@
+import extra/data_table { Query }
 import server/scenarios { TestClient }
 import ./excerpt { bracketed }
 import ./helpers { approved, draft, editor, rewrite, seen, submitted, writer }
@@ -39,6 +40,13 @@ test "neither a note nor the wording that was reviewed is searched" with scenari
     rewrite(ann, id, "Croak.")
     expect quotes(eve, "about shorter").is_empty() and quotes(eve, "croak") == ["[Croak]."]
   })
+}
+
+test "a search is split into the same words as the page's table asks for" {
+  for code in 0..0x20000 {
+    typed = "a{Char.of(code) else continue}b A b"
+    expect split(typed) == Query { search: typed }.search_words()
+  }
 }
 
 // A folded word is folded again, both by the page's table and to find where it is in the text.

@@ -3,7 +3,6 @@
 // caller, and compares the replies or the refusals.
 import calls { Edit, Seen }
 import time { Date }
-import extra/data_table
 import server/backend { Now, Tx, User }
 import server/private_rows { Private }
 import ../account { UserName }
@@ -97,7 +96,7 @@ fn searches_agree(user: User, db: State, other: State, words: Text) -> Holds fai
   proved require user.role < Role.editor.rank() and look_alike(user.id, db, other)
   claim result
 
-  _wanted = data_table.Query { search: words }.search_words()
+  _wanted = search.split(words)
   _keys = db.pieces.all().keys()
   _other_keys = other.pieces.all().keys()
   prove identical(_keys, _other_keys)
