@@ -30,68 +30,80 @@ To check a change, run `stet prove --thorough` and `stet test --thorough --scrip
 
 ## What's proved, and what's tested
 
-**Proved of the calendar** (`plan` and `Schedule` in src/schedule.stet):
+The proofs are about the server, and not the page. They take today's date as given, so when a day ends is only tested. They also take the library's word for how it keeps rows and who is signed in.
+
+**Proved of the calendar** (src/schedule.stet):
 - It has every saved date, in order. The coming ones are those from today on that haven't gone out.
 - A date that the app fills gets an approved piece whose window includes it, and that piece fills no other date.
-- It gets the free piece that expires soonest, and stays empty only if no free piece fits. A tie goes to the lesser id.
+- That date gets the free piece that expires soonest, and stays empty only if no free piece fits. That a tie goes to the older piece is only tested.
 - Filling the calendar leaves a pinned or published piece on its date, and no piece moves when a date passes.
-- A date that has passed with a piece is shown as not confirmed, unless it's saved as sent.
+- A date that has passed with a piece counts as not confirmed, until it's saved as sent.
 - With the same pins, no other arrangement would put off the first empty date (src/proofs/longest_run.stet).
 
-These take today's date as given. When a day ends, and that an older piece has a lesser id, are only tested.
-
-**Proved of the forecast that the server sends** (src/forecast.stet):
+**Proved of the forecast** (src/forecast.stet):
 - Its first empty date is the earliest coming date with no piece, and it has none only if they're all filled.
-- A piece is listed as one that could fill that date just if approving it would, and it's either submitted or its writer isn't disabled. No approval brings that date closer (src/proofs/one_more.stet).
-- Of the approved pieces that have no date and haven't expired, just those that last at least seven days beyond both today and the calendar's last date are in reserve. The rest are listed as likely to expire. So an approved piece with no date is on that list on its latest date and the six days before.
+- It lists exactly the pieces whose approval would fill that date, apart from a disabled writer's drafts and returned pieces. No approval brings that date closer (src/proofs/one_more.stet).
+- Every approved piece that has no date and hasn't expired is listed. It's in reserve if it lasts at least seven days beyond both today and the calendar's last date, and otherwise it's likely to expire. So it's always likely to expire in its last week.
 
-The proof about approving sets the piece's status itself, so that it covers drafts too. That an editor's real approval has the same effect is only tested, and so is the order of each list. The proofs are about the query itself, which reads a saved copy of who is disabled. That the copy matches the accounts is only tested.
+The proof about approving marks the piece as approved itself, so that it covers drafts too. That an editor's real approval has the same effect is only tested. So are the order of each list, and that the forecast's record of who is disabled matches the accounts.
 
-**Proved of every change to the saved data,** and checked again as each is saved (src/rules.stet and src/state.stet):
-- Only an approved piece is pinned or sent, on one date at most and inside its window, and it can't be changed while it is.
-- A pin lasts until its piece is sent or an editor unpins it, though it may go to a date that's added as its own is removed.
-- Once a date is saved as gone out, with a piece or empty, that changes only along with a new correction of that one issue. Confirming it keeps its piece.
-- A correction is an editor's, and of an issue that has gone out. It names them and the time, and the day and the piece just as they were before and after. It takes over no other issue's day. None is ever changed or removed.
-- Unless a correction says otherwise, a date is saved as gone out only with the piece that it was showing, or as empty if it showed none. So a piece that's freed never drops into another past issue.
-- No date is saved as gone out before its day, or as empty or not confirmed before that day is over. Only an editor confirms one.
-- On an issue's own day, the piece that it shows isn't edited, taken back or deleted, even by a writer who is an editor.
-- Dates that have passed are saved before a piece, a date or the time zone changes, and only a correction removes one.
-- No change, even of the time zone, puts a coming date in the past.
-- Only its writer edits or deletes a piece. Only editors approve or return one, or change the coming dates.
+**Proved of approval** (src/review.stet):
+- An approval names one revision of a piece, and is refused if the piece has been edited since. That the page names the revision which the editor has read is only tested.
+
+This is proved of `review.approve`, which is the only way to approve. Another would need a claim of its own.
+
+**Proved of every change to the saved data** (src/rules.stet and src/state.stet). These rules say what can't be saved. That a valid change is accepted is only tested, against a plain model of the newsletter in src/model.tests.
+
+Pieces:
+- Only its writer edits or deletes a piece, and only an editor approves or returns one.
 - Every edit makes a new revision, which isn't approved.
 - A piece's text and notes are saved as its writer's.
-- No line of a piece's history is changed or removed while the piece lasts, and a deleted piece leaves no text behind.
+- No line of a piece's history is changed or removed while the piece lasts.
+- Deleting a piece removes its text from the app, though the server's files and backups can still hold it. That its notes go too isn't proved.
 
-The proof about pins asks only that an editor makes the change, so that nothing but Unpin takes a pin off is only tested.
+Dates and pins:
+- Only an editor changes the coming dates. No change, even of the time zone, puts one in the past.
+- Only an approved piece is pinned or sent, on one date at most and inside its window. It can't be changed while it's pinned or sent.
+- A pin lasts until its piece is sent, or an editor unpins it or moves its date. It's proved that only an editor can take a pin off, and only tested that they do so by Unpin alone.
+
+Today's issue:
+- The piece that it shows can't be edited, taken back or deleted, even by a writer who is an editor.
+- Whatever a writer does to any piece, it shows the same piece with the same words. An editor can change it only by approving or returning a piece, correcting an issue, or changing the time zone or a coming date or its pin.
+
+Past issues:
+- No date is saved as gone out before its day, or as empty or not confirmed before that day is over. Only an editor confirms one.
+- Dates that have passed are saved before any piece, date or time zone changes.
+- Unless a correction says otherwise, each is saved with the piece that it was showing, or as empty if it showed none. So a piece that's freed never drops into another past issue.
+- After that, only a new correction of that one issue changes or removes it. Confirming it keeps its piece.
+- Only an editor makes a correction, and only of a past issue. It can't take another issue's day.
+- A correction records who made it and when, and the issue's day and piece before and after. None is ever changed or removed.
+
+These rules are also checked as each change is saved, apart from the second about today's issue.
 
 **Proved of moves and corrections** (src/dates.stet and src/corrections.stet):
-- Neither changes any piece's words, window, status or writer, or whose its text is.
+- Neither changes any piece's words, window, status or writer, or who may read it.
 - A move takes its issue to a free day, with its pin if it has one.
-- The list that everyone is sent has every saved correction, with the last that was saved first.
+- The list that everyone is sent has every saved correction, newest first.
 
-What their forms offer and predict is only tested, against the plain model. So are the refusal of a form that's out of date, and the lines that a correction adds to histories.
+What their forms offer and predict is only tested. So are the refusal of a form that's out of date, and the lines that a correction adds to histories.
 
-It's proved of every change too, though not checked again, that whatever a writer does to any piece, today's issue shows the same piece with the same words. That includes an editor's change, unless it approves or returns a piece, corrects an issue, or changes the time zone or a date from today on.
+**Proved of searching** (src/search.stet and src/excerpt.stet):
+- The server finds a text only for its writer or an editor.
+- Of the texts that it looks in, it finds exactly those that have any of the words, and says which words each has.
+- An excerpt is an unbroken stretch of that text, of up to 160 characters. It's marked as cut at each end where it is, and at no other.
+- A search saves nothing, since the compiler doesn't let a query do that.
 
-It's also proved that `review.approve` succeeds only for the revision that it names. That's the only way to approve today, and another would need a claim of its own. That the page names the revision which the editor has read is only tested. So is that a valid change is accepted, which src/model.tests checks against a plain model of the newsletter.
-
-**Proved of the search that the server answers** (src/search.stet and src/excerpt.stet):
-- Of the texts that the person may read, it finds just those that have any of the words, and says which words each has.
-- An excerpt is an unbroken stretch of that piece's present text, of up to 160 characters. It's marked as cut at just the ends where it is.
-
-These take the library's word for ignoring capitals and accents. How a search is split into words, where an excerpt is taken from and what's highlighted are only tested. So is the page's part, which asks for every word, searches the other columns, and lists each piece once. A search is a query, so the compiler doesn't let it save anything.
+That it looks in every text that the person may read, and in its present wording, is only tested. So are that it always answers, how a search is split into words, where an excerpt is taken from, and what's highlighted. Ignoring capitals and accents is left to the library. The page does the rest, which is only tested: it requires every word, searches titles, writers and stages, and lists each piece once.
 
 **Proved of what's private:**
 - A saved text or note opens only for its writer or an editor (src/access.stet).
 - No reply or refusal that a writer gets depends on another writer's saved texts, notes or history (src/proofs/privacy.stet).
 
-That covers the queries and mutations that the file lists, which are all that a writer may call and that read the saved data. The forecast, a piece's page, the search and the list of corrections are among them. It says nothing of timing or panics. That no change copies a text or a note to a row that everyone sees is only tested, in src/access.tests, which also tries every route.
+That file lists the calls that it covers. They're all that a writer may make and that read the saved data, including the forecast, a piece's page, the search and the list of corrections. It says nothing of how long a reply takes, or of panics. That no change copies a text or a note to where everyone can see it is only tested, in src/access.tests, which also tries every route.
 
-All the proofs take the library's word for how it keeps rows and who is signed in.
+**Checked on every save, and not proved:** only an editor sets someone else's name, and a change to the record of who is disabled agrees with the accounts.
 
-**Checked on every save, and not proved:** only an editor sets someone else's name, and a change to the copy of who is disabled agrees with the accounts.
-
-**Only tested:** everything else. That includes all that the page shows, such as the count of weeks, as well as the desk, the accounts, which date could save a piece, and the previews of what approving or pinning a piece would do.
+**Only tested:** everything else. That includes all that the page shows, such as the count of weeks and what a writer has changed. It also includes the desk, the accounts, which date could save a piece, and the previews of what approving or pinning a piece would do.
 
 ## Finding your way
 
