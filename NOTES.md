@@ -1,17 +1,14 @@
 # Notes
 
-## Open questions about the spec
-- **Should a writer's search look in other writers' texts, or at least the published ones?** The ticket for searching says "for writers and editors alike", but only its writer and the editors may read a piece's text. An excerpt would show that text, and even a bare match would let someone work it out a word at a time. So a writer's search looks in their own texts only, and the page tells them so. To check whether a story has been covered, they have the titles, or can ask an editor. Changing that means changing who may read a text.
-
 ## Rules that must always hold
 
 ### Who may see and do what
 - **Everyone** means the people who have been invited. Nobody can join by themselves.
 - A **visitor** sees only the sign-in form.
 - A **writer** sees the calendar, its corrections, the forecast, and every piece's title, writer, window and stage. They add, edit, submit, take back and delete their own pieces.
-- An **editor** is a writer who also reads every piece, approves and returns pieces, adds, moves and removes dates, pins and unpins, marks an issue as sent, confirms and corrects past issues, sets the time zone and invites writers.
+- An **editor** is a writer who also reads every piece, approves and returns pieces, adds, moves and removes dates, pins and unpins, marks an issue as sent, confirms, corrects and records past issues, sets the time zone and invites writers.
 - An **admin** is an editor who also gives out roles.
-- Only its writer and the editors can read a piece's text and the notes on it. Nobody else's search looks in that text.
+- Only its writer and the editors can read a piece's text and the notes on it. Nobody else's search looks in that text, even once it's published.
 - Nobody but its writer changes a piece's title, text or window, or deletes it. Not even an editor does.
 - A piece's history and notes last as long as it does. Deleting it removes them, and its text.
 
@@ -23,7 +20,7 @@
 - A pinned piece stays with its issue until it's sent or an editor unpins it, and can't be changed meanwhile.
 - On an issue's own day, by the newsletter's time zone, nothing that a writer may do changes the piece that it shows, or that piece's words. Its writer can't edit it, take it back or delete it, even if they're an editor, until an editor returns it.
 - A date goes out with the piece that it was showing when an editor marked it as sent, or else at the midnight that ends it. It isn't sent before its day, or missed until that day is over.
-- What went out on a date, or that it went empty, changes only by an editor's correction of that one issue.
+- What went out on a date, or that it went empty, changes only by an editor's correction of that one issue. Only a correction adds an issue to a day that has passed.
 - Every correction stays listed for everyone, with who made it, when and why. None is ever changed or removed.
 - No move or correction changes a piece's words, or who may read them.
 
@@ -55,11 +52,12 @@
   - **It went out** on its own day or a free day up to today, with a piece, or empty if that day is over. The piece has to be approved, even if it has expired, with that day in its window. It can't be pinned or published in another issue, but may be planned for a coming date, even today's.
   - **It's still to go out** on a free day that could be added, or on its own day if that isn't over. It's then an ordinary coming date, with no pin.
   - **It was called off.** It leaves the calendar, and its day is free.
+- Under Past, an editor can record an issue on a free day before today, whether it was called off or never entered. That's a correction, with the rules of "It went out". The issue counts as confirmed, and the list of corrections says that its day wasn't on the calendar before.
 - A correction that changes nothing is refused, even of an issue that isn't confirmed. A piece that one frees is approved as before, and never drops into another past issue.
 - Corrections are listed newest first, with each piece's present title, or as "a deleted piece". Each adds a line to the history of the piece that the issue had, and of the one that it's given.
 - An editor can move a coming date, even today's, to a free day that could be added, with no reason. Its pin goes with it, so the move is refused if that piece's window doesn't include the new day.
 - The form for a correction or a move shows the first empty date that would result, and what would become of each piece that would leave its date. It warns if today's piece would change, which includes today's gaining or losing one.
-- That form is refused if its issue has been corrected, moved, pinned or unpinned since it was opened, even if that was undone. It has to be opened again.
+- That form is refused if its issue has been corrected, moved, pinned or unpinned since it was opened, even if that was undone. The form for recording an issue is refused if a correction has put one on that day, or taken one off it, since then. Either has to be opened again.
 - A piece can't be saved, submitted or approved once its latest date has passed. Its writer can give it a new one.
 - A draft may have no text, but a submitted piece needs some. It's plain text, of up to 50,000 characters.
 - A writer may edit a piece that's in review. Editing an approved one puts it straight back in review.
