@@ -1,7 +1,9 @@
 // What the page says of the piece that goes out today.
-import test_tabs { css }
+import test_tabs { BrowserTab, css }
 import server/scenarios { wait }
-import ../helpers { add_thursdays, approved, editor, lineup, status_of, writer }
+import ../helpers {
+  Sample, add_thursdays, approved, editor, lineup, sample, status_of, submitted, writer,
+}
 import ../main { play }
 import ../time_zone
 
@@ -65,5 +67,48 @@ test "an editor mends their own piece on its day by returning it first" {
     tab.click("Submit for approval")
     tab.click("Approve")  // They aren't asked to read their own change.
     expect status_of(eve, id) is :approved
+  })
+}
+
+// ## The warning before a piece is taken off today's issue
+
+fn warning(tab: BrowserTab) -> List<Text> { tab.texts(css("dialog[role=alertdialog] p")) }
+
+fn warning_of(was: Str, would_be: Str) -> List<Text> {
+  [
+    "Today's piece would change, from “{was}” to {would_be}. "
+      + "If “{was}” has gone out, cancel and mark it as sent first.",
+  ]
+}
+
+test "an approval that would replace today's piece can be canceled, or can go on" {
+  play(() => {
+    Sample { ann, eve, .. } = sample()
+    wait(24h * 3)
+    x = submitted(ann, "X", 1, 5)
+    tab = eve.open_tab("/pieces/{x}")
+    tab.click("Approve")
+    expect lineup(eve) == "B C A" and warning(tab) == warning_of("B", "“X”")
+    tab.click("Cancel")
+    expect status_of(eve, x) is :submitted and lineup(eve) == "B C A"
+    expect not tab.is_visible("Approved.")
+
+    wait(1s)
+    tab.click("Approve")
+    tab.click("Approve anyway")
+    expect lineup(eve) == "X B C" and tab.is_visible("Approved.")
+  })
+}
+
+test "pinning today's piece to another date warns first" {
+  play(() => {
+    eve = sample().eve
+    wait(24h * 3)
+    tab = eve.open_tab("/calendar")
+    tab.click("Pin a piece to Mar 11")
+    tab.click("Pin B")
+    expect lineup(eve) == "B C A" and warning(tab) == warning_of("B", "“C”")
+    tab.click("Pin anyway")
+    expect lineup(eve) == "C B A" and tab.count(css("dialog")) == 0
   })
 }
