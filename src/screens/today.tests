@@ -1,10 +1,14 @@
 // What the page says of the piece that goes out today.
 import test_tabs { BrowserTab, css }
-import server/scenarios { wait }
+import server/scenarios { TestClient, wait }
 import ../helpers {
-  Sample, add_thursdays, approved, editor, lineup, sample, status_of, submitted, writer,
+  Sample, add_thursdays, approved, editor, lineup, march, sample, seen, status_of, submitted,
+  writer,
 }
 import ../main { play }
+import ../dates
+import ../pieces
+import ../review
 import ../time_zone
 
 with scenarios, test_tabs
@@ -110,5 +114,85 @@ test "pinning today's piece to another date warns first" {
     expect lineup(eve) == "B C A" and warning(tab) == warning_of("B", "“C”")
     tab.click("Pin anyway")
     expect lineup(eve) == "C B A" and tab.count(css("dialog")) == 0
+  })
+}
+
+type Day = Int where 1 <= it <= 4    // of March
+type Which = Int where 0 <= it <= 5  // a piece's title, and its position
+
+type Decision = approve(Which) | send_back(Which) | pin_or_unpin(which: Which, day: Day)
+
+// Presses the buttons for a decision, if the page offers it. Returns the label of the one that
+// would go on after a warning.
+fn decide(tab: BrowserTab, ids: [Text], decision: Decision) -> Str? {
+  match decision {
+    :approve(which) => {
+      tab.visit("/pieces/{ids[which]}")
+      try press(tab, "Approve")
+      "Approve anyway"
+    }
+    :send_back(which) => {
+      tab.visit("/pieces/{ids[which]}")
+      try press(tab, "Return to writer")
+      tab.type("What should change?", "Shorter.")
+      tab.click("Return it")
+      "Return it anyway"
+    }
+    :pin_or_unpin(which, day) => {
+      tab.visit("/calendar")
+      if press(tab, "Unpin Mar {day}") is not none { return "Unpin anyway" }
+      tab.click("Pin a piece to Mar {day}")
+      try press(tab, "Pin {which}")
+      "Pin anyway"
+    }
+  }
+}
+
+fn press(tab: BrowserTab, label: Str) -> ()? {
+  if not tab.is_visible(label) { return none }
+  tab.click(label)
+  some(())
+}
+
+fn todays_title(reader: TestClient) -> Text? {
+  reader.send(Server.dates.list()).coming[0].piece?.title
+}
+
+test "whatever an editor decides, they're warned just if it takes a piece off today's issue" (
+  windows: [(Day, Bool); 6],
+  steps: [(Decision, Bool); 10],
+) {
+  set_time_limit(5m)
+  play(() => {
+    (ann, eve) = (writer(), editor())
+    var ids = List<Text>()
+    for which, (latest, is_late) in windows {
+      id = submitted(ann, "{which}", if is_late { latest } else { 1 }, latest)
+      if which < 3 { eve.send(Server.review.approve(seen(eve, id))) }
+      ids.push(id)
+    }
+
+    _ = eve.send(Server.dates.add(march(1), :daily, 4))
+    tab = eve.open_tab("/")
+    for (decision, is_canceled_first) in steps {
+      (before, was) = (eve.send(Server.pieces.list()), todays_title(eve))
+      go_on = decide(tab, ids, decision) else continue
+      said = warning(tab)
+      if said.is_empty() {
+        expect was is none or todays_title(eve) == was
+        continue
+      }
+
+      if is_canceled_first {
+        tab.press("escape")
+        _ = decide(tab, ids, decision)
+      }
+
+      expect eve.send(Server.pieces.list()) == before
+      tab.click(go_on)
+      now = todays_title(eve)
+      expect now != was
+      expect said == warning_of(was else "", now.map(it => Text("“{it}”")) else "nothing")
+    }
   })
 }
