@@ -19,6 +19,7 @@
 - Dates are filled in order, and each gets the eligible approved piece that expires soonest.
 - A pinned piece stays with its issue until it's sent or an editor unpins it, and can't be changed meanwhile.
 - On an issue's own day, by the newsletter's time zone, nothing that a writer may do changes the piece that it shows, or that piece's words. Its writer can't edit it, take it back or delete it, even if they're an editor, until an editor returns it.
+- No approval, return, pin or unpin takes a piece off today's issue until the editor has been warned of that very change, and has gone on.
 - A date goes out with the piece that it was showing when an editor marked it as sent, or else at the midnight that ends it. It isn't sent before its day, or missed until that day is over.
 - What went out on a date, or that it went empty, changes only by an editor's correction of that one issue. Only a correction adds an issue to a day that has passed.
 - Every correction stays listed for everyone, with who made it, when and why. None is ever changed or removed.
@@ -30,7 +31,7 @@
 - Every approved piece that has no date and hasn't expired is listed as likely to expire, or as in reserve. It's in reserve only if its latest date is at least seven days after today, and at least seven after the calendar's last date if there is one. So it's always likely to expire on its latest date and the six days before.
 
 ### Approval
-- Approval is refused if the writer has changed the piece since the editor opened it, even if they changed it back. The editor can go on once they've said that they read the changes, and one that's made while they're reading gets a notice of its own.
+- Approval is refused if the writer has changed the piece since the editor opened it, even if they changed it back, or did so while a warning was open. The editor can go on once they've said that they read the changes, and one that's made while they're reading gets a notice of its own.
 - A piece that's changed after its approval needs a new one.
 
 ### Searching
@@ -46,6 +47,7 @@
 - A date can be added from today to five years ahead, up to 52 at a time. There's one issue a day at most.
 - A date with a pin can't be removed or given another pin until it's unpinned.
 - Editors can change today's piece by approving, returning or pinning a piece, by moving or removing a date, or by a correction, and the hold moves with it. A pinned piece has to be unpinned first, as on any other day.
+- The warning before an approval, return, pin or unpin names today's piece and what would take its place, or nothing, and says to mark it as sent first if it has gone out. If either has become another piece by the time that the editor goes on, they're warned again. Filling an empty issue gets no warning.
 - An issue can be marked as sent only on its own date, and only a correction undoes that.
 - An issue that midnight recorded with a piece, even a pinned one, is "Not confirmed". It's on every editor's Desk, oldest first, and in its count, until one of them confirms or corrects it. Its piece counts as published meanwhile. Issues that were saved as gone out before there was confirming count as confirmed.
 - An editor can correct any past issue, with a reason of up to 200 characters. A free day is one that isn't on the calendar.

@@ -1,11 +1,12 @@
 import server/scenarios
 import ./helpers {
   Sample, sample, seen, stage_of, to_confirm, add_thursdays, approved, editor, lineup, march,
-  past_lineup, writer,
+  past_lineup, anyway, submitted, writer,
 }
 import ./main { play }
 import ./desk
 import ./pins
+import ./review
 import ./time_zone
 
 with scenarios
@@ -66,7 +67,8 @@ test "today's issue can change until it's marked as sent" {
     (ann, eve) = (writer(), editor())
     _ = eve.send(Server.dates.add(march(1), :weekly, 2))
     frogs = approved(ann, eve, "Frogs", 1, 30)
-    toads = approved(ann, eve, "Toads", 1, 20)
+    toads = submitted(ann, "Toads", 1, 20)
+    anyway(warned => eve.send(Server.review.approve(seen(eve, toads), warned)))
     expect eve.send(Server.dates.mark_sent(march(1), frogs)) fails e
       and e.message.contains("has changed")
     expect eve.send(Server.dates.mark_sent(march(8), frogs)) fails e

@@ -1,9 +1,10 @@
 // What the scenes share. Each scene starts on Monday, March 1, 2027, just after 09:00 UTC.
-import calls { Edit, Seen }
+import calls { CallError, Edit, Seen }
 import time { Date }
 import server/scenarios { TestClient }
 import ../share/date_window { DateWindow }
 import ../share/stage { Stage }
+import ../share/warning
 import ./cards { IssueCard }
 import ./correction { Outcome }
 import ./corrections
@@ -53,6 +54,23 @@ pub fn approved(
   id = submitted(author, title, earliest, latest)
   approver.send(Server.review.approve(seen(approver, id)))
   id
+}
+
+// Makes a decision, unless that gets a warning about today's piece. Returns the warning's code.
+pub fn warning_from(decide: fn() fails CallError) -> Text? {
+  decide() catch refusal {
+    if refusal.code?.starts_with(warning.code_prefix) != true { fail refusal }
+    return refusal.code
+  }
+
+  none
+}
+
+// Makes a decision that gets that warning, and goes on.
+pub fn anyway(decide: fn(Text?) fails CallError) {
+  warned = warning_from(() => decide(none))
+  expect warned is not none
+  decide(warned)
 }
 
 // What someone would see of a piece if they opened it now.

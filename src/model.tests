@@ -10,7 +10,8 @@ import ./corrections
 import ./dates
 import ./forecast { Rescue }
 import ./helpers {
-  approved, correct, draft, editor, opened, to_confirm, march, seen, story, submitted, writer,
+  approved, correct, draft, editor, opened, to_confirm, march, seen, story, submitted, warning_from,
+  writer,
 }
 import ./main { play }
 import ./people { invited }
@@ -149,6 +150,12 @@ fn Model.allows(self, move: Move) -> Bool {
   }
 }
 
+fn Model.needs_warning(self, move: Move) -> Bool {
+  move is :approve(_) | :send_back(_) | :pin(_, _) | :unpin(_, _)
+    and @piece_on(@today) is some(which)
+    and @after(move).piece_on(@today) != which
+}
+
 // A move of these kinds that's drawn at random is seldom allowed.
 fn Model.rare_moves(self) -> List<Move> {
   var moves = List<Move>()
@@ -244,19 +251,20 @@ fn Model.rescue(self, which: Int) -> Rescue? {
 // Ann writes, Eve edits and Bo only reads.
 type Newsletter { ann: TestClient, bo: TestClient, eve: TestClient, ids: List<Text> = [] }
 
-fn Newsletter.make(self, move: Move, today: Int) {
+fn Newsletter.make(self, move: Move, today: Int, warned: Text? = none) {
   match move {
     :submit(which) => @ann.send(Server.writing.submit(seen(@ann, @ids[which])))
-    :approve(which) => @eve.send(Server.review.approve(seen(@eve, @ids[which])))
-    :send_back(which) => @eve.send(Server.review.send_back(seen(@eve, @ids[which]), "Shorter."))
+    :approve(which) => @eve.send(Server.review.approve(seen(@eve, @ids[which]), warned))
+    :send_back(which) =>
+      @eve.send(Server.review.send_back(seen(@eve, @ids[which]), "Shorter.", warned))
     :take_back(which) => @ann.send(Server.writing.take_back(seen(@ann, @ids[which])))
     :move_window(which, one_end, other_end) => {
       was = @ann.send(Server.writing.content(@ids[which]))
       moved = story("{was.title}!", min(one_end, other_end), max(one_end, other_end))
       _ = @ann.send(Server.writing.revise(@ids[which], Edit.of(was, moved)))
     }
-    :pin(which, day) => @eve.send(Server.pins.pin(march(day), seen(@eve, @ids[which])))
-    :unpin(which, day) => @eve.send(Server.pins.unpin(march(day), @ids[which]))
+    :pin(which, day) => @eve.send(Server.pins.pin(march(day), seen(@eve, @ids[which]), warned))
+    :unpin(which, day) => @eve.send(Server.pins.unpin(march(day), @ids[which], warned))
     :mark_sent(which) => @eve.send(Server.dates.mark_sent(march(today), @ids[which]))
     :add_date(day) => _ = @eve.send(Server.dates.add(march(day), :daily, 1))
     :remove_date(day) => @eve.send(Server.dates.remove(march(day)))
@@ -397,7 +405,6 @@ test "the server accepts, refuses and forecasts just as a plain model does" (
     (ann, ann_id) = invited("ann")
     var real = Newsletter { ann, bo: writer("bo"), eve: editor() }
     var model = Model { days: [1, 2, 3, 4, 5] }
-    _ = real.eve.send(Server.dates.add(march(1), :daily, 5))
     for which, (one_end, other_end) in windows {
       delay = if which == 8 { 7 } else { 0 }  // so that one piece can be in reserve
       (earliest, latest) = (min(one_end, other_end) + delay, max(one_end, other_end) + delay)
@@ -411,14 +418,22 @@ test "the server accepts, refuses and forecasts just as a plain model does" (
       model.stories.push(Story { earliest, latest, status })
     }
 
+    _ = real.eve.send(Server.dates.add(march(1), :daily, 5))
     for step, (drawn, pick) in steps {
       move = next_move(model, step, drawn, pick)
       real.check_form(model, move)
       if model.allows(move) {
-        real.make(move, model.today)
+        warned = warning_from(() => real.make(move, model.today))
+        expect (warned is not none) == model.needs_warning(move)
+        if warned is not none {
+          real.check_against(model)
+          real.make(move, model.today, warned: warned)
+        }
+
         model = model.after(move)
       } else {
-        expect real.make(move, model.today) fails refusal and refusal.kind is :invalid
+        expect warning_from(() => real.make(move, model.today)) fails refusal
+          and refusal.kind is :invalid
       }
 
       if step == leaves_at % 36 {

@@ -7,6 +7,7 @@ import ./dates
 import ./piece { Version }
 import ./schedule { Schedule }
 import ./state { State }
+import ./todays_piece
 import ./workflow
 
 // A piece that could be pinned. `empties` is set if that would bring the first empty date closer.
@@ -27,7 +28,14 @@ fn earlier_gap(emptied: Date?, present_gap: Date?) -> Date? {
   if present_gap is some(present) and present <= gap { none } else { gap }
 }
 
-export mutation pin(user: User, edit db: State, edit tx: Tx, date: Date, seen: Seen<Version>) {
+export mutation pin(
+  user: User,
+  edit db: State,
+  edit tx: Tx,
+  date: Date,
+  seen: Seen<Version>,
+  warned: Text? = none,
+) {
   id = seen.value.id
   saved = workflow.begin(edit db, user, tx.now, id, :pin)
   seen.check_unchanged(saved.version(id))
@@ -36,17 +44,28 @@ export mutation pin(user: User, edit db: State, edit tx: Tx, date: Date, seen: S
     fail calls.invalid("That date is outside the piece's window.")
   }
 
+  todays = todays_piece.of(db, tx.now)
   db.dates.put(date, :pinned(id))
+  todays_piece.check_warned(db, tx.now, todays, warned)
   db.count_revision(date)
 }
 
 // This names the piece, so that a screen that's out of date can't undo a newer pin.
-export mutation unpin(_: Staff, edit db: State, edit tx: Tx, date: Date, id: Text) {
+export mutation unpin(
+  _: Staff,
+  edit db: State,
+  edit tx: Tx,
+  date: Date,
+  id: Text,
+  warned: Text? = none,
+) {
   schedule.catch_up(edit db, tx.now)
   if dates.coming_slot(db, date) != :pinned(id) {
     fail calls.invalid("That piece is no longer pinned to that date.")
   }
 
+  todays = todays_piece.of(db, tx.now)
   db.dates.put(date, :open)
+  todays_piece.check_warned(db, tx.now, todays, warned)
   db.count_revision(date)
 }

@@ -6,12 +6,19 @@ import ./access
 import ./history { Note }
 import ./piece { Content, Piece, ReviewedCopy, Version }
 import ./state { State }
+import ./todays_piece
 import ./workflow
 
 const changed_since_opened =
   "The writer has changed this piece since you opened it. Read the changes first."
 
-export mutation approve(user: User, edit db: State, edit tx: Tx, opened: Seen<Version>) {
+export mutation approve(
+  user: User,
+  edit db: State,
+  edit tx: Tx,
+  opened: Seen<Version>,
+  warned: Text? = none,
+) {
   // The revision that's approved is the one that the editor opened.
   claim if succeeds {
     db.pieces.row(opened.value.id) is some(approved)
@@ -22,7 +29,9 @@ export mutation approve(user: User, edit db: State, edit tx: Tx, opened: Seen<Ve
   id = opened.value.id
   saved = workflow.begin(edit db, user, tx.now, id, :approve)
   check_as_opened(saved, opened)
+  todays = todays_piece.of(db, tx.now)
   db.pieces.put(id, Piece { ..saved, status: :approved })
+  todays_piece.check_warned(db, tx.now, todays, warned)
   keep_reviewed_copy(edit db, user, id, saved)
   history.record(edit db, edit tx, id, :approved)
 }
@@ -34,11 +43,14 @@ export mutation send_back(
   edit tx: Tx,
   opened: Seen<Version>,
   note: Note,
+  warned: Text? = none,
 ) {
   id = opened.value.id
   saved = workflow.begin(edit db, user, tx.now, id, :send_back)
   check_as_opened(saved, opened)
+  todays = todays_piece.of(db, tx.now)
   db.pieces.put(id, Piece { ..saved, status: :returned })
+  todays_piece.check_warned(db, tx.now, todays, warned)
   keep_reviewed_copy(edit db, user, id, saved)
   history.record(edit db, edit tx, id, :returned(note))
 }

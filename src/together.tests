@@ -9,7 +9,7 @@ import ./dates { Calendar }
 import ./forecast
 import ./helpers {
   Sample, opened, past_lineup, sample, add_thursdays, approved, editor, lineup, march, rewrite,
-  seen, status_of, story, submitted, writer,
+  seen, status_of, story, submitted, anyway, warning_from, writer,
 }
 import ./main { play }
 import ./pieces
@@ -40,16 +40,25 @@ test "an edit that races with the hold moving to its piece comes first, or is re
     (ann, eve) = (writer(), editor())
     _ = eve.send(Server.dates.add(march(1), :weekly, 1))
     (todays, next) = (approved(ann, eve, "Newts", 1, 10), approved(ann, eve, "Frogs", 1, 20))
+    newts = seen(eve, todays)
+    of_frogs = warning_from(() => eve.send(Server.review.send_back(newts, "Shorter.")))
     racing = [
       ann.new_call(
         Server.writing.revise(next, Edit.of(story("Frogs", 1, 20), story("Toads", 1, 20)))
       ),
-      eve.new_call(Server.review.send_back(seen(eve, todays), "Shorter.")),
+      eve.new_call(Server.review.send_back(newts, "Shorter.", of_frogs)),
     ]
 
     replies = simulate(only: [], () => tasks.map_index(2, i => racing[i].send()))
-    expect replies[1].status() == 200
-    expect lineup(ann) == if replies[0].contains("goes out today") { "Frogs" } else { "-" }
+    if replies[0].contains("goes out today") {
+      expect replies[1].status() == 200 and lineup(ann) == "Frogs"
+      return
+    }
+
+    // The editor had agreed to Frogs, so they're asked again.
+    expect replies[1].contains("to nothing") and lineup(ann) == "Newts"
+    anyway(warned => eve.send(Server.review.send_back(newts, "Shorter.", warned)))
+    expect lineup(ann) == "-"
   })
 }
 

@@ -2,7 +2,8 @@
 import server/scenarios { TestClient, wait }
 import ./dates
 import ./helpers {
-  add_thursdays, approved, editor, lineup, march, past_lineup, rewrite, seen, stage_of, writer,
+  add_thursdays, anyway, approved, editor, lineup, march, past_lineup, rewrite, seen, stage_of,
+  writer,
 }
 import ./main { play }
 import ./pins
@@ -62,13 +63,13 @@ test "the hold moves when an editor returns today's piece, and again when they a
     (ann, eve) = (writer(), editor())
     (a, b) = two_pieces(ann, eve)
     wait(24h * 3)
-    eve.send(Server.review.send_back(seen(eve, b), "There's a typo."))
+    anyway(warned => eve.send(Server.review.send_back(seen(eve, b), "There's a typo.", warned)))
     expect lineup(ann) == "A -"
     expect_refusals(ann, a, held)
 
     rewrite(ann, b, "No typo.")
     ann.send(Server.writing.submit(seen(ann, b)))
-    eve.send(Server.review.approve(seen(eve, b)))
+    anyway(warned => eve.send(Server.review.approve(seen(eve, b), warned)))
     expect lineup(ann) == "B A"
     expect_refusals(ann, b, held)
     rewrite(ann, a, "Mended.")
@@ -80,7 +81,7 @@ test "a pin on today keeps its own rule, and removing today's date ends the hold
     (ann, eve) = (writer(), editor())
     (a, b) = two_pieces(ann, eve)
     wait(24h * 3)
-    eve.send(Server.pins.pin(march(4), seen(eve, a)))
+    anyway(warned => eve.send(Server.pins.pin(march(4), seen(eve, a), warned)))
     expect_refusals(ann, a, "This piece is pinned to a date. An editor has to unpin it first.")
     rewrite(ann, b, "Mended.")
 

@@ -9,6 +9,7 @@ import ../../src/dates { Repeat }
 import ../../src/pins { PinChoice }
 import ./layout { Field }
 import ./piece_parts { PieceHeading, StageBadge }
+import ./todays_warning { send_or_ask }
 import ./wording
 
 pub view DateControls(issue: IssueCard, today: Date, on.move) {
@@ -24,6 +25,13 @@ pub view DateControls(issue: IssueCard, today: Date, on.move) {
     }
   }
 
+  // These are passed in, since the row can change while a warning is open.
+  action unpin(date: Date, id: Text) {
+    skip if running
+
+    _ = await send_or_ask("Unpin anyway", warned => await Server.pins.unpin(date, id, warned))
+  }
+
   <div class="row end">
     if issue.date == today and issue.piece is some(piece) {
       <MarkSentButton date={today} piece={piece}/>
@@ -32,11 +40,7 @@ pub view DateControls(issue: IssueCard, today: Date, on.move) {
       <Icon name={icons.calendar_arrow_down}/><span class="wide-only">"Move"</span>
     </button>
     if issue.piece is some(piece) and piece.stage is :pinned {
-      <button
-        class="ghost small"
-        aria-label="Unpin {@day}"
-        on.click={await Server.pins.unpin(issue.date, piece.id)}
-      >
+      <button class="ghost small" aria-label="Unpin {@day}" on.click={unpin(issue.date, piece.id)}>
         <Icon name={icons.pin_off}/><span class="wide-only">"Unpin"</span>
       </button>
     } else {
@@ -136,8 +140,12 @@ view PinRow(date: Date, choice: PinChoice, on.pinned) {
       class="small"
       aria-label="Pin {choice.piece.title}"
       on.click={
-        await Server.pins.pin(date, @decision.seen)
-        await on.pinned()
+        if await send_or_ask(
+          "Pin anyway",
+          warned => await Server.pins.pin(date, @decision.seen, warned),
+        ) {
+          await on.pinned()
+        }
       }
     >
       "Pin"

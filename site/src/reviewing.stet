@@ -11,6 +11,7 @@ import ../../src/history { Note }
 import ../../src/piece { Content, Version }
 import ../../src/pieces { PieceDetail }
 import ../../src/review
+import ./todays_warning { send_or_ask }
 import ./wording
 
 // `opened` has the revision that the editor has read, which may be older than the one that's drawn.
@@ -21,8 +22,10 @@ pub view Decision(opened: Version, may_approve: Bool) {
     skip if running
 
     // allow(unchecked-edit): No refresh changes the revision in `opened`.
-    await Server.review.approve(Seen.of(opened))
-    toasts.show("Approved.", kind: :success)
+    seen = Seen.of(opened)
+    if await send_or_ask("Approve anyway", warned => await Server.review.approve(seen, warned)) {
+      toasts.show("Approved.", kind: :success)
+    }
   }
 
   <div class="row">
@@ -40,13 +43,21 @@ pub view Decision(opened: Version, may_approve: Bool) {
 view ReturnDialog(opened: Version, on.close) {
   var note = Draft<Note>.blank()
 
+  fn send_back(written: Note) -> Bool {
+    // allow(unchecked-edit): No refresh changes the revision in `opened`.
+    seen = Seen.of(opened)
+    await send_or_ask(
+      "Return it anyway",
+      warned => await Server.review.send_back(seen, written, warned),
+    )
+  }
+
   <dialog.Dialog aria-label="Return this piece" on.close={on.close()}>
     <form
       edits={edit @note}
       key={opened.id}
       on.submit={
-        // allow(unchecked-edit): No refresh changes the revision in `opened`.
-        await Server.review.send_back(Seen.of(opened), form)
+        if not await send_back(form) { return }
         form.reset()
         on.close()
       }

@@ -174,26 +174,33 @@ pub fn delete(edit both: Worlds, user: User, seen: Seen<Version>) -> Holds fails
   both.end_alike((db, tx) => writing.delete(user, edit db, edit tx, seen))
 }
 
-pub fn approve(edit both: Worlds, user: User, seen: Seen<Version>) -> Holds fails nothing {
-  proved require both.look_alike_to(user)
-  claim result
-
-  both.end_alike((db, tx) => review.approve(user, edit db, edit tx, seen))
-}
-
-pub fn send_back(edit both: Worlds, user: User, seen: Seen<Version>, note: Note) -> Holds
+pub fn approve(edit both: Worlds, user: User, seen: Seen<Version>, warned: Text?) -> Holds
     fails nothing {
   proved require both.look_alike_to(user)
   claim result
 
-  both.end_alike((db, tx) => review.send_back(user, edit db, edit tx, seen, note))
+  both.end_alike((db, tx) => review.approve(user, edit db, edit tx, seen, warned: warned))
 }
 
-pub fn pin(edit both: Worlds, user: User, date: Date, seen: Seen<Version>) -> Holds fails nothing {
+pub fn send_back(
+  edit both: Worlds,
+  user: User,
+  seen: Seen<Version>,
+  note: Note,
+  warned: Text?,
+) -> Holds fails nothing {
   proved require both.look_alike_to(user)
   claim result
 
-  both.end_alike((db, tx) => pins.pin(user, edit db, edit tx, date, seen))
+  both.end_alike((db, tx) => review.send_back(user, edit db, edit tx, seen, note, warned: warned))
+}
+
+pub fn pin(edit both: Worlds, user: User, date: Date, seen: Seen<Version>, warned: Text?) -> Holds
+    fails nothing {
+  proved require both.look_alike_to(user)
+  claim result
+
+  both.end_alike((db, tx) => pins.pin(user, edit db, edit tx, date, seen, warned: warned))
 }
 
 // ## A piece's history

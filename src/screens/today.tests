@@ -2,12 +2,13 @@
 import test_tabs { BrowserTab, css }
 import server/scenarios { TestClient, wait }
 import ../helpers {
-  Sample, add_thursdays, approved, editor, lineup, march, sample, seen, status_of, submitted,
-  writer,
+  Sample, add_thursdays, approved, editor, lineup, march, past_lineup, rewrite, sample, seen,
+  anyway, status_of, submitted, writer,
 }
 import ../main { play }
 import ../dates
 import ../pieces
+import ../pins
 import ../review
 import ../time_zone
 
@@ -65,6 +66,8 @@ test "an editor mends their own piece on its day by returning it first" {
     tab.click("Return to writer")
     tab.type("What should change?", "There's a typo.")
     tab.click("Return it")
+    expect warning(tab) == warning_of("Frogs", "nothing")
+    tab.click("Return it anyway")
     tab.click("Edit")
     tab.type("Text", "Mended.")
     tab.click("Save changes")
@@ -114,6 +117,101 @@ test "pinning today's piece to another date warns first" {
     expect lineup(eve) == "B C A" and warning(tab) == warning_of("B", "“C”")
     tab.click("Pin anyway")
     expect lineup(eve) == "C B A" and tab.count(css("dialog")) == 0
+  })
+}
+
+test "returning today's piece warns first, and canceling keeps the note" {
+  play(() => {
+    Sample { eve, b, .. } = sample()
+    wait(24h * 3)
+    tab = eve.open_tab("/pieces/{b}")
+    tab.click("Return to writer")
+    tab.type("What should change?", "There's a typo.")
+    tab.click("Return it")
+    expect warning(tab) == warning_of("B", "“C”")
+    tab.press("escape")
+    expect lineup(eve) == "B C A" and tab.value("What should change?") == "There's a typo."
+
+    wait(5s)
+    tab.reload()
+    tab.click("Return to writer")
+    tab.click("Return it")
+    tab.click("Return it anyway")
+    expect lineup(eve) == "C A -" and tab.texts(css(".return-note p")) == ["There's a typo."]
+  })
+}
+
+test "unpinning today's piece warns if another would take its place" {
+  play(() => {
+    Sample { eve, a, .. } = sample()
+    wait(24h * 2)
+    eve.send(Server.pins.pin(march(4), seen(eve, a)))
+    wait(24h)
+    tab = eve.open_tab("/calendar")
+    tab.click("Unpin Mar 4")
+    expect lineup(eve) == "A B C" and warning(tab) == warning_of("A", "“B”")
+    tab.click("Unpin anyway")
+    expect lineup(eve) == "B C A"
+  })
+}
+
+test "an approval that leaves today's piece alone asks nothing" {
+  is_sent = each(true, false)
+  play(() => {
+    Sample { ann, eve, b, .. } = sample()
+    wait(24h * 3)
+    if is_sent { eve.send(Server.dates.mark_sent(march(4), b)) }
+    id = if is_sent { submitted(ann, "X", 1, 5) } else { submitted(ann, "Y", 1, 15) }
+    tab = eve.open_tab("/pieces/{id}")
+    tab.click("Approve")
+    expect tab.is_visible("Approved.") and warning(tab).is_empty()
+    expect (past_lineup(eve), lineup(eve)) == if is_sent { ("B", "C A") } else { ("", "B Y C") }
+  })
+}
+
+test "nothing is asked on the day before an issue" {
+  play(() => {
+    Sample { ann, eve, a, b, .. } = sample()
+    wait(24h * 2)
+    eve.send(Server.pins.pin(march(4), seen(eve, a)))
+    eve.send(Server.pins.unpin(march(4), a))
+    eve.send(Server.pins.pin(march(11), seen(eve, b)))
+    eve.send(Server.pins.unpin(march(11), b))
+    eve.send(Server.review.send_back(seen(eve, b), "Shorter."))
+    approved(ann, eve, "X", 1, 5)
+    expect lineup(eve) == "X C A"
+  })
+}
+
+test "going on after a warning doesn't approve what the writer changed while it was open" {
+  play(() => {
+    Sample { ann, eve, .. } = sample()
+    wait(24h * 3)
+    x = submitted(ann, "X", 1, 5)
+    tab = eve.open_tab("/pieces/{x}")
+    tab.click("Approve")
+    rewrite(ann, x, "Something else.")
+    wait(each(0s, 5s))  // in which the screen behind the warning catches up
+    tab.click("Approve anyway")
+    expect tab.has_text(css("body"), "Read the changes first.")
+    expect status_of(eve, x) is :submitted and lineup(eve) == "B C A"
+  })
+}
+
+test "an editor is warned again if today's piece has become another while they were asked" {
+  play(() => {
+    (Sample { ann, eve, .. }, flo) = (sample(), editor("flo"))
+    wait(24h * 3)
+    title = `W <b>{"x"}</b>`
+    (x, w) = (submitted(ann, "X", 1, 5), seen(flo, submitted(ann, title, 1, 6)))
+    tab = eve.open_tab("/pieces/{x}")
+    tab.click("Approve")
+    anyway(warned => flo.send(Server.review.approve(w, warned)))
+    tab.click("Approve anyway")
+    expect status_of(eve, x) is :submitted and warning(tab) == warning_of(title, "“X”")
+    wait(1s)
+    tab.click("Approve anyway")
+    expect lineup(eve) == "X B C"
   })
 }
 
