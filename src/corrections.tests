@@ -1,11 +1,14 @@
 import server/scenarios { TestClient, kill, start, wait }
+import ../share/date_window { DateWindow }
 import ./helpers {
   Sample, correct, dated, editor, march, opened, rewrite, sample, seen, stage_of, story, to_confirm,
 }
 import ./history { Step }
 import ./main { play }
+import ./piece { Content }
 import ./pieces
 import ./pins
+import ./review
 import ./time_zone
 import ./writing
 
@@ -18,6 +21,10 @@ fn calendar(reader: TestClient) -> Text {
 }
 
 fn listed(reader: TestClient) -> List<CorrectionLine> { reader.send(Server.corrections.list()) }
+
+fn date_of(year: Int, month: Int, day: Int) -> Date {
+  Date.of(year, month, day) else panic("no such date")
+}
 
 // Returns why a correction of March 4 is refused.
 fn refusal(by: TestClient, outcome: Outcome) -> Text {
@@ -158,6 +165,30 @@ test "a correction is refused if another came first, even one that was undone, b
     expect flo.send(late) fails e and e.message.contains("since you opened")
     correct(eve, 4, :went_out(march(4), b))
     expect flo.send(late) fails e and e.message.contains("since you opened")
+  })
+}
+
+test "an issue can't have gone out on a free day that's more than five years back" {
+  play(() => {
+    Sample { ann, eve, .. } = sample()
+    ancient = Content {
+      ..story("Z", 1, 40),
+      window: DateWindow { earliest: date_of(1, 1, 1), latest: march(40) },
+    }
+
+    z = ann.send(Server.writing.add(ancient))
+    ann.send(Server.writing.submit(seen(ann, z)))
+    eve.send(Server.review.approve(seen(eve, z)))
+    wait(24h * 5)
+    for day in [date_of(27, 3, 4), date_of(2022, 3, 5)] {
+      for outcome in [Outcome.went_empty(day), Outcome.went_out(day, z)] {
+        expect refusal(eve, outcome) == "The calendar only goes five years back."
+      }
+    }
+
+    expect calendar(ann) == "B4 | C11 A18" and listed(ann).is_empty()
+    correct(eve, 4, :went_out(date_of(2022, 3, 6), z))
+    expect calendar(ann) == "Z6 | B11 C18"
   })
 }
 
