@@ -67,7 +67,9 @@ export mutation add(
 }
 
 fn series(first: Date, repeat: Repeat, count: Int, today: Date) -> List<Date> {
-  claim if succeeds { result.all(date => date >= first) }
+  claim if succeeds {
+    result.all(date => date >= first and not is_too_far_ahead(date, today))
+  }
 
   var all = List<Date>()
   for step in 0..count {

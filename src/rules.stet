@@ -197,6 +197,15 @@ pub fn dates_are_not_closed_early(before: State, after: State, tx: Tx) -> Bool {
   })
 }
 
+// A mistyped year never reaches the calendar. A date that's already there may be any age.
+pub fn new_dates_are_near(before: State, after: State, tx: Tx) -> Bool {
+  today = before.today(tx.now)
+  after.dates.all_changes(before.dates, (date, old_slot, _) => {
+    old_slot is not none
+      or (today.plus_months(-60) else date) <= date <= (today.plus_months(60) else date)
+  })
+}
+
 // An editor's return is all that can happen to today's piece, even if that editor wrote it.
 pub fn todays_piece_is_only_returned(before: State, after: State, tx: Tx) -> Bool {
   today = before.today(tx.now)

@@ -227,6 +227,12 @@ pub State is saved_state.Stored {
     )
     proved require kept_coming
 
+    kept_near = tx.keeps_rule(
+      "a new date is within five years of today",
+      rules.new_dates_are_near(before, after, tx),
+    )
+    proved require kept_near
+
     kept_lineup = tx.keeps_rule(
       "a date is closed with the piece that it was showing",
       rules.dates_are_closed_as_shown(before, after),

@@ -340,3 +340,19 @@ test "a correction is an editor's, of a past issue, and says just what it change
   expect broken_by("ann", db => call_off(edit db, -3, made: by_ann))
     .contains("changes the calendar")
 }
+
+test "a new date is within five years of today" {
+  for (day, is_near) in [(-1826, false), (-1825, true), (1828, true), (1829, false)] {
+    made = Correction {
+      ..calling_off(),
+      outcome: if day < 0 { :went_empty(march(day)) } else { :still_to_go(march(day)) },
+    }
+
+    broken = broken_by("eve", db => {
+      call_off(edit db, -3, made: made)
+      db.dates.put(march(day), if day < 0 { :missed } else { :open })
+    })
+
+    expect if is_near { broken == "" } else { broken.contains("within five years") }
+  }
+}
