@@ -50,7 +50,7 @@
 - The warning before an approval, return, pin or unpin names today's piece and what would take its place, or nothing, and says to mark it as sent first if it has gone out. If either has become another piece by the time that the editor goes on, they're warned again. Filling an empty issue gets no warning.
 - An issue can be marked as sent only on its own date, and only a correction undoes that.
 - An issue that midnight recorded with a piece, even a pinned one, is "Not confirmed". It's on every editor's Desk, oldest first, and in its count, until one of them confirms or corrects it. Its piece counts as published meanwhile. Issues that were saved as gone out before there was confirming count as confirmed.
-- An editor can correct any past issue, with a reason of up to 200 characters. A free day is one that isn't on the calendar.
+- An editor can correct any past issue, with a reason of up to 200 characters. A free day is one that isn't on the calendar, and no correction takes one that's more than five years back. An issue that's already older can keep its own day.
   - **It went out** on its own day or a free day up to today, with a piece, or empty if that day is over. The piece has to be approved, even if it has expired, with that day in its window. It can't be pinned or published in another issue, but may be planned for a coming date, even today's.
   - **It's still to go out** on a free day that could be added, or on its own day if that isn't over. It's then an ordinary coming date, with no pin.
   - **It was called off.** It leaves the calendar, and its day is free.

@@ -122,6 +122,7 @@ fn correct_issue(edit db: State, now: Moment, opened: Opened, outcome: Outcome) 
   db.count_revision(opened.date)
   if outcome.day() is some(day) {
     dates.check_free(db, day)
+    if day != opened.date { dates.check_recent(day, today) }
     db.count_revision(day)
   }
 

@@ -168,17 +168,19 @@ test "a correction is refused if another came first, even one that was undone, b
   })
 }
 
+// Adds an approved piece whose window begins in the year 1.
+fn timeless(ann: TestClient, eve: TestClient) -> Text {
+  window = DateWindow { earliest: date_of(1, 1, 1), latest: march(40) }
+  id = ann.send(Server.writing.add(Content { ..story("Z", 1, 40), window }))
+  ann.send(Server.writing.submit(seen(ann, id)))
+  eve.send(Server.review.approve(seen(eve, id)))
+  id
+}
+
 test "an issue can't have gone out on a free day that's more than five years back" {
   play(() => {
     Sample { ann, eve, .. } = sample()
-    ancient = Content {
-      ..story("Z", 1, 40),
-      window: DateWindow { earliest: date_of(1, 1, 1), latest: march(40) },
-    }
-
-    z = ann.send(Server.writing.add(ancient))
-    ann.send(Server.writing.submit(seen(ann, z)))
-    eve.send(Server.review.approve(seen(eve, z)))
+    z = timeless(ann, eve)
     wait(24h * 5)
     for day in [date_of(27, 3, 4), date_of(2022, 3, 5)] {
       for outcome in [Outcome.went_empty(day), Outcome.went_out(day, z)] {
@@ -188,6 +190,24 @@ test "an issue can't have gone out on a free day that's more than five years bac
 
     expect calendar(ann) == "B4 | C11 A18" and listed(ann).is_empty()
     correct(eve, 4, :went_out(date_of(2022, 3, 6), z))
+    expect calendar(ann) == "Z6 | B11 C18"
+  })
+}
+
+test "an issue that's more than five years old can still be corrected on its own day" {
+  play(() => {
+    Sample { ann, eve, .. } = sample()
+    (old_day, z) = (date_of(2022, 3, 6), timeless(ann, eve))
+    wait(24h * 5)
+    correct(eve, 4, :went_empty(old_day))
+    wait(24h)
+    eve.send(
+      Server.corrections.save(
+        Opened { date: old_day, revision: 1 },
+        :went_out(old_day, z),
+        "Found it.",
+      )
+    )
     expect calendar(ann) == "Z6 | B11 C18"
   })
 }

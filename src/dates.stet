@@ -13,7 +13,7 @@ pub type Repeat = weekly | fortnightly | monthly | daily
 pub type DateCount = Int where 1 <= it <= 52, "Add from 1 to 52 dates at a time."
 
 // This catches a mistyped year, and bounds the work of filling the calendar.
-const max_months_ahead = 60
+const max_months_away = 60
 
 // An issue as it was when an editor opened a form about it.
 pub data Opened { date: Date, revision: Int }
@@ -94,7 +94,7 @@ fn nth_date(first: Date, repeat: Repeat, step: Int) -> Date? {
 }
 
 fn is_too_far_ahead(date: Date, today: Date) -> Bool {
-  today.plus_months(max_months_ahead) is some(limit) and date > limit
+  today.plus_months(max_months_away) is some(limit) and date > limit
 }
 
 // The days up to `last` that an editor could add, in order.
@@ -193,6 +193,12 @@ pub fn check_coming(day: Date, today: Date) {
   }
 
   if is_too_far_ahead(day, today) { fail too_far_ahead() }
+}
+
+pub fn check_recent(day: Date, today: Date) {
+  if today.plus_months(-max_months_away) is some(limit) and day < limit {
+    fail calls.invalid("The calendar only goes five years back.", field: "day")
+  }
 }
 
 pub fn may_fill(db: State, id: Str, day: Date) -> Bool {
