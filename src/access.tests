@@ -5,7 +5,9 @@ import server/two_worlds
 import ./account { joined, signed_in }
 import ./corrections
 import ./dates
-import ./helpers { approved, correct, draft, march, opened, rewrite, seen, story, submitted }
+import ./helpers {
+  approved, correct, draft, march, opened, record, rewrite, unrecorded, seen, story, submitted,
+}
 import ./main { play }
 import ./people { invited }
 import ./pins
@@ -96,6 +98,8 @@ test "no step from a piece's start to its publication gives away its text" with 
     scenarios.wait(48h)
     admin.send(Server.dates.confirm(march(2), id))
     correct(admin, 2, :went_out(march(3), id))
+    correct(admin, 3, :called_off)
+    record(admin, 2, id)
     try_the_calendar(bo, id)
   })
 }
@@ -178,6 +182,8 @@ fn use_the_calendar(user: TestClient, admin: TestClient, name: Str) {
   _ = admin.send(Server.corrections.preview_save(opened(admin, next.day), :called_off))
   correct(admin, next.day, :went_empty(next))
   correct(admin, next.day, :went_out(next, unmarked))
+  correct(admin, next.day, :called_off)
+  record(admin, next.day, unmarked)
 }
 
 // two_worlds makes up every other call itself.
@@ -192,5 +198,7 @@ fn try_the_calendar(outsider: TestClient, id: Str) {
     _ = client.post_call(Server.dates.move(issue, march(2)))
     _ = client.post_call(Server.corrections.preview_save(issue, :went_out(march(1), id)))
     _ = client.post_call(Server.corrections.save(issue, :went_out(march(1), id), "Snow."))
+    _ = client.post_call(Server.corrections.preview_record(unrecorded(outsider, 1, id)))
+    _ = client.post_call(Server.corrections.record(unrecorded(outsider, 1, id), "Snow."))
   }
 }

@@ -22,12 +22,12 @@ pub fn Outcome.piece_id(self) -> Text? {
   if self is :went_out(_, id) { id } else { none }
 }
 
-// `date` and `piece_id` are what the record said before. No title is kept, since it would outlast a
-// piece that's deleted.
+// `date` and `piece_id` are what the record said before, so there's no date if the issue wasn't on
+// the calendar. No title is kept, since it would outlast a piece that's deleted.
 pub data Correction {
   user_id: Text,
   at: Moment,
-  date: Date,
+  date: Date?,
   piece_id: Text?,
   outcome: Outcome,
   reason: Reason,

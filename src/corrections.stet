@@ -21,7 +21,7 @@ pub data CorrectionLine {
   key number: Int,
   who: Text,
   at: Moment,
-  date: Date,
+  date: Date?,
   had: Mention?,
   outcome: Outcome,
   has: Mention?,
@@ -57,8 +57,9 @@ spec fn tells(db: State, line: CorrectionLine, made: Correction) -> Bool {
 
 fn mention(db: State, id: Str) -> Mention { Mention { id, title: db.pieces.get(id)?.title } }
 
-// The pieces with which the issue of `date` could have gone out on `day`.
-export query choices(_: Staff, db: State, now: Now, date: Date, day: Date) -> List<PieceCard> {
+// The pieces with which the issue of `date`, or one that isn't on the calendar, could have gone out
+// on `day`.
+export query choices(_: Staff, db: State, now: Now, date: Date?, day: Date) -> List<PieceCard> {
   cards.of_all_pieces(db, Schedule(db, now))
     .filter(card => card.version.status is :approved and card.window.includes(day))
     .filter(card => card.stage is not :pinned | :published or card.date == date)
@@ -88,17 +89,44 @@ export mutation save(
   claim promises.leaves_pieces_alone(old db, db)
 
   had = correct_issue(edit db, tx.now, opened, outcome)
+  add_to_list(edit db, edit tx, opened.date, had, outcome, reason)
+}
+
+// An issue that isn't on the calendar. It has no piece if it went empty. `corrections_seen` is how
+// many were listed when its form was opened.
+pub data Unrecorded { day: Date, piece_id: Text?, corrections_seen: Int }
+
+export query preview_record(_: Staff, db: State, now: Now, issue: Unrecorded) -> Trial {
+  preview.try_out(db, now, issue.day, (edit after) => { _ = record_issue(edit after, now, issue) })
+}
+
+export mutation record(_: Staff, edit db: State, edit tx: Tx, issue: Unrecorded, reason: Reason) {
+  claim promises.leaves_pieces_alone(old db, db)
+
+  outcome = record_issue(edit db, tx.now, issue)
+  add_to_list(edit db, edit tx, none, none, outcome, reason)
+}
+
+// Lists a correction, and adds it to its pieces' histories.
+fn add_to_list(
+  edit db: State,
+  edit tx: Tx,
+  date: Date?,
+  had: Text?,
+  outcome: Outcome,
+  reason: Reason,
+) {
   db.corrections.insert(db.corrections.size(), Correction {
     user_id: tx.user_id,
     at: tx.now,
-    date: opened.date,
+    date,
     piece_id: had,
     outcome,
     reason,
   })
 
-  if had is some(id) and outcome.piece_id() != id {
-    history.record(edit db, edit tx, id, :did_not_go_out(opened.date))
+  if date is some(day) and had is some(id) and outcome.piece_id() != id {
+    history.record(edit db, edit tx, id, :did_not_go_out(day))
   }
 
   if outcome is :went_out(day, id) { history.record(edit db, edit tx, id, :went_out(day)) }
@@ -149,6 +177,32 @@ fn correct_issue(edit db: State, now: Moment, opened: Opened, outcome: Outcome) 
   }
 
   was.piece_id()
+}
+
+fn record_issue(edit db: State, now: Moment, issue: Unrecorded) -> Outcome {
+  (today, day) = (schedule.catch_up(edit db, now), issue.day)
+  unseen = db.corrections.all().from(issue.corrections_seen).values()
+  if unseen.any(made => made.date == day or made.outcome.day() == day) {
+    fail calls.invalid(
+      "That day has been corrected since you opened this form. Close it, and look again."
+    )
+  }
+
+  if day >= today {
+    fail calls.invalid("Choose a day before today.", field: "day")
+  }
+
+  dates.check_free(db, day)
+  dates.check_recent(day, today)
+  db.count_revision(day)
+  if issue.piece_id is some(id) {
+    check_could_have_run(db, id, day)
+    db.dates.insert(day, :sent(id))
+    :went_out(day, id)
+  } else {
+    db.dates.insert(day, :missed)
+    :went_empty(day)
+  }
 }
 
 fn not_yet() -> calls.CallError { calls.invalid("That day hasn't come yet.", field: "day") }

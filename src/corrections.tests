@@ -2,6 +2,7 @@ import server/scenarios { TestClient, kill, start, wait }
 import ../share/date_window { DateWindow }
 import ./helpers {
   Sample, correct, dated, editor, march, opened, rewrite, sample, seen, stage_of, story, to_confirm,
+  record, submitted, unrecorded,
 }
 import ./history { Step }
 import ./main { play }
@@ -233,5 +234,77 @@ test "a writer reads a correction, which outlasts a deleted piece and a restart"
     start([])
     expect calendar(ann) == "A4 | C11 -18"
     expect listed(ann) == [CorrectionLine { ..line, had: Mention { id: b, title: none } }]
+  })
+}
+
+// ## Recording an issue that isn't on the calendar
+
+test "an issue that was called off by mistake is put back, and that outlasts a restart" {
+  play(() => {
+    Sample { ann, eve, b, .. } = sample()
+    wait(24h * 5)
+    correct(eve, 4, :called_off)
+    expect calendar(ann) == "| B11 C18"
+    expect record(ann, 4, b) fails e and e.kind is :forbidden
+    record(eve, 4, b, reason: "Called off by mistake.")
+    if each(true, false) {
+      kill()
+      start([])
+    }
+
+    expect calendar(ann) == "B4 | C11 A18" and to_confirm(eve).is_empty()
+    expect listed(ann).map(line => (line.date, line.had?.id, line.outcome, line.reason)) == [
+      (none, none, :went_out(march(4), b), "Called off by mistake."),
+      (march(4), b, :called_off, "It slipped."),
+    ]
+    expect new_steps(ann, b) == [:did_not_go_out(march(4)), :went_out(march(4))]
+
+    correct(eve, 4, :went_empty(march(3)))
+    expect calendar(ann) == "-3 | B11 C18"
+  })
+}
+
+test "a record that's refused changes nothing" {
+  play(() => {
+    Sample { ann, eve, a, b, c } = sample()
+    d = submitted(ann, "D", 1, 30)
+    eve.send(Server.pins.pin(march(11), seen(eve, c)))
+    wait(24h * 5)
+    year_27 = time.days_between(march(0), date_of(27, 3, 4))
+    refused: List<(Int, Text?, Text)> = [
+      (4, a, "That's already on the calendar."),
+      (2, b, "That piece was published in another issue."),
+      (2, c, "That piece is pinned to a date. Unpin it first."),
+      (2, d, "That piece isn't approved."),
+      (0, a, "That day is outside the piece's window."),
+      (6, a, "Choose a day before today."),
+      (6, none, "Choose a day before today."),
+      (7, a, "Choose a day before today."),
+      (year_27, none, "The calendar only goes five years back."),
+    ]
+
+    for (day, id, why) in refused {
+      expect record(eve, day, id) fails e and e.message == why
+      expect eve.send(Server.corrections.preview_record(unrecorded(eve, day, id))) == :refused(why)
+    }
+
+    expect calendar(ann) == "B4 | C11 A18" and listed(ann).is_empty()
+    expect new_steps(ann, a).is_empty()
+  })
+}
+
+test "a record is refused if its day was corrected since the form opened, even if that was undone" {
+  play(() => {
+    (Sample { eve, a, c, .. }, flo) = (sample(), editor("flo"))
+    wait(24h * 5)
+    (same_day, other_day) = (unrecorded(flo, 2, a), unrecorded(flo, 3, none))
+    late = Server.corrections.record(same_day, "It was left out.")
+    record(eve, 2, c)
+    expect calendar(eve) == "C2 B4 | A11 -18"
+    expect flo.send(late) fails e and e.message.contains("since you opened")
+    correct(eve, 2, :called_off)
+    expect flo.send(late) fails e and e.message.contains("since you opened")
+    flo.send(Server.corrections.record(other_day, "It was left out."))
+    expect calendar(eve) == "-3 B4 | C11 A18"
   })
 }

@@ -7,7 +7,7 @@ import ../share/stage { Stage }
 import ../share/warning
 import ./cards { IssueCard }
 import ./correction { Outcome }
-import ./corrections
+import ./corrections { Unrecorded }
 import ./dates { Opened }
 import ./desk
 import ./people { invited }
@@ -120,6 +120,15 @@ pub fn opened(reader: TestClient, day: Int) -> Opened {
 
 pub fn correct(by: TestClient, day: Int, outcome: Outcome, reason: Str = "It slipped.") {
   by.send(Server.corrections.save(opened(by, day), outcome, reason))
+}
+
+// What a form that was opened now would send, to record an issue on that day.
+pub fn unrecorded(reader: TestClient, day: Int, piece_id: Text?) -> Unrecorded {
+  Unrecorded { day: march(day), piece_id, corrections_seen: reader.send(Server.corrections.list()).size }
+}
+
+pub fn record(by: TestClient, day: Int, piece_id: Text?, reason: Str = "It was left out.") {
+  by.send(Server.corrections.record(unrecorded(by, day, piece_id), reason))
 }
 
 // Such as "B4 C11 -18", for the issues on those days of March.

@@ -11,7 +11,7 @@ import ./dates
 import ./forecast { Rescue }
 import ./helpers {
   approved, correct, draft, editor, opened, to_confirm, march, seen, story, submitted, warning_from,
-  writer,
+  record, unrecorded, writer,
 }
 import ./main { play }
 import ./people { invited }
@@ -43,6 +43,7 @@ type Move =
   | move_date(from: Day, to: Day)
   | confirm(which: Which, day: Day)
   | correct(day: Day, truth: Truth)
+  | record(day: Day, which: Which?)
   | next_day
 
 // ## The model
@@ -56,7 +57,7 @@ type Model {
   pins: Map<Int, Int> = Map(),
   past: List<(Int, Int?)> = [],
   unconfirmed: List<Int> = [],
-  corrected: List<(Int, Int?, Truth)> = [],  // the day and the piece before, and the truth
+  corrected: List<(Int?, Int?, Truth)> = [],  // the day and the piece before, and the truth
   has_writer_left: Bool = false,
 }
 
@@ -146,6 +147,9 @@ fn Model.allows(self, move: Move) -> Bool {
         else true)
     :confirm(which, day) => @unconfirmed.has(day) and @piece_on(day) == which
     :correct(day, truth) => @has_gone_out(day) and @could_be_true(day, truth)
+    :record(day, which) => day < @today
+      and not @is_on_calendar(day)
+      and (which.map(it => @is_eligible(it, day)) else true)
     :next_day => true
   }
 }
@@ -186,6 +190,18 @@ fn Model.issue_moves(self) -> List<Move> {
   moves
 }
 
+// The issues that could be recorded, or else the corrections that would free a day for one.
+fn Model.recording_moves(self) -> List<Move> {
+  var moves = List<Move>()
+  for day in 1..=7 {
+    moves.push(:record(day, none))
+    for which in 0..@stories.size { moves.push(:record(day, which)) }
+  }
+
+  moves.retain(move => @allows(move))
+  if moves.is_empty() { @past.map(issue => Move.correct(issue.0, :called_off)) } else { moves }
+}
+
 fn Model.after(take self, move: Move) -> Model {
   match move {
     :submit(which) => @stories[which].status = :submitted
@@ -216,6 +232,11 @@ fn Model.after(take self, move: Move) -> Model {
         :called_off => {}
       }
 
+      @past.sort_by(issue => issue.0)
+    }
+    :record(day, which) => {
+      @corrected.push((none, none, :went_out(day, which)))
+      @past.push((day, which.map(it => Int(it))))
       @past.sort_by(issue => issue.0)
     }
     :mark_sent(_) | :next_day => {
@@ -271,6 +292,7 @@ fn Newsletter.make(self, move: Move, today: Int, warned: Text? = none) {
     :move_date(from, to) => @eve.send(Server.dates.move(opened(@eve, from), march(to)))
     :confirm(which, day) => @eve.send(Server.dates.confirm(march(day), @ids[which]))
     :correct(day, truth) => correct(@eve, day, @outcome(truth))
+    :record(day, which) => record(@eve, day, @id_of(which))
     :next_day => wait(24h, jumps: 1)
   }
 }
@@ -283,6 +305,8 @@ fn Newsletter.outcome(self, truth: Truth) -> Outcome {
     :called_off => :called_off
   }
 }
+
+fn Newsletter.id_of(self, which: Which?) -> Text? { @ids[try which] }
 
 fn Newsletter.which(self, card: PieceCard) -> Int { @ids.find(card.id) else panic("no such piece") }
 
@@ -297,7 +321,7 @@ fn Newsletter.check_against(self, model: Model) {
   expect to_confirm(@eve) == model.unconfirmed
   expect @bo.send(Server.corrections.list()).reversed().map(it => (it.date, it.had?.id, it.outcome))
     == model.corrected.map(((day, had, truth)) => {
-      (march(day), had.map(which => Text(@ids[which])), @outcome(truth))
+      (day.map(march), had.map(which => Text(@ids[which])), @outcome(truth))
     })
 
   expect shown.first_empty == model.gap().map(march)
@@ -359,10 +383,17 @@ fn Newsletter.check_form(self, model: Model, move: Move) {
       == model.by_expiry().filter(which => model.could_have_run(day, to, which))
   }
 
+  if move is :record(day, _) {
+    expect @eve.send(Server.corrections.choices(none, march(day))).map(card => @which(card))
+      == model.by_expiry().filter(which => model.is_eligible(which, day))
+  }
+
   trial: Trial = match move {
     :move_date(from, to) => @eve.send(Server.dates.preview_move(opened(@eve, from), march(to)))
     :correct(day, truth) =>
       @eve.send(Server.corrections.preview_save(opened(@eve, day), @outcome(truth)))
+    :record(day, which) =>
+      @eve.send(Server.corrections.preview_record(unrecorded(@eve, day, @id_of(which))))
     else => return
   }
 
@@ -384,11 +415,12 @@ fn Newsletter.check_form(self, model: Model, move: Move) {
 
 // Random moves seldom make time pass, or name an issue that has gone out.
 fn next_move(model: Model, step: Int, drawn: Move, pick: Int) -> Move {
-  pool: List<Move> = match step % 9 {
+  pool: List<Move> = match step % 10 {
     0 | 4 => model.rare_moves()
     2 => model.issue_moves()
     5 if model.today < 4 => [Move.next_day]
     7 => model.issue_moves().filter(move => model.allows(move))
+    9 => model.recording_moves()
     else => []
   }
 
@@ -397,7 +429,7 @@ fn next_move(model: Model, step: Int, drawn: Move, pick: Int) -> Move {
 
 test "the server accepts, refuses and forecasts just as a plain model does" (
   windows: [(Day, Day); 9],
-  steps: [(Move, u8); 36],
+  steps: [(Move, u8); 40],
   leaves_at: u8,
 ) {
   set_time_limit(5m)
@@ -436,7 +468,7 @@ test "the server accepts, refuses and forecasts just as a plain model does" (
           and refusal.kind is :invalid
       }
 
-      if step == leaves_at % 36 {
+      if step == leaves_at % 40 {
         real.eve.send(Server.people.set_disabled(ann_id, true))
         without_ann = Model { ..model, has_writer_left: true }
         real.check_against(without_ann)

@@ -169,8 +169,9 @@ pub fn correction_is_truthful(before: State, after: State, tx: Tx) -> Bool {
   made = new_correction(before, after) else return true
   if not is_by_editor(tx) or made.user_id != tx.user_id or made.at != tx.now { return false }
 
-  is_past = made.date < before.today(tx.now) or before.dates.get(made.date)?.is_closed() == true
-  if not is_past or not filling.has_issue(schedule.plan(before), made.date, made.piece_id) {
+  date = made.date else return records_a_free_day(before, after, tx, made)
+  is_past = date < before.today(tx.now) or before.dates.get(date)?.is_closed() == true
+  if not is_past or not filling.has_issue(schedule.plan(before), date, made.piece_id) {
     return false
   }
 
@@ -178,11 +179,21 @@ pub fn correction_is_truthful(before: State, after: State, tx: Tx) -> Bool {
     :went_out(day, id) => (day, Slot.sent(id))
     :went_empty(day) => (day, Slot.missed)
     :still_to_go(day) => (day, Slot.open)
-    :called_off => return not after.dates.has(made.date)
+    :called_off => return not after.dates.has(date)
   }
 
   after.dates.get(day) == slot
-    and (day == made.date or not (before.dates.has(day) or after.dates.has(made.date)))
+    and (day == date or not (before.dates.has(day) or after.dates.has(date)))
+}
+
+fn records_a_free_day(before: State, after: State, tx: Tx, made: Correction) -> Bool {
+  (day, slot) = match made.outcome {
+    :went_out(day, id) => (day, Slot.sent(id))
+    :went_empty(day) => (day, Slot.missed)
+    :still_to_go(_) | :called_off => return false
+  }
+
+  made.piece_id is none and day < before.today(tx.now) and not before.dates.has(day) and after.dates.get(day) == slot
 }
 
 // ## Time

@@ -1,5 +1,6 @@
 // These tests break each rule on purpose. The mutations never do, so nothing else would notice if a
 // rule were weakened or removed.
+import ./correction { Outcome }
 import ./helpers { march, window }
 import ./piece { Status }
 
@@ -339,6 +340,27 @@ test "a correction is an editor's, of a past issue, and says just what it change
   by_ann = Correction { ..made, user_id: "ann" }
   expect broken_by("ann", db => call_off(edit db, -3, made: by_ann))
     .contains("changes the calendar")
+}
+
+test "a correction of no issue records one that went out, on a free day before today" {
+  cases: List<(Int, Text?, Outcome, Slot, Bool)> = [
+    (-1, none, :went_out(march(-1), "approved"), :sent("approved"), true),
+    (-1, none, :went_empty(march(-1)), :missed, true),
+    (-1, none, :went_empty(march(-1)), :sent("approved"), false),
+    (-1, "sent", :went_empty(march(-1)), :missed, false),
+    (1, none, :went_out(march(1), "approved"), :sent("approved"), false),
+    (-10, none, :went_empty(march(-10)), :missed, false),
+    (5, none, :still_to_go(march(5)), :open, false),
+  ]
+
+  for (day, had, outcome, slot, is_true) in cases {
+    broken = broken_by("eve", db => {
+      db.dates.put(march(day), slot)
+      db.corrections.put(0, Correction { ..calling_off(), date: none, piece_id: had, outcome })
+    })
+
+    expect if is_true { broken == "" } else { broken.contains("says just what it changed") }
+  }
 }
 
 test "a new date is within five years of today" {

@@ -9,7 +9,7 @@ import ./dates { Calendar }
 import ./forecast
 import ./helpers {
   Sample, opened, past_lineup, sample, add_thursdays, approved, editor, lineup, march, rewrite,
-  seen, status_of, story, submitted, anyway, warning_from, writer,
+  seen, status_of, story, submitted, anyway, unrecorded, warning_from, writer,
 }
 import ./main { play }
 import ./pieces
@@ -104,6 +104,27 @@ test "of two editors who correct one issue at once, one succeeds and is listed" 
     expect replies.count(reply => reply.status() == 200) == 1
     expect (past_lineup(eve), eve.send(Server.corrections.list()).map(line => line.who))
       == if replies[0].status() == 200 { ("A", ["eve"]) } else { ("", ["flo"]) }
+  })
+}
+
+test "of two editors who record one day, or one piece, at once, one succeeds and is listed" {
+  is_same_day = each(true, false)
+  play(() => {
+    (Sample { eve, a, c, .. }, flo) = (sample(), editor("flo"))
+    wait(24h * 5)
+    flos = if is_same_day { unrecorded(flo, 2, a) } else { unrecorded(flo, 3, c) }
+    racing = [
+      eve.new_call(Server.corrections.record(unrecorded(eve, 2, c), "Left out.")),
+      flo.new_call(Server.corrections.record(flos, "Left out.")),
+    ]
+
+    replies = simulate(only: [], () => tasks.map_index(2, i => racing[i].send()))
+    expect replies.count(reply => reply.status() == 200) == 1
+    is_flos = replies[1].status() == 200
+    expect eve.send(Server.corrections.list()).map(line => line.who)
+      == [if is_flos { "flo" } else { "eve" }]
+    expect "{past_lineup(eve)}, {lineup(eve)}"
+      == if is_flos and is_same_day { "A B, C -" } else { "C B, A -" }
   })
 }
 

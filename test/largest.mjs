@@ -135,6 +135,7 @@ async function tryEveryQuery() {
     opened: { date: day(2), revision: 0 },
     day: day(1822),
     outcome: "called_off",
+    issue: { day: day(-1), piece_id: null, corrections_seen: 0 },
   });
   const folder = new URL("../src/", import.meta.url);
   for (const file of readdirSync(folder).filter((name) => name.endsWith(".stet"))) {

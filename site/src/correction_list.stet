@@ -17,7 +17,10 @@ view Line(line: CorrectionLine) {
   <li>
     <div>
       <p class="change">
-        "Was {wording.day(line.date)}, " <Contents piece={line.had}/> ". Now "
+        match line.date {
+          some(date) => { "Was {wording.day(date)}, " <Contents piece={line.had}/> ". Now " }
+          none => "The day wasn't on the calendar before. Now "
+        }
         match line.outcome {
           :went_out(day, _) | :went_empty(day) => {
             "{wording.day(day)}, " <Contents piece={line.has}/> "."
