@@ -8,7 +8,7 @@ import ../../src/cards { IssueCard }
 import ../../src/corrections
 import ../../src/dates
 import ../../src/time_zone
-import ./correction_form { CorrectionDialog }
+import ./correction_form { CorrectionDialog, RecordDialog }
 import ./correction_list { CorrectionList }
 import ./date_controls { AddDatesDialog, DateControls, PastControls }
 import ./layout { Shell }
@@ -31,6 +31,7 @@ view CalendarScreen(edit period: Period = :coming) at "/calendar" in Shell {
   var is_adding = false
   var moving: IssueCard? = none
   var correcting: IssueCard? = none
+  var recording: Int? = none  // how many corrections were listed when the form was opened
 
   <title>"Calendar"</title>
   <main class="flow">
@@ -57,6 +58,13 @@ view CalendarScreen(edit period: Period = :coming) at "/calendar" in Shell {
       view label(choice) { {choice.label} }
     </tabs.Tabs>
     <tabs.Panel id="period">
+      if @period is :past and @is_editor {
+        <p>
+          <button on.click={@recording = @corrected.size}>
+            <Icon name={icons.calendar_plus}/>"Record an issue"
+          </button>
+        </p>
+      }
       if @issues.is_empty() { <p class="empty">{@period.if_none}</p> }
       for month in months_of(@issues) key month {
         <h2>{locale.date(month, :month_and_year)}</h2>
@@ -89,6 +97,9 @@ view CalendarScreen(edit period: Period = :coming) at "/calendar" in Shell {
         today={@calendar.today}
         on.close={@correcting = none}
       />
+    }
+    if @recording is some(seen) {
+      <RecordDialog corrections_seen={seen} today={@calendar.today} on.close={@recording = none}/>
     }
   </main>
 }

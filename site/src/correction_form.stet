@@ -1,4 +1,4 @@
-// The form in which an editor says what really became of a past issue.
+// The forms in which an editor says what really became of a past issue.
 import calls
 import drafts
 import editing { Draft }
@@ -7,7 +7,7 @@ import widgets/dialog
 import widgets/toasts
 import ../../src/cards { IssueCard }
 import ../../src/correction { Outcome, Reason }
-import ../../src/corrections
+import ../../src/corrections { Unrecorded }
 import ../../src/dates { Opened }
 import ./consequences { Consequences }
 import ./wording
@@ -36,6 +36,7 @@ pub view CorrectionDialog(issue: IssueCard, today: Date, on.close) {
 
   <dialog.Dialog aria-label="Correct an issue" on.close={on.close()}>
     <form
+      data-validate-on-blur=""
       edits={edit @reason}
       key={issue.date}
       on.submit={
@@ -78,12 +79,7 @@ pub view CorrectionDialog(issue: IssueCard, today: Date, on.close) {
       if @saying is some(:went_out) and @day is some(chosen) {
         <PiecePicker date={issue.date} day={chosen} today={today} piece_id={edit @piece_id}/>
       }
-      <div>
-        <label>
-          "Reason" <textarea value={edit @reason} aria-describedby="who-sees" required></textarea>
-        </label>
-        <small id="who-sees" class="muted">"Everyone will see this. Up to 200 characters."</small>
-      </div>
+      <ReasonField reason={edit @reason}/>
       <Consequences
         answer={if @outcome is not none { @answer } else { none }}
         failure={@answer.failure}
@@ -103,7 +99,66 @@ fn outcome_of(saying: Saying?, day: Date?, piece_id: Str) -> Outcome? {
   }
 }
 
-view PiecePicker(date: Date, day: Date, today: Date, edit piece_id: Text) {
+// This is no piece's id, and isn't blank, so that an empty issue has to be chosen too.
+const not_chosen = "?"
+
+// For an issue that isn't on the calendar. `corrections_seen` is how many were listed when the form
+// was opened.
+pub view RecordDialog(corrections_seen: Int, today: Date, on.close) {
+  var day: Date? = none
+  var piece_id: Text = not_chosen
+  var reason = Draft<Reason>.blank()
+  live is_complete = @day is not none and @piece_id != not_chosen
+  live issue = Unrecorded {
+    day: @day else today,
+    piece_id: if @piece_id.is_empty() { none } else { @piece_id },
+    corrections_seen,
+  }
+  live answer = Server.corrections.preview_record(@issue)
+
+  <dialog.Dialog aria-label="Record a past issue" on.close={on.close()}>
+    <form
+      data-validate-on-blur=""
+      edits={edit @reason}
+      key="unrecorded"
+      on.submit={
+        // allow(unchecked-edit): No refresh changes `corrections_seen`.
+        await Server.corrections.record(@issue, form)
+        form.reset()
+        toasts.show("Recorded.", kind: :success)
+        on.close()
+      }
+    >
+      <hgroup>
+        <h2>"Record a past issue"</h2>
+        <p>"For one that was called off by mistake, or never entered."</p>
+      </hgroup>
+      <drafts.Autosave name="reason for recording"/>
+      <div><label>"On" <input name="day" type="date" value={edit @day} required/></label></div>
+      if @day is some(chosen) {
+        <PiecePicker date={none} day={chosen} today={today} piece_id={edit @piece_id}/>
+      }
+      <ReasonField reason={edit @reason}/>
+      <Consequences
+        answer={if @is_complete { @answer } else { none }}
+        failure={@answer.failure}
+        save_label="Record it"
+        on.cancel={on.close()}
+      />
+    </form>
+  </dialog.Dialog>
+}
+
+view ReasonField(edit reason: Draft<Reason>) {
+  <div>
+    <label>
+      "Reason" <textarea value={edit @reason} aria-describedby="who-sees" required></textarea>
+    </label>
+    <small id="who-sees" class="muted">"Everyone will see this. Up to 200 characters."</small>
+  </div>
+}
+
+view PiecePicker(date: Date?, day: Date, today: Date, edit piece_id: Text) {
   live latest = Server.corrections.choices(date, day)
   live choices = calls.keep_previous(@latest)
 

@@ -218,3 +218,110 @@ test "what the form says follows other people's changes" {
     })
   })
 }
+
+// ## Recording an issue that isn't on the calendar
+
+fn fill_in_record(tab: BrowserTab, day: Str, piece: Str, reason: Str = "It was left out.") {
+  tab.click("Record an issue")
+  tab.type("On", day)
+  tab.type("With", piece)
+  tab.type("Reason", reason)
+}
+
+test "an editor puts back an issue that they called off, and everyone reads both corrections" {
+  play(() => {
+    Sample { ann, eve, b, .. } = sample()
+    wait(24h * 5)
+    (office, home) = (eve.open_tab("/calendar"), ann.open_tab("/calendar?period=past"))
+    expect not office.is_visible("Record an issue") and not home.is_visible("Record an issue")
+    office.click("Past")
+    office.click("Correct Mar 4")
+    office.click("It was called off")
+    save(office)
+    fill_in_record(office, "2027-03-04", "B, by ann", reason: "Called off by mistake.")
+    office.click("Record it")
+    expect office.texts(css("dialog, .issues :is(.headline, .badge, button)")) == ["B", "Correct"]
+    expect lineup(eve) == "C A"
+
+    home.reload()
+    expect home.texts(css("#corrections p")) == [
+      "The day wasn't on the calendar before. Now Mar 4, with B.",
+      "“Called off by mistake.”",
+      "Was Mar 4, with B. Now called off.",
+      "“It slipped.”",
+    ]
+
+    home.visit("/pieces/{b}")
+    expect home.texts(css(".history .event"))[..2] == [
+      "eve corrected the record: it went out on Mar 4",
+      "eve corrected the record: it didn't go out on Mar 4",
+    ]
+  })
+}
+
+test "the form for recording says what it would do, and refuses the second of two editors" {
+  play(() => {
+    (eve, flo) = (sample().eve, editor("flo"))
+    wait(24h * 5)
+    (first, second) = (eve.open_tab("/calendar?period=past"), flo.open_tab("/calendar?period=past"))
+    fill_in_record(first, "2027-03-02", "C, by ann")
+    fill_in_record(second, "2027-03-02", "A, by ann")
+    expect consequences(first) == [
+      "The first empty date would be Mar 18.",
+      "“C” would count as published on Mar 2.",
+      "“A” would run on Mar 11.",
+    ]
+
+    first.click("Record it")
+    expect (past_lineup(eve), lineup(eve)) == ("C B", "A -")
+    wait(5s)
+    second.click("Record it")
+    expect second.has_text(css("dialog .form-error"), "since you opened this form")
+    expect second.value("Reason") == "It was left out." and past_lineup(eve) == "C B"
+  })
+}
+
+test "an issue is recorded as empty only if that's chosen, and on a day that could have had one" {
+  play(() => {
+    eve = sample().eve
+    wait(24h * 5)
+    tab = eve.open_tab("/calendar?period=past")
+    tab.click("Record an issue")
+    tab.type("On", "2027-03-02")
+    expect offered(tab) == ["Choose a piece", "C, by ann", "A, by ann", "Nothing: it went empty"]
+    expect consequences(tab).is_empty() and tab.is_disabled("Record it")
+
+    tab.type("With", "Nothing: it went empty")
+    for (day, why) in [
+      ("2022-03-05", "The calendar only goes five years back."),
+      ("2027-03-04", "That's already on the calendar."),
+      ("2027-03-06", "Choose a day before today."),
+    ] {
+      tab.type("On", day)
+      expect consequences(tab) == [why]
+    }
+
+    tab.type("On", "2027-02-25")
+    tab.type("Reason", "It was left out.")
+    tab.click("Record it")
+    expect tab.texts(css(".leaf b, .issues .headline")) == ["4", "B", "25", "Went empty"]
+    expect tab.is_visible("The day wasn't on the calendar before. Now Feb 25, empty.")
+  })
+}
+
+test "neither form takes the year 0027, and each says why" {
+  is_recording = each(true, false)
+  play(() => {
+    eve = sample().eve
+    wait(24h * 5)
+    tab = eve.open_tab("/calendar?period=past")
+    tab.click(if is_recording { "Record an issue" } else { "Correct Mar 4" })
+    if not is_recording { tab.click("It went out") }
+    tab.type("On", "2027-03-02")
+    tab.type("With", "Nothing: it went empty")
+    tab.type("On", "0027-03-04")
+    tab.type("Reason", "It slipped.")
+    expect tab.texts(css(".field-error")) == ["Enter the year in full."]
+    expect tab.is_disabled(css("dialog .primary"))
+  })
+}

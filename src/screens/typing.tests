@@ -13,6 +13,7 @@ table LongForm | opened_by: Str     | field: Str {
   edited_piece | "Edit"             | "Text"
   note         | "Return to writer" | "What should change?"
   reason       | "Correct Mar 1"    | "Reason"
+  recording    | "Record an issue"  | "Reason"
 }
 
 type WayOut = cancel | escape | back | reload | close_tab
@@ -24,7 +25,7 @@ test "however someone leaves a form, their text is kept unless they agree to dis
     eve = editor()
     id = submitted(eve, "Frogs", 1, 20)
     var tab = eve.open_tab("/pieces")
-    if form is :reason {
+    if form is :reason | :recording {
       eve.send(Server.review.approve(seen(eve, id)))
       _ = eve.send(Server.dates.add(march(1), :daily, 1))
       eve.send(Server.dates.mark_sent(march(1), id))
