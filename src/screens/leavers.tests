@@ -1,7 +1,9 @@
 // What the page says of the pieces of a writer who has been disabled.
 import test_tabs { css }
 import server/scenarios { TestClient, becomes_true, wait }
-import ../helpers { add_thursdays, approved, draft, editor, lineup, march, seen, submitted, writer }
+import ../helpers {
+  Sample, sample, add_thursdays, approved, draft, editor, lineup, march, seen, submitted, writer,
+}
 import ../main { play }
 import ../people { invited }
 import ../pins
@@ -66,5 +68,41 @@ test "an editor can still approve what a writer submitted before they left" {
     expect tab.is_visible("If it were approved now, it would run on Mar 11, the first empty date.")
     tab.click("Approve")
     expect lineup(eve) == "Frogs Herons"
+  })
+}
+
+const return_warning =
+  "Its writer has left. If you return it, it couldn't be approved again unless they come back."
+
+fn set_disabled(eve: TestClient, name: Str, is_disabled: Bool) {
+  person = eve.send(Server.people.list()).first_where(it => it.name == name) else panic("nobody")
+  eve.send(Server.people.set_disabled(person.id, is_disabled))
+}
+
+test "an editor is told that a piece's writer has left before they return it, and still can" {
+  play(() => {
+    Sample { ann, eve, b, .. } = sample()
+    d = submitted(ann, "D", 1, 30)
+    set_disabled(eve, "ann", true)
+    tab = eve.open_tab("/pieces/{d}")
+    expect tab.texts(css(".standing")) == ["It's waiting for an editor.", "Its writer has left."]
+    tab.click("Approve")
+
+    tab.visit("/pieces/{b}")
+    expect tab.texts(css(".standing")) == [
+      "It's planned for Thursday, Mar 4. That can change until it's pinned.",
+      "Its writer has left.",
+    ]
+
+    tab.click("Return to writer")
+    expect tab.texts(css("dialog .warning")) == [return_warning]
+    tab.type("What should change?", "There's a typo.")
+    tab.click("Return it")
+    expect lineup(eve) == "C A D" and tab.texts(css(".standing")) == [has_left]
+
+    tab.visit("/pieces/{d}")
+    tab.click("Return to writer")
+    set_disabled(eve, "ann", false)
+    expect becomes_true(5s, () => not tab.screen().contains("has left"))
   })
 }
