@@ -1,8 +1,11 @@
 // What the page says of the pieces of a writer who has been disabled.
 import test_tabs { css }
 import server/scenarios { TestClient, becomes_true, wait }
+import ../../share/stage { Stage }
+import ../dates
 import ../helpers {
-  Sample, sample, add_thursdays, approved, draft, editor, lineup, march, seen, submitted, writer,
+  Sample, sample, stage_of, add_thursdays, approved, draft, editor, lineup, march, seen, submitted,
+  writer,
 }
 import ../main { play }
 import ../people { invited }
@@ -104,5 +107,57 @@ test "an editor is told that a piece's writer has left before they return it, an
     tab.click("Return to writer")
     set_disabled(eve, "ann", false)
     expect becomes_true(5s, () => not tab.screen().contains("has left"))
+  })
+}
+
+// Ann's one piece gets to this stage.
+fn piece_at(stage: Stage, ann: TestClient, eve: TestClient) -> Text {
+  latest = if stage is :reserve { 30 } else { 1 }
+  id = if stage is :draft {
+    draft(ann, "Frogs", 1, latest)
+  } else {
+    submitted(ann, "Frogs", 1, latest)
+  }
+
+  if stage is not :draft | :submitted { eve.send(Server.review.approve(seen(eve, id))) }
+  if stage is :scheduled | :pinned | :published {
+    _ = eve.send(Server.dates.add(march(1), :daily, 1))
+  }
+
+  match stage {
+    :returned => eve.send(Server.review.send_back(seen(eve, id), "Shorter."))
+    :pinned => eve.send(Server.pins.pin(march(1), seen(eve, id)))
+    :published => eve.send(Server.dates.mark_sent(march(1), id))
+    :expired => wait(24h)
+    :draft | :submitted | :scheduled | :reserve | :at_risk => {}
+  }
+
+  expect stage_of(eve, id) == stage
+  id
+}
+
+test "at every stage until it's published, a piece says so just while its writer has left" {
+  set_time_limit(2m)
+  (stage, is_editor) = (each(Stage.all), each(true, false))
+  play(() => {
+    (ann, eve) = (writer(), editor())
+    id = piece_at(stage, ann, eve)
+    tab = (if is_editor { copy eve } else { writer("bo") }).open_tab("/pieces/{id}")
+    usual = tab.texts(css("aside p"))
+    for is_disabled in [true, false] {
+      set_disabled(eve, "ann", is_disabled)
+      tab.reload()
+      said = tab.texts(css("aside p"))
+      expect said.count(it => it.contains("has left"))
+        == if is_disabled and stage is not :published { 1 } else { 0 }
+      if not is_disabled or stage is not :draft | :returned {
+        expect said.filter(it => not it.contains("has left")) == usual
+      }
+
+      if not tab.is_visible("Return to writer") { continue }
+      tab.click("Return to writer")
+      expect tab.is_visible(return_warning) == is_disabled
+      tab.click("Cancel")
+    }
   })
 }
