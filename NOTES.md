@@ -66,7 +66,7 @@
 - An editor may approve their own piece.
 - An editor has "opened" a piece when they first see it in that tab. A reload or another tab opens it afresh, with no notice of what has changed.
 - A return needs a note. An editor can return an approved piece too, unless it's pinned or published. Its writer can take it back or delete it, unless it's pinned, published or going out today.
-- While someone is disabled, their drafts and returned pieces are left off the forecast and the timeline. They're still under Pieces, and each one's page tells everyone that its writer has left, and names no date that it could fill. Their other pieces go on as before. Nothing is deleted or passed on, and enabling them brings it all back.
+- While someone is disabled, their drafts and returned pieces are left off the forecast and the timeline. They're still under Pieces, and each one's page tells everyone that its writer has left, and names no date that it could fill. Their other pieces go on as before, and until one is published, its page also tells everyone that they've left. It can still be returned, and that form warns that it couldn't be approved again unless they come back. Nothing is deleted or passed on, and enabling them brings it all back.
 - A refused save keeps what was typed, and Cancel on a piece's form asks before it discards any typing. An editor's unsent note, or reason for a correction, is kept on their device until they send or discard it.
 - A search's words may come in any order, and part of a word is enough. Capitals and accents don't matter, and punctuation has no special meaning. Notes aren't searched. In a title, but not in a text, a number such as 1,200 also finds 1200.
 - A piece that's found has an excerpt if its text has any of the words. That's up to 160 characters from around the first such place, with the matches highlighted. It's cut between words where it can be, with an ellipsis that doesn't count toward the 160. A line break shows as a space.

@@ -25,6 +25,7 @@ pub data PieceDetail {
   history: List<HistoryLine>,
   is_mine: Bool,
   is_held_today: Bool,
+  has_writer_left: Bool,
   is_abandoned: Bool,
   allowed: List<Action>,
   if_approved: Outlook?,
@@ -56,6 +57,7 @@ fn public_detail(db: State, user: User, now: Moment, id: Str) -> PieceDetail {
     history: [],
     is_mine: access.is_writer(user, saved),
     is_held_today: current.is_held_today(id),
+    has_writer_left: account.has_left(db, saved.writer_id),
     is_abandoned,
     allowed: workflow.allowed(db, user, id, current),
     if_approved: if card.stage.is_unfinished() and not is_abandoned {

@@ -8,6 +8,9 @@ import ./wording
 pub view Standing(detail: PieceDetail) {
   <div><StageBadge stage={detail.card.stage}/></div>
   <p class="standing">{standing(detail)}</p>
+  if detail.has_writer_left and not detail.is_abandoned and detail.card.stage is not :published {
+    <p class="standing">"Its writer has left."</p>
+  }
   if detail.if_approved is some(outlook) { <p class="muted prospect">{prospect(outlook)}</p> }
 }
 

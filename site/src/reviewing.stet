@@ -15,7 +15,7 @@ import ./todays_warning { send_or_ask }
 import ./wording
 
 // `opened` has the revision that the editor has read, which may be older than the one that's drawn.
-pub view Decision(opened: Version, may_approve: Bool) {
+pub view Decision(opened: Version, may_approve: Bool, has_writer_left: Bool) {
   var is_returning = false
 
   action approve() {
@@ -35,12 +35,12 @@ pub view Decision(opened: Version, may_approve: Bool) {
     <button on.click={@is_returning = true}><Icon name={icons.undo_2}/>"Return to writer"</button>
   </div>
   if @is_returning {
-    <ReturnDialog opened={opened} on.close={@is_returning = false}/>
+    <ReturnDialog opened={opened} has_writer_left={has_writer_left} on.close={@is_returning = false}/>
   }
 }
 
 // Closing this keeps the note, since the editor may only want another look at the piece.
-view ReturnDialog(opened: Version, on.close) {
+view ReturnDialog(opened: Version, has_writer_left: Bool, on.close) {
   var note = Draft<Note>.blank()
 
   fn send_back(written: Note) -> Bool {
@@ -63,6 +63,11 @@ view ReturnDialog(opened: Version, on.close) {
       }
     >
       <h2>"Return this piece"</h2>
+      if has_writer_left {
+        <p class="callout warning">
+          "Its writer has left. If you return it, it couldn't be approved again unless they come back."
+        </p>
+      }
       <drafts.Autosave name="note"/>
       <div>
         <label>
