@@ -71,3 +71,16 @@ test "only an editor sets the zone, and only to a real one" {
       and e.message == "That isn't a time zone."
   })
 }
+
+test "GMT-5 doesn't offer the zone that's five hours ahead of GMT, and nor can that be set"
+    with test_tabs {
+  play(() => {
+    eve = editor()
+    tab = eve.open_tab("/calendar")
+    tab.click("Change the time zone")
+    tab.type("Time zone", "GMT-5")
+    expect tab.texts(css("[role=option]")).is_empty()
+    expect eve.send(Server.time_zone.set("Etc/GMT-5")) fails e and e.kind is :invalid
+    expect eve.send(Server.time_zone.current()) == "UTC"
+  })
+}
