@@ -84,3 +84,26 @@ test "GMT-5 doesn't offer the zone that's five hours ahead of GMT, and nor can t
     expect eve.send(Server.time_zone.current()) == "UTC"
   })
 }
+
+// The hours ahead of GMT that someone would read in a name, if it ends in a signed number.
+fn stated_hours(name: Str) -> Int? {
+  name[try (name.find_last('+') else name.find_last('-'))..].to_int()
+}
+
+test "a zone that can be chosen is as far from GMT as its name says, and only those are offered" {
+  set_time_limit(2m)
+  play(() => {
+    eve = editor()
+    for name in tzdata.names() {
+      is_offered = eve.send(Server.time_zone.search(name.replace("_", " "))).has(name)
+      eve.send(Server.time_zone.set(name)) catch _ {
+        expect stated_hours(name) is not none and not is_offered
+        continue
+      }
+
+      expect is_offered
+      hours = stated_hours(name) else continue
+      expect tzdata.load(name)?.offset_at(Clock.now()).seconds == hours * 3600
+    }
+  })
+}
