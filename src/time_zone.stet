@@ -11,13 +11,21 @@ const max_matches = 20
 export query current(_: User, db: State) -> Text { db.zone_name }
 
 export query search(_: Staff, words: Text) -> List<Text> {
-  var matches = tzdata.names().filter(name => text_search.contains(name.replace("_", " "), words))
+  var matches = tzdata.names().filter(
+    name => not has_reversed_sign(name) and text_search.contains(name.replace("_", " "), words)
+  )
   matches.truncate(max_matches)
   matches
 }
 
 export mutation set(_: Staff, edit db: State, edit tx: Tx, name: Text) {
   if tzdata.load(name) is none { fail calls.invalid("That isn't a time zone.", field: "name") }
+  if has_reversed_sign(name) {
+    fail calls.invalid(
+      "That name's sign is reversed. Choose the nearest large city.",
+      field: "name",
+    )
+  }
 
   // This keeps a move to the west from reopening a date that has already passed.
   schedule.catch_up(edit db, tx.now)
@@ -28,4 +36,9 @@ export mutation set(_: Staff, edit db: State, edit tx: Tx, name: Text) {
       field: "name",
     )
   }
+}
+
+// Etc/GMT-5 is five hours ahead of GMT. Such a name can't be chosen, but may have been saved.
+fn has_reversed_sign(name: Str) -> Bool {
+  name.starts_with("Etc/GMT+") or name.starts_with("Etc/GMT-")
 }

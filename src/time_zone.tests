@@ -107,3 +107,8 @@ test "a zone that can be chosen is as far from GMT as its name says, and only th
     }
   })
 }
+
+test "Etc/GMT-5 still ends the day at 19:00 UTC where it's already saved" {
+  (db, evening) = (State { zone_name: "Etc/GMT-5" }, march(4).start_of_day() + 19h)
+  expect (db.today(evening - 1s), db.today(evening)) == (march(4), march(5))
+}
