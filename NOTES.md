@@ -42,7 +42,7 @@
 ## Other rules that people will notice
 - Of two pieces that expire on the same day, the one that was started first is used first.
 - Days end at midnight UTC until an editor chooses a time zone. Changing it never reopens a date or ends one, so a zone where it's already tomorrow is refused while today's issue is still to go out.
-- No zone whose name begins with Etc/GMT+ or Etc/GMT- is offered or accepted, since their signs are reversed. One that's already saved keeps working until it's changed.
+- The list of zones shows each one's present time. No zone whose name begins with Etc/GMT+ or Etc/GMT- is offered or accepted, since their signs are reversed. One that's already saved keeps working until it's changed.
 - "Weeks left" counts whole weeks from today to the first empty date, or days if that's under a week. If no date is empty, it says "at least", and counts to the last one.
 - The forecast says that another date could save a piece that's likely to expire, and names the latest, if adding that one date would get it used. That may be before its window, if it frees a date inside it. Failing that, it names the last free day in its window, where the piece would need a pin.
 - A date can be added from today to five years ahead, up to 52 at a time. There's one issue a day at most.

@@ -1,8 +1,9 @@
 // The newsletter's time zone, whose midnight ends each publication date.
 import calls
 import text_search
+import time { TimeOfDay }
 import tzdata
-import server/backend { Staff, Tx, User }
+import server/backend { Now, Staff, Tx, User }
 import ./schedule
 import ./state { State }
 
@@ -10,12 +11,17 @@ const max_matches = 20
 
 export query current(_: User, db: State) -> Text { db.zone_name }
 
-export query search(_: Staff, words: Text) -> List<Text> {
+pub data ZoneClock { name: Text, time: TimeOfDay }
+
+export query search(_: Staff, now: Now, words: Text) -> List<ZoneClock> {
   var matches = tzdata.names().filter(
     name => not has_reversed_sign(name) and text_search.contains(name.replace("_", " "), words)
   )
   matches.truncate(max_matches)
-  matches
+  matches.map(name => {
+    zone = tzdata.load(name) else panic("every listed name loads")
+    ZoneClock { name, time: zone.to_local(now).time }
+  })
 }
 
 export mutation set(_: Staff, edit db: State, edit tx: Tx, name: Text) {

@@ -13,7 +13,7 @@ test "a date lasts until midnight in the zone that an editor chose" with test_ta
     tab = eve.open_tab("/calendar")
     tab.click("Change the time zone")
     tab.type("Time zone", "new york")
-    tab.click("America/New York")
+    tab.click("America/New York 4:00 AM")
     tab.click("Save")
     expect tab.has_text(css("main"), "Each day ends at midnight, America/New York.")
     tab.close()
@@ -47,7 +47,7 @@ test "a zone where it's already tomorrow is refused until today's issue has gone
     tab = eve.open_tab("/calendar")
     tab.click("Change the time zone")
     tab.type("Time zone", "tokyo")
-    tab.click("Asia/Tokyo")
+    tab.click("Asia/Tokyo 1:00 AM")
     tab.click("Save")
     expect tab.has_text(css("dialog"), "an issue that hasn't gone out")
     expect (past_lineup(eve), lineup(eve)) == ("", "Frogs -")
@@ -61,6 +61,31 @@ test "a zone where it's already tomorrow is refused until today's issue has gone
     approved(eve, eve, "Toads", 1, 10)
     expect eve.send(Server.dates.list()).today == march(1)
     expect (past_lineup(eve), lineup(eve)) == ("Frogs", "Toads")
+  })
+}
+
+test "the list shows each zone's present time, and a choice can be saved minutes later"
+    with test_tabs {
+  play(() => {
+    eve = editor()
+    eve.send(Server.time_zone.set("Asia/Tokyo"))
+    tab = eve.open_tab("/calendar")
+    tab.click("Change the time zone")
+    for (typed, listed) in [
+      ("New York", "America/New York 4:00 AM"),
+      ("Kolkata", "Asia/Kolkata 2:30 PM"),
+    ] {
+      tab.type("Time zone", typed)
+      expect tab.texts(css("[role=option]")) == [listed]
+    }
+
+    tab.type("Time zone", "utc")
+    wait(5m)
+    expect tab.texts(css("[role=option]")) == ["Etc/UTC 9:05 AM", "UTC 9:05 AM"]
+    tab.click("UTC 9:05 AM")
+    wait(5m)
+    tab.click("Save")
+    expect eve.send(Server.time_zone.current()) == "UTC"
   })
 }
 
@@ -80,6 +105,8 @@ test "GMT-5 doesn't offer the zone that's five hours ahead of GMT, and nor can t
     tab.click("Change the time zone")
     tab.type("Time zone", "GMT-5")
     expect tab.texts(css("[role=option]")).is_empty()
+    tab.press("enter")
+    expect tab.is_visible("Choose one of the options.")
     expect eve.send(Server.time_zone.set("Etc/GMT-5")) fails e and e.kind is :invalid
     expect eve.send(Server.time_zone.current()) == "UTC"
   })
@@ -95,7 +122,8 @@ test "a zone that can be chosen is as far from GMT as its name says, and only th
   play(() => {
     eve = editor()
     for name in tzdata.names() {
-      is_offered = eve.send(Server.time_zone.search(name.replace("_", " "))).has(name)
+      is_offered =
+        eve.send(Server.time_zone.search(name.replace("_", " "))).any(it => it.name == name)
       eve.send(Server.time_zone.set(name)) catch _ {
         expect stated_hours(name) is not none and not is_offered
         continue

@@ -1,0 +1,1 @@
+.zone-time { margin-inline-start: auto; white-space: nowrap }
