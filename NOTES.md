@@ -66,6 +66,7 @@
 - A writer may edit a piece that's in review. Editing an approved one puts it straight back in review.
 - An editor may approve their own piece.
 - An editor has "opened" a piece when they first see it in that tab. A reload or another tab opens it afresh, with no notice of what has changed.
+- Both comparisons, with the last review and with the piece as it was opened, show where blank lines and spaces were added or removed. They say "No changes" only if the title, window and text are exactly as before.
 - A return needs a note. An editor can return an approved piece too, unless it's pinned or published. Its writer can take it back or delete it, unless it's pinned, published or going out today.
 - While someone is disabled, their drafts and returned pieces are left off the forecast and the timeline. They're still under Pieces, and each one's page tells everyone that its writer has left, and names no date that it could fill. Their other pieces go on as before, and until one is published, its page also tells everyone that they've left. It can still be returned, and that form warns that it couldn't be approved again unless they come back. Nothing is deleted or passed on, and enabling them brings it all back.
 - A refused save keeps what was typed, and Cancel on a piece's form asks before it discards any typing. An editor's unsent note, or reason for a correction, is kept on their device until they send or discard it.

@@ -120,9 +120,12 @@ fn content_of(detail: PieceDetail) -> Content {
   Content { title: detail.card.title, window: detail.card.window, text: detail.text else "" }
 }
 
+// `prose_diff.from_text` would drop a last newline and each carriage return, and hide such a change.
 fn paragraphs(content: Content) -> List<Paragraph> {
-  lines = content.text.lines().filter(line => not line.is_blank()).join("\n")
-  var all = prose_diff.from_text("For {wording.span(content.window)}\n{lines}")
-  all.insert(0, Paragraph { kind: :heading(2), spans: [Span { text: content.title }] })
+  var all: List<Paragraph> = [Paragraph { kind: :heading(2), spans: [Span { text: content.title }] }]
+  for line in "For {wording.span(content.window)}\n{content.text}".split('\n') {
+    all.push(Paragraph { spans: [Span { text: line }] })
+  }
+
   all
 }

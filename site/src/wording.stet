@@ -7,6 +7,7 @@ var this_year = time.date(Clock.now()).year
 
 // "Mar 4", with the year if it isn't this one.
 pub fn day(date: Date) -> Text {
+  if date.year == 0 { return "{date}" }  // `locale` would write it just like the year 1.
   locale.date(date, if date.year == @this_year { :month_and_day } else { :medium })
 }
 
