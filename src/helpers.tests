@@ -124,7 +124,11 @@ pub fn correct(by: TestClient, day: Int, outcome: Outcome, reason: Str = "It sli
 
 // What a form that was opened now would send, to record an issue on that day.
 pub fn unrecorded(reader: TestClient, day: Int, piece_id: Text?) -> Unrecorded {
-  Unrecorded { day: march(day), piece_id, corrections_seen: reader.send(Server.corrections.list()).size }
+  Unrecorded {
+    day: march(day),
+    piece_id,
+    corrections_seen: reader.send(Server.corrections.list()).size,
+  }
 }
 
 pub fn record(by: TestClient, day: Int, piece_id: Text?, reason: Str = "It was left out.") {

@@ -193,7 +193,10 @@ fn records_a_free_day(before: State, after: State, tx: Tx, made: Correction) -> 
     :still_to_go(_) | :called_off => return false
   }
 
-  made.piece_id is none and day < before.today(tx.now) and not before.dates.has(day) and after.dates.get(day) == slot
+  made.piece_id is none
+    and day < before.today(tx.now)
+    and not before.dates.has(day)
+    and after.dates.get(day) == slot
 }
 
 // ## Time

@@ -114,6 +114,7 @@ pub view RecordDialog(corrections_seen: Int, today: Date, on.close) {
     piece_id: if @piece_id.is_empty() { none } else { @piece_id },
     corrections_seen,
   }
+
   live answer = Server.corrections.preview_record(@issue)
 
   <dialog.Dialog aria-label="Record a past issue" on.close={on.close()}>

@@ -18,7 +18,9 @@ view Line(line: CorrectionLine) {
     <div>
       <p class="change">
         match line.date {
-          some(date) => { "Was {wording.day(date)}, " <Contents piece={line.had}/> ". Now " }
+          some(date) => {
+            "Was {wording.day(date)}, " <Contents piece={line.had}/> ". Now "
+          }
           none => "The day wasn't on the calendar before. Now "
         }
         match line.outcome {

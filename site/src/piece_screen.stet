@@ -49,7 +49,11 @@ view PieceScreen(id: Text) at "/pieces/{id}" in Shell {
         <div class="card stack">
           <Standing detail={@detail}/>
           if @may_decide {
-            <Decision opened={@opened_version} may_approve={@detail.allowed.has(:approve)} has_writer_left={@detail.has_writer_left}/>
+            <Decision
+              opened={@opened_version}
+              may_approve={@detail.allowed.has(:approve)}
+              has_writer_left={@detail.has_writer_left}
+            />
           }
           if @detail.allowed.has(:revise) {
             <WriterActions card={@detail.card} allowed={@detail.allowed}/>

@@ -35,7 +35,11 @@ pub view Decision(opened: Version, may_approve: Bool, has_writer_left: Bool) {
     <button on.click={@is_returning = true}><Icon name={icons.undo_2}/>"Return to writer"</button>
   </div>
   if @is_returning {
-    <ReturnDialog opened={opened} has_writer_left={has_writer_left} on.close={@is_returning = false}/>
+    <ReturnDialog
+      opened={opened}
+      has_writer_left={has_writer_left}
+      on.close={@is_returning = false}
+    />
   }
 }
 
@@ -120,9 +124,12 @@ fn content_of(detail: PieceDetail) -> Content {
   Content { title: detail.card.title, window: detail.card.window, text: detail.text else "" }
 }
 
-// `prose_diff.from_text` would drop a last newline and each carriage return, and hide such a change.
+// `prose_diff.from_text` would drop a last newline and each carriage return, and hide such a
+// change.
 fn paragraphs(content: Content) -> List<Paragraph> {
-  var all: List<Paragraph> = [Paragraph { kind: :heading(2), spans: [Span { text: content.title }] }]
+  var all: List<Paragraph> = [
+    Paragraph { kind: :heading(2), spans: [Span { text: content.title }] },
+  ]
   for line in "For {wording.span(content.window)}\n{content.text}".split('\n') {
     all.push(Paragraph { spans: [Span { text: line }] })
   }
