@@ -36,6 +36,10 @@ export mutation pin(
   seen: Seen<Version>,
   warned: Text? = none,
 ) {
+  claim if succeeds {
+    todays_piece.is_kept_or_warned(old db, db, (old tx).now, warned)
+  }
+
   id = seen.value.id
   saved = workflow.begin(edit db, user, tx.now, id, :pin)
   seen.check_unchanged(saved.version(id))
@@ -59,6 +63,10 @@ export mutation unpin(
   id: Text,
   warned: Text? = none,
 ) {
+  claim if succeeds {
+    todays_piece.is_kept_or_warned(old db, db, (old tx).now, warned)
+  }
+
   schedule.catch_up(edit db, tx.now)
   if dates.coming_slot(db, date) != :pinned(id) {
     fail calls.invalid("That piece is no longer pinned to that date.")

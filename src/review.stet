@@ -26,6 +26,10 @@ export mutation approve(
       and approved.revision == opened.value.revision
   }
 
+  claim if succeeds {
+    todays_piece.is_kept_or_warned(old db, db, (old tx).now, warned)
+  }
+
   id = opened.value.id
   saved = workflow.begin(edit db, user, tx.now, id, :approve)
   check_as_opened(saved, opened)
@@ -45,6 +49,10 @@ export mutation send_back(
   note: Note,
   warned: Text? = none,
 ) {
+  claim if succeeds {
+    todays_piece.is_kept_or_warned(old db, db, (old tx).now, warned)
+  }
+
   id = opened.value.id
   saved = workflow.begin(edit db, user, tx.now, id, :send_back)
   check_as_opened(saved, opened)

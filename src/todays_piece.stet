@@ -6,8 +6,22 @@ import ./access
 import ./schedule
 import ./state { State }
 
+// Whether today's issue has kept any piece that it had, or `warned` names just how it changed.
+pub spec fn is_kept_or_warned(before: State, after: State, now: Moment, warned: Text?) -> Bool {
+  every was in schedule.plan(before) {
+    if was.date == before.today(now) and was.piece_id is some(id) {
+      any issue in schedule.plan(after) {
+        issue.date == was.date
+          and (issue.piece_id == id or warned == warning_code(id, issue.piece_id))
+      }
+    }
+  }
+}
+
 // Returns the piece on today's issue.
 pub fn of(db: State, now: Moment) -> Text? {
+  claim every issue in schedule.plan(db) { issue.date != db.today(now) or issue.piece_id == result }
+
   today = db.today(now)
 
   // On most days there's no issue, and no need to fill the calendar.
