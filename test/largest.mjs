@@ -35,6 +35,15 @@ async function callQuickly(name, parameters, limit = 2000) {
   return result;
 }
 
+// Goes on after a warning about today's piece, and returns whether there was one.
+async function callAnyway(name, parameters, send = call) {
+  const refusal = await send(name, parameters).then(() => null, (error) => error);
+  if (!refusal) return false;
+  const [warned] = refusal.message.match(/takes-off-[^"]+/) ?? assert.fail(refusal);
+  await send(name, { ...parameters, warned });
+  return true;
+}
+
 function content(earliest, latest, text = "Frogs.") {
   return { title: "Frogs", window: { earliest: day(earliest), latest: day(latest) }, text };
 }
@@ -42,7 +51,7 @@ function content(earliest, latest, text = "Frogs.") {
 async function addApproved(entered) {
   const id = await call("writing/add", { entered });
   await call("writing/submit", { seen: { id, revision: 1, status: "draft" } });
-  await call("review/approve", { opened: { id, revision: 1, status: "submitted" } });
+  await callAnyway("review/approve", { opened: { id, revision: 1, status: "submitted" } });
 }
 
 async function tryLongestPiece() {
@@ -110,6 +119,23 @@ async function tryMovesAndCorrections() {
   assert.equal((await callQuickly("corrections/list")).length, 50);
 }
 
+// Recording a past issue shifts every planned piece, and so does returning today's.
+async function tryRecordAndWarning() {
+  await addApproved(content(-100, 4));
+  const [recorded] = await call("pieces/list");
+  const issue = { day: day(-60), piece_id: recorded.id, corrections_seen: 0 };
+  const shown = await callQuickly("corrections/preview_record", { issue });
+  assert.ok(shown.allowed.displaced.length > 990);
+  await callQuickly("corrections/record", { issue, reason: "🐸".repeat(200) });
+
+  await addApproved(content(-100, 4));
+  const [{ version }] = await call("pieces/list");
+  const { today, coming } = await call("dates/list");
+  if (coming[0].date > today) await call("dates/add", { first: today, repeat: "daily", count: 1 });
+  const decision = { opened: version, note: "Shorter." };
+  assert.ok(await callAnyway("review/send_back", decision, callQuickly));
+}
+
 // A search has a second, with 500 pieces of 10,000 characters. Accents make them slower to fold.
 async function trySearches() {
   const sentence = (n) => `The café by FERRY dock no. ${n} opens at six, και η Αθήνα ξυπνά. `;
@@ -158,6 +184,7 @@ try {
   await tryEveryQuery();
   await tryIssueDayWithWaste();
   await tryMovesAndCorrections();
+  await tryRecordAndWarning();
   await trySearches();
 } finally {
   server.kill();
