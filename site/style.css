@@ -67,6 +67,9 @@ a.headline:hover { color: var(--primary-text); text-decoration: underline }
 .callout > p { margin: 0 }
 .callout.warning { background: var(--warning-soft) }
 
+/* A question may quote a title that's one long word. */
+[role=alertdialog] { overflow-wrap: anywhere }
+
 .changes { font: 1.15rem / 1.65 var(--font-serif) }
 
 /* Signing in */

@@ -215,6 +215,19 @@ test "an editor is warned again if today's piece has become another while they w
   })
 }
 
+test "the warning fits a phone, whatever the title, and a double click doesn't get past it" {
+  play(() => {
+    (ann, eve, title) = (writer(), editor(), "W".repeat(120))
+    _ = eve.send(Server.dates.add(march(1), :daily, 1))
+    approved(ann, eve, title, 1, 9)
+    tab = eve.open_tab("/pieces/{submitted(ann, "X", 1, 5)}")
+    tab.resize(390, 800)
+    tab.double_click("Approve")
+    expect warning(tab) == warning_of(title, "“X”") and lineup(eve) == title
+    expect not tab.overflows_horizontally(css("html, dialog"))
+  })
+}
+
 type Day = Int where 1 <= it <= 4    // of March
 type Which = Int where 0 <= it <= 5  // a piece's title, and its position
 
