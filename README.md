@@ -3,7 +3,7 @@
 An editorial calendar for a newsletter. Editors enter publication dates and approve pieces, and writers say between which dates each piece would make sense. The app fills the dates in order, and names the first that would go empty if everyone stopped writing.
 
 - **Forecast** has that date, the drafts that could fill it, and the pieces that are likely to expire unused, with any date that could save them.
-- **Calendar** is where editors add and move dates, pin pieces, mark an issue as sent and set the time zone. Under Past they confirm or correct what went out, and everyone can read the corrections.
+- **Calendar** is where editors add and move dates, pin pieces, mark an issue as sent and set the time zone. Under Past they confirm or correct what went out, or record an issue that isn't on the calendar, and everyone can read the corrections.
 - **Timeline** draws the window of each piece that could still run across the coming dates, and **Pieces** lists them all.
 - **The search box** under Pieces finds words in titles, writers, stages and texts, and shows an excerpt of each text that has one.
 - **Desk** has what's waiting for you, which for an editor includes the issues to confirm. An editor who opens a piece is shown what its writer has changed.
@@ -12,11 +12,12 @@ An editorial calendar for a newsletter. Editors enter publication dates and appr
 
 ## Limits
 
-- **It plans the newsletter, and doesn't send it,** so it can't know what was really sent. An issue that nobody marks as sent is recorded with the piece that it shows at midnight. A writer can't change that piece during its day, but an editor can, even by approving another. So such an issue says "Not confirmed" until an editor confirms or corrects it.
+- **It plans the newsletter, and doesn't send it,** so it can't know what was really sent. An issue that nobody marks as sent is recorded with the piece that it shows at midnight. A writer can't change that piece during its day, but an editor can, even by approving another, once they've been warned. So such an issue says "Not confirmed" until an editor confirms or corrects it.
 - **An issue that really ran a piece outside its window can't be recorded that way,** since no piece ever has a date outside its window. Nor can one that ran a piece which isn't approved now.
 - **Its margin for waste is seven days.** An approved piece with no date is in reserve only if it lasts at least seven days beyond both today and the calendar's last date, and otherwise it's likely to expire unused. The seven days are fixed, however often the newsletter comes out.
 - **A writer's search looks in their own texts only,** since they may not read anyone else's. It finds those pieces by title, writer and stage. An editor's looks in every text.
 - **A search has no index,** and reads each text. A few words take about 0.15 s for 500 pieces of 10,000 characters. More text or more words take longer, and a pasted piece of 50,000 characters takes 2 s.
+- **A comparison draws every line,** including the blank ones. That takes 0.2 s for the longest piece of prose, and up to 11 s for one that has tens of thousands of lines.
 - **There's no quota,** since everyone is invited. A writer can save any number of pieces, so their script could fill the server's memory.
 - **Two people may share a name,** for the same reason. A writer can appear under an editor's name in bylines and histories.
 
@@ -26,7 +27,7 @@ An editorial calendar for a newsletter. Editors enter publication dates and appr
 
 That needs Node 22.15 or later. Sign in at http://127.0.0.1:8081, add dates and choose a time zone under Calendar, and invite people from the account menu. Until mail is set up, each invitation's link is printed in the terminal. The server also starts with no settings, but nobody can sign in until it's given an admin. Admins give roles, and can demote or disable each other.
 
-To check a change, run `stet prove --thorough` and `stet test --thorough --scripts`. The second needs Chromium, for a test of a phone's layout. Commit what the first saves in proofs/. If a saved type has changed, run `stet accept` too.
+To check a change, run `stet prove --thorough` and `stet test --thorough --scripts`. The second needs Chromium, for a few tests that depend on layout. Commit what the first saves in proofs/. If a saved type has changed, run `stet accept` too.
 
 ## What's proved, and what's tested
 
@@ -52,6 +53,11 @@ The proof about approving marks the piece as approved itself, so that it covers 
 
 This is proved of `review.approve`, which is the only way to approve. Another would need a claim of its own.
 
+**Proved of approvals, returns, pins and unpins** (src/todays_piece.stet):
+- None takes a piece off today's issue unless it's sent with the code of the warning for that change.
+
+That the page shows the warning before it sends that code is only tested. So are the warning's words, that a different change has a different code, and that nothing else gets a warning.
+
 **Proved of every change to the saved data** (src/rules.stet and src/state.stet). These rules say what can't be saved. That a valid change is accepted is only tested, against a plain model of the newsletter in src/model.tests.
 
 Pieces:
@@ -63,6 +69,7 @@ Pieces:
 
 Dates and pins:
 - Only an editor changes the coming dates. No change, even of the time zone, puts one in the past.
+- A date that's new to the calendar is within five years of today, ahead or back.
 - Only an approved piece is pinned or sent, on one date at most and inside its window. It can't be changed while it's pinned or sent.
 - A pin lasts until its piece is sent, or an editor unpins it or moves its date. It's proved that only an editor can take a pin off, and only tested that they do so by Unpin alone.
 
@@ -76,11 +83,12 @@ Past issues:
 - Unless a correction says otherwise, each is saved with the piece that it was showing, or as empty if it showed none. So a piece that's freed never drops into another past issue.
 - After that, only a new correction of that one issue changes or removes it. Confirming it keeps its piece.
 - Only an editor makes a correction, and only of a past issue. It can't take another issue's day.
-- A correction records who made it and when, and the issue's day and piece before and after. None is ever changed or removed.
+- An issue that wasn't on the calendar is recorded only on a free day before today, as confirmed or as empty, and only by such a correction.
+- A correction records who made it and when, and the issue's day and piece before and after, or that it had no day. None is ever changed or removed.
 
 These rules are also checked as each change is saved, apart from the second about today's issue.
 
-**Proved of moves and corrections** (src/dates.stet and src/corrections.stet):
+**Proved of moves and corrections,** including those that record an issue (src/dates.stet and src/corrections.stet):
 - Neither changes any piece's words, window, status or writer, or who may read it.
 - A move takes its issue to a free day, with its pin if it has one.
 - The list that everyone is sent has every saved correction, newest first.
@@ -103,13 +111,13 @@ That file lists the calls that it covers. They're all that a writer may make and
 
 **Checked on every save, and not proved:** only an editor sets someone else's name, and a change to the record of who is disabled agrees with the accounts.
 
-**Only tested:** everything else. That includes all that the page shows, such as the count of weeks and what a writer has changed. It also includes the desk, the accounts, which date could save a piece, and the previews of what approving or pinning a piece would do.
+**Only tested:** everything else. That includes all that the page shows, such as the count of weeks, what a writer has changed, and that a writer has left. It also includes the desk, the accounts, which time zones can be chosen, which date could save a piece, and the previews of what approving or pinning a piece would do.
 
 ## Finding your way
 
 src/ is the server. Start at filling.stet and schedule.stet, then state.stet and rules.stet for what's saved, and access.stet and workflow.stet for who may do what, and when. promises.stet has the calendar's rules as the claims state them, and src/proofs/ has the longer proofs. The page starts in site/src/app.stet, and its tests are in src/screens/.
 
-The page uses Stet's look, data table, diff view, combobox, dialogs, menus, tabs, toasts, tooltips and icons. Some parts that might fit were left out. extra/sortable reorders a list, but here the app chooses the order, and a pin sets just one date. widgets/shortcuts would add little to five screens that are each a click away. The corrections are a list and not a data table, since each is a sentence and their order is fixed. A correction's piece is chosen in a plain select and not a combobox, since few pieces fit one day, and a phone has its own picker for that.
+The page uses Stet's look, data table, diff view, combobox, dialogs, menus, tabs, toasts, tooltips and icons. Some parts that might fit were left out. extra/sortable reorders a list, but here the app chooses the order, and a pin sets just one date. widgets/shortcuts would add little to five screens that are each a click away. The corrections are a list and not a data table, since each is a sentence and their order is fixed. A correction's piece is chosen in a plain select and not a combobox, since few pieces fit one day, and a phone has its own picker for that. The time zone's picker is a Combobox and not a SearchableSelect, whose rows can't show a time beside the name.
 
 ## Putting it online
 Stet's pages are experimental, and `stet doc KNOWN.pages` lists their known bugs.
