@@ -19,6 +19,7 @@ import ./state { database }
 
 // Nothing calls these. They're imported so that a release proves them.
 import ./proofs/longest_run
+import ./proofs/offers
 import ./proofs/one_more
 import ./proofs/privacy
 

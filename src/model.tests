@@ -20,6 +20,7 @@ import ./pieces { Outlook }
 import ./pins
 import ./preview { Trial }
 import ./review
+import ./workflow { Action }
 import ./writing
 
 with scenarios
@@ -127,6 +128,10 @@ fn Model.could_be_true(self, recorded: Int, truth: Truth) -> Bool {
   }
 }
 
+fn Model.can_be_changed(self, which: Int) -> Bool {
+  not @is_held(which) and @day_of(which) != @today
+}
+
 fn Model.allows(self, move: Move) -> Bool {
   match move {
     :submit(which) =>
@@ -135,7 +140,7 @@ fn Model.allows(self, move: Move) -> Bool {
     :send_back(which) => @stories[which].status is :submitted | :approved and not @is_held(which)
     :take_back(which) => @allows(:send_back(which)) and @day_of(which) != @today
     :move_window(which, one_end, other_end) =>
-      max(one_end, other_end) >= @today and not @is_held(which) and @day_of(which) != @today
+      max(one_end, other_end) >= @today and @can_be_changed(which)
     :pin(which, day) => @days.has(day) and not @pins.has(day) and @is_eligible(which, day)
     :unpin(which, day) => @pins.get(day) == which
     :mark_sent(which) => @day_of(which) == @today
@@ -151,6 +156,18 @@ fn Model.allows(self, move: Move) -> Bool {
       and not @is_on_calendar(day)
       and (which.map(it => @is_eligible(it, day)) else true)
     :next_day => true
+  }
+}
+
+// Whether the right person could do this to a piece now.
+fn Model.offers(self, which: Which, action: Action) -> Bool {
+  match action {
+    :revise | :delete => @can_be_changed(which)
+    :submit => @allows(:submit(which))
+    :take_back => @allows(:take_back(which))
+    :approve => @allows(:approve(which))
+    :send_back => @allows(:send_back(which))
+    :pin => @stories[which].status is :approved and not @is_held(which)
   }
 }
 
@@ -348,6 +365,16 @@ fn Newsletter.check_against(self, model: Model) {
   }
 }
 
+// What a piece's page offers its writer, an editor and anyone else.
+fn Newsletter.check_offers(self, model: Model, which: Which) {
+  asked = Server.pieces.one(@ids[which])
+  expect @ann.send(asked).allowed
+    == [Action.revise, :delete, :submit, :take_back].filter(it => model.offers(which, it))
+  expect @eve.send(asked).allowed
+    == [Action.approve, :send_back, :pin].filter(it => model.offers(which, it))
+  expect @bo.send(asked).allowed.is_empty()
+}
+
 // What an editor is told would happen if they approved or pinned each piece.
 fn Newsletter.check_previews(self, model: Model) {
   gap = model.gap()
@@ -478,6 +505,11 @@ test "the server accepts, refuses and forecasts just as a plain model does" (
       }
 
       real.check_against(model)
+
+      // Midnight changes what's allowed without saving anything, so then every piece is tried.
+      for which in 0..windows.size {
+        if move is :next_day or which == pick % windows.size { real.check_offers(model, which) }
+      }
     }
 
     real.check_previews(model)

@@ -37,6 +37,9 @@ export query list(_: User, db: State, now: Now) -> List<PieceCard> {
 }
 
 export query one(user: User, db: State, now: Now, id: Text) -> PieceDetail {
+  // Nobody is invited to work on a piece that says it's published.
+  claim if succeeds and result.card.stage is :published { result.allowed.is_empty() }
+
   PieceDetail {
     ..public_detail(db, user, now, id),
     text: access.content(db, user, id)?.text,
