@@ -10,6 +10,8 @@
 - An **admin** is an editor who also gives out roles.
 - Only its writer and the editors can read a piece's text and the notes on it. Nobody else's search looks in that text, even once it's published.
 - Nobody but its writer changes a piece's title, text or window, or deletes it. Not even an editor does.
+- A piece's page offers someone just what they'd be allowed to do to that piece now, however long it's been since anyone saved anything. Looking at a page saves nothing.
+- A published piece never changes. From the midnight that ends its issue, confirmed or not, its page offers nothing to anyone, and its form for editing says that changes can't be saved. A page that's already open follows without a reload, and a piece that a correction frees gets its buttons back.
 - A piece's history and notes last as long as it does. Deleting it removes them, and its text.
 
 ### The calendar

@@ -90,6 +90,8 @@ pub fn Schedule.date_of(self, id: Str) -> Date? {
   @by_piece.get(id)?.date
 }
 
+pub fn Schedule.slot_of(self, id: Str) -> Slot? { @by_piece.get(id)?.slot }
+
 pub fn Schedule.piece_on(self, date: Date) -> Text? {
   @issues.first_where(issue => issue.date == date)?.piece_id
 }

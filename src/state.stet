@@ -74,10 +74,15 @@ pub fn State.count_revision(edit self, date: Date) {
   @date_revisions.put(date, @revision_of(date) + 1)
 }
 
-// Returns the slot in which this piece is pinned or was sent.
+// Returns the slot in which this piece is pinned or was sent. That's as of the last save, so catch
+// up first, or in a query ask the Schedule.
 pub fn State.slot_holding(self, piece_id: Str) -> Slot? {
   claim if result is none {
     every date: Date { promises.held_on(self, date) != piece_id }
+  }
+
+  claim if result is some(slot) {
+    slot.piece_id() == piece_id and (any date: Date { @dates.row(date) == slot })
   }
 
   @dates.find(it => it.piece, piece_id)?.1

@@ -3,7 +3,7 @@ import calls
 import time { Date }
 import server/backend { User }
 import ./access
-import ./filling
+import ./filling { Slot }
 import ./piece { Piece, Status }
 import ./promises
 import ./schedule { Schedule }
@@ -28,32 +28,30 @@ pub fn begin(edit db: State, user: User, now: Moment, id: Str, action: Action) -
     and saved.status is :approved
     and db.dates.has(today)
     and filling.has_issue(schedule.plan(db), today, id)
-  if obstacle(db, id, saved, action, today, is_held) is some(reason) { fail calls.invalid(reason) }
+  slot = db.slot_holding(id)
+  if obstacle(saved, action, today, slot, is_held) is some(reason) { fail calls.invalid(reason) }
   saved
 }
 
-// What `begin` would accept, so that the page offers just that.
+// What `begin` would accept, so that the page offers just that. A query can't catch up, so this
+// asks the schedule, which has the dates that have passed since the last save.
 pub fn allowed(db: State, user: User, id: Str, current: Schedule) -> List<Action> {
   saved = access.any_piece(db, id)
-  Action.all.filter(action => {
-    access.refusal(user, saved, action) is none
-      and obstacle(db, id, saved, action, current.today, current.is_held_today(id)) is none
-  })
+  Action.all.filter(action => is_allowed(user, id, saved, action, current))
 }
 
-// Returns why `action` can't be done now, or none if it can.
-pub fn obstacle(
-  db: State,
-  id: Str,
-  saved: Piece,
-  action: Action,
-  today: Date,
-  is_held: Bool,
-) -> Str? {
-  match db.slot_holding(id) {
+pub fn is_allowed(user: User, id: Str, saved: Piece, action: Action, current: Schedule) -> Bool {
+  access.refusal(user, saved, action) is none
+    and obstacle(saved, action, current.today, current.slot_of(id), current.is_held_today(id))
+      is none
+}
+
+// Returns why `action` can't be done now, or none if it can. `slot` is the piece's, as of today.
+fn obstacle(saved: Piece, action: Action, today: Date, slot: Slot?, is_held: Bool) -> Str? {
+  match slot {
+    none | some(:open) => {}
     some(:pinned(_)) => return "This piece is pinned to a date. An editor has to unpin it first."
     some(_) => return "This piece has been published, so it can't be changed."
-    none => {}
   }
 
   // The editor may have sent it already, without marking the issue.

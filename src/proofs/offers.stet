@@ -3,6 +3,7 @@
 import server/backend { Now, User }
 import ../pieces
 import ../promises
+import ../schedule { Schedule }
 import ../state { State }
 import ../workflow { Action }
 
@@ -16,12 +17,38 @@ pub fn is_offered_just_if_accepted(
   proved require promises.holds_no_piece_twice(db)  // `State.rules` keeps this true.
   claim result
 
+  _shown = Schedule(db, now)
+  _was = schedule.plan(db)
   _is_offered = pieces.one(user, db, now, id).allowed.has(action) catch _ { false }
+  prove _is_offered
+    == (db.pieces.row(id) is some(saved) and workflow.is_allowed(user, id, saved, action, _shown))
+
   _is_accepted = is_accepted(user, edit db, now, id, action)
+  _saved = schedule.plan(db)
+  prove promises.is_as_of(_shown.today, _was, _saved) and _was == _shown.planned
+  proof catching_up_saves_what_was_shown(_shown, db, id)
   proof_only(_is_offered == _is_accepted)
 }
 
 fn is_accepted(user: User, edit db: State, now: Moment, id: Str, action: Action) -> Bool {
   _ = workflow.begin(edit db, user, now, id, action) catch _ { return false }
   true
+}
+
+// Once `db` has caught up, it says the same of a piece as the schedule did beforehand.
+proof fn catching_up_saves_what_was_shown(shown: Schedule, db: State, id: Str) {
+  require promises.holds_no_piece_twice(db)
+  require promises.is_as_of(shown.today, shown.planned, schedule.plan(db))
+  claim if db.slot_holding(id) is some(slot) {
+    shown.slot_of(id) == slot and slot is not :open
+  } else {
+    shown.slot_of(id) is none | some(:open)
+      and shown.is_held_today(id) == promises.shows(schedule.plan(db), shown.today, id)
+  }
+
+  saved = schedule.plan(db)
+  prove every i, issue in saved { issue == shown.issues[i] }
+  prove every issue in saved {
+    if issue.piece_id == id { shown.slot_of(id) == issue.slot }
+  }
 }
