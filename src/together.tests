@@ -1,5 +1,5 @@
 // What happens between people: calls that race, a server that crashes, and weeks of mixed use.
-import calls { Edit }
+import calls { CallError, Edit }
 import tasks
 import server/scenarios { TestClient, kill, start, wait }
 import ./account { signed_in }
@@ -174,21 +174,39 @@ type Move =
 
 test "whatever people do, the calendar keeps its promises" (moves: [Move; 12]) {
   set_time_limit(5m)
-  play(() => {
-    var ann = writer(), eve = editor()
-    add_thursdays(eve, 5)
-    for latest in [12, 20, 40] { approved(ann, eve, "Frogs", 1, latest) }
-    for move in moves {
-      before = eve.send(Server.dates.list())
-      make(move, ann, eve, before) catch refusal { expect refusal.kind is :invalid }
+  play(() => make_and_check(moves))
+}
 
-      // A session lasts 30 days, and the moves can take longer.
-      if move is :pass_days(_) { (ann, eve) = (signed_in("ann"), signed_in("eve")) }
-      check_promises(before, eve.send(Server.dates.list()))
+// Drawn moves seldom take a piece off today's issue.
+test "mixed use goes on after the warning about today's piece, to approve and to pin" {
+  // Today's piece was the one that ends on March 12.
+  (last, new_end) = each((Move.approve(0), 5), (Move.pin(1, 0), 40))
+  play(() => {
+    make_and_check([:hand_in(0, 1), :pass_days(3), last])
+    todays = signed_in("eve").send(Server.dates.list()).coming[0]
+    expect todays.piece?.window.latest == march(new_end)
+  })
+}
+
+fn make_and_check(moves: [Move]) {
+  var ann = writer(), eve = editor()
+  add_thursdays(eve, 5)
+  for latest in [12, 20, 40] { approved(ann, eve, "Frogs", 1, latest) }
+  for move in moves {
+    before = eve.send(Server.dates.list())
+    unanswered = warning_from(() => make(move, ann, eve, before)) catch refusal {
+      expect refusal.kind is :invalid
+      none
     }
 
-    check_could_fill(ann)
-  })
+    expect unanswered is none
+
+    // A session lasts 30 days, and the moves can take longer.
+    if move is :pass_days(_) { (ann, eve) = (signed_in("ann"), signed_in("eve")) }
+    check_promises(before, eve.send(Server.dates.list()))
+  }
+
+  check_could_fill(ann)
 }
 
 fn make(move: Move, ann: TestClient, eve: TestClient, calendar: Calendar) {
@@ -201,13 +219,23 @@ fn make(move: Move, ann: TestClient, eve: TestClient, calendar: Calendar) {
       start([])
     }
     _ if all.is_empty() or calendar.coming.is_empty() => {}
-    :approve(n) => eve.send(Server.review.approve(seen(eve, nth(all, n).id)))
+    :approve(n) =>
+      go_on(warned => eve.send(Server.review.approve(seen(eve, nth(all, n).id), warned)))
     :revise(n) => rewrite(ann, nth(all, n).id, "Revision {nth(all, n).version.revision + 1}.")
     :delete(n) => ann.send(Server.writing.delete(seen(ann, nth(all, n).id)))
-    :pin(n, issue) =>
-      eve.send(Server.pins.pin(nth(calendar.coming, issue).date, seen(eve, nth(all, n).id)))
+    :pin(n, issue) => {
+      date = nth(calendar.coming, issue).date
+      go_on(warned => eve.send(Server.pins.pin(date, seen(eve, nth(all, n).id), warned)))
+    }
     :remove_date(issue) => eve.send(Server.dates.remove(nth(calendar.coming, issue).date))
   }
+}
+
+// Makes a decision whether or not it gets the warning about today's piece. One that gets as far as
+// that has nothing else to be refused for.
+fn go_on(decide: fn(Text?) fails CallError) {
+  warned = warning_from(() => decide(none)) else return
+  decide(warned) catch refusal { panic("refused after the warning: {refusal.message}") }
 }
 
 fn nth<T: Copy>(items: [T], n: Int) -> T { items[n % items.size] }
