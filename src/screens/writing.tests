@@ -112,3 +112,20 @@ test "another writer sees where a piece stands, but not its text, its history or
     expect tab.count(css(".event, main button, main .button")) == 0
   })
 }
+
+test "a draft with no text isn't offered for approval until it has some" {
+  play(() => {
+    tab = writer().open_tab("/write")
+    fill_in(tab, "2027-03-04", "2027-03-11")
+    tab.type("Text", each("", " \n"))
+    tab.click("Save draft")
+    expect tab.is_visible("Nothing has been written yet.")
+    expect tab.texts(css("main button, main .button")) == ["Edit", "Delete"]
+
+    tab.click("Edit")
+    tab.type("Text", "They are back.")
+    tab.click("Save changes")
+    tab.click("Submit for approval")
+    expect tab.is_visible("In review")
+  })
+}
