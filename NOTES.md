@@ -64,7 +64,7 @@
 - The form for a correction or a move shows the first empty date that would result, and what would become of each piece that would leave its date. It warns if today's piece would change, which includes today's gaining or losing one.
 - That form is refused if its issue has been corrected, moved, pinned or unpinned since it was opened, even if that was undone. The form for recording an issue is refused if a correction has put one on that day, or taken one off it, since then. Either has to be opened again.
 - A piece can't be saved, submitted or approved once its latest date has passed. Its writer can give it a new one.
-- A draft may have no text, but a submitted piece needs some. It's plain text, of up to 50,000 characters.
+- A draft may have no text, but a submitted piece needs some, so Submit isn't offered until then. It's plain text, of up to 50,000 characters.
 - A writer may edit a piece that's in review. Editing an approved one puts it straight back in review.
 - An editor may approve their own piece.
 - An editor has "opened" a piece when they first see it in that tab. A reload or another tab opens it afresh, with no notice of what has changed.

@@ -43,6 +43,11 @@ pub fn content(db: State, user: User, id: Str) -> Content? {
   Content { title, window, text: try unseal(user, stored) }
 }
 
+// Whether `user` may read a piece's text, and it isn't blank.
+pub fn has_text(db: State, user: User, id: Str) -> Bool {
+  content(db, user, id) is some(written) and not written.text.is_blank()
+}
+
 // This is the only way to look inside a private row, whose owner is the piece's writer.
 pub fn unseal<T>(user: User, stored: Private<T>) -> read T? {
   from stored

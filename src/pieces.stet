@@ -41,7 +41,7 @@ export query one(user: User, db: State, now: Now, id: Text) -> PieceDetail {
   claim if succeeds and result.card.stage is :published { result.allowed.is_empty() }
 
   PieceDetail {
-    ..public_detail(db, user, now, id),
+    ..public_detail(db, user, now, id, access.has_text(db, user, id)),
     text: access.content(db, user, id)?.text,
     last_reviewed: outdated_review(db, user, id),
     history: newest_history(db, user, id),
@@ -49,7 +49,7 @@ export query one(user: User, db: State, now: Now, id: Text) -> PieceDetail {
 }
 
 // This reads no private row, which proofs/privacy.stet relies on.
-fn public_detail(db: State, user: User, now: Moment, id: Str) -> PieceDetail {
+fn public_detail(db: State, user: User, now: Moment, id: Str, has_text: Bool) -> PieceDetail {
   current = Schedule(db, now)
   (saved, card) = (access.any_piece(db, id), cards.of_piece(db, current, id))
   is_abandoned = account.is_abandoned(db, saved)
@@ -62,7 +62,9 @@ fn public_detail(db: State, user: User, now: Moment, id: Str) -> PieceDetail {
     is_held_today: current.is_held_today(id),
     has_writer_left: account.has_left(db, saved.writer_id),
     is_abandoned,
-    allowed: workflow.allowed(db, user, id, current),
+    allowed: Action.all.filter(
+      action => workflow.is_allowed(user, id, saved, action, current, has_text)
+    ),
     if_approved: if card.stage.is_unfinished() and not is_abandoned {
       outlook(current, card)
     } else {

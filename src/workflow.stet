@@ -23,31 +23,45 @@ pub fn begin(edit db: State, user: User, now: Moment, id: Str, action: Action) -
   today = schedule.catch_up(edit db, now)
   saved = access.piece_for(db, user, id, action)
 
-  // The calendar is only filled if the hold could apply.
+  // The calendar is only filled if the hold could apply, and the text only read if it matters.
   is_held = action.withdraws()
     and saved.status is :approved
     and db.dates.has(today)
     and filling.has_issue(schedule.plan(db), today, id)
-  slot = db.slot_holding(id)
-  if obstacle(saved, action, today, slot, is_held) is some(reason) { fail calls.invalid(reason) }
+  has_text = action is :submit and access.has_text(db, user, id)
+  if obstacle(saved, action, today, db.slot_holding(id), is_held, has_text) is some(reason) {
+    fail calls.invalid(reason)
+  }
+
   saved
 }
 
-// What `begin` would accept, so that the page offers just that. A query can't catch up, so this
-// asks the schedule, which has the dates that have passed since the last save.
-pub fn allowed(db: State, user: User, id: Str, current: Schedule) -> List<Action> {
-  saved = access.any_piece(db, id)
-  Action.all.filter(action => is_allowed(user, id, saved, action, current))
+// Whether `begin` would accept `action`, so that the page offers just that. A query can't catch up,
+// so this asks the schedule, which has the dates that have passed since the last save.
+pub fn is_allowed(
+  user: User,
+  id: Str,
+  saved: Piece,
+  action: Action,
+  current: Schedule,
+  has_text: Bool,
+) -> Bool {
+  (slot, is_held) = (current.slot_of(id), current.is_held_today(id))
+  access.refusal(user, saved, action) is none
+    and obstacle(saved, action, current.today, slot, is_held, has_text) is none
 }
 
-pub fn is_allowed(user: User, id: Str, saved: Piece, action: Action, current: Schedule) -> Bool {
-  access.refusal(user, saved, action) is none
-    and obstacle(saved, action, current.today, current.slot_of(id), current.is_held_today(id))
-      is none
-}
+pub const needs_text = "A piece needs some text before it goes to the editor."
 
 // Returns why `action` can't be done now, or none if it can. `slot` is the piece's, as of today.
-fn obstacle(saved: Piece, action: Action, today: Date, slot: Slot?, is_held: Bool) -> Str? {
+fn obstacle(
+  saved: Piece,
+  action: Action,
+  today: Date,
+  slot: Slot?,
+  is_held: Bool,
+  has_text: Bool,
+) -> Str? {
   match slot {
     none | some(:open) => {}
     some(:pinned(_)) => return "This piece is pinned to a date. An editor has to unpin it first."
@@ -64,6 +78,7 @@ fn obstacle(saved: Piece, action: Action, today: Date, slot: Slot?, is_held: Boo
     return "This piece's latest date has passed, so its writer has to choose a new one."
   }
 
+  if action is :submit and not has_text { return needs_text }
   none
 }
 

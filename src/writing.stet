@@ -43,7 +43,7 @@ export mutation revise(
 
   check_window(entered, db.today(tx.now))
   if saved.status is :submitted | :approved {
-    check_has_text(entered)
+    if entered.text.is_blank() { fail calls.invalid(workflow.needs_text) }
     history.record(edit db, edit tx, id, :revised)
   }
 
@@ -56,7 +56,6 @@ export mutation submit(user: User, edit db: State, edit tx: Tx, seen: Seen<Versi
   id = seen.value.id
   saved = workflow.begin(edit db, user, tx.now, id, :submit)
   seen.check_unchanged(saved.version(id))
-  check_has_text(access.content(db, user, id) else fail calls.not_found())
   db.pieces.put(id, Piece { ..saved, status: :submitted })
   history.record(edit db, edit tx, id, :submitted)
 }
@@ -83,11 +82,5 @@ export mutation delete(user: User, edit db: State, edit tx: Tx, seen: Seen<Versi
 fn check_window(entered: Content, today: Date) {
   if entered.window.has_passed(today) {
     fail calls.invalid("The latest date has already passed.", field: "window.latest")
-  }
-}
-
-fn check_has_text(entered: Content) {
-  if entered.text.is_blank() {
-    fail calls.invalid("A piece needs some text before it goes to the editor.")
   }
 }

@@ -1,6 +1,7 @@
 // Proves that what a piece's page is told to offer is just what the workflow would then let that
 // person do, however many dates have passed since the last save. Nothing calls this code.
 import server/backend { Now, User }
+import ../access
 import ../pieces
 import ../promises
 import ../schedule { Schedule }
@@ -21,7 +22,8 @@ pub fn is_offered_just_if_accepted(
   _was = schedule.plan(db)
   _is_offered = pieces.one(user, db, now, id).allowed.has(action) catch _ { false }
   prove _is_offered
-    == (db.pieces.row(id) is some(saved) and workflow.is_allowed(user, id, saved, action, _shown))
+    == (db.pieces.row(id) is some(saved)
+      and workflow.is_allowed(user, id, saved, action, _shown, access.has_text(db, user, id)))
 
   _is_accepted = is_accepted(user, edit db, now, id, action)
   _saved = schedule.plan(db)

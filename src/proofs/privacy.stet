@@ -5,6 +5,7 @@ import calls { Edit, Seen }
 import time { Date }
 import server/backend { Now, Tx, User }
 import server/private_rows { Private }
+import ../access
 import ../account { UserName }
 import ../corrections
 import ../dates
@@ -150,6 +151,7 @@ pub fn revise(edit both: Worlds, user: User, id: Text, change: Edit<Content>) ->
   proved require both.look_alike_to(user)
   claim result
 
+  prove access.content(both.db, user, id) == access.content(both.other, user, id)
   both.end_alike((db, tx) => writing.revise(user, edit db, edit tx, id, change))
 }
 
@@ -157,6 +159,8 @@ pub fn submit(edit both: Worlds, user: User, seen: Seen<Version>) -> Holds fails
   proved require both.look_alike_to(user)
   claim result
 
+  prove access.has_text(both.db, user, seen.value.id)
+    == access.has_text(both.other, user, seen.value.id)
   both.end_alike((db, tx) => writing.submit(user, edit db, edit tx, seen))
 }
 

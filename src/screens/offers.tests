@@ -53,17 +53,18 @@ test "whatever a piece's page offers goes through, as it's worked on and as days
     _ = eve.send(Server.dates.add(march(issue_day), :daily, 1))
     id = draft(eve, "Frogs", 1, latest)
     if is_blank { rewrite(eve, id, "") }
-    tab = eve.open_tab("/")
     for step, pick in picks {
       if step % 3 == 2 { wait(24h, jumps: 1) }
-      tab.visit("/pieces/{id}")
+      tab = eve.open_tab("/pieces/{id}")
       offered = tab.texts(css("main button, main .button"))
-      if offered.is_empty() { continue }
+      if not offered.is_empty() {
+        // Delete is kept for the last step. The first button takes the piece toward its issue.
+        label = offered[pick % offered.size]
+        is_too_soon = label == "Delete" and step < picks.size - 1
+        press(tab, if is_too_soon { offered[0] } else { label }, eve, id)
+      }
 
-      // Delete is kept for the last step. The first button takes the piece toward its issue.
-      label = offered[pick % offered.size]
-      is_too_soon = label == "Delete" and step < picks.size - 1
-      press(tab, if is_too_soon { offered[0] } else { label }, eve, id)
+      tab.close()  // An open tab makes a day slow to pass.
     }
   })
 }
