@@ -58,6 +58,13 @@ This is proved of `review.approve`, which is the only way to approve. Another wo
 
 That the page shows the warning before it sends that code is only tested. So are the warning's words, that a different change has a different code, and that nothing else gets a warning.
 
+**Proved of what a piece's page is told to offer** (src/proofs/offers.stet and src/pieces.stet):
+- It's just what would pass the check that every change to a piece begins with, for that person at that moment, however long ago the last save was.
+- A piece that says it's published offers nothing to anyone.
+- Looking at a page saves nothing, since the compiler doesn't let a query do that.
+
+A change that passes that check can still be refused for what was typed, because the piece has changed since it was opened, or until the editor has been warned about today's piece. That nothing else refuses it is only tested. So are that the check allows all that it should, that the page draws just those buttons, and that an open page follows at midnight.
+
 **Proved of every change to the saved data** (src/rules.stet and src/state.stet). These rules say what can't be saved. That a valid change is accepted is only tested, against a plain model of the newsletter in src/model.tests.
 
 Pieces:
