@@ -58,7 +58,8 @@ async function tryLongestPiece() {
   const [was, now] = ["🐸", "🦆"].map((letter) => content(1700, 1700, letter.repeat(50_000)));
   const id = await call("writing/add", { entered: was });
   await call("writing/revise", { id, change: { was, now } });
-  assert.ok((await call("pieces/one", { id })).text === now.text);
+  assert.ok((await callQuickly("pieces/one", { id })).text === now.text);
+  await callQuickly("writing/submit", { seen: { id, revision: 2, status: "draft" } });
 }
 
 // Every draft expires before the first empty date, which is the forecast's slowest case.
