@@ -111,7 +111,7 @@ test "an editor is told that a piece's writer has left before they return it, an
 }
 
 // Ann's one piece gets to this stage.
-fn piece_at(stage: Stage, ann: TestClient, eve: TestClient) -> Text {
+pub fn piece_at(stage: Stage, ann: TestClient, eve: TestClient) -> Text {
   latest = if stage is :reserve { 30 } else { 1 }
   id = if stage is :draft {
     draft(ann, "Frogs", 1, latest)

@@ -2,13 +2,14 @@
 // catches a refusal that a mutation adds after it, or a button that the page adds.
 import test_tabs { BrowserTab, css }
 import server/scenarios { TestClient, wait }
-import ../dates
-import ../helpers { draft, editor, march, rewrite, status_of }
+import ../../share/stage { Stage }
+import ../helpers { editor, rewrite, status_of }
 import ../main { play }
+import ./leavers { piece_at }
 
 with scenarios, test_tabs
 
-type Day = Int where 1 <= it <= 4  // of March
+const most_buttons = 5
 
 // Fails unless the button does its job.
 fn press(tab: BrowserTab, label: Str, eve: TestClient, id: Str) {
@@ -36,35 +37,23 @@ fn press(tab: BrowserTab, label: Str, eve: TestClient, id: Str) {
       tab.click("Delete it")
       expect tab.address() == "/desk"
     }
-    else => panic("add a case for {label}")
+    else => panic("add a case for this button")
   }
 }
 
 // Eve is both its writer and an editor, so she's offered every button that anyone is.
-test "whatever a piece's page offers goes through, as it's worked on and as days pass" (
-  issue_day: Day,
-  latest: Day,
-  picks: [u8; 9],
-) {
-  set_time_limit(5m)
-  is_blank = each(true, false)
+test "whatever a piece's page offers goes through, at every stage and after a quiet midnight" {
+  set_time_limit(2m)
+  (stage, is_next_day, position) = (each(Stage.all), each(false, true), each(0..most_buttons))
+  is_blank = stage is :draft | :returned and each(false, true)
   play(() => {
     eve = editor()
-    _ = eve.send(Server.dates.add(march(issue_day), :daily, 1))
-    id = draft(eve, "Frogs", 1, latest)
+    id = piece_at(stage, eve, eve)
     if is_blank { rewrite(eve, id, "") }
-    for step, pick in picks {
-      if step % 3 == 2 { wait(24h, jumps: 1) }
-      tab = eve.open_tab("/pieces/{id}")
-      offered = tab.texts(css("main button, main .button"))
-      if not offered.is_empty() {
-        // Delete is kept for the last step. The first button takes the piece toward its issue.
-        label = offered[pick % offered.size]
-        is_too_soon = label == "Delete" and step < picks.size - 1
-        press(tab, if is_too_soon { offered[0] } else { label }, eve, id)
-      }
-
-      tab.close()  // An open tab makes a day slow to pass.
-    }
+    if is_next_day { wait(24h, jumps: 1) }
+    tab = eve.open_tab("/pieces/{id}")
+    offered = tab.texts(css("aside button, aside .button"))
+    expect offered.size <= most_buttons
+    if offered.get(position) is some(label) { press(tab, label, eve, id) }
   })
 }
