@@ -6,7 +6,8 @@ import ./account { joined, signed_in }
 import ./corrections
 import ./dates
 import ./helpers {
-  approved, correct, draft, march, opened, record, rewrite, unrecorded, seen, story, submitted,
+  approved, correct, draft, march, opened, record, rewrite, seen, story, submitted, unrecorded,
+  wait_until,
 }
 import ./main { play }
 import ./people { invited }
@@ -95,7 +96,7 @@ test "no step from a piece's start to its publication gives away its text" with 
     admin.send(Server.dates.mark_sent(march(1), id))
     correct(admin, 1, :called_off)
     admin.send(Server.dates.move(opened(admin, 8), march(2)))
-    scenarios.wait(48h)
+    wait_until(march(3))
     admin.send(Server.dates.confirm(march(2), id))
     correct(admin, 2, :went_out(march(3), id))
     correct(admin, 3, :called_off)
@@ -177,7 +178,7 @@ fn use_the_calendar(user: TestClient, admin: TestClient, name: Str) {
   (later, latest) = (date.day + 7, date.day + 8)
   _ = admin.send(Server.dates.preview_move(opened(admin, later), march(latest)))
   admin.send(Server.dates.move(opened(admin, later), march(latest)))
-  scenarios.wait(48h)
+  scenarios.wait(48h)  // to the day after `next`
   admin.send(Server.dates.confirm(next, unmarked))
   _ = admin.send(Server.corrections.preview_save(opened(admin, next.day), :called_off))
   correct(admin, next.day, :went_empty(next))

@@ -1,8 +1,8 @@
 import server/scenarios { TestClient, kill, start, wait }
 import ../share/date_window { DateWindow }
 import ./helpers {
-  Sample, correct, dated, editor, march, opened, rewrite, sample, seen, stage_of, story, to_confirm,
-  record, submitted, unrecorded,
+  Sample, correct, dated, editor, march, opened, record, rewrite, sample, seen, stage_of, story,
+  submitted, to_confirm, unrecorded, wait_until,
 }
 import ./history { Step }
 import ./main { play }
@@ -42,7 +42,7 @@ test "an issue that was called off leaves the calendar, and its piece is planned
   play(() => {
     Sample { ann, eve, a, b, .. } = sample()
     if each(true, false) { eve.send(Server.pins.pin(march(4), seen(eve, b))) }
-    wait(24h * 4)
+    wait_until(march(5))
     was = (seen(ann, b).value, ann.send(Server.writing.content(b)))
     correct(eve, 4, :called_off)
     expect calendar(ann) == "| B11 C18" and stage_of(ann, a) is :reserve
@@ -56,7 +56,7 @@ test "confirming an issue is no correction, and nor is saying what the record sa
   play(() => {
     Sample { eve, b, .. } = sample()
     expect refusal(eve, :called_off) == "That issue hasn't gone out yet."
-    wait(24h * 4)
+    wait_until(march(5))
     expect refusal(eve, :went_out(march(4), b)) == "That's what the record already says."
     eve.send(Server.dates.confirm(march(4), b))
     expect listed(eve).is_empty() and new_steps(eve, b).is_empty()
@@ -68,7 +68,7 @@ test "confirming an issue is no correction, and nor is saying what the record sa
 test "an issue that's still to go out today holds its piece again" {
   play(() => {
     Sample { ann, eve, b, .. } = sample()
-    wait(24h * 4)
+    wait_until(march(5))
     expect refusal(eve, :still_to_go(march(4))) == "That date has already passed."
     expect refusal(eve, :still_to_go(march(11))) == "That's already on the calendar."
     expect refusal(eve, :still_to_go(march(2000))) == "The calendar only goes five years ahead."
@@ -81,7 +81,7 @@ test "an issue that's still to go out today holds its piece again" {
 test "an issue can have gone out on a free day up to today that's in its piece's window" {
   play(() => {
     Sample { ann, eve, a, b, .. } = sample()
-    wait(24h * 13)
+    wait_until(march(14))
     expect refusal(eve, :went_out(march(13), b)) == "That day is outside the piece's window."
     expect refusal(eve, :went_out(march(11), b)) == "That's already on the calendar."
     expect refusal(eve, :went_out(march(15), a)) == "That day hasn't come yet."
@@ -95,7 +95,7 @@ test "an issue can have gone out on a free day up to today that's in its piece's
 test "an issue can have gone out with today's piece, unless that's pinned" {
   play(() => {
     Sample { ann, eve, b, c, .. } = sample()
-    wait(24h * 10)
+    wait_until(march(11))
     eve.send(Server.pins.pin(march(11), seen(eve, c)))
     expect refusal(eve, :went_out(march(4), c)).contains("pinned")
     eve.send(Server.pins.unpin(march(11), c))
@@ -109,11 +109,11 @@ test "an issue can have gone out with today's piece, unless that's pinned" {
 test "a freed piece drops into no other past issue, and can be put back while it's approved" {
   play(() => {
     Sample { ann, eve, b, c, .. } = sample()
-    wait(24h * 11)
+    wait_until(march(12))
     expect refusal(eve, :went_out(march(4), c)) == "That piece was published in another issue."
     correct(eve, 4, :went_empty(march(4)))
     expect calendar(ann) == "-4 C11 | A18" and stage_of(ann, b) is :at_risk
-    wait(24h)
+    wait_until(march(13))
     expect stage_of(ann, b) is :expired
     if each(true, false) {
       _ = ann.send(Server.writing.revise(b, calls.Edit.of(story("B", 1, 12), story("B", 1, 25))))
@@ -131,7 +131,7 @@ test "today's issue can be taken back once it's marked as sent, but not recorded
   play(() => {
     Sample { ann, eve, b, .. } = sample()
     eve.send(Server.pins.pin(march(4), seen(eve, b)))
-    wait(24h * 3)
+    wait_until(march(4))
     eve.send(Server.dates.mark_sent(march(4), b))
     expect calendar(ann) == "B4 | C11 A18" and to_confirm(eve).is_empty()
     expect refusal(eve, :went_empty(march(4))).contains("Today can't be recorded as empty")
@@ -157,7 +157,7 @@ test "an issue that was sent can be corrected in a zone where its day hasn't beg
 test "a correction is refused if another came first, even one that was undone, but not a confirmation" {
   play(() => {
     (Sample { eve, a, b, .. }, flo) = (sample(), editor("flo"))
-    wait(24h * 4)
+    wait_until(march(5))
     form = opened(flo, 4)
     eve.send(Server.dates.confirm(march(4), b))
     eve.send(Server.corrections.save(form, :went_out(march(4), a), "We swapped them."))
@@ -182,7 +182,7 @@ test "an issue can't have gone out on a free day that's more than five years bac
   play(() => {
     Sample { ann, eve, .. } = sample()
     z = timeless(ann, eve)
-    wait(24h * 5)
+    wait_until(march(6))
     for day in [date_of(27, 3, 4), date_of(2022, 3, 5)] {
       for outcome in [Outcome.went_empty(day), Outcome.went_out(day, z)] {
         expect refusal(eve, outcome) == "The calendar only goes five years back."
@@ -199,9 +199,9 @@ test "an issue that's more than five years old can still be corrected on its own
   play(() => {
     Sample { ann, eve, .. } = sample()
     (old_day, z) = (date_of(2022, 3, 6), timeless(ann, eve))
-    wait(24h * 5)
+    wait_until(march(6))
     correct(eve, 4, :went_empty(old_day))
-    wait(24h)
+    wait_until(march(7))
     eve.send(
       Server.corrections.save(
         Opened { date: old_day, revision: 1 },
@@ -221,7 +221,7 @@ test "a reason has from 1 to 200 characters" {
 test "a writer reads a correction, which outlasts a deleted piece and a restart" {
   play(() => {
     Sample { ann, eve, a, b, .. } = sample()
-    wait(24h * 4)
+    wait_until(march(5))
     expect correct(ann, 4, :called_off) fails e and e.kind is :forbidden
     correct(eve, 4, :went_out(march(4), a), reason: "We swapped them.")
     line = listed(ann)[0]
@@ -242,7 +242,7 @@ test "a writer reads a correction, which outlasts a deleted piece and a restart"
 test "an issue that was called off by mistake is put back, and that outlasts a restart" {
   play(() => {
     Sample { ann, eve, b, .. } = sample()
-    wait(24h * 5)
+    wait_until(march(6))
     correct(eve, 4, :called_off)
     expect calendar(ann) == "| B11 C18"
     expect record(ann, 4, b) fails e and e.kind is :forbidden
@@ -269,7 +269,7 @@ test "a record that's refused changes nothing" {
     Sample { ann, eve, a, b, c } = sample()
     d = submitted(ann, "D", 1, 30)
     eve.send(Server.pins.pin(march(11), seen(eve, c)))
-    wait(24h * 5)
+    wait_until(march(6))
     year_27 = time.days_between(march(0), date_of(27, 3, 4))
     refused: List<(Int, Text?, Text)> = [
       (4, a, "That's already on the calendar."),
@@ -296,7 +296,7 @@ test "a record that's refused changes nothing" {
 test "a record is refused if its day was corrected since the form opened, even if that was undone" {
   play(() => {
     (Sample { eve, a, c, .. }, flo) = (sample(), editor("flo"))
-    wait(24h * 5)
+    wait_until(march(6))
     (same_day, other_day) = (unrecorded(flo, 2, a), unrecorded(flo, 3, none))
     late = Server.corrections.record(same_day, "It was left out.")
     record(eve, 2, c)

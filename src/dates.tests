@@ -1,7 +1,7 @@
 import server/scenarios
 import ./helpers {
-  Sample, sample, seen, stage_of, to_confirm, add_thursdays, approved, editor, lineup, march,
-  past_lineup, anyway, submitted, writer,
+  Sample, add_thursdays, anyway, approved, editor, lineup, march, past_lineup, sample, seen,
+  stage_of, submitted, to_confirm, wait_until, writer,
 }
 import ./main { play }
 import ./desk
@@ -57,7 +57,7 @@ test "removing a date moves its piece on, and only an editor can, before it has 
     expect ann.send(Server.dates.remove(march(4))) fails e and e.kind is :forbidden
     eve.send(Server.dates.remove(march(4)))
     expect lineup(ann) == "Frogs -"
-    scenarios.wait(24h * 11)
+    wait_until(march(12))
     expect eve.send(Server.dates.remove(march(11))) fails e and e.message.contains("gone out")
   })
 }
@@ -84,7 +84,7 @@ test "an issue that nobody marked is on each editor's desk until one confirms it
   play(() => {
     (Sample { ann, eve, b, c, .. }, flo) = (sample(), editor("flo"))
     expect eve.send(Server.dates.confirm(march(4), b)) fails e and e.kind is :invalid
-    scenarios.wait(24h * 4)
+    wait_until(march(5))
     expect ann.send(Server.dates.list()).past.map(it => it.is_unconfirmed) == [true]
     expect [eve, flo, ann].map(it => to_confirm(it)) == [[4], [4], []]
     expect [eve, flo, ann].map(it => it.send(Server.desk.waiting_count())) == [1, 1, 0]
@@ -103,9 +103,9 @@ test "a pinned issue needs confirming too, but not one that was marked or went e
     Sample { eve, a, b, c, .. } = sample()
     _ = eve.send(Server.dates.add(march(25), :weekly, 1))
     eve.send(Server.pins.pin(march(18), seen(eve, a)))
-    scenarios.wait(24h * 10)
+    wait_until(march(11))
     eve.send(Server.dates.mark_sent(march(11), c))
-    scenarios.wait(24h * 15)
+    wait_until(march(26))
     expect past_lineup(eve) == "B C A -" and to_confirm(eve) == [4, 18]
     eve.send(Server.dates.confirm(march(18), a))
     expect to_confirm(eve) == [4]

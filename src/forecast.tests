@@ -2,7 +2,8 @@ import server/scenarios { TestClient }
 import ./dates
 import ./filling { Candidate, Slot }
 import ./helpers {
-  add_thursdays, approved, draft, editor, lineup, march, seen, submitted, window, writer,
+  add_thursdays, approved, draft, editor, lineup, march, seen, submitted, wait_until, window,
+  writer,
 }
 import ./main { play }
 import ./people { invited }
@@ -102,11 +103,11 @@ test "a spare piece is in reserve only with seven days left after both today and
   play(() => {
     eve = five_pieces()
     expect spares(eve) == ("C", "D E")
-    scenarios.wait(24h * 11)
+    wait_until(march(12))
     expect spares(eve) == ("C D", "E")
-    scenarios.wait(24h * 6)  // to March 18
+    wait_until(march(18))
     expect spares(eve) == ("D", "E")
-    scenarios.wait(24h)
+    wait_until(march(19))
     expect spares(eve) == ("E", "")
   })
 }
@@ -123,9 +124,9 @@ test "the first empty date can be today, but not one that has passed" {
   play(() => {
     eve = editor()
     add_thursdays(eve, 2)
-    scenarios.wait(72h)
+    wait_until(march(4))
     expect eve.send(Server.forecast.get()).first_empty == march(4)
-    scenarios.wait(24h)
+    wait_until(march(5))
     expect eve.send(Server.forecast.get()).first_empty == march(11)
   })
 }
@@ -136,7 +137,7 @@ test "a draft's outlook doesn't count on a piece that has been published" {
     add_thursdays(eve, 3)
     approved(eve, eve, "Frogs", 1, 20)
     toads = draft(eve, "Toads", 1, 30)
-    scenarios.wait(24h * 4)
+    wait_until(march(5))
     expect eve.send(Server.pieces.one(toads)).if_approved
       == Outlook { date: march(11), fills_gap: march(11) }
   })

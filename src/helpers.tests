@@ -1,7 +1,7 @@
 // What the scenes share. Each scene starts on Monday, March 1, 2027, just after 09:00 UTC.
 import calls { CallError, Edit, Seen }
 import time { Date }
-import server/scenarios { TestClient }
+import server/scenarios { TestClient, wait }
 import ../share/date_window { DateWindow }
 import ../share/stage { Stage }
 import ../share/warning
@@ -20,6 +20,13 @@ import ./writing
 // A day of March 2027. The count runs on, so 32 is April 1, and 0 is February 28.
 pub fn march(day: Int) -> Date {
   Date.of(2027, 3, 1)?.plus_days(day - 1) else panic("no such date")
+}
+
+// Lets whole days pass, so that it's the same time of day on `date`, in UTC.
+pub fn wait_until(date: Date) {
+  days = time.days_between(time.date(Clock.now()), date)
+  expect days > 0
+  wait(24h * days)
 }
 
 pub fn window(earliest: Int, latest: Int) -> DateWindow {

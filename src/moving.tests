@@ -1,8 +1,10 @@
 // Moving a coming date.
-import server/scenarios { TestClient, wait }
+import server/scenarios { TestClient }
 import ./dates
 import ./forecast
-import ./helpers { Sample, dated, displaced, march, opened, rewrite, sample, seen, stage_of }
+import ./helpers {
+  Sample, dated, displaced, march, opened, rewrite, sample, seen, stage_of, wait_until,
+}
 import ./main { play }
 import ./pins
 import ./preview { Preview, Swap }
@@ -66,7 +68,7 @@ test "a pin goes with its date, to a free day that could be added and is in its 
 test "today's issue can be moved, with a warning, until it has gone out" {
   play(() => {
     Sample { ann, eve, b, .. } = sample()
-    wait(24h * 3)
+    wait_until(march(4))
     expect preview_of(eve, 4, 5).todays_swap == Swap { was: "B", would_be: none }
     move(eve, 4, 5)
     expect coming(ann) == "B5 C11 A18"
@@ -74,7 +76,7 @@ test "today's issue can be moved, with a warning, until it has gone out" {
     expect coming(ann) == "B4 C5 A11"
     expect rewrite(ann, b, "Changed.") fails e and e.message.contains("goes out today")
 
-    wait(24h)
+    wait_until(march(5))
     expect move(eve, 4, 6) fails e and e.message.contains("gone out")
     expect move(eve, 7, 6) fails e and e.message.contains("isn't on the calendar")
   })

@@ -1,6 +1,7 @@
-import server/scenarios { wait }
+import server/scenarios
 import ./helpers {
-  add_thursdays, approved, editor, lineup, march, past_lineup, rewrite, seen, submitted, writer,
+  add_thursdays, approved, editor, lineup, march, past_lineup, rewrite, seen, submitted, wait_until,
+  writer,
 }
 import ./main { play }
 import ./writing
@@ -45,7 +46,7 @@ test "everything that would move a pinned piece is refused" {
     }
 
     expect ann.send(Server.pins.unpin(march(11), frogs.value.id)) fails e and e.kind is :forbidden
-    wait(24h * 11)
+    wait_until(march(12))
     expect eve.send(Server.pins.unpin(march(11), frogs.value.id)) fails e
       and e.message.contains("gone out")
     expect past_lineup(ann) == "Toads Frogs"

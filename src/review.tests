@@ -1,6 +1,8 @@
 import calls { Edit }
 import server/scenarios
-import ./helpers { approved, draft, editor, rewrite, seen, status_of, story, submitted, writer }
+import ./helpers {
+  approved, draft, editor, march, rewrite, seen, status_of, story, submitted, wait_until, writer,
+}
 import ./main { play }
 import ./piece { Content }
 import ./writing
@@ -103,7 +105,7 @@ test "a piece that has expired can't be submitted or approved" {
   play(() => {
     (ann, eve) = (writer(), editor())
     (frogs, toads) = (submitted(ann, "Frogs", 1, 1), draft(ann, "Toads", 1, 1))
-    scenarios.wait(24h)
+    wait_until(march(2))
     expect eve.send(Server.review.approve(seen(eve, frogs))) fails e
       and e.message.contains("has passed")
     expect ann.send(Server.writing.submit(seen(ann, toads))) fails e

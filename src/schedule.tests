@@ -1,7 +1,7 @@
-import server/scenarios { kill, start, wait }
+import server/scenarios { kill, start }
 import ./helpers {
-  add_thursdays, approved, draft, editor, lineup, past_lineup, rewrite, seen, stage_of, submitted,
-  writer,
+  add_thursdays, approved, draft, editor, lineup, march, past_lineup, rewrite, seen, stage_of,
+  submitted, wait_until, writer,
 }
 import ./main { play }
 import ./review
@@ -43,7 +43,7 @@ test "a spare piece goes from the reserve to being at risk, and then it expires"
     add_thursdays(eve, 1)
     ids = [4, 4, 5, 11, 12].map(latest => approved(ann, eve, "Frogs", 1, latest))
     expect ids.map(id => stage_of(ann, id)) == [:scheduled, :at_risk, :at_risk, :reserve, :reserve]
-    wait(24h * 4)
+    wait_until(march(5))
     expect ids.map(id => stage_of(ann, id)) == [:published, :expired, :at_risk, :at_risk, :reserve]
   })
 }
@@ -54,7 +54,7 @@ test "dates that passed while the server was off keep what they had, whatever is
     add_thursdays(eve, 4)
     approved(ann, eve, "Frogs", 1, 60)
     kill()
-    wait(24h * 11)
+    wait_until(march(12))
     start([])
     expect (past_lineup(ann), lineup(ann)) == ("Frogs -", "- -")
 
@@ -70,7 +70,7 @@ test "a piece can't be changed once its date has passed, even if nobody has been
     add_thursdays(eve, 1)
     id = approved(ann, eve, "Frogs", 1, 30)
     (frogs, message) = (seen(ann, id), "This piece has been published, so it can't be changed.")
-    wait(24h * 4)
+    wait_until(march(5))
     expect rewrite(ann, id, "Changed.") fails e and e.message == message
     expect ann.send(Server.writing.take_back(frogs)) fails e and e.message == message
     expect ann.send(Server.writing.delete(frogs)) fails e and e.message == message

@@ -30,7 +30,7 @@ test "a change of zone doesn't reopen a date that has passed" {
     eve = editor()
     _ = eve.send(Server.dates.add(march(1), :weekly, 2))
     approved(eve, eve, "Frogs", 1, 30)
-    wait(16h)
+    wait(16h)  // to 01:00 on March 2, which is still March 1 in New York
     eve.send(Server.time_zone.set("America/New_York"))
     approved(eve, eve, "Toads", 1, 10)
     expect (past_lineup(eve), lineup(eve)) == ("Frogs", "Toads")

@@ -3,13 +3,13 @@ import calls { CallError, Edit }
 import tasks
 import server/scenarios { TestClient, kill, start, wait }
 import ./account { signed_in }
-import ./cards { IssueCard, PieceCard }
+import ./cards { IssueCard }
 import ./corrections
 import ./dates { Calendar }
 import ./forecast
 import ./helpers {
-  Sample, opened, past_lineup, sample, add_thursdays, approved, editor, lineup, march, rewrite,
-  seen, status_of, story, submitted, anyway, unrecorded, warning_from, writer,
+  Sample, add_thursdays, anyway, approved, editor, lineup, march, opened, past_lineup, rewrite,
+  sample, seen, status_of, story, submitted, unrecorded, wait_until, warning_from, writer,
 }
 import ./main { play }
 import ./pieces
@@ -94,7 +94,7 @@ test "an approval is saved once, even if the server crashes or its disk fails" {
 test "of two editors who correct one issue at once, one succeeds and is listed" {
   play(() => {
     (Sample { eve, a, .. }, flo) = (sample(), editor("flo"))
-    wait(24h * 4)
+    wait_until(march(5))
     racing = [
       eve.new_call(Server.corrections.save(opened(eve, 4), :went_out(march(4), a), "Swapped.")),
       flo.new_call(Server.corrections.save(opened(flo, 4), :called_off, "Snow.")),
@@ -111,7 +111,7 @@ test "of two editors who record one day, or one piece, at once, one succeeds and
   is_same_day = each(true, false)
   play(() => {
     (Sample { eve, a, c, .. }, flo) = (sample(), editor("flo"))
-    wait(24h * 5)
+    wait_until(march(6))
     flos = if is_same_day { unrecorded(flo, 2, a) } else { unrecorded(flo, 3, c) }
     racing = [
       eve.new_call(Server.corrections.record(unrecorded(eve, 2, c), "Left out.")),
@@ -131,7 +131,7 @@ test "of two editors who record one day, or one piece, at once, one succeeds and
 test "of a correction, a pin and a deletion that all want one piece, one succeeds" {
   play(() => {
     (Sample { ann, eve, a, .. }, flo) = (sample(), editor("flo"))
-    wait(24h * 4)
+    wait_until(march(5))
     racing = [
       eve.new_call(Server.corrections.save(opened(eve, 4), :went_out(march(4), a), "Swapped.")),
       flo.new_call(Server.pins.pin(march(11), seen(flo, a))),
@@ -148,7 +148,7 @@ test "of a correction, a pin and a deletion that all want one piece, one succeed
 test "a correction is saved once and whole, even if the server crashes or its disk fails" {
   play(() => {
     Sample { ann, eve, b, .. } = sample()
-    wait(24h * 4)
+    wait_until(march(5))
     same_call = eve.with_header("idempotency-key", "once")
     correction = Server.corrections.save(opened(eve, 4), :called_off, "Snow.")
     _ = simulate(() => same_call.post_call(correction))

@@ -1,9 +1,9 @@
 // The hold on the piece that today's issue shows.
-import server/scenarios { TestClient, wait }
+import server/scenarios { TestClient }
 import ./dates
 import ./helpers {
   add_thursdays, anyway, approved, editor, lineup, march, past_lineup, rewrite, seen, stage_of,
-  writer,
+  wait_until, writer,
 }
 import ./main { play }
 import ./pins
@@ -31,9 +31,9 @@ test "today's piece can't be edited, taken back or deleted, even by a writer who
     eve = editor()
     author = if each(false, true) { copy eve } else { writer() }
     (_, b) = two_pieces(author, eve)
-    wait(24h * 3)
+    wait_until(march(4))
     expect_refusals(author, b, held)
-    wait(24h)
+    wait_until(march(5))
     expect (past_lineup(eve), lineup(eve)) == ("B", "A")
   })
 }
@@ -42,7 +42,7 @@ test "a piece isn't held on the day before its issue" {
   play(() => {
     ann = writer()
     (_, b) = two_pieces(ann, editor())
-    wait(24h * 2)
+    wait_until(march(3))
     rewrite(ann, b, "Mended.")
     expect stage_of(ann, b) is :submitted and lineup(ann) == "A -"
   })
@@ -52,7 +52,7 @@ test "a later issue's piece isn't held" {
   play(() => {
     ann = writer()
     (a, _) = two_pieces(ann, editor())
-    wait(24h * 3)
+    wait_until(march(4))
     rewrite(ann, a, "Mended.")
     expect lineup(ann) == "B -"
   })
@@ -62,7 +62,7 @@ test "the hold moves when an editor returns today's piece, and again when they a
   play(() => {
     (ann, eve) = (writer(), editor())
     (a, b) = two_pieces(ann, eve)
-    wait(24h * 3)
+    wait_until(march(4))
     anyway(warned => eve.send(Server.review.send_back(seen(eve, b), "There's a typo.", warned)))
     expect lineup(ann) == "A -"
     expect_refusals(ann, a, held)
@@ -80,7 +80,7 @@ test "a pin on today keeps its own rule, and removing today's date ends the hold
   play(() => {
     (ann, eve) = (writer(), editor())
     (a, b) = two_pieces(ann, eve)
-    wait(24h * 3)
+    wait_until(march(4))
     anyway(warned => eve.send(Server.pins.pin(march(4), seen(eve, a), warned)))
     expect_refusals(ann, a, "This piece is pinned to a date. An editor has to unpin it first.")
     rewrite(ann, b, "Mended.")

@@ -1,6 +1,8 @@
 import test_tabs { BrowserTab, css }
 import server/scenarios { becomes_true, wait }
-import ../helpers { Sample, add_thursdays, approved, editor, march, opened, sample, seen, writer }
+import ../helpers {
+  Sample, add_thursdays, approved, editor, march, opened, sample, seen, wait_until, writer,
+}
 import ../main { play }
 import ../dates
 import ../pins
@@ -59,7 +61,7 @@ test "an issue moves to the past when it's marked as sent, or when its day is ov
     eve = editor()
     add_thursdays(eve, 3)
     approved(writer(), eve, "Frogs", 5, 30)
-    wait(24h * 10)
+    wait_until(march(11))
     tab = eve.open_tab("/calendar")
     expect titles(tab) == ["Frogs", "Empty"] and tab.is_visible("Today")
     tab.click("Mark as sent")
@@ -91,7 +93,7 @@ test "moving today's issue gets a warning, and its pin goes along" {
   play(() => {
     Sample { eve, b, .. } = sample()
     eve.send(Server.pins.pin(march(4), seen(eve, b)))
-    wait(24h * 3)
+    wait_until(march(4))
     tab = eve.open_tab("/calendar")
     tab.click("Move Mar 4")
     expect consequences(tab) == [

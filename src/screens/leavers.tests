@@ -1,11 +1,11 @@
 // What the page says of the pieces of a writer who has been disabled.
 import test_tabs { css }
-import server/scenarios { TestClient, becomes_true, wait }
+import server/scenarios { TestClient, becomes_true }
 import ../../share/stage { Stage }
 import ../dates
 import ../helpers {
-  Sample, sample, stage_of, add_thursdays, approved, draft, editor, lineup, march, seen, submitted,
-  writer,
+  Sample, add_thursdays, approved, draft, editor, lineup, march, sample, seen, stage_of, submitted,
+  wait_until, writer,
 }
 import ../main { play }
 import ../people { invited }
@@ -56,7 +56,7 @@ test "a draft or a returned piece tells everyone that its writer has left, even 
 
     address = tab.address()
     tab.close()
-    wait(24h * 11)
+    wait_until(march(12))
     expect eve.open_tab(address).texts(css("aside .badge, .standing")) == ["Expired", has_left]
   })
 }
@@ -128,7 +128,7 @@ pub fn piece_at(stage: Stage, ann: TestClient, eve: TestClient) -> Text {
     :returned => eve.send(Server.review.send_back(seen(eve, id), "Shorter."))
     :pinned => eve.send(Server.pins.pin(march(1), seen(eve, id)))
     :published => eve.send(Server.dates.mark_sent(march(1), id))
-    :expired => wait(24h)
+    :expired => wait_until(march(2))
     :draft | :submitted | :scheduled | :reserve | :at_risk => {}
   }
 

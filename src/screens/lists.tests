@@ -1,6 +1,6 @@
 import test_tabs { css }
 import server/scenarios
-import ../helpers { add_thursdays, approved, editor, writer }
+import ../helpers { add_thursdays, approved, editor, march, wait_until, writer }
 import ../main { play }
 import ./newsroom { newsroom }
 
@@ -22,7 +22,7 @@ test "an editor's desk has what's waiting for review, with the most urgent first
 test "a writer's desk has only their own pieces, until those are published" {
   play(() => {
     room = newsroom()
-    scenarios.wait(24h * 9)
+    wait_until(march(10))
     tab = room.amara.open_tab("/desk")
     expect not tab.is_visible("To review") and tab.texts(css("nav .badge")) == ["1"]
     expect tab.texts(css("#to-write .headline"))

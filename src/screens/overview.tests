@@ -1,7 +1,7 @@
 import test_tabs { css }
 import server/scenarios { becomes_true }
 import ../dates
-import ../helpers { add_thursdays, approved, editor, march, seen }
+import ../helpers { add_thursdays, approved, editor, march, seen, wait_until }
 import ../main { play }
 import ../review
 import ./newsroom { newsroom }
@@ -73,7 +73,7 @@ test "the forecast says which pieces another date could save" {
       "{between} Another date, such as Mar 10, could save it if it's pinned there.",
     ]
 
-    scenarios.wait(24h * 9)  // to their last day, when no date is coming
+    wait_until(march(10))  // to their last day, when no date is coming
     expect eve.open_tab("/").texts(css("#at-risk .remark"))[0]
       == "{between} Another date, such as Mar 10, could save it."
   })

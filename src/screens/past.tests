@@ -1,7 +1,9 @@
 // What the page shows of past issues, and how an editor confirms or corrects one.
 import test_tabs { BrowserTab, css }
 import server/scenarios { becomes_true, wait }
-import ../helpers { Sample, approved, correct, editor, lineup, march, past_lineup, sample, seen }
+import ../helpers {
+  Sample, approved, correct, editor, lineup, march, past_lineup, sample, seen, wait_until,
+}
 import ../main { play }
 import ../pins
 import ../writing
@@ -12,7 +14,7 @@ with scenarios, test_tabs
 test "an editor confirms an issue with one click, on the desk or under Past" {
   play(() => {
     Sample { ann, eve, .. } = sample()
-    wait(24h * 11)
+    wait_until(march(12))
     (office, home) = (eve.open_tab("/desk"), ann.open_tab("/desk"))
     expect office.texts(css("nav .badge, #to-confirm :is(.headline, p)"))
       == ["2", "B", "Did it go out on Thursday, Mar 4?", "C", "Did it go out on Thursday, Mar 11?"]
@@ -33,13 +35,13 @@ test "an editor confirms an issue with one click, on the desk or under Past" {
 test "everyone reads the corrections under Past, newest first, and in a piece's history" {
   play(() => {
     Sample { ann, eve, a, b, .. } = sample()
-    wait(24h * 4)
+    wait_until(march(5))
     tab = ann.open_tab("/calendar?period=past")
     expect not tab.is_visible("Corrections")
     correct(eve, 4, :went_out(march(4), a), reason: "We swapped them.")
     correct(eve, 4, :went_empty(march(3)))
     correct(eve, 3, :called_off)
-    wait(24h * 7)
+    wait_until(march(12))
     correct(eve, 11, :still_to_go(march(13)), reason: "Snow.")
     ann.send(Server.writing.delete(seen(ann, b)))
     tab.reload()
@@ -75,7 +77,7 @@ fn save(tab: BrowserTab, reason: Str = "It slipped.") {
 test "an editor calls off an issue from the desk, having read what that would do" {
   play(() => {
     eve = sample().eve
-    wait(24h * 4)
+    wait_until(march(5))
     tab = eve.open_tab("/desk")
     tab.click("Correct Mar 4")
     expect tab.has_text(css("dialog"), "Everyone will see this.")
@@ -97,7 +99,7 @@ test "an editor calls off an issue from the desk, having read what that would do
 test "an issue that's still to go out is offered today, with a warning" {
   play(() => {
     eve = sample().eve
-    wait(24h * 4)
+    wait_until(march(5))
     tab = eve.open_tab("/calendar?period=past")
     tab.click("Correct Mar 4")
     tab.click("It's still to go out")
@@ -116,7 +118,7 @@ test "an issue that's still to go out is offered today, with a warning" {
 test "the form offers today's piece unless it's pinned, and warns that today's would change" {
   play(() => {
     Sample { eve, c, .. } = sample()
-    wait(24h * 10)
+    wait_until(march(11))
     eve.send(Server.pins.pin(march(11), seen(eve, c)))
     tab = eve.open_tab("/calendar?period=past")
     tab.click("Correct Mar 4")
@@ -140,7 +142,7 @@ test "the form offers today's piece unless it's pinned, and warns that today's w
 test "a day that rules out the chosen piece asks for another, and today can't be empty" {
   play(() => {
     eve = sample().eve
-    wait(24h * 13)
+    wait_until(march(14))
     tab = eve.open_tab("/calendar?period=past")
     tab.click("Correct Mar 4")
     tab.click("It went out")
@@ -165,7 +167,7 @@ test "a day that rules out the chosen piece asks for another, and today can't be
 test "a blank or a long reason is refused" {
   play(() => {
     eve = sample().eve
-    wait(24h * 4)
+    wait_until(march(5))
     tab = eve.open_tab("/desk")
     tab.click("Correct Mar 4")
     tab.click("It was called off")
@@ -178,7 +180,7 @@ test "the second of two editors is refused, and keeps their reason" {
   start = each("/desk", "/calendar?period=past")
   play(() => {
     (eve, flo) = (sample().eve, editor("flo"))
-    wait(24h * 4)
+    wait_until(march(5))
     (first, second) = (eve.open_tab(start), flo.open_tab(start))
     for tab in [first, second] { tab.click("Correct Mar 4") }
     second.click("It was called off")
@@ -204,7 +206,7 @@ test "the second of two editors is refused, and keeps their reason" {
 test "what the form says follows other people's changes" {
   play(() => {
     Sample { ann, eve, a, .. } = sample()
-    wait(24h * 4)
+    wait_until(march(5))
     tab = eve.open_tab("/desk")
     tab.click("Correct Mar 4")
     tab.click("It went out")
@@ -231,7 +233,7 @@ fn fill_in_record(tab: BrowserTab, day: Str, piece: Str, reason: Str = "It was l
 test "an editor puts back an issue that they called off, and everyone reads both corrections" {
   play(() => {
     Sample { ann, eve, b, .. } = sample()
-    wait(24h * 5)
+    wait_until(march(6))
     (office, home) = (eve.open_tab("/calendar"), ann.open_tab("/calendar?period=past"))
     expect not office.is_visible("Record an issue") and not home.is_visible("Record an issue")
     office.click("Past")
@@ -262,7 +264,7 @@ test "an editor puts back an issue that they called off, and everyone reads both
 test "the form for recording says what it would do, and refuses the second of two editors" {
   play(() => {
     (eve, flo) = (sample().eve, editor("flo"))
-    wait(24h * 5)
+    wait_until(march(6))
     (first, second) = (eve.open_tab("/calendar?period=past"), flo.open_tab("/calendar?period=past"))
     fill_in_record(first, "2027-03-02", "C, by ann")
     fill_in_record(second, "2027-03-02", "A, by ann")
@@ -284,7 +286,7 @@ test "the form for recording says what it would do, and refuses the second of tw
 test "an issue is recorded as empty only if that's chosen, and on a day that could have had one" {
   play(() => {
     eve = sample().eve
-    wait(24h * 5)
+    wait_until(march(6))
     tab = eve.open_tab("/calendar?period=past")
     tab.click("Record an issue")
     tab.type("On", "2027-03-02")
@@ -313,7 +315,7 @@ test "neither form takes the year 0027, and each says why" {
   is_recording = each(true, false)
   play(() => {
     eve = sample().eve
-    wait(24h * 5)
+    wait_until(march(6))
     tab = eve.open_tab("/calendar?period=past")
     tab.click(if is_recording { "Record an issue" } else { "Correct Mar 4" })
     if not is_recording { tab.click("It went out") }

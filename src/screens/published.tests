@@ -1,7 +1,7 @@
 // What the page offers once a piece has gone out, even if nothing has been saved since.
 import test_tabs { BrowserTab, css }
 import server/scenarios { TestClient, kill, start, stored_rows, wait }
-import ../helpers { Sample, correct, march, sample, seen, to_confirm }
+import ../helpers { Sample, correct, march, sample, seen, to_confirm, wait_until }
 import ../main { play }
 import ../pins
 import ../time_zone
@@ -43,7 +43,7 @@ test "a piece whose issue nobody marked offers nothing the next day, and looking
     Sample { ann, eve, b, .. } = sample()
     if is_pinned { eve.send(Server.pins.pin(march(4), seen(eve, b))) }
     saved = stored_rows("dates")
-    wait(24h * 4)
+    wait_until(march(5))
     if is_restarted {
       kill()
       start([])
@@ -61,7 +61,7 @@ test "a piece whose issue nobody marked offers nothing the next day, and looking
 test "after two issues that nobody marked, only the piece that's still to run offers anything" {
   play(() => {
     Sample { ann, eve, a, b, c } = sample()
-    wait(24h * 11)
+    wait_until(march(12))
     expect_published(ann, eve, b)
     expect_published(ann, eve, c)
     expect_planned(ann, eve, a, "Mar 18")
@@ -88,10 +88,10 @@ test "open pages follow at the newsletter's midnight, with no reload" {
 test "a piece that a correction frees gets its buttons back, until it goes out again" {
   play(() => {
     Sample { ann, eve, b, .. } = sample()
-    wait(24h * 4)
+    wait_until(march(5))
     correct(eve, 4, :called_off)
     expect_planned(ann, eve, b, "Mar 11")
-    wait(24h * 7)
+    wait_until(march(12))
     expect_published(ann, eve, b)
     expect to_confirm(eve) == [11]
   })

@@ -1,6 +1,6 @@
 import test_tabs { BrowserTab, css }
 import server/scenarios
-import ../helpers { writer }
+import ../helpers { march, wait_until, writer }
 import ../main { play }
 import ./newsroom { newsroom }
 
@@ -28,7 +28,7 @@ test "each bar spans the dates in its window, and each dot is on the date that i
 test "pieces leave the timeline once they're published or have expired" {
   play(() => {
     room = newsroom()
-    scenarios.wait(24h * 9)
+    wait_until(march(10))
     tab = room.amara.open_tab("/timeline")
     expect tab.count(css(".bar")) == 11 and tab.texts(css(".tick"))[0] == "Mar 11"
     expect tab.texts(css(".headline"))[0] == "Where to watch the parade"

@@ -2,8 +2,8 @@
 import test_tabs { BrowserTab, css }
 import server/scenarios { TestClient, wait }
 import ../helpers {
-  Sample, add_thursdays, approved, editor, lineup, march, past_lineup, rewrite, sample, seen,
-  anyway, status_of, submitted, writer,
+  Sample, add_thursdays, anyway, approved, editor, lineup, march, past_lineup, rewrite, sample,
+  seen, status_of, submitted, wait_until, writer,
 }
 import ../main { play }
 import ../dates
@@ -44,7 +44,7 @@ test "today's piece says that it's held, and offers its writer no way to change 
     (ann, eve) = (writer(), editor())
     add_thursdays(eve, 2)
     (a, b) = (approved(ann, eve, "A", 1, 30), approved(ann, eve, "B", 1, 12))
-    wait(24h * 3)
+    wait_until(march(4))
     tab = ann.open_tab("/pieces/{b}")
     expect tab.texts(css(".standing"))
       == ["It goes out today, so it can't be changed. An editor has to return it first."]
@@ -60,7 +60,7 @@ test "an editor mends their own piece on its day by returning it first" {
     eve = editor()
     add_thursdays(eve, 1)
     id = approved(eve, eve, "Frogs", 1, 12)
-    wait(24h * 3)
+    wait_until(march(4))
     tab = eve.open_tab("/pieces/{id}")
     expect tab.texts(css("main button, main .button")) == ["Return to writer"]
     tab.click("Return to writer")
@@ -91,7 +91,7 @@ fn warning_of(was: Str, would_be: Str) -> List<Text> {
 test "an approval that would replace today's piece can be canceled, or can go on" {
   play(() => {
     Sample { ann, eve, .. } = sample()
-    wait(24h * 3)
+    wait_until(march(4))
     x = submitted(ann, "X", 1, 5)
     tab = eve.open_tab("/pieces/{x}")
     tab.click("Approve")
@@ -110,7 +110,7 @@ test "an approval that would replace today's piece can be canceled, or can go on
 test "pinning today's piece to another date warns first" {
   play(() => {
     eve = sample().eve
-    wait(24h * 3)
+    wait_until(march(4))
     tab = eve.open_tab("/calendar")
     tab.click("Pin a piece to Mar 11")
     tab.click("Pin B")
@@ -123,7 +123,7 @@ test "pinning today's piece to another date warns first" {
 test "returning today's piece warns first, and canceling keeps the note" {
   play(() => {
     Sample { eve, b, .. } = sample()
-    wait(24h * 3)
+    wait_until(march(4))
     tab = eve.open_tab("/pieces/{b}")
     tab.click("Return to writer")
     tab.type("What should change?", "There's a typo.")
@@ -144,9 +144,9 @@ test "returning today's piece warns first, and canceling keeps the note" {
 test "unpinning today's piece warns if another would take its place" {
   play(() => {
     Sample { eve, a, .. } = sample()
-    wait(24h * 2)
+    wait_until(march(3))
     eve.send(Server.pins.pin(march(4), seen(eve, a)))
-    wait(24h)
+    wait_until(march(4))
     tab = eve.open_tab("/calendar")
     tab.click("Unpin Mar 4")
     expect lineup(eve) == "A B C" and warning(tab) == warning_of("A", "“B”")
@@ -159,7 +159,7 @@ test "an approval that leaves today's piece alone asks nothing" {
   is_sent = each(true, false)
   play(() => {
     Sample { ann, eve, b, .. } = sample()
-    wait(24h * 3)
+    wait_until(march(4))
     if is_sent { eve.send(Server.dates.mark_sent(march(4), b)) }
     id = if is_sent { submitted(ann, "X", 1, 5) } else { submitted(ann, "Y", 1, 15) }
     tab = eve.open_tab("/pieces/{id}")
@@ -172,7 +172,7 @@ test "an approval that leaves today's piece alone asks nothing" {
 test "nothing is asked on the day before an issue" {
   play(() => {
     Sample { ann, eve, a, b, .. } = sample()
-    wait(24h * 2)
+    wait_until(march(3))
     eve.send(Server.pins.pin(march(4), seen(eve, a)))
     eve.send(Server.pins.unpin(march(4), a))
     eve.send(Server.pins.pin(march(11), seen(eve, b)))
@@ -186,7 +186,7 @@ test "nothing is asked on the day before an issue" {
 test "going on after a warning doesn't approve what the writer changed while it was open" {
   play(() => {
     Sample { ann, eve, .. } = sample()
-    wait(24h * 3)
+    wait_until(march(4))
     x = submitted(ann, "X", 1, 5)
     tab = eve.open_tab("/pieces/{x}")
     tab.click("Approve")
@@ -201,7 +201,7 @@ test "going on after a warning doesn't approve what the writer changed while it 
 test "an editor is warned again if today's piece has become another while they were asked" {
   play(() => {
     (Sample { ann, eve, .. }, flo) = (sample(), editor("flo"))
-    wait(24h * 3)
+    wait_until(march(4))
     title = `W <b>{"x"}</b>`
     (x, w) = (submitted(ann, "X", 1, 5), seen(flo, submitted(ann, title, 1, 6)))
     tab = eve.open_tab("/pieces/{x}")
