@@ -1,9 +1,6 @@
 import server/scenarios { TestClient, kill, start, wait }
 import ../share/date_window { DateWindow }
-import ./helpers {
-  Sample, correct, dated, editor, march, opened, record, rewrite, sample, seen, stage_of, story,
-  submitted, to_confirm, unrecorded, wait_until,
-}
+import ./helpers { Sample, calendar, correct, editor, march, opened, record, rewrite, sample, seen, stage_of, story, submitted, to_confirm, unrecorded, wait_until }
 import ./history { Step }
 import ./main { play }
 import ./piece { Content }
@@ -14,12 +11,6 @@ import ./time_zone
 import ./writing
 
 with scenarios
-
-// The past issues, and then the coming ones.
-fn calendar(reader: TestClient) -> Text {
-  shown = reader.send(Server.dates.list())
-  "{dated(shown.past.reversed())} | {dated(shown.coming)}".trim()
-}
 
 fn listed(reader: TestClient) -> List<CorrectionLine> { reader.send(Server.corrections.list()) }
 
@@ -45,7 +36,7 @@ test "an issue that was called off leaves the calendar, and its piece is planned
     wait_until(march(5))
     was = (seen(ann, b).value, ann.send(Server.writing.content(b)))
     correct(eve, 4, :called_off)
-    expect calendar(ann) == "| B11 C18" and stage_of(ann, a) is :reserve
+    expect calendar(ann) == "B11 C18" and stage_of(ann, a) is :reserve
     expect to_confirm(eve).is_empty() and listed(ann).size == 1
     expect (seen(ann, b).value, ann.send(Server.writing.content(b))) == was
     expect new_steps(ann, b) == [:did_not_go_out(march(4))]
@@ -73,7 +64,7 @@ test "an issue that's still to go out today holds its piece again" {
     expect refusal(eve, :still_to_go(march(11))) == "That's already on the calendar."
     expect refusal(eve, :still_to_go(march(2000))) == "The calendar only goes five years ahead."
     correct(eve, 4, :still_to_go(march(5)))
-    expect calendar(ann) == "| B5 C11 A18"
+    expect calendar(ann) == "B5 C11 A18"
     expect rewrite(ann, b, "Changed.") fails e and e.message.contains("goes out today")
   })
 }
@@ -136,7 +127,7 @@ test "today's issue can be taken back once it's marked as sent, but not recorded
     expect calendar(ann) == "B4 | C11 A18" and to_confirm(eve).is_empty()
     expect refusal(eve, :went_empty(march(4))).contains("Today can't be recorded as empty")
     correct(eve, 4, :still_to_go(march(4)))
-    expect calendar(ann) == "| B4 C11 A18" and stage_of(ann, b) is :scheduled
+    expect calendar(ann) == "B4 C11 A18" and stage_of(ann, b) is :scheduled
   })
 }
 
@@ -150,7 +141,7 @@ test "an issue that was sent can be corrected in a zone where its day hasn't beg
     correct(eve, 4, :went_out(march(4), c))
     expect calendar(eve) == "C4 | B11 A18"
     correct(eve, 4, :still_to_go(march(4)))
-    expect calendar(eve) == "| B4 C11 A18"
+    expect calendar(eve) == "B4 C11 A18"
   })
 }
 
@@ -244,7 +235,7 @@ test "an issue that was called off by mistake is put back, and that outlasts a r
     Sample { ann, eve, b, .. } = sample()
     wait_until(march(6))
     correct(eve, 4, :called_off)
-    expect calendar(ann) == "| B11 C18"
+    expect calendar(ann) == "B11 C18"
     expect record(ann, 4, b) fails e and e.kind is :forbidden
     record(eve, 4, b, reason: "Called off by mistake.")
     if each(true, false) {

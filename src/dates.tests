@@ -1,7 +1,7 @@
 import server/scenarios
 import ./helpers {
-  Sample, add_thursdays, anyway, approved, editor, lineup, march, past_lineup, sample, seen,
-  stage_of, submitted, to_confirm, wait_until, writer,
+  Sample, add_thursdays, anyway, approved, calendar, editor, march, sample, seen, stage_of,
+  submitted, to_confirm, wait_until, writer,
 }
 import ./main { play }
 import ./desk
@@ -56,7 +56,7 @@ test "removing a date moves its piece on, and only an editor can, before it has 
     approved(ann, eve, "Frogs", 1, 30)
     expect ann.send(Server.dates.remove(march(4))) fails e and e.kind is :forbidden
     eve.send(Server.dates.remove(march(4)))
-    expect lineup(ann) == "Frogs -"
+    expect calendar(ann) == "Frogs11 -18"
     wait_until(march(12))
     expect eve.send(Server.dates.remove(march(11))) fails e and e.message.contains("gone out")
   })
@@ -76,7 +76,7 @@ test "today's issue can change until it's marked as sent" {
     expect ann.send(Server.dates.mark_sent(march(1), toads)) fails e and e.kind is :forbidden
     eve.send(Server.dates.mark_sent(march(1), toads))
     approved(ann, eve, "Newts", 1, 10)
-    expect (past_lineup(ann), lineup(ann)) == ("Toads", "Newts")
+    expect calendar(ann) == "Toads1 | Newts8"
   })
 }
 
@@ -94,7 +94,7 @@ test "an issue that nobody marked is on each editor's desk until one confirms it
     expect eve.send(Server.dates.confirm(march(4), c)) fails e and e.kind is :invalid
     eve.send(Server.dates.confirm(march(4), b))
     expect to_confirm(flo).is_empty() and flo.send(Server.desk.waiting_count()) == 0
-    expect stage_of(ann, b) is :published and (past_lineup(ann), lineup(ann)) == ("B", "C A")
+    expect stage_of(ann, b) is :published and calendar(ann) == "B4 | C11 A18"
   })
 }
 
@@ -106,7 +106,7 @@ test "a pinned issue needs confirming too, but not one that was marked or went e
     wait_until(march(11))
     eve.send(Server.dates.mark_sent(march(11), c))
     wait_until(march(26))
-    expect past_lineup(eve) == "B C A -" and to_confirm(eve) == [4, 18]
+    expect calendar(eve) == "B4 C11 A18 -25 |" and to_confirm(eve) == [4, 18]
     eve.send(Server.dates.confirm(march(18), a))
     expect to_confirm(eve) == [4]
     eve.send(Server.dates.confirm(march(4), b))

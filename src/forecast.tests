@@ -2,7 +2,7 @@ import server/scenarios { TestClient }
 import ./dates
 import ./filling { Candidate, Slot }
 import ./helpers {
-  add_thursdays, approved, draft, editor, lineup, march, seen, submitted, wait_until, window,
+  add_thursdays, approved, calendar, draft, editor, march, seen, submitted, wait_until, window,
   writer,
 }
 import ./main { play }
@@ -55,7 +55,7 @@ test "while a writer is disabled, only their submitted pieces could fill a date"
     expect could_fill(eve) == "B R S"
 
     eve.send(Server.people.set_disabled(ann_id, true))
-    expect could_fill(eve) == "S" and lineup(eve) == "A -"
+    expect could_fill(eve) == "S" and calendar(eve) == "A4 -11"
     eve.send(Server.review.send_back(seen(eve, s), "Shorter."))
     expect could_fill(eve) == ""
     scenarios.kill()
@@ -116,7 +116,7 @@ test "a new last date saves one piece, and takes the next out of reserve" {
   play(() => {
     eve = five_pieces()
     _ = eve.send(Server.dates.add(march(16), :weekly, 1))
-    expect lineup(eve) == "A B C" and spares(eve) == ("D", "E")
+    expect calendar(eve) == "A4 B11 C16" and spares(eve) == ("D", "E")
   })
 }
 

@@ -120,8 +120,8 @@ pub fn to_confirm(reader: TestClient) -> List<Int> {
 
 // What a form would begin from, if it were opened now on that day's issue.
 pub fn opened(reader: TestClient, day: Int) -> Opened {
-  calendar = reader.send(Server.dates.list())
-  revision = (calendar.past + calendar.coming).first_where(it => it.date == march(day))?.revision
+  shown = reader.send(Server.dates.list())
+  revision = (shown.past + shown.coming).first_where(it => it.date == march(day))?.revision
   Opened { date: march(day), revision: revision else 0 }
 }
 
@@ -142,8 +142,15 @@ pub fn record(by: TestClient, day: Int, piece_id: Text?, reason: Str = "It was l
   by.send(Server.corrections.record(unrecorded(by, day, piece_id), reason))
 }
 
-// Such as "B4 C11 -18", for the issues on those days of March.
-pub fn dated(issues: [IssueCard]) -> Text {
+// Each issue's title and day of the month, with a dash for an empty one. Any that have gone out
+// come before a bar, as in "B4 | C11 -18".
+pub fn calendar(reader: TestClient) -> Text {
+  shown = reader.send(Server.dates.list())
+  if shown.past.is_empty() { return dated(shown.coming) }
+  "{dated(shown.past.reversed())} | {dated(shown.coming)}".trim()
+}
+
+fn dated(issues: [IssueCard]) -> Text {
   issues.map(issue => Text("{issue.piece?.title else "-"}{issue.date.day}")).join(" ")
 }
 
@@ -154,15 +161,4 @@ pub fn displaced(shown: Preview) -> Text {
       Text("{card.title} {card.stage.name}{card.date.map(it => Text(" {it.day}")) else ""}")
     })
     .join(", ")
-}
-
-// The titles on the coming dates, with a dash for an empty one.
-pub fn lineup(reader: TestClient) -> Text { titles(reader.send(Server.dates.list()).coming) }
-
-pub fn past_lineup(reader: TestClient) -> Text {
-  titles(reader.send(Server.dates.list()).past.reversed())
-}
-
-fn titles(issues: [IssueCard]) -> Text {
-  issues.map(issue => Text(issue.piece?.title else "-")).join(" ")
 }

@@ -2,9 +2,7 @@
 import server/scenarios { TestClient }
 import ./dates
 import ./forecast
-import ./helpers {
-  Sample, dated, displaced, march, opened, rewrite, sample, seen, stage_of, wait_until,
-}
+import ./helpers { Sample, calendar, displaced, march, opened, rewrite, sample, seen, stage_of, wait_until }
 import ./main { play }
 import ./pins
 import ./preview { Preview, Swap }
@@ -21,8 +19,6 @@ fn preview_of(by: TestClient, from: Int, to: Int) -> Preview {
   shown
 }
 
-fn coming(reader: TestClient) -> Text { dated(reader.send(Server.dates.list()).coming) }
-
 test "a moved date is filled like any other, and only an editor moves one" {
   play(() => {
     Sample { ann, eve, .. } = sample()
@@ -30,9 +26,9 @@ test "a moved date is filled like any other, and only an editor moves one" {
     shown = preview_of(eve, 11, 21)
     expect displaced(shown) == "C scheduled 18, A scheduled 21"
     expect shown.first_empty is none and shown.todays_swap is none
-    expect coming(ann) == "B4 C11 A18"
+    expect calendar(ann) == "B4 C11 A18"
     move(eve, 11, 21)
-    expect coming(ann) == "B4 C18 A21"
+    expect calendar(ann) == "B4 C18 A21"
   })
 }
 
@@ -61,7 +57,7 @@ test "a pin goes with its date, to a free day that could be added and is in its 
     }
 
     move(eve, 11, 12)
-    expect coming(ann) == "C4 B12 A18" and stage_of(ann, b) is :pinned
+    expect calendar(ann) == "C4 B12 A18" and stage_of(ann, b) is :pinned
   })
 }
 
@@ -71,9 +67,9 @@ test "today's issue can be moved, with a warning, until it has gone out" {
     wait_until(march(4))
     expect preview_of(eve, 4, 5).todays_swap == Swap { was: "B", would_be: none }
     move(eve, 4, 5)
-    expect coming(ann) == "B5 C11 A18"
+    expect calendar(ann) == "B5 C11 A18"
     move(eve, 18, 4)
-    expect coming(ann) == "B4 C5 A11"
+    expect calendar(ann) == "B4 C5 A11"
     expect rewrite(ann, b, "Changed.") fails e and e.message.contains("goes out today")
 
     wait_until(march(5))

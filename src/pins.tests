@@ -1,7 +1,6 @@
 import server/scenarios
 import ./helpers {
-  add_thursdays, approved, editor, lineup, march, past_lineup, rewrite, seen, submitted, wait_until,
-  writer,
+  add_thursdays, approved, calendar, editor, march, rewrite, seen, submitted, wait_until, writer,
 }
 import ./main { play }
 import ./writing
@@ -16,9 +15,9 @@ test "a pinned piece stays put, even for one that expires sooner, until it's unp
     frogs = approved(ann, eve, "Frogs", 1, 30)
     eve.send(Server.pins.pin(march(11), seen(eve, frogs)))
     approved(ann, eve, "Toads", 11, 11)
-    expect lineup(ann) == "- Frogs -"
+    expect calendar(ann) == "-4 Frogs11 -18"
     eve.send(Server.pins.unpin(march(11), frogs))
-    expect lineup(ann) == "Frogs Toads -"
+    expect calendar(ann) == "Frogs4 Toads11 -18"
   })
 }
 
@@ -49,7 +48,7 @@ test "everything that would move a pinned piece is refused" {
     wait_until(march(12))
     expect eve.send(Server.pins.unpin(march(11), frogs.value.id)) fails e
       and e.message.contains("gone out")
-    expect past_lineup(ann) == "Toads Frogs"
+    expect calendar(ann) == "Toads4 Frogs11 |"
   })
 }
 

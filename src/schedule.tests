@@ -1,7 +1,7 @@
 import server/scenarios { kill, start }
 import ./helpers {
-  add_thursdays, approved, draft, editor, lineup, march, past_lineup, rewrite, seen, stage_of,
-  submitted, wait_until, writer,
+  add_thursdays, approved, calendar, draft, editor, march, rewrite, seen, stage_of, submitted,
+  wait_until, writer,
 }
 import ./main { play }
 import ./review
@@ -16,13 +16,13 @@ test "only approved pieces fill dates, and each decision reshuffles them" {
     draft(ann, "Newts", 1, 30)
     frogs = approved(ann, eve, "Frogs", 1, 30)
     toads = submitted(ann, "Toads", 1, 12)
-    expect lineup(ann) == "Frogs - -"
+    expect calendar(ann) == "Frogs4 -11 -18"
     eve.send(Server.review.approve(seen(eve, toads)))
-    expect lineup(ann) == "Toads Frogs -"
+    expect calendar(ann) == "Toads4 Frogs11 -18"
     rewrite(ann, toads, "Changed.")
-    expect lineup(ann) == "Frogs - -"
+    expect calendar(ann) == "Frogs4 -11 -18"
     eve.send(Server.review.send_back(seen(eve, frogs), "On second thought."))
-    expect lineup(ann) == "- - -"
+    expect calendar(ann) == "-4 -11 -18"
   })
 }
 
@@ -33,7 +33,7 @@ test "of two pieces that expire together, the one that was added first goes firs
     toads = submitted(ann, "Toads", 2, 30)
     approved(ann, eve, "Frogs", 1, 30)
     eve.send(Server.review.approve(seen(eve, toads)))
-    expect lineup(ann) == "Toads Frogs"
+    expect calendar(ann) == "Toads4 Frogs11"
   })
 }
 
@@ -56,11 +56,11 @@ test "dates that passed while the server was off keep what they had, whatever is
     kill()
     wait_until(march(12))
     start([])
-    expect (past_lineup(ann), lineup(ann)) == ("Frogs -", "- -")
+    expect calendar(ann) == "Frogs4 -11 | -18 -25"
 
     // Toads would have had March 4, and pushed Frogs on to a second date.
     approved(ann, eve, "Toads", 1, 30)
-    expect (past_lineup(ann), lineup(ann)) == ("Frogs -", "Toads -")
+    expect calendar(ann) == "Frogs4 -11 | Toads18 -25"
   })
 }
 
@@ -75,6 +75,6 @@ test "a piece can't be changed once its date has passed, even if nobody has been
     expect ann.send(Server.writing.take_back(frogs)) fails e and e.message == message
     expect ann.send(Server.writing.delete(frogs)) fails e and e.message == message
     expect eve.send(Server.review.send_back(frogs, "No.")) fails e and e.message == message
-    expect past_lineup(ann) == "Frogs"
+    expect calendar(ann) == "Frogs4 |"
   })
 }

@@ -1,7 +1,7 @@
 import test_tabs { css }
 import server/scenarios { wait }
 import ./dates
-import ./helpers { approved, editor, lineup, march, past_lineup, writer }
+import ./helpers { approved, calendar, editor, march, writer }
 import ./main { play }
 
 with scenarios
@@ -19,9 +19,9 @@ test "a date lasts until midnight in the zone that an editor chose" with test_ta
     tab.close()
 
     wait(19h + 58m)  // to 23:58 in New York
-    expect lineup(eve) == "-"
+    expect calendar(eve) == "-1"
     wait(2m)
-    expect lineup(eve) == ""
+    expect calendar(eve) == "-1 |"
   })
 }
 
@@ -33,7 +33,7 @@ test "a change of zone doesn't reopen a date that has passed" {
     wait(16h)  // to 01:00 on March 2, which is still March 1 in New York
     eve.send(Server.time_zone.set("America/New_York"))
     approved(eve, eve, "Toads", 1, 10)
-    expect (past_lineup(eve), lineup(eve)) == ("Frogs", "Toads")
+    expect calendar(eve) == "Frogs1 | Toads8"
   })
 }
 
@@ -50,7 +50,7 @@ test "a zone where it's already tomorrow is refused until today's issue has gone
     tab.click("Asia/Tokyo 1:00 AM")
     tab.click("Save")
     expect tab.has_text(css("dialog"), "an issue that hasn't gone out")
-    expect (past_lineup(eve), lineup(eve)) == ("", "Frogs -")
+    expect calendar(eve) == "Frogs1 -2"
 
     eve.send(Server.dates.mark_sent(march(1), frogs))
     wait(1s)
@@ -60,7 +60,7 @@ test "a zone where it's already tomorrow is refused until today's issue has gone
     eve.send(Server.time_zone.set("UTC"))
     approved(eve, eve, "Toads", 1, 10)
     expect eve.send(Server.dates.list()).today == march(1)
-    expect (past_lineup(eve), lineup(eve)) == ("Frogs", "Toads")
+    expect calendar(eve) == "Frogs1 | Toads2"
   })
 }
 

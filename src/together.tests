@@ -8,8 +8,8 @@ import ./corrections
 import ./dates { Calendar }
 import ./forecast
 import ./helpers {
-  Sample, add_thursdays, anyway, approved, editor, lineup, march, opened, past_lineup, rewrite,
-  sample, seen, status_of, story, submitted, unrecorded, wait_until, warning_from, writer,
+  Sample, add_thursdays, anyway, approved, calendar, editor, march, opened, rewrite, sample, seen,
+  status_of, story, submitted, unrecorded, wait_until, warning_from, writer,
 }
 import ./main { play }
 import ./pieces
@@ -51,14 +51,14 @@ test "an edit that races with the hold moving to its piece comes first, or is re
 
     replies = simulate(only: [], () => tasks.map_index(2, i => racing[i].send()))
     if replies[0].contains("goes out today") {
-      expect replies[1].status() == 200 and lineup(ann) == "Frogs"
+      expect replies[1].status() == 200 and calendar(ann) == "Frogs1"
       return
     }
 
     // The editor had agreed to Frogs, so they're asked again.
-    expect replies[1].contains("to nothing") and lineup(ann) == "Newts"
+    expect replies[1].contains("to nothing") and calendar(ann) == "Newts1"
     anyway(warned => eve.send(Server.review.send_back(newts, "Shorter.", warned)))
-    expect lineup(ann) == "-"
+    expect calendar(ann) == "-1"
   })
 }
 
@@ -71,9 +71,9 @@ test "of three editors who pin one piece to different dates at once, one succeed
       tasks.map_index(3, i => editors[i].post_call(Server.pins.pin(march(4 + 7 * i), frogs)))
     })
 
+    winner = replies.find_where(reply => reply.status() == 200) else panic("all were refused")
     expect replies.count(reply => reply.status() == 200) == 1
-    expect lineup(editors[0])
-      == replies.map(reply => Text(if reply.status() == 200 { "Frogs" } else { "-" })).join(" ")
+    expect calendar(editors[0]) == ["Frogs4 -11 -18", "-4 Frogs11 -18", "-4 -11 Frogs18"][winner]
   })
 }
 
@@ -86,7 +86,7 @@ test "an approval is saved once, even if the server crashes or its disk fails" {
       (eve.with_header("idempotency-key", "once"), Server.review.approve(seen(eve, id)))
     _ = simulate(() => same_call.post_call(approval))
     same_call.send(approval)
-    expect lineup(ann) == "Frogs -"
+    expect calendar(ann) == "Frogs4 -11"
     expect ann.send(Server.pieces.one(id)).history.count(line => line.step is :approved) == 1
   })
 }
@@ -102,8 +102,8 @@ test "of two editors who correct one issue at once, one succeeds and is listed" 
 
     replies = simulate(only: [], () => tasks.map_index(2, i => racing[i].send()))
     expect replies.count(reply => reply.status() == 200) == 1
-    expect (past_lineup(eve), eve.send(Server.corrections.list()).map(line => line.who))
-      == if replies[0].status() == 200 { ("A", ["eve"]) } else { ("", ["flo"]) }
+    expect (calendar(eve), eve.send(Server.corrections.list()).map(line => line.who))
+      == if replies[0].status() == 200 { ("A4 | B11 C18", ["eve"]) } else { ("B11 C18", ["flo"]) }
   })
 }
 
@@ -123,8 +123,11 @@ test "of two editors who record one day, or one piece, at once, one succeeds and
     is_flos = replies[1].status() == 200
     expect eve.send(Server.corrections.list()).map(line => line.who)
       == [if is_flos { "flo" } else { "eve" }]
-    expect "{past_lineup(eve)}, {lineup(eve)}"
-      == if is_flos and is_same_day { "A B, C -" } else { "C B, A -" }
+    expect calendar(eve) == match (is_flos, is_same_day) {
+      (true, true) => "A2 B4 | C11 -18"
+      (true, false) => "C3 B4 | A11 -18"
+      (false, _) => "C2 B4 | A11 -18"
+    }
   })
 }
 
@@ -141,7 +144,7 @@ test "of a correction, a pin and a deletion that all want one piece, one succeed
     replies = simulate(only: [], () => tasks.map_index(3, i => racing[i].send()))
     winner = replies.find_where(reply => reply.status() == 200) else panic("all were refused")
     expect replies.count(reply => reply.status() == 200) == 1
-    expect "{past_lineup(eve)}, {lineup(eve)}" == ["A, B C", "B, A C", "B, C -"][winner]
+    expect calendar(eve) == ["A4 | B11 C18", "B4 | A11 C18", "B4 | C11 -18"][winner]
   })
 }
 
@@ -153,7 +156,7 @@ test "a correction is saved once and whole, even if the server crashes or its di
     correction = Server.corrections.save(opened(eve, 4), :called_off, "Snow.")
     _ = simulate(() => same_call.post_call(correction))
     same_call.send(correction)
-    expect lineup(ann) == "B C" and ann.send(Server.corrections.list()).size == 1
+    expect calendar(ann) == "B11 C18" and ann.send(Server.corrections.list()).size == 1
     expect ann.send(Server.pieces.one(b)).history.count(it => it.step is :did_not_go_out(_)) == 1
   })
 }
@@ -209,7 +212,7 @@ fn make_and_check(moves: [Move]) {
   check_could_fill(ann)
 }
 
-fn make(move: Move, ann: TestClient, eve: TestClient, calendar: Calendar) {
+fn make(move: Move, ann: TestClient, eve: TestClient, shown: Calendar) {
   all = eve.send(Server.pieces.list())
   match move {
     :hand_in(first, length) => submitted(ann, "Toads", 1 + 4 * first, 1 + 4 * (first + length))
@@ -218,16 +221,16 @@ fn make(move: Move, ann: TestClient, eve: TestClient, calendar: Calendar) {
       kill()
       start([])
     }
-    _ if all.is_empty() or calendar.coming.is_empty() => {}
+    _ if all.is_empty() or shown.coming.is_empty() => {}
     :approve(n) =>
       go_on(warned => eve.send(Server.review.approve(seen(eve, nth(all, n).id), warned)))
     :revise(n) => rewrite(ann, nth(all, n).id, "Revision {nth(all, n).version.revision + 1}.")
     :delete(n) => ann.send(Server.writing.delete(seen(ann, nth(all, n).id)))
     :pin(n, issue) => {
-      date = nth(calendar.coming, issue).date
+      date = nth(shown.coming, issue).date
       go_on(warned => eve.send(Server.pins.pin(date, seen(eve, nth(all, n).id), warned)))
     }
-    :remove_date(issue) => eve.send(Server.dates.remove(nth(calendar.coming, issue).date))
+    :remove_date(issue) => eve.send(Server.dates.remove(nth(shown.coming, issue).date))
   }
 }
 

@@ -1,10 +1,7 @@
 // The hold on the piece that today's issue shows.
 import server/scenarios { TestClient }
 import ./dates
-import ./helpers {
-  add_thursdays, anyway, approved, editor, lineup, march, past_lineup, rewrite, seen, stage_of,
-  wait_until, writer,
-}
+import ./helpers { add_thursdays, anyway, approved, calendar, editor, march, rewrite, seen, stage_of, wait_until, writer }
 import ./main { play }
 import ./pins
 import ./review
@@ -34,7 +31,7 @@ test "today's piece can't be edited, taken back or deleted, even by a writer who
     wait_until(march(4))
     expect_refusals(author, b, held)
     wait_until(march(5))
-    expect (past_lineup(eve), lineup(eve)) == ("B", "A")
+    expect calendar(eve) == "B4 | A11"
   })
 }
 
@@ -44,7 +41,7 @@ test "a piece isn't held on the day before its issue" {
     (_, b) = two_pieces(ann, editor())
     wait_until(march(3))
     rewrite(ann, b, "Mended.")
-    expect stage_of(ann, b) is :submitted and lineup(ann) == "A -"
+    expect stage_of(ann, b) is :submitted and calendar(ann) == "A4 -11"
   })
 }
 
@@ -54,7 +51,7 @@ test "a later issue's piece isn't held" {
     (a, _) = two_pieces(ann, editor())
     wait_until(march(4))
     rewrite(ann, a, "Mended.")
-    expect lineup(ann) == "B -"
+    expect calendar(ann) == "B4 -11"
   })
 }
 
@@ -64,13 +61,13 @@ test "the hold moves when an editor returns today's piece, and again when they a
     (a, b) = two_pieces(ann, eve)
     wait_until(march(4))
     anyway(warned => eve.send(Server.review.send_back(seen(eve, b), "There's a typo.", warned)))
-    expect lineup(ann) == "A -"
+    expect calendar(ann) == "A4 -11"
     expect_refusals(ann, a, held)
 
     rewrite(ann, b, "No typo.")
     ann.send(Server.writing.submit(seen(ann, b)))
     anyway(warned => eve.send(Server.review.approve(seen(eve, b), warned)))
-    expect lineup(ann) == "B A"
+    expect calendar(ann) == "B4 A11"
     expect_refusals(ann, b, held)
     rewrite(ann, a, "Mended.")
   })

@@ -1,17 +1,14 @@
 import test_tabs { BrowserTab, css }
 import server/scenarios { becomes_true, wait }
-import ../helpers {
-  Sample, add_thursdays, approved, editor, march, opened, sample, seen, wait_until, writer,
-}
+import ../helpers { Sample, add_thursdays, approved, editor, march, opened, sample, seen, wait_until, writer }
 import ../main { play }
 import ../dates
 import ../pins
+import ./reading { consequences }
 
 with scenarios, test_tabs
 
 fn titles(tab: BrowserTab) -> List<Text> { tab.texts(css(".issues .headline")) }
-
-pub fn consequences(tab: BrowserTab) -> List<Text> { tab.texts(css(".consequences :is(p, li)")) }
 
 test "an editor adds a series of dates, goes on from its end, and removes one" {
   play(() => {

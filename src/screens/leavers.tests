@@ -3,10 +3,7 @@ import test_tabs { css }
 import server/scenarios { TestClient, becomes_true }
 import ../../share/stage { Stage }
 import ../dates
-import ../helpers {
-  Sample, add_thursdays, approved, draft, editor, lineup, march, sample, seen, stage_of, submitted,
-  wait_until, writer,
-}
+import ../helpers { Sample, add_thursdays, approved, calendar, draft, editor, march, sample, seen, stage_of, submitted, wait_until, writer }
 import ../main { play }
 import ../people { invited }
 import ../pins
@@ -70,7 +67,7 @@ test "an editor can still approve what a writer submitted before they left" {
     tab.click("Herons")
     expect tab.is_visible("If it were approved now, it would run on Mar 11, the first empty date.")
     tab.click("Approve")
-    expect lineup(eve) == "Frogs Herons"
+    expect calendar(eve) == "Frogs4 Herons11"
   })
 }
 
@@ -101,7 +98,7 @@ test "an editor is told that a piece's writer has left before they return it, an
     expect tab.texts(css("dialog .warning")) == [return_warning]
     tab.type("What should change?", "There's a typo.")
     tab.click("Return it")
-    expect lineup(eve) == "C A D" and tab.texts(css(".standing")) == [has_left]
+    expect calendar(eve) == "C4 A11 D18" and tab.texts(css(".standing")) == [has_left]
 
     tab.visit("/pieces/{d}")
     tab.click("Return to writer")

@@ -1,13 +1,11 @@
 // What the page shows of past issues, and how an editor confirms or corrects one.
 import test_tabs { BrowserTab, css }
 import server/scenarios { becomes_true, wait }
-import ../helpers {
-  Sample, approved, correct, editor, lineup, march, past_lineup, sample, seen, wait_until,
-}
+import ../helpers { Sample, approved, calendar, correct, editor, march, sample, seen, wait_until }
 import ../main { play }
 import ../pins
 import ../writing
-import ./calendar { consequences }
+import ./reading { consequences }
 
 with scenarios, test_tabs
 
@@ -92,7 +90,7 @@ test "an editor calls off an issue from the desk, having read what that would do
 
     save(tab)
     expect tab.count(css("dialog, nav .badge, #to-confirm")) == 0
-    expect (past_lineup(eve), lineup(eve)) == ("", "B C")
+    expect calendar(eve) == "B11 C18"
   })
 }
 
@@ -135,7 +133,7 @@ test "the form offers today's piece unless it's pinned, and warns that today's w
     ]
 
     save(tab)
-    expect (past_lineup(eve), lineup(eve)) == ("C", "B A")
+    expect calendar(eve) == "C4 | B11 A18"
   })
 }
 
@@ -150,7 +148,7 @@ test "a day that rules out the chosen piece asks for another, and today can't be
     expect offered(tab) == ["Choose a piece", "A, by ann"]
     expect consequences(tab) == ["That day is outside the piece's window."]
     save(tab)
-    expect past_lineup(eve) == "B C"
+    expect calendar(eve) == "B4 C11 | A18"
 
     tab.type("On", "2027-03-11")
     save(tab)
@@ -160,7 +158,7 @@ test "a day that rules out the chosen piece asks for another, and today can't be
     tab.type("With", "Nothing: it went empty")
     expect consequences(tab) == ["No coming date would be empty.", "“B” would have expired."]
     save(tab)
-    expect past_lineup(eve) == "C -"
+    expect calendar(eve) == "C11 -13 | A18"
   })
 }
 
@@ -172,7 +170,8 @@ test "a blank or a long reason is refused" {
     tab.click("Correct Mar 4")
     tab.click("It was called off")
     save(tab, reason: each(" ", "x".repeat(201)))
-    expect tab.is_visible("Give a reason of up to 200 characters.") and past_lineup(eve) == "B"
+    expect tab.is_visible("Give a reason of up to 200 characters.")
+      and calendar(eve) == "B4 | C11 A18"
   })
 }
 
@@ -191,7 +190,7 @@ test "the second of two editors is refused, and keeps their reason" {
     wait(5s)
     second.click("Save the correction")
     expect second.has_text(css("dialog .form-error"), "changed since you opened this form")
-    expect second.value("Reason") == "Snow." and (past_lineup(eve), lineup(eve)) == ("A", "B C")
+    expect second.value("Reason") == "Snow." and calendar(eve) == "A4 | B11 C18"
 
     second.click("Cancel")
     second.visit("/calendar?period=past")
@@ -243,7 +242,7 @@ test "an editor puts back an issue that they called off, and everyone reads both
     fill_in_record(office, "2027-03-04", "B, by ann", reason: "Called off by mistake.")
     office.click("Record it")
     expect office.texts(css("dialog, .issues :is(.headline, .badge, button)")) == ["B", "Correct"]
-    expect lineup(eve) == "C A"
+    expect calendar(eve) == "B4 | C11 A18"
 
     home.reload()
     expect home.texts(css("#corrections p")) == [
@@ -275,11 +274,11 @@ test "the form for recording says what it would do, and refuses the second of tw
     ]
 
     first.click("Record it")
-    expect (past_lineup(eve), lineup(eve)) == ("C B", "A -")
+    expect calendar(eve) == "C2 B4 | A11 -18"
     wait(5s)
     second.click("Record it")
     expect second.has_text(css("dialog .form-error"), "since you opened this form")
-    expect second.value("Reason") == "It was left out." and past_lineup(eve) == "C B"
+    expect second.value("Reason") == "It was left out." and calendar(eve) == "C2 B4 | A11 -18"
   })
 }
 

@@ -1,10 +1,7 @@
 // What the page says of the piece that goes out today.
 import test_tabs { BrowserTab, css }
 import server/scenarios { TestClient, wait }
-import ../helpers {
-  Sample, add_thursdays, anyway, approved, editor, lineup, march, past_lineup, rewrite, sample,
-  seen, status_of, submitted, wait_until, writer,
-}
+import ../helpers { Sample, add_thursdays, anyway, approved, calendar, editor, march, rewrite, sample, seen, status_of, submitted, wait_until, writer }
 import ../main { play }
 import ../dates
 import ../pieces
@@ -29,7 +26,7 @@ test "a save is refused once the issue's day begins in the newsletter's zone, an
     tab.type("Text", "Mended.")
     wait(if is_late { 10m } else { 4m })
     tab.click("Save changes")
-    expect lineup(ann) == if is_late { "B A" } else { "A -" }
+    expect calendar(ann) == if is_late { "B4 A11" } else { "A4 -11" }
     if not is_late { return }
 
     expect tab.has_text(css("form"), held) and tab.texts(css("main > .warning")) == [held]
@@ -95,15 +92,15 @@ test "an approval that would replace today's piece can be canceled, or can go on
     x = submitted(ann, "X", 1, 5)
     tab = eve.open_tab("/pieces/{x}")
     tab.click("Approve")
-    expect lineup(eve) == "B C A" and warning(tab) == warning_of("B", "“X”")
+    expect calendar(eve) == "B4 C11 A18" and warning(tab) == warning_of("B", "“X”")
     tab.click("Cancel")
-    expect status_of(eve, x) is :submitted and lineup(eve) == "B C A"
+    expect status_of(eve, x) is :submitted and calendar(eve) == "B4 C11 A18"
     expect not tab.is_visible("Approved.")
 
     wait(1s)
     tab.click("Approve")
     tab.click("Approve anyway")
-    expect lineup(eve) == "X B C" and tab.is_visible("Approved.")
+    expect calendar(eve) == "X4 B11 C18" and tab.is_visible("Approved.")
   })
 }
 
@@ -114,9 +111,9 @@ test "pinning today's piece to another date warns first" {
     tab = eve.open_tab("/calendar")
     tab.click("Pin a piece to Mar 11")
     tab.click("Pin B")
-    expect lineup(eve) == "B C A" and warning(tab) == warning_of("B", "“C”")
+    expect calendar(eve) == "B4 C11 A18" and warning(tab) == warning_of("B", "“C”")
     tab.click("Pin anyway")
-    expect lineup(eve) == "C B A" and tab.count(css("dialog")) == 0
+    expect calendar(eve) == "C4 B11 A18" and tab.count(css("dialog")) == 0
   })
 }
 
@@ -130,14 +127,14 @@ test "returning today's piece warns first, and canceling keeps the note" {
     tab.click("Return it")
     expect warning(tab) == warning_of("B", "“C”")
     tab.press("escape")
-    expect lineup(eve) == "B C A" and tab.value("What should change?") == "There's a typo."
+    expect calendar(eve) == "B4 C11 A18" and tab.value("What should change?") == "There's a typo."
 
     wait(5s)
     tab.reload()
     tab.click("Return to writer")
     tab.click("Return it")
     tab.click("Return it anyway")
-    expect lineup(eve) == "C A -" and tab.texts(css(".return-note p")) == ["There's a typo."]
+    expect calendar(eve) == "C4 A11 -18" and tab.texts(css(".return-note p")) == ["There's a typo."]
   })
 }
 
@@ -149,9 +146,9 @@ test "unpinning today's piece warns if another would take its place" {
     wait_until(march(4))
     tab = eve.open_tab("/calendar")
     tab.click("Unpin Mar 4")
-    expect lineup(eve) == "A B C" and warning(tab) == warning_of("A", "“B”")
+    expect calendar(eve) == "A4 B11 C18" and warning(tab) == warning_of("A", "“B”")
     tab.click("Unpin anyway")
-    expect lineup(eve) == "B C A"
+    expect calendar(eve) == "B4 C11 A18"
   })
 }
 
@@ -165,7 +162,7 @@ test "an approval that leaves today's piece alone asks nothing" {
     tab = eve.open_tab("/pieces/{id}")
     tab.click("Approve")
     expect tab.is_visible("Approved.") and warning(tab).is_empty()
-    expect (past_lineup(eve), lineup(eve)) == if is_sent { ("B", "C A") } else { ("", "B Y C") }
+    expect calendar(eve) == if is_sent { "B4 | C11 A18" } else { "B4 Y11 C18" }
   })
 }
 
@@ -179,7 +176,7 @@ test "nothing is asked on the day before an issue" {
     eve.send(Server.pins.unpin(march(11), b))
     eve.send(Server.review.send_back(seen(eve, b), "Shorter."))
     approved(ann, eve, "X", 1, 5)
-    expect lineup(eve) == "X C A"
+    expect calendar(eve) == "X4 C11 A18"
   })
 }
 
@@ -194,7 +191,7 @@ test "going on after a warning doesn't approve what the writer changed while it 
     wait(each(0s, 5s))  // in which the screen behind the warning catches up
     tab.click("Approve anyway")
     expect tab.has_text(css("body"), "Read the changes first.")
-    expect status_of(eve, x) is :submitted and lineup(eve) == "B C A"
+    expect status_of(eve, x) is :submitted and calendar(eve) == "B4 C11 A18"
   })
 }
 
@@ -211,7 +208,7 @@ test "an editor is warned again if today's piece has become another while they w
     expect status_of(eve, x) is :submitted and warning(tab) == warning_of(title, "“X”")
     wait(1s)
     tab.click("Approve anyway")
-    expect lineup(eve) == "X B C"
+    expect calendar(eve) == "X4 B11 C18"
   })
 }
 
@@ -223,7 +220,7 @@ test "the warning fits a phone, whatever the title, and a double click doesn't g
     tab = eve.open_tab("/pieces/{submitted(ann, "X", 1, 5)}")
     tab.resize(390, 800)
     tab.double_click("Approve")
-    expect warning(tab) == warning_of(title, "“X”") and lineup(eve) == title
+    expect warning(tab) == warning_of(title, "“X”") and calendar(eve) == "{title}1"
     expect not tab.overflows_horizontally(css("html, dialog"))
   })
 }
