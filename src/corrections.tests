@@ -1,6 +1,9 @@
 import server/scenarios { TestClient, kill, start, wait }
 import ../share/date_window { DateWindow }
-import ./helpers { Sample, calendar, correct, editor, march, opened, record, rewrite, sample, seen, stage_of, story, submitted, to_confirm, unrecorded, wait_until }
+import ./helpers {
+  Sample, calendar, correct, editor, march, opened, record, revise, rewrite, sample, seen, stage_of,
+  story, submitted, to_confirm, unrecorded, wait_until,
+}
 import ./history { Step }
 import ./main { play }
 import ./piece { Content }
@@ -107,7 +110,7 @@ test "a freed piece drops into no other past issue, and can be put back while it
     wait_until(march(13))
     expect stage_of(ann, b) is :expired
     if each(true, false) {
-      _ = ann.send(Server.writing.revise(b, calls.Edit.of(story("B", 1, 12), story("B", 1, 25))))
+      revise(ann, b, story("B", 1, 25))
       expect refusal(eve, :went_out(march(4), b)) == "That piece isn't approved."
       return
     }

@@ -1,6 +1,6 @@
 import server/scenarios
 import ./helpers {
-  Sample, add_thursdays, anyway, approved, calendar, editor, march, sample, seen, stage_of,
+  Sample, add_thursdays, approved, calendar, editor, go_ahead, march, sample, seen, stage_of,
   submitted, to_confirm, wait_until, writer,
 }
 import ./main { play }
@@ -68,7 +68,7 @@ test "today's issue can change until it's marked as sent" {
     _ = eve.send(Server.dates.add(march(1), :weekly, 2))
     frogs = approved(ann, eve, "Frogs", 1, 30)
     toads = submitted(ann, "Toads", 1, 20)
-    anyway(warned => eve.send(Server.review.approve(seen(eve, toads), warned)))
+    expect go_ahead(warned => eve.send(Server.review.approve(seen(eve, toads), warned))) is :warned
     expect eve.send(Server.dates.mark_sent(march(1), frogs)) fails e
       and e.message.contains("has changed")
     expect eve.send(Server.dates.mark_sent(march(8), frogs)) fails e

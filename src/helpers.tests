@@ -13,6 +13,7 @@ import ./desk
 import ./people { invited }
 import ./piece { Content, Status, Version }
 import ./pieces
+import ./pins
 import ./preview { Preview }
 import ./review
 import ./writing
@@ -73,11 +74,14 @@ pub fn warning_from(decide: fn() fails CallError) -> Text? {
   none
 }
 
-// Makes a decision that gets that warning, and goes on.
-pub fn anyway(decide: fn(Text?) fails CallError) {
-  warned = warning_from(() => decide(none))
-  expect warned is not none
-  decide(warned)
+pub type Asked = warned | not_warned
+
+// Makes a decision whether or not it gets that warning. One that gets as far as the warning has
+// nothing else to be refused for.
+pub fn go_ahead(decide: fn(Text?) fails CallError) -> ignorable Asked {
+  warned = warning_from(() => decide(none)) else return :not_warned
+  decide(warned) catch refusal { panic("refused after the warning: {refusal.message}") }
+  :warned
 }
 
 // What someone would see of a piece if they opened it now.
@@ -87,13 +91,45 @@ pub fn seen(reader: TestClient, id: Str) -> Seen<Version> {
 
 pub fn status_of(reader: TestClient, id: Str) -> Status { seen(reader, id).value.status }
 
-pub fn rewrite(author: TestClient, id: Str, text: Str) {
+// Saves a piece's form, as if it had just been opened.
+pub fn revise(author: TestClient, id: Str, entered: Content) {
   current = author.send(Server.writing.content(id))
-  _ = author.send(Server.writing.revise(id, Edit.of(current, Content { ..current, text })))
+  _ = author.send(Server.writing.revise(id, Edit.of(current, entered)))
+}
+
+// Changes only the text.
+pub fn rewrite(author: TestClient, id: Str, text: Str) {
+  revise(author, id, Content { ..author.send(Server.writing.content(id)), text })
 }
 
 pub fn stage_of(reader: TestClient, id: Str) -> Stage {
   reader.send(Server.pieces.one(id)).card.stage
+}
+
+// Adds the newsletter's only piece, takes it to this stage, and returns its id.
+pub fn piece_at(stage: Stage, ann: TestClient, eve: TestClient) -> Text {
+  latest = if stage is :reserve { 30 } else { 1 }
+  id = if stage is :draft {
+    draft(ann, "Frogs", 1, latest)
+  } else {
+    submitted(ann, "Frogs", 1, latest)
+  }
+
+  if stage is not :draft | :submitted { eve.send(Server.review.approve(seen(eve, id))) }
+  if stage is :scheduled | :pinned | :published {
+    _ = eve.send(Server.dates.add(march(1), :daily, 1))
+  }
+
+  match stage {
+    :returned => eve.send(Server.review.send_back(seen(eve, id), "Shorter."))
+    :pinned => eve.send(Server.pins.pin(march(1), seen(eve, id)))
+    :published => eve.send(Server.dates.mark_sent(march(1), id))
+    :expired => wait_until(march(2))
+    :draft | :submitted | :scheduled | :reserve | :at_risk => {}
+  }
+
+  expect stage_of(eve, id) == stage
+  id
 }
 
 // Adds March 4, 11, 18 and so on.
@@ -101,7 +137,7 @@ pub fn add_thursdays(by: TestClient, count: Int) {
   _ = by.send(Server.dates.add(march(4), :weekly, count))
 }
 
-// The ticket's calendar, whose dates show B, C and A. Ann wrote them all, and Eve is an editor.
+// March 4, 11 and 18 show B, C and A. Ann wrote them all, and Eve is an editor.
 pub data Sample { ann: TestClient, eve: TestClient, a: Text, b: Text, c: Text }
 
 pub fn sample() -> Sample {

@@ -1,7 +1,6 @@
 // Compares the server with a plain model of the newsletter, which is written from SPEC.md and
 // NOTES.md. A server that refused everything would keep every proved rule, so this also expects
 // that a call is refused only if the model refuses it.
-import calls { Edit }
 import server/scenarios { TestClient, wait }
 import ./account { signed_in }
 import ./cards { IssueCard, PieceCard }
@@ -10,12 +9,12 @@ import ./corrections
 import ./dates
 import ./forecast { Rescue }
 import ./helpers {
-  approved, correct, draft, editor, opened, to_confirm, march, seen, story, submitted, warning_from,
-  record, unrecorded, writer,
+  approved, correct, draft, editor, march, opened, record, revise, seen, story, submitted,
+  to_confirm, unrecorded, warning_from, writer,
 }
 import ./main { play }
 import ./people { invited }
-import ./piece { Content, Status }
+import ./piece { Status }
 import ./pieces { Outlook }
 import ./pins
 import ./preview { Trial }
@@ -299,7 +298,7 @@ fn Newsletter.make(self, move: Move, today: Int, warned: Text? = none) {
     :move_window(which, one_end, other_end) => {
       was = @ann.send(Server.writing.content(@ids[which]))
       moved = story("{was.title}!", min(one_end, other_end), max(one_end, other_end))
-      _ = @ann.send(Server.writing.revise(@ids[which], Edit.of(was, moved)))
+      revise(@ann, @ids[which], moved)
     }
     :pin(which, day) => @eve.send(Server.pins.pin(march(day), seen(@eve, @ids[which]), warned))
     :unpin(which, day) => @eve.send(Server.pins.unpin(march(day), @ids[which], warned))

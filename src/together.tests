@@ -1,5 +1,5 @@
 // What happens between people: calls that race, a server that crashes, and weeks of mixed use.
-import calls { CallError, Edit }
+import calls { Edit }
 import tasks
 import server/scenarios { TestClient, kill, start, wait }
 import ./account { signed_in }
@@ -8,8 +8,8 @@ import ./corrections
 import ./dates { Calendar }
 import ./forecast
 import ./helpers {
-  Sample, add_thursdays, anyway, approved, calendar, editor, march, opened, rewrite, sample, seen,
-  status_of, story, submitted, unrecorded, wait_until, warning_from, writer,
+  Sample, add_thursdays, approved, calendar, editor, go_ahead, march, opened, revise, rewrite,
+  sample, seen, status_of, story, submitted, unrecorded, wait_until, warning_from, writer,
 }
 import ./main { play }
 import ./pieces
@@ -57,7 +57,8 @@ test "an edit that races with the hold moving to its piece comes first, or is re
 
     // The editor had agreed to Frogs, so they're asked again.
     expect replies[1].contains("to nothing") and calendar(ann) == "Newts1"
-    anyway(warned => eve.send(Server.review.send_back(newts, "Shorter.", warned)))
+    expect go_ahead(warned => eve.send(Server.review.send_back(newts, "Shorter.", warned)))
+      is :warned
     expect calendar(ann) == "-1"
   })
 }
@@ -223,22 +224,15 @@ fn make(move: Move, ann: TestClient, eve: TestClient, shown: Calendar) {
     }
     _ if all.is_empty() or shown.coming.is_empty() => {}
     :approve(n) =>
-      go_on(warned => eve.send(Server.review.approve(seen(eve, nth(all, n).id), warned)))
+      go_ahead(warned => eve.send(Server.review.approve(seen(eve, nth(all, n).id), warned)))
     :revise(n) => rewrite(ann, nth(all, n).id, "Revision {nth(all, n).version.revision + 1}.")
     :delete(n) => ann.send(Server.writing.delete(seen(ann, nth(all, n).id)))
     :pin(n, issue) => {
       date = nth(shown.coming, issue).date
-      go_on(warned => eve.send(Server.pins.pin(date, seen(eve, nth(all, n).id), warned)))
+      go_ahead(warned => eve.send(Server.pins.pin(date, seen(eve, nth(all, n).id), warned)))
     }
     :remove_date(issue) => eve.send(Server.dates.remove(nth(shown.coming, issue).date))
   }
-}
-
-// Makes a decision whether or not it gets the warning about today's piece. One that gets as far as
-// that has nothing else to be refused for.
-fn go_on(decide: fn(Text?) fails CallError) {
-  warned = warning_from(() => decide(none)) else return
-  decide(warned) catch refusal { panic("refused after the warning: {refusal.message}") }
 }
 
 fn nth<T: Copy>(items: [T], n: Int) -> T { items[n % items.size] }

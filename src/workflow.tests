@@ -1,7 +1,10 @@
 // The hold on the piece that today's issue shows.
 import server/scenarios { TestClient }
 import ./dates
-import ./helpers { add_thursdays, anyway, approved, calendar, editor, march, rewrite, seen, stage_of, wait_until, writer }
+import ./helpers {
+  add_thursdays, approved, calendar, editor, go_ahead, march, rewrite, seen, stage_of, wait_until,
+  writer,
+}
 import ./main { play }
 import ./pins
 import ./review
@@ -60,13 +63,15 @@ test "the hold moves when an editor returns today's piece, and again when they a
     (ann, eve) = (writer(), editor())
     (a, b) = two_pieces(ann, eve)
     wait_until(march(4))
-    anyway(warned => eve.send(Server.review.send_back(seen(eve, b), "There's a typo.", warned)))
+    expect go_ahead(
+      warned => eve.send(Server.review.send_back(seen(eve, b), "There's a typo.", warned))
+    ) is :warned
     expect calendar(ann) == "A4 -11"
     expect_refusals(ann, a, held)
 
     rewrite(ann, b, "No typo.")
     ann.send(Server.writing.submit(seen(ann, b)))
-    anyway(warned => eve.send(Server.review.approve(seen(eve, b), warned)))
+    expect go_ahead(warned => eve.send(Server.review.approve(seen(eve, b), warned))) is :warned
     expect calendar(ann) == "B4 A11"
     expect_refusals(ann, b, held)
     rewrite(ann, a, "Mended.")
@@ -78,7 +83,7 @@ test "a pin on today keeps its own rule, and removing today's date ends the hold
     (ann, eve) = (writer(), editor())
     (a, b) = two_pieces(ann, eve)
     wait_until(march(4))
-    anyway(warned => eve.send(Server.pins.pin(march(4), seen(eve, a), warned)))
+    expect go_ahead(warned => eve.send(Server.pins.pin(march(4), seen(eve, a), warned))) is :warned
     expect_refusals(ann, a, "This piece is pinned to a date. An editor has to unpin it first.")
     rewrite(ann, b, "Mended.")
 

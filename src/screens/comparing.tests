@@ -1,10 +1,9 @@
 // What an editor is shown of a writer's changes.
-import calls { Edit }
 import test_tabs { BrowserTab, css }
 import time { Date }
-import server/scenarios { TestClient, wait }
+import server/scenarios { wait }
 import ../../share/date_window { DateWindow }
-import ../helpers { editor, march, rewrite, seen, status_of, story, submitted, writer }
+import ../helpers { editor, march, revise, rewrite, seen, status_of, story, submitted, writer }
 import ../main { play }
 import ../piece { Content }
 import ../review
@@ -42,21 +41,15 @@ test "both comparisons show where a blank line was added or removed" {
   })
 }
 
-fn save(author: TestClient, id: Str, content: Content) {
-  _ = author.send(
-    Server.writing.revise(id, Edit.of(author.send(Server.writing.content(id)), content))
-  )
-}
-
 // Eve opens one version, and Ann saves another. Her save in between makes sure of a notice.
 fn compare(before: Content, after: Content) -> BrowserTab {
   ann = writer()
   id = submitted(ann, "Frogs", 1, 20)
-  save(ann, id, before)
+  revise(ann, id, before)
   tab = editor().open_tab("/pieces/{id}")
   tab.set_network(:offline)
-  save(ann, id, story("In between", 1, 20))
-  save(ann, id, after)
+  revise(ann, id, story("In between", 1, 20))
+  revise(ann, id, after)
   tab.set_network(:ok)
   wait(30s)
   expect tab.is_visible("I've read the changes")

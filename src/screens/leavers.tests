@@ -2,8 +2,10 @@
 import test_tabs { css }
 import server/scenarios { TestClient, becomes_true }
 import ../../share/stage { Stage }
-import ../dates
-import ../helpers { Sample, add_thursdays, approved, calendar, draft, editor, march, sample, seen, stage_of, submitted, wait_until, writer }
+import ../helpers {
+  Sample, add_thursdays, approved, calendar, draft, editor, march, piece_at, sample, seen,
+  submitted, wait_until, writer,
+}
 import ../main { play }
 import ../people { invited }
 import ../pins
@@ -105,32 +107,6 @@ test "an editor is told that a piece's writer has left before they return it, an
     set_disabled(eve, "ann", false)
     expect becomes_true(5s, () => not tab.screen().contains("has left"))
   })
-}
-
-// Ann's one piece gets to this stage.
-pub fn piece_at(stage: Stage, ann: TestClient, eve: TestClient) -> Text {
-  latest = if stage is :reserve { 30 } else { 1 }
-  id = if stage is :draft {
-    draft(ann, "Frogs", 1, latest)
-  } else {
-    submitted(ann, "Frogs", 1, latest)
-  }
-
-  if stage is not :draft | :submitted { eve.send(Server.review.approve(seen(eve, id))) }
-  if stage is :scheduled | :pinned | :published {
-    _ = eve.send(Server.dates.add(march(1), :daily, 1))
-  }
-
-  match stage {
-    :returned => eve.send(Server.review.send_back(seen(eve, id), "Shorter."))
-    :pinned => eve.send(Server.pins.pin(march(1), seen(eve, id)))
-    :published => eve.send(Server.dates.mark_sent(march(1), id))
-    :expired => wait_until(march(2))
-    :draft | :submitted | :scheduled | :reserve | :at_risk => {}
-  }
-
-  expect stage_of(eve, id) == stage
-  id
 }
 
 test "at every stage until it's published, a piece says so just while its writer has left" {

@@ -3,9 +3,8 @@
 import test_tabs { BrowserTab, css }
 import server/scenarios { TestClient, wait }
 import ../../share/stage { Stage }
-import ../helpers { editor, rewrite, status_of }
+import ../helpers { editor, piece_at, rewrite, status_of }
 import ../main { play }
-import ./leavers { piece_at }
 
 with scenarios, test_tabs
 

@@ -16,7 +16,7 @@ fn written(author: TestClient, title: Str, text: Str) -> ignorable Text {
   id
 }
 
-// The ticket's pieces: a draft, a published one, and one in review.
+// A draft, a published piece, and one in review.
 fn three_pieces() -> Room {
   (ann, bo, eve) = (writer("Ann"), writer("Bo"), editor("Eve"))
   crossing = written(ann, "Last crossing", "Ruth Okafor will cast off the ferry at dawn.")
@@ -206,17 +206,17 @@ table Word | written: Str | plain: Str {
   marks    | ".*"         | ".*"
 }
 
-data Sample { is_anns: Bool, title: Word, text: [Word; 2] }
+data DrawnPiece { is_anns: Bool, title: Word, text: [Word; 2] }
 
 test "the table finds just what a plain search of each piece would" (
-  samples: [Sample; 4],
+  drawn: [DrawnPiece; 4],
   searches: [[Word; 2]; 3],
   is_editor: Bool,
 ) {
   set_time_limit(5m)
   play(() => {
     (ann, bo) = (writer("Ann"), writer("Bo"))
-    for n, it in samples {
+    for n, it in drawn {
       text = it.text.map(word => word.written).join("\n")
       written(if it.is_anns { ann } else { bo }, "{n} {it.title.written}", text)
     }
@@ -224,7 +224,7 @@ test "the table finds just what a plain search of each piece would" (
     tab = (if is_editor { editor() } else { ann }).open_tab("/pieces")
     for typed in searches {
       var found = List<Text>(), quoted = List<Text>()
-      for n, it in reverse samples {
+      for n, it in reverse drawn {
         row = "{it.title.plain} {if it.is_anns { "ann" } else { "bo" }} draft"
         text = if is_editor or it.is_anns { it.text.map(word => word.plain).join(" ") } else { "" }
         if not typed.all(word => "{row} {text}".contains(word.plain)) { continue }

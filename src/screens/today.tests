@@ -1,7 +1,10 @@
 // What the page says of the piece that goes out today.
 import test_tabs { BrowserTab, css }
 import server/scenarios { TestClient, wait }
-import ../helpers { Sample, add_thursdays, anyway, approved, calendar, editor, march, rewrite, sample, seen, status_of, submitted, wait_until, writer }
+import ../helpers {
+  Sample, add_thursdays, approved, calendar, editor, go_ahead, march, rewrite, sample, seen,
+  status_of, submitted, wait_until, writer,
+}
 import ../main { play }
 import ../dates
 import ../pieces
@@ -203,7 +206,7 @@ test "an editor is warned again if today's piece has become another while they w
     (x, w) = (submitted(ann, "X", 1, 5), seen(flo, submitted(ann, title, 1, 6)))
     tab = eve.open_tab("/pieces/{x}")
     tab.click("Approve")
-    anyway(warned => flo.send(Server.review.approve(w, warned)))
+    expect go_ahead(warned => flo.send(Server.review.approve(w, warned))) is :warned
     tab.click("Approve anyway")
     expect status_of(eve, x) is :submitted and warning(tab) == warning_of(title, "“X”")
     wait(1s)
