@@ -1,9 +1,6 @@
 import server/scenarios { TestClient, kill, start, wait }
 import ../share/date_window { DateWindow }
-import ./helpers {
-  Sample, calendar, correct, editor, march, opened, record, revise, rewrite, sample, seen, stage_of,
-  story, submitted, to_confirm, unrecorded, wait_until,
-}
+import ./helpers { Sample, calendar, correct, editor, march, opened, record, revise, rewrite, sample, seen, stage_of, story, submitted, to_confirm, unrecorded, wait_until }
 import ./history { Step }
 import ./main { play }
 import ./piece { Content }
@@ -59,7 +56,7 @@ test "confirming an issue is no correction, and nor is saying what the record sa
   })
 }
 
-test "an issue that's still to go out today holds its piece again" {
+test "an issue that's still to go out today keeps its piece from being changed" {
   play(() => {
     Sample { ann, eve, b, .. } = sample()
     wait_until(march(5))

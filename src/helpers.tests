@@ -14,7 +14,6 @@ import ./people { invited }
 import ./piece { Content, Status, Version }
 import ./pieces
 import ./pins
-import ./preview { Preview }
 import ./review
 import ./writing
 
@@ -188,13 +187,4 @@ pub fn calendar(reader: TestClient) -> Text {
 
 fn dated(issues: [IssueCard]) -> Text {
   issues.map(issue => Text("{issue.piece?.title else "-"}{issue.date.day}")).join(" ")
-}
-
-// Such as "B scheduled 11, A reserve".
-pub fn displaced(shown: Preview) -> Text {
-  shown.displaced
-    .map(card => {
-      Text("{card.title} {card.stage.name}{card.date.map(it => Text(" {it.day}")) else ""}")
-    })
-    .join(", ")
 }

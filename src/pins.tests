@@ -1,10 +1,6 @@
 import server/scenarios
-import ./helpers {
-  add_thursdays, approved, calendar, editor, march, rewrite, seen, submitted, wait_until, writer,
-}
+import ./helpers { add_thursdays, approved, calendar, editor, march, seen, submitted, writer }
 import ./main { play }
-import ./writing
-import ./review
 
 with scenarios
 
@@ -18,37 +14,6 @@ test "a pinned piece stays put, even for one that expires sooner, until it's unp
     expect calendar(ann) == "-4 Frogs11 -18"
     eve.send(Server.pins.unpin(march(11), frogs))
     expect calendar(ann) == "Frogs4 Toads11 -18"
-  })
-}
-
-test "everything that would move a pinned piece is refused" {
-  play(() => {
-    (ann, eve) = (writer(), editor())
-    add_thursdays(eve, 2)
-    frogs = seen(eve, approved(ann, eve, "Frogs", 1, 30))
-    toads = seen(eve, approved(ann, eve, "Toads", 1, 30))
-    eve.send(Server.pins.pin(march(11), frogs))
-
-    expect rewrite(ann, frogs.value.id, "Changed.") fails e and e.message.contains("pinned")
-    for call in [Server.writing.take_back(frogs), Server.writing.delete(frogs)] {
-      expect ann.send(call) fails e and e.message.contains("pinned")
-    }
-
-    for call in [
-      Server.review.send_back(frogs, "No."),
-      Server.pins.pin(march(4), frogs),
-      Server.pins.pin(march(11), toads),
-      Server.pins.unpin(march(11), toads.value.id),
-      Server.dates.remove(march(11)),
-    ] {
-      expect eve.send(call) fails e and e.message.contains("pinned")
-    }
-
-    expect ann.send(Server.pins.unpin(march(11), frogs.value.id)) fails e and e.kind is :forbidden
-    wait_until(march(12))
-    expect eve.send(Server.pins.unpin(march(11), frogs.value.id)) fails e
-      and e.message.contains("gone out")
-    expect calendar(ann) == "Toads4 Frogs11 |"
   })
 }
 

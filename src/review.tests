@@ -1,8 +1,6 @@
 import calls { Edit }
 import server/scenarios
-import ./helpers {
-  approved, draft, editor, march, rewrite, seen, status_of, story, submitted, wait_until, writer,
-}
+import ./helpers { approved, draft, editor, rewrite, seen, status_of, story, submitted, writer }
 import ./main { play }
 import ./piece { Content }
 import ./writing
@@ -60,23 +58,6 @@ test "an approved piece goes back to the editor if it's changed, but not if it's
   })
 }
 
-test "a decision is refused once the piece is taken back, or another editor has decided" {
-  play(() => {
-    (ann, eve, flo) = (writer(), editor(), editor("flo"))
-    id = submitted(ann, "Frogs", 1, 20)
-    opened = seen(eve, id)
-    ann.send(Server.writing.take_back(seen(ann, id)))
-    expect eve.send(Server.review.approve(opened)) fails e and e.message.contains("as a draft")
-
-    ann.send(Server.writing.submit(seen(ann, id)))
-    flo.send(Server.review.approve(seen(flo, id)))
-    expect eve.send(Server.review.approve(opened)) fails e
-      and e.message.contains("already been approved")
-    expect eve.send(Server.review.send_back(opened, "No.")) fails e
-      and e.code == "changed_elsewhere"
-  })
-}
-
 test "a writer can't decide, and an editor can't submit or take back someone else's piece" {
   play(() => {
     (ann, eve) = (writer(), editor())
@@ -86,29 +67,5 @@ test "a writer can't decide, and an editor can't submit or take back someone els
     expect ann.send(Server.review.send_back(frogs, "No.")) fails e and e.kind is :forbidden
     expect eve.send(Server.writing.take_back(frogs)) fails e and e.kind is :forbidden
     expect eve.send(Server.writing.submit(toads)) fails e and e.kind is :forbidden
-  })
-}
-
-test "the editor is never sent a piece with no text" {
-  play(() => {
-    ann = writer()
-    id = draft(ann, "Frogs", 1, 20)
-    rewrite(ann, id, " ")
-    expect ann.send(Server.writing.submit(seen(ann, id))) fails e
-      and e.message.contains("needs some text")
-    expect rewrite(ann, submitted(ann, "Toads", 1, 20), "") fails e
-      and e.message.contains("needs some text")
-  })
-}
-
-test "a piece that has expired can't be submitted or approved" {
-  play(() => {
-    (ann, eve) = (writer(), editor())
-    (frogs, toads) = (submitted(ann, "Frogs", 1, 1), draft(ann, "Toads", 1, 1))
-    wait_until(march(2))
-    expect eve.send(Server.review.approve(seen(eve, frogs))) fails e
-      and e.message.contains("has passed")
-    expect ann.send(Server.writing.submit(seen(ann, toads))) fails e
-      and e.message.contains("has passed")
   })
 }

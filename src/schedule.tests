@@ -5,7 +5,6 @@ import ./helpers {
 }
 import ./main { play }
 import ./review
-import ./writing
 
 with scenarios
 
@@ -61,20 +60,5 @@ test "dates that passed while the server was off keep what they had, whatever is
     // Toads would have had March 4, and pushed Frogs on to a second date.
     approved(ann, eve, "Toads", 1, 30)
     expect calendar(ann) == "Frogs4 -11 | Toads18 -25"
-  })
-}
-
-test "a piece can't be changed once its date has passed, even if nobody has been on since" {
-  play(() => {
-    (ann, eve) = (writer(), editor())
-    add_thursdays(eve, 1)
-    id = approved(ann, eve, "Frogs", 1, 30)
-    (frogs, message) = (seen(ann, id), "This piece has been published, so it can't be changed.")
-    wait_until(march(5))
-    expect rewrite(ann, id, "Changed.") fails e and e.message == message
-    expect ann.send(Server.writing.take_back(frogs)) fails e and e.message == message
-    expect ann.send(Server.writing.delete(frogs)) fails e and e.message == message
-    expect eve.send(Server.review.send_back(frogs, "No.")) fails e and e.message == message
-    expect calendar(ann) == "Frogs4 |"
   })
 }

@@ -7,10 +7,7 @@ import ./cards { IssueCard }
 import ./corrections
 import ./dates { Calendar }
 import ./forecast
-import ./helpers {
-  Sample, add_thursdays, approved, calendar, editor, go_ahead, march, opened, revise, rewrite,
-  sample, seen, status_of, story, submitted, unrecorded, wait_until, warning_from, writer,
-}
+import ./helpers { Sample, add_thursdays, approved, calendar, editor, go_ahead, march, opened, revise, rewrite, sample, seen, status_of, story, submitted, unrecorded, wait_until, warning_from, writer }
 import ./main { play }
 import ./pieces
 import ./pins
@@ -35,7 +32,7 @@ test "whichever of an edit and an approval comes first, the edit isn't approved"
   })
 }
 
-test "an edit that races with the hold moving to its piece comes first, or is refused" {
+test "an edit that races with its piece becoming today's comes first, or is refused" {
   play(() => {
     (ann, eve) = (writer(), editor())
     _ = eve.send(Server.dates.add(march(1), :weekly, 1))

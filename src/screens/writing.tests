@@ -3,6 +3,7 @@ import server/scenarios { wait }
 import ../helpers { add_thursdays, approved, editor, seen, submitted, writer }
 import ../main { play }
 import ../review
+import ./reading { buttons }
 
 with scenarios, test_tabs
 
@@ -120,7 +121,7 @@ test "a draft with no text isn't offered for approval until it has some" {
     tab.type("Text", each("", " \n"))
     tab.click("Save draft")
     expect tab.is_visible("Nothing has been written yet.")
-    expect tab.texts(css("main button, main .button")) == ["Edit", "Delete"]
+    expect buttons(tab) == ["Edit", "Delete"]
 
     tab.click("Edit")
     tab.type("Text", "They are back.")

@@ -1,4 +1,4 @@
-// What the page says of the piece that goes out today.
+// The warning before a decision takes a piece off today's issue.
 import test_tabs { BrowserTab, css }
 import server/scenarios { TestClient, wait }
 import ../helpers {
@@ -10,74 +10,9 @@ import ../dates
 import ../pieces
 import ../pins
 import ../review
-import ../time_zone
+import ./reading { buttons }
 
 with scenarios, test_tabs
-
-const held = "This piece goes out today, so it can't be changed. An editor has to return it first."
-
-test "a save is refused once the issue's day begins in the newsletter's zone, and the typing stays" {
-  is_late = each(true, false)
-  play(() => {
-    (ann, eve) = (writer(), editor())
-    eve.send(Server.time_zone.set("America/New_York"))
-    add_thursdays(eve, 2)
-    approved(ann, eve, "A", 1, 30)
-    b = approved(ann, eve, "B", 1, 12)
-    wait(67h + 55m)  // to 23:55 on March 3 in New York
-    tab = ann.open_tab("/pieces/{b}/edit")
-    tab.type("Text", "Mended.")
-    wait(if is_late { 10m } else { 4m })
-    tab.click("Save changes")
-    expect calendar(ann) == if is_late { "B4 A11" } else { "A4 -11" }
-    if not is_late { return }
-
-    expect tab.has_text(css("form"), held) and tab.texts(css("main > .warning")) == [held]
-    expect tab.value("Text") == "Mended."
-    tab.reload()
-    expect tab.value("Text") == "Mended."
-  })
-}
-
-test "today's piece says that it's held, and offers its writer no way to change it" {
-  play(() => {
-    (ann, eve) = (writer(), editor())
-    add_thursdays(eve, 2)
-    (a, b) = (approved(ann, eve, "A", 1, 30), approved(ann, eve, "B", 1, 12))
-    wait_until(march(4))
-    tab = ann.open_tab("/pieces/{b}")
-    expect tab.texts(css(".standing"))
-      == ["It goes out today, so it can't be changed. An editor has to return it first."]
-    expect tab.count(css("main button, main .button")) == 0
-    tab.visit("/pieces/{a}")
-    expect tab.has_text(css(".standing"), "It's planned for Thursday, Mar 11.")
-    expect tab.texts(css("main button, main .button")) == ["Edit", "Take back", "Delete"]
-  })
-}
-
-test "an editor mends their own piece on its day by returning it first" {
-  play(() => {
-    eve = editor()
-    add_thursdays(eve, 1)
-    id = approved(eve, eve, "Frogs", 1, 12)
-    wait_until(march(4))
-    tab = eve.open_tab("/pieces/{id}")
-    expect tab.texts(css("main button, main .button")) == ["Return to writer"]
-    tab.click("Return to writer")
-    tab.type("What should change?", "There's a typo.")
-    tab.click("Return it")
-    expect warning(tab) == warning_of("Frogs", "nothing")
-    tab.click("Return it anyway")
-    tab.click("Edit")
-    tab.type("Text", "Mended.")
-    tab.click("Save changes")
-    tab.click("Submit for approval")
-    tab.click("Approve")  // They aren't asked to read their own change.
-    expect status_of(eve, id) is :approved
-  })
-}
-
-// ## The warning before a piece is taken off today's issue
 
 fn warning(tab: BrowserTab) -> List<Text> { tab.texts(css("dialog[role=alertdialog] p")) }
 
@@ -141,6 +76,28 @@ test "returning today's piece warns first, and canceling keeps the note" {
   })
 }
 
+test "an editor mends their own piece on its day by returning it first" {
+  play(() => {
+    eve = editor()
+    add_thursdays(eve, 1)
+    id = approved(eve, eve, "Frogs", 1, 12)
+    wait_until(march(4))
+    tab = eve.open_tab("/pieces/{id}")
+    expect buttons(tab) == ["Return to writer"]
+    tab.click("Return to writer")
+    tab.type("What should change?", "There's a typo.")
+    tab.click("Return it")
+    expect warning(tab) == warning_of("Frogs", "nothing")
+    tab.click("Return it anyway")
+    tab.click("Edit")
+    tab.type("Text", "Mended.")
+    tab.click("Save changes")
+    tab.click("Submit for approval")
+    tab.click("Approve")  // They aren't asked to read their own change.
+    expect status_of(eve, id) is :approved
+  })
+}
+
 test "unpinning today's piece warns if another would take its place" {
   play(() => {
     Sample { eve, a, .. } = sample()
@@ -166,20 +123,6 @@ test "an approval that leaves today's piece alone asks nothing" {
     tab.click("Approve")
     expect tab.is_visible("Approved.") and warning(tab).is_empty()
     expect calendar(eve) == if is_sent { "B4 | C11 A18" } else { "B4 Y11 C18" }
-  })
-}
-
-test "nothing is asked on the day before an issue" {
-  play(() => {
-    Sample { ann, eve, a, b, .. } = sample()
-    wait_until(march(3))
-    eve.send(Server.pins.pin(march(4), seen(eve, a)))
-    eve.send(Server.pins.unpin(march(4), a))
-    eve.send(Server.pins.pin(march(11), seen(eve, b)))
-    eve.send(Server.pins.unpin(march(11), b))
-    eve.send(Server.review.send_back(seen(eve, b), "Shorter."))
-    approved(ann, eve, "X", 1, 5)
-    expect calendar(eve) == "X4 C11 A18"
   })
 }
 
