@@ -439,15 +439,27 @@ fn Newsletter.check_form(self, model: Model, move: Move) {
   }
 }
 
-// Random moves seldom make time pass, or name an issue that has gone out.
+// Where a step gets its move.
+type Source = as_drawn | rare | any_issue_move | midnight | allowed_issue_move | recording
+
+// Drawn moves seldom make time pass, or name an issue that has gone out, so the steps go round
+// this.
+const rota: List<Source> = [
+  :rare, :as_drawn, :any_issue_move, :as_drawn, :rare,
+  :midnight, :as_drawn, :allowed_issue_move, :as_drawn, :recording,
+]
+
+// The rota moves time on no further than this day, so that some dates are still to come.
+const last_rota_day = 4
+
 fn next_move(model: Model, step: Int, drawn: Move, pick: Int) -> Move {
-  pool: List<Move> = match step % 10 {
-    0 | 4 => model.rare_moves()
-    2 => model.issue_moves()
-    5 if model.today < 4 => [Move.next_day]
-    7 => model.issue_moves().filter(move => model.allows(move))
-    9 => model.recording_moves()
-    else => []
+  pool: List<Move> = match rota[step % rota.size] {
+    :as_drawn => []
+    :rare => model.rare_moves()
+    :any_issue_move => model.issue_moves()
+    :allowed_issue_move => model.issue_moves().filter(move => model.allows(move))
+    :recording => model.recording_moves()
+    :midnight => if model.today < last_rota_day { [Move.next_day] } else { [] }
   }
 
   if pool.is_empty() { drawn } else { pool[pick % pool.size] }
@@ -494,7 +506,7 @@ test "the server accepts, refuses and forecasts just as a plain model does" (
           and refusal.kind is :invalid
       }
 
-      if step == leaves_at % 40 {
+      if step == leaves_at % steps.size {
         real.eve.send(Server.people.set_disabled(ann_id, true))
         without_ann = Model { ..model, has_writer_left: true }
         real.check_against(without_ann)
