@@ -1,6 +1,9 @@
 import test_tabs { BrowserTab, css }
 import server/scenarios { becomes_true, wait }
-import ../helpers { Sample, add_thursdays, approved, editor, march, opened, sample, seen, wait_until, writer }
+import ../helpers {
+  Sample, add_thursdays, approved, calendar, editor, march, opened, rewrite, sample, seen, stage_of,
+  wait_until, writer,
+}
 import ../main { play }
 import ../dates
 import ../pins
@@ -29,6 +32,22 @@ test "an editor adds a series of dates, goes on from its end, and removes one" {
     tab.click("Remove Mar 25")
     tab.click("Remove it")
     expect tab.texts(css("main h2, .leaf b")) == ["March 2027", "11", "April 2027", "8", "15"]
+  })
+}
+
+test "removing today's date asks only what it does for any other, and frees today's piece" {
+  play(() => {
+    Sample { ann, eve, a, b, .. } = sample()
+    wait_until(march(4))
+    tab = eve.open_tab("/calendar")
+    tab.click("Remove Mar 4")
+    expect tab.texts(css("dialog :is(h2, p)"))
+      == ["Remove Mar 4?", "The other dates will be filled again without it."]
+    tab.click("Remove it")
+    expect tab.count(css("dialog")) == 0
+    expect calendar(eve) == "B11 C18" and stage_of(eve, a) is :reserve
+    rewrite(ann, b, "Changed.")
+    expect calendar(eve) == "C11 A18"
   })
 }
 

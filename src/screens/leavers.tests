@@ -109,6 +109,26 @@ test "an editor is told that a piece's writer has left before they return it, an
   })
 }
 
+test "a piece that expired in review can't be finished once it's returned to a writer who has left" {
+  play(() => {
+    Sample { ann, eve, .. } = sample()
+    d = submitted(ann, "D", 1, 2)
+    set_disabled(eve, "ann", true)
+    wait_until(march(3))
+    tab = eve.open_tab("/pieces/{d}")
+    expect tab.texts(css("aside .badge, .standing")) == [
+      "Expired",
+      "Its latest date, Mar 2, has passed. Its writer can choose a new one.",
+      "Its writer has left.",
+    ]
+
+    tab.click("Return to writer")
+    tab.type("What should change?", "It's too late.")
+    tab.click("Return it")
+    expect tab.texts(css("aside .badge, .standing")) == ["Expired", has_left]
+  })
+}
+
 test "at every stage until it's published, a piece says so just while its writer has left" {
   set_time_limit(2m)
   (stage, is_editor) = (each(Stage.all), each(true, false))

@@ -61,6 +61,20 @@ test "today's piece says that it goes out today, and offers its writer no way to
   })
 }
 
+test "the form for editing says whether a piece is approved, goes out today or is pinned" {
+  play(() => {
+    Sample { ann, eve, a, b, c } = sample()
+    eve.send(Server.pins.pin(march(11), seen(eve, c)))
+    wait_until(march(4))
+    expect [a, b, c].flat_map(id => ann.open_tab("/pieces/{id}/edit").texts(css("main > .warning")))
+      == [
+        "This piece is approved. If you change it, it comes off the calendar until an editor approves it again.",
+        goes_out_today,
+        "This piece is pinned, so changes can't be saved.",
+      ]
+  })
+}
+
 // ## Once it has gone out, even if nothing has been saved since
 
 const cannot_save = "This piece is published, so changes can't be saved."

@@ -1,8 +1,11 @@
 // What the page shows of past issues, and how an editor confirms or corrects one.
 import test_tabs { BrowserTab, css }
 import server/scenarios { becomes_true, wait }
-import ../helpers { Sample, approved, calendar, correct, editor, march, sample, seen, wait_until }
+import ../helpers {
+  Sample, approved, calendar, correct, editor, march, rewrite, sample, seen, wait_until,
+}
 import ../main { play }
+import ../corrections
 import ../pins
 import ../writing
 import ./reading { consequences }
@@ -110,6 +113,28 @@ test "an issue that's still to go out is offered today, with a warning" {
     save(tab)
     tab.click("Coming")
     expect tab.texts(css(".leaf b, .issues .headline")) == ["5", "B", "11", "C", "18", "A"]
+  })
+}
+
+test "a recorded issue can be corrected to go out today, and both corrections are listed" {
+  play(() => {
+    eve = sample().eve
+    wait_until(march(6))
+    tab = eve.open_tab("/calendar?period=past")
+    fill_in_record(tab, "2027-03-02", "Nothing: it went empty")
+    tab.click("Record it")
+    tab.click("Correct Mar 2")
+    tab.click("It's still to go out")
+    expect tab.value("On") == "2027-03-06"
+    expect consequences(tab)[0] == "Today's piece would change, from nothing to “C”."
+    save(tab)
+    expect calendar(eve) == "B4 | C6 A11 -18"
+    expect tab.texts(css("#corrections p")) == [
+      "Was Mar 2, empty. Now still to go out, on Mar 6.",
+      "“It slipped.”",
+      "The day wasn't on the calendar before. Now Mar 2, empty.",
+      "“It was left out.”",
+    ]
   })
 }
 
@@ -279,6 +304,38 @@ test "the form for recording says what it would do, and refuses the second of tw
     second.click("Record it")
     expect second.has_text(css("dialog .form-error"), "since you opened this form")
     expect second.value("Reason") == "It was left out." and calendar(eve) == "C2 B4 | A11 -18"
+  })
+}
+
+test "recording today's piece on an earlier day warns, and the next piece becomes today's" {
+  play(() => {
+    Sample { ann, eve, c, .. } = sample()
+    wait_until(march(4))
+    tab = eve.open_tab("/calendar?period=past")
+    fill_in_record(tab, "2027-03-02", "B, by ann")
+    expect consequences(tab)[..2]
+      == ["Today's piece would change, from “B” to “C”.", "The first empty date would be Mar 18."]
+    tab.click("Record it")
+    expect calendar(eve) == "B2 | C4 A11 -18"
+    expect rewrite(ann, c, "Changed.") fails e and e.message.contains("goes out today")
+  })
+}
+
+test "a day that rules out the piece to record asks for another, and nothing is saved" {
+  play(() => {
+    eve = sample().eve
+    wait_until(march(6))
+    tab = eve.open_tab("/calendar?period=past")
+    fill_in_record(tab, "2027-03-02", "C, by ann")
+    tab.type("On", "2027-02-25")
+    expect offered(tab) == ["Choose a piece", "Nothing: it went empty"]
+    expect tab.texts(css("dialog option:checked")) == ["Choose a piece"]
+    expect consequences(tab) == ["That day is outside the piece's window."]
+    tab.click("Record it")
+    expect calendar(eve) == "B4 | C11 A18" and eve.send(Server.corrections.list()).is_empty()
+
+    tab.type("On", "2027-03-03")
+    expect tab.texts(css("dialog option:checked")) == ["C, by ann"]
   })
 }
 
