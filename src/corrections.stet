@@ -6,7 +6,7 @@ import ./access
 import ./account
 import ./cards { PieceCard }
 import ./correction { Correction, Outcome, Reason }
-import ./dates { Opened }
+import ./days { Opened }
 import ./history
 import ./preview { Trial }
 import ./promises
@@ -136,8 +136,8 @@ fn add_to_list(
 // drop into one of them.
 fn correct_issue(edit db: State, now: Moment, opened: Opened, outcome: Outcome) -> Text? {
   today = schedule.catch_up(edit db, now)
-  dates.check_as_opened(db, opened)
-  was = db.dates.get(opened.date) else fail calls.invalid("That date isn't on the calendar.")
+  days.check_as_opened(db, opened)
+  was = days.saved_slot(db, opened.date)
   if not was.is_closed() { fail calls.invalid("That issue hasn't gone out yet.") }
   if outcome is :went_out(_, _) | :went_empty(_)
       and outcome.day() == opened.date
@@ -149,8 +149,8 @@ fn correct_issue(edit db: State, now: Moment, opened: Opened, outcome: Outcome) 
   db.dates.remove(opened.date)
   db.count_revision(opened.date)
   if outcome.day() is some(day) {
-    dates.check_free(db, day)
-    if day != opened.date { dates.check_recent(day, today) }
+    days.check_free(db, day)
+    if day != opened.date { days.check_recent(day, today) }
     db.count_revision(day)
   }
 
@@ -170,7 +170,7 @@ fn correct_issue(edit db: State, now: Moment, opened: Opened, outcome: Outcome) 
       db.dates.insert(day, :missed)
     }
     :still_to_go(day) => {
-      dates.check_coming(day, today)
+      days.check_coming(day, today)
       db.dates.insert(day, :open)
     }
     :called_off => {}
@@ -192,8 +192,8 @@ fn record_issue(edit db: State, now: Moment, issue: Unrecorded) -> Outcome {
     fail calls.invalid("Choose a day before today.", field: "day")
   }
 
-  dates.check_free(db, day)
-  dates.check_recent(day, today)
+  days.check_free(db, day)
+  days.check_recent(day, today)
   db.count_revision(day)
   if issue.piece_id is some(id) {
     check_could_have_run(db, id, day)

@@ -1,6 +1,9 @@
 import server/scenarios { TestClient, kill, start, wait }
 import ../share/date_window { DateWindow }
-import ./helpers { Sample, calendar, correct, editor, march, opened, record, revise, rewrite, sample, seen, stage_of, story, submitted, to_confirm, unrecorded, wait_until }
+import ./helpers {
+  Sample, calendar, correct, editor, march, opened, record, revise, rewrite, sample, seen, stage_of,
+  story, submitted, to_confirm, unrecorded, wait_until,
+}
 import ./history { Step }
 import ./main { play }
 import ./piece { Content }
@@ -9,6 +12,7 @@ import ./pins
 import ./review
 import ./time_zone
 import ./writing
+import ./dates
 
 with scenarios
 

@@ -3,6 +3,7 @@ import calls
 import time { Date }
 import server/backend { Now, Staff, Tx, User }
 import ./cards { IssueCard }
+import ./days { Opened }
 import ./filling { Slot }
 import ./preview { Trial }
 import ./promises
@@ -11,12 +12,6 @@ import ./state { State }
 
 pub type Repeat = weekly | fortnightly | monthly | daily
 pub type DateCount = Int where 1 <= it <= 52, "Add from 1 to 52 dates at a time."
-
-// This catches a mistyped year, and bounds the work of filling the calendar.
-const max_months_away = 60
-
-// An issue as it was when an editor opened a form about it.
-pub data Opened { date: Date, revision: Int }
 
 // `past` has the newest first.
 pub data Calendar { today: Date, coming: List<IssueCard>, past: List<IssueCard> }
@@ -54,27 +49,21 @@ export mutation add(
   count: DateCount,
 ) -> Int {
   today = schedule.catch_up(edit db, tx.now)
-  if first < today {
-    fail calls.invalid("That date has already passed.", field: "first")
-  }
-
+  days.check_coming(first, today, field: "first")
   added = insert_new(edit db, series(first, repeat, count, today))
-  if added == 0 {
-    fail calls.invalid("That's already on the calendar.", field: "first")
-  }
-
+  if added == 0 { fail days.already_on_calendar("first") }
   added
 }
 
 fn series(first: Date, repeat: Repeat, count: Int, today: Date) -> List<Date> {
   claim if succeeds {
-    result.all(date => date >= first and not is_too_far_ahead(date, today))
+    result.all(date => date >= first and not days.is_too_far_ahead(date, today))
   }
 
   var all = List<Date>()
   for step in 0..count {
-    date = nth_date(first, repeat, step) else fail too_far_ahead()
-    if is_too_far_ahead(date, today) { fail too_far_ahead() }
+    date = nth_date(first, repeat, step) else fail days.too_far_ahead()
+    if days.is_too_far_ahead(date, today) { fail days.too_far_ahead() }
     all.push(date)
   }
 
@@ -92,23 +81,6 @@ fn nth_date(first: Date, repeat: Repeat, step: Int) -> Date? {
     :monthly => first.plus_months(step)
   }
 }
-
-fn is_too_far_ahead(date: Date, today: Date) -> Bool {
-  today.plus_months(max_months_away) is some(limit) and date > limit
-}
-
-// The days up to `last` that an editor could add, in order.
-pub fn free_days(db: State, today: Date, last: Date) -> List<Date> {
-  var days = List<Date>()
-  for step in 0..=time.days_between(today, last) {
-    day = today.plus_days(step) else panic("it's no later than `last`")
-    if not db.dates.has(day) and not is_too_far_ahead(day, today) { days.push(day) }
-  }
-
-  days
-}
-
-fn too_far_ahead() -> calls.CallError { calls.invalid("The calendar only goes five years ahead.") }
 
 fn insert_new(edit db: State, wanted: [Date]) -> Int {
   claim identical(db, State { ..old db, dates: db.dates })
@@ -136,7 +108,7 @@ spec fn is_kept_or_opened(was: Slot?, now: Slot?) -> Bool {
 
 export mutation remove(_: Staff, edit db: State, edit tx: Tx, date: Date) {
   schedule.catch_up(edit db, tx.now)
-  check_open(db, date)
+  days.check_open(db, date)
   db.dates.remove(date)
 }
 
@@ -159,10 +131,10 @@ export query preview_move(_: Staff, db: State, now: Now, opened: Opened, day: Da
 
 fn move_issue(edit db: State, now: Moment, opened: Opened, day: Date) {
   today = schedule.catch_up(edit db, now)
-  check_as_opened(db, opened)
-  slot = coming_slot(db, opened.date)
-  check_free(db, day)
-  check_coming(day, today)
+  days.check_as_opened(db, opened)
+  slot = days.coming_slot(db, opened.date)
+  days.check_free(db, day)
+  days.check_coming(day, today)
   if slot is :pinned(id) and not may_fill(db, id, day) {
     fail calls.invalid("That day is outside the pinned piece's window.", field: "day")
   }
@@ -173,42 +145,14 @@ fn move_issue(edit db: State, now: Moment, opened: Opened, day: Date) {
   db.count_revision(day)
 }
 
-pub fn check_as_opened(db: State, opened: Opened) {
-  if db.revision_of(opened.date) != opened.revision {
-    fail calls.invalid(
-      "This issue has been changed since you opened this form. Close it, and look again."
-    )
-  }
-}
-
-pub fn check_free(db: State, day: Date) {
-  if db.dates.has(day) {
-    fail calls.invalid("That's already on the calendar.", field: "day")
-  }
-}
-
-pub fn check_coming(day: Date, today: Date) {
-  if day < today {
-    fail calls.invalid("That date has already passed.", field: "day")
-  }
-
-  if is_too_far_ahead(day, today) { fail too_far_ahead() }
-}
-
-pub fn check_recent(day: Date, today: Date) {
-  if today.plus_months(-max_months_away) is some(limit) and day < limit {
-    fail calls.invalid("The calendar only goes five years back.", field: "day")
-  }
-}
-
-pub fn may_fill(db: State, id: Str, day: Date) -> Bool {
+fn may_fill(db: State, id: Str, day: Date) -> Bool {
   db.pieces.get(id) is some(saved) and saved.status is :approved and saved.window.includes(day)
 }
 
 // Closes today's issue before midnight would, so that a later approval can't change it.
 export mutation mark_sent(_: Staff, edit db: State, edit tx: Tx, date: Date, id: Text) {
   today = schedule.catch_up(edit db, tx.now)
-  _ = coming_slot(db, date)
+  _ = days.coming_slot(db, date)
   if date != today {
     fail calls.invalid("An issue can only be marked as sent on its own date.")
   }
@@ -230,19 +174,4 @@ export mutation confirm(_: Staff, edit db: State, edit tx: Tx, date: Date, id: T
   }
 
   db.dates.put(date, :sent(id))
-}
-
-pub fn coming_slot(db: State, date: Date) -> Slot {
-  slot = db.dates.get(date) else fail calls.invalid("That date isn't on the calendar.")
-  if slot.is_closed() {
-    fail calls.invalid("That issue has gone out, so only a correction can change it.")
-  }
-
-  slot
-}
-
-pub fn check_open(db: State, date: Date) {
-  if coming_slot(db, date) is not :open {
-    fail calls.invalid("A piece is pinned to that date. Unpin it first.")
-  }
 }

@@ -29,21 +29,14 @@ test "a monthly series on the 31st uses the last day of a shorter month" {
   expect nth_date(march(31), :monthly, 2) == Date.of(2027, 5, 31)
 }
 
-test "a free day isn't on the calendar, in the past or too far ahead" {
-  var db = State {}
-  db.dates.insert(march(3), :open)
-  expect free_days(db, march(2), march(4)) == [march(2), march(4)]
-  expect free_days(db, march(2), march(2000)).last() == Date.of(2032, 3, 2)
-}
-
 test "a date that's past, repeated or too far ahead is refused, and so is a writer" {
   play(() => {
     eve = editor()
     _ = eve.send(Server.dates.add(march(4), :weekly, 1))
     expect eve.send(Server.dates.add(march(0), :weekly, 2)) fails e
-      and e.message == "That date has already passed."
+      and (e.message, e.field) == ("That date has already passed.", "first")
     expect eve.send(Server.dates.add(march(4), :weekly, 1)) fails e
-      and e.message == "That's already on the calendar."
+      and (e.message, e.field) == ("That's already on the calendar.", "first")
     expect eve.send(Server.dates.add(march(400), :monthly, 52)) fails e
       and e.message == "The calendar only goes five years ahead."
     expect writer().send(Server.dates.add(march(5), :weekly, 1)) fails e and e.kind is :forbidden

@@ -4,7 +4,7 @@ import server/backend { Now, User }
 import ../share/stage { Stage }
 import ./account
 import ./cards { IssueCard, PieceCard, has_card }
-import ./dates { free_days }
+import ./days
 import ./filling { Issue }
 import ./promises { reaches_gap }
 import ./schedule { Schedule }
@@ -115,12 +115,12 @@ fn without(ids: Set<Text>, shown: [PieceCard]) -> List<PieceCard> {
 fn rescues_of(at_risk: [PieceCard], db: State, current: Schedule) -> Map<Text, Rescue> {
   var rescues = Map<Text, Rescue>()
   last = at_risk.map(card => card.window.latest).max() else return rescues
-  days = free_days(db, current.today, last)
-  saving = current.saved_by_adding(days)
+  free_days = days.free_until(db, current.today, last)
+  saving = current.saved_by_adding(free_days)
   for card in at_risk {
     if saving.get(card.id) is some(date) {
       rescues[card.id] = Rescue { date, needs_pin: false }
-    } else if days.last_where(day => card.window.includes(day)) is some(date) {
+    } else if free_days.last_where(day => card.window.includes(day)) is some(date) {
       rescues[card.id] = Rescue { date, needs_pin: true }
     }
   }

@@ -8,7 +8,8 @@ import ../share/warning
 import ./cards { IssueCard }
 import ./correction { Outcome }
 import ./corrections { Unrecorded }
-import ./dates { Opened }
+import ./dates
+import ./days { Opened }
 import ./desk
 import ./people { invited }
 import ./piece { Content, Status, Version }
@@ -24,9 +25,9 @@ pub fn march(day: Int) -> Date {
 
 // Lets whole days pass, so that it's the same time of day on `date`, in UTC.
 pub fn wait_until(date: Date) {
-  days = time.days_between(time.date(Clock.now()), date)
-  expect days > 0
-  wait(24h * days)
+  day_count = time.days_between(time.date(Clock.now()), date)
+  expect day_count > 0
+  wait(24h * day_count)
 }
 
 pub fn window(earliest: Int, latest: Int) -> DateWindow {

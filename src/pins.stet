@@ -3,7 +3,7 @@ import calls { Seen }
 import time { Date }
 import server/backend { Now, Staff, Tx, User }
 import ./cards { PieceCard }
-import ./dates
+import ./days
 import ./piece { Version }
 import ./schedule { Schedule }
 import ./state { State }
@@ -43,7 +43,7 @@ export mutation pin(
   id = seen.value.id
   saved = workflow.begin(edit db, user, tx.now, id, :pin)
   seen.check_unchanged(saved.version(id))
-  dates.check_open(db, date)
+  days.check_open(db, date)
   if not saved.window.includes(date) {
     fail calls.invalid("That date is outside the piece's window.")
   }
@@ -68,7 +68,7 @@ export mutation unpin(
   }
 
   schedule.catch_up(edit db, tx.now)
-  if dates.coming_slot(db, date) != :pinned(id) {
+  if days.coming_slot(db, date) != :pinned(id) {
     fail calls.invalid("That piece is no longer pinned to that date.")
   }
 

@@ -8,7 +8,7 @@ import widgets/toasts
 import ../../src/cards { IssueCard }
 import ../../src/correction { Outcome, Reason }
 import ../../src/corrections { Unrecorded }
-import ../../src/dates { Opened }
+import ../../src/days { Opened }
 import ./consequences { Consequences }
 import ./wording
 

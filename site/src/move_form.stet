@@ -2,7 +2,8 @@
 import time { Date }
 import widgets/dialog
 import ../../src/cards { IssueCard }
-import ../../src/dates { Opened }
+import ../../src/dates
+import ../../src/days { Opened }
 import ./consequences { Consequences }
 import ./wording
 
