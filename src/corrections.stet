@@ -92,19 +92,25 @@ export mutation save(
   add_to_list(edit db, edit tx, opened.date, had, outcome, reason)
 }
 
-// An issue that isn't on the calendar. It has no piece if it went empty. `corrections_seen` is how
-// many were listed when its form was opened.
+// An issue that isn't on the calendar. It has no piece if it went empty.
+//
+// Its form opens before a day is chosen, so it has no revision to send, as an `Opened` does. It
+// sends how many corrections were listed then, and is refused if a later one names its day.
 pub data Unrecorded { day: Date, piece_id: Text?, corrections_seen: Int }
 
+fn Unrecorded.outcome(self) -> Outcome {
+  if @piece_id is some(id) { :went_out(@day, id) } else { :went_empty(@day) }
+}
+
 export query preview_record(_: Staff, db: State, now: Now, issue: Unrecorded) -> Trial {
-  preview.try_out(db, now, issue.day, (edit after) => { _ = record_issue(edit after, now, issue) })
+  preview.try_out(db, now, issue.day, (edit after) => record_issue(edit after, now, issue))
 }
 
 export mutation record(_: Staff, edit db: State, edit tx: Tx, issue: Unrecorded, reason: Reason) {
   claim promises.leaves_pieces_alone(old db, db)
 
-  outcome = record_issue(edit db, tx.now, issue)
-  add_to_list(edit db, edit tx, none, none, outcome, reason)
+  record_issue(edit db, tx.now, issue)
+  add_to_list(edit db, edit tx, none, none, issue.outcome(), reason)
 }
 
 // Lists a correction, and adds it to its pieces' histories.
@@ -148,38 +154,11 @@ fn correct_issue(edit db: State, now: Moment, opened: Opened, outcome: Outcome) 
   // The issue is taken off first, which frees its own day and its own piece.
   db.dates.remove(opened.date)
   db.count_revision(opened.date)
-  if outcome.day() is some(day) {
-    days.check_free(db, day)
-    if day != opened.date { days.check_recent(day, today) }
-    db.count_revision(day)
-  }
-
-  match outcome {
-    :went_out(day, id) => {
-      // Its own day may be in the future, after a move to a zone that's farther west.
-      if day > today and day != opened.date { fail not_yet() }
-      check_could_have_run(db, id, day)
-      db.dates.insert(day, :sent(id))
-    }
-    :went_empty(day) => {
-      if day > today { fail not_yet() }
-      if day == today {
-        fail calls.invalid("Today can't be recorded as empty until it's over.")
-      }
-
-      db.dates.insert(day, :missed)
-    }
-    :still_to_go(day) => {
-      days.check_coming(day, today)
-      db.dates.insert(day, :open)
-    }
-    :called_off => {}
-  }
-
+  put_on_calendar(edit db, today, opened.date, outcome)
   was.piece_id()
 }
 
-fn record_issue(edit db: State, now: Moment, issue: Unrecorded) -> Outcome {
+fn record_issue(edit db: State, now: Moment, issue: Unrecorded) {
   (today, day) = (schedule.catch_up(edit db, now), issue.day)
   unseen = db.corrections.all().from(issue.corrections_seen).values()
   if unseen.any(made => made.date == day or made.outcome.day() == day) {
@@ -192,16 +171,36 @@ fn record_issue(edit db: State, now: Moment, issue: Unrecorded) -> Outcome {
     fail calls.invalid("Choose a day before today.", field: "day")
   }
 
+  put_on_calendar(edit db, today, none, issue.outcome())
+}
+
+// Gives an issue that's off the calendar the day and the piece in `outcome`, if that could be true.
+// `own_day` is the one that it had, if any.
+fn put_on_calendar(edit db: State, today: Date, own_day: Date?, outcome: Outcome) {
+  day = outcome.day() else return
   days.check_free(db, day)
-  days.check_recent(day, today)
+  if day != own_day { days.check_recent(day, today) }
   db.count_revision(day)
-  if issue.piece_id is some(id) {
-    check_could_have_run(db, id, day)
-    db.dates.insert(day, :sent(id))
-    :went_out(day, id)
-  } else {
-    db.dates.insert(day, :missed)
-    :went_empty(day)
+  match outcome {
+    :went_out(_, id) => {
+      // Its own day may be in the future, after a move to a zone that's farther west.
+      if day > today and day != own_day { fail not_yet() }
+      check_could_have_run(db, id, day)
+      db.dates.insert(day, :sent(id))
+    }
+    :went_empty(_) => {
+      if day > today { fail not_yet() }
+      if day == today {
+        fail calls.invalid("Today can't be recorded as empty until it's over.")
+      }
+
+      db.dates.insert(day, :missed)
+    }
+    :still_to_go(_) => {
+      days.check_coming(day, today)
+      db.dates.insert(day, :open)
+    }
+    :called_off => {}
   }
 }
 
