@@ -9,6 +9,7 @@ import ./preview { Trial }
 import ./promises
 import ./schedule { Schedule }
 import ./state { State }
+import ./todays_piece
 
 pub type Repeat = weekly | fortnightly | monthly | daily
 pub type DateCount = Int where 1 <= it <= 52, "Add from 1 to 52 dates at a time."
@@ -106,6 +107,8 @@ spec fn is_kept_or_opened(was: Slot?, now: Slot?) -> Bool {
   now == was or (was is none and now == Slot.open)
 }
 
+// This gives no warning about today's piece. Removing today's date says that there's no issue
+// today.
 export mutation remove(_: Staff, edit db: State, edit tx: Tx, date: Date) {
   schedule.catch_up(edit db, tx.now)
   days.check_open(db, date)
@@ -157,7 +160,7 @@ export mutation mark_sent(_: Staff, edit db: State, edit tx: Tx, date: Date, id:
     fail calls.invalid("An issue can only be marked as sent on its own date.")
   }
 
-  if not filling.has_issue(schedule.plan(db), date, id) {
+  if todays_piece.of(db, tx.now) != id {
     fail calls.invalid(
       "Today's piece has changed. If you sent the earlier one, pin it to today first."
     )

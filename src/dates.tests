@@ -4,10 +4,11 @@ import ./helpers {
   stage_of, submitted, to_confirm, wait_until, writer,
 }
 import ./main { play }
+import ../share/warning { Swap }
 import ./desk
 import ./forecast
 import ./pins
-import ./preview { Preview, Swap }
+import ./preview { Preview }
 import ./review
 import ./time_zone
 

@@ -143,6 +143,10 @@ pub fn dates_that_save(
   saving
 }
 
+pub fn piece_on(issues: [Issue], date: Date) -> Text? {
+  issues.first_where(issue => issue.date == date)?.piece_id
+}
+
 pub fn has_issue(issues: [Issue], date: Date, piece_id: Text?) -> Bool {
   claim result == promises.shows(issues, date, piece_id)
 

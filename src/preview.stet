@@ -2,13 +2,12 @@
 // State, by the code that would save it.
 import calls { CallError }
 import time { Date }
+import ../share/warning { Swap }
 import ./cards { PieceCard }
 import ./filling { Issue }
 import ./schedule { Schedule }
 import ./state { State }
-
-// The titles of today's piece. It has none if there's no issue today, or that's empty.
-pub data Swap { was: Text?, would_be: Text? }
+import ./todays_piece
 
 // `displaced` has each piece that would lose its place, as it would then be. The issue's own piece
 // is first, and then any that would have no date.
@@ -39,15 +38,10 @@ fn compare(before: State, after: State, now: Moment, date: Date) -> Preview {
     .filter_map(issue => if_displaced(after, then, issue))
     .sorted_by(card => (card.id != own_id, card.date is not none))
 
-  (old_id, new_id) = (was.piece_on(was.today), then.piece_on(was.today))
   Preview {
     first_empty: then.first_empty(),
     displaced,
-    todays_swap: if old_id != new_id {
-      Swap { was: title_of(before, old_id), would_be: title_of(after, new_id) }
-    } else {
-      none
-    },
+    todays_swap: todays_piece.swap(after, was.todays_piece(), then.todays_piece()),
   }
 }
 
@@ -56,5 +50,3 @@ fn if_displaced(after: State, then: Schedule, issue: Issue) -> PieceCard? {
   is_in_place = card.date == issue.date and (card.stage is :published) == issue.slot.is_closed()
   if is_in_place { none } else { card }
 }
-
-fn title_of(db: State, id: Text?) -> Text? { db.pieces.get(try id)?.title }

@@ -92,9 +92,9 @@ pub fn Schedule.date_of(self, id: Str) -> Date? {
 
 pub fn Schedule.slot_of(self, id: Str) -> Slot? { @by_piece.get(id)?.slot }
 
-pub fn Schedule.piece_on(self, date: Date) -> Text? {
-  @issues.first_where(issue => issue.date == date)?.piece_id
-}
+pub fn Schedule.piece_on(self, date: Date) -> Text? { filling.piece_on(@issues, date) }
+
+pub fn Schedule.todays_piece(self) -> Text? { @piece_on(@today) }
 
 // Whether today's issue shows this piece, and it's neither pinned nor sent.
 pub fn Schedule.is_held_today(self, id: Str) -> Bool {

@@ -1,8 +1,9 @@
-// Today's piece may have gone out without being marked as sent, and would go out again if it lost
-// its date. So a decision that takes it off is refused until the editor has been warned of that.
+// Today's piece is the one on today's issue. It may have gone out without being marked as sent, and
+// would go out again if it lost its date. So a decision that takes it off is refused until the
+// editor has been warned of that.
 import calls
-import ../share/warning
-import ./access
+import ../share/warning { Swap }
+import ./filling
 import ./schedule
 import ./state { State }
 
@@ -18,7 +19,7 @@ pub spec fn is_kept_or_warned(before: State, after: State, now: Moment, warned: 
   }
 }
 
-// Returns the piece on today's issue.
+// Returns today's piece. Code that has a Schedule asks that, and needn't fill the calendar again.
 pub fn of(db: State, now: Moment) -> Text? {
   claim every issue in schedule.plan(db) { issue.date != db.today(now) or issue.piece_id == result }
 
@@ -26,28 +27,30 @@ pub fn of(db: State, now: Moment) -> Text? {
 
   // On most days there's no issue, and no need to fill the calendar.
   if not db.dates.has(today) { return none }
-  schedule.plan(db).first_where(issue => issue.date == today)?.piece_id
+  filling.piece_on(schedule.plan(db), today)
 }
+
+// Returns none if today's piece stays as it was.
+pub fn swap(db: State, was: Text?, would_be: Text?) -> Swap? {
+  if was == would_be { return none }
+  Swap { was: title_of(db, was), would_be: title_of(db, would_be) }
+}
+
+fn title_of(db: State, id: Text?) -> Text? { db.pieces.get(try id)?.title }
 
 // Call this once a decision is made, with today's piece from before it. A refusal undoes it.
 pub fn check_warned(db: State, now: Moment, was: Text?, warned: Text?) {
   id = was else return
   would_be = of(db, now)
-  if would_be == id or warned == warning_code(id, would_be) { return }
+  change = swap(db, id, would_be) else return
+  code = warning_code(id, would_be)
+  if warned == code { return }
 
-  (title, next_title) = (quoted_title(db, id), quoted_title(db, would_be))
-  fail calls.invalid(
-    "Today's piece would change, from {title} to {next_title}. "
-      + "If {title} has gone out, cancel and mark it as sent first."
-  ).with_code(warning_code(id, would_be))
+  advice = "If {warning.quoted(change.was)} has gone out, cancel and mark it as sent first."
+  fail calls.invalid("{change.sentence()} {advice}").with_code(code)
 }
 
 // It names both pieces, so that going on agrees to no other change.
 pub fn warning_code(was: Str, would_be: Text?) -> Text {
   "{warning.code_prefix}{was}-for-{would_be else "nothing"}"
-}
-
-fn quoted_title(db: State, piece_id: Text?) -> Text {
-  id = piece_id else return "nothing"
-  "“{access.any_piece(db, id).title}”"
 }

@@ -1,7 +1,7 @@
 // What a move or a correction would do, as its form shows before it's saved.
 import calls { CallError }
 import ../../src/cards { PieceCard }
-import ../../src/preview { Preview, Swap, Trial }
+import ../../src/preview { Preview, Trial }
 import ./wording
 
 // One change can shift every later piece by a date, so a long list is folded.
@@ -25,7 +25,7 @@ pub view Consequences(answer: Trial?, failure: CallError?, save_label: Str, on.c
 view Effects(shown: Preview) {
   live split = min(fates_in_view, shown.displaced.size)
 
-  if shown.todays_swap is some(swap) { <p class="callout warning">{warning(swap)}</p> }
+  if shown.todays_swap is some(swap) { <p class="callout warning">{swap.sentence()}</p> }
   match shown.first_empty {
     some(gap) => <p class="danger">"The first empty date would be {wording.day(gap)}."</p>
     none => <p>"No coming date would be empty."</p>
@@ -56,9 +56,3 @@ fn fate(piece: PieceCard) -> Text {
     (none, _) => "have expired"
   }
 }
-
-fn warning(swap: Swap) -> Text {
-  "Today's piece would change, from {quoted(swap.was)} to {quoted(swap.would_be)}."
-}
-
-fn quoted(title: Text?) -> Text { "“{title else return "nothing"}”" }
