@@ -61,6 +61,7 @@ type Model {
   has_writer_left: Bool = false,
 }
 
+// Whether it's pinned or has gone out.
 fn Model.is_held(self, which: Int) -> Bool {
   @pins.values().has(which) or @past.any(issue => issue.1 == which)
 }

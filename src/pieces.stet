@@ -1,4 +1,5 @@
 // What people read about pieces.
+import json { Json }
 import time { Date }
 import server/backend { Now, User }
 import ./access
@@ -24,12 +25,15 @@ pub data PieceDetail {
   last_reviewed: Content?,
   history: List<HistoryLine>,
   is_mine: Bool,
-  is_held_today: Bool,
+  goes_out_today: Bool,
   has_writer_left: Bool,
   is_abandoned: Bool,
   allowed: List<Action>,
   if_approved: Outlook?,
 }
+
+// These are the names that are sent, which a page that was opened before a deploy still expects.
+pub PieceDetail is Json { goes_out_today as "is_held_today" }
 
 // The newest is first.
 export query list(_: User, db: State, now: Now) -> List<PieceCard> {
@@ -52,6 +56,7 @@ export query one(user: User, db: State, now: Now, id: Text) -> PieceDetail {
 fn public_detail(db: State, user: User, now: Moment, id: Str, has_text: Bool) -> PieceDetail {
   current = Schedule(db, now)
   (saved, card) = (access.any_piece(db, id), cards.of_piece(db, current, id))
+  situation = workflow.situation_in(current, id, saved, has_text)
   is_abandoned = account.is_abandoned(db, saved)
   PieceDetail {
     card,
@@ -59,11 +64,11 @@ fn public_detail(db: State, user: User, now: Moment, id: Str, has_text: Bool) ->
     last_reviewed: none,
     history: [],
     is_mine: access.is_writer(user, saved),
-    is_held_today: current.is_held_today(id),
+    goes_out_today: situation.place is :goes_out_today,
     has_writer_left: account.has_left(db, saved.writer_id),
     is_abandoned,
     allowed: Action.all.filter(
-      action => workflow.is_allowed(user, id, saved, action, current, has_text)
+      action => workflow.is_allowed(user, action, situation)
     ),
     if_approved: if card.stage.is_unfinished() and not is_abandoned {
       outlook(current, card)

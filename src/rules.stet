@@ -131,6 +131,7 @@ fn is_pinned_to_new_date(before: State, after: State, id: Str) -> Bool {
   after.dates.find(it => it.piece, id) is some((date, :pinned(_))) and not before.dates.has(date)
 }
 
+// A piece is held by the date that it's saved on, once it's pinned or has gone out.
 pub fn held_pieces_are_fixed(before: State, after: State) -> Bool {
   after.pieces.all_changes(
     before.pieces,

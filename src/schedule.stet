@@ -96,11 +96,6 @@ pub fn Schedule.piece_on(self, date: Date) -> Text? { filling.piece_on(@issues, 
 
 pub fn Schedule.todays_piece(self) -> Text? { @piece_on(@today) }
 
-// Whether today's issue shows this piece, and it's neither pinned nor sent.
-pub fn Schedule.is_held_today(self, id: Str) -> Bool {
-  @by_piece.get(id) is some(issue) and issue.date == @today and issue.slot is :open
-}
-
 pub fn Schedule.stage_of(self, id: Str, saved: Piece) -> Stage {
   claim promises.is_at_stage(@issues, @today, id, saved, result)
 

@@ -8,11 +8,39 @@ import ./piece { Piece, Status }
 import ./promises
 import ./schedule { Schedule }
 import ./state { State }
+import ./todays_piece
 
 pub type Action = revise | delete | submit | take_back | approve | send_back | pin
 
 // Whether a writer would take their approved piece off the calendar by doing this.
 fn Action.withdraws(self) -> Bool { self is :revise | :take_back | :delete }
+
+// Where a piece is on the calendar. It's `movable` if it has no date, or is only planned for one
+// after today.
+pub type Place = movable | goes_out_today | pinned | published
+
+fn place_of(id: Str, slot: Slot?, todays_id: Text?) -> Place {
+  match slot {
+    none | some(:open) => if todays_id == id { :goes_out_today } else { :movable }
+    some(:pinned(_)) => :pinned
+    some(_) => :published
+  }
+}
+
+// All that decides what can be done to a piece.
+pub data Situation { saved: Piece, place: Place, has_text: Bool, today: Date }
+
+// A query can't catch up, so this asks the schedule, which has the dates that have passed since the
+// last save.
+pub fn situation_in(current: Schedule, id: Str, saved: Piece, has_text: Bool) -> Situation {
+  place = place_of(id, current.slot_of(id), current.todays_piece())
+  Situation { saved, place, has_text, today: current.today }
+}
+
+// Whether `begin` would accept `action`, so that the page offers just that.
+pub fn is_allowed(user: User, action: Action, situation: Situation) -> Bool {
+  access.refusal(user, situation.saved, action) is none and obstacle(action, situation) is none
+}
 
 // Every change to a piece begins here. This returns the piece if `user` can do `action` to it now.
 pub fn begin(edit db: State, user: User, now: Moment, id: Str, action: Action) -> Piece {
@@ -23,56 +51,24 @@ pub fn begin(edit db: State, user: User, now: Moment, id: Str, action: Action) -
   today = schedule.catch_up(edit db, now)
   saved = access.piece_for(db, user, id, action)
 
-  // The calendar is only filled if the hold could apply, and the text only read if it matters.
-  is_held = action.withdraws()
-    and saved.status is :approved
-    and db.dates.has(today)
-    and filling.has_issue(schedule.plan(db), today, id)
+  // The calendar is only filled, and the text only read, if that matters to this action.
+  is_withdrawal = action.withdraws() and saved.status is :approved
+  todays_id = if is_withdrawal { todays_piece.of(db, now) } else { none }
   has_text = action is :submit and access.has_text(db, user, id)
-  if obstacle(saved, action, today, db.slot_holding(id), is_held, has_text) is some(reason) {
+  place = place_of(id, db.slot_holding(id), todays_id)
+  if obstacle(action, Situation { saved, place, has_text, today }) is some(reason) {
     fail calls.invalid(reason)
   }
 
   saved
 }
 
-// Whether `begin` would accept `action`, so that the page offers just that. A query can't catch up,
-// so this asks the schedule, which has the dates that have passed since the last save.
-pub fn is_allowed(
-  user: User,
-  id: Str,
-  saved: Piece,
-  action: Action,
-  current: Schedule,
-  has_text: Bool,
-) -> Bool {
-  (slot, is_held) = (current.slot_of(id), current.is_held_today(id))
-  access.refusal(user, saved, action) is none
-    and obstacle(saved, action, current.today, slot, is_held, has_text) is none
-}
-
 pub const needs_text = "A piece needs some text before it goes to the editor."
 
-// Returns why `action` can't be done now, or none if it can. `slot` is the piece's, as of today.
-fn obstacle(
-  saved: Piece,
-  action: Action,
-  today: Date,
-  slot: Slot?,
-  is_held: Bool,
-  has_text: Bool,
-) -> Str? {
-  match slot {
-    none | some(:open) => {}
-    some(:pinned(_)) => return "This piece is pinned to a date. An editor has to unpin it first."
-    some(_) => return "This piece has been published, so it can't be changed."
-  }
-
-  // The editor may have sent it already, without marking the issue.
-  if is_held and action.withdraws() {
-    return "This piece goes out today, so it can't be changed. An editor has to return it first."
-  }
-
+// Returns why `action` can't be done now, or none if it can.
+fn obstacle(action: Action, situation: Situation) -> Str? {
+  Situation { saved, place, has_text, today } = situation
+  if place_obstacle(action, place) is some(reason) { return reason }
   if status_obstacle(action, saved.status) is some(reason) { return reason }
   if action is :submit | :approve and saved.window.has_passed(today) {
     return "This piece's latest date has passed, so its writer has to choose a new one."
@@ -80,6 +76,18 @@ fn obstacle(
 
   if action is :submit and not has_text { return needs_text }
   none
+}
+
+fn place_obstacle(action: Action, place: Place) -> Str? {
+  match place {
+    :pinned => "This piece is pinned to a date. An editor has to unpin it first."
+    :published => "This piece has been published, so it can't be changed."
+
+    // The editor may have sent it already, without marking the issue.
+    :goes_out_today if action.withdraws() =>
+      "This piece goes out today, so it can't be changed. An editor has to return it first."
+    :goes_out_today | :movable => none
+  }
 }
 
 // The first row that matches wins.

@@ -23,7 +23,7 @@ fn standing(detail: PieceDetail) -> Text {
     :draft => "It hasn't been submitted yet."
     :returned => "It's back with its writer."
     :submitted => "It's waiting for an editor."
-    :scheduled if detail.is_held_today =>
+    :scheduled if detail.goes_out_today =>
       "It goes out today, so it can't be changed. An editor has to return it first."
     :scheduled => "It's planned for {date}. That can change until it's pinned."
     :pinned => "It's pinned to {date}, and can't be changed until an editor unpins it."

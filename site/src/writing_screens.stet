@@ -63,7 +63,7 @@ view EditPiece(id: Text) at "/pieces/{id}/edit" in Shell {
   <main class="flow">
     <h1>"Edit your piece"</h1>
     <ReturnNote detail={@detail}/>
-    if @detail.is_held_today {
+    if @detail.goes_out_today {
       <p class="alert warning">
         "This piece goes out today, so it can't be changed. An editor has to return it first."
       </p>

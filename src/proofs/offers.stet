@@ -23,7 +23,7 @@ pub fn is_offered_just_if_accepted(
   _is_offered = pieces.one(user, db, now, id).allowed.has(action) catch _ { false }
   prove _is_offered
     == (db.pieces.row(id) is some(saved)
-      and workflow.is_allowed(user, id, saved, action, _shown, access.has_text(db, user, id)))
+      and workflow.is_allowed(user, action, workflow.situation_in(_shown, id, saved, access.has_text(db, user, id))))
 
   _is_accepted = is_accepted(user, edit db, now, id, action)
   _saved = schedule.plan(db)
@@ -45,7 +45,7 @@ proof fn catching_up_saves_what_was_shown(shown: Schedule, db: State, id: Str) {
     shown.slot_of(id) == slot and slot is not :open
   } else {
     shown.slot_of(id) is none | some(:open)
-      and shown.is_held_today(id) == promises.shows(schedule.plan(db), shown.today, id)
+      and (shown.todays_piece() == id) == promises.shows(schedule.plan(db), shown.today, id)
   }
 
   saved = schedule.plan(db)
