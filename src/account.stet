@@ -4,20 +4,12 @@ import server/backend { Password, Session, User }
 import ../share/joining { anyone_may_join }
 import ./access
 import ./account_mail
-import ./piece { Piece }
 import ./roles { Role }
 import ./state { database, State }
 
 pub type UserName = state.UserName
 
 pub fn name_of(db: State, user_id: Str) -> UserName { db.names.get(user_id) else "Someone" }
-
-pub fn has_left(db: State, user_id: Str) -> Bool { db.disabled.has(user_id) }
-
-// Whether only its writer could go on with this piece, and they're disabled.
-pub fn is_abandoned(db: State, saved: Piece) -> Bool {
-  saved.status is :draft | :returned and has_left(db, saved.writer_id)
-}
 
 export query my_name(user: User, db: State) -> UserName { name_of(db, user.id) }
 

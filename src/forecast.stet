@@ -1,11 +1,12 @@
 // What would happen if everyone stopped writing.
+import json { Json }
 import time { Date }
 import server/backend { Now, User }
 import ../share/stage { Stage }
-import ./account
 import ./cards { IssueCard, PieceCard, has_card }
 import ./days
 import ./filling { Issue }
+import ./leavers
 import ./promises { reaches_gap }
 import ./schedule { Schedule }
 import ./state { State }
@@ -22,8 +23,11 @@ pub data Forecast {
   at_risk: List<PieceCard>,
   rescues: Map<Text, Rescue>,  // by the id of a piece that's at risk
   reserve: List<PieceCard>,
-  abandoned: Set<Text>,  // the ids of the pieces that nobody can finish
+  unfinishable_ids: Set<Text>,  // the drafts and returned pieces of writers who have left
 }
+
+// A page that was opened before a deploy still expects this name.
+pub Forecast is Json { unfinishable_ids as "abandoned" }
 
 export query get(_: User, db: State, now: Now) -> Forecast {
   spec calendar = Schedule(db, now)
@@ -81,27 +85,17 @@ export query get(_: User, db: State, now: Now) -> Forecast {
   })
 
   at_risk = by_expiry.filter(card => card.stage is :at_risk)
-  abandoned = abandoned_ids(db)
+  unfinishable_ids = leavers.unfinishable_ids(db)
   Forecast {
     today: current.today,
     coming,
     first_empty: current.first_empty(),
-    could_fill: without(abandoned, fitting),
+    could_fill: without(unfinishable_ids, fitting),
     at_risk,
     rescues: rescues_of(at_risk, db, current),
     reserve: by_expiry.filter(card => card.stage is :reserve),
-    abandoned,
+    unfinishable_ids,
   }
-}
-
-fn abandoned_ids(db: State) -> Set<Text> {
-  claim every id: Text {
-    result.has(id) == (db.pieces.row(id) is some(saved) and account.is_abandoned(db, saved))
-  }
-
-  Set.of(db.pieces.all().keys().filter(id => {
-    db.pieces.get(id) is some(saved) and account.is_abandoned(db, saved)
-  }))
 }
 
 fn without(ids: Set<Text>, shown: [PieceCard]) -> List<PieceCard> {

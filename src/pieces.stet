@@ -7,6 +7,7 @@ import ./account
 import ./cards { PieceCard }
 import ./filling { Candidate }
 import ./history { Step }
+import ./leavers
 import ./piece { Content, ReviewedCopy }
 import ./schedule { Schedule }
 import ./state { State }
@@ -27,13 +28,13 @@ pub data PieceDetail {
   is_mine: Bool,
   goes_out_today: Bool,
   has_writer_left: Bool,
-  is_abandoned: Bool,
+  is_unfinishable: Bool,  // Its writer has left, and it's a draft or has been returned.
   allowed: List<Action>,
   if_approved: Outlook?,
 }
 
-// These are the names that are sent, which a page that was opened before a deploy still expects.
-pub PieceDetail is Json { goes_out_today as "is_held_today" }
+// A page that was opened before a deploy still expects these names.
+pub PieceDetail is Json { goes_out_today as "is_held_today"; is_unfinishable as "is_abandoned" }
 
 // The newest is first.
 export query list(_: User, db: State, now: Now) -> List<PieceCard> {
@@ -57,7 +58,7 @@ fn public_detail(db: State, user: User, now: Moment, id: Str, has_text: Bool) ->
   current = Schedule(db, now)
   (saved, card) = (access.any_piece(db, id), cards.of_piece(db, current, id))
   situation = workflow.situation_in(current, id, saved, has_text)
-  is_abandoned = account.is_abandoned(db, saved)
+  is_unfinishable = leavers.is_unfinishable(db, saved)
   PieceDetail {
     card,
     text: none,
@@ -65,12 +66,12 @@ fn public_detail(db: State, user: User, now: Moment, id: Str, has_text: Bool) ->
     history: [],
     is_mine: access.is_writer(user, saved),
     goes_out_today: situation.place is :goes_out_today,
-    has_writer_left: account.has_left(db, saved.writer_id),
-    is_abandoned,
+    has_writer_left: leavers.has_writer_left(db, saved),
+    is_unfinishable,
     allowed: Action.all.filter(
       action => workflow.is_allowed(user, action, situation)
     ),
-    if_approved: if card.stage.is_unfinished() and not is_abandoned {
+    if_approved: if card.stage.is_unfinished() and not is_unfinishable {
       outlook(current, card)
     } else {
       none

@@ -7,15 +7,20 @@ import ./wording
 
 pub view Standing(detail: PieceDetail) {
   <div><StageBadge stage={detail.card.stage}/></div>
-  <p class="standing">{standing(detail)}</p>
-  if detail.has_writer_left and not detail.is_abandoned and detail.card.stage is not :published {
-    <p class="standing">"Its writer has left."</p>
-  }
+  for i, paragraph in standing(detail) key i { <p class="standing">{paragraph}</p> }
   if detail.if_approved is some(outlook) { <p class="muted prospect">{prospect(outlook)}</p> }
 }
 
-fn standing(detail: PieceDetail) -> Text {
-  if detail.is_abandoned { return "Its writer has left, so nobody can finish it." }
+fn standing(detail: PieceDetail) -> List<Text> {
+  match detail.card.stage {
+    :published => [of_stage(detail)]
+    _ if detail.is_unfinishable => ["Its writer has left, so nobody can finish it."]
+    _ if detail.has_writer_left => [of_stage(detail), "Its writer has left."]
+    else => [of_stage(detail)]
+  }
+}
+
+fn of_stage(detail: PieceDetail) -> Text {
   card = detail.card
   date = card.date.map(it => wording.weekday_and_day(it)) else ""
   latest = wording.day(card.window.latest)
