@@ -2,13 +2,10 @@ import calls { Edit }
 import server/access_test { Customer }
 import server/scenarios { TestClient, anonymous }
 import server/two_worlds
-import ./account { joined, signed_in }
+import ./account { signed_in }
 import ./corrections
 import ./dates
-import ./helpers {
-  approved, correct, draft, march, opened, record, rewrite, seen, story, submitted, unrecorded,
-  wait_until,
-}
+import ./helpers { approved, correct, draft, march, opened, record, rewrite, seen, story, submitted, unrecorded, wait_until, writer }
 import ./main { play }
 import ./people { invited }
 import ./pins
@@ -51,7 +48,7 @@ test "only editors can tell what a writer's email address is" with scenarios {
 test "another writer can't tell what a piece says, or said when it was reviewed" with scenarios {
   set_time_limit(5m)
   two_worlds.run(play, worlds => {
-    (admin, ann, bo) = (signed_in("admin"), joined("ann"), joined("bo"))
+    (admin, ann, bo) = (signed_in("admin"), writer("ann"), writer("bo"))
     (id, frogs) = (submitted(ann, "Frogs", 1, 20), story("Frogs", 1, 20))
     _ = worlds.secretly_either(
       owner: ann,
@@ -77,7 +74,7 @@ test "another writer can't tell what a piece says, or said when it was reviewed"
 test "no step from a piece's start to its publication gives away its text" with scenarios {
   set_time_limit(5m)
   two_worlds.run(play, worlds => {
-    (admin, ann, bo) = (signed_in("admin"), joined("ann"), joined("bo"))
+    (admin, ann, bo) = (signed_in("admin"), writer("ann"), writer("bo"))
     frogs = story("Frogs", 1, 20)
     _ = worlds.secretly_either(
       owner: ann,
@@ -108,7 +105,7 @@ test "no step from a piece's start to its publication gives away its text" with 
 test "another writer can't tell what an editor's note says" with scenarios {
   set_time_limit(5m)
   two_worlds.run(play, worlds => {
-    (admin, ann, bo) = (signed_in("admin"), joined("ann"), joined("bo"))
+    (admin, ann, bo) = (signed_in("admin"), writer("ann"), writer("bo"))
     frogs = seen(admin, submitted(ann, "Frogs", 1, 20))
     _ = worlds.secretly_either(
       owner: admin,
@@ -130,7 +127,7 @@ const only_for_admins = """
 // This is called for each of two users, on one server. If the test can't make an export work, it
 // prints a line to add here, and a release waits for that.
 fn set_up_users(name: Str) -> Customer {
-  (user, signed_out, admin) = (joined(name), joined("old-{name}"), signed_in("admin"))
+  (user, signed_out, admin) = (writer(name), writer("old-{name}"), signed_in("admin"))
   expect signed_out.post("/_calls/sign_out", "").status() == 204
   ((editor, _), (leaver, leaver_id)) =
     (invited("editor-{name}", :editor), invited("left-{name}", :editor))

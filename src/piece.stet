@@ -20,7 +20,9 @@ pub data Piece {
 // All that a writer enters.
 pub data Content { title: Title, window: DateWindow, text: PieceText = "" }
 
-// A piece as it was when an editor last approved or returned it.
+// A piece as it was when an editor last approved or returned it. This is saved, and Content is what
+// a form sends, so they're kept apart in order that a change to the form can't alter the saved
+// data.
 pub data ReviewedCopy { title: Title, window: DateWindow, text: PieceText }
 
 // What someone saw of a piece when they decided what to do with it.

@@ -34,7 +34,10 @@ pub data PieceDetail {
 }
 
 // A page that was opened before a deploy still expects these names.
-pub PieceDetail is Json { goes_out_today as "is_held_today"; is_unfinishable as "is_abandoned" }
+pub PieceDetail is Json {
+  goes_out_today as "is_held_today"
+  is_unfinishable as "is_abandoned"
+}
 
 // The newest is first.
 export query list(_: User, db: State, now: Now) -> List<PieceCard> {
@@ -68,9 +71,7 @@ fn public_detail(db: State, user: User, now: Moment, id: Str, has_text: Bool) ->
     goes_out_today: situation.place is :goes_out_today,
     has_writer_left: leavers.has_writer_left(db, saved),
     is_unfinishable,
-    allowed: Action.all.filter(
-      action => workflow.is_allowed(user, action, situation)
-    ),
+    allowed: Action.all.filter(action => workflow.is_allowed(user, action, situation)),
     if_approved: if card.stage.is_unfinished() and not is_unfinishable {
       outlook(current, card)
     } else {

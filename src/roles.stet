@@ -4,7 +4,7 @@ import calls
 
 pub type Role = writer | editor | admin
 
-// The gap is for roles that you add later, since a saved rank can't change its meaning.
+// Ranks are saved with the accounts, so these can't be renumbered.
 pub table Role.rank(self) -> Int {
   :writer => 0
   :editor => 1

@@ -13,7 +13,8 @@ view TimelineScreen() at "/timeline" in Shell {
   live dates = @outlook.coming.map(issue => issue.date)
   live in_play = @newest_first.reversed()
     .filter(
-      piece => piece.stage is not :published | :expired and not @outlook.unfinishable_ids.has(piece.id)
+      piece => piece.stage is not :published | :expired
+        and not @outlook.unfinishable_ids.has(piece.id)
     )
     .sorted_by(piece => piece.window.latest)
 

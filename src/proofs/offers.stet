@@ -23,7 +23,11 @@ pub fn is_offered_just_if_accepted(
   _is_offered = pieces.one(user, db, now, id).allowed.has(action) catch _ { false }
   prove _is_offered
     == (db.pieces.row(id) is some(saved)
-      and workflow.is_allowed(user, action, workflow.situation_in(_shown, id, saved, access.has_text(db, user, id))))
+      and workflow.is_allowed(
+        user,
+        action,
+        workflow.situation_in(_shown, id, saved, access.has_text(db, user, id)),
+      ))
 
   _is_accepted = is_accepted(user, edit db, now, id, action)
   _saved = schedule.plan(db)
