@@ -177,18 +177,20 @@ fn record_issue(edit db: State, now: Moment, issue: Unrecorded) {
 // Gives an issue that's off the calendar the day and the piece in `outcome`, if that could be true.
 // `own_day` is the one that it had, if any.
 fn put_on_calendar(edit db: State, today: Date, own_day: Date?, outcome: Outcome) {
-  day = outcome.day() else return
-  days.check_free(db, day)
-  if day != own_day { days.check_recent(day, today) }
-  db.count_revision(day)
+  if outcome.day() is some(day) {
+    days.check_free(db, day)
+    if day != own_day { days.check_recent(day, today) }
+    db.count_revision(day)
+  }
+
   match outcome {
-    :went_out(_, id) => {
+    :went_out(day, id) => {
       // Its own day may be in the future, after a move to a zone that's farther west.
       if day > today and day != own_day { fail not_yet() }
       check_could_have_run(db, id, day)
       db.dates.insert(day, :sent(id))
     }
-    :went_empty(_) => {
+    :went_empty(day) => {
       if day > today { fail not_yet() }
       if day == today {
         fail calls.invalid("Today can't be recorded as empty until it's over.")
@@ -196,7 +198,7 @@ fn put_on_calendar(edit db: State, today: Date, own_day: Date?, outcome: Outcome
 
       db.dates.insert(day, :missed)
     }
-    :still_to_go(_) => {
+    :still_to_go(day) => {
       days.check_coming(day, today)
       db.dates.insert(day, :open)
     }

@@ -4,6 +4,7 @@
 import calls
 import ../share/warning { Swap }
 import ./filling
+import ./promises
 import ./schedule
 import ./state { State }
 
@@ -22,6 +23,7 @@ pub spec fn is_kept_or_warned(before: State, after: State, now: Moment, warned: 
 // Returns today's piece. Code that has a Schedule asks that, and needn't fill the calendar again.
 pub fn of(db: State, now: Moment) -> Text? {
   claim every issue in schedule.plan(db) { issue.date != db.today(now) or issue.piece_id == result }
+  claim result is none or promises.shows(schedule.plan(db), db.today(now), result)
 
   today = db.today(now)
 
