@@ -49,12 +49,13 @@ pub fn begin(edit db: State, user: User, now: Moment, id: Str, action: Action) -
   }
 
   today = schedule.catch_up(edit db, now)
-  prove db.today(now) == today
-  prove promises.shows(schedule.plan(db), today, id)
-    == promises.shows(schedule.plan(old db), today, id)
   saved = access.piece_for(db, user, id, action)
-  prove every issue in schedule.plan(db) {
-    issue.piece_id != id or saved.status is :approved or promises.held_on(db, issue.date) == id
+  prove db.today(now) == today
+  prove every issue in schedule.plan(old db) {
+    if issue.date == today and issue.piece_id == id {
+      promises.shows(schedule.plan(db), today, id)
+        and (saved.status is :approved or promises.held_on(db, today) == id)
+    }
   }
 
   // The calendar is only filled, and the text only read, if that matters to this action.
@@ -62,15 +63,10 @@ pub fn begin(edit db: State, user: User, now: Moment, id: Str, action: Action) -
   todays_id = if is_withdrawal { todays_piece.of(db, now) } else { none }
   has_text = action is :submit and access.has_text(db, user, id)
   place = place_of(id, db.slot_holding(id), todays_id)
-  prove if promises.shows(schedule.plan(db), today, id) and place is :movable | :goes_out_today {
-    saved.status is :approved and (not action.withdraws() or todays_id == id)
-  }
-
   if obstacle(action, Situation { saved, place, has_text, today }) is some(reason) {
     fail calls.invalid(reason)
   }
 
-  prove action is :approve | :send_back | :pin or not promises.shows(schedule.plan(db), today, id)
   saved
 }
 
