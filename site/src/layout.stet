@@ -82,7 +82,8 @@ view Brand() {
 view NavLink(section: Str, children: view()) {
   live is_current = (router.segments().first() else "") == section
 
-  <a href="/{section}" aria-current={if @is_current { "page" }}>
+  // A hole in an address can't be empty.
+  <a href={if section.is_empty() { "/" } else { "/{section}" }} aria-current={if @is_current { "page" }}>
     children()
   </a>
 }
