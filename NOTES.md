@@ -28,7 +28,7 @@
 - Only an approved piece fills a date.
 - Dates are filled in order, and each gets the eligible approved piece that expires soonest.
 - A pinned piece stays with its issue until it's sent or an editor unpins it.
-- Nothing that a writer may do changes which piece is today's. An editor can change it, in these ways.
+- Nothing that a writer may do changes which piece is today's. An editor can change it, and is warned as follows.
   - **An approval, return, pin or unpin** that would take it off is refused until they've been warned of that very change, and have gone on. The warning names the piece and what would take its place, or nothing, and says to mark it as sent first if it has gone out. If either has become another piece by then, they're warned again. Filling an empty issue gets no warning.
   - **The form for a move or a correction** warns if today's piece would change, which includes today's gaining or losing one.
   - **Removing today's date** only asks what it does for any date, since that says that there's no issue today.

@@ -1,5 +1,6 @@
 import test_tabs { css }
 import server/scenarios { becomes_true }
+import ../account { signed_in }
 import ../dates
 import ../helpers { add_thursdays, approved, editor, march, seen, wait_until }
 import ../main { play }
@@ -111,5 +112,31 @@ test "the headline counts days, then whole weeks, and the first empty date stays
     }
 
     expect tab.is_visible("Today's issue has “Frogs”.")
+  })
+}
+
+test "the worked example in README.md runs as shown" {
+  play(() => {
+    tab = signed_in("admin").open_tab("/")
+    tab.click("Calendar")
+    tab.click("Add dates")
+    tab.type("How many", "3")
+    tab.click("Add")
+    expect tab.texts(css(".issues .headline")) == ["Empty", "Empty", "Empty"]
+    for (title, latest) in [("Spring fair", "2027-03-11"), ("Herons", "2027-03-31")] {
+      tab.click("New piece")
+      tab.type("Title", title)
+      tab.type("Text", "A line of text.")
+      tab.type("Latest date", latest)
+      for button in ["Save draft", "Submit for approval", "Approve"] {
+        tab.click(button)
+        scenarios.wait(1s)  // or the next press would be taken for a double click
+      }
+    }
+
+    tab.click("Forecast")
+    expect tab.texts(css("h1, .deck"))
+      == ["2 weeks of stories left", "The first empty date would be Monday, Mar 15."]
+    expect tab.texts(css(".story")) == ["Spring fair", "Herons", "Empty"]
   })
 }
