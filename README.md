@@ -57,8 +57,8 @@ These promises from [SPEC.md](SPEC.md) are proved.
 - **Only the right person makes a change.** Only its writer edits or deletes a piece. Only an editor approves or returns one, changes the coming dates, or confirms or corrects an issue.
 - **Texts and notes are private.** A saved one opens only for the piece's writer or an editor, and no reply that a writer gets depends on another writer's. This covers the calls that src/proofs/privacy.stet lists, and says nothing of timing or panics. That no change copies a text to where everyone can see it is only tested.
 - **Nothing that a writer does changes today's piece or its words.** No approval, return, pin or unpin takes it off unless that's sent with the code of the warning for the change. That the page shows the warning first, and that each change has its own code, is only tested.
-- **The past stays as it was.** A date that has passed is saved with the piece that it was showing, before any piece or date changes. After that, only an editor's correction of that issue changes what went out. Every correction is kept and listed, and no move or correction changes a piece.
-- **A piece's history is never rewritten,** and deleting a piece removes its text from the app, though the server's files and backups can still hold it.
+- **The past stays as it was.** A date that has passed is saved before any piece or date changes. It keeps the piece that it was showing, unless an editor corrects that issue. Every correction is kept and listed, and no move or correction changes a piece's words, window or status.
+- **No line of a piece's history changes while the piece lasts.** Deleting a piece removes its text from the app, though the server's files and backups can still hold it.
 - **A piece's page is told to offer just what would pass the check that every change begins with,** and nothing once the piece is published. That the check allows all that it should, and that the change then goes through, is only tested.
 - **A search finds a text only for its writer or an editor.** Of the texts that it looks in, it finds just those that have any of the words, and quotes an unbroken stretch of each. That it looks in all of them, and that the page then requires every word, is only tested.
 
@@ -66,7 +66,7 @@ These promises from [SPEC.md](SPEC.md) are proved.
 
 Two rules are checked on every save instead: only an editor sets someone else's name, and a change to the record of who is disabled agrees with the accounts.
 
-Everything else is only tested. That includes all that the page shows, when a day ends, the accounts, the desk, the order of the forecast's lists, and every preview of what a change would do. Most proofs say what can't happen, so that a valid change is accepted is only tested too, against a plain model of the newsletter in src/model.tests.
+Everything else is only tested. That includes all that the page shows, when a day ends, the accounts, the desk, the order of the forecast's lists, and every preview of what a change would do. The proofs about changes say only what can't be saved. That a valid change is accepted is tested against a plain model of the newsletter, in src/model.tests.
 
 ## Limits
 

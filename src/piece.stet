@@ -20,9 +20,8 @@ pub data Piece {
 // All that a writer enters.
 pub data Content { title: Title, window: DateWindow, text: PieceText = "" }
 
-// A piece as it was when an editor last approved or returned it. This is saved, and Content is what
-// a form sends, so they're kept apart in order that a change to the form can't alter the saved
-// data.
+// A piece as it was when an editor last approved or returned it. It isn't a Content, so that the
+// form can change without changing what's saved.
 pub data ReviewedCopy { title: Title, window: DateWindow, text: PieceText }
 
 // What someone saw of a piece when they decided what to do with it.
