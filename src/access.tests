@@ -5,7 +5,10 @@ import server/two_worlds
 import ./account { signed_in }
 import ./corrections
 import ./dates
-import ./helpers { approved, correct, draft, march, opened, record, rewrite, seen, story, submitted, unrecorded, wait_until, writer }
+import ./helpers {
+  approved, correct, draft, march, opened, record, rewrite, seen, story, submitted, unrecorded,
+  wait_until, writer,
+}
 import ./main { play }
 import ./people { invited }
 import ./pins

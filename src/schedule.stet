@@ -126,7 +126,10 @@ fn Schedule.leaves_time(self, latest: Date) -> Bool {
 pub fn catch_up(edit db: State, now: Moment) -> ignorable Date {
   claim result == (old db).today(now)
   claim promises.is_caught_up(old db, plan(old db), result, db)
-  claim every date: Date { date >= result or db.dates.row(date) is not some(:open | :pinned(_)) }
+  claim every date: Date {
+    date >= result or db.dates.row(date) is not some(:open | :pinned(_))
+  }
+
   claim if promises.holds_no_piece_twice(old db) { promises.holds_no_piece_twice(db) }
 
   // No piece moves, on a past date or a coming one.

@@ -7,7 +7,10 @@ import ./cards { IssueCard }
 import ./corrections
 import ./dates { Calendar }
 import ./forecast
-import ./helpers { Sample, add_thursdays, approved, calendar, editor, go_ahead, march, opened, revise, rewrite, sample, seen, status_of, story, submitted, unrecorded, wait_until, warning_from, writer }
+import ./helpers {
+  Sample, add_thursdays, approved, calendar, editor, go_ahead, march, opened, revise, rewrite,
+  sample, seen, status_of, story, submitted, unrecorded, wait_until, warning_from, writer,
+}
 import ./main { play }
 import ./pieces
 import ./pins

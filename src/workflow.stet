@@ -48,6 +48,9 @@ pub fn begin(edit db: State, user: User, now: Moment, id: Str, action: Action) -
     not promises.shows(schedule.plan(old db), (old db).today(now), id)
   }
 
+  // Nothing is done to a piece that's pinned or has gone out.
+  claim every date: Date { fails or promises.held_on(db, date) != id }
+
   today = schedule.catch_up(edit db, now)
   saved = access.piece_for(db, user, id, action)
   prove db.today(now) == today

@@ -83,7 +83,10 @@ view NavLink(section: Str, children: view()) {
   live is_current = (router.segments().first() else "") == section
 
   // A hole in an address can't be empty.
-  <a href={if section.is_empty() { "/" } else { "/{section}" }} aria-current={if @is_current { "page" }}>
+  <a
+    href={if section.is_empty() { "/" } else { "/{section}" }}
+    aria-current={if @is_current { "page" }}
+  >
     children()
   </a>
 }
